@@ -61,3 +61,9 @@ Options is tables.Shared { name = "machine_option" }
 
 pub fn options() -> sql.Rows<Options> { Options.rows().read_only() }
 pub fn options_to_edit(_: Editor) -> sql.Writable<Options, sql.Everyone> { Options.rows() }
+
+pub type Machines {}
+Machines is tables.Shared { name = "machine" }
+
+pub fn machines() -> sql.Rows<Machines> { Machines.rows().read_only() }
+pub fn machines_to_edit(_: Editor) -> sql.Writable<Machines, sql.Everyone> { Machines.rows() }

@@ -27,5 +27,9 @@ pub Migrations is db.Schema {
       "create_machine_option",
       "create table machine_option (name text primary key, description text not null)",
     ),
+    db.step(
+      "create_machine",
+      "create table machine (name text primary key, options text[] not null)",
+    ),
   ]
 }

@@ -27,6 +27,21 @@ test "an editor declares an option, and can describe it again" {
     expect eva.put("/options/Laser", `{"description":"Laser"}`).status() == 404
     expect tom.put("/options/laser", `{"description":"Laser"}`).status() == 403
     expect anonymous().put("/options/laser", `{"description":"Laser"}`).status() == 401
-    expect test_db.rows("select description from machine_option") == [[some("Laserkopf")]]
+    expect tom.get("/options").json_at("items") == `[{"name":"laser","description":"Laserkopf"}]`
+  })
+}
+
+test "a machine can only have options that were declared" {
+  with_server(() => {
+    eva = add_account("eva", "editor")
+    expect eva.put("/options/laser", `{"description":"Laser"}`).status() == 204
+    expect eva.put("/machines/m1", `{"options":["laser","laser"]}`).status() == 204
+
+    misspelled = eva.put("/machines/m1", `{"options":["lasre"]}`)
+    expect misspelled.status() == 400 and misspelled.text_at("code") == "unknown_option"
+    expect misspelled.text_at("error") == "lasre: isn't a known option"
+    expect eva.get("/machines/m1").json_at("options") == `["laser"]`
+    expect eva.get("/machines").int_at("items.size") == 1
+    expect eva.get("/machines/m2").status() == 404
   })
 }

@@ -1,0 +1,39 @@
+// The machines that manuals are written for. A machine is a name and the options that it has.
+import error
+import json { Json }
+import sql { Row }
+import server/db { Page, Tx }
+import server/http { SignedIn }
+import server/owned
+import server/verbs { Verbs }
+import ./access { Editor }
+import ./core/names { Name }
+import ./options
+
+pub fn add_routes(edit router: http.Router<Text>) {
+  router.change("PUT /machines/:name", save_machine)
+  router.query("GET /machines/:name", show_machine)
+  router.read("GET /machines", list_machines)
+}
+
+data Machine is Json, Row { name: Name, options: List<Name> }
+
+type Fitted = List<Name> where it.size <= 500
+data MachineBody is Json { options: Fitted }
+
+fn save_machine(editor: Editor, edit tx: Tx, name: Name, body: MachineBody) {
+  fitted = names.distinct(body.options)
+  options.check_declared(edit tx, fitted)
+  tx.execute("""
+    insert into {access.machines_to_edit(editor)} (name, options) values ({name}, {fitted}::text[])
+    on conflict (name) do update set options = excluded.options
+    """)
+}
+
+fn show_machine(_: SignedIn<Text>, edit tx: Tx, name: Name) -> Machine {
+  error.found(tx.one<Machine>("select * from {access.machines()} where name = {name}"))
+}
+
+fn list_machines(_: SignedIn<Text>, paging: owned.Wanted<100>) -> Page<Machine> {
+  db.page<Machine>(access.machines(), "name", paging.page())
+}
