@@ -1,0 +1,92 @@
+// What a module says in German. The structure is kept only here, and every language shares it.
+import json { Json }
+import ./names { Name }
+import ./prose { Prose }
+
+pub type Kind = text | warning
+pub data Content { kind: Kind, blocks: List<Block> }
+pub Content is Json { is_saved = true }
+
+pub type Block = paragraph(Paragraph) | section(Section) | include(Include)
+pub Block is Json { tag = :member("type") }
+
+// An `id` ties a passage to its translations, and is unique in its module. A `label` is what
+// references use. Sections for different machines may share one.
+pub data Paragraph { id: Name, text: Prose, when: Condition? = none }
+
+pub data Section {
+  id: Name,
+  title: Prose,
+  label: Name? = none,
+  when: Condition? = none,
+  blocks: List<Block> = [],
+}
+
+pub data Include { module: Name, when: Condition? = none }
+
+// The machine must have all of `all_of`, none of `none_of`, and one of `any_of` if that lists some.
+pub data Condition { all_of: List<Name> = [], any_of: List<Name> = [], none_of: List<Name> = [] }
+
+pub fn Condition.holds(self, options: Set<Name>) -> Bool {
+  @all_of.all(option => options.has(option))
+    and (@any_of.is_empty() or @any_of.any(option => options.has(option)))
+    and not @none_of.any(option => options.has(option))
+}
+
+pub fn Block.condition(self) -> read Condition? {
+  match self {
+    :paragraph(paragraph) => paragraph.when
+    :section(section) => section.when
+    :include(include) => include.when
+  }
+}
+
+fn collect_blocks(blocks: [Block]) -> List<read Block> {
+  var found = List<read Block>()
+  for block in blocks {
+    found.push(block)
+    if block is :section(section) { found.append(collect_blocks(section.blocks)) }
+  }
+
+  found
+}
+
+// A title or a paragraph, which is what a translator translates.
+pub data Passage is Json { id: Name, text: Prose }
+
+// Returns the module's own passages in reading order, whatever their conditions.
+pub fn Content.passages(self) -> List<Passage> {
+  collect_blocks(@blocks).filter_map(block => match block {
+    :paragraph(paragraph) => some(Passage { id: paragraph.id, text: paragraph.text })
+    :section(section) => some(Passage { id: section.id, text: section.title })
+    :include(_) => none
+  })
+}
+
+pub fn Content.options_named(self) -> List<Name> {
+  var named = List<Name>()
+  for block in collect_blocks(@blocks) {
+    condition = block.condition() else continue
+    named.append(condition.all_of + condition.any_of + condition.none_of)
+  }
+
+  names.distinct(named)
+}
+
+pub fn Content.repeated_id(self) -> Name? {
+  var seen = Set<Name>()
+  for passage in @passages() {
+    if seen.has(passage.id) { return passage.id }
+    seen.add(passage.id)
+  }
+
+  none
+}
+
+// How many sections are inside one another, at most.
+pub fn nesting(blocks: [Block]) -> Int {
+  blocks
+      .map(block => if block is :section(section) { 1 + nesting(section.blocks) } else { 0 })
+      .max()
+    else 0
+}
