@@ -67,3 +67,9 @@ Machines is tables.Shared { name = "machine" }
 
 pub fn machines() -> sql.Rows<Machines> { Machines.rows().read_only() }
 pub fn machines_to_edit(_: Editor) -> sql.Writable<Machines, sql.Everyone> { Machines.rows() }
+
+pub type Modules {}
+Modules is tables.Shared { name = "module" }
+
+pub fn modules() -> sql.Rows<Modules> { Modules.rows().read_only() }
+pub fn modules_to_edit(_: Editor) -> sql.Writable<Modules, sql.Everyone> { Modules.rows() }

@@ -31,5 +31,14 @@ pub Migrations is db.Schema {
       "create_machine",
       "create table machine (name text primary key, options text[] not null)",
     ),
+    db.step(
+      "create_module",
+      """
+        create table module (
+          name text primary key,
+          revision bigint not null check (revision >= 1),
+          content text not null)
+        """,
+    ),
   ]
 }

@@ -12,12 +12,14 @@ import ./access { Role }
 import ./accounts
 import ./database
 import ./machines
+import ./modules
 import ./options
 
 fn add_routes(edit router: http.Router<Text>) {
   accounts.add_routes(edit router)
   options.add_routes(edit router)
   machines.add_routes(edit router)
+  modules.add_routes(edit router)
   router.health("/healthz", () => true)
 }
 

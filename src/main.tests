@@ -1,8 +1,9 @@
 // These tests run the real server beside an empty database, on a simulated network and clock.
+import tasks
 import server/db { Schema }
 import server/scenarios { anonymous }
 import server/test_db
-import ./scenes { add_account, admin, fake_keys }
+import ./scenes { add_account, admin, fake_keys, module_body, one_paragraph, write_module }
 
 with scenarios
 with Keys, KeyChecks = fake_keys()
@@ -43,5 +44,64 @@ test "a machine can only have options that were declared" {
     expect eva.get("/machines/m1").json_at("options") == `["laser"]`
     expect eva.get("/machines").int_at("items.size") == 1
     expect eva.get("/machines/m2").status() == 404
+  })
+}
+
+test "a module reads back as it was written, and each save is a new revision" {
+  with_server(() => {
+    eva = add_account("eva", "editor")
+    expect write_module(eva, "hot", "text", one_paragraph("Warm.")).int_at("revision") == 1
+    expect write_module(eva, "hot", "warning", one_paragraph("Heiß!")).int_at("revision") == 2
+
+    shown = eva.get("/modules/hot")
+    expect shown.text_at("kind") == "warning" and shown.json_at("blocks") == one_paragraph("Heiß!")
+    expect eva.get("/modules").json_at("items") == `[{"name":"hot","revision":2}]`
+  })
+}
+
+test "a module with a mistake in it is refused" {
+  with_server(() => {
+    eva = add_account("eva", "editor")
+    for blocks in [
+      `[{"type":"include","module":"hot","when":{"all_of":["lasre"]}}]`,
+      `[{"type":"include","module":"hot","when":{"allof":[]}}]`,
+      `[{"type":"include","module":"hot","wenn":{}}]`,
+      `[{"type":"paragraph","id":"p","text":"A"},{"type":"section","id":"p","title":"B"}]`,
+      `[{"type":"paragraph","id":"p","text":"Siehe [[oel]"}]`,
+    ] {
+      expect write_module(eva, "broken", "text", blocks).status() == 400
+    }
+
+    expect eva.get("/modules/broken").status() == 404
+  })
+}
+
+fn nested_sections(depth: Int) -> Text {
+  if depth == 0 { return "[]" }
+  inner = nested_sections(depth - 1)
+  "[\{\"type\":\"section\",\"id\":\"s{depth}\",\"title\":\"T\",\"blocks\":{inner}}]"
+}
+
+test "the most deeply nested module that's accepted can be read again" {
+  with_server(() => {
+    eva = add_account("eva", "editor")
+    expect write_module(eva, "deep", "text", nested_sections(17)).text_at("code") == "too_deep"
+    expect write_module(eva, "deep", "text", nested_sections(16)).status() == 200
+    expect eva.get("/modules/deep").json_at("blocks") == nested_sections(16)
+  })
+}
+
+test "when two editors save the same revision at once, one is told to look again" {
+  with_server(() => {
+    editors = [add_account("eva", "editor"), add_account("udo", "editor")]
+    for base in 0..2 {
+      statuses = tasks.map_index(2, i => {
+        editors[i].put("/modules/hot", module_body(base, "text", one_paragraph("Von {i}"))).status()
+      })
+
+      expect statuses.sorted() == [200, 409]
+      winner = if statuses[0] == 200 { 0 } else { 1 }
+      expect editors[0].get("/modules/hot").text_at("blocks.0.text") == "Von {winner}"
+    }
   })
 }

@@ -1,7 +1,7 @@
 // Steps that the tests of the whole server share.
 import json
 import keys { FakeKeys }
-import server/scenarios { TestClient, as_user }
+import server/scenarios { Reply, TestClient, as_user }
 
 const admin_token: Str = "the admin's token for tests"
 
@@ -20,4 +20,19 @@ pub fn add_account(name: Str, role: Str) -> TestClient {
   body = json.object().text("name", name).text("role", role).finish()
   id = admin().post("/accounts", body).int_at("id")
   with_token(name, admin().post("/accounts/{id}/token", "").text_at("token"))
+}
+
+// Saves the next revision of a module. `blocks` is JSON.
+pub fn write_module(editor: TestClient, name: Str, kind: Str, blocks: Str) -> Reply {
+  current = editor.get("/modules/{name}")
+  base = if current.status() == 404 { 0 } else { current.int_at("revision") }
+  editor.put("/modules/{name}", module_body(base, kind, blocks))
+}
+
+pub fn module_body(base_revision: Int, kind: Str, blocks: Str) -> Text {
+  "\{\"base_revision\":{base_revision},\"kind\":\"{kind}\",\"blocks\":{blocks}}"
+}
+
+pub fn one_paragraph(text: Str) -> Text {
+  "[{json.object().text("type", "paragraph").text("id", "p").text("text", text).finish()}]"
 }

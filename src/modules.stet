@@ -1,0 +1,87 @@
+// The routes by which editors write modules.
+import error
+import json { Json }
+import sql { Row }
+import server/db { Page, Tx }
+import server/http { SignedIn }
+import server/owned
+import server/verbs { Verbs }
+import ./access { Editor }
+import ./core/content { Block, Content, Kind }
+import ./core/names { Name }
+import ./options
+
+pub fn add_routes(edit router: http.Router<Text>) {
+  router.with(http.Options { max_body: 256 << 10 }, group => {
+    group.change("PUT /modules/:name", save_module)
+  })
+
+  router.query("GET /modules/:name", show_module)
+  router.read("GET /modules", list_modules)
+}
+
+const max_nesting = 16
+
+// `base_revision` is the revision that the editor started from, which is 0 for a new module.
+data ModuleBody is Json { base_revision: Size = 0, kind: Kind, blocks: List<Block> }
+data Saved is Json { revision: Int }
+
+// The modules that it includes and the sections that it refers to needn't exist yet. Whether
+// they're needed depends on the machine, so each edition reports what it lacks.
+fn save_module(editor: Editor, edit tx: Tx, name: Name, body: ModuleBody) -> Saved {
+  new = Content { kind: body.kind, blocks: body.blocks }
+  if content.nesting(new.blocks) > max_nesting {
+    fail error.bad_request("sections may be nested {max_nesting} deep", code: "too_deep")
+  }
+
+  if new.repeated_id() is some(id) {
+    fail error.with_field(error.bad_request("is the id of two passages", code: "repeated_id"), id)
+  }
+
+  options.check_declared(edit tx, new.options_named())
+
+  current = tx.one<Int>("select revision from {access.modules()} where name = {name}") else 0
+  check_revision(body.base_revision, current)
+  revision = current + 1
+  tx.execute("""
+    insert into {access.modules_to_edit(editor)} (name, revision, content)
+    values ({name}, {revision}, {encode(new)})
+    on conflict (name) do update set revision = excluded.revision, content = excluded.content
+    """)
+
+  Saved { revision }
+}
+
+// Refuses work that was based on another revision than the current one.
+pub fn check_revision(seen: Int, current: Int) {
+  if seen != current {
+    fail error.conflict("the module is at revision {current}, not {seen}", code: "stale_revision")
+  }
+}
+
+pub data Stored is Row { name: Name, revision: Int, content: Text }
+
+pub fn Stored.decode(self) -> Content { json.decode<Content>(@content) }
+
+fn encode<T: Json>(value: T) -> Text {
+  json.encode_deep(value) catch _ { panic("a module's nesting is limited when it's saved") }
+}
+
+pub fn find(edit tx: Tx, name: Name) -> Stored {
+  error.found(tx.one<Stored>("select * from {access.modules()} where name = {name}"))
+}
+
+data ModuleView is Json { name: Name, revision: Int, kind: Kind, blocks: List<Block> }
+
+fn show_module(_: SignedIn<Text>, edit tx: Tx, name: Name) -> http.Response {
+  stored = find(edit tx, name)
+  source = stored.decode()
+  view = ModuleView { name, revision: stored.revision, kind: source.kind, blocks: source.blocks }
+  http.json(200, encode(view))
+}
+
+data Listed is Json, Row { name: Name, revision: Int }
+
+fn list_modules(_: SignedIn<Text>, paging: owned.Wanted<100>) -> Page<Listed> {
+  db.page<Listed>(access.modules(), "name", paging.page())
+}
