@@ -1,0 +1,118 @@
+// Expands a manual for one machine. The outline is the same for every language, so no translation
+// can add, drop or renumber anything.
+import ./content { Block, Content }
+import ./names { Name }
+import ./obstacles { Inclusion, Obstacle }
+
+// A few modules that each include the next twice could otherwise expand to billions of blocks.
+const max_blocks = 200_000
+const max_german_bytes = 4_000_000
+
+// How many sections and modules may be inside one another.
+pub const max_levels = 48
+
+// A passage at one place in a manual.
+pub data Line {
+  module: Str,
+  id: Str,
+  german: Str,
+  is_warning: Bool,   // Its module is a warning, or is included by one, however indirectly.
+  heading: Heading?,  // It's none for a paragraph.
+}
+
+pub data Heading { number: Text, label: Str? }
+
+pub data Outline { lines: List<Line>, obstacles: List<Obstacle> }
+
+pub fn expand(modules: Map<Name, Content>, root: Str, options: Set<Name>) -> Outline {
+  var walk = Walk { modules, options }, sections = 0
+  walk.include(root, Place {}, edit sections) catch TooLarge(_) {
+    return Outline { lines: [], obstacles: [:too_large] }
+  }
+
+  Outline { lines: take walk.lines, obstacles: walk.obstacles.keys() }
+}
+
+type TooLarge {}
+
+type Walk {
+  modules: read Map<Name, Content>,
+  options: read Set<Name>,
+  open_modules: List<Str> = [],  // From the root to the module that's being expanded.
+  blocks_seen: Int = 0,
+  german_bytes: Int = 0,
+  lines: List<Line> = [],
+  obstacles: Set<Obstacle> = Set(),
+}
+
+// What a block gets from those around it.
+type Place { number_prefix: Text = "", is_warning: Bool = false, level: Int = 0 }
+
+// `sections` counts the sections so far at this level, which an included module's continue.
+fn Walk.include(edit self, name: Str, place: Place, edit sections: Int) {
+  from name
+
+  if place.level >= max_levels { fail TooLarge {} }
+  if @open_modules.has(name) {
+    @obstacles.add(:include_cycle(@inclusion_of(name)))
+    return
+  }
+
+  module = @modules.get(name) else {
+    @obstacles.add(:missing_module(@inclusion_of(name)))
+    return
+  }
+
+  is_warning = place.is_warning or module.kind is :warning
+  inside = Place { number_prefix: place.number_prefix, is_warning, level: place.level + 1 }
+  @open_modules.push(name)
+  @add_blocks(name, module.blocks, inside, edit sections)
+  _ = @open_modules.pop()
+}
+
+fn Walk.inclusion_of(self, name: Str) -> Inclusion {
+  Inclusion { module: name, included_by: @open_modules.last() }
+}
+
+fn Walk.add_blocks(edit self, module: Str, blocks: [Block], place: Place, edit sections: Int) {
+  from module, blocks
+
+  @blocks_seen += blocks.size
+  if @blocks_seen > max_blocks or place.level > max_levels { fail TooLarge {} }
+
+  is_warning = place.is_warning
+  for block in blocks {
+    if block.condition() is some(condition) and not condition.holds(@options) { continue }
+
+    match block {
+      :paragraph(paragraph) => {
+        @add_line(Line {
+          module,
+          id: paragraph.id,
+          german: paragraph.text,
+          is_warning,
+          heading: none,
+        })
+      }
+      :section(section) => {
+        sections += 1
+        number = "{place.number_prefix}{sections}"
+        inside = Place { number_prefix: "{number}.", is_warning, level: place.level + 1 }
+        heading = Heading { number, label: section.label }
+        @add_line(Line { module, id: section.id, german: section.title, is_warning, heading })
+
+        var subsections = 0
+        @add_blocks(module, section.blocks, inside, edit subsections)
+      }
+      :include(include) => @include(include.module, place, edit sections)
+    }
+  }
+}
+
+fn Walk.add_line(edit self, take line: Line) {
+  from line
+
+  @german_bytes += line.german.size
+  if @german_bytes > max_german_bytes { fail TooLarge {} }
+  @lines.push(line)
+}
