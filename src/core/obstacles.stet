@@ -1,9 +1,17 @@
 // What can keep an edition from being released.
 import json { Json }
 
-pub type Obstacle = missing_module(Inclusion) | include_cycle(Inclusion) | too_large
+pub type Obstacle =
+  | missing_module(Inclusion)
+  | include_cycle(Inclusion)
+  | broken_reference(Reference)
+  | ambiguous_reference(Reference)
+  | too_large
 
 pub Obstacle is Json { tag = :member("type") }
 
 // `included_by` is none for the module that a manual starts from.
 pub data Inclusion { module: Text, included_by: Text? }
+
+// `found_in` has the modules of the first few sections with that label.
+pub data Reference { module: Text, passage: Text, label: Text, found_in: List<Text> }

@@ -22,6 +22,8 @@ pub data Line {
 
 pub data Heading { number: Text, label: Str? }
 
+pub fn Line.label(self) -> Str? { (try @heading).label }
+
 pub data Outline { lines: List<Line>, obstacles: List<Obstacle> }
 
 pub fn expand(modules: Map<Name, Content>, root: Str, options: Set<Name>) -> Outline {

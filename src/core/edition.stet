@@ -1,0 +1,50 @@
+// Turns an outline into the text of an edition, or says why it can't be released.
+import ./obstacles { Obstacle, Reference }
+import ./outline { Line, Outline }
+import ./prose
+import ./targets { Targets }
+
+const max_text_bytes = 16_000_000
+
+pub type Verdict = ready(Releasable) | blocked(List<Obstacle>)
+
+// Only `assemble` makes one.
+pub type Releasable { pub readonly text: Text }
+
+// The text has a line for each title or paragraph, with an empty line between them.
+pub fn assemble(outline: Outline) -> Verdict {
+  targets = Targets(outline.lines)
+  var obstacles = Set.of(outline.obstacles), text = ""
+  for at, line in outline.lines {
+    if at > 0 { text.add("\n") }
+    text.add(print_line(line, line.german, targets, edit obstacles))
+    if text.size > max_text_bytes { return :blocked([:too_large]) }
+  }
+
+  if obstacles.is_empty() { :ready(Releasable { text }) } else { :blocked(obstacles.keys()) }
+}
+
+// Adds an obstacle for each reference in `words` that doesn't lead to exactly one section.
+fn print_line(line: Line, words: Str, targets: Targets, edit obstacles: Set<Obstacle>) -> Text {
+  var printed = ""
+  if line.heading is some(heading) { printed.add("{heading.number} ") }
+  if line.is_warning { printed.add("⚠ ") }
+
+  for span in prose.spans(words) {
+    match span {
+      :words(plain) => printed.add(plain)
+      :reference(label) => match targets.number_of(label) {
+        some(number) => printed.add(number)
+        none => obstacles.add(unresolved(line, label, targets))
+      }
+    }
+  }
+
+  printed + "\n"
+}
+
+fn unresolved(line: Line, label: Str, targets: Targets) -> Obstacle {
+  found_in = targets.modules_with(label)
+  reference = Reference { module: line.module, passage: line.id, label, found_in }
+  if found_in.is_empty() { :broken_reference(reference) } else { :ambiguous_reference(reference) }
+}
