@@ -17,9 +17,10 @@ pub type Role = reader | translator | editor | admin
 pub Role is Json
 pub Role is Row
 
+pub type Translator = verbs.HasRole<Text, 1>
 pub type Editor = verbs.HasRole<Text, 2>
 
-expect Int(Role.editor) == 2
+expect Int(Role.translator) == 1 and Int(Role.editor) == 2
 
 // The first migration adds this account.
 const admin_id: Str = "1"
@@ -73,3 +74,12 @@ Modules is tables.Shared { name = "module" }
 
 pub fn modules() -> sql.Rows<Modules> { Modules.rows().read_only() }
 pub fn modules_to_edit(_: Editor) -> sql.Writable<Modules, sql.Everyone> { Modules.rows() }
+
+pub type Translations {}
+Translations is tables.Shared { name = "translation" }
+
+pub fn translations() -> sql.Rows<Translations> { Translations.rows().read_only() }
+
+pub fn translations_to_edit(_: Translator) -> sql.Writable<Translations, sql.Everyone> {
+  Translations.rows()
+}

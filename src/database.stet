@@ -40,5 +40,15 @@ pub Migrations is db.Schema {
           content text not null)
         """,
     ),
+    db.step(
+      "create_translation",
+      """
+        create table translation (
+          language text not null check (language <> 'de'),
+          module text not null references module,
+          content text not null,
+          primary key (language, module))
+        """,
+    ),
   ]
 }

@@ -14,12 +14,14 @@ import ./database
 import ./machines
 import ./modules
 import ./options
+import ./translations
 
 fn add_routes(edit router: http.Router<Text>) {
   accounts.add_routes(edit router)
   options.add_routes(edit router)
   machines.add_routes(edit router)
   modules.add_routes(edit router)
+  translations.add_routes(edit router)
   router.health("/healthz", () => true)
 }
 

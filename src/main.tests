@@ -3,7 +3,10 @@ import tasks
 import server/db { Schema }
 import server/scenarios { anonymous }
 import server/test_db
-import ./scenes { add_account, admin, fake_keys, module_body, one_paragraph, write_module }
+import ./scenes {
+  add_account, admin, fake_keys, module_body, one_paragraph, translate, translation_body,
+  write_module,
+}
 
 with scenarios
 with Keys, KeyChecks = fake_keys()
@@ -103,5 +106,58 @@ test "when two editors save the same revision at once, one is told to look again
       winner = if statuses[0] == 200 { 0 } else { 1 }
       expect editors[0].get("/modules/hot").text_at("blocks.0.text") == "Von {winner}"
     }
+  })
+}
+
+test "a translator sees what has changed in the German since their translation" {
+  with_server(() => {
+    (eva, tom) = (add_account("eva", "editor"), add_account("tom", "translator"))
+    path = "/modules/hot/translations/fr"
+    _ = write_module(eva, "hot", "warning", one_paragraph("Heiß!"))
+    expect tom.get(path).text_at("state") == "missing"
+    expect translate(tom, "hot", "fr", `{"p":"Chaud !"}`).status() == 204
+    expect tom.get(path).text_at("state") == "current"
+    expect tom.get("/modules/hot/translations/it").text_at("state") == "missing"
+
+    _ = write_module(eva, "hot", "warning", one_paragraph("Sehr heiß!"))
+    expect tom.get(path).text_at("state") == "outdated"
+    expect tom.get(path).json_at("passages")
+      == `[{"id":"p","german":"Sehr heiß!","text":"Chaud !","translated_from":"Heiß!"}]`
+  })
+}
+
+test "a translation is refused unless it fits the current German" {
+  with_server(() => {
+    (eva, tom) = (add_account("eva", "editor"), add_account("tom", "translator"))
+    path = "/modules/hot/translations/fr"
+    _ = write_module(eva, "hot", "warning", one_paragraph("Heiß!"))
+    _ = write_module(eva, "hot", "warning", one_paragraph("Siehe [[oil]]."))
+
+    good = `{"p":"Voir [[oil]]."}`
+    expect tom.put(path, translation_body(1, good)).text_at("code") == "stale_revision"
+    expect tom.put(path, translation_body(3, good)).text_at("code") == "stale_revision"
+    expect tom.put("/modules/hot/translations/de", translation_body(2, good)).status() == 404
+    expect tom.put("/modules/cold/translations/fr", translation_body(2, good)).status() == 404
+    expect translate(tom, "hot", "fr", `{}`).text_at("code") == "untranslated"
+    expect translate(tom, "hot", "fr", `{"p":"Voir."}`).text_at("code") == "other_references"
+    expect translate(tom, "hot", "fr", `{"p":"[[oil]]","q":"Et"}`).text_at("field") == "q"
+    expect translate(tom, "hot", "fr", `{"p":"[[oil]] [["}`).status() == 400
+    expect tom.get(path).text_at("state") == "missing"
+  })
+}
+
+test "a translation that races with an edit never passes as current" {
+  with_server(() => {
+    (eva, tom) = (add_account("eva", "editor"), add_account("tom", "translator"))
+    path = "/modules/hot/translations/fr"
+    _ = write_module(eva, "hot", "warning", one_paragraph("Heiß!"))
+    statuses = tasks.map_index(2, i => match i {
+      0 => tom.put(path, translation_body(1, `{"p":"Chaud !"}`)).status()
+      else => eva.put("/modules/hot", module_body(1, "warning", one_paragraph("Kalt!"))).status()
+    })
+
+    state = tom.get(path).text_at("state")
+    expect (statuses == [204, 200] and state == "outdated")
+      or (statuses == [409, 200] and state == "missing")
   })
 }

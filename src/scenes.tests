@@ -36,3 +36,13 @@ pub fn module_body(base_revision: Int, kind: Str, blocks: Str) -> Text {
 pub fn one_paragraph(text: Str) -> Text {
   "[{json.object().text("type", "paragraph").text("id", "p").text("text", text).finish()}]"
 }
+
+// Translates the current revision of a module. `texts` is JSON.
+pub fn translate(translator: TestClient, name: Str, language: Str, texts: Str) -> Reply {
+  path = "/modules/{name}/translations/{language}"
+  translator.put(path, translation_body(translator.get(path).int_at("source_revision"), texts))
+}
+
+pub fn translation_body(source_revision: Int, texts: Str) -> Text {
+  "\{\"source_revision\":{source_revision},\"texts\":{texts}}"
+}

@@ -14,3 +14,22 @@ expect is_name("oil-change_2") and not is_name("") and not is_name("Öl") and no
 pub fn distinct(names: [Name]) -> List<Name> { Set.of(names).keys().sorted() }
 
 expect distinct(["b", "a", "b"]) == ["a", "b"]
+
+// The language that modules are written in.
+pub const german: Str = "de"
+
+// A language tag in lower case, such as "fr" or "pt-br".
+fn is_language(text: Str) -> Bool {
+  (primary, _) = text.cut('-')
+  is_name(text)
+    and 2 <= primary.size <= 3
+    and primary.bytes.all(byte => byte.is_letter())
+    and not text.has('_')
+    and text.split('-').all(part => not part.is_empty())
+}
+
+pub type Language = Text where is_language(it), "must be a lower-case tag, such as fr or pt-br"
+pub type ForeignLanguage = Language where it != german
+
+expect is_language(each("fr", "pt-br", "es-419", "fil"))
+expect not is_language(each("", "f", "FR", "french", "pt_br", "pt-", "-br", "12"))

@@ -1,0 +1,33 @@
+// One module's passages in another language.
+import json { Json }
+import ./content { Content, Passage }
+import ./names { Name }
+import ./prose { Prose }
+
+// It keeps the German that it was made from, so whether it's outdated is never a stored flag that
+// an edit has to remember to set.
+pub data Translation { german: List<Passage>, texts: Map<Name, Prose> }
+pub Translation is Json { is_saved = true }
+
+// Each holds the id of the passage.
+pub type Mistake = untranslated(Name) | no_such_passage(Name) | other_references(Name)
+
+// Fails unless `texts` translates exactly the passages of `source`, with the same references.
+pub fn of(source: Content, texts: Map<Name, Prose>) -> Translation {
+  german = source.passages()
+  for passage in german {
+    text = texts.get(passage.id) else fail Mistake.untranslated(passage.id)
+    if not prose.have_same_references(text, passage.text) {
+      fail Mistake.other_references(passage.id)
+    }
+  }
+
+  ids = Set.of(german.map(passage => passage.id))
+  for id, _ in texts {
+    if not ids.has(id) { fail Mistake.no_such_passage(id) }
+  }
+
+  Translation { german, texts }
+}
+
+pub fn Translation.is_current(self, source: Content) -> Bool { @german == source.passages() }

@@ -1,0 +1,91 @@
+// The routes by which translators work on one module in one language.
+import error
+import json { Json }
+import server/db { Tx }
+import server/http { SignedIn }
+import server/verbs { Verbs }
+import ./access { Translator }
+import ./core/content { Kind }
+import ./core/names { ForeignLanguage, Name }
+import ./core/prose { Prose }
+import ./core/translation { Mistake, Translation }
+import ./modules
+
+pub fn add_routes(edit router: http.Router<Text>) {
+  router.with(http.Options { max_body: 1 << 20 }, group => {
+    group.change("PUT /modules/:name/translations/:language", save_translation)
+  })
+
+  router.query("GET /modules/:name/translations/:language", show_worksheet)
+}
+
+// `source_revision` is the revision of the module that the translator read.
+data TranslationBody is Json { source_revision: Size, texts: Map<Name, Prose> }
+
+fn save_translation(
+  translator: Translator,
+  edit tx: Tx,
+  name: Name,
+  language: ForeignLanguage,
+  body: TranslationBody,
+) {
+  module = modules.find(edit tx, name)
+  modules.check_revision(body.source_revision, module.revision)
+  source = module.decode()
+  new = translation.of(source, body.texts) catch mistake { fail refusal(mistake) }
+
+  tx.execute("""
+    insert into {access.translations_to_edit(translator)} (language, module, content)
+    values ({language}, {name}, {json.AsText(new)})
+    on conflict (language, module) do update set content = excluded.content
+    """)
+}
+
+fn refusal(mistake: Mistake) -> error.Error {
+  match mistake {
+    :untranslated(id) =>
+      error.with_field(error.bad_request("has no text", code: "untranslated"), id)
+    :no_such_passage(id) => {
+      error.with_field(error.bad_request("isn't in the module", code: "no_such_passage"), id)
+    }
+    :other_references(id) => {
+      reason: error.Sentence = "must have the same references as the German"
+      error.with_field(error.bad_request(reason, code: "other_references"), id)
+    }
+  }
+}
+
+type State = missing | outdated | current
+
+// All that a translator needs. `translated_from` is the German that `text` was made from.
+data Worksheet is Json { source_revision: Int, kind: Kind, state: State, passages: List<Entry> }
+data Entry { id: Name, german: Prose, text: Prose?, translated_from: Prose? }
+
+fn show_worksheet(
+  _: SignedIn<Text>,
+  edit tx: Tx,
+  name: Name,
+  language: ForeignLanguage,
+) -> Worksheet {
+  module = modules.find(edit tx, name)
+  source = module.decode()
+  saved = tx.one<json.AsText<Translation>>(
+    "select content from {access.translations()} where language = {language} and module = {name}"
+  )
+
+  state: State = match saved {
+    none => :missing
+    some(found) => if found.value.is_current(source) { :current } else { :outdated }
+  }
+
+  earlier = saved?.value else Translation { german: [], texts: Map() }
+  earlier_german = Map.of(earlier.german, passage => (passage.id, passage.text))
+  passages = source.passages().map(passage => Entry {
+    id: passage.id,
+    german: passage.text,
+    text: earlier.texts.get(passage.id),
+    translated_from: earlier_german.get(passage.id),
+  })
+
+  Worksheet { source_revision: module.revision, kind: source.kind, state, passages }
+}
