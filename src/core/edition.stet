@@ -1,27 +1,42 @@
 // Turns an outline into the text of an edition, or says why it can't be released.
-import ./obstacles { Obstacle, Reference }
+import ./obstacles { Obstacle, Reference, Untranslated }
 import ./outline { Line, Outline }
 import ./prose
 import ./targets { Targets }
+import ./wording { Wording }
 
 const max_text_bytes = 16_000_000
 
 pub type Verdict = ready(Releasable) | blocked(List<Obstacle>)
 
-// Only `assemble` makes one.
-pub type Releasable { pub readonly text: Text }
+// Only `assemble` makes one. `outdated` names the modules of ordinary text whose translations are
+// printed although they're outdated.
+pub type Releasable { pub readonly text: Text, pub readonly outdated: List<Text> }
 
 // The text has a line for each title or paragraph, with an empty line between them.
-pub fn assemble(outline: Outline) -> Verdict {
+pub fn assemble(outline: Outline, wording: Wording) -> Verdict {
   targets = Targets(outline.lines)
-  var obstacles = Set.of(outline.obstacles), text = ""
+  var obstacles = Set.of(outline.obstacles), outdated = Set<Text>(), text = ""
   for at, line in outline.lines {
+    words = match wording.of(line) {
+      :current(current) => current
+      :outdated(earlier) => {
+        outdated.add(line.module)
+        earlier
+      }
+      :lacking(reason) => {
+        obstacles.add(:needs_translation(Untranslated { module: line.module, reason }))
+        line.german  // It's never shown, but its references are checked before it's translated.
+      }
+    }
+
     if at > 0 { text.add("\n") }
-    text.add(print_line(line, line.german, targets, edit obstacles))
+    text.add(print_line(line, words, targets, edit obstacles))
     if text.size > max_text_bytes { return :blocked([:too_large]) }
   }
 
-  if obstacles.is_empty() { :ready(Releasable { text }) } else { :blocked(obstacles.keys()) }
+  if not obstacles.is_empty() { return :blocked(obstacles.keys()) }
+  :ready(Releasable { text, outdated: outdated.keys() })
 }
 
 // Adds an obstacle for each reference in `words` that doesn't lead to exactly one section.

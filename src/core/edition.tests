@@ -1,6 +1,9 @@
 import ./content { Content }
 import ./names { Name }
+import ./obstacles { Gap }
+import ./prose { Prose }
 import ./samples { include, only_with, paragraph, section, text, warning }
+import ./translation { Translation }
 
 fn library() -> Map<Name, Content> {
   Map.of_pairs([
@@ -17,10 +20,19 @@ fn library() -> Map<Name, Content> {
   ])
 }
 
-fn in_german(options: [Name]) -> Verdict {
-  modules = library()
-  assemble(outline.expand(modules, "root", Set.of(options)))
+type Translations = Map<Name, Translation>
+
+fn edition(
+  modules: Map<Name, Content>,
+  options: [Name],
+  language: Str = "de",
+  translations: Translations = Map(),
+) -> Verdict {
+  wording = Wording(language, modules, translations)
+  assemble(outline.expand(modules, "root", Set.of(options)), wording)
 }
+
+fn in_german(options: [Name]) -> Verdict { edition(library(), options) }
 
 fn Verdict.text(self) -> Text? {
   if self is :ready(ready) { ready.text } else { none }
@@ -46,11 +58,91 @@ test "a reference to a section that's included twice is ambiguous" {
 test "a section may be included twice if nothing refers to it" {
   var modules = library()
   modules["root"] = text([include("oil-change"), include("oil-change")])
-  expect assemble(outline.expand(modules, "root", Set())) is :ready(_)
+  expect edition(modules, []) is :ready(_)
 }
 
 test "an edition with a missing module is blocked" {
   var modules = library()
   _ = modules.swap_remove("hot")
-  expect assemble(outline.expand(modules, "oil-change", Set())) is :blocked([:missing_module(_)])
+  expect edition(modules, ["oil"]) is :blocked([:missing_module(_)])
+}
+
+fn translated(name: Name, pairs: [(Name, Prose)]) -> (Name, Translation) {
+  (name, translation.of(library()[name], Map.of_pairs(pairs)))
+}
+
+fn french() -> Translations {
+  Map.of_pairs([
+    translated("root", [("intro", "Lire [[oil]]."), ("laser", "Laser")]),
+    translated("oil-change", [("oil", "Vidange")]),
+    translated("hot", [("p", "Chaud !")]),
+  ])
+}
+
+// Returns the French edition after one module has been edited, and not translated again.
+fn french_after(name: Name, take edited: Content) -> Verdict {
+  var modules = library()
+  modules[name] = edited
+  edition(modules, ["oil"], "fr", french())
+}
+
+fn needs(module: Str, reason: Gap) -> Obstacle {
+  :needs_translation(Untranslated { module, reason })
+}
+
+test "a translated edition has the same sections and numbers as the German" {
+  expect edition(library(), ["oil", "laser"], "fr", french())
+    == :ready(Releasable { text: "Lire 2.\n\n1 Laser\n\n2 Vidange\n\n⚠ Chaud !\n", outdated: [] })
+}
+
+test "every obstacle is reported at once" {
+  expect edition(library(), ["laser"], "fr")
+    is :blocked([:needs_translation(_), :broken_reference(_)])
+  expect edition(library(), ["oil"], "fr")
+    == :blocked([needs("root", :missing), needs("oil-change", :missing), needs("hot", :missing)])
+}
+
+test "an outdated warning blocks, even if the change is to a passage that isn't shown" {
+  edited = each(
+    warning([paragraph("p", "Sehr heiß!")]),
+    warning([paragraph("p", "Heiß!"), paragraph("q", "Neu", only_with("laser"))]),
+  )
+
+  expect french_after("hot", edited) == :blocked([needs("hot", :outdated_warning)])
+}
+
+test "outdated ordinary text is released, and named" {
+  edited =
+    text([section("oil", "Öl wechseln", [include("hot"), paragraph("n", "Neu", only_with("x"))])])
+  expect french_after("oil-change", edited)
+    == :ready(Releasable { text: "Lire 1.\n\n1 Vidange\n\n⚠ Chaud !\n", outdated: ["oil-change"] })
+}
+
+test "outdated ordinary text blocks once it's inside a warning" {
+  var modules = library()
+  modules["oil-change"] = text([section("oil", "Öl wechseln")])
+  modules["root"] = warning([include("oil-change")])
+  expect edition(modules, [], "fr", french()) == :blocked([needs("oil-change", :outdated_warning)])
+}
+
+test "a new passage, or one whose references have changed, has to be translated" {
+  edited = each(
+    text([section("oil", "Ölwechsel", [paragraph("new", "Neu")])]),
+    text([section("oil", "Ölwechsel ([[oil]])")]),
+  )
+
+  expect french_after("oil-change", edited) == :blocked([needs("oil-change", :incomplete)])
+}
+
+test "a warning that's added to a procedure appears in its older translation too" {
+  edited = text([section("oil", "Ölwechsel", [include("hot"), include("hot")])])
+  expect french_after("oil-change", edited).text()
+    == "Lire 1.\n\n1 Vidange\n\n⚠ Chaud !\n\n⚠ Chaud !\n"
+}
+
+test "a translation that's far longer than the German can make an edition too large" {
+  var modules = library(), translations = french()
+  modules["root"] = text(List.filled(17, include("hot")))
+  translations["hot"] = translated("hot", [("p", "x".repeat(1_000_000))]).1
+  expect edition(modules, [], "fr", translations) == :blocked([:too_large])
 }

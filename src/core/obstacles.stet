@@ -6,6 +6,7 @@ pub type Obstacle =
   | include_cycle(Inclusion)
   | broken_reference(Reference)
   | ambiguous_reference(Reference)
+  | needs_translation(Untranslated)
   | too_large
 
 pub Obstacle is Json { tag = :member("type") }
@@ -15,3 +16,9 @@ pub data Inclusion { module: Text, included_by: Text? }
 
 // `found_in` has the modules of the first few sections with that label.
 pub data Reference { module: Text, passage: Text, label: Text, found_in: List<Text> }
+
+pub data Untranslated { module: Text, reason: Gap }
+
+// Why a line has no words that may be printed. `incomplete` is for ordinary text whose translation
+// was made before the passage was added, or before its references changed.
+pub type Gap = missing | outdated_warning | incomplete
