@@ -83,3 +83,9 @@ pub fn translations() -> sql.Rows<Translations> { Translations.rows().read_only(
 pub fn translations_to_edit(_: Translator) -> sql.Writable<Translations, sql.Everyone> {
   Translations.rows()
 }
+
+pub type Manuals {}
+Manuals is tables.Shared { name = "manual" }
+
+pub fn manuals() -> sql.Rows<Manuals> { Manuals.rows().read_only() }
+pub fn manuals_to_edit(_: Editor) -> sql.Writable<Manuals, sql.Everyone> { Manuals.rows() }

@@ -50,5 +50,15 @@ pub Migrations is db.Schema {
           primary key (language, module))
         """,
     ),
+    db.step(
+      "create_manual",
+      """
+        create table manual (
+          name text primary key,
+          root text not null,
+          machines text[] not null,
+          languages text[] not null)
+        """,
+    ),
   ]
 }

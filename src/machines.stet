@@ -9,6 +9,7 @@ import server/verbs { Verbs }
 import ./access { Editor }
 import ./core/names { Name }
 import ./options
+import ./refusals
 
 pub fn add_routes(edit router: http.Router<Text>) {
   router.change("PUT /machines/:name", save_machine)
@@ -36,4 +37,15 @@ fn show_machine(_: SignedIn<Text>, edit tx: Tx, name: Name) -> Machine {
 
 fn list_machines(_: SignedIn<Text>, paging: owned.Wanted<100>) -> Page<Machine> {
   db.page<Machine>(access.machines(), "name", paging.page())
+}
+
+// No machine is ever deleted, so one that passes this is always found by `options_of`.
+pub fn check_exist(edit tx: Tx, wanted: [Name]) {
+  known = tx.all<Name>("select name from {access.machines()} where name = any({wanted})")
+  refusals.check_known("machine", wanted, Set.of(known))
+}
+
+pub fn options_of(edit tx: Tx, wanted: [Name]) -> Map<Name, Set<Name>> {
+  rows = tx.all<Machine>("select * from {access.machines()} where name = any({wanted})")
+  Map.of(rows, machine => (machine.name, Set.of(machine.options)))
 }

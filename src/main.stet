@@ -11,7 +11,9 @@ import server/http
 import ./access { Role }
 import ./accounts
 import ./database
+import ./editions
 import ./machines
+import ./manuals
 import ./modules
 import ./options
 import ./translations
@@ -22,6 +24,8 @@ fn add_routes(edit router: http.Router<Text>) {
   machines.add_routes(edit router)
   modules.add_routes(edit router)
   translations.add_routes(edit router)
+  manuals.add_routes(edit router)
+  editions.add_routes(edit router)
   router.health("/healthz", () => true)
 }
 

@@ -4,8 +4,8 @@ import server/db { Schema }
 import server/scenarios { anonymous }
 import server/test_db
 import ./scenes {
-  add_account, admin, fake_keys, module_body, one_paragraph, translate, translation_body,
-  write_module,
+  add_account, admin, fake_keys, module_body, one_paragraph, set_up_service_manual, translate,
+  translation_body, write_module,
 }
 
 with scenarios
@@ -159,5 +159,61 @@ test "a translation that races with an edit never passes as current" {
     state = tom.get(path).text_at("state")
     expect (statuses == [204, 200] and state == "outdated")
       or (statuses == [409, 200] and state == "missing")
+  })
+}
+
+const basic_in_french: Str = "Lire 1.\n\n1 Vidange\n\n⚠ Chaud !\n"
+
+test "each machine and language has its own edition" {
+  with_server(() => {
+    tom = set_up_service_manual().tom
+    expect tom.get("/manuals/service/editions/basic/fr").text_at("text") == basic_in_french
+    expect tom.get("/manuals/service/editions/pro/de").text_at("text")
+      == "Zuerst 2 lesen.\n\n1 Laser\n\n⚠ Strahlung!\n\n2 Ölwechsel\n\n⚠ Heiß!\n"
+
+    for path in ["service/editions/basic/it", "service/editions/mini/fr", "other/editions/pro/de"] {
+      expect tom.get("/manuals/{path}").status() == 404
+    }
+  })
+}
+
+test "an edited warning blocks only the editions that include it in translation" {
+  with_server(() => {
+    eva = set_up_service_manual().eva
+    _ = write_module(eva, "beam", "warning", one_paragraph("Laserstrahlung!"))
+    expect eva.get("/manuals/service/editions/basic/fr").text_at("state") == "ready"
+    expect eva.get("/manuals/service/editions/pro/de").text_at("state") == "ready"
+
+    blocked = eva.get("/manuals/service/editions/pro/fr")
+    expect blocked.text_at("state") == "blocked" and not blocked.contains("Rayonnement")
+    expect blocked.json_at("obstacles")
+      == `[{"type":"needs_translation","module":"beam","reason":"outdated_warning"}]`
+  })
+}
+
+test "a cycle, a missing module and a broken reference are all reported" {
+  with_server(() => {
+    eva = set_up_service_manual().eva
+    includes = `[{"type":"include","module":"service"},{"type":"include","module":"gone"}]`
+    _ = write_module(eva, "oil-change", "text", includes)
+    blocked = eva.get("/manuals/service/editions/basic/de")
+    expect blocked.int_at("obstacles.size") == 3
+    expect blocked.json_at("obstacles.0")
+      == `{"type":"include_cycle","module":"service","included_by":"oil-change"}`
+    expect blocked.json_at("obstacles.1")
+      == `{"type":"missing_module","module":"gone","included_by":"oil-change"}`
+    expect blocked.json_at("obstacles.2")
+      == `{"type":"broken_reference","module":"service","passage":"p","label":"oil","found_in":[]}`
+  })
+}
+
+test "a manual can only list machines that exist, and well-formed languages" {
+  with_server(() => {
+    eva = set_up_service_manual().eva
+    unknown = eva.put("/manuals/m", `{"root":"hot","machines":["mini"],"languages":["de"]}`)
+    expect unknown.text_at("code") == "unknown_machine"
+    expect eva.put("/manuals/m", `{"root":"hot","machines":[],"languages":["FR"]}`).status() == 400
+    expect eva.get("/manuals").int_at("items.size") == 1
+    expect eva.get("/manuals/service").json_at("machines") == `["basic","pro"]`
   })
 }

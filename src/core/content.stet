@@ -73,6 +73,12 @@ pub fn Content.options_named(self) -> List<Name> {
   names.distinct(named)
 }
 
+pub fn Content.modules_included(self) -> List<Name> {
+  collect_blocks(@blocks).filter_map(block => {
+    if block is :include(include) { some(include.module) } else { none }
+  })
+}
+
 pub fn Content.repeated_id(self) -> Name? {
   var seen = Set<Name>()
   for passage in @passages() {

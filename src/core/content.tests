@@ -8,9 +8,10 @@ fn oil_change() -> Content {
     """)
 }
 
-test "passages and options are found inside sections, whatever their conditions" {
+test "passages, options and includes are found inside sections, whatever their conditions" {
   expect oil_change().passages().map(passage => passage.id) == ["title", "drain", "end"]
   expect oil_change().options_named() == ["heater", "pump", "turbo"]
+  expect oil_change().modules_included() == ["hot-oil"]
   expect nesting(oil_change().blocks) == 1
 }
 

@@ -1,0 +1,63 @@
+// Reads from the database what editions are made from.
+import error
+import json
+import sql { Row }
+import server/db { Tx }
+import ./access
+import ./core/catalog { Catalog, Plan }
+import ./core/content { Content }
+import ./core/names { Name }
+import ./core/outline
+import ./core/translation { Translation }
+import ./machines
+import ./manuals
+import ./modules
+
+// The catalog has one plan. Fails with 404 unless the manual lists that machine and that language.
+pub fn one_edition(edit tx: Tx, manual: Name, machine: Name, language: Name) -> Catalog {
+  found = manuals.find(edit tx, manual)
+  if not (found.machines.has(machine) and found.languages.has(language)) {
+    fail error.not_found("the manual isn't published for that machine and language")
+  }
+
+  options = machines.options_of(edit tx, [machine])[machine]
+  catalog_of(edit tx, [Plan { manual, root: found.root, options }], language)
+}
+
+fn catalog_of(edit tx: Tx, take plans: List<Plan>, language: Name) -> Catalog {
+  sources = modules_under(edit tx, plans.map(plan => plan.root))
+  translations = translations_of(edit tx, sources.keys(), language)
+  Catalog { language, plans, modules: sources, translations }
+}
+
+// Follows includes a level at a time, whatever their conditions, as deep as an outline can go.
+fn modules_under(edit tx: Tx, roots: [Name]) -> Map<Name, Content> {
+  var found = Map<Name, Content>(), wanted = names.distinct(roots)
+  for _ in 0..outline.max_levels {
+    if wanted.is_empty() { break }
+
+    var included = List<Name>()
+    for row in tx.all<modules.Stored>(
+      "select * from {access.modules()} where name = any({wanted})"
+    ) {
+      source = row.decode()
+      included.append(source.modules_included())
+      found[row.name] = source
+    }
+
+    wanted = names.distinct(included).filter(name => not found.has(name))
+  }
+
+  found
+}
+
+data Translated is Row { module: Name, content: json.AsText<Translation> }
+
+fn translations_of(edit tx: Tx, wanted: [Name], language: Name) -> Map<Name, Translation> {
+  rows = tx.all<Translated>("""
+    select module, content from {access.translations()}
+    where language = {language} and module = any({wanted})
+    """)
+
+  Map.of(rows, row => (row.module, row.content.value))
+}
