@@ -89,3 +89,9 @@ Manuals is tables.Shared { name = "manual" }
 
 pub fn manuals() -> sql.Rows<Manuals> { Manuals.rows().read_only() }
 pub fn manuals_to_edit(_: Editor) -> sql.Writable<Manuals, sql.Everyone> { Manuals.rows() }
+
+pub type Releases {}
+Releases is tables.Shared { name = "release" }
+
+pub fn releases() -> sql.Rows<Releases> { Releases.rows().read_only() }
+pub fn releases_to_add(_: Editor) -> sql.Writable<Releases, sql.Everyone> { Releases.rows() }

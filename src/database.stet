@@ -1,5 +1,6 @@
 // The tables.
 import server/db
+import server/db_rules
 import server/idempotency_sql
 
 pub type Migrations {}
@@ -60,5 +61,22 @@ pub Migrations is db.Schema {
           languages text[] not null)
         """,
     ),
+    db.step(
+      "create_release",
+      """
+        create table release (
+          id bigserial primary key,
+          manual text not null references manual,
+          machine text not null references machine,
+          language text not null,
+          text text not null,
+          outdated text[] not null,
+          released_by bigint not null references account,
+          released_at timestamptz not null default now());
+        create index release_by_manual on release (manual, id)
+        """,
+    ),
+    db_rules.on_update("release_never_changes", "release", "false"),
+    db_rules.on_delete("release_is_never_deleted", "release", "false"),
   ]
 }

@@ -16,6 +16,7 @@ import ./machines
 import ./manuals
 import ./modules
 import ./options
+import ./releases
 import ./translations
 
 fn add_routes(edit router: http.Router<Text>) {
@@ -26,6 +27,7 @@ fn add_routes(edit router: http.Router<Text>) {
   translations.add_routes(edit router)
   manuals.add_routes(edit router)
   editions.add_routes(edit router)
+  releases.add_routes(edit router)
   router.health("/healthz", () => true)
 }
 

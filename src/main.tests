@@ -1,10 +1,11 @@
 // These tests run the real server beside an empty database, on a simulated network and clock.
+import error
 import tasks
 import server/db { Schema }
-import server/scenarios { anonymous }
+import server/scenarios { Reply, TestClient, anonymous, kill, start, wait }
 import server/test_db
 import ./scenes {
-  add_account, admin, fake_keys, module_body, one_paragraph, set_up_service_manual, translate,
+  Team, add_account, admin, fake_keys, module_body, one_paragraph, set_up_service_manual, translate,
   translation_body, write_module,
 }
 
@@ -215,5 +216,101 @@ test "a manual can only list machines that exist, and well-formed languages" {
     expect eva.put("/manuals/m", `{"root":"hot","machines":[],"languages":["FR"]}`).status() == 400
     expect eva.get("/manuals").int_at("items.size") == 1
     expect eva.get("/manuals/service").json_at("machines") == `["basic","pro"]`
+  })
+}
+
+fn release(editor: TestClient, machine: Str, language: Str) -> Reply {
+  editor.post("/manuals/service/editions/{machine}/{language}/releases", "")
+}
+
+test "released text stays the same when all that it was made from is edited" {
+  with_server(() => {
+    Team { eva, tom } = set_up_service_manual()
+    id = release(eva, "basic", "fr").int_at("id")
+
+    expect write_module(eva, "hot", "warning", one_paragraph("Sehr heiß!")).status() == 200
+    expect translate(tom, "hot", "fr", `{"p":"Très chaud !"}`).status() == 204
+    expect eva.put("/machines/basic", `{"options":["laser"]}`).status() == 204
+    later = release(eva, "basic", "fr").int_at("id")
+    expect eva.put("/manuals/service", `{"root":"hot","machines":[],"languages":[]}`).status()
+      == 204
+    kill()
+    start([])
+
+    expect tom.get("/releases/{id}/text").body == basic_in_french
+    expect tom.get("/releases/{later}/text").contains("2 Vidange\n\n⚠ Très chaud !")
+    expect tom.get("/releases/{id}").int_at("released_by") == 2
+    expect tom.get("/releases?manual=service&machine=basic&language=fr").int_at("items.0.id")
+      == later
+    for filter in ["manual=other", "machine=pro", "language=de"] {
+      expect tom.get("/releases?{filter}").int_at("items.size") == 0
+    }
+  })
+}
+
+test "the database refuses to change or delete a release" {
+  with_server(() => {
+    eva = set_up_service_manual().eva
+    id = release(eva, "basic", "fr").int_at("id")
+    with db.Pool = db.new_pool(), db.Db = test_db.of_scene() {
+      expect db.execute("update release set text = 'x'") fails error.Error { status: 500, .. }
+      expect db.execute("delete from release") fails error.Error { status: 500, .. }
+      expect db.execute("truncate release") fails error.Error { status: 500, .. }
+    }
+
+    expect eva.get("/releases/{id}/text").body == basic_in_french
+  })
+}
+
+test "an outdated warning stops a release until it's translated, and outdated text doesn't" {
+  with_server(() => {
+    Team { eva, tom } = set_up_service_manual()
+    _ = write_module(eva, "hot", "warning", one_paragraph("Sehr heiß!"))
+    refused = release(eva, "basic", "fr")
+    expect refused.status() == 409 and refused.text_at("obstacles.0.reason") == "outdated_warning"
+    expect eva.get("/releases").int_at("items.size") == 0
+
+    _ = translate(tom, "hot", "fr", `{"p":"Très chaud !"}`)
+    expect release(eva, "basic", "fr").status() == 201
+
+    _ = write_module(eva, "hot", "text", one_paragraph("Warm."))
+    id = release(eva, "basic", "fr").int_at("id")
+    expect eva.get("/releases/{id}").json_at("outdated") == `["hot"]`
+  })
+}
+
+test "a release that races with an edit and its translation has one whole version, or is refused" {
+  with_server(() => {
+    Team { eva, tom } = set_up_service_manual()
+    replies = tasks.map_index(4, i => {
+      if i > 0 {
+        wait(1ms * (i - 1))
+        return release(eva, "basic", "fr")
+      }
+
+      _ = eva.put("/modules/hot", module_body(1, "warning", one_paragraph("Sehr heiß!")))
+      tom.put("/modules/hot/translations/fr", translation_body(2, `{"p":"Très chaud !"}`))
+    })
+
+    expect replies[0].status() == 204
+    for reply in replies[1..] {
+      if reply.status() == 409 {
+        expect reply.text_at("obstacles.0.reason") == "outdated_warning"
+      } else {
+        text = eva.get("/releases/{reply.int_at("id")}/text").body
+        expect text == basic_in_french or text == basic_in_french.replace("Chaud", "Très chaud")
+      }
+    }
+  })
+}
+
+test "a retry doesn't release twice, even if a reply is lost" {
+  set_time_limit(120s)
+  with_server(() => {
+    eva = set_up_service_manual().eva.with_header("idempotency-key", "k")
+    _ = simulate(only: [:lost_reply], () => release(eva, "basic", "fr"))
+    id = release(eva, "basic", "fr").int_at("id")
+    expect eva.get("/releases").int_at("items.size") == 1
+    expect eva.get("/releases/{id}/text").body == basic_in_french
   })
 }

@@ -1,0 +1,91 @@
+// A release is a copy of an edition's text, which the database refuses to change or delete.
+import error
+import json { Json }
+import sql { Row }
+import server/db { Page, Tx }
+import server/http { SignedIn }
+import server/owned
+import server/row
+import server/verbs { Verbs }
+import ./access { Editor }
+import ./core/edition { Releasable }
+import ./core/names { Language, Name }
+import ./core/obstacles { Obstacle }
+import ./loading
+
+pub fn add_routes(edit router: http.Router<Text>) {
+  router.change("POST /manuals/:manual/editions/:machine/:language/releases", release)
+  router.read("GET /releases", list_releases)
+  router.read("GET /releases/:id", show_release)
+  router.read("GET /releases/:id/text", show_text)
+}
+
+data Added is Json { id: Int }
+data Refused is Json { error: Text, code: Text, obstacles: List<Obstacle> }
+
+// The edition is assembled in the transaction that saves it, so a preview that was ready earlier
+// counts for nothing.
+fn release(
+  editor: Editor,
+  edit tx: Tx,
+  manual: Name,
+  machine: Name,
+  language: Language,
+) -> http.Response {
+  catalog = loading.one_edition(edit tx, manual, machine, language)
+  match catalog.assemble(catalog.plans[0]) {
+    :ready(ready) => {
+      id = save(edit tx, editor, manual, machine, language, ready)
+      http.json(201, json.encode(Added { id })).any_repeat()  // A release is never deleted.
+    }
+    :blocked(obstacles) => {
+      refused = Refused { error: "the edition can't be released", code: "blocked", obstacles }
+      http.json(409, json.encode(refused))
+    }
+  }
+}
+
+fn save(
+  edit tx: Tx,
+  editor: Editor,
+  manual: Name,
+  machine: Name,
+  language: Language,
+  ready: Releasable,
+) -> Int {
+  row.required(tx.execute_one<Int>("""
+    insert into {access.releases_to_add(editor)} (manual, machine, language, text, outdated, released_by)
+    values ({manual}, {machine}, {language}, {ready.text}, {ready.outdated}::text[],
+      {editor.caller.id}::text::bigint)
+    returning id
+    """))
+}
+
+data Release is Json, Row {
+  id: Int,
+  manual: Name,
+  machine: Name,
+  language: Name,
+  outdated: List<Name>,
+  released_by: Int,
+  released_at: Moment,
+}
+
+data Filter is http.Query { manual: Name? = none, machine: Name? = none, language: Name? = none }
+
+// The newest comes first.
+fn list_releases(_: SignedIn<Text>, filter: Filter, paging: owned.Wanted<100>) -> Page<Release> {
+  var rows = access.releases()
+  if filter.manual is some(manual) { rows = rows.where("manual = {manual}") }
+  if filter.machine is some(machine) { rows = rows.where("machine = {machine}") }
+  if filter.language is some(language) { rows = rows.where("language = {language}") }
+  db.page<Release>(rows, "id desc", paging.page())
+}
+
+fn show_release(_: SignedIn<Text>, id: Int) -> Release {
+  error.found(db.find<Release>(access.releases(), id))
+}
+
+fn show_text(_: SignedIn<Text>, id: Int) -> http.Response {
+  http.text(200, error.found(db.one<Text>("select text from {access.releases()} where id = {id}")))
+}
