@@ -24,6 +24,23 @@ pub fn one_edition(edit tx: Tx, manual: Name, machine: Name, language: Name) -> 
   catalog_of(edit tx, [Plan { manual, root: found.root, options }], language)
 }
 
+// The catalog has a plan for each edition that's published in the language.
+pub fn whole_language(edit tx: Tx, language: Name) -> Catalog {
+  published =
+    tx.all<manuals.Manual>("select * from {access.manuals()} where {language} = any(languages)")
+  options =
+    machines.options_of(edit tx, names.distinct(published.flat_map(manual => manual.machines)))
+
+  var plans = List<Plan>()
+  for manual in published {
+    for machine in manual.machines {
+      plans.push(Plan { manual: manual.name, root: manual.root, options: options[machine] })
+    }
+  }
+
+  catalog_of(edit tx, plans, language)
+}
+
 fn catalog_of(edit tx: Tx, take plans: List<Plan>, language: Name) -> Catalog {
   sources = modules_under(edit tx, plans.map(plan => plan.root))
   translations = translations_of(edit tx, sources.keys(), language)

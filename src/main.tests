@@ -314,3 +314,26 @@ test "a retry doesn't release twice, even if a reply is lost" {
     expect eva.get("/releases/{id}/text").body == basic_in_french
   })
 }
+
+test "the translation that holds up the most manuals comes first" {
+  with_server(() => {
+    Team { eva, tom } = set_up_service_manual()
+    expect tom.get("/translation-jobs/fr").json_at("jobs") == "[]"
+
+    _ = eva.put("/manuals/card", `{"root":"hot","machines":["basic"],"languages":["fr","it"]}`)
+    _ = eva.put("/manuals/label", `{"root":"beam","machines":["pro"],"languages":["de"]}`)
+    _ = write_module(eva, "beam", "warning", one_paragraph("Laserstrahlung!"))
+    _ = write_module(eva, "hot", "warning", one_paragraph("Sehr heiß!"))
+
+    hot = `{"module":"hot","manuals_held_up":2,"editions_held_up":3,"manuals":["card","service"]}`
+    beam = `{"module":"beam","manuals_held_up":1,"editions_held_up":1,"manuals":["service"]}`
+    expect tom.get("/translation-jobs/fr").json_at("jobs") == "[{hot},{beam}]"
+    expect tom.get("/manuals/service/editions/pro/fr").json_at("translation_jobs")
+      == "[{hot},{beam}]"
+    expect tom.get("/manuals/service/editions/basic/fr").json_at("translation_jobs") == "[{hot}]"
+    expect tom.get("/translation-jobs/it").json_at("jobs.0.manuals") == `["card"]`
+
+    _ = translate(tom, "hot", "fr", `{"p":"Très chaud !"}`)
+    expect tom.get("/translation-jobs/fr").json_at("jobs") == "[{beam}]"
+  })
+}

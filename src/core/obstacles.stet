@@ -22,3 +22,9 @@ pub data Untranslated { module: Text, reason: Gap }
 // Why a line has no words that may be printed. `incomplete` is for ordinary text whose translation
 // was made before the passage was added, or before its references changed.
 pub type Gap = missing | outdated_warning | incomplete
+
+pub fn modules_to_translate(obstacles: [Obstacle]) -> Set<Text> {
+  Set.of(obstacles.filter_map(obstacle => {
+    if obstacle is :needs_translation(needed) { some(needed.module) } else { none }
+  }))
+}
