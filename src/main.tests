@@ -337,3 +337,52 @@ test "the translation that holds up the most manuals comes first" {
     expect tom.get("/translation-jobs/fr").json_at("jobs") == "[{beam}]"
   })
 }
+
+test "each role may do its own work and that of the roles below, and a stranger nothing" {
+  with_server(() => {
+    Team { eva, tom } = set_up_service_manual()
+    id = release(eva, "basic", "de").int_at("id")
+    by_rank = [add_account("rita", "reader"), tom, eva, admin()]
+
+    for path in [
+      "/options",
+      "/machines",
+      "/machines/pro",
+      "/modules",
+      "/modules/hot",
+      "/modules/hot/translations/fr",
+      "/manuals",
+      "/manuals/service",
+      "/manuals/service/editions/pro/fr",
+      "/translation-jobs/fr",
+      "/releases",
+      "/releases/{id}",
+      "/releases/{id}/text",
+    ] {
+      expect anonymous().get(path).status() == 401
+      expect by_rank[0].get(path).status() == 200
+    }
+
+    for write in 0..8 {
+      expect try_write(anonymous(), write, 0).1.status() == 401
+      for rank, client in by_rank {
+        (least_rank, reply) = try_write(client, write, rank)
+        expect if rank < least_rank { reply.status() == 403 } else { reply.status() < 300 }
+      }
+    }
+  })
+}
+
+// Sends one of the requests that write, and returns the least rank that may send it.
+fn try_write(client: TestClient, which: Int, variant: Int) -> (Int, Reply) {
+  match which {
+    0 => (1, client.put("/modules/hot/translations/it", translation_body(1, `{"p":"Caldo!"}`)))
+    1 => (2, client.put("/options/pump", `{"description":"Pumpe"}`))
+    2 => (2, client.put("/machines/mini", `{"options":[]}`))
+    3 => (2, client.put("/modules/new-{variant}", module_body(0, "text", "[]")))
+    4 => (2, client.put("/manuals/card", `{"root":"hot","machines":[],"languages":[]}`))
+    5 => (2, release(client, "basic", "de"))
+    6 => (3, client.post("/accounts", `{"name":"udo","role":"admin"}`))
+    else => (3, client.post("/accounts/4/token", ""))
+  }
+}
