@@ -1,0 +1,276 @@
+// Compares editions and jobs with a slow model of the rules in SPEC.md and NOTES.md, over random
+// histories of edits and translations. The model shares only the types of its inputs with the code.
+import random { Rng }
+import ./content { Block, Condition, Include, Paragraph, Section }
+import ./jobs
+import ./obstacles { Obstacle }
+import ./prose { Prose }
+
+const module_names: List<Name> = ["m0", "m1", "m2", "m3", "m4"]
+const labels: List<Name> = ["x", "y"]
+
+// ## The model
+
+// For each module, the passages that the translator last saw, as (id, German).
+type Seen = Map<Name, List<(Text, Text)>>
+
+data Shown { module: Text, id: Text, german: Text, in_warning: Bool, depth: Int?, label: Text? }
+
+fn all_passages(blocks: [Block]) -> List<(Text, Text)> {
+  var found = List<(Text, Text)>()
+  for block in blocks {
+    if block is :paragraph(p) { found.push((p.id, p.text)) }
+    if block is :section(s) {
+      found.append([(copy s.id, copy s.title)] + all_passages(s.blocks))
+    }
+  }
+
+  found
+}
+
+fn applies(when: Condition?, options: Set<Name>) -> Bool {
+  condition = when else return true
+  options.has_all(Set.of(condition.all_of))
+    and not options.has_any(Set.of(condition.none_of))
+    and (condition.any_of.size == 0 or options.has_any(Set.of(condition.any_of)))
+}
+
+data Expansion { shown: List<Shown> = [], problems: Set<Text> = Set() }
+
+fn Expansion.visit(
+  edit self,
+  catalog: Catalog,
+  plan: Plan,
+  path: List<Name>,
+  blocks: [Block],
+  depth: Int,
+) {
+  module = path[path.size - 1]
+  in_warning = path.any(name => catalog.modules[name].kind == :warning)
+  for block in blocks {
+    match block {
+      :paragraph(p) if applies(p.when, plan.options) => {
+        @shown.push(Shown {
+          module,
+          id: p.id,
+          german: p.text,
+          in_warning,
+          depth: none,
+          label: none,
+        })
+      }
+      :section(s) if applies(s.when, plan.options) => {
+        @shown.push(Shown { module, id: s.id, german: s.title, in_warning, depth, label: s.label })
+        @visit(catalog, plan, path, s.blocks, depth + 1)
+      }
+      :include(i) if applies(i.when, plan.options) => {
+        if path.has(i.module) {
+          @problems.add("cycle {i.module}")
+        } else if catalog.modules.get(i.module) is some(inner) {
+          @visit(catalog, plan, path + [i.module], inner.blocks, depth)
+        } else {
+          @problems.add("no module {i.module}")
+        }
+      }
+      else => {}
+    }
+  }
+}
+
+// Counts back, at each depth, over the sections since the last one that's further out.
+fn number_at(shown: [Shown], at: Size) -> Text {
+  depths = shown[..at + 1].filter_map(line => line.depth)
+  var parts = List<Text>()
+  for depth in 0..=depths[depths.size - 1] {
+    since = (depths.find_last_where(other => other < depth) else -1) + 1
+    parts.push("{depths[since..].count(other => other == depth)}")
+  }
+
+  parts.join(".")
+}
+
+fn in_french(german: Str) -> Prose { "fr({german})" }
+
+data Expected { text: Text, problems: Set<Text>, outdated: Set<Text> }
+
+fn model_edition(catalog: Catalog, seen: Seen, plan: Plan) -> Expected {
+  var expansion = Expansion {}
+  expansion.visit(catalog, plan, [plan.root], catalog.modules[plan.root].blocks, 0)
+  Expansion { shown, problems: found } = expansion
+
+  var problems = found, outdated = Set<Text>(), printed = List<Text>()
+  for at, line in shown {
+    passages = seen.get(line.module) else []
+    is_current = passages == all_passages(catalog.modules[line.module].blocks)
+    earlier = passages.first_where(passage => passage.0 == line.id)
+
+    var words: Text = line.german
+    if earlier is some((_, german))
+        and (is_current or not line.in_warning)
+        and labels.all(label => german.count("[[{label}]]") == line.german.count("[[{label}]]")) {
+      words = in_french(german)
+      if not is_current { outdated.add(line.module) }
+    } else {
+      problems.add("translate {line.module}")
+    }
+
+    for label in labels.filter(label => words.contains("[[{label}]]")) {
+      if shown.count(other => other.label == label) != 1 {
+        problems.add("reference {line.module} {line.id} {label}")
+      } else if shown.find_where(other => other.label == label) is some(target) {
+        words = words.replace("[[{label}]]", number_at(shown, target))
+      }
+    }
+
+    number = if line.depth is none { "" } else { "{number_at(shown, at)} " }
+    printed.push("{number}{if line.in_warning { "⚠ " } else { "" }}{words}\n")
+  }
+
+  Expected { text: printed.join("\n"), problems, outdated }
+}
+
+// ## Random histories
+
+fn pick(edit rng: Rng, choices: [Name]) -> Name { choices[rng.below(choices.size)] }
+
+fn some_options(edit rng: Rng) -> List<Name> {
+  var options = List<Name>()
+  for option in ["laser", "pump"] {
+    if rng.below(3) == 0 { options.push(option) }
+  }
+
+  options
+}
+
+// The ids follow the positions, so an edit often gives an old id new words.
+fn random_blocks(edit rng: Rng, module: Int, id_prefix: Str) -> List<Block> {
+  var blocks = List<Block>()
+  for position in 0..1 + rng.below(3) {
+    id: Name = "{id_prefix}{position}"
+    reference = if rng.below(6) == 0 { " [[{pick(edit rng, labels)}]]" } else { "" }
+    words: Prose = "Wort{rng.below(2)}{reference}"
+    when = if rng.below(4) > 0 {
+      none
+    } else {
+      some(Condition {
+        all_of: some_options(edit rng),
+        any_of: some_options(edit rng),
+        none_of: some_options(edit rng),
+      })
+    }
+
+    kind = rng.below(3)
+    if kind == 0 and id_prefix.size < 3 {
+      label = if rng.below(2) == 0 { some(pick(edit rng, labels)) } else { none }
+      inner = random_blocks(edit rng, module, id)
+      blocks.push(:section(Section { id, title: words, label, when, blocks: inner }))
+    } else if kind == 1 and module < 4 {
+      // Most includes lead onward. The others can make a cycle, or name m5, which is missing.
+      target = if rng.below(16) == 0 { rng.below(6) } else { module + 1 + rng.below(4 - module) }
+      blocks.push(:include(Include { module: "m{target}", when }))
+    } else {
+      blocks.push(:paragraph(Paragraph { id, text: words, when }))
+    }
+  }
+
+  blocks
+}
+
+fn edit_module(edit rng: Rng, edit catalog: Catalog, module: Int) {
+  kind: content.Kind = if rng.below(4) == 0 { :warning } else { :text }
+  catalog.modules[module_names[module]] = Content {
+    kind,
+    blocks: random_blocks(edit rng, module, "p"),
+  }
+}
+
+fn translate(edit catalog: Catalog, edit seen: Seen, name: Name) {
+  passages = all_passages(catalog.modules[name].blocks)
+  texts = Map.of(passages, ((id, german)) => (Name(id), in_french(german)))
+  catalog.translations[name] = translation.of(catalog.modules[name], texts)
+  seen[name] = passages
+}
+
+// ## The comparison
+
+fn as_problem(obstacle: Obstacle) -> Text {
+  match obstacle {
+    :missing_module(missing) => "no module {missing.module}"
+    :include_cycle(cycle) => "cycle {cycle.module}"
+    :broken_reference(it) | :ambiguous_reference(it) =>
+      "reference {it.module} {it.passage} {it.label}"
+    :needs_translation(needed) => "translate {needed.module}"
+    :too_large => "too large"
+  }
+}
+
+// Returns the verdict of each plan.
+fn compare(catalog: Catalog, seen: Seen) -> List<Verdict> {
+  expected = catalog.plans.map(plan => model_edition(catalog, seen, plan))
+  verdicts = catalog.plans.map(plan => catalog.assemble(plan))
+  for at, verdict in verdicts {
+    match verdict {
+      :blocked(found) =>
+        expect not found.is_empty() and Set.of(found.map(as_problem)) == expected[at].problems
+      :ready(ready) => expect expected[at]
+        == Expected { text: ready.text, problems: Set(), outdated: Set.of(ready.outdated) }
+    }
+  }
+
+  var queue = List<(Int, Int, Text)>()
+  for name in module_names {
+    var waiting = List<Name>()
+    for at, plan in catalog.plans {
+      if expected[at].problems.has("translate {name}") { waiting.push(plan.manual) }
+    }
+
+    if waiting.size > 0 or expected.any(edition => edition.outdated.has(name)) {
+      queue.push((-Set.of(waiting).size, -waiting.size, name))
+    }
+  }
+
+  expect jobs.ranked(catalog).map(job => (-job.manuals_held_up, -job.editions_held_up, job.module))
+    == queue.sorted()
+  verdicts
+}
+
+fn run_history(seed: u64) -> List<Verdict> {
+  var rng = random.new(seed), seen = Seen(), verdicts = List<Verdict>()
+  var catalog = Catalog { language: "fr", plans: [], modules: Map(), translations: Map() }
+  for root in ["m0", "m0", "m0", "m1", "m1", "m3"] {
+    catalog.plans.push(Plan { manual: root, root, options: Set.of(some_options(edit rng)) })
+  }
+
+  for module in 0..module_names.size { edit_module(edit rng, edit catalog, module) }
+  for _ in 0..30 {
+    module = rng.below(module_names.size)
+    if rng.below(4) == 0 {
+      edit_module(edit rng, edit catalog, module)
+    } else {
+      translate(edit catalog, edit seen, module_names[module])
+    }
+
+    verdicts.append(compare(catalog, seen))
+  }
+
+  verdicts
+}
+
+test "editions and jobs agree with the model, over histories that reach every outcome" {
+  set_time_limit(120s)
+  var verdicts = List<Verdict>()
+  for seed in 0..200 { verdicts.append(run_history(u64(seed))) }
+
+  ready = verdicts.filter_map(verdict => if verdict is :ready(it) { some(it) } else { none })
+  expect ready.count(it => it.text.contains("⚠")) >= 100
+  expect ready.count(it => not it.outdated.is_empty()) >= 100
+  expect ready.count(it => it.text.contains(" 1.1)")) >= 10  // A reference to a subsection.
+
+  found = verdicts.flat_map(verdict => if verdict is :blocked(all) { copy all } else { [] })
+  expect found.any(it => it is :missing_module(_)) and found.any(it => it is :include_cycle(_))
+  expect found.any(it => it is :broken_reference(_))
+    and found.any(it => it is :ambiguous_reference(_))
+  for reason in obstacles.Gap.all {
+    expect found.any(it => it is :needs_translation(needed) and needed.reason == reason)
+  }
+}
