@@ -9,8 +9,10 @@ import ./core/obstacles { Obstacle }
 import ./loading
 
 pub fn add_routes(edit router: http.Router<Text>) {
-  router.read("GET /manuals/:manual/editions/:machine/:language", show_edition)
-  router.read("GET /translation-jobs/:language", list_jobs)
+  router.with(loading.limits, group => {
+    group.read("GET /manuals/:manual/editions/:machine/:language", show_edition)
+    group.read("GET /translation-jobs/:language", list_jobs)
+  })
 }
 
 type Preview = ready(Ready) | blocked(Blocked)

@@ -3,6 +3,7 @@ import error
 import json
 import sql { Row }
 import server/db { Tx }
+import server/http
 import ./access
 import ./core/catalog { Catalog, Plan }
 import ./core/content { Content }
@@ -13,6 +14,10 @@ import ./machines
 import ./manuals
 import ./modules
 
+// For the routes that read a catalog. The largest edition is read and assembled in about a quarter
+// of a second, and a whole language can hold far more than one edition.
+pub const limits = http.Options { cpu: 2s, memory: 1 << 30, time_limit: 60s }
+
 // The catalog has one plan. Fails with 404 unless the manual lists that machine and that language.
 pub fn one_edition(edit tx: Tx, manual: Name, machine: Name, language: Name) -> Catalog {
   found = manuals.find(edit tx, manual)
@@ -20,21 +25,18 @@ pub fn one_edition(edit tx: Tx, manual: Name, machine: Name, language: Name) -> 
     fail error.not_found("the manual isn't published for that machine and language")
   }
 
-  options = machines.options_of(edit tx, [machine])[machine]
-  catalog_of(edit tx, [Plan { manual, root: found.root, options }], language)
+  catalog_of(edit tx, [Plan { manual, root: found.root, machine }], language)
 }
 
 // The catalog has a plan for each edition that's published in the language.
 pub fn whole_language(edit tx: Tx, language: Name) -> Catalog {
   published =
     tx.all<manuals.Manual>("select * from {access.manuals()} where {language} = any(languages)")
-  options =
-    machines.options_of(edit tx, names.distinct(published.flat_map(manual => manual.machines)))
 
   var plans = List<Plan>()
   for manual in published {
     for machine in manual.machines {
-      plans.push(Plan { manual: manual.name, root: manual.root, options: options[machine] })
+      plans.push(Plan { manual: manual.name, root: manual.root, machine })
     }
   }
 
@@ -42,9 +44,10 @@ pub fn whole_language(edit tx: Tx, language: Name) -> Catalog {
 }
 
 fn catalog_of(edit tx: Tx, take plans: List<Plan>, language: Name) -> Catalog {
+  options = machines.options_of(edit tx, names.distinct(plans.map(plan => plan.machine)))
   sources = modules_under(edit tx, plans.map(plan => plan.root))
   translations = translations_of(edit tx, sources.keys(), language)
-  Catalog { language, plans, modules: sources, translations }
+  Catalog { language, plans, options, modules: sources, translations }
 }
 
 // Follows includes a level at a time, whatever their conditions, as deep as an outline can go.

@@ -8,13 +8,17 @@ import server/owned
 import server/row
 import server/verbs { Verbs }
 import ./access { Editor }
+import ./core/catalog { Plan }
 import ./core/edition { Releasable }
 import ./core/names { Language, Name }
 import ./core/obstacles { Obstacle }
 import ./loading
 
 pub fn add_routes(edit router: http.Router<Text>) {
-  router.change("POST /manuals/:manual/editions/:machine/:language/releases", release)
+  router.with(loading.limits, group => {
+    group.change("POST /manuals/:manual/editions/:machine/:language/releases", release)
+  })
+
   router.read("GET /releases", list_releases)
   router.read("GET /releases/:id", show_release)
   router.read("GET /releases/:id/text", show_text)
@@ -33,9 +37,10 @@ fn release(
   language: Language,
 ) -> http.Response {
   catalog = loading.one_edition(edit tx, manual, machine, language)
-  match catalog.assemble(catalog.plans[0]) {
+  plan = catalog.plans[0]
+  match catalog.assemble(plan) {
     :ready(ready) => {
-      id = save(edit tx, editor, manual, machine, language, ready)
+      id = save(edit tx, editor, plan, language, ready)
       http.json(201, json.encode(Added { id })).any_repeat()  // A release is never deleted.
     }
     :blocked(obstacles) => {
@@ -45,17 +50,10 @@ fn release(
   }
 }
 
-fn save(
-  edit tx: Tx,
-  editor: Editor,
-  manual: Name,
-  machine: Name,
-  language: Language,
-  ready: Releasable,
-) -> Int {
+fn save(edit tx: Tx, editor: Editor, plan: Plan, language: Name, ready: Releasable) -> Int {
   row.required(tx.execute_one<Int>("""
     insert into {access.releases_to_add(editor)} (manual, machine, language, text, outdated, released_by)
-    values ({manual}, {machine}, {language}, {ready.text}, {ready.outdated}::text[],
+    values ({plan.manual}, {plan.machine}, {language}, {ready.text}, {ready.outdated}::text[],
       {editor.caller.id}::text::bigint)
     returning id
     """))

@@ -2,21 +2,25 @@
 import ./content { Content }
 import ./edition { Verdict }
 import ./names { Name }
-import ./outline
+import ./outline { Outline }
 import ./translation { Translation }
 import ./wording { Wording }
 
 pub data Catalog {
   language: Name,
   plans: List<Plan>,
+  options: Map<Name, Set<Name>>,  // By machine.
   modules: Map<Name, Content>,
   translations: Map<Name, Translation>,
 }
 
 // One manual for one machine.
-pub data Plan { manual: Name, root: Name, options: Set<Name> }
+pub data Plan { manual: Name, root: Name, machine: Name }
 
-pub fn Catalog.assemble(self, plan: Plan) -> Verdict {
-  expanded = outline.expand(@modules, plan.root, plan.options)
-  edition.assemble(expanded, Wording(@language, @modules, @translations))
+pub fn Catalog.expand(self, plan: Plan) -> Outline {
+  outline.expand(@modules, plan.root, @options[plan.machine])
 }
+
+pub fn Catalog.wording(self) -> Wording { Wording(@language, @modules, @translations) }
+
+pub fn Catalog.assemble(self, plan: Plan) -> Verdict { edition.assemble(@expand(plan), @wording()) }

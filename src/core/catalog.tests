@@ -45,11 +45,12 @@ fn Expansion.visit(
   blocks: [Block],
   depth: Int,
 ) {
+  options = catalog.options[plan.machine]
   module = path[path.size - 1]
   in_warning = path.any(name => catalog.modules[name].kind == :warning)
   for block in blocks {
     match block {
-      :paragraph(p) if applies(p.when, plan.options) => {
+      :paragraph(p) if applies(p.when, options) => {
         @shown.push(Shown {
           module,
           id: p.id,
@@ -59,11 +60,11 @@ fn Expansion.visit(
           label: none,
         })
       }
-      :section(s) if applies(s.when, plan.options) => {
+      :section(s) if applies(s.when, options) => {
         @shown.push(Shown { module, id: s.id, german: s.title, in_warning, depth, label: s.label })
         @visit(catalog, plan, path, s.blocks, depth + 1)
       }
-      :include(i) if applies(i.when, plan.options) => {
+      :include(i) if applies(i.when, options) => {
         if path.has(i.module) {
           @problems.add("cycle {i.module}")
         } else if catalog.modules.get(i.module) is some(inner) {
@@ -236,9 +237,17 @@ fn compare(catalog: Catalog, seen: Seen) -> List<Verdict> {
 
 fn run_history(seed: u64) -> List<Verdict> {
   var rng = random.new(seed), seen = Seen(), verdicts = List<Verdict>()
-  var catalog = Catalog { language: "fr", plans: [], modules: Map(), translations: Map() }
-  for root in ["m0", "m0", "m0", "m1", "m1", "m3"] {
-    catalog.plans.push(Plan { manual: root, root, options: Set.of(some_options(edit rng)) })
+  var catalog = Catalog {
+    language: "fr",
+    plans: [],
+    options: Map(),
+    modules: Map(),
+    translations: Map(),
+  }
+
+  for at, root in ["m0", "m0", "m0", "m1", "m1", "m3"] {
+    catalog.options["machine-{at}"] = Set.of(some_options(edit rng))
+    catalog.plans.push(Plan { manual: root, root, machine: "machine-{at}" })
   }
 
   for module in 0..module_names.size { edit_module(edit rng, edit catalog, module) }

@@ -25,7 +25,8 @@ pub data Section {
 pub data Include { module: Name, when: Condition? = none }
 
 // The machine must have all of `all_of`, none of `none_of`, and one of `any_of` if that lists some.
-pub data Condition { all_of: List<Name> = [], any_of: List<Name> = [], none_of: List<Name> = [] }
+pub data Condition { all_of: Options = [], any_of: Options = [], none_of: Options = [] }
+pub type Options = List<Name> where it.size <= 50
 
 pub fn Condition.holds(self, options: Set<Name>) -> Bool {
   @all_of.all(option => options.has(option))

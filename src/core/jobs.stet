@@ -16,11 +16,10 @@ pub data Job is Json {
 // Returns a job for each module whose words are lacking or outdated in one of the catalog's
 // editions.
 pub fn ranked(catalog: Catalog) -> List<Job> {
-  wording = Wording(catalog.language, catalog.modules, catalog.translations)
+  wording = catalog.wording()
   var waiting = Map<Text, List<Name>>()  // By module, the manual of each edition that it holds up.
   for plan in catalog.plans {
-    expanded = outline.expand(catalog.modules, plan.root, plan.options)
-    for module, holds_up in to_translate(expanded, wording) {
+    for module, holds_up in to_translate(catalog.expand(plan), wording) {
       edit editions = waiting.get_or_insert(module, [])
       if holds_up { editions.push(plan.manual) }
     }

@@ -2,16 +2,15 @@ import ./catalog { Plan }
 import ./samples { include, only_with, paragraph, text, warning }
 import ./translation
 
-fn plan(manual: Name, options: [Name]) -> Plan {
-  Plan { manual, root: manual, options: Set.of(options) }
-}
+fn plan(manual: Name, machine: Name) -> Plan { Plan { manual, root: manual, machine } }
 
 // Manual "a" is published for three machines, and "b" for one. Nothing is translated.
 fn two_manuals() -> Catalog {
   said = warning([paragraph("p", "Achtung")])
   Catalog {
     language: "fr",
-    plans: [plan("a", []), plan("a", []), plan("a", ["laser"]), plan("b", [])],
+    plans: [plan("a", "mini"), plan("a", "basic"), plan("a", "pro"), plan("b", "basic")],
+    options: Map.of_pairs([("mini", Set()), ("basic", Set()), ("pro", Set.of(["laser"]))]),
     modules: Map.of_pairs([
       (
         "a",

@@ -21,14 +21,13 @@ pub const german: Str = "de"
 // A language tag in lower case, such as "fr" or "pt-br".
 fn is_language(text: Str) -> Bool {
   (primary, _) = text.cut('-')
-  is_name(text)
-    and 2 <= primary.size <= 3
-    and primary.bytes.all(byte => byte.is_letter())
+  2 <= primary.size <= 3
+    and primary.bytes.all(byte => byte is 'a'..='z')
     and not text.has('_')
     and text.split('-').all(part => not part.is_empty())
 }
 
-pub type Language = Text where is_language(it), "must be a lower-case tag, such as fr or pt-br"
+pub type Language = Name where is_language(it), "must be a lower-case tag, such as fr or pt-br"
 pub type ForeignLanguage = Language where it != german
 
 expect is_language(each("fr", "pt-br", "es-419", "fil"))

@@ -53,6 +53,7 @@ type Place { number_prefix: Text = "", is_warning: Bool = false, level: Int = 0 
 // `sections` counts the sections so far at this level, which an included module's continue.
 fn Walk.include(edit self, name: Str, place: Place, edit sections: Int) {
   from name
+  decreases (max(max_levels + 1 - place.level, 0), 0)
 
   if place.level >= max_levels { fail TooLarge {} }
   if @open_modules.has(name) {
@@ -68,6 +69,8 @@ fn Walk.include(edit self, name: Str, place: Place, edit sections: Int) {
   is_warning = place.is_warning or module.kind is :warning
   inside = Place { number_prefix: place.number_prefix, is_warning, level: place.level + 1 }
   @open_modules.push(name)
+
+  // allow(deep-input): it stops at max_levels
   @add_blocks(name, module.blocks, inside, edit sections)
   _ = @open_modules.pop()
 }
@@ -78,6 +81,7 @@ fn Walk.inclusion_of(self, name: Str) -> Inclusion {
 
 fn Walk.add_blocks(edit self, module: Str, blocks: [Block], place: Place, edit sections: Int) {
   from module, blocks
+  decreases (max(max_levels + 1 - place.level, 0), 1)
 
   @blocks_seen += blocks.size
   if @blocks_seen > max_blocks or place.level > max_levels { fail TooLarge {} }

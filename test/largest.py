@@ -1,0 +1,161 @@
+#!/usr/bin/env python3
+"""Runs the built server on a large catalog, and on the largest editions that the limits allow."""
+import http.client
+import json
+import os
+import subprocess
+import time
+
+TOKEN = "the-token-of-the-admin-in-this-test"
+PORT = int(os.environ["PORT"])
+
+
+def call(method, path, body=None, status=(200, 204)):
+    connection = http.client.HTTPConnection("127.0.0.1", PORT, timeout=60)
+    headers = {"authorization": f"Bearer {TOKEN}", "content-type": "application/json"}
+    started = time.monotonic()
+    connection.request(method, path, body and json.dumps(body, separators=(",", ":")), headers)
+    reply = connection.getresponse()
+    text = reply.read().decode()
+    connection.close()
+    if method != "PUT":
+        print(f"{time.monotonic() - started:6.2f} s {len(text):9} characters  {method} {path}")
+    assert reply.status in status, (method, path, reply.status, text[:300])
+    return json.loads(text) if "json" in reply.getheader("content-type", "") else text
+
+
+def write(name, blocks, kind="text", base=0):
+    call("PUT", f"/modules/{name}", {"base_revision": base, "kind": kind, "blocks": blocks})
+
+
+def translate(name, texts):
+    call("PUT", f"/modules/{name}/translations/fr", {"source_revision": 1, "texts": texts})
+
+
+def publish(name, machines, languages):
+    call("PUT", f"/manuals/{name}", {"root": name, "machines": machines, "languages": languages})
+
+
+def paragraph(id, text):
+    return {"type": "paragraph", "id": id, "text": text}
+
+
+def include(module, **more):
+    return {"type": "include", "module": module, **more}
+
+
+def release(manual, machine, language):
+    """Releases an edition, and returns its text, which has to be the preview's."""
+    edition = f"/manuals/{manual}/editions/{machine}/{language}"
+    preview = call("GET", edition)
+    id = call("POST", f"{edition}/releases", status=[201])["id"]
+    text = call("GET", f"/releases/{id}/text")
+    assert text == preview["text"]
+    return text
+
+
+def large_catalog():
+    """100 manuals for 10 machines each. Each has 200 of 1,000 procedures, or about 200 pages."""
+    machines = [f"machine-{i}" for i in range(10)]
+    for i, machine in enumerate(machines):
+        call("PUT", f"/options/option-{i}", {"description": ""})
+        call("PUT", f"/machines/{machine}", {"options": [f"option-{i}"]})
+
+    for i in range(50):
+        write(f"warning-{i}", [paragraph("p", f"Gefahr {i}")], "warning")
+        translate(f"warning-{i}", {"p": f"Danger {i}"})
+
+    ids = [f"p{i}" for i in range(12)]
+    for i in range(1000):
+        blocks = [paragraph(id, "Schraube anziehen. " * 10 + "[[safety]]") for id in ids]
+        blocks.append(include(f"warning-{i // 20}"))
+        write(f"job-{i}", [{"type": "section", "id": "s", "title": "Arbeit", "blocks": blocks}])
+        translate(f"job-{i}", {"s": "Travail"} | {id: "Serrer la vis. " * 12 + "[[safety]]" for id in ids})
+
+    for i in range(100):
+        blocks = [{"type": "section", "id": "s", "title": "Sicherheit", "label": "safety"}]
+        blocks += [include(f"job-{(i * 10 + j) % 1000}", when={"none_of": [f"option-{j % 10}"]})
+                   for j in range(200)]
+        write(f"manual-{i}", blocks)
+        translate(f"manual-{i}", {"s": "Sécurité"})
+        publish(f"manual-{i}", machines, ["de", "fr"])
+
+    assert release("manual-0", "machine-0", "fr").count("Travail") == 180
+    write("warning-3", [paragraph("p", "Große Gefahr")], "warning", base=1)
+    jobs = call("GET", "/translation-jobs/fr")["jobs"]
+    assert [(job["module"], job["manuals_held_up"], job["editions_held_up"]) for job in jobs] == [
+        ("warning-3", 21, 210)
+    ]
+    assert call("GET", "/manuals/manual-0/editions/machine-0/fr")["translation_jobs"] == jobs
+    call("POST", "/manuals/manual-0/editions/machine-0/fr/releases", status=[409])
+
+
+def largest_editions():
+    """Nearly 200,000 blocks, with nearly 4 MB of German and 16 MB of French."""
+    title = "[[top]] und Titel 20"
+    sections = [{"type": "section", "id": f"s{i}", "title": title} for i in range(3999)]
+    write("many", sections)
+    translate("many", {section["id"]: "[[top]]" + "x" * 71 for section in sections})
+    top = {"type": "section", "id": "s", "title": "Oben", "label": "top"}
+    write("huge", [top] + [include("many")] * 49)
+    translate("huge", {"s": "Haut"})
+    publish("huge", ["machine-0"], ["de", "fr"])
+    assert release("huge", "machine-0", "de").endswith("\n\n195952 1 und Titel 20\n")
+    assert len(release("huge", "machine-0", "fr")) > 15_000_000
+
+    # Every one of the references is now broken.
+    write("huge", [include("many")] * 49, base=1)
+    assert len(call("GET", "/manuals/huge/editions/machine-0/de")["obstacles"]) == 3999
+
+    write("huge", [top] + [include("many")] * 51, base=2)
+    assert call("GET", "/manuals/huge/editions/machine-0/de")["obstacles"] == [{"type": "too_large"}]
+
+
+def largest_conditions():
+    """The longest conditions there can be, on as many blocks as there can be."""
+    options = ["option-0"] * 50
+    when = {"all_of": options, "any_of": ["option-1"] * 49 + ["option-0"], "none_of": ["option-2"] * 50}
+    write("empty", [])
+    write("picky", [include("empty", when=when)] * 140)
+    write("fussy", [include("picky")] * 1400)
+    publish("fussy", ["machine-0"], ["de"])
+    assert release("fussy", "machine-0", "de") == ""
+
+    too_long = [include("empty", when={"all_of": options + ["option-0"]})]
+    call("PUT", "/modules/too-picky", {"kind": "text", "blocks": too_long}, status=[400])
+
+
+def deepest_includes():
+    for level in range(48):
+        write(f"level-{level}", [include(f"level-{level + 1}")])
+    write("level-48", [paragraph("p", "Unten")])
+    publish("level-1", ["machine-0"], ["de"])
+    publish("level-0", ["machine-0"], ["de"])
+    assert release("level-1", "machine-0", "de") == "Unten\n"
+    assert call("GET", "/manuals/level-0/editions/machine-0/de")["state"] == "blocked"
+
+
+def main():
+    settings = os.environ | {"ADMIN_TOKEN": TOKEN}
+    with open("server.log", "w") as log:
+        server = subprocess.Popen([os.environ["PROGRAM"]], env=settings, stdout=log, stderr=log)
+    try:
+        deadline = time.monotonic() + 60
+        while True:
+            try:
+                call("GET", "/options")
+                break
+            except ConnectionError:
+                assert server.poll() is None and time.monotonic() < deadline, "the server didn't start"
+                time.sleep(0.1)
+
+        large_catalog()
+        largest_editions()
+        largest_conditions()
+        deepest_includes()
+    finally:
+        server.terminate()
+        server.wait()
+
+
+main()
