@@ -282,25 +282,28 @@ test "an outdated warning stops a release until it's translated, and outdated te
 test "a release that races with an edit and its translation has one whole version, or is refused" {
   with_server(() => {
     Team { eva, tom } = set_up_service_manual()
-    replies = tasks.map_index(4, i => {
-      if i > 0 {
-        wait(1ms * (i - 1))
-        return release(eva, "basic", "fr")
-      }
 
+    // Releases are sent before, with, between and after the two writes, at 2 s and 4 s.
+    replies = tasks.map_index(6, i => {
+      wait(1s * i)
+      if i > 0 { return release(eva, "basic", "fr") }
+
+      wait(2s)
       _ = eva.put("/modules/hot", module_body(1, "warning", one_paragraph("Sehr heiß!")))
+      wait(2s)
       tom.put("/modules/hot/translations/fr", translation_body(2, `{"p":"Très chaud !"}`))
     })
 
     expect replies[0].status() == 204
-    for reply in replies[1..] {
-      if reply.status() == 409 {
-        expect reply.text_at("obstacles.0.reason") == "outdated_warning"
-      } else {
-        text = eva.get("/releases/{reply.int_at("id")}/text").body
-        expect text == basic_in_french or text == basic_in_french.replace("Chaud", "Très chaud")
-      }
-    }
+    outcomes = replies[1..].map(reply => {
+      if reply.status() == 409 { return reply.text_at("obstacles.0.reason") }
+      eva.get("/releases/{reply.int_at("id")}/text").body
+    })
+
+    var in_order = outcomes
+    in_order.dedup()
+    later = basic_in_french.replace("Chaud", "Très chaud")
+    expect in_order == [copy basic_in_french, "outdated_warning", later]
   })
 }
 
