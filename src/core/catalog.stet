@@ -23,4 +23,15 @@ pub fn Catalog.expand(self, plan: Plan) -> Outline {
 
 pub fn Catalog.wording(self) -> Wording { Wording(@language, @modules, @translations) }
 
-pub fn Catalog.assemble(self, plan: Plan) -> Verdict { edition.assemble(@expand(plan), @wording()) }
+pub fn Catalog.assemble(self, plan: Plan) -> Verdict {
+  // No edition is ready with an outdated or missing translation of a warning.
+  claim if result is :ready(_) and @language != "de" {
+    every line in @expand(plan).lines {
+      if line.is_warning or @modules.get(line.module)?.kind == :warning {
+        wording.is_up_to_date(line.module, @modules, @translations)
+      }
+    }
+  }
+
+  edition.assemble(@expand(plan), @wording())
+}

@@ -15,9 +15,17 @@ pub type Releasable { pub readonly text: Text, pub readonly outdated: List<Text>
 
 // The text has a line for each title or paragraph, with an empty line between them.
 pub fn assemble(outline: Outline, wording: Wording) -> Verdict {
+  claim if result is :ready(_) {
+    every line in outline.lines { wording.of(line) is not :lacking(_) }
+  }
+
   targets = Targets(outline.lines)
   var obstacles = Set.of(outline.obstacles), outdated = Set<Text>(), text = ""
   for at, line in outline.lines {
+    invariant if obstacles.is_empty() {
+      every done in outline.lines[..at] { wording.of(done) is not :lacking(_) }
+    }
+
     words = match wording.of(line) {
       :current(current) => current
       :outdated(earlier) => {
@@ -41,6 +49,8 @@ pub fn assemble(outline: Outline, wording: Wording) -> Verdict {
 
 // Adds an obstacle for each reference in `words` that doesn't lead to exactly one section.
 fn print_line(line: Line, words: Str, targets: Targets, edit obstacles: Set<Obstacle>) -> Text {
+  claim obstacles.size >= (old obstacles).size
+
   var printed = ""
   if line.heading is some(heading) { printed.add("{heading.number} ") }
   if line.is_warning { printed.add("⚠ ") }

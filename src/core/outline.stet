@@ -26,7 +26,15 @@ pub fn Line.label(self) -> Str? { (try @heading).label }
 
 pub data Outline { lines: List<Line>, obstacles: List<Obstacle> }
 
+pub spec fn marks_warnings(lines: [Line], modules: Map<Name, Content>) -> Bool {
+  every line in lines {
+    if modules.get(line.module)?.kind == :warning { line.is_warning }
+  }
+}
+
 pub fn expand(modules: Map<Name, Content>, root: Str, options: Set<Name>) -> Outline {
+  claim marks_warnings(result.lines, modules)
+
   var walk = Walk { modules, options }, sections = 0
   walk.include(root, Place {}, edit sections) catch TooLarge(_) {
     return Outline { lines: [], obstacles: [:too_large] }
@@ -54,6 +62,8 @@ type Place { number_prefix: Text = "", is_warning: Bool = false, level: Int = 0 
 fn Walk.include(edit self, name: Str, place: Place, edit sections: Int) {
   from name
   decreases (max(max_levels + 1 - place.level, 0), 0)
+  claim identical(@modules, old @modules)
+  claim if marks_warnings(old @lines, @modules) { marks_warnings(@lines, @modules) }
 
   if place.level >= max_levels { fail TooLarge {} }
   if @open_modules.has(name) {
@@ -82,6 +92,9 @@ fn Walk.inclusion_of(self, name: Str) -> Inclusion {
 fn Walk.add_blocks(edit self, module: Str, blocks: [Block], place: Place, edit sections: Int) {
   from module, blocks
   decreases (max(max_levels + 1 - place.level, 0), 1)
+  proved require if @modules.get(module)?.kind == :warning { place.is_warning }
+  claim identical(@modules, old @modules)
+  claim if marks_warnings(old @lines, @modules) { marks_warnings(@lines, @modules) }
 
   @blocks_seen += blocks.size
   if @blocks_seen > max_blocks or place.level > max_levels { fail TooLarge {} }

@@ -6,11 +6,24 @@ import ./outline { Line }
 import ./prose
 import ./translation { Translation }
 
+// The module's translation was made from exactly the German passages that it has now.
+pub spec fn is_up_to_date(
+  name: Str,
+  modules: Map<Name, Content>,
+  translations: Map<Name, Translation>,
+) -> Bool {
+  translations.get(name) is some(translated)
+    and modules.get(name) is some(source)
+    and translated.german == source.passages()
+}
+
 pub type Wording {
-  is_german: Bool,
-  translations: read Map<Name, Translation>,
+  pub readonly is_german: Bool,
+  pub readonly modules: read Map<Name, Content>,
+  pub readonly translations: read Map<Name, Translation>,
   current: Set<Name>,  // The modules whose translations are current, so each is compared only once.
 }
+  claim every name in @current { is_up_to_date(name, @modules, @translations) }
 
 // `translations` are those in `language`, by module.
 pub fn Wording.new(
@@ -18,19 +31,27 @@ pub fn Wording.new(
   modules: Map<Name, Content>,
   translations: Map<Name, Translation>,
 ) -> Wording {
-  from translations
+  from modules, translations
+  claim result.is_german == (language == "de")
+  claim identical(result.modules, modules) and identical(result.translations, translations)
 
   var current = Set<Name>()
   for name, translated in translations {
     if modules.get(name) is some(source) and translated.is_current(source) { current.add(name) }
   }
 
-  Wording { is_german: language == names.german, translations, current }
+  Wording { is_german: language == names.german, modules, translations, current }
 }
 
 pub type Words = current(Str) | outdated(Str) | lacking(Gap)
 
 pub fn Wording.of(self, line: Line) -> Words {
+  claim if line.is_warning { result is not :outdated(_) }
+  claim if result is :current(words) and not @is_german {
+    is_up_to_date(line.module, @modules, @translations)
+      and @translations[line.module].texts.get(line.id) == words
+  }
+
   if @is_german { return :current(line.german) }
 
   translated = @translations.get(line.module) else return :lacking(:missing)
