@@ -33,5 +33,13 @@ pub fn Catalog.assemble(self, plan: Plan) -> Verdict {
     }
   }
 
+  // In an edition that's ready, no include has failed, and each reference in the words of its
+  // language has exactly one section.
+  claim if result is :ready(_) {
+    @expand(plan).obstacles.is_empty() and every line in @expand(plan).lines {
+      edition.is_printable(@wording().of(line), @expand(plan).lines)
+    }
+  }
+
   edition.assemble(@expand(plan), @wording())
 }

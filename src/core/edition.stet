@@ -2,8 +2,8 @@
 import ./obstacles { Obstacle, Reference, Untranslated }
 import ./outline { Line, Outline }
 import ./prose
-import ./targets { Targets }
-import ./wording { Wording }
+import ./targets { Targets, sections_with }
+import ./wording { Wording, Words }
 
 const max_text_bytes = 16_000_000
 
@@ -13,17 +13,33 @@ pub type Verdict = ready(Releasable) | blocked(List<Obstacle>)
 // printed although they're outdated.
 pub type Releasable { pub readonly text: Text, pub readonly outdated: List<Text> }
 
+// Each reference in `words` has exactly one section among `lines`.
+pub spec fn resolves(words: Str, lines: [Line]) -> Bool {
+  every span in prose.spans(words) {
+    if span is :reference(label) { sections_with(label, lines) == 1 }
+  }
+}
+
+pub spec fn is_printable(words: Words, lines: [Line]) -> Bool {
+  match words {
+    :current(text) | :outdated(text) => resolves(text, lines)
+    :lacking(_) => false
+  }
+}
+
 // The text has a line for each title or paragraph, with an empty line between them.
 pub fn assemble(outline: Outline, wording: Wording) -> Verdict {
   claim if result is :ready(_) {
-    every line in outline.lines { wording.of(line) is not :lacking(_) }
+    outline.obstacles.is_empty()
+      and every line in outline.lines { is_printable(wording.of(line), outline.lines) }
   }
 
   targets = Targets(outline.lines)
   var obstacles = Set.of(outline.obstacles), outdated = Set<Text>(), text = ""
   for at, line in outline.lines {
     invariant if obstacles.is_empty() {
-      every done in outline.lines[..at] { wording.of(done) is not :lacking(_) }
+      outline.obstacles.is_empty()
+        and every done in outline.lines[..at] { is_printable(wording.of(done), outline.lines) }
     }
 
     words = match wording.of(line) {
@@ -50,6 +66,7 @@ pub fn assemble(outline: Outline, wording: Wording) -> Verdict {
 // Adds an obstacle for each reference in `words` that doesn't lead to exactly one section.
 fn print_line(line: Line, words: Str, targets: Targets, edit obstacles: Set<Obstacle>) -> Text {
   claim obstacles.size >= (old obstacles).size
+  claim if obstacles.is_empty() { resolves(words, targets.lines) }
 
   var printed = ""
   if line.heading is some(heading) { printed.add("{heading.number} ") }
