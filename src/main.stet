@@ -10,6 +10,7 @@ import server/db { Db, Tx }
 import server/http
 import ./access { Role }
 import ./accounts
+import ./core/catalog
 import ./database
 import ./editions
 import ./machines
@@ -18,6 +19,15 @@ import ./modules
 import ./options
 import ./releases
 import ./translations
+
+// A release is only saved for an edition that was found ready in the same request.
+claim before releases.save(_, _, plan, _, saved) inside releases.release {
+  any catalog.Catalog.assemble(_, assembled) returned verdict {
+    assembled == plan and verdict is :ready(ready) and ready.text == saved.text
+  }
+}
+
+claim never uses access.releases_to_add except [releases.save]
 
 fn add_routes(edit router: http.Router<Text>) {
   accounts.add_routes(edit router)

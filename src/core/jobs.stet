@@ -16,6 +16,9 @@ pub data Job is Json {
 // Returns a job for each module whose words are lacking or outdated in one of the catalog's
 // editions.
 pub fn ranked(catalog: Catalog) -> List<Job> {
+  // No job waits behind one that holds up fewer manuals.
+  claim every at in 1..result.size { result[at - 1].manuals_held_up >= result[at].manuals_held_up }
+
   wording = catalog.wording()
   var waiting = Map<Text, List<Name>>()  // By module, the manual of each edition that it holds up.
   for plan in catalog.plans {
