@@ -25,3 +25,29 @@
    editor overwrites a module's revision that they didn't see.
 6. The translation job that holds up the most manuals comes first.
 7. Only editors change the German text or release a manual, and strangers see nothing.
+
+## Other rules
+
+- Modules are written in German (`de`), which needs no translation and has no jobs.
+- A name, an id or a label is 1 to 64 of a-z, 0-9, `-` and `_`. A language is a lower-case tag, such
+  as `pt-br`, and never falls back to another. A path with any other name gets 404.
+- A passage is one line, and isn't blank. It can't have `[[` or `]]` except around a label.
+- A list that's empty in a `when` asks for nothing, even `any_of`.
+- A module may include one that doesn't exist yet, or make a cycle. That only blocks the editions
+  that reach it.
+- Sections may share a label, and a section may be included twice, unless the edition refers to it.
+- A translation needs the same references as the German in each passage, in any order. If two
+  translators save the same one, the later wins.
+- A translation is current again if the German is changed back to what it was made from.
+- A module that prints none of its own passages in an edition needs no translation for it.
+- An editor may change a module's kind. Its translations are then judged as the new kind's.
+- Each line of a warning is marked with ⚠. Editors write the signal word themselves.
+- Outdated ordinary text is listed as a job that holds up no manual. Jobs that tie go by name.
+- Only a module's current revision is kept. Nothing is ever deleted, so to retire a manual, save it
+  with no machines. Its releases stay.
+- Releasing an edition again makes another release, even if the text is the same.
+- A module may be 256 KiB, with sections 16 deep and 50 options in each list of a condition. A
+  translation may be 1 MiB. A machine may have 500 options, and a manual 500 machines and 100
+  languages.
+- An edition is `too_large` past 200,000 blocks, 48 levels of sections and includes, 4 MB of German
+  or 16 MB of printed text.
