@@ -1,5 +1,6 @@
 // These tests run the real server beside an empty database, on a simulated network and clock.
 import error
+import json
 import tasks
 import server/db { Schema }
 import server/scenarios { Reply, TestClient, anonymous, kill, start, wait }
@@ -388,4 +389,151 @@ fn try_write(client: TestClient, which: Int, variant: Int) -> (Int, Reply) {
     6 => (3, client.post("/accounts", `{"name":"udo","role":"admin"}`))
     else => (3, client.post("/accounts/4/token", ""))
   }
+}
+
+// ## Steps that are moved after they were translated
+
+fn step(id: Str, german: Str, options: [Text] = []) -> Text {
+  when = json.object().put("all_of", options)
+  json.object()
+    .text("type", "paragraph")
+    .text("id", id)
+    .text("text", german)
+    .object("when", when)
+    .finish()
+}
+
+fn laser_step(id: Str, german: Str) -> Text { step(id, german, ["laser"]) }
+
+fn save_steps(editor: TestClient, steps: [Text]) {
+  expect write_module(editor, "steps", "text", "[{steps.join(",")}]").status() == 200
+}
+
+// The manual "service" is three translated steps, for the machines "lx" and "plain". Only "lx" has
+// a laser. Returns the editor.
+fn set_up_steps() -> TestClient {
+  eva = add_account("eva", "editor")
+  for reply in [
+    eva.put("/options/laser", `{"description":"Laserkopf"}`),
+    eva.put("/machines/lx", `{"options":["laser"]}`),
+    eva.put("/machines/plain", `{"options":[]}`),
+    eva.put(
+      "/manuals/service",
+      `{"root":"steps","machines":["lx","plain"],"languages":["de","fr"]}`,
+    ),
+  ] {
+    expect reply.status() == 204
+  }
+
+  save_steps(eva, [
+    step("s1", "Strom aus."),
+    laser_step("s2", "Laser sperren."),
+    step("s3", "Deckel auf."),
+  ])
+  french = `{"s1":"Couper le courant.","s2":"Verrouiller le laser.","s3":"Ouvrir le capot."}`
+  expect translate(eva, "steps", "fr", french).status() == 204
+  eva
+}
+
+fn expect_french_blocked(editor: TestClient, machine: Str) {
+  obstacles = `[{"type":"needs_translation","module":"steps","reason":"incomplete"}]`
+  preview = editor.get("/manuals/service/editions/{machine}/fr")
+  expect preview.text_at("state") == "blocked" and preview.json_at("obstacles") == obstacles
+
+  refused = release(editor, machine, "fr")
+  expect refused.status() == 409 and refused.json_at("obstacles") == obstacles
+}
+
+fn expect_ready(reader: TestClient, edition: Str, lines: [Str], outdated: [Text] = []) {
+  preview = reader.get("/manuals/service/editions/{edition}")
+  expect preview.text_at("state") == "ready"
+  expect preview.text_at("text") == lines.join("\n\n") + "\n"
+  expect preview.json_at("outdated") == json.encode(outdated)
+}
+
+fn expect_steps_job(reader: TestClient, manual_count: Int, edition_count: Int) {
+  queue = reader.get("/translation-jobs/fr")
+  expect queue.int_at("jobs.size") == 1 and queue.text_at("jobs.0.module") == "steps"
+  expect queue.int_at("jobs.0.manuals_held_up") == manual_count
+  expect queue.int_at("jobs.0.editions_held_up") == edition_count
+}
+
+test "steps that are moved and renumbered block the French until they're translated again" {
+  with_server(() => {
+    eva = set_up_steps()
+    save_steps(eva, [
+      laser_step("s1", "Laser sperren."),
+      step("s2", "Strom aus."),
+      step("s3", "Deckel auf."),
+    ])
+    for machine in ["lx", "plain"] { expect_french_blocked(eva, machine) }
+    expect_steps_job(eva, manual_count: 1, edition_count: 2)
+    expect_ready(eva, "lx/de", ["Laser sperren.", "Strom aus.", "Deckel auf."])
+    expect_ready(eva, "plain/de", ["Strom aus.", "Deckel auf."])
+
+    french = `{"s1":"Verrouiller le laser.","s2":"Couper le courant.","s3":"Ouvrir le capot."}`
+    expect translate(eva, "steps", "fr", french).status() == 204
+    expect_ready(eva, "plain/fr", ["Couper le courant.", "Ouvrir le capot."])
+    expect eva.get("/translation-jobs/fr").json_at("jobs") == "[]"
+  })
+}
+
+test "steps that are renumbered after one is dropped block the French" {
+  with_server(() => {
+    eva = set_up_steps()
+    save_steps(eva, [step("s1", "Strom aus."), step("s2", "Deckel auf.")])
+    for machine in ["lx", "plain"] { expect_french_blocked(eva, machine) }
+    expect_steps_job(eva, manual_count: 1, edition_count: 2)
+  })
+}
+
+test "steps that are moved with their ids keep their French" {
+  with_server(() => {
+    eva = set_up_steps()
+    save_steps(eva, [
+      laser_step("s2", "Laser sperren."),
+      step("s1", "Strom aus."),
+      step("s3", "Deckel auf."),
+    ])
+    french: [Str] = ["Verrouiller le laser.", "Couper le courant.", "Ouvrir le capot."]
+    expect_ready(eva, "lx/fr", french, outdated: ["steps"])
+    expect release(eva, "lx", "fr").status() == 201
+  })
+}
+
+test "steps that are only reworded keep their French, and hold up no manual" {
+  with_server(() => {
+    eva = set_up_steps()
+    save_steps(eva, [
+      step("s1", "Strom aus."),
+      laser_step("s2", "Laser sperren."),
+      step("s3", "Deckel ganz auf."),
+    ])
+    expect_ready(eva, "plain/fr", ["Couper le courant.", "Ouvrir le capot."], outdated: ["steps"])
+    expect_steps_job(eva, manual_count: 0, edition_count: 0)
+  })
+}
+
+test "steps block the French if their old German has moved to one that the machine doesn't show" {
+  with_server(() => {
+    eva = set_up_steps()
+    save_steps(eva, [
+      step("s1", "Strom aus."),
+      laser_step("s2", "Laser sperren."),
+      step("s3", "Filter wechseln."),
+      laser_step("s4", "Deckel auf."),
+    ])
+    expect_french_blocked(eva, "plain")
+    expect_steps_job(eva, manual_count: 1, edition_count: 2)
+  })
+}
+
+test "displaced steps block only the editions that show them" {
+  with_server(() => {
+    eva = set_up_steps()
+    save_steps(eva, [step("s1", "Strom aus."), laser_step("s2", "Deckel auf.")])
+    expect_french_blocked(eva, "lx")
+    expect_ready(eva, "plain/fr", ["Couper le courant."], outdated: ["steps"])
+    expect_steps_job(eva, manual_count: 1, edition_count: 1)
+  })
 }
