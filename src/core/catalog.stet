@@ -33,6 +33,11 @@ pub fn Catalog.assemble(self, plan: Plan) -> Verdict {
     }
   }
 
+  // No edition is ready with the old translation of a displaced passage.
+  claim if result is :ready(_) and @language != "de" {
+    every line in @expand(plan).lines { not wording.shows_displaced(line, @modules, @translations) }
+  }
+
   // In an edition that's ready, no include has failed, and each reference in the words of its
   // language has exactly one section.
   claim if result is :ready(_) {

@@ -5,6 +5,7 @@ import ./content { Block, Condition, Include, Paragraph, Section }
 import ./jobs
 import ./obstacles { Obstacle }
 import ./prose { Prose }
+import ./samples
 
 const module_names: List<Name> = ["m0", "m1", "m2", "m3", "m4"]
 const labels: List<Name> = ["x", "y"]
@@ -92,6 +93,13 @@ fn number_at(shown: [Shown], at: Size) -> Text {
 
 fn in_french(german: Str) -> Prose { "fr({german})" }
 
+fn model_displaced(line: Shown, then: [(Text, Text)], now: [(Text, Text)]) -> Bool {
+  (_, translated_from) = then.first_where(passage => passage.0 == line.id) else return false
+  came_from_another = then.any(((id, german)) => id != line.id and german == line.german)
+  went_to_another = now.any(((id, german)) => id != line.id and german == translated_from)
+  line.german != translated_from and (came_from_another or went_to_another)
+}
+
 data Expected { text: Text, problems: Set<Text>, outdated: Set<Text> }
 
 fn model_edition(catalog: Catalog, seen: Seen, plan: Plan) -> Expected {
@@ -102,12 +110,14 @@ fn model_edition(catalog: Catalog, seen: Seen, plan: Plan) -> Expected {
   var problems = found, outdated = Set<Text>(), printed = List<Text>()
   for at, line in shown {
     passages = seen.get(line.module) else []
-    is_current = passages == all_passages(catalog.modules[line.module].blocks)
+    now = all_passages(catalog.modules[line.module].blocks)
+    is_current = passages == now
     earlier = passages.first_where(passage => passage.0 == line.id)
 
     var words: Text = line.german
     if earlier is some((_, german))
         and (is_current or not line.in_warning)
+        and not model_displaced(line, passages, now)
         and labels.all(label => german.count("[[{label}]]") == line.german.count("[[{label}]]")) {
       words = in_french(german)
       if not is_current { outdated.add(line.module) }
@@ -282,4 +292,83 @@ test "editions and jobs agree with the model, over histories that reach every ou
   for reason in obstacles.Gap.all {
     expect found.any(it => it is :needs_translation(needed) and needed.reason == reason)
   }
+}
+
+// ## Rearranged steps
+// These don't use the model. What's right is what the German edition says.
+
+data Step { id: Name, german: Prose, is_title: Bool, when: Condition }
+
+// Some steps get the same words, and some are only for some machines.
+fn random_steps(edit rng: Rng, name: Str) -> List<Step> {
+  List.filled_by(1 + rng.below(5), at => Step {
+    id: "{name}{at}",
+    german: "{name} {rng.below(6)}",
+    is_title: rng.below(4) == 0,
+    when: Condition { all_of: some_options(edit rng) },
+  })
+}
+
+fn module_of(steps: [Step]) -> Content {
+  samples.text(steps.map(step => if step.is_title {
+    samples.section(step.id, step.german, when: step.when)
+  } else {
+    samples.paragraph(step.id, step.german, step.when)
+  }))
+}
+
+// The edition for a machine with a laser, once `translated` has been replaced by `edited`.
+fn edition_after(translated: [Step], edited: [Step], language: Name) -> Verdict {
+  var seen = Seen()
+  var catalog = Catalog {
+    language,
+    plans: [Plan { manual: "service", root: "steps", machine: "lx" }],
+    options: Map.of_pairs([("lx", Set.of(["laser"]))]),
+    modules: Map.of_pairs([("steps", module_of(translated))]),
+    translations: Map(),
+  }
+
+  translate(edit catalog, edit seen, "steps")
+  catalog.modules["steps"] = module_of(edited)
+  catalog.assemble(catalog.plans[0])
+}
+
+fn says_the_same(french: Verdict, german: Verdict) -> Bool {
+  french is :ready(translated)
+    and german is :ready(original)
+    and translated.text.replace("fr(", "").replace(")", "") == original.text
+}
+
+test "however steps are renumbered, French that's ready says what the German says" (seed: u64) {
+  var rng = random.new(seed)
+  translated = random_steps(edit rng, "s")
+
+  // Steps are added or dropped, and not both, since a step that replaces another is a rewording.
+  var edited = copy translated
+  match rng.below(3) {
+    0 => edited.append(random_steps(edit rng, "new"))
+    1 => _ = edited.remove(rng.below(edited.size))
+    else => {}
+  }
+
+  rng.shuffle(edit edited)
+  for at in 0..edited.size { edited[at].id = "s{at}" }
+
+  french = edition_after(translated, edited, "fr")
+  expect french is :blocked([:needs_translation(_)])
+    or says_the_same(french, edition_after(translated, edited, "de"))
+}
+
+test "however steps are reordered with their ids, the French is ready and follows them" (
+  seed: u64,
+) {
+  var rng = random.new(seed)
+  translated = random_steps(edit rng, "s")
+  var edited = copy translated
+  rng.shuffle(edit edited)
+
+  expect says_the_same(
+    edition_after(translated, edited, "fr"),
+    edition_after(translated, edited, "de"),
+  )
 }

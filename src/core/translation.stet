@@ -31,3 +31,15 @@ pub fn of(source: Content, texts: Map<Name, Prose>) -> Translation {
 }
 
 pub fn Translation.is_current(self, source: Content) -> Bool { @german == source.passages() }
+
+// The passage's German has changed since it was translated, and either its new German came from
+// another id, or its old German has gone to one. `earlier` and `now` are all its module's passages.
+pub spec fn is_displaced(passage: Passage, earlier: [Passage], now: [Passage]) -> Bool {
+  (any before in earlier { before.id == passage.id }) and every before in earlier {
+    if before.id == passage.id {
+      before.text != passage.text
+        and ((any other in earlier { other.id != passage.id and other.text == passage.text })
+          or (any other in now { other.id != passage.id and other.text == before.text }))
+    }
+  }
+}

@@ -17,6 +17,19 @@ pub spec fn is_up_to_date(
     and translated.german == source.passages()
 }
 
+pub spec fn shows_displaced(
+  line: Line,
+  modules: Map<Name, Content>,
+  translations: Map<Name, Translation>,
+) -> Bool {
+  translations.get(line.module) is some(translated)
+    and modules.get(line.module) is some(source)
+    and any passage in source.passages() {
+      passage.id == line.id
+        and translation.is_displaced(passage, translated.german, source.passages())
+    }
+}
+
 pub type Wording {
   pub readonly is_german: Bool,
   pub readonly modules: read Map<Name, Content>,
