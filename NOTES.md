@@ -1,19 +1,5 @@
 # Notes
 
-## Open questions about the spec
-
-- **May an outdated translation of ordinary text be released?** The spec only forbids it for
-  warnings. So it may, and the edition and its release name those modules. But a passage holds up
-  the release if it has no translation at all, or if its translation has other cross-references
-  than the German now has.
-- **What makes a translation outdated?** Any change to the German passages of its module, or to
-  their ids or order, even in a passage that this machine doesn't show. A change to only the
-  conditions, labels or includes doesn't, since those are always taken from the German.
-- **Is an ordinary module a warning when a warning includes it?** Yes, in that edition, since the
-  reader sees it as part of the warning.
-- **What's counted as a manual that a job holds up?** Each manual once, however many of its
-  machines wait, and even if it has an earlier release. The number of editions breaks a tie.
-
 ## Rules that must always hold
 
 1. No manual is released with an outdated or missing translation of a warning that it includes.
@@ -25,6 +11,10 @@
    editor overwrites a module's revision that they didn't see.
 6. The translation job that holds up the most manuals comes first.
 7. Only editors change the German text or release a manual, and strangers see nothing.
+8. No edition is ready or released with the old translation of a displaced passage. README.md says
+   when a passage is displaced.
+9. Outside warnings, reordering a module's passages with their ids and words intact never holds up a
+   release.
 
 ## Other rules
 
@@ -38,11 +28,21 @@
 - Sections may share a label, and a section may be included twice, unless the edition refers to it.
 - A translation needs the same references as the German in each passage, in any order. If two
   translators save the same one, the later wins.
+- Any change to a module's German passages, or to their ids or order, makes its translations
+  outdated, even in a passage that this machine doesn't show. A change to only the conditions,
+  labels or includes doesn't, since those are always taken from the German.
+- An outdated translation of ordinary text may be released, and the edition and its release name
+  those modules. But a passage holds up the editions that show it if it has no translation at all,
+  if its translation has other cross-references than the German now has, or if it's displaced.
 - A translation is current again if the German is changed back to what it was made from.
 - A module that prints none of its own passages in an edition needs no translation for it.
+- An ordinary module counts as a warning in an edition where a warning includes it, since the reader
+  sees it as part of the warning.
 - An editor may change a module's kind. Its translations are then judged as the new kind's.
 - Each line of a warning is marked with ⚠. Editors write the signal word themselves.
-- Outdated ordinary text is listed as a job that holds up no manual. Jobs that tie go by name.
+- A job counts each manual that it holds up once, however many of its machines wait, and even if it
+  has an earlier release. The number of editions breaks a tie, and then the module's name.
+- Outdated ordinary text that may be released is listed as a job that holds up no manual.
 - Only a module's current revision is kept. Nothing is ever deleted, so to retire a manual, save it
   with no machines. Its releases stay.
 - Releasing an edition again makes another release, even if the text is the same.

@@ -76,9 +76,22 @@ Every route but `/healthz` needs a bearer token. The roles are `reader`, `transl
 perhaps a `label`, which any passage can refer to as `[[label]]`. An `include` has a `module`. Any
 block can have a `when`, with lists of options in `all_of`, `any_of` and `none_of`.
 
+**Keep a passage's id when you move it.** Translations go by id, so don't renumber, and give a new
+passage a new id. A passage is *displaced* if its German differs from the German that its id was
+translated from, and either:
+
+- its German now is exactly what another id of the module had when the translation was made, or
+- the German that it was translated from is exactly what another id of the module has now.
+
+That other id needn't be shown in the edition. An edition that shows a displaced passage is blocked
+until the module is translated again. A move that this rule misses counts as a rewording. So if you
+swap the ids of two ordinary steps and reword both, each prints the other's old translation, and the
+edition is `ready`, with the module in `outdated`.
+
 **Obstacles.** An obstacle's `type` is `missing_module`, `include_cycle`, `broken_reference`,
 `ambiguous_reference`, `too_large` or `needs_translation`. The last has a `reason`: `missing`,
-`outdated_warning`, or `incomplete` if a passage is new or its references have changed.
+`outdated_warning`, or `incomplete` if a passage is new or displaced, or its references have
+changed.
 
 ## What's proved, and what's tested
 
@@ -86,6 +99,7 @@ Proved, for every catalog of modules and translations:
 
 - A translated edition is never ready unless each warning that it prints has a translation that was
   made from exactly the German passages that the warning has now.
+- A translated edition is never ready if it shows a displaced passage.
 - In an edition that's ready, each cross-reference has exactly one section with its label, and the
   number that's looked up for it is that section's.
 - Only one function writes releases, and it's only given the text of an edition that was found
@@ -98,7 +112,11 @@ Only tested, against a slow model over random histories of edits and translation
   listing a module's passages, recording them with a translation, and finding a passage's references.
 - That section numbers are right and distinct, that the text is printed as it should be, and that an
   edition with no obstacle is ready.
+- That no other passage is taken for a displaced one.
 - Which jobs there are, and their counts.
+
+Only tested, against the German edition over random rearrangements: ordinary passages that are
+reordered with their ids stay ready, and renumbered ones are blocked or say what the German says.
 
 Only tested, on the whole server with Postgres: loading the right rows, roles, refusing work on an
 old revision, races between edits, translations and releases, and retries. Released text is a copy,

@@ -134,6 +134,16 @@ test "a new passage, or one whose references have changed, has to be translated"
   expect french_after("oil-change", edited) == :blocked([needs("oil-change", :incomplete)])
 }
 
+test "a displaced title blocks as incomplete, or in a warning as an outdated warning" {
+  var modules = library()
+  modules["oil-change"] =
+    text([section("oil", "Wartung", [paragraph("p", "Ölwechsel", only_with("x"))])])
+  expect edition(modules, ["oil"], "fr", french()) == :blocked([needs("oil-change", :incomplete)])
+
+  modules["root"] = warning([include("oil-change")])
+  expect edition(modules, [], "fr", french()) == :blocked([needs("oil-change", :outdated_warning)])
+}
+
 test "a warning that's added to a procedure appears in its older translation too" {
   edited = text([section("oil", "Ölwechsel", [include("hot"), include("hot")])])
   expect french_after("oil-change", edited).text()

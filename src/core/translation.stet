@@ -43,3 +43,24 @@ pub spec fn is_displaced(passage: Passage, earlier: [Passage], now: [Passage]) -
     }
   }
 }
+
+pub fn Translation.displaced_ids(self, source: Content) -> Set<Name> {
+  claim every passage in source.passages() {
+    if is_displaced(passage, @german, source.passages()) { result.has(passage.id) }
+  }
+
+  now = source.passages()
+  translated_from = Map.of(@german, passage => (passage.id, passage.text))
+  earlier_texts = Set.of(@german.map(passage => passage.text))
+  texts_now = Set.of(now.map(passage => passage.text))
+
+  var ids = Set<Name>()
+  for passage in now {
+    before = translated_from.get(passage.id) else continue
+    if before != passage.text and (earlier_texts.has(passage.text) or texts_now.has(before)) {
+      ids.add(passage.id)
+    }
+  }
+
+  ids
+}

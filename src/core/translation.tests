@@ -27,3 +27,23 @@ test "a change to the words outdates a translation, and a change to the structur
     b,
   ]))
 }
+
+fn numbered(texts: [Prose]) -> Content {
+  samples.text(List.filled_by(texts.size, at => paragraph("s{at + 1}", texts[at])))
+}
+
+fn displaced_by(earlier: [Prose], now: [Prose]) -> List<Name> {
+  texts = Map.of(numbered(earlier).passages(), passage => (passage.id, Prose("Texte")))
+  of(numbered(earlier), texts).displaced_ids(numbered(now)).keys()
+}
+
+test "where two passages have the same German, only the one that changed is displaced" {
+  expect displaced_by(["A", "A", "B"], ["A", "A", "C"]) == []
+  expect displaced_by(["A", "A"], ["A", "B"]) == ["s2"]
+  expect displaced_by(["A", "B"], ["A", "A"]) == ["s2"]
+}
+
+test "a move counts as a rewording if no German is exactly another id's" {
+  expect displaced_by(["A", "B"], ["B!", "A"]) == ["s1", "s2"]
+  expect displaced_by(["A", "B"], ["B!", "a"]) == []
+}

@@ -35,8 +35,18 @@ pub type Wording {
   pub readonly modules: read Map<Name, Content>,
   pub readonly translations: read Map<Name, Translation>,
   current: Set<Name>,  // The modules whose translations are current, so each is compared only once.
+  displaced: Map<Name, Set<Name>>,  // For each outdated one, the ids of its displaced passages.
 }
   claim every name in @current { is_up_to_date(name, @modules, @translations) }
+  claim every name, translated in @translations {
+    if @modules.get(name) is some(source) {
+      every passage in source.passages() {
+        if translation.is_displaced(passage, translated.german, source.passages()) {
+          @displaced.get(name) is some(ids) and ids.has(passage.id)
+        }
+      }
+    }
+  }
 
 // `translations` are those in `language`, by module.
 pub fn Wording.new(
@@ -48,18 +58,27 @@ pub fn Wording.new(
   claim result.is_german == (language == "de")
   claim identical(result.modules, modules) and identical(result.translations, translations)
 
-  var current = Set<Name>()
+  var current = Set<Name>(), displaced = Map<Name, Set<Name>>()
   for name, translated in translations {
-    if modules.get(name) is some(source) and translated.is_current(source) { current.add(name) }
+    source = modules.get(name) else continue
+    if translated.is_current(source) {
+      current.add(name)
+    } else {
+      displaced[name] = translated.displaced_ids(source)
+    }
   }
 
-  Wording { is_german: language == names.german, modules, translations, current }
+  Wording { is_german: language == names.german, modules, translations, current, displaced }
 }
 
 pub type Words = current(Str) | outdated(Str) | lacking(Gap)
 
 pub fn Wording.of(self, line: Line) -> Words {
   claim if line.is_warning { result is not :outdated(_) }
+  claim if shows_displaced(line, @modules, @translations) and not @is_german {
+    result is :lacking(_)
+  }
+
   claim if result is :current(words) and not @is_german {
     is_up_to_date(line.module, @modules, @translations)
       and @translations[line.module].texts.get(line.id) == words
@@ -73,6 +92,9 @@ pub fn Wording.of(self, line: Line) -> Words {
 
   text = translated.texts.get(line.id) else return :lacking(:incomplete)
   if is_current { return :current(text) }
+
+  // A displaced passage's old words belong to another passage, which may be another machine's.
+  if @displaced.get(line.module) is some(ids) and ids.has(line.id) { return :lacking(:incomplete) }
 
   // Old words with other references would send the reader to the wrong section.
   if prose.have_same_references(text, line.german) {
