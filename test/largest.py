@@ -111,6 +111,31 @@ def largest_editions():
     assert call("GET", "/manuals/huge/editions/machine-0/de")["obstacles"] == [{"type": "too_large"}]
 
 
+def largest_moves():
+    """Nearly 200,000 different passages, which are all reordered, and then all renumbered."""
+    parts = [f"part-{i}" for i in range(49)]
+    steps = [paragraph(f"s{i}", f"Schritt Nr. {i}") for i in range(4000)]
+    french = {f"s{i}": "x" * 70 + str(i) for i in range(4000)}
+    for part in parts:
+        write(part, steps)
+        translate(part, french)
+        write(part, steps[::-1], base=1)
+
+    write("moved", [include(part) for part in parts])
+    publish("moved", ["machine-0"], ["fr"])
+    assert release("moved", "machine-0", "fr").split() == list(french.values())[::-1] * len(parts)
+
+    for part in parts:
+        write(part, [paragraph(f"s{i}", step["text"]) for i, step in enumerate(steps[::-1])], base=2)
+
+    obstacles = [{"type": "needs_translation", "module": part, "reason": "incomplete"} for part in parts]
+    edition = "/manuals/moved/editions/machine-0/fr"
+    assert call("GET", edition)["obstacles"] == obstacles
+    assert call("POST", f"{edition}/releases", status=[409])["obstacles"] == obstacles
+    jobs = call("GET", "/translation-jobs/fr")["jobs"]
+    assert [job["module"] for job in jobs if job["manuals"] == ["moved"]] == sorted(parts)
+
+
 def largest_conditions():
     """The longest conditions there can be, on as many blocks as there can be."""
     options = ["option-0"] * 50
@@ -151,6 +176,7 @@ def main():
 
         large_catalog()
         largest_editions()
+        largest_moves()
         largest_conditions()
         deepest_includes()
     finally:
