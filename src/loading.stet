@@ -20,6 +20,13 @@ pub const limits = http.Options { cpu: 2s, memory: 1 << 30, time_limit: 60s }
 
 // The catalog has one plan. Fails with 404 unless the manual lists that machine and that language.
 pub fn one_edition(edit tx: Tx, manual: Name, machine: Name, language: Name) -> Catalog {
+  // The catalog's translations are those that were read for the language that it names.
+  claim if succeeds {
+    result.language == language and any translations_of(_, _, asked) returned loaded {
+      asked == language and identical(loaded, result.translations)
+    }
+  }
+
   found = manuals.find(edit tx, manual)
   if not (found.machines.has(machine) and found.languages.has(language)) {
     fail error.not_found("the manual isn't published for that machine and language")

@@ -20,10 +20,11 @@ import ./options
 import ./releases
 import ./translations
 
-// A release is only saved for an edition that was found ready in the same request.
-claim before releases.save(_, _, plan, _, saved) inside releases.release {
-  any catalog.Catalog.assemble(_, assembled) returned verdict {
-    assembled == plan and verdict is :ready(ready) and ready.text == saved.text
+// A release is only saved for an edition that was found ready in the same request, and under the
+// manual, the machine and the language that it was assembled for.
+claim before releases.save(_, _, plan, language, saved) inside releases.release {
+  any catalog.Catalog.assemble(source, assembled) returned verdict {
+    source.language == language and assembled == plan and verdict == :ready(saved)
   }
 }
 

@@ -249,6 +249,30 @@ test "released text stays the same when all that it was made from is edited" {
   })
 }
 
+test "a release is filed under its own machine and language, and has that language's words" {
+  with_server(() => {
+    Team { eva, tom } = set_up_service_manual()
+    manual = `{"root":"hot","machines":["basic","pro"],"languages":["de","fr","pt","pt-br"]}`
+    expect eva.put("/manuals/service", manual).status() == 204
+    expect translate(tom, "hot", "pt", `{"p":"Quente!"}`).status() == 204
+    expect release(eva, "pro", "pt-br").text_at("obstacles.0.reason") == "missing"
+    expect translate(tom, "hot", "pt-br", `{"p":"Está quente!"}`).status() == 204
+
+    for (machine, language, words) in [
+      ("basic", "de", "Heiß!"),
+      ("pro", "fr", "Chaud !"),
+      ("basic", "pt", "Quente!"),
+      ("pro", "pt-br", "Está quente!"),
+    ] {
+      id = release(eva, machine, language).int_at("id")
+      saved = tom.get("/releases/{id}")
+      expect saved.text_at("manual") == "service" and saved.text_at("machine") == machine
+      expect saved.text_at("language") == language
+      expect tom.get("/releases/{id}/text").body == "⚠ {words}\n"
+    }
+  })
+}
+
 test "the database refuses to change or delete a release" {
   with_server(() => {
     eva = set_up_service_manual().eva

@@ -36,6 +36,11 @@ fn release(
   machine: Name,
   language: Language,
 ) -> http.Response {
+  // What's saved is the edition that was asked for.
+  claim before save(_, _, saved, saved_language, _) {
+    saved.manual == manual and saved.machine == machine and saved_language == language
+  }
+
   catalog = loading.one_edition(edit tx, manual, machine, language)
   plan = catalog.plans[0]
   match catalog.assemble(plan) {
