@@ -1,5 +1,6 @@
 // Some manuals in one language, with all that they're made from, as it was at one moment.
 import ./content { Content }
+import ./coverage { Context, Occurrence }
 import ./edition { Verdict }
 import ./names { Name }
 import ./outline { Outline }
@@ -23,12 +24,28 @@ pub fn Catalog.expand(self, plan: Plan) -> Outline {
 
 pub fn Catalog.wording(self) -> Wording { Wording(@language, @modules, @translations) }
 
+spec fn Catalog.context(self, plan: Plan) -> Context {
+  Context { modules: @modules, options: @options.get(plan.machine) else Set(), path: [] }
+}
+
+// The passages that apply to the plan's machine, going by the modules and not by an outline.
+pub spec fn Catalog.applicable(self, plan: Plan) -> [Occurrence] {
+  coverage.shown(plan.root, @context(plan), outline.max_levels)
+}
+
 pub fn Catalog.assemble(self, plan: Plan) -> Verdict {
-  // No edition is ready with an outdated or missing translation of a warning.
+  // An edition that's ready has a line for each passage that applies to its machine, and no other.
+  claim if result is :ready(_) {
+    coverage.is_whole(plan.root, @context(plan), outline.max_levels)
+      and outline.shown_in(@expand(plan).lines) == @applicable(plan)
+  }
+
+  // No edition is ready with an outdated or missing translation of a warning that applies to its
+  // machine, or of any text inside one.
   claim if result is :ready(_) and @language != "de" {
-    every line in @expand(plan).lines {
-      if line.is_warning or @modules.get(line.module)?.kind == :warning {
-        wording.is_up_to_date(line.module, @modules, @translations)
+    every passage in @applicable(plan) {
+      if passage.is_warning or @modules.get(passage.module)?.kind == :warning {
+        wording.is_up_to_date(passage.module, @modules, @translations)
       }
     }
   }

@@ -1,6 +1,7 @@
 // Expands a manual for one machine. The outline is the same for every language, so no translation
 // can add, drop or renumber anything.
 import ./content { Block, Content }
+import ./coverage { Context, Occurrence }
 import ./names { Name }
 import ./obstacles { Inclusion, Obstacle }
 
@@ -32,8 +33,27 @@ pub spec fn marks_warnings(lines: [Line], modules: Map<Name, Content>) -> Bool {
   }
 }
 
+pub spec fn shown_in(lines: [Line]) -> [Occurrence] {
+  lines.map(line => Occurrence {
+    module: line.module,
+    id: line.id,
+    german: line.german,
+    is_warning: line.is_warning,
+    is_title: line.heading is not none,
+    label: line.heading?.label,
+  })
+}
+
 pub fn expand(modules: Map<Name, Content>, root: Str, options: Set<Name>) -> Outline {
   claim marks_warnings(result.lines, modules)
+
+  // It has all the text that applies to the machine, in order, and no other. It has an obstacle
+  // just if one of the machine's includes is missing or makes a cycle.
+  spec top = Context { modules, options, path: [] }
+  claim if result.obstacles != [:too_large] {
+    shown_in(result.lines) == coverage.shown(root, top, max_levels)
+      and result.obstacles.is_empty() == coverage.is_whole(root, top, max_levels)
+  }
 
   var walk = Walk { modules, options }, sections = 0
   walk.include(root, Place {}, edit sections) catch TooLarge(_) {
@@ -58,11 +78,28 @@ type Walk {
 // What a block gets from those around it.
 type Place { number_prefix: Text = "", is_warning: Bool = false, level: Int = 0 }
 
+spec fn Walk.context(self) -> Context {
+  Context { modules: @modules, options: @options, path: @open_modules }
+}
+
 // `sections` counts the sections so far at this level, which an included module's continue.
 fn Walk.include(edit self, name: Str, place: Place, edit sections: Int) {
   from name
   decreases (max(max_levels + 1 - place.level, 0), 0)
-  claim identical(@modules, old @modules)
+  proved require place.is_warning == @context().is_warning()
+  claim identical(@modules, old @modules) and identical(@options, old @options)
+  claim if succeeds { @open_modules == old @open_modules }
+  claim if succeeds {
+    shown_in(@lines)
+      == shown_in(old @lines) + coverage.shown(name, (old self).context(), max_levels - place.level)
+  }
+
+  claim if succeeds {
+    @obstacles.is_empty()
+      == ((old @obstacles).is_empty()
+        and coverage.is_whole(name, (old self).context(), max_levels - place.level))
+  }
+
   claim if marks_warnings(old @lines, @modules) { marks_warnings(@lines, @modules) }
 
   if place.level >= max_levels { fail TooLarge {} }
@@ -93,14 +130,38 @@ fn Walk.add_blocks(edit self, module: Str, blocks: [Block], place: Place, edit s
   from module, blocks
   decreases (max(max_levels + 1 - place.level, 0), 1)
   proved require if @modules.get(module)?.kind == :warning { place.is_warning }
-  claim identical(@modules, old @modules)
+  proved require place.is_warning == @context().is_warning()
+  spec context = (old self).context()
+  spec levels = max_levels - place.level
+  claim identical(@modules, old @modules) and identical(@options, old @options)
+  claim if succeeds { @open_modules == old @open_modules and levels >= 0 }
+  claim if succeeds {
+    shown_in(@lines)
+      == shown_in(old @lines)
+        + blocks.flat_map(block => coverage.shown_by(block, module, context, levels))
+  }
+
+  claim if succeeds {
+    @obstacles.is_empty()
+      == ((old @obstacles).is_empty()
+        and every block in blocks { coverage.is_block_whole(block, context, levels) })
+  }
+
   claim if marks_warnings(old @lines, @modules) { marks_warnings(@lines, @modules) }
 
   @blocks_seen += blocks.size
   if @blocks_seen > max_blocks or place.level > max_levels { fail TooLarge {} }
 
   is_warning = place.is_warning
-  for block in blocks {
+  for at, block in blocks {
+    invariant identical(@context(), context)
+    invariant shown_in(@lines)
+      == shown_in(old @lines)
+        + blocks[..at].flat_map(done => coverage.shown_by(done, module, context, levels))
+    invariant @obstacles.is_empty()
+      == ((old @obstacles).is_empty()
+        and every done in blocks[..at] { coverage.is_block_whole(done, context, levels) })
+
     if block.condition() is some(condition) and not condition.holds(@options) { continue }
 
     match block {

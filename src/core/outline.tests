@@ -69,6 +69,14 @@ test "a manual that's too deep or doubles too often is stopped" {
   expect expand(chain(40, 2), "m1", Set()).obstacles == [:too_large]
 }
 
+test "a manual may have 200,000 blocks, and no more" {
+  var modules = chain(2, 100_000)
+  expect expand(modules, "m1", Set()).lines.size == 100_000
+
+  modules["m1"].blocks.push(paragraph("p", "Zu viel"))
+  expect expand(modules, "m1", Set()).obstacles == [:too_large]
+}
+
 test "a manual with too much text is stopped" {
   var modules = chain(3, 2)
   modules["m3"] = text([paragraph("p", "x".repeat(1_000_000))])

@@ -1,0 +1,99 @@
+// Defines, for claims, which passages a machine's edition has to show. It shares no code with the
+// walk in outline.stet, which is proved to agree with it.
+import ./content { Block, Condition, Content }
+import ./names { Name }
+
+pub spec data Occurrence {
+  module: Str,
+  id: Str,
+  german: Str,
+  is_warning: Bool,
+  is_title: Bool,
+  label: Str?,
+}
+
+// Where a block is. `path` has the modules around it, from the manual's root inward.
+pub spec data Context { modules: Map<Name, Content>, options: Set<Name>, path: [Str] }
+
+pub spec fn Context.inside(self, module: Str) -> Context {
+  Context { ..self, path: @path + [module] }
+}
+
+// Text is a warning if any module around it is one.
+pub spec fn Context.is_warning(self) -> Bool {
+  any name in @path { @modules.get(name)?.kind == :warning }
+}
+
+pub spec fn applies(when: Condition?, options: Set<Name>) -> Bool {
+  condition = when else return true
+  (every option in condition.all_of { options.has(option) })
+    and (every option in condition.none_of { not options.has(option) })
+    and (condition.any_of.size == 0 or any option in condition.any_of { options.has(option) })
+}
+
+// All that an include of the module shows, in reading order. `levels` is only there to end the
+// recursion, and `is_whole` is false if it cuts anything off.
+pub spec fn shown(name: Str, context: Context, levels: Int) -> [Occurrence] {
+  decreases (max(levels, 0), 0)
+
+  module = context.modules.get(name) else return []
+  if levels <= 0 or context.path.has(name) { return [] }
+  module.blocks.flat_map(block => shown_by(block, name, context.inside(name), levels - 1))
+}
+
+pub spec fn shown_by(block: Block, module: Str, context: Context, levels: Int) -> [Occurrence] {
+  decreases (max(levels, 0), 1)
+
+  is_warning = context.is_warning()
+  match block {
+    :paragraph(paragraph) if applies(paragraph.when, context.options) => {
+      [
+        Occurrence {
+          module,
+          id: paragraph.id,
+          german: paragraph.text,
+          is_warning,
+          is_title: false,
+          label: none,
+        },
+      ]
+    }
+    :section(section) if applies(section.when, context.options) and levels > 0 => {
+      [
+        Occurrence {
+          module,
+          id: section.id,
+          german: section.title,
+          is_warning,
+          is_title: true,
+          label: section.label,
+        },
+      ] + section.blocks.flat_map(inner => shown_by(inner, module, context, levels - 1))
+    }
+    :include(include) if applies(include.when, context.options) =>
+      shown(include.module, context, levels)
+    else => []
+  }
+}
+
+// Every module that the machine needs from here on exists, and none of them includes itself.
+pub spec fn is_whole(name: Str, context: Context, levels: Int) -> Bool {
+  decreases (max(levels, 0), 0)
+
+  module = context.modules.get(name) else return false
+  if levels <= 0 or context.path.has(name) { return false }
+  every block in module.blocks { is_block_whole(block, context.inside(name), levels - 1) }
+}
+
+pub spec fn is_block_whole(block: Block, context: Context, levels: Int) -> Bool {
+  decreases (max(levels, 0), 1)
+
+  match block {
+    :section(section) if applies(section.when, context.options) => {
+      levels > 0 and every inner in section.blocks { is_block_whole(inner, context, levels - 1) }
+    }
+    :include(include) if applies(include.when, context.options) =>
+      is_whole(include.module, context, levels)
+    else => true
+  }
+}
