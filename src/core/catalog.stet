@@ -25,7 +25,7 @@ pub fn Catalog.expand(self, plan: Plan) -> Outline {
 pub fn Catalog.wording(self) -> Wording { Wording(@language, @modules, @translations) }
 
 spec fn Catalog.context(self, plan: Plan) -> Context {
-  Context { modules: @modules, options: @options.get(plan.machine) else Set(), path: [] }
+  Context { modules: @modules, options: @options.get(plan.machine) else Set(), path: [], depth: 0 }
 }
 
 // The passages that apply to the plan's machine, going by the modules and not by an outline.

@@ -8,16 +8,19 @@ pub spec data Occurrence {
   id: Str,
   german: Str,
   is_warning: Bool,
-  is_title: Bool,
+  depth: Int?,  // How many sections are around a title. It's none for a paragraph.
   label: Str?,
 }
 
-// Where a block is. `path` has the modules around it, from the manual's root inward.
-pub spec data Context { modules: Map<Name, Content>, options: Set<Name>, path: [Str] }
+// Where a block is. `path` has the modules around it, from the manual's root inward, and `depth`
+// counts the sections around it.
+pub spec data Context { modules: Map<Name, Content>, options: Set<Name>, path: [Str], depth: Int }
 
 pub spec fn Context.inside(self, module: Str) -> Context {
   Context { ..self, path: @path + [module] }
 }
+
+pub spec fn Context.in_section(self) -> Context { Context { ..self, depth: @depth + 1 } }
 
 // Text is a warning if any module around it is one.
 pub spec fn Context.is_warning(self) -> Bool {
@@ -53,7 +56,7 @@ pub spec fn shown_by(block: Block, module: Str, context: Context, levels: Int) -
           id: paragraph.id,
           german: paragraph.text,
           is_warning,
-          is_title: false,
+          depth: none,
           label: none,
         },
       ]
@@ -65,15 +68,27 @@ pub spec fn shown_by(block: Block, module: Str, context: Context, levels: Int) -
           id: section.id,
           german: section.title,
           is_warning,
-          is_title: true,
+          depth: context.depth,
           label: section.label,
         },
-      ] + section.blocks.flat_map(inner => shown_by(inner, module, context, levels - 1))
+      ]
+        + section.blocks.flat_map(
+          inner => shown_by(inner, module, context.in_section(), levels - 1)
+        )
     }
     :include(include) if applies(include.when, context.options) =>
       shown(include.module, context, levels)
     else => []
   }
+}
+
+pub spec fn shown_by_all(
+  blocks: [Block],
+  module: Str,
+  context: Context,
+  levels: Int,
+) -> [Occurrence] {
+  blocks.flat_map(block => shown_by(block, module, context, levels))
 }
 
 // Every module that the machine needs from here on exists, and none of them includes itself.
@@ -85,15 +100,21 @@ pub spec fn is_whole(name: Str, context: Context, levels: Int) -> Bool {
   every block in module.blocks { is_block_whole(block, context.inside(name), levels - 1) }
 }
 
-pub spec fn is_block_whole(block: Block, context: Context, levels: Int) -> Bool {
+spec fn is_block_whole(block: Block, context: Context, levels: Int) -> Bool {
   decreases (max(levels, 0), 1)
 
   match block {
     :section(section) if applies(section.when, context.options) => {
-      levels > 0 and every inner in section.blocks { is_block_whole(inner, context, levels - 1) }
+      levels > 0 and every inner in section.blocks {
+        is_block_whole(inner, context.in_section(), levels - 1)
+      }
     }
     :include(include) if applies(include.when, context.options) =>
       is_whole(include.module, context, levels)
     else => true
   }
+}
+
+pub spec fn are_whole(blocks: [Block], context: Context, levels: Int) -> Bool {
+  every block in blocks { is_block_whole(block, context, levels) }
 }

@@ -1,8 +1,9 @@
 // Expands a manual for one machine. The outline is the same for every language, so no translation
 // can add, drop or renumber anything.
 import ./content { Block, Content }
-import ./coverage { Context, Occurrence }
+import ./coverage { Context, Occurrence, shown_by_all }
 import ./names { Name }
+import ./numbering { counters, dotted, is_numbered }
 import ./obstacles { Inclusion, Obstacle }
 
 // A few modules that each include the next twice could otherwise expand to billions of blocks.
@@ -21,7 +22,8 @@ pub data Line {
   heading: Heading?,  // It's none for a paragraph.
 }
 
-pub data Heading { number: Text, label: Str? }
+// `depth` is how many sections are around this one.
+pub data Heading { number: Text, depth: Size, label: Str? }
 
 pub fn Line.label(self) -> Str? { (try @heading).label }
 
@@ -39,7 +41,7 @@ pub spec fn shown_in(lines: [Line]) -> [Occurrence] {
     id: line.id,
     german: line.german,
     is_warning: line.is_warning,
-    is_title: line.heading is not none,
+    depth: line.heading?.depth,
     label: line.heading?.label,
   })
 }
@@ -49,10 +51,16 @@ pub fn expand(modules: Map<Name, Content>, root: Str, options: Set<Name>) -> Out
 
   // It has all the text that applies to the machine, in order, and no other. It has an obstacle
   // just if one of the machine's includes is missing or makes a cycle.
-  spec top = Context { modules, options, path: [] }
+  spec top = Context { modules, options, path: [], depth: 0 }
   claim if result.obstacles != [:too_large] {
     shown_in(result.lines) == coverage.shown(root, top, max_levels)
       and result.obstacles.is_empty() == coverage.is_whole(root, top, max_levels)
+  }
+
+  // Sections are numbered in order with no gaps, and no two have the same number.
+  claim is_numbered(result.lines)
+  claim numbering.has_distinct_numbers(result.lines) by {
+    numbering.numbers_are_distinct(result.lines)
   }
 
   var walk = Walk { modules, options }, sections = 0
@@ -76,31 +84,46 @@ type Walk {
 }
 
 // What a block gets from those around it.
-type Place { number_prefix: Text = "", is_warning: Bool = false, level: Int = 0 }
+type Place { number_prefix: Text = "", depth: Size = 0, is_warning: Bool = false, level: Int = 0 }
 
-spec fn Walk.context(self) -> Context {
-  Context { modules: @modules, options: @options, path: @open_modules }
+spec fn Walk.context(self, place: Place) -> Context {
+  Context { modules: @modules, options: @options, path: @open_modules, depth: place.depth }
+}
+
+// What the place and the count of sections say follows from the open modules and the lines so far.
+spec fn Walk.is_at(self, place: Place, sections: Int) -> Bool {
+  parts = counters(@lines)
+  place.is_warning == @context(place).is_warning()
+    and is_numbered(@lines)
+    and place.depth <= parts.size
+    and place.number_prefix == dotted(parts[..place.depth])
+    and sections == (parts.get(place.depth) else 0)
+}
+
+// The walk has added just those passages since `start`, and is in the same module and section
+// again.
+spec fn Walk.has_added(self, start: Walk, place: Place, passages: [Occurrence]) -> Bool {
+  shown_in(@lines) == shown_in(start.lines) + passages
+    and identical(@context(place), start.context(place))
+    and place.depth <= min(counters(start.lines).size, counters(@lines).size)
+    and counters(@lines)[..place.depth] == counters(start.lines)[..place.depth]
 }
 
 // `sections` counts the sections so far at this level, which an included module's continue.
 fn Walk.include(edit self, name: Str, place: Place, edit sections: Int) {
   from name
   decreases (max(max_levels + 1 - place.level, 0), 0)
-  proved require place.is_warning == @context().is_warning()
-  claim identical(@modules, old @modules) and identical(@options, old @options)
-  claim if succeeds { @open_modules == old @open_modules }
-  claim if succeeds {
-    shown_in(@lines)
-      == shown_in(old @lines) + coverage.shown(name, (old self).context(), max_levels - place.level)
-  }
-
-  claim if succeeds {
-    @obstacles.is_empty()
-      == ((old @obstacles).is_empty()
-        and coverage.is_whole(name, (old self).context(), max_levels - place.level))
-  }
-
+  proved require @is_at(place, sections)
+  spec context = (old self).context(place)
+  spec levels = max_levels - place.level
+  claim identical(@modules, old @modules)
   claim if marks_warnings(old @lines, @modules) { marks_warnings(@lines, @modules) }
+  claim if succeeds {
+    @is_at(place, sections)
+      and @has_added(old self, place, coverage.shown(name, context, levels))
+      and @obstacles.is_empty()
+        == ((old @obstacles).is_empty() and coverage.is_whole(name, context, levels))
+  }
 
   if place.level >= max_levels { fail TooLarge {} }
   if @open_modules.has(name) {
@@ -114,7 +137,7 @@ fn Walk.include(edit self, name: Str, place: Place, edit sections: Int) {
   }
 
   is_warning = place.is_warning or module.kind is :warning
-  inside = Place { number_prefix: place.number_prefix, is_warning, level: place.level + 1 }
+  inside = Place { ..place, is_warning, level: place.level + 1 }
   @open_modules.push(name)
 
   // allow(deep-input): it stops at max_levels
@@ -130,37 +153,33 @@ fn Walk.add_blocks(edit self, module: Str, blocks: [Block], place: Place, edit s
   from module, blocks
   decreases (max(max_levels + 1 - place.level, 0), 1)
   proved require if @modules.get(module)?.kind == :warning { place.is_warning }
-  proved require place.is_warning == @context().is_warning()
-  spec context = (old self).context()
+  proved require @is_at(place, sections)
+  spec context = (old self).context(place)
   spec levels = max_levels - place.level
-  claim identical(@modules, old @modules) and identical(@options, old @options)
-  claim if succeeds { @open_modules == old @open_modules and levels >= 0 }
-  claim if succeeds {
-    shown_in(@lines)
-      == shown_in(old @lines)
-        + blocks.flat_map(block => coverage.shown_by(block, module, context, levels))
-  }
-
-  claim if succeeds {
-    @obstacles.is_empty()
-      == ((old @obstacles).is_empty()
-        and every block in blocks { coverage.is_block_whole(block, context, levels) })
-  }
-
+  claim identical(@modules, old @modules)
   claim if marks_warnings(old @lines, @modules) { marks_warnings(@lines, @modules) }
+  claim if succeeds {
+    levels >= 0
+      and @is_at(place, sections)
+      and @has_added(old self, place, shown_by_all(blocks, module, context, levels))
+      and @obstacles.is_empty()
+        == ((old @obstacles).is_empty() and coverage.are_whole(blocks, context, levels))
+  }
 
   @blocks_seen += blocks.size
   if @blocks_seen > max_blocks or place.level > max_levels { fail TooLarge {} }
 
   is_warning = place.is_warning
   for at, block in blocks {
-    invariant identical(@context(), context)
-    invariant shown_in(@lines)
-      == shown_in(old @lines)
-        + blocks[..at].flat_map(done => coverage.shown_by(done, module, context, levels))
+    invariant @is_at(place, sections)
+    invariant @has_added(old self, place, shown_by_all(blocks[..at], module, context, levels))
     invariant @obstacles.is_empty()
-      == ((old @obstacles).is_empty()
-        and every done in blocks[..at] { coverage.is_block_whole(done, context, levels) })
+      == ((old @obstacles).is_empty() and coverage.are_whole(blocks[..at], context, levels))
+
+    spec before = shown_in(@lines)
+    spec added = coverage.shown_by(block, module, context, levels)
+    prove shown_by_all(blocks[..at + 1], module, context, levels)
+      == shown_by_all(blocks[..at], module, context, levels) + added
 
     if block.condition() is some(condition) and not condition.holds(@options) { continue }
 
@@ -177,8 +196,14 @@ fn Walk.add_blocks(edit self, module: Str, blocks: [Block], place: Place, edit s
       :section(section) => {
         sections += 1
         number = "{place.number_prefix}{sections}"
-        inside = Place { number_prefix: "{number}.", is_warning, level: place.level + 1 }
-        heading = Heading { number, label: section.label }
+        inside = Place {
+          number_prefix: "{number}.",
+          depth: place.depth + 1,
+          is_warning,
+          level: place.level + 1,
+        }
+
+        heading = Heading { number, depth: place.depth, label: section.label }
         @add_line(Line { module, id: section.id, german: section.title, is_warning, heading })
 
         var subsections = 0
@@ -186,6 +211,9 @@ fn Walk.add_blocks(edit self, module: Str, blocks: [Block], place: Place, edit s
       }
       :include(include) => @include(include.module, place, edit sections)
     }
+
+    // Without this step, the search for the invariant takes nearly a minute.
+    prove shown_in(@lines) == before + added
   }
 }
 

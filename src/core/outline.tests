@@ -26,6 +26,13 @@ test "sections are numbered across modules, with no gap for one that's left out"
   expect summary(modules, ["laser"])[4..] == ["2 Laser", "2.1 Teil", "Text", "3 Teil", "Text"]
 }
 
+test "the eleventh section's first subsection isn't the first section's eleventh" {
+  eleven = List.filled_by(11, at => section("s{at}", "T", [include("inner")]))
+  inner = List.filled_by(11, at => section("s{at}", "U"))
+  lines = summary(Map.of_pairs([("root", text(eleven)), ("inner", text(inner))]), [])
+  expect lines[10..13] == ["1.10 U", "1.11 U", "2 T"] and lines[120..122] == ["11 T", "11.1 U"]
+}
+
 test "ordinary text is a warning where a warning includes it, and only there" {
   modules: Modules = Map.of_pairs([
     ("root", text([include("shock"), include("unplug")])),
