@@ -63,5 +63,10 @@ pub fn Catalog.assemble(self, plan: Plan) -> Verdict {
     }
   }
 
+  // Its text is the words that were chosen for those lines, with a number for each reference.
+  claim if result is :ready(ready) {
+    ready.text == edition.text_of(@expand(plan).lines, @wording(), @expand(plan).lines)
+  }
+
   edition.assemble(@expand(plan), @wording())
 }

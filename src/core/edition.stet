@@ -1,8 +1,8 @@
 // Turns an outline into the text of an edition, or says why it can't be released.
 import ./obstacles { Obstacle, Reference, Untranslated }
 import ./outline { Line, Outline }
-import ./prose
-import ./targets { Targets, sections_with }
+import ./prose { Span }
+import ./targets { Targets, number_with, sections_with }
 import ./wording { Wording, Words }
 
 const max_text_bytes = 16_000_000
@@ -27,8 +27,34 @@ pub spec fn is_printable(words: Words, lines: [Line]) -> Bool {
   }
 }
 
-// The text has a line for each title or paragraph, with an empty line between them.
+spec fn with_numbers(spans: [Span], lines: [Line]) -> [u8] {
+  spans.flat_map(span => match span {
+    :words(plain) => plain.bytes
+    :reference(label) => (number_with(label, lines) else "").bytes
+  })
+}
+
+spec fn lead_in(line: Line) -> [u8] {
+  number = if line.heading is some(heading) { heading.number + " " } else { "" }
+  number + if line.is_warning { "⚠ " } else { "" }
+}
+
+spec fn as_printed(line: Line, words: Words, lines: [Line]) -> [u8] {
+  match words {
+    :current(text) | :outdated(text) =>
+      lead_in(line) + with_numbers(prose.spans(text), lines) + "\n"
+    :lacking(_) => []
+  }
+}
+
+// The text has a line for each title or paragraph of `part`, with an empty line between them. Its
+// references lead to sections among `lines`.
+pub spec fn text_of(part: [Line], wording: Wording, lines: [Line]) -> [u8] {
+  part.map(line => as_printed(line, wording.of(line), lines)).join("\n")
+}
+
 pub fn assemble(outline: Outline, wording: Wording) -> Verdict {
+  claim if result is :ready(ready) { ready.text == text_of(outline.lines, wording, outline.lines) }
   claim if result is :ready(_) {
     outline.obstacles.is_empty()
       and every line in outline.lines { is_printable(wording.of(line), outline.lines) }
@@ -37,6 +63,10 @@ pub fn assemble(outline: Outline, wording: Wording) -> Verdict {
   targets = Targets(outline.lines)
   var obstacles = Set.of(outline.obstacles), outdated = Set<Text>(), text = ""
   for at, line in outline.lines {
+    invariant if obstacles.is_empty() {
+      text == text_of(outline.lines[..at], wording, outline.lines)
+    }
+
     invariant if obstacles.is_empty() {
       outline.obstacles.is_empty()
         and every done in outline.lines[..at] { is_printable(wording.of(done), outline.lines) }
@@ -67,12 +97,20 @@ pub fn assemble(outline: Outline, wording: Wording) -> Verdict {
 fn print_line(line: Line, words: Str, targets: Targets, edit obstacles: Set<Obstacle>) -> Text {
   claim obstacles.size >= (old obstacles).size
   claim if obstacles.is_empty() { resolves(words, targets.lines) }
+  claim if obstacles.is_empty() {
+    result == lead_in(line) + with_numbers(prose.spans(words), targets.lines) + "\n"
+  }
 
   var printed = ""
   if line.heading is some(heading) { printed.add("{heading.number} ") }
   if line.is_warning { printed.add("⚠ ") }
 
-  for span in prose.spans(words) {
+  spans = prose.spans(words)
+  for at, span in spans {
+    invariant if obstacles.is_empty() {
+      printed == lead_in(line) + with_numbers(spans[..at], targets.lines)
+    }
+
     match span {
       :words(plain) => printed.add(plain)
       :reference(label) => match targets.number_of(label) {

@@ -95,6 +95,15 @@ test "a translated edition has the same sections and numbers as the German" {
     == :ready(Releasable { text: "Lire 2.\n\n1 Laser\n\n2 Vidange\n\n⚠ Chaud !\n", outdated: [] })
 }
 
+test "each reference gets its own number, in the order that the translation has them" {
+  var modules = library(), translations = french()
+  modules["root"] = warning([section("top", "[[top]] vor [[oil]]", [include("oil-change")])])
+  texts: Map<Name, Prose> = Map.of_pairs([("top", "[[oil]] après [[top]]")])
+  translations["root"] = translation.of(modules["root"], texts)
+  expect edition(modules, [], "fr", translations).text()
+    == "1 ⚠ 1.1 après 1\n\n1.1 ⚠ Vidange\n\n⚠ Chaud !\n"
+}
+
 test "every obstacle is reported at once" {
   expect edition(library(), ["laser"], "fr")
     is :blocked([:needs_translation(_), :broken_reference(_)])

@@ -7,10 +7,32 @@ pub type Prose = Text
 
 pub type Span = words(Str) | reference(Str)
 
+spec fn written(spans: [Span]) -> [u8] {
+  spans.flat_map(span => match span {
+    :words(words) => words.bytes
+    :reference(label) => "[[" + label + "]]"
+  })
+}
+
+// Words and references take turns, so no reference is left among the words, or split between two
+// runs of them.
+spec fn are_well_formed(spans: [Span]) -> Bool {
+  every at, span in spans {
+    match span {
+      :words(words) => at % 2 == 0 and not words.contains("[[") and not words.contains("]]")
+      :reference(label) => at % 2 == 1 and names.is_name(label)
+    }
+  }
+}
+
 // Returns none if a reference is malformed. That includes a stray "]]", which is usually a typo.
 fn parse(text: Str) -> List<Span>? {
+  claim if result is some(all) { written(all) == text and are_well_formed(all) }
+
   var found = List<Span>(), rest = text
   loop {
+    invariant written(found) + rest == text and are_well_formed(found) and found.size % 2 == 0
+
     (words, opened) = rest.cut_text("[[")
     if words.contains("]]") { return none }
     found.push(:words(words))
@@ -26,7 +48,12 @@ fn is_prose(text: Str) -> Bool {
   not text.is_blank() and text.bytes.all(byte => byte >= ' ') and parse(text) is not none
 }
 
-pub fn spans(text: Str) -> List<Span> { parse(text) else panic("the text came from a Prose") }
+pub fn spans(text: Str) -> List<Span> {
+  // No character is lost or added, and every reference is found.
+  claim written(result) == text and are_well_formed(result)
+
+  parse(text) else panic("the text came from a Prose")
+}
 
 // Returns the label of each reference, in the order that they're written.
 pub fn references(text: Str) -> List<Str> {

@@ -5,6 +5,11 @@ pub spec fn sections_with(label: Str, lines: [Line]) -> Int {
   lines.count(line => line.heading is some(heading) and heading.label == label)
 }
 
+// The number of the first section that has the label.
+pub spec fn number_with(label: Str, lines: [Line]) -> Str? {
+  lines.first_where(line => line.heading?.label == label)?.heading?.number
+}
+
 // For each label, the positions of the lines that have it.
 pub type Targets { pub readonly lines: [Line], positions: Map<Text, List<Size>> }
   claim indexes(@positions, @lines)
@@ -34,6 +39,7 @@ pub fn Targets.new(lines: [Line]) -> Targets {
 // Returns the section's number, or none unless exactly one section has the label.
 pub fn Targets.number_of(self, label: Str) -> Str? {
   claim (result is not none) == (sections_with(label, @lines) == 1)
+  claim result is none or result == number_with(label, @lines)
   claim if result is some(number) {
     any line in @lines {
       line.heading is some(heading) and heading.label == label and heading.number == number
