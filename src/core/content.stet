@@ -42,9 +42,21 @@ pub fn Block.condition(self) -> read Condition? {
   }
 }
 
+// The block and all those inside it, in reading order, whatever their conditions.
+spec fn with_inner(block: Block) -> [Block] {
+  :section(section) = block else return [block]
+  [block] + section.blocks.flat_map(inner => with_inner(inner))
+}
+
+pub spec fn flattened(blocks: [Block]) -> [Block] { blocks.flat_map(block => with_inner(block)) }
+
 fn collect_blocks(blocks: [Block]) -> List<read Block> {
+  claim identical(result, flattened(blocks))
+
   var found = List<read Block>()
-  for block in blocks {
+  for at, block in blocks {
+    invariant identical(found, flattened(blocks[..at]))
+
     found.push(block)
     if block is :section(section) { found.append(collect_blocks(section.blocks)) }
   }
@@ -57,6 +69,15 @@ pub data Passage is Json { id: Name, text: Prose }
 
 // Returns the module's own passages in reading order, whatever their conditions.
 pub fn Content.passages(self) -> List<Passage> {
+  // No title or paragraph can change without changing this list.
+  claim every block in flattened(@blocks) {
+    match block {
+      :paragraph(paragraph) => result.has(Passage { id: paragraph.id, text: paragraph.text })
+      :section(section) => result.has(Passage { id: section.id, text: section.title })
+      :include(_) => true
+    }
+  }
+
   collect_blocks(@blocks).filter_map(block => match block {
     :paragraph(paragraph) => some(Passage { id: paragraph.id, text: paragraph.text })
     :section(section) => some(Passage { id: section.id, text: section.title })
@@ -65,6 +86,13 @@ pub fn Content.passages(self) -> List<Passage> {
 }
 
 pub fn Content.options_named(self) -> List<Name> {
+  // One that was left out could be misspelled without being refused.
+  claim every block in flattened(@blocks) {
+    if block.condition() is some(condition) {
+      every option in condition.all_of + condition.any_of + condition.none_of { result.has(option) }
+    }
+  }
+
   var named = List<Name>()
   for block in collect_blocks(@blocks) {
     condition = block.condition() else continue
@@ -75,14 +103,30 @@ pub fn Content.options_named(self) -> List<Name> {
 }
 
 pub fn Content.modules_included(self) -> List<Name> {
+  claim every block in flattened(@blocks) {
+    if block is :include(include) { result.has(include.module) }
+  }
+
   collect_blocks(@blocks).filter_map(block => {
     if block is :include(include) { some(include.module) } else { none }
   })
 }
 
+pub spec fn have_distinct_ids(passages: [Passage]) -> Bool {
+  passages.all_distinct(passage => passage.id)
+}
+
 pub fn Content.repeated_id(self) -> Name? {
+  claim (result is none) == have_distinct_ids(@passages())
+
   var seen = Set<Name>()
-  for passage in @passages() {
+  passages = @passages()
+  for at, passage in passages {
+    invariant have_distinct_ids(passages[..at])
+    invariant every id: Name {
+      seen.has(id) == any earlier in 0..at { passages[earlier].id == id }
+    }
+
     if seen.has(passage.id) { return passage.id }
     seen.add(passage.id)
   }
