@@ -30,6 +30,12 @@ claim before releases.save(_, _, plan, language, saved) inside releases.release 
 
 claim never uses access.releases_to_add except [releases.save]
 
+// Modules and translations are only written by the handlers whose claims say what may be saved.
+claim never uses access.modules_to_edit except [modules.store]
+claim never uses modules.store except [modules.save_module]
+claim never uses access.translations_to_edit except [translations.store]
+claim never uses translations.store except [translations.save_translation]
+
 fn add_routes(edit router: http.Router<Text>) {
   accounts.add_routes(edit router)
   options.add_routes(edit router)

@@ -29,6 +29,23 @@ data Saved is Json { revision: Int }
 // The modules that it includes and the sections that it refers to needn't exist yet. Whether
 // they're needed depends on the machine, so each edition reports what it lacks.
 fn save_module(editor: Editor, edit tx: Tx, name: Name, body: ModuleBody) -> Saved {
+  // What's saved is what was sent, and it replaces just the revision that the editor saw.
+  claim before store(_, _, stored_name, stored_revision, stored) {
+    stored_name == name
+      and stored.kind == body.kind
+      and stored.blocks == body.blocks
+      and stored_revision == body.base_revision + 1
+      and any current_revision(_, asked) returned found {
+        asked == name and found == body.base_revision
+      }
+  }
+
+  // No two of its passages share an id, and each option in its conditions has been looked up.
+  claim before store(_, _, _, _, stored) {
+    content.have_distinct_ids(stored.passages())
+      and any options.check_declared(_, checked) returned _ { checked == stored.options_named() }
+  }
+
   new = Content { kind: body.kind, blocks: body.blocks }
   if content.nesting(new.blocks) > max_nesting {
     fail error.bad_request("sections may be nested {max_nesting} deep", code: "too_deep")
@@ -40,16 +57,24 @@ fn save_module(editor: Editor, edit tx: Tx, name: Name, body: ModuleBody) -> Sav
 
   options.check_declared(edit tx, new.options_named())
 
-  current = tx.one<Int>("select revision from {access.modules()} where name = {name}") else 0
+  current = current_revision(edit tx, name)
   check_revision(body.base_revision, current)
   revision = current + 1
+  store(edit tx, editor, name, revision, new)
+  Saved { revision }
+}
+
+// Returns 0 if there's no such module.
+fn current_revision(edit tx: Tx, name: Name) -> Int {
+  tx.one<Int>("select revision from {access.modules()} where name = {name}") else 0
+}
+
+fn store(edit tx: Tx, editor: Editor, name: Name, revision: Int, new: Content) {
   tx.execute("""
     insert into {access.modules_to_edit(editor)} (name, revision, content)
     values ({name}, {revision}, {encode(new)})
     on conflict (name) do update set revision = excluded.revision, content = excluded.content
     """)
-
-  Saved { revision }
 }
 
 // Refuses work that was based on another revision than the current one.

@@ -29,11 +29,36 @@ fn save_translation(
   language: ForeignLanguage,
   body: TranslationBody,
 ) {
+  // It's saved with the German of the revision that the translator read, and translates all of
+  // that.
+  claim before store(_, _, stored_name, stored_language, stored) {
+    stored_name == name
+      and stored_language == language
+      and stored.texts == body.texts
+      and stored.is_complete()
+      and (any modules.find(_, asked) returned found {
+        asked == name
+          and found.revision == body.source_revision
+          and any modules.Stored.decode(decoded) returned german {
+            decoded == found and stored.german == german.passages()
+          }
+      })
+  }
+
   module = modules.find(edit tx, name)
   modules.check_revision(body.source_revision, module.revision)
   source = module.decode()
   new = translation.of(source, body.texts) catch mistake { fail refusal(mistake) }
+  store(edit tx, translator, name, language, new)
+}
 
+fn store(
+  edit tx: Tx,
+  translator: Translator,
+  name: Name,
+  language: ForeignLanguage,
+  new: Translation,
+) {
   tx.execute("""
     insert into {access.translations_to_edit(translator)} (language, module, content)
     values ({language}, {name}, {json.AsText(new)})

@@ -12,8 +12,19 @@ pub Translation is Json { is_saved = true }
 // Each holds the id of the passage.
 pub type Mistake = untranslated(Name) | no_such_passage(Name) | other_references(Name)
 
+// Each passage that it was made from has a text, with the same references.
+pub spec fn Translation.is_complete(self) -> Bool {
+  every passage in @german {
+    @texts.get(passage.id) is some(text) and prose.have_same_references(text, passage.text)
+  }
+}
+
 // Fails unless `texts` translates exactly the passages of `source`, with the same references.
 pub fn of(source: Content, texts: Map<Name, Prose>) -> Translation {
+  claim if succeeds {
+    result.german == source.passages() and result.texts == texts and result.is_complete()
+  }
+
   german = source.passages()
   for passage in german {
     text = texts.get(passage.id) else fail Mistake.untranslated(passage.id)
