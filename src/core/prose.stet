@@ -62,5 +62,10 @@ pub fn references(text: Str) -> List<Str> {
 
 // The order is ignored, since another language may need another.
 pub fn have_same_references(first: Str, second: Str) -> Bool {
+  claim if result {
+    (every span in spans(first) { span is :words(_) or spans(second).has(span) })
+      and every span in spans(second) { span is :words(_) or spans(first).has(span) }
+  }
+
   references(first).sorted() == references(second).sorted()
 }

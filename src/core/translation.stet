@@ -1,6 +1,6 @@
 // One module's passages in another language.
 import json { Json }
-import ./content { Content, Passage }
+import ./content { Content, Passage, have_distinct_ids }
 import ./names { Name }
 import ./prose { Prose }
 
@@ -55,7 +55,14 @@ pub spec fn is_displaced(passage: Passage, earlier: [Passage], now: [Passage]) -
   }
 }
 
+// Ids are distinct in every module that's saved, and nothing is promised of one where they aren't.
+pub spec fn may_be_displaced(id: Str, earlier: [Passage], now: [Passage]) -> Bool {
+  not (have_distinct_ids(earlier) and have_distinct_ids(now))
+    or any passage in now { passage.id == id and is_displaced(passage, earlier, now) }
+}
+
 pub fn Translation.displaced_ids(self, source: Content) -> Set<Name> {
+  claim every id in result { may_be_displaced(id, @german, source.passages()) }
   claim every passage in source.passages() {
     if is_displaced(passage, @german, source.passages()) { result.has(passage.id) }
   }

@@ -30,6 +30,21 @@ pub spec fn shows_displaced(
     }
 }
 
+// No rule keeps the line's translation from being printed.
+pub spec fn has_usable_translation(
+  line: Line,
+  modules: Map<Name, Content>,
+  translations: Map<Name, Translation>,
+) -> Bool {
+  translated = translations.get(line.module) else return false
+  source = modules.get(line.module) else return false
+  text = translated.texts.get(line.id) else return false
+  translated.german == source.passages()
+    or (not line.is_warning
+      and prose.have_same_references(text, line.german)
+      and not translation.may_be_displaced(line.id, translated.german, source.passages()))
+}
+
 pub type Wording {
   pub readonly is_german: Bool,
   pub readonly modules: read Map<Name, Content>,
@@ -38,6 +53,16 @@ pub type Wording {
   displaced: Map<Name, Set<Name>>,  // For each outdated one, the ids of its displaced passages.
 }
   claim every name in @current { is_up_to_date(name, @modules, @translations) }
+  claim every name, _ in @translations {
+    if is_up_to_date(name, @modules, @translations) { @current.has(name) }
+  }
+  claim every name, ids in @displaced {
+    @translations.get(name) is some(translated)
+      and @modules.get(name) is some(source)
+      and every id in ids {
+        translation.may_be_displaced(id, translated.german, source.passages())
+      }
+  }
   claim every name, translated in @translations {
     if @modules.get(name) is some(source) {
       every passage in source.passages() {
@@ -83,6 +108,18 @@ pub fn Wording.of(self, line: Line) -> Words {
     is_up_to_date(line.module, @modules, @translations)
       and @translations[line.module].texts.get(line.id) == words
   }
+
+  // Outdated words are the same id's, and refer to the same sections as the German does now.
+  claim if result is :outdated(words) {
+    @translations.get(line.module) is some(translated)
+      and translated.texts.get(line.id) == words
+      and prose.have_same_references(words, line.german)
+      and not is_up_to_date(line.module, @modules, @translations)
+  }
+
+  // Words are only withheld for one of those reasons.
+  claim if @is_german { result == :current(line.german) }
+  claim if has_usable_translation(line, @modules, @translations) { result is not :lacking(_) }
 
   if @is_german { return :current(line.german) }
 
