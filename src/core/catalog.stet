@@ -33,11 +33,19 @@ pub spec fn Catalog.applicable(self, plan: Plan) -> [Occurrence] {
   coverage.shown(plan.root, @context(plan), outline.max_levels)
 }
 
+pub spec fn Catalog.is_too_large(self, plan: Plan) -> Bool {
+  expanded = @expand(plan)
+  expanded.obstacles == [:too_large]
+    or edition.text_of(expanded.lines, @wording(), expanded.lines).size > 16_000_000
+}
+
 pub fn Catalog.assemble(self, plan: Plan) -> Verdict {
+  spec lines = @expand(plan).lines
+
   // An edition that's ready has a line for each passage that applies to its machine, and no other.
   claim if result is :ready(_) {
     coverage.is_whole(plan.root, @context(plan), outline.max_levels)
-      and outline.shown_in(@expand(plan).lines) == @applicable(plan)
+      and outline.shown_in(lines) == @applicable(plan)
   }
 
   // No edition is ready with an outdated or missing translation of a warning that applies to its
@@ -52,20 +60,23 @@ pub fn Catalog.assemble(self, plan: Plan) -> Verdict {
 
   // No edition is ready with the old translation of a displaced passage.
   claim if result is :ready(_) and @language != "de" {
-    every line in @expand(plan).lines { not wording.shows_displaced(line, @modules, @translations) }
+    every line in lines { not wording.shows_displaced(line, @modules, @translations) }
   }
 
   // In an edition that's ready, no include has failed, and each reference in the words of its
   // language has exactly one section.
   claim if result is :ready(_) {
-    @expand(plan).obstacles.is_empty() and every line in @expand(plan).lines {
-      edition.is_printable(@wording().of(line), @expand(plan).lines)
-    }
+    @expand(plan).obstacles.is_empty()
+      and every line in lines { edition.is_printable(@wording().of(line), lines) }
   }
 
   // Its text is the words that were chosen for those lines, with a number for each reference.
-  claim if result is :ready(ready) {
-    ready.text == edition.text_of(@expand(plan).lines, @wording(), @expand(plan).lines)
+  claim if result is :ready(ready) { ready.text == edition.text_of(lines, @wording(), lines) }
+
+  // Nothing else blocks an edition, but its size.
+  claim if coverage.is_whole(plan.root, @context(plan), outline.max_levels)
+      and edition.are_printable(lines, @wording(), lines) {
+    result is :ready(_) or @is_too_large(plan)
   }
 
   edition.assemble(@expand(plan), @wording())

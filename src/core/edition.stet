@@ -27,6 +27,10 @@ pub spec fn is_printable(words: Words, lines: [Line]) -> Bool {
   }
 }
 
+pub spec fn are_printable(part: [Line], wording: Wording, lines: [Line]) -> Bool {
+  every line in part { is_printable(wording.of(line), lines) }
+}
+
 spec fn with_numbers(spans: [Span], lines: [Line]) -> [u8] {
   spans.flat_map(span => match span {
     :words(plain) => plain.bytes
@@ -56,8 +60,20 @@ pub spec fn text_of(part: [Line], wording: Wording, lines: [Line]) -> [u8] {
 pub fn assemble(outline: Outline, wording: Wording) -> Verdict {
   claim if result is :ready(ready) { ready.text == text_of(outline.lines, wording, outline.lines) }
   claim if result is :ready(_) {
-    outline.obstacles.is_empty()
-      and every line in outline.lines { is_printable(wording.of(line), outline.lines) }
+    outline.obstacles.is_empty() and are_printable(outline.lines, wording, outline.lines)
+  }
+
+  // Nothing else blocks it, but its size.
+  claim if outline.obstacles.is_empty() and are_printable(outline.lines, wording, outline.lines) {
+    result is :ready(_) or text_of(outline.lines, wording, outline.lines).size > 16_000_000
+  }
+
+  // It names just the modules whose outdated words it prints.
+  claim if result is :ready(ready) {
+    every module: Text {
+      ready.outdated.has(module)
+        == any line in outline.lines { line.module == module and wording.of(line) is :outdated(_) }
+    }
   }
 
   targets = Targets(outline.lines)
@@ -67,9 +83,13 @@ pub fn assemble(outline: Outline, wording: Wording) -> Verdict {
       text == text_of(outline.lines[..at], wording, outline.lines)
     }
 
-    invariant if obstacles.is_empty() {
-      outline.obstacles.is_empty()
-        and every done in outline.lines[..at] { is_printable(wording.of(done), outline.lines) }
+    invariant obstacles.is_empty()
+      == (outline.obstacles.is_empty()
+        and are_printable(outline.lines[..at], wording, outline.lines))
+    invariant every module: Text {
+      outdated.has(module) == any done in outline.lines[..at] {
+        done.module == module and wording.of(done) is :outdated(_)
+      }
     }
 
     words = match wording.of(line) {
@@ -86,17 +106,29 @@ pub fn assemble(outline: Outline, wording: Wording) -> Verdict {
 
     if at > 0 { text.add("\n") }
     text.add(print_line(line, words, targets, edit obstacles))
-    if text.size > max_text_bytes { return :blocked([:too_large]) }
+    if text.size > max_text_bytes {
+      spec pieces = outline.lines.map(each => as_printed(each, wording.of(each), outline.lines))
+      proof joined_start_is_no_longer(pieces, at + 1)
+      prove pieces[..at + 1].join("\n") == text_of(outline.lines[..at + 1], wording, outline.lines)
+      return :blocked([:too_large])
+    }
   }
 
   if not obstacles.is_empty() { return :blocked(obstacles.keys()) }
   :ready(Releasable { text, outdated: outdated.keys() })
 }
 
+proof fn joined_start_is_no_longer(pieces: [[u8]], count: Int) {
+  require 0 <= count <= pieces.size
+  claim pieces[..count].join("\n").size <= pieces.join("\n").size
+
+  if count < pieces.size { joined_start_is_no_longer(pieces[..pieces.size - 1], count) }
+}
+
 // Adds an obstacle for each reference in `words` that doesn't lead to exactly one section.
 fn print_line(line: Line, words: Str, targets: Targets, edit obstacles: Set<Obstacle>) -> Text {
   claim obstacles.size >= (old obstacles).size
-  claim if obstacles.is_empty() { resolves(words, targets.lines) }
+  claim obstacles.is_empty() == ((old obstacles).is_empty() and resolves(words, targets.lines))
   claim if obstacles.is_empty() {
     result == lead_in(line) + with_numbers(prose.spans(words), targets.lines) + "\n"
   }

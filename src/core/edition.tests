@@ -159,6 +159,19 @@ test "a warning that's added to a procedure appears in its older translation too
     == "Lire 1.\n\n1 Vidange\n\n⚠ Chaud !\n\n⚠ Chaud !\n"
 }
 
+test "an edition may print 16 MB, and no more" {
+  extra = each(0, 1)
+  var modules = library(), translations = french()
+  modules["root"] = text(List.filled(15, include("hot")) + [paragraph("intro", "Ende")])
+  translations["hot"] = translated("hot", [("p", "x".repeat(1_000_000 - "⚠ \n\n".size))]).1
+  texts: Map<Name, Prose> = Map.of_pairs([("intro", "x".repeat(999_999 + extra))])
+  translations["root"] = translation.of(modules["root"], texts)
+  match edition(modules, [], "fr", translations) {
+    :ready(ready) => expect extra == 0 and ready.text.size == 16_000_000
+    :blocked(found) => expect extra == 1 and found == [:too_large]
+  }
+}
+
 test "a translation that's far longer than the German can make an edition too large" {
   var modules = library(), translations = french()
   modules["root"] = text(List.filled(17, include("hot")))
