@@ -1,9 +1,12 @@
 // Some manuals in one language, with all that they're made from, as it was at one moment.
-import ./content { Content }
+part reordering
+
+import ./content { Content, Passage, have_distinct_ids }
 import ./coverage { Context, Occurrence }
 import ./edition { Verdict }
 import ./names { Name }
-import ./outline { Outline }
+import ./outline { Line, Outline }
+import ./prose
 import ./translation { Translation }
 import ./wording { Wording }
 

@@ -372,3 +372,14 @@ test "however steps are reordered with their ids, the French is ready and follow
     edition_after(translated, edited, "de"),
   )
 }
+
+test "reordering steps doesn't block French that was already outdated, or unblock it" (seed: u64) {
+  var rng = random.new(seed)
+  translated = random_steps(edit rng, "s")
+  var edited = copy translated
+  edited[rng.below(edited.size)].german = "s {rng.below(12)}"
+  was_ready = edition_after(translated, edited, "fr") is :ready(_)
+
+  rng.shuffle(edit edited)
+  expect (edition_after(translated, edited, "fr") is :ready(_)) == was_ready
+}

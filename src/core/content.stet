@@ -43,7 +43,7 @@ pub fn Block.condition(self) -> read Condition? {
 }
 
 // The block and all those inside it, in reading order, whatever their conditions.
-spec fn with_inner(block: Block) -> [Block] {
+pub spec fn with_inner(block: Block) -> [Block] {
   :section(section) = block else return [block]
   [block] + section.blocks.flat_map(inner => with_inner(inner))
 }

@@ -1,6 +1,6 @@
 // Defines, for claims, which passages a machine's edition has to show. It shares no code with the
 // walk in outline.stet, which is proved to agree with it.
-import ./content { Block, Condition, Content }
+import ./content { Block, Condition, Content, flattened }
 import ./names { Name }
 
 pub spec data Occurrence {
@@ -117,4 +117,50 @@ spec fn is_block_whole(block: Block, context: Context, levels: Int) -> Bool {
 
 pub spec fn are_whole(blocks: [Block], context: Context, levels: Int) -> Bool {
   every block in blocks { is_block_whole(block, context, levels) }
+}
+
+// It's one of the titles and paragraphs of the module that it names.
+pub spec fn Occurrence.is_in(self, modules: Map<Name, Content>) -> Bool {
+  modules.get(@module) is some(source) and any block in flattened(source.blocks) {
+    match block {
+      :paragraph(paragraph) => paragraph.id == @id and paragraph.text == @german
+      :section(section) => section.id == @id and section.title == @german
+      :include(_) => false
+    }
+  }
+}
+
+pub proof fn shows_own_passages(name: Str, context: Context, levels: Int) {
+  decreases (max(levels, 0), 0)
+  claim every passage in shown(name, context, levels) { passage.is_in(context.modules) }
+
+  if levels > 0 and context.modules.get(name) is some(source) {
+    prove every block in source.blocks {
+      every passage in shown_by(block, name, context.inside(name), levels - 1) {
+        passage.is_in(context.modules)
+      }
+    } by {
+      block_shows_own_passages(block, name, context.inside(name), levels - 1)
+    }
+  }
+}
+
+proof fn block_shows_own_passages(block: Block, module: Str, context: Context, levels: Int) {
+  decreases (max(levels, 0), 1)
+  require context.modules.get(module) is some(source) and every part in content.with_inner(block) {
+    any own in flattened(source.blocks) { identical(own, part) }
+  }
+
+  claim every passage in shown_by(block, module, context, levels) { passage.is_in(context.modules) }
+
+  if block is :include(include) { shows_own_passages(include.module, context, levels) }
+  if block is :section(section) and levels > 0 {
+    prove every inner in section.blocks {
+      every passage in shown_by(inner, module, context.in_section(), levels - 1) {
+        passage.is_in(context.modules)
+      }
+    } by {
+      block_shows_own_passages(inner, module, context.in_section(), levels - 1)
+    }
+  }
 }
