@@ -11,7 +11,12 @@ pub type Name = Text where is_name(it), "must be 1 to 64 of a-z, 0-9, - and _"
 expect is_name("oil-change_2") and not is_name("") and not is_name("Öl") and not is_name("a b")
 
 // Returns each of the names once, in alphabetical order.
-pub fn distinct(names: [Name]) -> List<Name> { Set.of(names).keys().sorted() }
+pub fn distinct(names: [Name]) -> List<Name> {
+  claim result.all_distinct(name => name)
+  claim every name: Name { result.has(name) == names.has(name) }
+
+  Set.of(names).keys().sorted()
+}
 
 expect distinct(["b", "a", "b"]) == ["a", "b"]
 
