@@ -50,12 +50,18 @@ pub spec fn with_inner(block: Block) -> [Block] {
 
 pub spec fn flattened(blocks: [Block]) -> [Block] { blocks.flat_map(block => with_inner(block)) }
 
+// It goes item by item, since a test run never takes a list of borrows as identical to one of
+// values.
+spec fn are_same(borrowed: [read Block], blocks: [Block]) -> Bool {
+  borrowed.size == blocks.size and every at, block in blocks { identical(borrowed[at], block) }
+}
+
 fn collect_blocks(blocks: [Block]) -> List<read Block> {
-  claim identical(result, flattened(blocks))
+  claim are_same(result, flattened(blocks))
 
   var found = List<read Block>()
   for at, block in blocks {
-    invariant identical(found, flattened(blocks[..at]))
+    invariant are_same(found, flattened(blocks[..at]))
 
     found.push(block)
     if block is :section(section) { found.append(collect_blocks(section.blocks)) }
