@@ -31,6 +31,11 @@ pub spec fn are_printable(part: [Line], wording: Wording, lines: [Line]) -> Bool
   every line in part { is_printable(wording.of(line), lines) }
 }
 
+spec fn gap_in(line: Line, wording: Wording) -> Obstacle? {
+  :lacking(reason) = wording.of(line) else return none
+  :needs_translation(Untranslated { module: line.module, reason })
+}
+
 spec fn with_numbers(spans: [Span], lines: [Line]) -> [u8] {
   spans.flat_map(span => match span {
     :words(plain) => plain.bytes
@@ -76,6 +81,13 @@ pub fn assemble(outline: Outline, wording: Wording) -> Verdict {
     }
   }
 
+  // Each module that lacks words is among its obstacles.
+  claim if result is :blocked(found) and found != [:too_large] {
+    every line in outline.lines {
+      if gap_in(line, wording) is some(gap) { found.has(gap) }
+    }
+  }
+
   targets = Targets(outline.lines)
   var obstacles = Set.of(outline.obstacles), outdated = Set<Text>(), text = ""
   for at, line in outline.lines {
@@ -90,6 +102,10 @@ pub fn assemble(outline: Outline, wording: Wording) -> Verdict {
       outdated.has(module) == any done in outline.lines[..at] {
         done.module == module and wording.of(done) is :outdated(_)
       }
+    }
+
+    invariant every done in outline.lines[..at] {
+      if gap_in(done, wording) is some(gap) { obstacles.has(gap) }
     }
 
     words = match wording.of(line) {
@@ -128,6 +144,7 @@ proof fn joined_start_is_no_longer(pieces: [[u8]], count: Int) {
 // Adds an obstacle for each reference in `words` that doesn't lead to exactly one section.
 fn print_line(line: Line, words: Str, targets: Targets, edit obstacles: Set<Obstacle>) -> Text {
   claim obstacles.size >= (old obstacles).size
+  claim every earlier in old obstacles { obstacles.has(earlier) }
   claim obstacles.is_empty() == ((old obstacles).is_empty() and resolves(words, targets.lines))
   claim if obstacles.is_empty() {
     result == lead_in(line) + with_numbers(prose.spans(words), targets.lines) + "\n"
