@@ -37,6 +37,7 @@ claim never uses access.translations_to_edit except [translations.store]
 claim never uses translations.store except [translations.save_translation]
 
 fn add_routes(edit router: http.Router<Text>) {
+  router.require_sign_in()  // A route that a stranger could call stops the build.
   accounts.add_routes(edit router)
   options.add_routes(edit router)
   machines.add_routes(edit router)
