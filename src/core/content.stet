@@ -60,9 +60,7 @@ fn collect_blocks(blocks: [Block]) -> List<read Block> {
   claim are_same(result, flattened(blocks))
 
   var found = List<read Block>()
-  for at, block in blocks {
-    invariant are_same(found, flattened(blocks[..at]))
-
+  for block in blocks {
     found.push(block)
     if block is :section(section) { found.append(collect_blocks(section.blocks)) }
   }

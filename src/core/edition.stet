@@ -154,12 +154,7 @@ fn print_line(line: Line, words: Str, targets: Targets, edit obstacles: Set<Obst
   if line.heading is some(heading) { printed.add("{heading.number} ") }
   if line.is_warning { printed.add("⚠ ") }
 
-  spans = prose.spans(words)
-  for at, span in spans {
-    invariant if obstacles.is_empty() {
-      printed == lead_in(line) + with_numbers(spans[..at], targets.lines)
-    }
-
+  for span in prose.spans(words) {
     match span {
       :words(plain) => printed.add(plain)
       :reference(label) => match targets.number_of(label) {

@@ -96,7 +96,6 @@ proof fn order_shows(first: [Int], second: [Int]) {
   if second.size > 0 { first_part_reads_back(second) }
   if first.size > 0 and second.size > 0 {
     first_part_reads_back(first)
-    distinct_ints_print_differently(first[0], second[0])
     order_shows(first[1..], second[1..])
   }
 }
@@ -107,5 +106,4 @@ proof fn first_part_reads_back(parts: [Int]) {
   claim dotted(parts).cut('.').1 == dotted(parts[1..])
 
   prove dotted(parts) == signed_decimal(parts[0]) + ['.'] + dotted(parts[1..])
-  prove not signed_decimal(parts[0]).has('.')
 }
