@@ -25,7 +25,13 @@ pub fn Catalog.expand(self, plan: Plan) -> Outline {
   outline.expand(@modules, plan.root, @options[plan.machine])
 }
 
-pub fn Catalog.wording(self) -> Wording { Wording(@language, @modules, @translations) }
+pub fn Catalog.wording(self) -> Wording {
+  // The claims on editions and jobs call this too, so they wouldn't notice a slip here.
+  claim result.is_german == (@language == "de")
+  claim identical(result.modules, @modules) and identical(result.translations, @translations)
+
+  Wording(@language, @modules, @translations)
+}
 
 spec fn Catalog.context(self, plan: Plan) -> Context {
   Context { modules: @modules, options: @options.get(plan.machine) else Set(), path: [], depth: 0 }
