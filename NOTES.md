@@ -50,4 +50,4 @@
   translation may be 1 MiB. A machine may have 500 options, and a manual 500 machines and 100
   languages.
 - An edition is `too_large` past 200,000 blocks, 48 levels of sections and includes, 4 MB of German
-  or 16 MB of printed text.
+  or 16 MB of printed text. Past any but the last, it adds nothing to the translation jobs.

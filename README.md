@@ -95,30 +95,69 @@ changed.
 
 ## What's proved, and what's tested
 
-Proved, for every catalog of modules and translations:
+### Proved, for every catalog of modules and translations
 
-- A translated edition is never ready unless each warning that it prints has a translation that was
-  made from exactly the German passages that the warning has now.
-- A translated edition is never ready if it shows a displaced passage.
-- In an edition that's ready, each cross-reference has exactly one section with its label, and the
-  number that's looked up for it is that section's.
-- Only one function writes releases, and it's only given the text of an edition that was found
-  ready in the same request.
-- The list of jobs is in order of each job's count of manuals held up.
+A proof says nothing of a call that panics, which fails its request.
 
-Only tested, against a slow model over random histories of edits and translations:
+- **The right passages.** A ready edition has every passage that applies to its machine, in order,
+  and no other. None of its includes is missing or makes a cycle. A passage is marked as a warning
+  just if its module is one, or is inside one. src/core/coverage.stet defines all that.
+- **Warnings.** A translated edition is never ready unless each such passage's module has a
+  translation that was made from exactly the German passages that the module has now.
+- **The right words.** A passage is printed as its German, or in another language as the translation
+  of its id. Outdated words are never a warning's or a displaced passage's, and they refer to the same
+  sections as the German. `outdated` names just the modules that they came from. Translations go by
+  id, so this doesn't cover steps that swap ids and are both reworded, as described above.
+- **Numbers and references.** Sections are numbered in order with no gaps, and no two share a number.
+  Each cross-reference in a ready edition has exactly one section with its label.
+- **The text** is exactly those words, numbers and warning marks, with each reference replaced by its
+  section's number.
+- **Nothing else blocks an edition,** unless it's too large, and no other passage is taken for a
+  displaced one. A blocked edition that isn't too large reports each module that lacks words.
+- **Reordering** ordinary passages, with their ids and words intact, costs no passage outside a warning
+  its translation, even an outdated one. If that's the only change since they were translated, and
+  the German edition is ready, so is the translated one, unless it's too large.
+- **Jobs.** A module has one job if its words are lacking or outdated in an edition, and otherwise
+  none. A job counts just the editions that it holds up, and names and counts each of their manuals
+  once. Jobs are in order of manuals, then of editions, and then of name.
 
-- What the proofs start from: which blocks a machine gets, which ordinary text is inside a warning,
-  listing a module's passages, recording them with a translation, and finding a passage's references.
-- That section numbers are right and distinct, that the text is printed as it should be, and that an
-  edition with no obstacle is ready.
-- That no other passage is taken for a displaced one.
-- Which jobs there are, and their counts.
+The claims on reordering, and on not taking a passage for a displaced one, suppose that a module's
+ids are distinct. Those on reordering also suppose that a translation was complete when it was made.
+Both are proved of what's saved.
 
-Only tested, against the German edition over random rearrangements: ordinary passages that are
-reordered with their ids stay ready, and renumbered ones are blocked or say what the German says.
+### Proved, of the code that saves
 
-Only tested, on the whole server with Postgres: loading the right rows, roles, refusing work on an
-old revision, races between edits, translations and releases, and retries. Released text is a copy,
-and the database checks on every write that no release is changed or deleted. test/largest.py runs
-the built server on 100 manuals for 10 machines each, and on the largest editions.
+One function writes each of these tables, and these are about the values that it's given.
+
+- A release has the text and the `outdated` of an edition that was found ready in the same request.
+  Its manual, machine and language are those that it was assembled for, and that the request named.
+  Its translations were asked for in that language.
+- A module is only saved if the revision that was read for it is the editor's `base_revision`, its
+  ids are distinct, and every option in its conditions went through the check that it's declared.
+- A translation is only saved if the revision that was read is the translator's `source_revision`. It
+  records that revision's German, and has a text with the same references for each passage.
+
+### Checked
+
+- The compiler refuses any route but a health check or a signed webhook that a stranger could call.
+- Released text is a copy. At run time, the database refuses to change or delete a release.
+
+### Only tested
+
+On the rules alone, by examples, and against a slow model over random histories of edits:
+
+- When an outline is too large. Of the limits, only the 16 MB of printed text is in a claim.
+- What the other obstacles name, and that none is reported without cause.
+- That well-formed passages and translations are accepted, that a repeated reference has to be
+  repeated as often, and that a change of order alone outdates a translation.
+- That renumbered steps are blocked or say what the German says, over random rearrangements.
+
+On the whole server with Postgres, since a proof can't see what a statement does:
+
+- That the right rows are read and written, and that previews and lists of jobs show what the rules
+  found. One test compares them with whole catalogs in memory, over random edits in two languages.
+- That valid requests are accepted, and an undeclared option is refused.
+- Tokens and roles, races between edits, translations and releases, and retries.
+
+test/largest.py runs the built server on 100 manuals for 10 machines each, and on the largest
+editions.
