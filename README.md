@@ -102,8 +102,8 @@ A proof says nothing of a call that panics, which fails its request.
 - **The right passages.** A ready edition has every passage that applies to its machine, in order,
   and no other. None of its includes is missing or makes a cycle. A passage is marked as a warning
   just if its module is one, or is inside one. src/core/coverage.stet defines all that.
-- **Warnings.** A translated edition is never ready unless each such passage's module has a
-  translation that was made from exactly the German passages that the module has now.
+- **Warnings.** A translated edition is never ready unless every module that has a passage in one of
+  its warnings has a translation that was made from exactly the German passages that it has now.
 - **The right words.** A passage is printed as its German, or in another language as the translation
   of its id. Outdated words are never a warning's or a displaced passage's, and they refer to the same
   sections as the German. `outdated` names just the modules that they came from. Translations go by
