@@ -78,6 +78,14 @@ pub fn ranked(catalog: Catalog) -> List<Job> {
     invariant every module: Text { is_tallied(waiting, module, catalog.plans[..at], catalog) }
 
     needed = to_translate(catalog.expand(plan), wording)
+
+    // This plan adds its manual to the modules that hold it up. Saying so shortens the search.
+    prove every module: Text {
+      held_up_by(module, catalog.plans[..at + 1], catalog)
+        == held_up_by(module, catalog.plans[..at], catalog)
+          + if needed.get(module) == true { [plan.manual] } else { [] }
+    }
+
     for module, holds_up in needed {
       invariant every other: Text {
         if _rest.has(other) {
