@@ -339,6 +339,39 @@ test "a release that races with an edit and its translation has one whole versio
   })
 }
 
+// Makes releases slow, as a large edition is. They can read at once, but can't save for 2 s.
+fn delay_releases() {
+  with db.Pool = db.new_pool(), db.Db = test_db.of_scene() {
+    db.transaction_no_retry(tx => {
+      tx.execute("lock table release in share mode")
+      _ = tx.one<Int>("select count(*) from release")
+      wait(2s)
+    })
+  }
+}
+
+test "a slow release doesn't come out with a warning's old translation after the warning is edited" {
+  with_server(() => {
+    eva = set_up_service_manual().eva
+    (_, _, listed_after_edit) = tasks.all(
+      () => delay_releases(),
+      () => {
+        wait(500ms)
+        expect release(eva, "basic", "fr").status() == 201
+      },
+      () => {
+        wait(1s)
+        expect write_module(eva, "hot", "warning", one_paragraph("Sehr heiß!")).status() == 200
+        eva.get("/releases").int_at("items.size")
+      },
+    )
+
+    // It has the old warning, so it has to be there by the time that the edit is answered.
+    expect eva.get("/releases/1/text").body == basic_in_french
+    expect listed_after_edit == 1
+  })
+}
+
 test "a retry doesn't release twice, even if a reply is lost" {
   set_time_limit(120s)
   with_server(() => {
