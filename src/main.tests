@@ -339,12 +339,17 @@ test "a release that races with an edit and its translation has one whole versio
   })
 }
 
-// Makes releases slow, as a large edition is. They can read at once, but can't save for 2 s.
-fn delay_releases() {
+type Delay = while_reading | while_saving
+
+// Holds up any release for 2 s, as a large edition would, by locking a table that it needs.
+fn delay_releases(delay: Delay) {
   with db.Pool = db.new_pool(), db.Db = test_db.of_scene() {
     db.transaction_no_retry(tx => {
-      tx.execute("lock table release in share mode")
-      _ = tx.one<Int>("select count(*) from release")
+      match delay {
+        :while_reading => tx.execute("lock table translation in access exclusive mode")
+        :while_saving => tx.execute("lock table release in share mode")
+      }
+
       wait(2s)
     })
   }
@@ -354,7 +359,7 @@ test "a slow release doesn't come out with a warning's old translation after the
   with_server(() => {
     eva = set_up_service_manual().eva
     (_, _, listed_after_edit) = tasks.all(
-      () => delay_releases(),
+      () => delay_releases(:while_saving),
       () => {
         wait(500ms)
         expect release(eva, "basic", "fr").status() == 201
@@ -369,6 +374,53 @@ test "a slow release doesn't come out with a warning's old translation after the
     // It has the old warning, so it has to be there by the time that the edit is answered.
     expect eva.get("/releases/1/text").body == basic_in_french
     expect listed_after_edit == 1
+  })
+}
+
+// All that an edition is made from.
+type Source = manual | machine | root_module | included_module | translation
+
+// Changes what the French edition for "basic" says, or blocks it.
+fn edit_source(editor: TestClient, source: Source) -> Reply {
+  match source {
+    :manual =>
+      editor.put("/manuals/service", `{"root":"hot","machines":["basic"],"languages":["fr"]}`)
+    :machine => editor.put("/machines/basic", `{"options":["laser"]}`)
+    :root_module => write_module(editor, "service", "text", `[{"type":"include","module":"beam"}]`)
+    :included_module => write_module(editor, "hot", "warning", one_paragraph("Sehr heiß!"))
+    :translation => translate(editor, "hot", "fr", `{"p":"Brûlant !"}`)
+  }
+}
+
+test "once any edit is answered, no release appears that was made without it" {
+  set_time_limit(120s)
+  (source, delay) = (each(Source.all), each(Delay.all))
+  with_server(() => {
+    eva = set_up_service_manual().eva
+    (_, released, listed_after_edit) = tasks.all(
+      () => delay_releases(delay),
+      () => {
+        wait(500ms)
+        release(eva, "basic", "fr")
+      },
+      () => {
+        wait(1s)
+        expect edit_source(eva, source).status() < 300
+        eva.get("/releases").int_at("items.size")
+      },
+    )
+
+    edited = eva.get("/manuals/service/editions/basic/fr")
+    if released.status() == 409 {
+      expect released.json_at("obstacles") == edited.json_at("obstacles")
+    } else {
+      text = eva.get("/releases/{released.int_at("id")}/text").body
+      if text == basic_in_french {
+        expect listed_after_edit == 1
+      } else {
+        expect text == edited.text_at("text")
+      }
+    }
   })
 }
 
