@@ -15,6 +15,7 @@
    when a passage is displaced.
 9. Outside warnings, reordering a module's passages with their ids and words intact never holds up a
    release.
+10. Once an edit has been answered, no release is saved that was assembled without it.
 
 ## Other rules
 

@@ -74,6 +74,7 @@ Modules is tables.Shared { name = "module" }
 
 pub fn modules() -> sql.Rows<Modules> { Modules.rows().read_only() }
 pub fn modules_to_edit(_: Editor) -> sql.Writable<Modules, sql.Everyone> { Modules.rows() }
+pub fn modules_to_lock(_: Editor) -> sql.Writable<Modules, sql.Everyone> { Modules.rows() }
 
 pub type Translations {}
 Translations is tables.Shared { name = "translation" }
@@ -81,6 +82,10 @@ Translations is tables.Shared { name = "translation" }
 pub fn translations() -> sql.Rows<Translations> { Translations.rows().read_only() }
 
 pub fn translations_to_edit(_: Translator) -> sql.Writable<Translations, sql.Everyone> {
+  Translations.rows()
+}
+
+pub fn translations_to_lock(_: Editor) -> sql.Writable<Translations, sql.Everyone> {
   Translations.rows()
 }
 

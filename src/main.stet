@@ -36,6 +36,10 @@ claim never uses modules.store except [modules.save_module]
 claim never uses access.translations_to_edit except [translations.store]
 claim never uses translations.store except [translations.save_translation]
 
+// A lock needs rows that can be written, so they're kept to the function that only locks them.
+claim never uses access.modules_to_lock except [releases.keep_unchanged]
+claim never uses access.translations_to_lock except [releases.keep_unchanged]
+
 fn add_routes(edit router: http.Router<Text>) {
   router.require_sign_in()  // A route that a stranger could call stops the build.
   accounts.add_routes(edit router)

@@ -8,7 +8,7 @@ import server/owned
 import server/row
 import server/verbs { Verbs }
 import ./access { Editor }
-import ./core/catalog { Plan }
+import ./core/catalog { Catalog, Plan }
 import ./core/edition { Releasable }
 import ./core/names { Language, Name }
 import ./core/obstacles { Obstacle }
@@ -45,6 +45,7 @@ fn release(
   plan = catalog.plans[0]
   match catalog.assemble(plan) {
     :ready(ready) => {
+      keep_unchanged(edit tx, editor, catalog)
       id = save(edit tx, editor, plan, language, ready)
       http.json(201, json.encode(Added { id })).any_repeat()  // A release is never deleted.
     }
@@ -53,6 +54,37 @@ fn release(
       http.json(409, json.encode(refused))
     }
   }
+}
+
+// Makes edits to what the catalog was read from wait until the transaction ends. If one has been
+// saved since it was read, the transaction starts again. Being serializable isn't enough for that,
+// since the database may count a transaction as coming before an edit that was answered first.
+//
+// The locks aren't shared, or a run of overlapping releases could keep an edit waiting for good.
+// They're taken in order, so that two releases can't deadlock.
+fn keep_unchanged(edit tx: Tx, editor: Editor, catalog: Catalog) {
+  manuals = catalog.plans.map(plan => plan.manual)
+  (machines, modules) = (catalog.options.keys(), catalog.modules.keys())
+  tx.execute("""
+    select from {access.manuals_to_edit(editor)}
+    where name = any({manuals}) order by name for no key update
+    """)
+
+  tx.execute("""
+    select from {access.machines_to_edit(editor)}
+    where name = any({machines}) order by name for no key update
+    """)
+
+  tx.execute("""
+    select from {access.modules_to_lock(editor)}
+    where name = any({modules}) order by name for no key update
+    """)
+
+  tx.execute("""
+    select from {access.translations_to_lock(editor)}
+    where language = {catalog.language} and module = any({modules})
+    order by module for no key update
+    """)
 }
 
 fn save(edit tx: Tx, editor: Editor, plan: Plan, language: Name, ready: Releasable) -> Int {
