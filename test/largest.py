@@ -136,6 +136,21 @@ def largest_moves():
     assert [job["module"] for job in jobs if job["manuals"] == ["moved"]] == sorted(parts)
 
 
+def longest_outdated():
+    """The longest translation, outdated by a new reference, at as many places as there can be."""
+    write("long", [paragraph("p", "Kurz")])
+    translate("long", {"p": "x" * 1_000_000})
+    write("long", [paragraph("p", "Siehe [[top]]")], base=1)
+    write("often", [include("long")] * 4000)
+    write("wordy", [{"type": "section", "id": "s", "title": "Oben", "label": "top"}] + [include("often")] * 24)
+    translate("wordy", {"s": "Haut"})
+    publish("wordy", ["machine-0"], ["fr"])
+
+    preview = call("GET", "/manuals/wordy/editions/machine-0/fr")
+    assert preview["obstacles"] == [{"type": "needs_translation", "module": "long", "reason": "incomplete"}]
+    assert [job["manuals"] for job in preview["translation_jobs"]] == [["wordy"]]
+
+
 def largest_conditions():
     """The longest conditions there can be, on as many blocks as there can be."""
     options = ["option-0"] * 50
@@ -177,6 +192,7 @@ def main():
         large_catalog()
         largest_editions()
         largest_moves()
+        longest_outdated()
         largest_conditions()
         deepest_includes()
     finally:
