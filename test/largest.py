@@ -1,5 +1,6 @@
 #!/usr/bin/env python3
 """Runs the built server on a large catalog, and on the largest editions that the limits allow."""
+import contextlib
 import http.client
 import json
 import os
@@ -175,7 +176,8 @@ def deepest_includes():
     assert call("GET", "/manuals/level-0/editions/machine-0/de")["state"] == "blocked"
 
 
-def main():
+@contextlib.contextmanager
+def running_server():
     settings = os.environ | {"ADMIN_TOKEN": TOKEN}
     with open("server.log", "w") as log:
         server = subprocess.Popen([os.environ["PROGRAM"]], env=settings, stdout=log, stderr=log)
@@ -189,15 +191,17 @@ def main():
                 assert server.poll() is None and time.monotonic() < deadline, "the server didn't start"
                 time.sleep(0.1)
 
+        yield
+    finally:
+        server.terminate()
+        server.wait()
+
+
+if __name__ == "__main__":
+    with running_server():
         large_catalog()
         largest_editions()
         largest_moves()
         longest_outdated()
         largest_conditions()
         deepest_includes()
-    finally:
-        server.terminate()
-        server.wait()
-
-
-main()

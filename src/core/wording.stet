@@ -99,6 +99,9 @@ pub fn Wording.new(
 pub type Words = current(Str) | outdated(Str) | lacking(Gap)
 
 pub fn Wording.of(self, line: Line) -> Words {
+  // A ranking calls this for every line of every edition, so work on the words belongs in `new`.
+  claim never allocates
+
   claim if line.is_warning { result is not :outdated(_) }
   claim if shows_displaced(line, @modules, @translations) and not @is_german {
     result is :lacking(_)
