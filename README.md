@@ -93,6 +93,10 @@ edition is `ready`, with the module in `outdated`.
 `outdated_warning`, or `incomplete` if a passage is new or displaced, or its references have
 changed.
 
+**Speed.** Ranking the jobs expands every edition in the language, and the preview of an edition
+that needs translating waits for that. It takes about a second for 4,000 editions of 200 pages, and
+gets 504 after a minute. Releasing ranks nothing.
+
 ## What's proved, and what's tested
 
 ### Proved, for every catalog of modules and translations
@@ -161,4 +165,4 @@ On the whole server with Postgres, since a proof can't see what a statement does
 - Tokens and roles, other races between edits and translations, and retries.
 
 test/largest.py runs the built server on 100 manuals for 10 machines each, and on the largest
-editions.
+editions. slow/ranking.py, which is run by hand, ranks the jobs of 100 manuals for 500 machines each.

@@ -90,3 +90,21 @@ pub fn Catalog.assemble(self, plan: Plan) -> Verdict {
 
   edition.assemble(@expand(plan), @wording())
 }
+
+// Outdated words refer to the same sections as the German that they're printed for.
+pub proof fn outdated_words_keep_references(catalog: Catalog, plan: Plan, line: Line) {
+  require catalog.assemble(plan) is :ready(_), catalog.expand(plan).lines.has(line)
+
+  // Like any claim, this one is about calls that don't panic.
+  require catalog.wording() returns _, catalog.wording().of(line) returns _
+  require catalog.modules.get(line.module) is some(source) and source.passages() returns _
+
+  claim if catalog.wording().of(line) is :outdated(words) {
+    prose.have_same_references(words, line.german)
+  }
+
+  spec lines = catalog.expand(plan).lines
+  prove outline.shown_in(lines) == catalog.applicable(plan)
+  coverage.shows_own_passages(plan.root, catalog.context(plan), outline.max_levels)
+  is_listed(catalog.applicable(plan)[lines.find(line) else 0], catalog.modules)
+}

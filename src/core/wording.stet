@@ -1,5 +1,5 @@
 // Decides which words an edition may print for a line, in one language.
-import ./content { Content }
+import ./content { Content, Passage }
 import ./names { Name }
 import ./obstacles { Gap }
 import ./outline { Line }
@@ -30,6 +30,13 @@ pub spec fn shows_displaced(
     }
 }
 
+// `text` refers to the same sections as the German that has its id now.
+pub spec fn keeps_references(id: Str, text: Str, now: [Passage]) -> Bool {
+  every passage in now {
+    if passage.id == id { prose.have_same_references(text, passage.text) }
+  }
+}
+
 // No rule keeps the line's translation from being printed.
 pub spec fn has_usable_translation(
   line: Line,
@@ -41,36 +48,99 @@ pub spec fn has_usable_translation(
   text = translated.texts.get(line.id) else return false
   translated.german == source.passages()
     or (not line.is_warning
-      and prose.have_same_references(text, line.german)
+      and keeps_references(line.id, text, source.passages())
       and not translation.may_be_displaced(line.id, translated.german, source.passages()))
+}
+
+// What may be printed of one module's translation, outside a warning. The ids are plain Text, since
+// looking up a Name would copy it.
+data Usable { is_current: Bool, texts: Map<Text, Text> }
+
+// These two are about an id's outdated text. Both can only be true if ids aren't distinct.
+spec fn may_print(id: Str, text: Str, earlier: [Passage], now: [Passage]) -> Bool {
+  keeps_references(id, text, now) and every passage in now {
+    if passage.id == id { not translation.is_displaced(passage, earlier, now) }
+  }
+}
+
+spec fn may_withhold(id: Str, text: Str, earlier: [Passage], now: [Passage]) -> Bool {
+  not keeps_references(id, text, now) or translation.may_be_displaced(id, earlier, now)
+}
+
+spec fn Usable.is_part_of(self, translated: Translation, now: [Passage]) -> Bool {
+  @is_current == (translated.german == now)
+    and (every id, text in @texts {
+      translated.texts.get(id) == text
+        and (@is_current or may_print(id, text, translated.german, now))
+    })
+    and every id, text in translated.texts {
+      @texts.has(id) or (not @is_current and may_withhold(id, text, translated.german, now))
+    }
+}
+
+fn usable_part(translated: Translation, source: Content) -> Usable {
+  claim result.is_part_of(translated, source.passages())
+
+  is_current = translated.is_current(source)
+  withheld = if is_current { Set<Name>() } else { withheld_ids(translated, source) }
+  var texts = Map<Text, Text>()
+  for id, text in translated.texts {
+    invariant every done, kept in texts {
+      translated.texts.get(done) == kept and not withheld.has(done)
+    }
+
+    invariant every done, _ in translated.texts {
+      _rest.has(done) or withheld.has(done) or texts.has(done)
+    }
+
+    if not withheld.has(id) { texts[id] = text }
+  }
+
+  Usable { is_current, texts }
+}
+
+// The passages of an outdated translation whose old words can't be printed.
+fn withheld_ids(translated: Translation, source: Content) -> Set<Name> {
+  claim every id, text in translated.texts {
+    if result.has(id) {
+      may_withhold(id, text, translated.german, source.passages())
+    } else {
+      may_print(id, text, translated.german, source.passages())
+    }
+  }
+
+  // A displaced passage's old words belong to another passage, which may be another machine's.
+  var ids = translated.displaced_ids(source)
+
+  // Old words with other references would send the reader to the wrong section.
+  now = source.passages()
+  spec displaced = ids
+  for at, passage in now {
+    invariant every id in displaced { ids.has(id) }
+    invariant every id, text in translated.texts {
+      ids.has(id) == (displaced.has(id) or not keeps_references(id, text, now[..at]))
+    }
+
+    text = translated.texts.get(passage.id) else continue
+    if not prose.have_same_references(text, passage.text) { ids.add(passage.id) }
+  }
+
+  ids
 }
 
 pub type Wording {
   pub readonly is_german: Bool,
   pub readonly modules: read Map<Name, Content>,
   pub readonly translations: read Map<Name, Translation>,
-  current: Set<Name>,  // The modules whose translations are current, so each is compared only once.
-  displaced: Map<Name, Set<Name>>,  // For each outdated one, the ids of its displaced passages.
+  usable: Map<Text, Usable>,  // By module, so that each passage is only judged once.
 }
-  claim every name in @current { is_up_to_date(name, @modules, @translations) }
-  claim every name, _ in @translations {
-    if is_up_to_date(name, @modules, @translations) { @current.has(name) }
-  }
-  claim every name, ids in @displaced {
+  claim every name, part in @usable {
     @translations.get(name) is some(translated)
       and @modules.get(name) is some(source)
-      and every id in ids {
-        translation.may_be_displaced(id, translated.german, source.passages())
-      }
+      and part.is_part_of(translated, source.passages())
   }
-  claim every name, translated in @translations {
-    if @modules.get(name) is some(source) {
-      every passage in source.passages() {
-        if translation.is_displaced(passage, translated.german, source.passages()) {
-          @displaced.get(name) is some(ids) and ids.has(passage.id)
-        }
-      }
-    }
+  claim every name, _ in @translations {
+    if @modules.has(name) { @usable.has(name) }
   }
 
 // `translations` are those in `language`, by module.
@@ -83,17 +153,13 @@ pub fn Wording.new(
   claim result.is_german == (language == "de")
   claim identical(result.modules, modules) and identical(result.translations, translations)
 
-  var current = Set<Name>(), displaced = Map<Name, Set<Name>>()
+  var usable = Map<Text, Usable>()
   for name, translated in translations {
     source = modules.get(name) else continue
-    if translated.is_current(source) {
-      current.add(name)
-    } else {
-      displaced[name] = translated.displaced_ids(source)
-    }
+    usable[name] = usable_part(translated, source)
   }
 
-  Wording { is_german: language == names.german, modules, translations, current, displaced }
+  Wording { is_german: language == names.german, modules, translations, usable }
 }
 
 pub type Words = current(Str) | outdated(Str) | lacking(Gap)
@@ -116,7 +182,8 @@ pub fn Wording.of(self, line: Line) -> Words {
   claim if result is :outdated(words) {
     @translations.get(line.module) is some(translated)
       and translated.texts.get(line.id) == words
-      and prose.have_same_references(words, line.german)
+      and @modules.get(line.module) is some(source)
+      and keeps_references(line.id, words, source.passages())
       and not is_up_to_date(line.module, @modules, @translations)
   }
 
@@ -126,20 +193,9 @@ pub fn Wording.of(self, line: Line) -> Words {
 
   if @is_german { return :current(line.german) }
 
-  translated = @translations.get(line.module) else return :lacking(:missing)
-  is_current = @current.has(line.module)
-  if line.is_warning and not is_current { return :lacking(:outdated_warning) }
+  usable = @usable.get(line.module) else return :lacking(:missing)
+  if line.is_warning and not usable.is_current { return :lacking(:outdated_warning) }
 
-  text = translated.texts.get(line.id) else return :lacking(:incomplete)
-  if is_current { return :current(text) }
-
-  // A displaced passage's old words belong to another passage, which may be another machine's.
-  if @displaced.get(line.module) is some(ids) and ids.has(line.id) { return :lacking(:incomplete) }
-
-  // Old words with other references would send the reader to the wrong section.
-  if prose.have_same_references(text, line.german) {
-    :outdated(text)
-  } else {
-    :lacking(:incomplete)
-  }
+  text = usable.texts.get(line.id) else return :lacking(:incomplete)
+  if usable.is_current { :current(text) } else { :outdated(text) }
 }
