@@ -155,6 +155,20 @@ test "a translation is refused unless it fits the current German" {
   })
 }
 
+fn texts_of_one(text: Str) -> Text { json.object().text("p", text).finish() }
+
+test "a warning can't be saved with no visible words, or with a line that would lack its mark" {
+  with_server(() => {
+    Team { eva, tom } = set_up_service_manual()
+    for text in ["\u{200f}", "\u{ad}", "Chaud !\u{2028}Ne pas toucher."] {
+      expect translate(tom, "hot", "fr", texts_of_one(text)).status() == 400
+      expect write_module(eva, "hot", "warning", one_paragraph(text)).status() == 400
+    }
+
+    expect tom.get("/manuals/service/editions/basic/fr").text_at("text") == basic_in_french
+  })
+}
+
 test "a translation that races with an edit never passes as current" {
   with_server(() => {
     (eva, tom) = (add_account("eva", "editor"), add_account("tom", "translator"))
