@@ -3,6 +3,7 @@ import error
 import json
 import random { Rng }
 import tasks
+import unicode
 import server/db { Schema }
 import server/scenarios { Reply, TestClient, anonymous, kill, start, wait }
 import server/test_db
@@ -166,6 +167,40 @@ test "a warning can't be saved with no visible words, or with a line that would 
     }
 
     expect tom.get("/manuals/service/editions/basic/fr").text_at("text") == basic_in_french
+  })
+}
+
+// The first and the last character of each range that has a Unicode property.
+fn chars_with(property: Str) -> List<Char> {
+  ends = unicode.property_ranges(property) else panic("Unicode has that property")
+  ends.filter_map(code => Char.of(u32(code)))
+}
+
+// Sends the text as a translation, a paragraph, a title and a paragraph inside a section.
+fn statuses_for(editor: TestClient, text: Prose) -> List<Int> {
+  as_paragraph = samples.paragraph("p", text)
+  blocks = [as_paragraph, samples.section("s", text), samples.section("s", "Titel", [as_paragraph])]
+  [translate(editor, "hot", "fr", texts_of_one(text)).status()]
+    + blocks.map(block => write_module(editor, "new", "text", json.encode_deep([block])).status())
+}
+
+test "every passage that's saved is one line with something to see, in any script" {
+  set_time_limit(120s)
+  with_server(() => {
+    eva = set_up_service_manual().eva
+    for char in chars_with("Default_Ignorable_Code_Point") {
+      expect statuses_for(eva, "\u{a0}{char} \u{200e}") == [400, 400, 400, 400]
+      expect statuses_for(eva, "Heiß{char}\u{a0}!") == [204, 200, 200, 200]
+    }
+
+    for char in chars_with("Cc") + chars_with("Zl") + chars_with("Zp") + ['\u{85}'] {
+      if Int(char) < 32 { continue }  // These aren't even a Prose, as prose.tests shows.
+      expect statuses_for(eva, "Heiß!{char}Nicht berühren.") == [400, 400, 400, 400]
+    }
+
+    for text in ["\u{200f}ساخن", "高温", "गर्म", "–", "⚡"] {
+      expect statuses_for(eva, text) == [204, 200, 200, 200]
+    }
   })
 }
 
