@@ -22,7 +22,9 @@
 - Modules are written in German (`de`), which needs no translation and has no jobs.
 - A name, an id or a label is 1 to 64 of a-z, 0-9, `-` and `_`. A language is a lower-case tag, such
   as `pt-br`, and never falls back to another. A path with any other name gets 404.
-- A passage is one line, and isn't blank. It can't have `[[` or `]]` except around a label.
+- A passage is only saved if it's one line, with a visible character and no tab or other control
+  character. Unicode's line and paragraph separators count as line breaks. It can't have `[[` or
+  `]]` except around a label.
 - A list that's empty in a `when` asks for nothing, even `any_of`.
 - A module may include one that doesn't exist yet, or make a cycle. That only blocks the editions
   that reach it.

@@ -160,7 +160,8 @@ On the whole server with Postgres, since a proof can't see what a statement does
 
 - That the right rows are read and written, and that previews and lists of jobs show what the rules
   found. One test compares them with whole catalogs in memory, over random edits in two languages.
-- That valid requests are accepted, and an undeclared option is refused.
+- That valid requests are accepted, and that an undeclared option is refused, as is a passage that
+  isn't one visible line.
 - That once an edit has been answered, no release is saved that was assembled without it.
 - Tokens and roles, other races between edits and translations, and retries.
 

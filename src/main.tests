@@ -204,6 +204,21 @@ test "every passage that's saved is one line with something to see, in any scrip
   })
 }
 
+test "a stored passage that would now be refused can still be read, and mended" {
+  with_server(() => {
+    tom = set_up_service_manual().tom
+    with db.Pool = db.new_pool(), db.Db = test_db.of_scene() {
+      _ = db.execute(
+        "update translation set content = replace(content, 'Chaud ', 'Chaud' || chr(8232))"
+      )
+    }
+
+    expect tom.get("/modules/hot/translations/fr").text_at("passages.0.text") == "Chaud\u{2028}!"
+    expect tom.get("/translation-jobs/fr").status() == 200
+    expect translate(tom, "hot", "fr", texts_of_one("Chaud !")).status() == 204
+  })
+}
+
 test "a translation that races with an edit never passes as current" {
   with_server(() => {
     (eva, tom) = (add_account("eva", "editor"), add_account("tom", "translator"))

@@ -10,6 +10,7 @@ import ./access { Editor }
 import ./core/content { Block, Content, Kind }
 import ./core/names { Name }
 import ./options
+import ./refusals
 
 pub fn add_routes(edit router: http.Router<Text>) {
   router.with(http.Options { max_body: 256 << 10 }, group => {
@@ -55,6 +56,7 @@ fn save_module(editor: Editor, edit tx: Tx, name: Name, body: ModuleBody) -> Sav
     fail error.with_field(error.bad_request("is the id of two passages", code: "repeated_id"), id)
   }
 
+  for passage in new.passages() { refusals.check_passage(passage.id, passage.text) }
   options.check_declared(edit tx, new.options_named())
 
   current = current_revision(edit tx, name)

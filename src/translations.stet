@@ -10,6 +10,7 @@ import ./core/names { ForeignLanguage, Name }
 import ./core/prose { Prose }
 import ./core/translation { Mistake, Translation }
 import ./modules
+import ./refusals
 
 pub fn add_routes(edit router: http.Router<Text>) {
   router.with(http.Options { max_body: 1 << 20 }, group => {
@@ -44,6 +45,8 @@ fn save_translation(
           }
       })
   }
+
+  for id, text in body.texts { refusals.check_passage(id, text) }
 
   module = modules.find(edit tx, name)
   modules.check_revision(body.source_revision, module.revision)

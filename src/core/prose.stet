@@ -1,5 +1,6 @@
 // The text of one title or paragraph. It refers to a section by that section's label, as in
 // "Siehe Abschnitt [[oelwechsel]]."
+import unicode
 import ./names
 
 pub type Prose = Text
@@ -46,6 +47,16 @@ fn parse(text: Str) -> List<Span>? {
 
 fn is_prose(text: Str) -> Bool {
   not text.is_blank() and text.bytes.all(byte => byte >= ' ') and parse(text) is not none
+}
+
+// What a passage needs to be saved. It isn't part of Prose, which is also tested as rows are read,
+// so that one passage from before this rule can't make a whole catalog unreadable.
+pub fn is_one_visible_line(text: Str) -> Bool {
+  chars = text.char_list()
+  chars.any(char => not (char.is_space() or unicode.is_default_ignorable(char)))
+    and not chars.any(
+      char => unicode.category(char) is :control | :line_separator | :paragraph_separator
+    )
 }
 
 pub fn spans(text: Str) -> List<Span> {
