@@ -104,7 +104,6 @@ pub proof fn outdated_words_keep_references(catalog: Catalog, plan: Plan, line: 
   }
 
   spec lines = catalog.expand(plan).lines
-  prove outline.shown_in(lines) == catalog.applicable(plan)
   coverage.shows_own_passages(plan.root, catalog.context(plan), outline.max_levels)
   is_listed(catalog.applicable(plan)[lines.find(line) else 0], catalog.modules)
 }

@@ -116,7 +116,6 @@ fn withheld_ids(translated: Translation, source: Content) -> Set<Name> {
   now = source.passages()
   spec displaced = ids
   for at, passage in now {
-    invariant every id in displaced { ids.has(id) }
     invariant every id, text in translated.texts {
       ids.has(id) == (displaced.has(id) or not keeps_references(id, text, now[..at]))
     }
