@@ -1,5 +1,21 @@
 # Notes
 
+## Open questions about the spec
+
+- **Should a passage be blocked if its words and its condition both changed?** If an editor deletes
+  a laser step and gives its id to a new step for all machines, that counts as a rewording. The
+  French for a machine with no laser is then ready, and prints the laser step, against rule 4. So
+  does swapping two ids and rewording both. Blocking would need a translation to record conditions.
+- **May a warning that's turned into ordinary text be released with its outdated translation?**
+  Today it may. Changing "Max. 10 bar" to "Max. 6 bar" and the kind to `text` releases "10 bar max."
+  The alternative is to block it until it's translated again.
+- **Should machines and manuals have revisions, as modules do?** Today the later save wins, so an
+  editor with an old list of options can take `laser`, and its warnings, off a machine unawares.
+- **Should a blocked preview give its obstacles without waiting for the ranking?** Today it waits:
+  about 13 s for 100 manuals of 200 pages on 500 machines each, and past 60 s it gets 504.
+- **May an ordinary passage begin with ⚠ or a number?** Today it may, and in the released text it
+  can't be told from a warning or a heading.
+
 ## Rules that must always hold
 
 1. No manual is released with an outdated or missing translation of a warning that it includes.

@@ -58,7 +58,7 @@ Every route but `/healthz` needs a bearer token. The roles are `reader`, `transl
 | Route | Role | Body, or what it returns |
 |-|-|-|
 | `POST /accounts` | admin | `name` and `role`. Returns the `id` |
-| `POST /accounts/:id/token` | admin | Returns a new `token`, and ends the last one |
+| `POST /accounts/:id/token` | admin | Returns a new `token`, and ends the last one. `ADMIN_TOKEN` stays valid |
 | `PUT /options/:name` | editor | `description` |
 | `PUT /machines/:name` | editor | `options`, which have to be declared |
 | `PUT /modules/:name` | editor | `kind` (`text` or `warning`), `blocks`, and for an edit the current `base_revision`. Returns the new `revision` |
@@ -86,7 +86,8 @@ translated from, and either:
 That other id needn't be shown in the edition. An edition that shows a displaced passage is blocked
 until the module is translated again. A move that this rule misses counts as a rewording. So if you
 swap the ids of two ordinary steps and reword both, each prints the other's old translation, and the
-edition is `ready`, with the module in `outdated`.
+edition is `ready`, with the module in `outdated`. Likewise, a new step that takes a deleted step's id
+prints the deleted step's translation.
 
 **Obstacles.** An obstacle's `type` is `missing_module`, `include_cycle`, `broken_reference`,
 `ambiguous_reference`, `too_large` or `needs_translation`. The last has a `reason`: `missing`,
@@ -111,7 +112,7 @@ A proof says nothing of a call that panics, which fails its request.
 - **The right words.** A passage is printed as its German, or in another language as the translation
   of its id. Outdated words are never a warning's or a displaced passage's, and they refer to the same
   sections as the German. `outdated` names just the modules that they came from. Translations go by
-  id, so this doesn't cover steps that swap ids and are both reworded, as described above.
+  id, so this doesn't cover an id that's given to another step, unless that step is displaced.
 - **Numbers and references.** Sections are numbered in order with no gaps, and no two share a number.
   Each cross-reference in a ready edition has exactly one section with its label.
 - **The text** is exactly those words, numbers and warning marks, with each reference replaced by its
@@ -123,7 +124,8 @@ A proof says nothing of a call that panics, which fails its request.
   the German edition is ready, so is the translated one, unless it's too large.
 - **Jobs.** A module has one job if its words are lacking or outdated in an edition, and otherwise
   none. A job counts just the editions that it holds up, and names and counts each of their manuals
-  once. Jobs are in order of manuals, then of editions, and then of name.
+  once. Jobs are in order of manuals, then of editions, and then of name. An edition whose outline is
+  too large counts for no job.
 
 The claims on reordering, and on not taking a passage for a displaced one, suppose that a module's
 ids are distinct. Those on reordering also suppose that a translation was complete when it was made.
