@@ -571,6 +571,64 @@ fn try_write(client: TestClient, which: Int, variant: Int) -> (Int, Reply) {
   }
 }
 
+// ## Saves that are based on an old revision
+
+test "a stale save of a machine doesn't take a warning out of its manual" {
+  with_server(() => {
+    eva = set_up_service_manual().eva
+    expect eva.put("/options/feeder", `{"description":"Zuführung"}`).status() == 204
+    stale = eva.put("/machines/pro", `{"options":["feeder"]}`)
+
+    id = release(eva, "pro", "de").int_at("id")
+    expect eva.get("/releases/{id}/text").body.contains("⚠ Strahlung!")
+    expect is_stale(stale)
+  })
+}
+
+fn is_stale(reply: Reply) -> Bool {
+  reply.status() == 409 and reply.text_at("code") == "stale_revision"
+}
+
+fn is_saved_as(reply: Reply, revision: Int) -> Bool {
+  reply.status() == 200 and reply.int_at("revision") == revision
+}
+
+test "a machine is only saved on its current revision" {
+  with_server(() => {
+    eva = add_account("eva", "editor")
+    for option in ["laser", "feeder"] {
+      expect eva.put("/options/{option}", `{"description":""}`).status() == 204
+    }
+
+    expect is_saved_as(eva.put("/machines/lx", `{"options":[]}`), 1)
+    expect is_saved_as(eva.put("/machines/lx", `{"base_revision":1,"options":["laser"]}`), 2)
+    expect is_stale(eva.put("/machines/lx", `{"base_revision":1,"options":["feeder"]}`))
+    expect is_stale(eva.put("/machines/lx", `{"options":["feeder"]}`))
+    expect eva.get("/machines/lx").body == `{"name":"lx","revision":2,"options":["laser"]}`
+  })
+}
+
+test "a manual is only saved on its current revision, even by two editors at once" {
+  with_server(() => {
+    editors = [add_account("eva", "editor"), add_account("udo", "editor")]
+    expect is_saved_as(editors[0].put("/manuals/m", `{"root":"a","machines":[],"languages":[]}`), 1)
+
+    bodies: [Str] = [
+      `{"base_revision":1,"root":"b","machines":[],"languages":[]}`,
+      `{"base_revision":1,"root":"c","machines":[],"languages":[]}`,
+    ]
+    replies = tasks.map_index(2, i => editors[i].put("/manuals/m", bodies[i]))
+    winner = if replies[0].status() == 200 { 0 } else { 1 }
+    expect is_saved_as(replies[winner], 2) and is_stale(replies[1 - winner])
+    shown = editors[0].get("/manuals/m")
+    expect shown.text_at("root") == ["b", "c"][winner] and shown.int_at("revision") == 2
+
+    unknown = `{"base_revision":3,"root":"a","machines":[],"languages":[]}`
+    expect is_stale(editors[0].put("/manuals/other", unknown))
+    expect editors[0].get("/manuals/other").status() == 404
+  })
+}
+
 // ## Steps that are moved after they were translated
 
 fn step(id: Str, german: Str, options: [Text] = []) -> Text {
