@@ -629,6 +629,75 @@ test "a manual is only saved on its current revision, even by two editors at onc
   })
 }
 
+// All that an editor can overwrite, but for an option's description. `field` is one of its own.
+table Revised | path: Str   | field: Str {
+  machine     | "/machines" | "options"
+  manual      | "/manuals"  | "languages"
+  module      | "/modules"  | "blocks"
+}
+
+// `choice` picks one of two values for the field, so a save often changes nothing.
+data Attempt { base: Int?, choice: Size }
+
+fn Attempt.value(self, revised: Revised) -> Text {
+  match revised {
+    :machine => [`["laser"]`, "[]"][@choice]
+    :manual => [`["de"]`, `["fr"]`][@choice]
+    :module => one_paragraph("Fassung {@choice}")
+  }
+}
+
+fn Attempt.body(self, revised: Revised) -> Text {
+  base = if @base is some(revision) { "\"base_revision\":{revision}," } else { "" }
+  others = match revised {
+    :machine => ""
+    :manual => `"root":"a","machines":[],`
+    :module => `"kind":"text",`
+  }
+
+  "\{{base}{others}\"{revised.field}\":{@value(revised)}}"
+}
+
+fn random_attempt(edit rng: Rng, current: Int) -> Attempt {
+  bases: List<Int?> = [none, 0, max(current - 1, 0), current, current, current + 1]
+  Attempt { base: bases[rng.below(bases.size)], choice: rng.below(2) }
+}
+
+test "whatever editors save at once, only one who saw the current revision replaces it" {
+  set_time_limit(120s)
+  (revised, seed) = (each(Revised.all), each(0..3))
+  with_server(() => {
+    editors = ["eva", "udo", "ida"].map(name => add_account(name, "editor"))
+    expect editors[0].put("/options/laser", `{"description":""}`).status() == 204
+
+    path = "{revised.path}/x"
+    var rng = random.new(u64(seed)), revision = 0, value: Text? = none
+    for _ in 0..15 {
+      attempts = List.filled_by(1 + rng.below(3), _ => random_attempt(edit rng, revision))
+      replies = tasks.map_index(attempts.size, i => editors[i].put(path, attempts[i].body(revised)))
+
+      is_any_current = attempts.any(attempt => (attempt.base else 0) == revision)
+      expect replies.count(reply => reply.status() < 300) == if is_any_current { 1 } else { 0 }
+      for at, reply in replies {
+        if is_stale(reply) { continue }
+        expect (attempts[at].base else 0) == revision and is_saved_as(reply, revision + 1)
+        revision += 1
+        value = attempts[at].value(revised)
+      }
+
+      shown = editors[0].get(path)
+      if value is some(saved) {
+        expect shown.json_at(revised.field) == saved and shown.int_at("revision") == revision
+        expect editors[0].get(revised.path).int_at("items.0.revision") == revision
+      } else {
+        expect shown.status() == 404
+      }
+    }
+
+    expect revision >= 3
+  })
+}
+
 // ## Steps that are moved after they were translated
 
 fn step(id: Str, german: Str, options: [Text] = []) -> Text {
