@@ -9,8 +9,6 @@
 - **May a warning that's turned into ordinary text be released with its outdated translation?**
   Today it may. Changing "Max. 10 bar" to "Max. 6 bar" and the kind to `text` releases "10 bar max."
   The alternative is to block it until it's translated again.
-- **Should machines and manuals have revisions, as modules do?** Today the later save wins, so an
-  editor with an old list of options can take `laser`, and its warnings, off a machine unawares.
 - **Should a blocked preview give its obstacles without waiting for the ranking?** Today it waits:
   about 13 s for 100 manuals of 200 pages on 500 machines each, and past 60 s it gets 504.
 - **May an ordinary passage begin with ⚠ or a number?** Today it may, and in the released text it
@@ -24,7 +22,7 @@
 4. An edition has all the text that applies to its machine, and no other, in every language. A
    warning never drops out because of an old translation or a misspelled option.
 5. A translation never passes as current for German text that its translator didn't see, and no
-   editor overwrites a module's revision that they didn't see.
+   editor overwrites a revision of a module, a machine or a manual that they didn't see.
 6. The translation job that holds up the most manuals comes first.
 7. Only editors change the German text or release a manual, and strangers see nothing.
 8. No edition is ready or released with the old translation of a displaced passage. README.md says
@@ -62,8 +60,9 @@
 - A job counts each manual that it holds up once, however many of its machines wait, and even if it
   has an earlier release. The number of editions breaks a tie, and then the module's name.
 - Outdated ordinary text that may be released is listed as a job that holds up no manual.
-- Only a module's current revision is kept. Nothing is ever deleted, so to retire a manual, save it
-  with no machines. Its releases stay.
+- A save with a mistake in it gets its 400, even if its `base_revision` is stale too.
+- Only the current revision is kept. Nothing is ever deleted, so to retire a manual, save it with no
+  machines. Its releases stay.
 - Releasing an edition again makes another release, even if the text is the same.
 - A module may be 256 KiB, with sections 16 deep and 50 options in each list of a condition. A
   translation may be 1 MiB. A machine may have 500 options, and a manual 500 machines and 100

@@ -60,10 +60,10 @@ Every route but `/healthz` needs a bearer token. The roles are `reader`, `transl
 | `POST /accounts` | admin | `name` and `role`. Returns the `id` |
 | `POST /accounts/:id/token` | admin | Returns a new `token`, and ends the last one. `ADMIN_TOKEN` stays valid |
 | `PUT /options/:name` | editor | `description` |
-| `PUT /machines/:name` | editor | `options`, which have to be declared |
-| `PUT /modules/:name` | editor | `kind` (`text` or `warning`), `blocks`, and for an edit the current `base_revision`. Returns the new `revision` |
-| `PUT /manuals/:name` | editor | `root` (a module), `machines` and `languages` |
-| `GET /machines/:name`, `/modules/:name`, `/manuals/:name` | reader | What was saved |
+| `PUT /machines/:name` | editor | `options`, which have to be declared, and `base_revision` |
+| `PUT /modules/:name` | editor | `kind` (`text` or `warning`), `blocks` and `base_revision` |
+| `PUT /manuals/:name` | editor | `root` (a module), `machines`, `languages` and `base_revision` |
+| `GET /machines/:name`, `/modules/:name`, `/manuals/:name` | reader | What was saved, with its `revision` |
 | `GET /options`, `/machines`, `/modules`, `/manuals` | reader | A page of `items`. Pass its `next` as `?after=` |
 | `GET /modules/:name/translations/:language` | reader | Its `state` (`missing`, `outdated` or `current`), and each passage's German, translation and earlier German |
 | `PUT /modules/:name/translations/:language` | translator | The current `source_revision`, and `texts` for every passage's id |
@@ -71,6 +71,12 @@ Every route but `/healthz` needs a bearer token. The roles are `reader`, `transl
 | `POST /manuals/:manual/editions/:machine/:language/releases` | editor | Returns the `id`, or 409 with the `obstacles`. Send an `Idempotency-Key` to retry safely |
 | `GET /releases`, `/releases/:id`, `/releases/:id/text` | reader | The list is newest first, and takes `?manual=`, `machine=` and `language=` |
 | `GET /translation-jobs/:language` | reader | `jobs`, each with its `module` and the `manuals` that it holds up |
+
+**Revisions.** A save of a machine, a module or a manual takes the current revision as its
+`base_revision`, which is 0 or left out for a new one. It returns the new `revision`, which is one
+more, even if nothing differs. Any other base gets 409 `stale_revision`, and changes nothing. Lists
+show `revision` too. Machines and manuals that were stored before they had revisions start at 1.
+Options have none.
 
 **Blocks.** A `paragraph` has an `id` and a `text`. A `section` has an `id`, a `title`, `blocks` and
 perhaps a `label`, which any passage can refer to as `[[label]]`. An `include` has a `module`. Any
@@ -138,8 +144,10 @@ One function writes each of these tables, and these are about the values that it
 - A release has the text and the `outdated` of an edition that was found ready in the same request.
   Its manual, machine and language are those that it was assembled for, and that the request named.
   Its translations were asked for in that language.
-- A module is only saved if the revision that was read for it is the editor's `base_revision`, its
-  ids are distinct, and every option in its conditions went through the check that it's declared.
+- A machine, a module or a manual is only saved if the revision that was read for it is the editor's
+  `base_revision`, and it's saved as the next one.
+- A module is only saved if its ids are distinct, and every option in its conditions went through
+  the check that it's declared.
 - A translation is only saved if the revision that was read is the translator's `source_revision`. It
   records that revision's German, and has a text with the same references for each passage.
 
@@ -147,6 +155,7 @@ One function writes each of these tables, and these are about the values that it
 
 - The compiler refuses any route but a health check or a signed webhook that a stranger could call.
 - Released text is a copy. At run time, the database refuses to change or delete a release.
+- It also refuses any change to a machine or a manual that doesn't add one to its revision.
 
 ### Only tested
 
@@ -165,6 +174,7 @@ On the whole server with Postgres, since a proof can't see what a statement does
 - That valid requests are accepted, and that an undeclared option is refused, as is a passage that
   isn't one visible line.
 - That once an edit has been answered, no release is saved that was assembled without it.
+- That of several saves at once on the current revision, just one is accepted.
 - Tokens and roles, other races between edits and translations, and retries.
 
 test/largest.py runs the built server on 100 manuals for 10 machines each, and on the largest

@@ -68,6 +68,7 @@ Machines is tables.Shared { name = "machine" }
 
 pub fn machines() -> sql.Rows<Machines> { Machines.rows().read_only() }
 pub fn machines_to_edit(_: Editor) -> sql.Writable<Machines, sql.Everyone> { Machines.rows() }
+pub fn machines_to_lock(_: Editor) -> sql.Writable<Machines, sql.Everyone> { Machines.rows() }
 
 pub type Modules {}
 Modules is tables.Shared { name = "module" }
@@ -94,6 +95,7 @@ Manuals is tables.Shared { name = "manual" }
 
 pub fn manuals() -> sql.Rows<Manuals> { Manuals.rows().read_only() }
 pub fn manuals_to_edit(_: Editor) -> sql.Writable<Manuals, sql.Everyone> { Manuals.rows() }
+pub fn manuals_to_lock(_: Editor) -> sql.Writable<Manuals, sql.Everyone> { Manuals.rows() }
 
 pub type Releases {}
 Releases is tables.Shared { name = "release" }

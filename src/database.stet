@@ -78,5 +78,15 @@ pub Migrations is db.Schema {
     ),
     db_rules.on_update("release_never_changes", "release", "false"),
     db_rules.on_delete("release_is_never_deleted", "release", "false"),
+    db.step(
+      "add_machine_revision",
+      "alter table machine add column revision bigint not null default 1 check (revision >= 1)",
+    ),
+    db.step(
+      "add_manual_revision",
+      "alter table manual add column revision bigint not null default 1 check (revision >= 1)",
+    ),
+    db_rules.on_update("machine_revision_goes_up", "machine", "new.revision = old.revision + 1"),
+    db_rules.on_update("manual_revision_goes_up", "manual", "new.revision = old.revision + 1"),
   ]
 }

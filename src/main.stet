@@ -30,13 +30,19 @@ claim before releases.save(_, _, plan, language, saved) inside releases.release 
 
 claim never uses access.releases_to_add except [releases.save]
 
-// Modules and translations are only written by the handlers whose claims say what may be saved.
+// These are only written by the handlers whose claims say what may be saved.
+claim never uses access.machines_to_edit except [machines.store]
+claim never uses machines.store except [machines.save_machine]
+claim never uses access.manuals_to_edit except [manuals.store]
+claim never uses manuals.store except [manuals.save_manual]
 claim never uses access.modules_to_edit except [modules.store]
 claim never uses modules.store except [modules.save_module]
 claim never uses access.translations_to_edit except [translations.store]
 claim never uses translations.store except [translations.save_translation]
 
 // A lock needs rows that can be written, so they're kept to the function that only locks them.
+claim never uses access.machines_to_lock except [releases.keep_unchanged]
+claim never uses access.manuals_to_lock except [releases.keep_unchanged]
 claim never uses access.modules_to_lock except [releases.keep_unchanged]
 claim never uses access.translations_to_lock except [releases.keep_unchanged]
 

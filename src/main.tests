@@ -2,6 +2,7 @@
 import error
 import json
 import random { Rng }
+import sql
 import tasks
 import unicode
 import server/db { Schema }
@@ -14,8 +15,8 @@ import ./core/prose { Prose }
 import ./core/samples
 import ./core/translation
 import ./scenes {
-  Team, add_account, admin, fake_keys, module_body, one_paragraph, set_up_service_manual, translate,
-  translation_body, write_module,
+  Team, add_account, admin, fake_keys, module_body, one_paragraph, revise, set_up_service_manual,
+  translate, translation_body, write_module,
 }
 
 with scenarios
@@ -49,9 +50,9 @@ test "a machine can only have options that were declared" {
   with_server(() => {
     eva = add_account("eva", "editor")
     expect eva.put("/options/laser", `{"description":"Laser"}`).status() == 204
-    expect eva.put("/machines/m1", `{"options":["laser","laser"]}`).status() == 204
+    expect eva.put("/machines/m1", `{"options":["laser","laser"]}`).status() == 200
 
-    misspelled = eva.put("/machines/m1", `{"options":["lasre"]}`)
+    misspelled = revise(eva, "/machines/m1", `{"options":["lasre"]}`)
     expect misspelled.status() == 400 and misspelled.text_at("code") == "unknown_option"
     expect misspelled.text_at("error") == "lasre: isn't a known option"
     expect eva.get("/machines/m1").json_at("options") == `["laser"]`
@@ -302,10 +303,10 @@ test "released text stays the same when all that it was made from is edited" {
 
     expect write_module(eva, "hot", "warning", one_paragraph("Sehr heiß!")).status() == 200
     expect translate(tom, "hot", "fr", `{"p":"Très chaud !"}`).status() == 204
-    expect eva.put("/machines/basic", `{"options":["laser"]}`).status() == 204
+    expect revise(eva, "/machines/basic", `{"options":["laser"]}`).status() == 200
     later = release(eva, "basic", "fr").int_at("id")
-    expect eva.put("/manuals/service", `{"root":"hot","machines":[],"languages":[]}`).status()
-      == 204
+    expect revise(eva, "/manuals/service", `{"root":"hot","machines":[],"languages":[]}`).status()
+      == 200
     kill()
     start([])
 
@@ -324,7 +325,7 @@ test "a release is filed under its own machine and language, and has that langua
   with_server(() => {
     Team { eva, tom } = set_up_service_manual()
     manual = `{"root":"hot","machines":["basic","pro"],"languages":["de","fr","pt","pt-br"]}`
-    expect eva.put("/manuals/service", manual).status() == 204
+    expect revise(eva, "/manuals/service", manual).status() == 200
     expect translate(tom, "hot", "pt", `{"p":"Quente!"}`).status() == 204
     expect release(eva, "pro", "pt-br").text_at("obstacles.0.reason") == "missing"
     expect translate(tom, "hot", "pt-br", `{"p":"Está quente!"}`).status() == 204
@@ -448,8 +449,8 @@ type Source = manual | machine | root_module | included_module | translation
 fn edit_source(editor: TestClient, source: Source) -> Reply {
   match source {
     :manual =>
-      editor.put("/manuals/service", `{"root":"hot","machines":["basic"],"languages":["fr"]}`)
-    :machine => editor.put("/machines/basic", `{"options":["laser"]}`)
+      revise(editor, "/manuals/service", `{"root":"hot","machines":["basic"],"languages":["fr"]}`)
+    :machine => revise(editor, "/machines/basic", `{"options":["laser"]}`)
     :root_module => write_module(editor, "service", "text", `[{"type":"include","module":"beam"}]`)
     :included_module => write_module(editor, "hot", "warning", one_paragraph("Sehr heiß!"))
     :translation => translate(editor, "hot", "fr", `{"p":"Brûlant !"}`)
@@ -562,9 +563,9 @@ fn try_write(client: TestClient, which: Int, variant: Int) -> (Int, Reply) {
   match which {
     0 => (1, client.put("/modules/hot/translations/it", translation_body(1, `{"p":"Caldo!"}`)))
     1 => (2, client.put("/options/pump", `{"description":"Pumpe"}`))
-    2 => (2, client.put("/machines/mini", `{"options":[]}`))
+    2 => (2, client.put("/machines/mini-{variant}", `{"options":[]}`))
     3 => (2, client.put("/modules/new-{variant}", module_body(0, "text", "[]")))
-    4 => (2, client.put("/manuals/card", `{"root":"hot","machines":[],"languages":[]}`))
+    4 => (2, client.put("/manuals/card-{variant}", `{"root":"hot","machines":[],"languages":[]}`))
     5 => (2, release(client, "basic", "de"))
     6 => (3, client.post("/accounts", `{"name":"udo","role":"admin"}`))
     else => (3, client.post("/accounts/4/token", ""))
@@ -665,7 +666,7 @@ fn random_attempt(edit rng: Rng, current: Int) -> Attempt {
 
 test "whatever editors save at once, only one who saw the current revision replaces it" {
   set_time_limit(120s)
-  (revised, seed) = (each(Revised.all), each(0..3))
+  (revised, seed) = (each(Revised.all), each(0..6))
   with_server(() => {
     editors = ["eva", "udo", "ida"].map(name => add_account(name, "editor"))
     expect editors[0].put("/options/laser", `{"description":""}`).status() == 204
@@ -698,6 +699,41 @@ test "whatever editors save at once, only one who saw the current revision repla
   })
 }
 
+test "the database refuses to change a machine or a manual without its next revision" {
+  with_server(() => {
+    _ = set_up_service_manual()
+    with db.Pool = db.new_pool(), db.Db = test_db.of_scene() {
+      expect db.execute("update machine set options = array['x']") fails error.Error {
+        status: 500,
+        ..,
+      }
+
+      expect db.execute("update manual set root = 'hot'") fails error.Error { status: 500, .. }
+    }
+  })
+}
+
+// The migrations from before machines and manuals had revisions.
+fn first_migrations() -> [db.Step] { database.Migrations.steps[..10] }
+
+const old_manual: Sql = """
+  insert into machine (name, options) values ('plain', '\{}');
+  insert into manual (name, root, machines, languages) values ('service', 'pressure', '\{plain}', '\{de,fr}')
+  """
+
+test "a machine and a manual that were stored without revisions are at revision 1" {
+  test_db.run(main, first_migrations(), inserts: [old_manual], () => {
+    eva = add_account("eva", "editor")
+    for (path, body) in [
+      ("/machines/plain", `{"options":[]}`),
+      ("/manuals/service", `{"root":"a","machines":[],"languages":[]}`),
+    ] {
+      expect is_stale(eva.put(path, body)) and eva.get(path).int_at("revision") == 1
+      expect is_saved_as(revise(eva, path, body), 2)
+    }
+  })
+}
+
 // ## Steps that are moved after they were translated
 
 fn step(id: Str, german: Str, options: [Text] = []) -> Text {
@@ -720,8 +756,8 @@ fn save_steps(editor: TestClient, steps: [Text]) {
 // a laser. Returns the editor.
 fn set_up_steps() -> TestClient {
   eva = add_account("eva", "editor")
+  expect eva.put("/options/laser", `{"description":"Laserkopf"}`).status() == 204
   for reply in [
-    eva.put("/options/laser", `{"description":"Laserkopf"}`),
     eva.put("/machines/lx", `{"options":["laser"]}`),
     eva.put("/machines/plain", `{"options":[]}`),
     eva.put(
@@ -729,7 +765,7 @@ fn set_up_steps() -> TestClient {
       `{"root":"steps","machines":["lx","plain"],"languages":["de","fr"]}`,
     ),
   ] {
-    expect reply.status() == 204
+    expect reply.status() == 200
   }
 
   save_steps(eva, [
@@ -887,8 +923,8 @@ fn Mirror.translate_module(edit self, which: Size, module: Int) {
 }
 
 fn Mirror.fit(edit self, machine: Name, fitted: List<Name>) {
-  expect @editor.put("/machines/{machine}", json.object().put("options", fitted).finish()).status()
-    == 204
+  body = json.object().put("options", fitted).finish()
+  expect revise(@editor, "/machines/{machine}", body).status() == 200
   for edit mirrored in @catalogs { mirrored.options[machine] = Set.of(fitted) }
 }
 
@@ -904,7 +940,7 @@ fn Mirror.publish(
     .put("machines", for_machines)
     .put("languages", languages)
     .finish()
-  expect @editor.put("/manuals/{manual}", body).status() == 204
+  expect @editor.put("/manuals/{manual}", body).status() == 200
   for edit mirrored in @catalogs {
     if not languages.has(mirrored.language) { continue }
     for machine in for_machines { mirrored.plans.push(catalog.Plan { manual, root, machine }) }

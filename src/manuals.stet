@@ -10,6 +10,7 @@ import server/verbs { Verbs }
 import ./access { Editor }
 import ./core/names { Language, Name }
 import ./machines
+import ./refusals
 
 pub fn add_routes(edit router: http.Router<Text>) {
   router.change("PUT /manuals/:name", save_manual)
@@ -17,23 +18,64 @@ pub fn add_routes(edit router: http.Router<Text>) {
   router.read("GET /manuals", list_manuals)
 }
 
-pub data Manual { name: Name, root: Name, machines: List<Name>, languages: List<Name> }
+pub data Manual {
+  name: Name,
+  revision: Int,
+  root: Name,
+  machines: List<Name>,
+  languages: List<Name>,
+}
+
 Manual is Json
 pub Manual is Row
 
 type Machines = List<Name> where it.size <= 500
 type Languages = List<Language> where it.size <= 100
-data ManualBody is Json { root: Name, machines: Machines, languages: Languages }
 
-fn save_manual(editor: Editor, edit tx: Tx, name: Name, body: ManualBody) {
+// `base_revision` is the revision that the editor started from, which is 0 for a new manual.
+data ManualBody is Json {
+  base_revision: Size = 0,
+  root: Name,
+  machines: Machines,
+  languages: Languages,
+}
+
+data Saved is Json { revision: Int }
+
+fn save_manual(editor: Editor, edit tx: Tx, name: Name, body: ManualBody) -> Saved {
+  // It replaces just the revision that the editor saw.
+  claim before store(_, _, stored) {
+    stored.name == name
+      and stored.revision == body.base_revision + 1
+      and any current_revision(_, asked) returned found {
+        asked == name and found == body.base_revision
+      }
+  }
+
   for_machines = names.distinct(body.machines)
   languages = names.distinct(body.languages.map(language => Name(language)))
   machines.check_exist(edit tx, for_machines)
+
+  current = current_revision(edit tx, name)
+  refusals.check_revision("manual", body.base_revision, current)
+  revision = current + 1
+  new = Manual { name, revision, root: body.root, machines: for_machines, languages }
+  store(edit tx, editor, new)
+  Saved { revision }
+}
+
+// Returns 0 if there's no such manual.
+fn current_revision(edit tx: Tx, name: Name) -> Int {
+  tx.one<Int>("select revision from {access.manuals()} where name = {name}") else 0
+}
+
+fn store(edit tx: Tx, editor: Editor, new: Manual) {
   tx.execute("""
-    insert into {access.manuals_to_edit(editor)} (name, root, machines, languages)
-    values ({name}, {body.root}, {for_machines}::text[], {languages}::text[])
+    insert into {access.manuals_to_edit(editor)} (name, revision, root, machines, languages)
+    values ({new.name}, {new.revision}, {new.root}, {new.machines}::text[], {new.languages}::text[])
     on conflict (name) do update
-    set root = excluded.root, machines = excluded.machines, languages = excluded.languages
+    set revision = excluded.revision, root = excluded.root, machines = excluded.machines,
+      languages = excluded.languages
     """)
 }
 

@@ -60,7 +60,7 @@ fn save_module(editor: Editor, edit tx: Tx, name: Name, body: ModuleBody) -> Sav
   options.check_declared(edit tx, new.options_named())
 
   current = current_revision(edit tx, name)
-  check_revision(body.base_revision, current)
+  refusals.check_revision("module", body.base_revision, current)
   revision = current + 1
   store(edit tx, editor, name, revision, new)
   Saved { revision }
@@ -77,13 +77,6 @@ fn store(edit tx: Tx, editor: Editor, name: Name, revision: Int, new: Content) {
     values ({name}, {revision}, {encode(new)})
     on conflict (name) do update set revision = excluded.revision, content = excluded.content
     """)
-}
-
-// Refuses work that was based on another revision than the current one.
-pub fn check_revision(seen: Int, current: Int) {
-  if seen != current {
-    fail error.conflict("the module is at revision {current}, not {seen}", code: "stale_revision")
-  }
 }
 
 pub data Stored is Row { name: Name, revision: Int, content: Text }

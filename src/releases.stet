@@ -66,12 +66,12 @@ fn keep_unchanged(edit tx: Tx, editor: Editor, catalog: Catalog) {
   manuals = catalog.plans.map(plan => plan.manual)
   (machines, modules) = (catalog.options.keys(), catalog.modules.keys())
   tx.execute("""
-    select from {access.manuals_to_edit(editor)}
+    select from {access.manuals_to_lock(editor)}
     where name = any({manuals}) order by name for no key update
     """)
 
   tx.execute("""
-    select from {access.machines_to_edit(editor)}
+    select from {access.machines_to_lock(editor)}
     where name = any({machines}) order by name for no key update
     """)
 

@@ -22,11 +22,20 @@ pub fn add_account(name: Str, role: Str) -> TestClient {
   with_token(name, admin().post("/accounts/{id}/token", "").text_at("token"))
 }
 
+fn revision_at(editor: TestClient, path: Str) -> Int {
+  current = editor.get(path)
+  if current.status() == 404 { 0 } else { current.int_at("revision") }
+}
+
+// Saves the next revision of a machine or a manual. `body` is a JSON object with its other fields.
+pub fn revise(editor: TestClient, path: Str, body: Str) -> Reply {
+  editor.put(path, "\{\"base_revision\":{revision_at(editor, path)},{body.trim_prefix("\{")}")
+}
+
 // Saves the next revision of a module. `blocks` is JSON.
 pub fn write_module(editor: TestClient, name: Str, kind: Str, blocks: Str) -> Reply {
-  current = editor.get("/modules/{name}")
-  base = if current.status() == 404 { 0 } else { current.int_at("revision") }
-  editor.put("/modules/{name}", module_body(base, kind, blocks))
+  path = "/modules/{name}"
+  editor.put(path, module_body(revision_at(editor, path), kind, blocks))
 }
 
 pub fn module_body(base_revision: Int, kind: Str, blocks: Str) -> Text {

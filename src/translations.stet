@@ -49,7 +49,7 @@ fn save_translation(
   for id, text in body.texts { refusals.check_passage(id, text) }
 
   module = modules.find(edit tx, name)
-  modules.check_revision(body.source_revision, module.revision)
+  refusals.check_revision("module", body.source_revision, module.revision)
   source = module.decode()
   new = translation.of(source, body.texts) catch mistake { fail refusal(mistake) }
   store(edit tx, translator, name, language, new)
