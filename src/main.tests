@@ -778,8 +778,9 @@ fn set_up_steps() -> TestClient {
   eva
 }
 
-fn expect_french_blocked(editor: TestClient, machine: Str) {
-  obstacles = `[{"type":"needs_translation","module":"steps","reason":"incomplete"}]`
+fn expect_french_blocked(editor: TestClient, machine: Str, module: Str = "steps") {
+  obstacles =
+    "[\{\"type\":\"needs_translation\",\"module\":\"{module}\",\"reason\":\"incomplete\"}]"
   preview = editor.get("/manuals/service/editions/{machine}/fr")
   expect preview.text_at("state") == "blocked" and preview.json_at("obstacles") == obstacles
 
@@ -794,9 +795,9 @@ fn expect_ready(reader: TestClient, edition: Str, lines: [Str], outdated: [Text]
   expect preview.json_at("outdated") == json.encode(outdated)
 }
 
-fn expect_steps_job(reader: TestClient, manual_count: Int, edition_count: Int) {
+fn expect_only_job(reader: TestClient, module: Str, manual_count: Int, edition_count: Int) {
   queue = reader.get("/translation-jobs/fr")
-  expect queue.int_at("jobs.size") == 1 and queue.text_at("jobs.0.module") == "steps"
+  expect queue.int_at("jobs.size") == 1 and queue.text_at("jobs.0.module") == module
   expect queue.int_at("jobs.0.manuals_held_up") == manual_count
   expect queue.int_at("jobs.0.editions_held_up") == edition_count
 }
@@ -810,7 +811,7 @@ test "steps that are moved and renumbered block the French until they're transla
       step("s3", "Deckel auf."),
     ])
     for machine in ["lx", "plain"] { expect_french_blocked(eva, machine) }
-    expect_steps_job(eva, manual_count: 1, edition_count: 2)
+    expect_only_job(eva, "steps", manual_count: 1, edition_count: 2)
     expect_ready(eva, "lx/de", ["Laser sperren.", "Strom aus.", "Deckel auf."])
     expect_ready(eva, "plain/de", ["Strom aus.", "Deckel auf."])
 
@@ -826,7 +827,7 @@ test "steps that are renumbered after one is dropped block the French" {
     eva = set_up_steps()
     save_steps(eva, [step("s1", "Strom aus."), step("s2", "Deckel auf.")])
     for machine in ["lx", "plain"] { expect_french_blocked(eva, machine) }
-    expect_steps_job(eva, manual_count: 1, edition_count: 2)
+    expect_only_job(eva, "steps", manual_count: 1, edition_count: 2)
   })
 }
 
@@ -853,7 +854,7 @@ test "steps that are only reworded keep their French, and hold up no manual" {
       step("s3", "Deckel ganz auf."),
     ])
     expect_ready(eva, "plain/fr", ["Couper le courant.", "Ouvrir le capot."], outdated: ["steps"])
-    expect_steps_job(eva, manual_count: 0, edition_count: 0)
+    expect_only_job(eva, "steps", manual_count: 0, edition_count: 0)
   })
 }
 
@@ -867,7 +868,7 @@ test "steps block the French if their old German has moved to one that the machi
       laser_step("s4", "Deckel auf."),
     ])
     expect_french_blocked(eva, "plain")
-    expect_steps_job(eva, manual_count: 1, edition_count: 2)
+    expect_only_job(eva, "steps", manual_count: 1, edition_count: 2)
   })
 }
 
@@ -877,7 +878,85 @@ test "displaced steps block only the editions that show them" {
     save_steps(eva, [step("s1", "Strom aus."), laser_step("s2", "Deckel auf.")])
     expect_french_blocked(eva, "lx")
     expect_ready(eva, "plain/fr", ["Couper le courant."], outdated: ["steps"])
-    expect_steps_job(eva, manual_count: 1, edition_count: 1)
+    expect_only_job(eva, "steps", manual_count: 1, edition_count: 1)
+  })
+}
+
+// ## Warnings that are made ordinary text
+
+fn save_pressure(editor: TestClient, kind: Str, steps: [Text]) {
+  expect write_module(editor, "pressure", kind, "[{steps.join(",")}]").status() == 200
+}
+
+fn limit(bar: Int) -> Text { step("a", "Max. {bar} bar.") }
+fn valve() -> Text { step("b", "Ventil schließen.") }
+
+fn translate_pressure(editor: TestClient, bar: Int) {
+  texts = json.object().text("a", "{bar} bar max.").text("b", "Fermer la vanne.").finish()
+  expect translate(editor, "pressure", "fr", texts).status() == 204
+}
+
+// The manual "service" is the translated module "pressure", for the machine "plain", which has no
+// laser. Returns the editor.
+fn set_up_pressure(kind: Str) -> TestClient {
+  eva = add_account("eva", "editor")
+  manual = `{"root":"pressure","machines":["plain"],"languages":["de","fr"]}`
+  expect eva.put("/options/laser", `{"description":"Laserkopf"}`).status() == 204
+  expect eva.put("/machines/plain", `{"options":[]}`).status() == 200
+  expect eva.put("/manuals/service", manual).status() == 200
+  save_pressure(eva, kind, [limit(10), valve()])
+  translate_pressure(eva, 10)
+  eva
+}
+
+fn expect_pressure_blocked(editor: TestClient) {
+  expect_french_blocked(editor, "plain", "pressure")
+  expect_only_job(editor, "pressure", manual_count: 1, edition_count: 1)
+}
+
+test "a reworded warning that's made text blocks the French until it's translated again" {
+  with_server(() => {
+    eva = set_up_pressure("warning")
+    save_pressure(eva, "text", [limit(6), valve()])
+    expect_pressure_blocked(eva)
+    expect_ready(eva, "plain/de", ["Max. 6 bar.", "Ventil schließen."])
+
+    translate_pressure(eva, 6)
+    expect_ready(eva, "plain/fr", ["6 bar max.", "Fermer la vanne."])
+    save_pressure(eva, "text", [limit(6), step("b", "Ventil ganz schließen.")])
+    expect_ready(eva, "plain/fr", ["6 bar max.", "Fermer la vanne."], outdated: ["pressure"])
+  })
+}
+
+test "a warning that's made text may be reordered, but a later rewording blocks the French" {
+  with_server(() => {
+    eva = set_up_pressure("warning")
+    save_pressure(eva, "text", [limit(10), valve()])
+    expect_ready(eva, "plain/fr", ["10 bar max.", "Fermer la vanne."])
+    save_pressure(eva, "text", [valve(), limit(10)])
+    expect_ready(eva, "plain/fr", ["Fermer la vanne.", "10 bar max."], outdated: ["pressure"])
+    save_pressure(eva, "text", [valve(), limit(6)])
+    expect_pressure_blocked(eva)
+  })
+}
+
+test "text that was a warning after it was translated blocks the French while it's reworded" {
+  with_server(() => {
+    eva = set_up_pressure("text")
+    save_pressure(eva, "warning", [limit(10), valve()])
+    save_pressure(eva, "text", [limit(6), valve()])
+    expect_pressure_blocked(eva)
+    save_pressure(eva, "text", [limit(10), valve()])
+    expect_ready(eva, "plain/fr", ["10 bar max.", "Fermer la vanne."])
+  })
+}
+
+test "a reworded warning that's made text doesn't block an edition that leaves the passage out" {
+  with_server(() => {
+    eva = set_up_pressure("warning")
+    save_pressure(eva, "text", [laser_step("a", "Max. 6 bar."), valve()])
+    expect_ready(eva, "plain/fr", ["Fermer la vanne."], outdated: ["pressure"])
+    expect_only_job(eva, "pressure", manual_count: 0, edition_count: 0)
   })
 }
 
