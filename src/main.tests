@@ -8,7 +8,7 @@ import unicode
 import server/db { Schema }
 import server/scenarios { Reply, TestClient, anonymous, kill, start, wait }
 import server/test_db
-import ./core/content { Block, Condition, Content }
+import ./core/content { Block, Condition, Content, Kind }
 import ./core/jobs
 import ./core/names { Name }
 import ./core/prose { Prose }
@@ -957,6 +957,50 @@ test "a reworded warning that's made text doesn't block an edition that leaves t
     save_pressure(eva, "text", [laser_step("a", "Max. 6 bar."), valve()])
     expect_ready(eva, "plain/fr", ["Fermer la vanne."], outdated: ["pressure"])
     expect_only_job(eva, "pressure", manual_count: 0, edition_count: 0)
+  })
+}
+
+// The limit that a translation states, and each kind that its module has had since it was saved.
+data Stated { bar: Int, kinds: List<Kind> }
+
+test "an old limit is released just if its module hasn't been a warning since it was translated" {
+  set_time_limit(120s)
+  seed = each(0..3)
+  with_server(() => {
+    eva = set_up_pressure("text")
+    manual = `{"root":"pressure","machines":["plain"],"languages":["fr","it"]}`
+    expect revise(eva, "/manuals/service", manual).status() == 200
+
+    var rng = random.new(u64(seed)), bar = 10, kind = Kind.text
+    var stated = Map<Text, Stated>(), outcomes = Set<Text>()
+    for _ in 0..60 {
+      if rng.below(3) == 0 {
+        language = ["fr", "it"][rng.below(2)]
+        texts = json.object().text("a", "{bar} bar").text("b", "Stop").finish()
+        expect translate(eva, "pressure", language, texts).status() == 204
+        stated[language] = Stated { bar, kinds: [kind] }
+      } else {
+        bar = 6 + rng.below(3)
+        kind = if rng.below(5) == 0 { :warning } else { :text }
+        save_pressure(eva, kind.name, [limit(bar), valve()])
+        for language in stated.keys() { stated[language].kinds.push(kind) }
+      }
+
+      for language, translated in stated {
+        released = release(eva, "plain", language)
+        if translated.bar != bar and translated.kinds.has(:warning) {
+          reason = if kind == :warning { "outdated_warning" } else { "incomplete" }
+          expect released.status() == 409 and released.text_at("obstacles.0.reason") == reason
+          outcomes.add(reason)
+        } else {
+          text = eva.get("/releases/{released.int_at("id")}/text").body
+          expect text.contains("{translated.bar} bar")
+          outcomes.add(if translated.bar == bar { "current" } else { "outdated" })
+        }
+      }
+    }
+
+    expect outcomes.keys().sorted() == ["current", "incomplete", "outdated", "outdated_warning"]
   })
 }
 

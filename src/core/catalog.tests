@@ -12,8 +12,10 @@ const labels: List<Name> = ["x", "y"]
 
 // ## The model
 
-// For each module, the passages that the translator last saw, as (id, German).
-type Seen = Map<Name, List<(Text, Text)>>
+// The passages that the translator last saw, as (id, German), and each kind that their module has
+// had from then on.
+data Sight { passages: List<(Text, Text)> = [], kinds: List<content.Kind> = [] }
+type Seen = Map<Name, Sight>  // By module.
 
 data Shown { module: Text, id: Text, german: Text, in_warning: Bool, depth: Int?, label: Text? }
 
@@ -109,7 +111,7 @@ fn model_edition(catalog: Catalog, seen: Seen, plan: Plan) -> Expected {
 
   var problems = found, outdated = Set<Text>(), printed = List<Text>()
   for at, line in shown {
-    passages = seen.get(line.module) else []
+    Sight { passages, kinds } = (seen.get(line.module) else Sight {})
     now = all_passages(catalog.modules[line.module].blocks)
     is_current = passages == now
     earlier = passages.first_where(passage => passage.0 == line.id)
@@ -117,6 +119,7 @@ fn model_edition(catalog: Catalog, seen: Seen, plan: Plan) -> Expected {
     var words: Text = line.german
     if earlier is some((_, german))
         and (is_current or not line.in_warning)
+        and (german == line.german or not kinds.has(:warning))
         and not model_displaced(line, passages, now)
         and labels.all(label => german.count("[[{label}]]") == line.german.count("[[{label}]]")) {
       words = in_french(german)
@@ -187,19 +190,18 @@ fn random_blocks(edit rng: Rng, module: Int, id_prefix: Str) -> List<Block> {
   blocks
 }
 
-fn edit_module(edit rng: Rng, edit catalog: Catalog, module: Int) {
+fn edit_module(edit rng: Rng, edit catalog: Catalog, edit seen: Seen, module: Int) {
+  name = module_names[module]
   kind: content.Kind = if rng.below(4) == 0 { :warning } else { :text }
-  catalog.modules[module_names[module]] = Content {
-    kind,
-    blocks: random_blocks(edit rng, module, "p"),
-  }
+  catalog.modules[name] = Content { kind, blocks: random_blocks(edit rng, module, "p") }
+  if edit seen.get(name) is some(sight) { sight.kinds.push(kind) }
 }
 
 fn translate(edit catalog: Catalog, edit seen: Seen, name: Name) {
   passages = all_passages(catalog.modules[name].blocks)
   texts = Map.of(passages, ((id, german)) => (Name(id), in_french(german)))
   catalog.translations[name] = translation.of(catalog.modules[name], texts)
-  seen[name] = passages
+  seen[name] = Sight { passages, kinds: [catalog.modules[name].kind] }
 }
 
 // ## The comparison
@@ -260,11 +262,11 @@ fn run_history(seed: u64) -> List<Verdict> {
     catalog.plans.push(Plan { manual: root, root, machine: "machine-{at}" })
   }
 
-  for module in 0..module_names.size { edit_module(edit rng, edit catalog, module) }
+  for module in 0..module_names.size { edit_module(edit rng, edit catalog, edit seen, module) }
   for _ in 0..30 {
     module = rng.below(module_names.size)
     if rng.below(4) == 0 {
-      edit_module(edit rng, edit catalog, module)
+      edit_module(edit rng, edit catalog, edit seen, module)
     } else {
       translate(edit catalog, edit seen, module_names[module])
     }
