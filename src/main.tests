@@ -1033,7 +1033,9 @@ fn Mirror.edit_module(edit self, edit rng: Rng, module: Int) {
   new = random_module(edit rng, module)
   expect write_module(@editor, "m{module}", new.kind.name, json.encode_deep(new.blocks)).status()
     == 200
-  for edit mirrored in @catalogs { mirrored.modules["m{module}"] = new }
+  for edit mirrored in @catalogs {
+    mirrored.modules["m{module}"] = new.replacing(mirrored.modules.get("m{module}"))
+  }
 }
 
 fn Mirror.translate_module(edit self, which: Size, module: Int) {

@@ -36,9 +36,19 @@ fn save_module(editor: Editor, edit tx: Tx, name: Name, body: ModuleBody) -> Sav
       and stored.kind == body.kind
       and stored.blocks == body.blocks
       and stored_revision == body.base_revision + 1
-      and any current_revision(_, asked) returned found {
-        asked == name and found == body.base_revision
+      and any look_up(_, asked) returned found {
+        asked == name and (found?.revision else 0) == body.base_revision
       }
+  }
+
+  // It's never forgotten that the module was a warning.
+  claim before store(_, _, _, _, stored) {
+    any look_up(_, asked) returned found {
+      asked == name
+        and if found is some(row) {
+          any Stored.decode(decoded) returned earlier { decoded == row and stored.follows(earlier) }
+        }
+    }
   }
 
   // No two of its passages share an id, and each option in its conditions has been looked up.
@@ -59,16 +69,12 @@ fn save_module(editor: Editor, edit tx: Tx, name: Name, body: ModuleBody) -> Sav
   for passage in new.passages() { refusals.check_passage(passage.id, passage.text) }
   options.check_declared(edit tx, new.options_named())
 
-  current = current_revision(edit tx, name)
+  earlier = look_up(edit tx, name)
+  current = earlier?.revision else 0
   refusals.check_revision("module", body.base_revision, current)
   revision = current + 1
-  store(edit tx, editor, name, revision, new)
+  store(edit tx, editor, name, revision, new.replacing(earlier.map(row => row.decode())))
   Saved { revision }
-}
-
-// Returns 0 if there's no such module.
-fn current_revision(edit tx: Tx, name: Name) -> Int {
-  tx.one<Int>("select revision from {access.modules()} where name = {name}") else 0
 }
 
 fn store(edit tx: Tx, editor: Editor, name: Name, revision: Int, new: Content) {
@@ -87,9 +93,11 @@ fn encode<T: Json>(value: T) -> Text {
   json.encode_deep(value) catch _ { panic("a module's nesting is limited when it's saved") }
 }
 
-pub fn find(edit tx: Tx, name: Name) -> Stored {
-  error.found(tx.one<Stored>("select * from {access.modules()} where name = {name}"))
+fn look_up(edit tx: Tx, name: Name) -> Stored? {
+  tx.one<Stored>("select * from {access.modules()} where name = {name}")
 }
+
+pub fn find(edit tx: Tx, name: Name) -> Stored { error.found(look_up(edit tx, name)) }
 
 data ModuleView is Json { name: Name, revision: Int, kind: Kind, blocks: List<Block> }
 

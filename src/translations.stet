@@ -41,7 +41,9 @@ fn save_translation(
         asked == name
           and found.revision == body.source_revision
           and any modules.Stored.decode(decoded) returned german {
-            decoded == found and stored.german == german.passages()
+            decoded == found
+              and stored.german == german.passages()
+              and stored.past_warnings == german.past_warnings
           }
       })
   }

@@ -72,6 +72,13 @@ pub fn Catalog.assemble(self, plan: Plan) -> Verdict {
     every line in lines { not wording.shows_displaced(line, @modules, @translations) }
   }
 
+  // No edition is ready with a strict translation of other German than it has now.
+  claim if result is :ready(_) and @language != "de" {
+    every line in lines {
+      not wording.shows_reworded_strict(line, @modules, @translations)
+    }
+  }
+
   // In an edition that's ready, no include has failed, and each reference in the words of its
   // language has exactly one section.
   claim if result is :ready(_) {

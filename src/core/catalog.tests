@@ -193,7 +193,8 @@ fn random_blocks(edit rng: Rng, module: Int, id_prefix: Str) -> List<Block> {
 fn edit_module(edit rng: Rng, edit catalog: Catalog, edit seen: Seen, module: Int) {
   name = module_names[module]
   kind: content.Kind = if rng.below(4) == 0 { :warning } else { :text }
-  catalog.modules[name] = Content { kind, blocks: random_blocks(edit rng, module, "p") }
+  new = Content { kind, blocks: random_blocks(edit rng, module, "p") }
+  catalog.modules[name] = new.replacing(catalog.modules.get(name))
   if edit seen.get(name) is some(sight) { sight.kinds.push(kind) }
 }
 

@@ -4,8 +4,22 @@ import ./names { Name }
 import ./prose { Prose }
 
 pub type Kind = text | warning
-pub data Content { kind: Kind, blocks: List<Block> }
+
+// `past_warnings` counts the module's earlier revisions that were warnings, apart from any that
+// were replaced before the count was kept.
+pub data Content { kind: Kind, blocks: List<Block>, past_warnings: Size = 0 }
 pub Content is Json { is_saved = true }
+
+pub spec fn Content.follows(self, earlier: Content) -> Bool {
+  @past_warnings == earlier.past_warnings + if earlier.kind == :warning { 1 } else { 0 }
+}
+
+// Returns what to save for this content, if it replaces `earlier`.
+pub fn Content.replacing(take self, earlier: Content?) -> Content {
+  replaced = earlier else return self
+  added = if replaced.kind == :warning { 1 } else { 0 }
+  Content { ..self, past_warnings: replaced.past_warnings + added }
+}
 
 pub type Block = paragraph(Paragraph) | section(Section) | include(Include)
 pub Block is Json { tag = :member("type") }

@@ -5,8 +5,8 @@ import ./names { Name }
 import ./prose { Prose }
 
 // It keeps the German that it was made from, so whether it's outdated is never a stored flag that
-// an edit has to remember to set.
-pub data Translation { german: List<Passage>, texts: Map<Name, Prose> }
+// an edit has to remember to set. Likewise, `past_warnings` is what its module's count was then.
+pub data Translation { german: List<Passage>, texts: Map<Name, Prose>, past_warnings: Size = 0 }
 pub Translation is Json { is_saved = true }
 
 // Each holds the id of the passage.
@@ -22,7 +22,10 @@ pub spec fn Translation.is_complete(self) -> Bool {
 // Fails unless `texts` translates exactly the passages of `source`, with the same references.
 pub fn of(source: Content, texts: Map<Name, Prose>) -> Translation {
   claim if succeeds {
-    result.german == source.passages() and result.texts == texts and result.is_complete()
+    result.german == source.passages()
+      and result.past_warnings == source.past_warnings
+      and result.texts == texts
+      and result.is_complete()
   }
 
   german = source.passages()
@@ -38,10 +41,30 @@ pub fn of(source: Content, texts: Map<Name, Prose>) -> Translation {
     if not ids.has(id) { fail Mistake.no_such_passage(id) }
   }
 
-  Translation { german, texts }
+  Translation { german, texts, past_warnings: source.past_warnings }
 }
 
 pub fn Translation.is_current(self, source: Content) -> Bool { @german == source.passages() }
+
+// Whether its module has been a warning at any time since it was saved.
+pub fn Translation.is_strict(self, source: Content) -> Bool {
+  source.kind == :warning or source.past_warnings != @past_warnings
+}
+
+// `revisions` are all of a module's, from the one that was translated to the current one.
+pub proof fn is_strict_just_after_a_warning(translated: Translation, revisions: [Content]) {
+  require revisions.size >= 1, translated.past_warnings == revisions[0].past_warnings
+  require every at in 1..revisions.size { revisions[at].follows(revisions[at - 1]) }
+
+  spec last = revisions.size - 1
+  claim translated.is_strict(revisions[last])
+    == any revision in revisions { revision.kind == :warning }
+  claim revisions[last].past_warnings >= translated.past_warnings
+
+  if last > 0 {
+    is_strict_just_after_a_warning(translated, revisions[..last])
+  }
+}
 
 // The passage's German has changed since it was translated, and either its new German came from
 // another id, or its old German has gone to one. `earlier` and `now` are all its module's passages.

@@ -47,3 +47,15 @@ test "a move counts as a rewording if no German is exactly another id's" {
   expect displaced_by(["A", "B"], ["B!", "A"]) == ["s1", "s2"]
   expect displaced_by(["A", "B"], ["B!", "a"]) == []
 }
+
+test "a translation is strict from when its module is a warning until it's made again" {
+  texts: Map<Name, Prose> = Map.of_pairs([("s1", "Texte")])
+  plain = numbered(["A"])
+  raised = warning(plain.blocks).replacing(plain)
+  lowered = plain.replacing(raised)
+  later = plain.replacing(lowered)
+
+  expect not of(plain, texts).is_strict(plain.replacing(plain))
+  expect of(each(plain, raised), texts).is_strict(each(raised, lowered, later))
+  expect not of(lowered, texts).is_strict(later)
+}

@@ -30,6 +30,24 @@ pub spec fn shows_displaced(
     }
 }
 
+// The German that has this id now is what it was translated from.
+spec fn keeps_german(id: Str, earlier: [Passage], now: [Passage]) -> Bool {
+  every passage in now {
+    if passage.id == id { earlier.has(passage) }
+  }
+}
+
+pub spec fn shows_reworded_strict(
+  line: Line,
+  modules: Map<Name, Content>,
+  translations: Map<Name, Translation>,
+) -> Bool {
+  translations.get(line.module) is some(translated)
+    and modules.get(line.module) is some(source)
+    and translated.is_strict(source)
+    and not keeps_german(line.id, translated.german, source.passages())
+}
+
 // `text` refers to the same sections as the German that has its id now.
 pub spec fn keeps_references(id: Str, text: Str, now: [Passage]) -> Bool {
   every passage in now {
