@@ -6,9 +6,6 @@
   a laser step and gives its id to a new step for all machines, that counts as a rewording. The
   French for a machine with no laser is then ready, and prints the laser step, against rule 4. So
   does swapping two ids and rewording both. Blocking would need a translation to record conditions.
-- **May a warning that's turned into ordinary text be released with its outdated translation?**
-  Today it may. Changing "Max. 10 bar" to "Max. 6 bar" and the kind to `text` releases "10 bar max."
-  The alternative is to block it until it's translated again.
 - **Should a blocked preview give its obstacles without waiting for the ranking?** Today it waits:
   about 13 s for 100 manuals of 200 pages on 500 machines each, and past 60 s it gets 504.
 - **May an ordinary passage begin with ⚠ or a number?** Today it may, and in the released text it
@@ -30,6 +27,8 @@
 9. Outside warnings, reordering a module's passages with their ids and words intact never holds up a
    release.
 10. Once an edit has been answered, no release is saved that was assembled without it.
+11. No edition is ready or released with a strict translation of German that has since been
+    reworded. README.md says when a translation is strict.
 
 ## Other rules
 
@@ -50,12 +49,14 @@
   labels or includes doesn't, since those are always taken from the German.
 - An outdated translation of ordinary text may be released, and the edition and its release name
   those modules. But a passage holds up the editions that show it if it has no translation at all,
-  if its translation has other cross-references than the German now has, or if it's displaced.
+  if its translation has other cross-references than the German now has, if it's displaced, or if
+  it's been reworded and its translation is strict.
 - A translation is current again if the German is changed back to what it was made from.
 - A module that prints none of its own passages in an edition needs no translation for it.
 - An ordinary module counts as a warning in an edition where a warning includes it, since the reader
   sees it as part of the warning.
-- An editor may change a module's kind. Its translations are then judged as the new kind's.
+- A strict translation stays strict if the German is changed back, until it's saved again while its
+  module is ordinary text. Each language is judged by itself.
 - Each line of a warning is marked with ⚠. Editors write the signal word themselves.
 - A job counts each manual that it holds up once, however many of its machines wait, and even if it
   has an earlier release. The number of editions breaks a tie, and then the module's name.

@@ -95,10 +95,21 @@ swap the ids of two ordinary steps and reword both, each prints the other's old 
 edition is `ready`, with the module in `outdated`. Likewise, a new step that takes a deleted step's id
 prints the deleted step's translation.
 
+**A warning that's made ordinary text.** An editor may change a module's kind. But a translation is
+*strict* if its module's kind has been `warning` at any time since that translation was saved. It's
+never printed for a passage whose German differs from the German that its id was translated from, so
+an edition that shows such a passage is blocked. The module's other passages are judged as usual.
+That has two limits:
+
+- Only the module's own kind counts. Text that a warning includes is guarded while it's included,
+  and its outdated translation may be released once it no longer is.
+- A translation that was stored before this rule is strict only if its module was a warning at the
+  upgrade, or has been one since. Earlier kinds weren't recorded.
+
 **Obstacles.** An obstacle's `type` is `missing_module`, `include_cycle`, `broken_reference`,
 `ambiguous_reference`, `too_large` or `needs_translation`. The last has a `reason`: `missing`,
-`outdated_warning`, or `incomplete` if a passage is new or displaced, or its references have
-changed.
+`outdated_warning`, or `incomplete` if a passage is new or displaced, its references have changed,
+or it's been reworded and its translation is strict.
 
 **Speed.** Ranking the jobs expands every edition in the language, and the preview of an edition
 that needs translating waits for that. It takes about a second for 4,000 editions of 200 pages, and
@@ -115,6 +126,9 @@ A proof says nothing of a call that panics, which fails its request.
   just if its module is one, or is inside one. src/core/coverage.stet defines all that.
 - **Warnings.** A translated edition is never ready unless every module that has a passage in one of
   its warnings has a translation that was made from exactly the German passages that it has now.
+- **Strict translations.** A ready edition only prints a strict translation for the very German that
+  its id was translated from. Over any run of saves, a translation is strict just if one of its
+  module's revisions, from the translated one on, was a warning.
 - **The right words.** A passage is printed as its German, or in another language as the translation
   of its id. Outdated words are never a warning's or a displaced passage's, and they refer to the same
   sections as the German. `outdated` names just the modules that they came from. Translations go by
@@ -135,7 +149,7 @@ A proof says nothing of a call that panics, which fails its request.
 
 The claims on reordering, and on not taking a passage for a displaced one, suppose that a module's
 ids are distinct. Those on reordering also suppose that a translation was complete when it was made.
-Both are proved of what's saved.
+Both are proved of what's saved. An edit that also makes a translation strict isn't a mere reordering.
 
 ### Proved, of the code that saves
 
@@ -147,9 +161,11 @@ One function writes each of these tables, and these are about the values that it
 - A machine, a module or a manual is only saved if the revision that was read for it is the editor's
   `base_revision`, and it's saved as the next one.
 - A module is only saved if its ids are distinct, and every option in its conditions went through
-  the check that it's declared.
+  the check that it's declared. It carries on the count of past warnings from the revision that was
+  read, which is how strict translations are known.
 - A translation is only saved if the revision that was read is the translator's `source_revision`. It
-  records that revision's German, and has a text with the same references for each passage.
+  records that revision's German and count, and has a text with the same references for each
+  passage.
 
 ### Checked
 
@@ -174,6 +190,7 @@ On the whole server with Postgres, since a proof can't see what a statement does
 - That valid requests are accepted, and that an undeclared option is refused, as is a passage that
   isn't one visible line.
 - That once an edit has been answered, no release is saved that was assembled without it.
+- That machines, manuals and translations from before revisions and strictness are read as above.
 - That of several saves at once on the current revision, just one is accepted.
 - Tokens and roles, other races between edits and translations, and retries.
 

@@ -370,6 +370,8 @@ test "an outdated warning stops a release until it's translated, and outdated te
     _ = translate(tom, "hot", "fr", `{"p":"Très chaud !"}`)
     expect release(eva, "basic", "fr").status() == 201
 
+    _ = write_module(eva, "hot", "text", one_paragraph("Sehr heiß!"))
+    _ = translate(tom, "hot", "fr", `{"p":"Très chaud !"}`)
     _ = write_module(eva, "hot", "text", one_paragraph("Warm."))
     id = release(eva, "basic", "fr").int_at("id")
     expect eva.get("/releases/{id}").json_at("outdated") == `["hot"]`
@@ -957,6 +959,56 @@ test "a reworded warning that's made text doesn't block an edition that leaves t
     save_pressure(eva, "text", [laser_step("a", "Max. 6 bar."), valve()])
     expect_ready(eva, "plain/fr", ["Fermer la vanne."], outdated: ["pressure"])
     expect_only_job(eva, "pressure", manual_count: 0, edition_count: 0)
+  })
+}
+
+test "being included by a warning doesn't make a translation strict" {
+  with_server(() => {
+    eva = set_up_pressure("text")
+    include = `[{"type":"include","module":"pressure"}]`
+    manual = `{"root":"outer","machines":["plain"],"languages":["fr"]}`
+    expect write_module(eva, "outer", "warning", include).status() == 200
+    expect revise(eva, "/manuals/service", manual).status() == 200
+    save_pressure(eva, "text", [limit(6), valve()])
+    expect release(eva, "plain", "fr").text_at("obstacles.0.reason") == "outdated_warning"
+
+    expect write_module(eva, "outer", "text", include).status() == 200
+    expect_ready(eva, "plain/fr", ["10 bar max.", "Fermer la vanne."], outdated: ["pressure"])
+  })
+}
+
+test "a translation that was stored before the rule is strict just if its module is a warning" {
+  kind = each(Kind.all)
+  test_db.run(main, first_migrations(), inserts: [old_manual], () => {
+    blocks = "[{limit(10)}]"
+    module = "\{\"kind\":\"{kind.name}\",\"blocks\":{blocks}}"
+    french = `{"german":[{"id":"a","text":"Max. 10 bar."}],"texts":{"a":"10 bar max."}}`
+    with db.Pool = db.new_pool(), db.Db = test_db.of_scene() {
+      _ = db.execute("insert into module values ('pressure', 3, {module})")
+      _ = db.execute("insert into translation values ('fr', 'pressure', {french})")
+    }
+
+    eva = add_account("eva", "editor")
+    save_pressure(eva, "text", [limit(6)])
+    match kind {
+      :warning => expect_pressure_blocked(eva)
+      :text => expect_ready(eva, "plain/fr", ["10 bar max."], outdated: ["pressure"])
+    }
+  })
+}
+
+test "a translation that races with its warning being made text is strict, or is refused" {
+  with_server(() => {
+    eva = set_up_pressure("warning")
+    tom = add_account("tom", "translator")
+    texts = `{"a":"Au plus 10 bar.","b":"Fermer."}`
+    statuses = tasks.map_index(2, i => match i {
+      0 => tom.put("/modules/pressure/translations/fr", translation_body(1, texts)).status()
+      else => eva.put("/modules/pressure", module_body(1, "text", "[{limit(6)}]")).status()
+    })
+
+    expect statuses == [204, 200] or statuses == [409, 200]
+    expect_pressure_blocked(eva)
   })
 }
 

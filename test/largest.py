@@ -137,6 +137,29 @@ def largest_moves():
     assert [job["module"] for job in jobs if job["manuals"] == ["moved"]] == sorted(parts)
 
 
+def largest_strict():
+    """Nearly 200,000 passages of warnings that are made text, and then have one passage reworded each."""
+    parts = [f"strict-{i}" for i in range(49)]
+    steps = [paragraph(f"s{i}", f"Schritt Nr. {i}") for i in range(4000)]
+    french = {f"s{i}": "x" * 70 + str(i) for i in range(4000)}
+    for part in parts:
+        write(part, steps, "warning")
+        translate(part, french)
+        write(part, steps[::-1], base=1)
+
+    write("strict", [include(part) for part in parts])
+    publish("strict", ["machine-0"], ["fr"])
+    assert release("strict", "machine-0", "fr").split() == list(french.values())[::-1] * len(parts)
+
+    for part in parts:
+        write(part, steps[:-1] + [paragraph("s3999", "Anders")], base=2)
+
+    obstacles = [{"type": "needs_translation", "module": part, "reason": "incomplete"} for part in parts]
+    edition = "/manuals/strict/editions/machine-0/fr"
+    assert call("GET", edition)["obstacles"] == obstacles
+    assert call("POST", f"{edition}/releases", status=[409])["obstacles"] == obstacles
+
+
 def longest_outdated():
     """The longest translation, outdated by a new reference, at as many places as there can be."""
     write("long", [paragraph("p", "Kurz")])
@@ -202,6 +225,7 @@ if __name__ == "__main__":
         large_catalog()
         largest_editions()
         largest_moves()
+        largest_strict()
         longest_outdated()
         largest_conditions()
         deepest_includes()

@@ -114,3 +114,21 @@ pub proof fn outdated_words_keep_references(catalog: Catalog, plan: Plan, line: 
   coverage.shows_own_passages(plan.root, catalog.context(plan), outline.max_levels)
   is_listed(catalog.applicable(plan)[lines.find(line) else 0], catalog.modules)
 }
+
+// A strict translation is only printed for the very German that it was made from.
+pub proof fn strict_words_are_for_this_german(catalog: Catalog, plan: Plan, line: Line) {
+  require catalog.language != "de"
+  require catalog.assemble(plan) is :ready(_), catalog.expand(plan).lines.has(line)
+  require catalog.modules.get(line.module) is some(source)
+    and source.passages() returns _
+    and catalog.translations.get(line.module) is some(translated)
+    and translated.is_strict(source)
+
+  claim any passage in catalog.translations[line.module].german {
+    passage.id == line.id and passage.text == line.german
+  }
+
+  spec lines = catalog.expand(plan).lines
+  coverage.shows_own_passages(plan.root, catalog.context(plan), outline.max_levels)
+  is_listed(catalog.applicable(plan)[lines.find(line) else 0], catalog.modules)
+}

@@ -20,7 +20,8 @@ pub data Reference { module: Text, passage: Text, label: Text, found_in: List<Te
 pub data Untranslated { module: Text, reason: Gap }
 
 // Why a line has no words that may be printed. `incomplete` is for ordinary text whose translation
-// was made before the passage was added or displaced, or before its references changed.
+// was made before the passage was added or displaced, or before its references changed. If the
+// translation is strict, any rewording counts.
 pub type Gap = missing | outdated_warning | incomplete
 
 pub fn modules_to_translate(obstacles: [Obstacle]) -> Set<Text> {

@@ -60,6 +60,10 @@ pub proof fn reordering_withholds_no_words(line: Line, before: Wording, after: W
   require before.translations.get(line.module) is some(translated)
     and translated.is_complete()
     and have_distinct_ids(translated.german)
+
+  // The module hasn't also been made a warning in between.
+  require before.translations[line.module].is_strict(before.modules[line.module])
+    or not before.translations[line.module].is_strict(after.modules[line.module])
   require before.of(line) returns _, after.of(line) returns _
   claim before.of(line) is :lacking(_) or after.of(line) is not :lacking(_)
 

@@ -67,6 +67,7 @@ pub spec fn has_usable_translation(
   translated.german == source.passages()
     or (not line.is_warning
       and keeps_references(line.id, text, source.passages())
+      and not shows_reworded_strict(line, modules, translations)
       and not translation.may_be_displaced(line.id, translated.german, source.passages()))
 }
 
@@ -75,29 +76,40 @@ pub spec fn has_usable_translation(
 data Usable { is_current: Bool, texts: Map<Text, Text> }
 
 // These two are about an id's outdated text. Both can only be true if ids aren't distinct.
-spec fn may_print(id: Str, text: Str, earlier: [Passage], now: [Passage]) -> Bool {
-  keeps_references(id, text, now) and every passage in now {
-    if passage.id == id { not translation.is_displaced(passage, earlier, now) }
-  }
+spec fn may_print(id: Str, text: Str, is_strict: Bool, earlier: [Passage], now: [Passage]) -> Bool {
+  keeps_references(id, text, now)
+    and (not is_strict or keeps_german(id, earlier, now))
+    and every passage in now {
+      if passage.id == id { not translation.is_displaced(passage, earlier, now) }
+    }
 }
 
-spec fn may_withhold(id: Str, text: Str, earlier: [Passage], now: [Passage]) -> Bool {
-  not keeps_references(id, text, now) or translation.may_be_displaced(id, earlier, now)
+spec fn may_withhold(
+  id: Str,
+  text: Str,
+  is_strict: Bool,
+  earlier: [Passage],
+  now: [Passage],
+) -> Bool {
+  not keeps_references(id, text, now)
+    or (is_strict and not keeps_german(id, earlier, now))
+    or translation.may_be_displaced(id, earlier, now)
 }
 
-spec fn Usable.is_part_of(self, translated: Translation, now: [Passage]) -> Bool {
+spec fn Usable.is_part_of(self, translated: Translation, is_strict: Bool, now: [Passage]) -> Bool {
   @is_current == (translated.german == now)
     and (every id, text in @texts {
       translated.texts.get(id) == text
-        and (@is_current or may_print(id, text, translated.german, now))
+        and (@is_current or may_print(id, text, is_strict, translated.german, now))
     })
     and every id, text in translated.texts {
-      @texts.has(id) or (not @is_current and may_withhold(id, text, translated.german, now))
+      @texts.has(id)
+        or (not @is_current and may_withhold(id, text, is_strict, translated.german, now))
     }
 }
 
 fn usable_part(translated: Translation, source: Content) -> Usable {
-  claim result.is_part_of(translated, source.passages())
+  claim result.is_part_of(translated, translated.is_strict(source), source.passages())
 
   is_current = translated.is_current(source)
   withheld = if is_current { Set<Name>() } else { withheld_ids(translated, source) }
@@ -121,21 +133,24 @@ fn usable_part(translated: Translation, source: Content) -> Usable {
 fn withheld_ids(translated: Translation, source: Content) -> Set<Name> {
   claim every id, text in translated.texts {
     if result.has(id) {
-      may_withhold(id, text, translated.german, source.passages())
+      may_withhold(id, text, translated.is_strict(source), translated.german, source.passages())
     } else {
-      may_print(id, text, translated.german, source.passages())
+      may_print(id, text, translated.is_strict(source), translated.german, source.passages())
     }
   }
 
   // A displaced passage's old words belong to another passage, which may be another machine's.
   var ids = translated.displaced_ids(source)
 
+  // The old words of what was a warning may state a limit that no longer holds.
+  if translated.is_strict(source) { ids.add_all(changed_ids(translated, source)) }
+
   // Old words with other references would send the reader to the wrong section.
   now = source.passages()
-  spec displaced = ids
+  spec found = ids
   for at, passage in now {
     invariant every id, text in translated.texts {
-      ids.has(id) == (displaced.has(id) or not keeps_references(id, text, now[..at]))
+      ids.has(id) == (found.has(id) or not keeps_references(id, text, now[..at]))
     }
 
     text = translated.texts.get(passage.id) else continue
@@ -143,6 +158,15 @@ fn withheld_ids(translated: Translation, source: Content) -> Set<Name> {
   }
 
   ids
+}
+
+fn changed_ids(translated: Translation, source: Content) -> Set<Name> {
+  claim every id: Name {
+    result.has(id) == not keeps_german(id, translated.german, source.passages())
+  }
+
+  earlier = Set.of(translated.german)
+  Set.of(source.passages().filter(passage => not earlier.has(passage)).map(passage => passage.id))
 }
 
 pub type Wording {
@@ -154,7 +178,7 @@ pub type Wording {
   claim every name, part in @usable {
     @translations.get(name) is some(translated)
       and @modules.get(name) is some(source)
-      and part.is_part_of(translated, source.passages())
+      and part.is_part_of(translated, translated.is_strict(source), source.passages())
   }
   claim every name, _ in @translations {
     if @modules.has(name) { @usable.has(name) }
@@ -187,6 +211,10 @@ pub fn Wording.of(self, line: Line) -> Words {
 
   claim if line.is_warning { result is not :outdated(_) }
   claim if shows_displaced(line, @modules, @translations) and not @is_german {
+    result is :lacking(_)
+  }
+
+  claim if shows_reworded_strict(line, @modules, @translations) and not @is_german {
     result is :lacking(_)
   }
 
