@@ -205,6 +205,29 @@ test "every passage that's saved is one line with something to see, in any scrip
   })
 }
 
+fn has_warning_sign(reply: Reply, id: Str) -> Bool {
+  reply.status() == 400 and reply.text_at("code") == "warning_sign" and reply.text_at("field") == id
+}
+
+test "a passage can't begin with the warning sign, but may have it later, or begin with a number" {
+  with_server(() => {
+    eva = add_account("eva", "editor")
+    for kind in Kind.all {
+      for text in ["⚠ Heiß!", " \u{200e}⚠ Heiß!"] {
+        title = json.encode_deep([samples.section("s", text)])
+        expect has_warning_sign(write_module(eva, "hot", kind.name, one_paragraph(text)), "p")
+        expect has_warning_sign(write_module(eva, "hot", kind.name, title), "s")
+      }
+    }
+
+    save_steps(eva, [step("a", "Das Zeichen ⚠ warnt."), step("b", "3 Schrauben lösen.")])
+    french = `{"a":"⚠ avertit.","b":"Desserrer 3 vis."}`
+    expect has_warning_sign(translate(eva, "steps", "fr", french), "a")
+    expect eva.get("/modules/hot").status() == 404
+    expect eva.get("/modules/steps/translations/fr").text_at("state") == "missing"
+  })
+}
+
 test "a stored passage that would now be refused can still be read, and mended" {
   with_server(() => {
     tom = set_up_service_manual().tom
