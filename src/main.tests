@@ -228,6 +228,19 @@ test "a passage can't begin with the warning sign, but may have it later, or beg
   })
 }
 
+test "nothing that's invisible gets the warning sign to the start of a saved passage" {
+  set_time_limit(120s)
+  with_server(() => {
+    eva = set_up_service_manual().eva
+    for char in chars_with("Default_Ignorable_Code_Point") + chars_with("Zs") {
+      expect statuses_for(eva, "{char}\u{a0}{char}⚠\u{fe0f} Heiß!") == [400, 400, 400, 400]
+      expect statuses_for(eva, "{char}!{char}⚠") == [204, 200, 200, 200]
+    }
+
+    expect statuses_for(eva, "⚠") == [400, 400, 400, 400]
+  })
+}
+
 test "a stored passage that would now be refused can still be read, and mended" {
   with_server(() => {
     tom = set_up_service_manual().tom

@@ -9,6 +9,7 @@ import server/verbs { Verbs }
 import ./access { Editor }
 import ./core/content { Block, Content, Kind }
 import ./core/names { Name }
+import ./core/prose
 import ./options
 import ./refusals
 
@@ -55,6 +56,10 @@ fn save_module(editor: Editor, edit tx: Tx, name: Name, body: ModuleBody) -> Sav
   claim before store(_, _, _, _, stored) {
     content.have_distinct_ids(stored.passages())
       and any options.check_declared(_, checked) returned _ { checked == stored.options_named() }
+  }
+
+  claim before store(_, _, _, _, stored) {
+    every passage in stored.passages() { not prose.begins_with_warning_sign(passage.text) }
   }
 
   new = Content { kind: body.kind, blocks: body.blocks }

@@ -48,6 +48,10 @@ fn save_translation(
       })
   }
 
+  claim before store(_, _, _, _, stored) {
+    every _, text in stored.texts { not prose.begins_with_warning_sign(text) }
+  }
+
   for id, text in body.texts { refusals.check_passage(id, text) }
 
   module = modules.find(edit tx, name)

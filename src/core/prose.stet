@@ -49,14 +49,21 @@ fn is_prose(text: Str) -> Bool {
   not text.is_blank() and text.bytes.all(byte => byte >= ' ') and parse(text) is not none
 }
 
-// What a passage needs to be saved. It isn't part of Prose, which is also tested as rows are read,
-// so that one passage from before this rule can't make a whole catalog unreadable.
+fn is_visible(char: Char) -> Bool { not (char.is_space() or unicode.is_default_ignorable(char)) }
+
+// These two say whether a passage may be saved. They aren't part of Prose, which is also tested as
+// rows are read, so that one passage from before them can't make a whole catalog unreadable.
 pub fn is_one_visible_line(text: Str) -> Bool {
   chars = text.char_list()
-  chars.any(char => not (char.is_space() or unicode.is_default_ignorable(char)))
+  chars.any(is_visible)
     and not chars.any(
       char => unicode.category(char) is :control | :line_separator | :paragraph_separator
     )
+}
+
+// Such a passage would read as a warning, whether or not it's guarded as one.
+pub fn begins_with_warning_sign(text: Str) -> Bool {
+  text.char_list().first_where(is_visible) == '⚠'
 }
 
 pub fn spans(text: Str) -> List<Span> {
