@@ -8,8 +8,6 @@
   does swapping two ids and rewording both. Blocking would need a translation to record conditions.
 - **Should a blocked preview give its obstacles without waiting for the ranking?** Today it waits:
   about 13 s for 100 manuals of 200 pages on 500 machines each, and past 60 s it gets 504.
-- **May an ordinary passage begin with ⚠ or a number?** Today it may, and in the released text it
-  can't be told from a warning or a heading.
 
 ## Rules that must always hold
 
@@ -29,6 +27,7 @@
 10. Once an edit has been answered, no release is saved that was assembled without it.
 11. No edition is ready or released with a strict translation of German that has since been
     reworded. README.md says when a translation is strict.
+12. No passage is saved that begins with the warning sign.
 
 ## Other rules
 
@@ -38,6 +37,8 @@
 - A passage is only saved if it's one line, with a visible character and no tab or other control
   character. Unicode's line and paragraph separators count as line breaks. It can't have `[[` or
   `]]` except around a label.
+- A character is visible unless Unicode lists it as white space or as ignorable by default.
+- A passage may begin with a number, though it then looks like a heading.
 - A list that's empty in a `when` asks for nothing, even `any_of`.
 - A module may include one that doesn't exist yet, or make a cycle. That only blocks the editions
   that reach it.

@@ -82,6 +82,13 @@ Options have none.
 perhaps a `label`, which any passage can refer to as `[[label]]`. An `include` has a `module`. Any
 block can have a `when`, with lists of options in `all_of`, `any_of` and `none_of`.
 
+**Only the service puts ⚠ at the start of a passage.** A paragraph or a title whose first visible
+character is ⚠ (U+26A0) gets 400 `warning_sign`, with its id as the `field`. That goes for modules of
+either kind, and for translations. The sign may stand later in a passage. One that's already stored
+stays readable and prints as before, and its sign doesn't guard it as a warning. Its module or
+translation can only be saved again without that sign, so make such a module a `warning` as you
+remove it.
+
 **Keep a passage's id when you move it.** Translations go by id, so don't renumber, and give a new
 passage a new id. A passage is *displaced* if its German differs from the German that its id was
 translated from, and either:
@@ -166,6 +173,8 @@ One function writes each of these tables, and these are about the values that it
 - A translation is only saved if the revision that was read is the translator's `source_revision`. It
   records that revision's German and count, and has a text with the same references for each
   passage.
+- No module or translation is saved with a passage that begins with ⚠. Which characters count as
+  invisible before it is only tested.
 
 ### Checked
 

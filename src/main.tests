@@ -256,6 +256,27 @@ test "a stored passage that would now be refused can still be read, and mended" 
   })
 }
 
+test "a stored passage that begins with the warning sign prints as before, but isn't saved again" {
+  with_server(() => {
+    Team { eva, tom } = set_up_service_manual()
+    with db.Pool = db.new_pool(), db.Db = test_db.of_scene() {
+      _ = db.execute("update module set content = replace(content, 'Zuerst', '⚠ Zuerst')")
+      _ = db.execute("""
+        update translation set content = replace(replace(content, 'Zuerst', '⚠ Zuerst'), 'Lire', '⚠ Lire')
+        """)
+    }
+
+    id = release(eva, "basic", "fr").int_at("id")
+    expect tom.get("/releases/{id}/text").body == "⚠ {basic_in_french}"
+    expect tom.get("/modules/service/translations/fr").text_at("passages.0.text")
+      == "⚠ Lire [[oil]]."
+
+    blocks = eva.get("/modules/service").json_at("blocks")
+    expect has_warning_sign(write_module(eva, "service", "text", blocks), "p")
+    expect write_module(eva, "service", "warning", blocks.replace("⚠ ", "")).status() == 200
+  })
+}
+
 test "a translation that races with an edit never passes as current" {
   with_server(() => {
     (eva, tom) = (add_account("eva", "editor"), add_account("tom", "translator"))

@@ -27,4 +27,9 @@ pub fn check_passage(id: Name, text: Str) {
     reason: error.Sentence = "must be one line of visible text, with no control character"
     fail error.with_field(error.bad_request(reason, code: "unprintable"), id)
   }
+
+  if prose.begins_with_warning_sign(text) {
+    reason: error.Sentence = "can't begin with the warning sign, which the service adds to warnings"
+    fail error.with_field(error.bad_request(reason, code: "warning_sign"), id)
+  }
 }
