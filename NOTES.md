@@ -2,12 +2,7 @@
 
 ## Open questions about the spec
 
-- **Should a passage be blocked if its words and its condition both changed?** If an editor deletes
-  a laser step and gives its id to a new step for all machines, that counts as a rewording. The
-  French for a machine with no laser is then ready, and prints the laser step, against rule 4. So
-  does swapping two ids and rewording both. Blocking would need a translation to record conditions.
-- **Should a blocked preview give its obstacles without waiting for the ranking?** Today it waits:
-  about 13 s for 100 manuals of 200 pages on 500 machines each, and past 60 s it gets 504.
+None.
 
 ## Rules that must always hold
 
@@ -15,7 +10,10 @@
 2. Every cross-reference in an edition leads to exactly one section, which is in that edition.
 3. Released text stays the same, character for character, whatever is edited later.
 4. An edition has all the text that applies to its machine, and no other, in every language. A
-   warning never drops out because of an old translation or a misspelled option.
+   warning never drops out because of an old translation or a misspelled option. There's one limit:
+   a step that takes another's id, and isn't displaced, counts as a rewording, whatever happened to
+   its condition. So where outdated text may be released, it prints the other step's translation,
+   even if that step was for other machines.
 5. A translation never passes as current for German text that its translator didn't see, and no
    editor overwrites a revision of a module, a machine or a manual that they didn't see.
 6. The translation job that holds up the most manuals comes first.
@@ -61,6 +59,7 @@
 - Each line of a warning is marked with ⚠. Editors write the signal word themselves.
 - A job counts each manual that it holds up once, however many of its machines wait, and even if it
   has an earlier release. The number of editions breaks a tie, and then the module's name.
+- A blocked preview waits for the ranking of its jobs, and doesn't give its obstacles sooner.
 - Outdated ordinary text that may be released is listed as a job that holds up no manual.
 - A save with a mistake in it gets its 400, even if its `base_revision` is stale too.
 - Only the current revision is kept. Nothing is ever deleted, so to retire a manual, save it with no

@@ -100,7 +100,7 @@ That other id needn't be shown in the edition. An edition that shows a displaced
 until the module is translated again. A move that this rule misses counts as a rewording. So if you
 swap the ids of two ordinary steps and reword both, each prints the other's old translation, and the
 edition is `ready`, with the module in `outdated`. Likewise, a new step that takes a deleted step's id
-prints the deleted step's translation.
+prints the deleted step's translation, even if the deleted step was only for other machines.
 
 **A warning that's made ordinary text.** An editor may change a module's kind. But a translation is
 *strict* if its module's kind has been `warning` at any time since that translation was saved. It's

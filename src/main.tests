@@ -941,6 +941,16 @@ test "displaced steps block only the editions that show them" {
   })
 }
 
+test "a new step that takes a deleted step's id is a rewording, whatever their conditions" {
+  with_server(() => {
+    eva = set_up_steps()
+    save_steps(eva, [step("s1", "Strom aus."), step("s2", "Filter wechseln.")])
+    expect_ready(eva, "plain/fr", ["Couper le courant.", "Verrouiller le laser."], outdated: [
+      "steps",
+    ])
+  })
+}
+
 // ## Warnings that are made ordinary text
 
 fn save_pressure(editor: TestClient, kind: Str, steps: [Text]) {
