@@ -19,9 +19,9 @@ PROCEDURES = [f"job-{i}" for i in range(1000)]
 STEPS = {f"p{i}": "Schraube anziehen. " * 10 + f"{i} [[safety]]" for i in range(12)}
 
 
-def write_procedures(steps, base):
+def write_procedures(steps, base, kind="text"):
     for name in PROCEDURES:
-        write(name, [paragraph(id, text) for id, text in steps.items()], base=base)
+        write(name, [paragraph(id, text) for id, text in steps.items()], kind, base)
 
 
 def set_up():
@@ -67,3 +67,7 @@ with running_server():
 
     write_procedures({id: text + " [[safety]]" for id, text in STEPS.items()}, base=3)
     expect_jobs("other references", [20] * 1000)
+
+    write_procedures(STEPS, base=4, kind="warning")
+    write_procedures({id: text + "!" for id, text in STEPS.items()}, base=5)
+    expect_jobs("reworded and strict", [20] * 1000)
