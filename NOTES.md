@@ -26,6 +26,10 @@ None.
 11. No edition is ready or released with a strict translation of German that has since been
     reworded. README.md says when a translation is strict.
 12. No passage is saved that begins with the warning sign.
+13. An edition whose warnings have changed since its latest release is always among the reissues,
+    unless its text is exactly as released. README.md says when warnings have changed.
+14. The editions that one call releases are released together, from the same modules, or not at all.
+15. Two calls that release a whole manual at once don't both release the same change.
 
 ## Other rules
 
@@ -64,7 +68,13 @@ None.
 - A save with a mistake in it gets its 400, even if its `base_revision` is stale too.
 - Only the current revision is kept. Nothing is ever deleted, so to retire a manual, save it with no
   machines. Its releases stay.
-- Releasing an edition again makes another release, even if the text is the same.
+- Releasing an edition by itself makes another release, even if the text is the same. Releasing its
+  whole manual doesn't.
+- A warning's passage has no current translation whenever its module's translation is outdated, even
+  if the passage that changed is another one.
+- When a whole manual is released, a malformed name is `not_listed` like any other, and `null` in
+  place of a list gets 400. It isn't taken for "all", since a release can't be undone.
+- The 500 editions that one call may choose include those that turn out to be `unchanged`.
 - A module may be 256 KiB, with sections 16 deep and 50 options in each list of a condition. A
   translation may be 1 MiB. A machine may have 500 options, and a manual 500 machines and 100
   languages.
