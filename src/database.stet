@@ -88,5 +88,11 @@ pub Migrations is db.Schema {
     ),
     db_rules.on_update("machine_revision_goes_up", "machine", "new.revision = old.revision + 1"),
     db_rules.on_update("manual_revision_goes_up", "manual", "new.revision = old.revision + 1"),
+
+    // Both are null in a release that an earlier build made.
+    db.step(
+      "add_release_digests",
+      "alter table release add column text_digest bytea, add column warning_digests text",
+    ),
   ]
 }

@@ -10,7 +10,7 @@ import server/db { Db, Tx }
 import server/http
 import ./access { Role }
 import ./accounts
-import ./core/catalog
+import ./core/draft
 import ./database
 import ./editions
 import ./machines
@@ -21,10 +21,11 @@ import ./releases
 import ./translations
 
 // A release is only saved for an edition that was found ready in the same request, and under the
-// manual, the machine and the language that it was assembled for.
-claim before releases.save(_, _, plan, language, saved) inside releases.release {
-  any catalog.Catalog.assemble(source, assembled) returned verdict {
-    source.language == language and assembled == plan and verdict == :ready(saved)
+// manual, the machine and the language that it was assembled for. It records that edition's
+// warnings.
+claim before releases.save(_, _, plan, language, saved, warnings) inside releases.release {
+  any draft.of(source, _, assembled) returned drafted {
+    source.language == language and assembled == plan and drafted == :ready(saved, warnings)
   }
 }
 

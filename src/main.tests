@@ -8,6 +8,7 @@ import unicode
 import server/db { Schema }
 import server/scenarios { Reply, TestClient, anonymous, kill, start, wait }
 import server/test_db
+import ./core/catalog
 import ./core/content { Block, Condition, Content, Kind }
 import ./core/jobs
 import ./core/names { Name }
@@ -398,6 +399,21 @@ test "a release is filed under its own machine and language, and has that langua
       expect saved.text_at("manual") == "service" and saved.text_at("machine") == machine
       expect saved.text_at("language") == language
       expect tom.get("/releases/{id}/text").body == "⚠ {words}\n"
+    }
+  })
+}
+
+test "a release records the digests of its text and of each module's warnings" {
+  with_server(() => {
+    expect release(set_up_service_manual().eva, "basic", "fr").status() == 201
+    with db.Pool = db.new_pool(), db.Db = test_db.of_scene() {
+      expect db.one<Bool>("""
+        select text_digest = sha256(convert_to(text, 'UTF8'))
+          and warning_digests::jsonb -> 'by_module'
+            = jsonb_build_object('hot', encode(sha256(convert_to('Chaud !' || chr(10), 'UTF8')), 'base64'))
+        from release
+        """)
+        == true
     }
   })
 }

@@ -1,6 +1,7 @@
 // A release is a copy of an edition's text, which the database refuses to change or delete.
 import error
 import json { Json }
+import sha256
 import sql { Row }
 import server/db { Page, Tx }
 import server/http { SignedIn }
@@ -9,9 +10,11 @@ import server/row
 import server/verbs { Verbs }
 import ./access { Editor }
 import ./core/catalog { Catalog, Plan }
+import ./core/draft
 import ./core/edition { Releasable }
 import ./core/names { Language, Name }
 import ./core/obstacles { Obstacle }
+import ./core/warnings { Warnings }
 import ./loading
 
 pub fn add_routes(edit router: http.Router<Text>) {
@@ -37,19 +40,19 @@ fn release(
   language: Language,
 ) -> http.Response {
   // What's saved is the edition that was asked for.
-  claim before save(_, _, saved, saved_language, _) {
+  claim before save(_, _, saved, saved_language, _, _) {
     saved.manual == manual and saved.machine == machine and saved_language == language
   }
 
   catalog = loading.one_edition(edit tx, manual, machine, language)
   plan = catalog.plans[0]
-  match catalog.assemble(plan) {
-    :ready(ready) => {
+  match draft.of(catalog, catalog.wording(), plan) {
+    :ready(ready, found) => {
       keep_unchanged(edit tx, editor, catalog)
-      id = save(edit tx, editor, plan, language, ready)
+      id = save(edit tx, editor, plan, language, ready, found)
       http.json(201, json.encode(Added { id })).any_repeat()  // A release is never deleted.
     }
-    :blocked(obstacles) => {
+    :blocked(obstacles, _) => {
       refused = Refused { error: "the edition can't be released", code: "blocked", obstacles }
       http.json(409, json.encode(refused))
     }
@@ -87,11 +90,20 @@ fn keep_unchanged(edit tx: Tx, editor: Editor, catalog: Catalog) {
     """)
 }
 
-fn save(edit tx: Tx, editor: Editor, plan: Plan, language: Name, ready: Releasable) -> Int {
+fn save(
+  edit tx: Tx,
+  editor: Editor,
+  plan: Plan,
+  language: Name,
+  ready: Releasable,
+  found: Warnings,
+) -> Int {
+  text_digest = copy sha256.sha256(ready.text)[..]
   row.required(tx.execute_one<Int>("""
-    insert into {access.releases_to_add(editor)} (manual, machine, language, text, outdated, released_by)
+    insert into {access.releases_to_add(editor)}
+      (manual, machine, language, text, outdated, released_by, text_digest, warning_digests)
     values ({plan.manual}, {plan.machine}, {language}, {ready.text}, {ready.outdated}::text[],
-      {editor.caller.id}::text::bigint)
+      {editor.caller.id}::text::bigint, {text_digest}, {json.AsText(found.digests)})
     returning id
     """))
 }
