@@ -1,11 +1,14 @@
 // Compares editions and jobs with a slow model of the rules in SPEC.md and NOTES.md, over random
 // histories of edits and translations. The model shares only the types of its inputs with the code.
 import random { Rng }
+import sha256
 import ./content { Block, Condition, Include, Paragraph, Section }
+import ./draft
 import ./jobs
 import ./obstacles { Obstacle }
 import ./prose { Prose }
 import ./samples
+import ./standing { Released, Report, Standing }
 
 const module_names: List<Name> = ["m0", "m1", "m2", "m3", "m4"]
 const labels: List<Name> = ["x", "y"]
@@ -248,8 +251,7 @@ fn compare(catalog: Catalog, seen: Seen) -> List<Verdict> {
   verdicts
 }
 
-fn run_history(seed: u64) -> List<Verdict> {
-  var rng = random.new(seed), seen = Seen(), verdicts = List<Verdict>()
+fn random_catalog(edit rng: Rng, edit seen: Seen) -> Catalog {
   var catalog = Catalog {
     language: "fr",
     plans: [],
@@ -264,6 +266,12 @@ fn run_history(seed: u64) -> List<Verdict> {
   }
 
   for module in 0..module_names.size { edit_module(edit rng, edit catalog, edit seen, module) }
+  catalog
+}
+
+fn run_history(seed: u64) -> List<Verdict> {
+  var rng = random.new(seed), seen = Seen(), verdicts = List<Verdict>()
+  var catalog = random_catalog(edit rng, edit seen)
   for _ in 0..30 {
     module = rng.below(module_names.size)
     if rng.below(4) == 0 {
@@ -295,6 +303,106 @@ test "editions and jobs agree with the model, over histories that reach every ou
   for reason in obstacles.Gap.all {
     expect found.any(it => it is :needs_translation(needed) and needed.reason == reason)
   }
+}
+
+// ## Standings
+// The model keeps a release's whole text, and the words of its warnings, and hashes nothing.
+
+// The module and the words of each warning. The words are none if there's no current translation.
+type Said = List<(Text, Text?)>
+
+data Kept { id: Int, text: Text, said: Said, is_old: Bool }
+
+fn model_warnings(catalog: Catalog, seen: Seen, plan: Plan) -> Said {
+  var expansion = Expansion {}, said = Said()
+  expansion.visit(catalog, plan, [plan.root], catalog.modules[plan.root].blocks, 0)
+  for line in expansion.shown.filter(line => line.in_warning) {
+    now = all_passages(catalog.modules[line.module].blocks)
+    is_current = (seen.get(line.module) else Sight {}).passages == now
+    said.push((line.module, if is_current { some(in_french(line.german)) } else { none }))
+  }
+
+  said
+}
+
+fn model_report(catalog: Catalog, seen: Seen, plan: Plan, latest: Kept?) -> Report {
+  expected = model_edition(catalog, seen, plan)
+  is_ready = expected.problems.is_empty()
+  is_broken = expected.problems.any(it => it.starts_with("cycle") or it.starts_with("no module"))
+  (now, then) = (model_warnings(catalog, seen, plan), latest?.said else [])
+  changed = module_names.map(name => Text(name)).filter(name => {
+    now.has((name, none)) or now.filter(it => it.0 == name) != then.filter(it => it.0 == name)
+  })
+
+  found: Standing = match latest {
+    none => :unreleased
+    some(kept) if is_ready and kept.text == expected.text => :unchanged
+    some(kept) if kept.is_old or is_broken => :unknown
+    else => if changed.size > 0 { :warnings_changed } else { :behind }
+  }
+
+  Report {
+    manual: plan.manual,
+    machine: plan.machine,
+    language: "fr",
+    state: if is_ready { :ready } else { :blocked },
+    standing: found,
+    changed_warnings: if found == :warnings_changed { changed } else { [] },
+    release: latest?.id,
+  }
+}
+
+// Edits, translates and releases at random, and returns the reports after each step.
+fn run_releases(seed: u64) -> List<Report> {
+  var rng = random.new(seed), seen = Seen(), all_reports = List<Report>()
+  var catalog = random_catalog(edit rng, edit seen)
+  var kept = Map<Plan, Kept>(), releases = Map<Plan, Released>()
+  for id in 0..40 {
+    module = rng.below(module_names.size)
+    match rng.below(8) {
+      0 | 1 => edit_module(edit rng, edit catalog, edit seen, module)
+      2 => catalog.options["machine-{rng.below(6)}"] = Set.of(some_options(edit rng))
+      else => translate(edit catalog, edit seen, module_names[module])
+    }
+
+    var reports = List<Report>()
+    for plan in catalog.plans {
+      drafted = draft.of(catalog, catalog.wording(), plan)
+      if rng.below(4) == 0 and drafted is :ready(ready, found) {
+        is_old = rng.below(6) == 0
+        warnings = if is_old { none } else { some(found.digests) }
+        kept[plan] = Kept {
+          id,
+          text: ready.text,
+          said: model_warnings(catalog, seen, plan),
+          is_old,
+        }
+
+        releases[plan] = Released { id, text_digest: sha256.sha256(ready.text), warnings }
+      }
+
+      reports.push(model_report(catalog, seen, plan, kept.get(plan)))
+      expect standing.report(catalog, plan, drafted, releases.get(plan)) == reports.last()
+    }
+
+    all_reports.append(reports)
+  }
+
+  all_reports
+}
+
+test "standings agree with the model, over histories that reach each of them" {
+  set_time_limit(120s)
+  var reports = List<Report>()
+  for seed in 0..100 { reports.append(run_releases(u64(seed))) }
+
+  for wanted in Standing.all {
+    expect reports.count(it => it.standing == wanted and it.state == :ready) >= 20
+    expect wanted == :unchanged
+      or reports.count(it => it.standing == wanted and it.state == :blocked) >= 20
+  }
+
+  expect reports.any(it => it.changed_warnings.size > 1)
 }
 
 // ## Rearranged steps
