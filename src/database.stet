@@ -94,5 +94,9 @@ pub Migrations is db.Schema {
       "add_release_digests",
       "alter table release add column text_digest bytea, add column warning_digests text",
     ),
+    db.step(
+      "index_release_by_edition",
+      "create index concurrently if not exists release_by_edition on release (manual, machine, language, id)",
+    ),
   ]
 }

@@ -1,4 +1,4 @@
-// Reads from the database what editions are made from.
+// Reads from the database what editions are made from, and what they're compared with.
 import error
 import json
 import sql { Row }
@@ -9,7 +9,9 @@ import ./core/catalog { Catalog, Plan }
 import ./core/content { Content }
 import ./core/names { Name }
 import ./core/outline
+import ./core/standing { Released }
 import ./core/translation { Translation }
+import ./core/warnings { Digest, Digests }
 import ./machines
 import ./manuals
 import ./modules
@@ -33,6 +35,27 @@ pub fn one_edition(edit tx: Tx, manual: Name, machine: Name, language: Name) -> 
   }
 
   catalog_of(edit tx, [Plan { manual, root: found.root, machine }], language)
+}
+
+// The catalog has a plan for each of those machines. It's in German until it's switched.
+pub fn one_manual(edit tx: Tx, manual: manuals.Manual, for_machines: [Name]) -> Catalog {
+  plans = names.distinct(for_machines)
+    .map(machine => Plan { manual: manual.name, root: manual.root, machine })
+  catalog_of(edit tx, plans, names.german)
+}
+
+pub fn switch_language(edit tx: Tx, edit catalog: Catalog, language: Name) {
+  claim identical(catalog.modules, old catalog.modules)
+    and identical(catalog.options, old catalog.options)
+    and catalog.plans == old catalog.plans
+  claim if succeeds {
+    catalog.language == language and any translations_of(_, _, asked) returned loaded {
+      asked == language and identical(loaded, catalog.translations)
+    }
+  }
+
+  catalog.translations = translations_of(edit tx, catalog.modules.keys(), language)
+  catalog.language = language
 }
 
 // The catalog has a plan for each edition that's published in the language.
@@ -87,4 +110,38 @@ fn translations_of(edit tx: Tx, wanted: [Name], language: Name) -> Map<Name, Tra
     """)
 
   Map.of(rows, row => (row.module, row.content.value))
+}
+
+data Latest is Row {
+  plan: Plan,
+  id: Int,
+  text_digest: Digest,
+  warning_digests: json.AsText<Digests>?,
+}
+
+// Returns the latest release in the language of each plan that has one. A manual is locked while
+// it's released, so its latest release has the highest id.
+pub fn latest_releases(edit tx: Tx, plans: [Plan], language: Name) -> Map<Plan, Released> {
+  rows = tx.all<Latest>("""
+    select plan.manual, plan.root, plan.machine, latest.id, latest.warning_digests,
+      coalesce(latest.text_digest, sha256(convert_to(latest.text, 'UTF8'))) as text_digest
+    from unnest(
+      {plans.map(plan => plan.manual)}::text[],
+      {plans.map(plan => plan.root)}::text[],
+      {plans.map(plan => plan.machine)}::text[]
+    ) plan (manual, root, machine)
+    cross join lateral (
+      select * from {access.releases()}
+      where manual = plan.manual and machine = plan.machine and language = {language}
+      order by id desc limit 1
+    ) latest
+    """)
+
+  Map.of(
+    rows,
+    row => (
+      row.plan,
+      Released { id: row.id, text_digest: row.text_digest, warnings: row.warning_digests?.value },
+    ),
+  )
 }

@@ -18,6 +18,7 @@ import ./manuals
 import ./modules
 import ./options
 import ./releases
+import ./standings
 import ./translations
 
 // A release is only saved for an edition that was found ready in the same request, and under the
@@ -57,6 +58,7 @@ fn add_routes(edit router: http.Router<Text>) {
   manuals.add_routes(edit router)
   editions.add_routes(edit router)
   releases.add_routes(edit router)
+  standings.add_routes(edit router)
   router.health("/healthz", () => true)
 }
 

@@ -14,6 +14,7 @@ import ./core/jobs
 import ./core/names { Name }
 import ./core/prose { Prose }
 import ./core/samples
+import ./core/standing { Report }
 import ./core/translation
 import ./scenes {
   Team, add_account, admin, fake_keys, module_body, one_paragraph, revise, set_up_service_manual,
@@ -613,6 +614,7 @@ test "each role may do its own work and that of the roles below, and a stranger 
       "/modules/hot/translations/fr",
       "/manuals",
       "/manuals/service",
+      "/manuals/service/editions",
       "/manuals/service/editions/pro/fr",
       "/translation-jobs/fr",
       "/releases",
@@ -1136,6 +1138,178 @@ test "an old limit is released just if its module hasn't been a warning since it
     }
 
     expect outcomes.keys().sorted() == ["current", "incomplete", "outdated", "outdated_warning"]
+  })
+}
+
+// ## Standings and reissues
+
+fn save_warning(editor: TestClient, name: Str, german: Str) {
+  expect write_module(editor, name, "warning", one_paragraph(german)).status() == 200
+}
+
+fn save_french(editor: TestClient, name: Str, french: Str) {
+  expect translate(editor, name, "fr", texts_of_one(french)).status() == 204
+}
+
+fn care_section(last: Prose = "Filter wechseln.") -> Block {
+  samples.section("care", "Pflege", [
+    samples.include("hot"),
+    samples.include("beam", samples.only_with("laser")),
+    samples.paragraph("p", last),
+  ])
+}
+
+fn save_care(editor: TestClient, blocks: List<Block>) {
+  expect write_module(editor, "care", "text", json.encode_deep(blocks)).status() == 200
+}
+
+// The manual "service" is the text "care", for "lx" and "plain". It includes the warning "hot", and
+// for "lx", which has a laser, the warning "beam". The manual "card" is "beam", for "plain". Both
+// are in German and French, and everything is translated. Returns the editor.
+fn set_up_care() -> TestClient {
+  eva = add_account("eva", "editor")
+  for (path, body) in [
+    ("/options/laser", `{"description":"Laserkopf"}`),
+    ("/machines/lx", `{"options":["laser"]}`),
+    ("/machines/plain", `{"options":[]}`),
+    ("/manuals/service", `{"root":"care","machines":["plain","lx"],"languages":["fr","de"]}`),
+    ("/manuals/card", `{"root":"beam","machines":["plain"],"languages":["de","fr"]}`),
+  ] {
+    expect eva.put(path, body).status() < 300
+  }
+
+  save_warning(eva, "beam", "Nicht in den Strahl blicken!")
+  save_french(eva, "beam", "Ne pas fixer le faisceau !")
+  save_warning(eva, "hot", "Heiß! Siehe [[care]].")
+  save_french(eva, "hot", "Chaud ! Voir [[care]].")
+  save_care(eva, [care_section()])
+  expect translate(eva, "care", "fr", `{"care":"Entretien","p":"Changer le filtre."}`).status()
+    == 204
+  eva
+}
+
+// The same, with all six editions released, as 1 to 6.
+fn set_up_released_care() -> TestClient {
+  eva = set_up_care()
+  for edition in ["service/editions/lx", "service/editions/plain", "card/editions/plain"] {
+    for language in ["de", "fr"] {
+      expect eva.post("/manuals/{edition}/{language}/releases", "").status() == 201
+    }
+  }
+
+  eva
+}
+
+// Each of the reply's editions, as in "service/lx/de ready warnings_changed beam".
+fn summaries(reply: Reply, field: Str) -> List<Text> {
+  json.decode<List<Report>>(reply.json_at(field)).map(it => {
+    changed = it.changed_warnings.map(module => " {module}").join("")
+    "{it.manual}/{it.machine}/{it.language} {it.state.name} {it.standing.name}{changed}"
+  })
+}
+
+fn standings_of(reader: TestClient, manual: Str) -> List<Text> {
+  summaries(reader.get("/manuals/{manual}/editions"), "items")
+}
+
+test "a manual lists its editions, each with its own latest release if it has one" {
+  with_server(() => {
+    eva = set_up_care()
+    expect standings_of(eva, "service") == [
+      "service/lx/de ready unreleased",
+      "service/lx/fr ready unreleased",
+      "service/plain/de ready unreleased",
+      "service/plain/fr ready unreleased",
+    ]
+
+    for _ in 0..2 { expect release(eva, "plain", "fr").status() == 201 }
+    listed = eva.get("/manuals/service/editions")
+    expect listed.json_at("items.2")
+      == `{"manual":"service","machine":"plain","language":"de","state":"ready","standing":"unreleased","changed_warnings":[]}`
+    expect listed.json_at("items.3")
+      == `{"manual":"service","machine":"plain","language":"fr","state":"ready","standing":"unchanged","changed_warnings":[],"release":2}`
+    expect standings_of(eva, "card")[1] == "card/plain/fr ready unreleased"
+    expect eva.get("/manuals/other/editions").status() == 404
+  })
+}
+
+test "a manual's editions come in pages, in the order of their bytes" {
+  with_server(() => {
+    eva = set_up_care()
+    for machine in ["a_1", "a-2", "a3"] { _ = eva.put("/machines/{machine}", `{"options":[]}`) }
+    manual = `{"root":"beam","machines":["a_1","a-2","a3"],"languages":["pta","pt-br","de"]}`
+    expect revise(eva, "/manuals/card", manual).status() == 200
+
+    var page = eva.get("/manuals/card/editions?limit=2"), listed = summaries(page, "items")
+    for _ in 0..4 {
+      page = eva.get("/manuals/card/editions?limit=2&after={page.text_at("next")}")
+      listed.append(summaries(page, "items"))
+    }
+
+    expect not page.contains("next")
+    expect listed == ["a-2", "a3", "a_1"].flat_map(machine => [
+      "card/{machine}/de ready unreleased",
+      "card/{machine}/pt-br blocked unreleased",
+      "card/{machine}/pta blocked unreleased",
+    ])
+
+    expect eva.get("/manuals/card/editions?after=x").status() == 400
+    _ = revise(eva, "/manuals/card", `{"root":"beam","machines":[],"languages":["de"]}`)
+    expect standings_of(eva, "card") == []
+  })
+}
+
+test "a warning whose reference gets another number only leaves its editions behind" {
+  with_server(() => {
+    eva = set_up_released_care()
+    save_care(eva, [samples.section("preface", "Vorwort"), care_section()])
+    expect standings_of(eva, "service") == [
+      "service/lx/de ready behind",
+      "service/lx/fr blocked behind",
+      "service/plain/de ready behind",
+      "service/plain/fr blocked behind",
+    ]
+  })
+}
+
+// Adds each release again as an earlier build would have saved it, without digests.
+fn release_as_earlier_build() {
+  with db.Pool = db.new_pool(), db.Db = test_db.of_scene() {
+    _ = db.execute("""
+      insert into release (manual, machine, language, text, outdated, released_by)
+      select manual, machine, language, text, outdated, released_by from release order by id
+      """)
+  }
+}
+
+test "reworded text leaves the German behind, or unknown if its release is an old one" {
+  is_old = each(false, true)
+  with_server(() => {
+    eva = set_up_released_care()
+    if is_old { release_as_earlier_build() }
+    save_care(eva, [care_section("Filter reinigen.")])
+    german = if is_old { "unknown" } else { "behind" }
+    expect standings_of(eva, "service") == [
+      "service/lx/de ready {german}",
+      "service/lx/fr ready unchanged",
+      "service/plain/de ready {german}",
+      "service/plain/fr ready unchanged",
+    ]
+  })
+}
+
+test "a release from before the upgrade is unchanged for as long as its text is" {
+  old_release: Sql = """
+    insert into release (manual, machine, language, text, outdated, released_by)
+    values ('service', 'plain', 'de', '⚠ Heiß! C:\\x41' || chr(10), '\{}', 1)
+    """
+
+  test_db.run(main, first_migrations(), inserts: [old_manual, old_release], () => {
+    eva = add_account("eva", "editor")
+    save_warning(eva, "pressure", `Heiß! C:\x41`)
+    expect standings_of(eva, "service")[0] == "service/plain/de ready unchanged"
+    save_warning(eva, "pressure", "Heiß! C:A")
+    expect standings_of(eva, "service")[0] == "service/plain/de ready unknown"
   })
 }
 
