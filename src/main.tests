@@ -617,6 +617,7 @@ test "each role may do its own work and that of the roles below, and a stranger 
       "/manuals/service/editions",
       "/manuals/service/editions/pro/fr",
       "/translation-jobs/fr",
+      "/reissues/fr",
       "/releases",
       "/releases/{id}",
       "/releases/{id}/text",
@@ -1212,6 +1213,14 @@ fn standings_of(reader: TestClient, manual: Str) -> List<Text> {
   summaries(reader.get("/manuals/{manual}/editions"), "items")
 }
 
+fn reissues_in(reader: TestClient, language: Str) -> List<Text> {
+  summaries(reader.get("/reissues/{language}"), "editions")
+}
+
+fn has_no_reissues(reader: TestClient) -> Bool {
+  reissues_in(reader, "de").is_empty() and reissues_in(reader, "fr").is_empty()
+}
+
 test "a manual lists its editions, each with its own latest release if it has one" {
   with_server(() => {
     eva = set_up_care()
@@ -1222,6 +1231,7 @@ test "a manual lists its editions, each with its own latest release if it has on
       "service/plain/fr ready unreleased",
     ]
 
+    expect has_no_reissues(eva)
     for _ in 0..2 { expect release(eva, "plain", "fr").status() == 201 }
     listed = eva.get("/manuals/service/editions")
     expect listed.json_at("items.2")
@@ -1269,6 +1279,87 @@ test "a warning whose reference gets another number only leaves its editions beh
       "service/plain/de ready behind",
       "service/plain/fr blocked behind",
     ]
+
+    expect has_no_reissues(eva)
+  })
+}
+
+test "a reworded warning puts the editions that show it among the reissues, while they're listed" {
+  with_server(() => {
+    eva = set_up_released_care()
+    save_warning(eva, "beam", "Schutzbrille tragen!")
+    for (language, state) in [("de", "ready"), ("fr", "blocked")] {
+      expect reissues_in(eva, language) == [
+        "card/plain/{language} {state} warnings_changed beam",
+        "service/lx/{language} {state} warnings_changed beam",
+      ]
+    }
+
+    expect standings_of(eva, "service")[2..]
+      == ["service/plain/de ready unchanged", "service/plain/fr ready unchanged"]
+    expect eva.get("/reissues/de").json_at("editions.0")
+      == eva.get("/manuals/card/editions").json_at("items.0")
+
+    _ = revise(eva, "/manuals/card", `{"root":"beam","machines":["plain"],"languages":["fr"]}`)
+    expect reissues_in(eva, "de") == ["service/lx/de ready warnings_changed beam"]
+    expect reissues_in(eva, "it") == [] and eva.get("/reissues/FR").status() == 404
+  })
+}
+
+test "a corrected translation of a warning counts, against each edition's latest release" {
+  with_server(() => {
+    eva = set_up_released_care()
+    save_french(eva, "hot", "Très chaud ! Voir [[care]].")
+    expect reissues_in(eva, "de") == []
+    expect reissues_in(eva, "fr")
+      == ["service/lx/fr ready warnings_changed hot", "service/plain/fr ready warnings_changed hot"]
+
+    expect release(eva, "lx", "fr").status() == 201
+    save_french(eva, "hot", "Chaud ! Voir [[care]].")
+    expect reissues_in(eva, "fr") == ["service/lx/fr ready warnings_changed hot"]
+  })
+}
+
+test "a warning that an option adds counts, and so does one that's made ordinary text" {
+  with_server(() => {
+    eva = set_up_released_care()
+    expect revise(eva, "/machines/plain", `{"options":["laser"]}`).status() == 200
+    for language in ["de", "fr"] {
+      expect reissues_in(eva, language) == ["service/plain/{language} ready warnings_changed beam"]
+    }
+
+    expect write_module(eva, "hot", "text", one_paragraph("Heiß! Siehe [[care]].")).status() == 200
+    for language in ["de", "fr"] {
+      expect reissues_in(eva, language) == [
+        "service/lx/{language} ready warnings_changed hot",
+        "service/plain/{language} ready warnings_changed beam hot",
+      ]
+    }
+  })
+}
+
+test "a reworded warning that gets the same French again is only reissued in German" {
+  with_server(() => {
+    eva = set_up_released_care()
+    save_warning(eva, "beam", "Nie in den Strahl blicken!")
+    save_french(eva, "beam", "Ne pas fixer le faisceau !")
+    expect reissues_in(eva, "de")
+      == ["card/plain/de ready warnings_changed beam", "service/lx/de ready warnings_changed beam"]
+    expect reissues_in(eva, "fr") == []
+
+    listed = standings_of(eva, "service") + standings_of(eva, "card")
+    expect listed.count(summary => summary.ends_with("/fr ready unchanged")) == 3
+  })
+}
+
+test "an edition with a missing module or a cycle is unknown, and comes after the changed ones" {
+  included: Name = each("gone", "care")
+  with_server(() => {
+    eva = set_up_released_care()
+    save_care(eva, [care_section(), samples.include(included, samples.only_with("laser"))])
+    save_warning(eva, "hot", "Sehr heiß! Siehe [[care]].")
+    expect reissues_in(eva, "de")
+      == ["service/plain/de ready warnings_changed hot", "service/lx/de blocked unknown"]
   })
 }
 

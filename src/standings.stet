@@ -1,4 +1,5 @@
 // Shows how editions stand against their latest releases.
+import json { Json }
 import sql { Row }
 import server/db { Page, Tx }
 import server/http { SignedIn }
@@ -6,7 +7,7 @@ import server/owned
 import server/verbs { Verbs }
 import ./core/catalog { Catalog }
 import ./core/draft { Draft }
-import ./core/names { Name }
+import ./core/names { Language, Name }
 import ./core/standing { Report }
 import ./loading
 import ./manuals
@@ -14,6 +15,7 @@ import ./manuals
 pub fn add_routes(edit router: http.Router<Text>) {
   router.with(loading.limits, group => {
     group.query("GET /manuals/:manual/editions", list_editions)
+    group.read("GET /reissues/:language", list_reissues)
   })
 }
 
@@ -64,4 +66,16 @@ fn list_editions(
   survey(edit tx, edit catalog, page.items, (_, report, _) => items.push(report))
   items.sort_by(report => (report.machine[..], report.language[..]))
   Page { items, next: page.next }
+}
+
+data Reissues is Json { editions: List<Report> }
+
+fn list_reissues(_: SignedIn<Text>, request: http.Request, language: Language) -> Reissues {
+  (catalog, releases) = db.snapshot(tx => {
+    published = loading.whole_language(edit tx, language)
+    latest = loading.latest_releases(edit tx, published.plans, language)
+    (published, latest)
+  })
+
+  Reissues { editions: request.compute(() => standing.reissues(catalog, releases)) }
 }

@@ -356,6 +356,7 @@ fn model_report(catalog: Catalog, seen: Seen, plan: Plan, latest: Kept?) -> Repo
 fn run_releases(seed: u64) -> List<Report> {
   var rng = random.new(seed), seen = Seen(), all_reports = List<Report>()
   var catalog = random_catalog(edit rng, edit seen)
+  rng.shuffle(edit catalog.plans)
   var kept = Map<Plan, Kept>(), releases = Map<Plan, Released>()
   for id in 0..40 {
     module = rng.below(module_names.size)
@@ -385,13 +386,17 @@ fn run_releases(seed: u64) -> List<Report> {
       expect standing.report(catalog, plan, drafted, releases.get(plan)) == reports.last()
     }
 
+    reports.sort_by(it => (it.manual[..], it.machine[..]))
+    expect standing.reissues(catalog, releases)
+      == reports.filter(it => it.standing == :warnings_changed)
+        + reports.filter(it => it.standing == :unknown)
     all_reports.append(reports)
   }
 
   all_reports
 }
 
-test "standings agree with the model, over histories that reach each of them" {
+test "standings and reissues agree with the model, over histories that reach each of them" {
   set_time_limit(120s)
   var reports = List<Report>()
   for seed in 0..100 { reports.append(run_releases(u64(seed))) }

@@ -88,3 +88,40 @@ fn compare(drafted: Draft, latest: Released?) -> (Standing, List<Text>) {
   changed = now.changed_since(earlier)
   (if changed.is_empty() { :behind } else { :warnings_changed }, changed)
 }
+
+// Returns the catalog's editions whose warnings have changed, and then those where that's unknown.
+// `releases` has the latest release of each plan that has one.
+pub fn reissues(catalog: Catalog, releases: Map<Plan, Released>) -> List<Report> {
+  // It has every such edition, and no other.
+  claim every plan in catalog.plans {
+    if standing_of(catalog, plan, releases.get(plan)) is :warnings_changed | :unknown {
+      any listed in result { listed.is_of(catalog, plan, releases.get(plan)) }
+    }
+  }
+
+  claim every listed in result {
+    listed.standing is :warnings_changed | :unknown
+      and any plan in catalog.plans { listed.is_of(catalog, plan, releases.get(plan)) }
+  }
+
+  claim every at in 1..result.size {
+    (first, second) = (result[at - 1], result[at])
+    if first.standing == second.standing {
+      (first.manual, first.machine) <= (second.manual, second.machine)
+    } else {
+      first.standing == :warnings_changed
+    }
+  }
+
+  wording = catalog.wording()
+  var found = List<Report>()
+  for plan in catalog.plans {
+    latest = releases.get(plan)
+    if latest is none { continue }
+
+    judged = report(catalog, plan, draft.of(catalog, wording, plan), latest)
+    if judged.standing is :warnings_changed | :unknown { found.push(judged) }
+  }
+
+  found.sorted_by(listed => (listed.standing == :unknown, listed.manual[..], listed.machine[..]))
+}
