@@ -30,7 +30,14 @@ claim before releases.save(_, _, plan, language, saved, warnings) inside release
   }
 }
 
+claim before releases.save(_, _, plan, language, saved, warnings) inside releases.release_manual {
+  any draft.of(source, _, assembled) returned drafted {
+    source.language == language and assembled == plan and drafted == :ready(saved, warnings)
+  }
+}
+
 claim never uses access.releases_to_add except [releases.save]
+claim never uses releases.save except [releases.release, releases.release_manual]
 
 // These are only written by the handlers whose claims say what may be saved.
 claim never uses access.machines_to_edit except [machines.store]

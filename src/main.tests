@@ -626,7 +626,7 @@ test "each role may do its own work and that of the roles below, and a stranger 
       expect by_rank[0].get(path).status() == 200
     }
 
-    for write in 0..8 {
+    for write in 0..9 {
       expect try_write(anonymous(), write, 0).1.status() == 401
       for rank, client in by_rank {
         (least_rank, reply) = try_write(client, write, rank)
@@ -645,7 +645,8 @@ fn try_write(client: TestClient, which: Int, variant: Int) -> (Int, Reply) {
     3 => (2, client.put("/modules/new-{variant}", module_body(0, "text", "[]")))
     4 => (2, client.put("/manuals/card-{variant}", `{"root":"hot","machines":[],"languages":[]}`))
     5 => (2, release(client, "basic", "de"))
-    6 => (3, client.post("/accounts", `{"name":"udo","role":"admin"}`))
+    6 => (2, release_service(client))
+    7 => (3, client.post("/accounts", `{"name":"udo","role":"admin"}`))
     else => (3, client.post("/accounts/4/token", ""))
   }
 }
@@ -1401,6 +1402,135 @@ test "a release from before the upgrade is unchanged for as long as its text is"
     expect standings_of(eva, "service")[0] == "service/plain/de ready unchanged"
     save_warning(eva, "pressure", "Heiß! C:A")
     expect standings_of(eva, "service")[0] == "service/plain/de ready unknown"
+  })
+}
+
+// ## Releasing a whole manual
+
+fn release_service(editor: TestClient, selection: Str = `{}`) -> Reply {
+  editor.post("/manuals/service/releases", selection)
+}
+
+data Listed is json.Json { machine: Text, language: Text, id: Int }
+
+fn entries(reply: Reply, field: Str) -> List<Listed> {
+  expect reply.status() == 200
+  json.decode<List<Listed>>(reply.json_at(field))
+}
+
+// Each edition in one of the reply's lists, as in "lx/de".
+fn editions_in(reply: Reply, field: Str) -> List<Text> {
+  entries(reply, field).map(entry => "{entry.machine}/{entry.language}")
+}
+
+fn release_count(reader: TestClient) -> Int { reader.get("/releases").int_at("items.size") }
+
+fn is_refused(reply: Reply, code: Str) -> Bool {
+  reply.status() == 400 and reply.text_at("code") == code
+}
+
+test "a whole manual is released as its previews are, and a second call finds it unchanged" {
+  with_server(() => {
+    eva = set_up_care()
+    expect release_service(add_account("tom", "translator")).status() == 403
+
+    first = release_service(eva)
+    expect editions_in(first, "released") == ["lx/de", "lx/fr", "plain/de", "plain/fr"]
+    expect editions_in(first, "unchanged") == []
+    for Listed { machine, language, id } in entries(first, "released") {
+      saved = eva.get("/releases/{id}")
+      expect saved.text_at("manual") == "service" and saved.int_at("released_by") == 2
+      expect saved.text_at("machine") == machine and saved.text_at("language") == language
+      expect eva.get("/releases/{id}/text").body
+        == eva.get("/manuals/service/editions/{machine}/{language}").text_at("text")
+    }
+
+    again = release_service(eva)
+    expect entries(again, "unchanged") == entries(first, "released")
+    expect editions_in(again, "released") == [] and release_count(eva) == 4
+    expect release(eva, "lx", "de").status() == 201 and release_count(eva) == 5
+  })
+}
+
+test "a call chooses among the machines and languages that the manual lists" {
+  with_server(() => {
+    eva = set_up_care()
+    for selection in [
+      `{"machines":["lx","nope"]}`,
+      `{"machines":["LX"]}`,
+      `{"machines":[],"languages":["it"]}`,
+    ] {
+      expect is_refused(release_service(eva, selection), "not_listed")
+    }
+
+    expect is_refused(eva.post("/manuals/card/releases", `{"machines":["lx"]}`), "not_listed")
+    expect release_service(eva, `{"machines":null}`).status() == 400
+    expect release_service(eva, `{"machine":["lx"]}`).status() == 400
+    expect eva.post("/manuals/other/releases", `{}`).status() == 404
+    for selection in [`{"machines":[]}`, `{"languages":[]}`] {
+      expect release_service(eva, selection).body == `{"released":[],"unchanged":[]}`
+    }
+
+    twice = release_service(eva, `{"machines":["plain","plain"],"languages":["fr","de","fr"]}`)
+    expect editions_in(twice, "released") == ["plain/de", "plain/fr"] and release_count(eva) == 2
+  })
+}
+
+test "a call may choose 500 editions and no more, and a name that isn't listed is refused first" {
+  set_time_limit(120s)
+  with_server(() => {
+    eva = set_up_care()
+    machines = List.filled_by(6, at => "m{at}")
+    for machine in machines { _ = eva.put("/machines/{machine}", `{"options":[]}`) }
+    manual = json.object()
+      .text("root", "beam")
+      .put("machines", machines)
+      .put("languages", List.filled_by(100, at => "fr-{at}"))
+    expect revise(eva, "/manuals/service", manual.finish()).status() == 200
+
+    expect is_refused(release_service(eva), "too_many")
+    unlisted = json.object().put("machines", machines + ["lx"]).finish()
+    expect is_refused(release_service(eva, unlisted), "not_listed")
+    five = json.object().put("machines", machines[..5] + machines[..5]).finish()
+    expect release_service(eva, five).int_at("editions.size") == 500
+  })
+}
+
+test "one blocked edition stops the whole call, but the others can be chosen without it" {
+  with_server(() => {
+    eva = set_up_released_care()
+    first_text = eva.get("/releases/1/text").body
+    save_warning(eva, "beam", "Schutzbrille tragen!")
+
+    refused = release_service(eva)
+    expect refused.status() == 409 and refused.text_at("code") == "blocked"
+    expect refused.json_at("editions")
+      == `[{"machine":"lx","language":"fr","obstacles":[{"type":"needs_translation","module":"beam","reason":"outdated_warning"}]}]`
+    expect release_count(eva) == 6
+
+    expect release_service(eva, `{"languages":["de"]}`).body
+      == `{"released":[{"machine":"lx","language":"de","id":7}],"unchanged":[{"machine":"plain","language":"de","id":3}]}`
+    expect reissues_in(eva, "de") == ["card/plain/de ready warnings_changed beam"]
+    expect eva.get("/releases/1/text").body == first_text and first_text.contains("Strahl")
+
+    save_care(eva, [samples.include("gone")])
+    all = release_service(eva)
+    expect List.filled_by(
+      4,
+      at => "{all.text_at("editions.{at}.machine")}/{all.text_at("editions.{at}.language")}",
+    ) == ["lx/de", "lx/fr", "plain/de", "plain/fr"]
+  })
+}
+
+test "a whole manual's releases name their outdated text, and record their warnings" {
+  with_server(() => {
+    eva = set_up_care()
+    save_care(eva, [care_section("Filter reinigen.")])
+    id = entries(release_service(eva), "released")[1].id
+    expect eva.get("/releases/{id}").json_at("outdated") == `["care"]`
+
+    save_french(eva, "beam", "Porter des lunettes !")
+    expect reissues_in(eva, "fr") == ["service/lx/fr ready warnings_changed beam"]
   })
 }
 

@@ -13,6 +13,17 @@ pub fn check_known(kind: Literal, wanted: [Name], known: Set<Name>) {
   }
 }
 
+// Fails with 400 if one of `wanted` isn't among the machines or languages that a manual lists.
+pub fn check_listed(wanted: [Text], listed: [Name]) {
+  known = Set.of(listed.map(name => name[..]))
+  if wanted.first_where(name => not known.has(name)) is some(unlisted) {
+    fail error.with_field(
+      error.bad_request("isn't listed by the manual", code: "not_listed"),
+      unlisted,
+    )
+  }
+}
+
 // Fails with 409 if work was based on another revision than the current one. `kind` is what has the
 // revisions, such as "module".
 pub fn check_revision(kind: Literal, seen: Int, current: Int) {

@@ -16,10 +16,14 @@ import ./core/names { Language, Name }
 import ./core/obstacles { Obstacle }
 import ./core/warnings { Warnings }
 import ./loading
+import ./manuals
+import ./refusals
+import ./standings { Choice }
 
 pub fn add_routes(edit router: http.Router<Text>) {
   router.with(loading.limits, group => {
     group.change("POST /manuals/:manual/editions/:machine/:language/releases", release)
+    group.change("POST /manuals/:manual/releases", release_manual)
   })
 
   router.read("GET /releases", list_releases)
@@ -48,7 +52,7 @@ fn release(
   plan = catalog.plans[0]
   match draft.of(catalog, catalog.wording(), plan) {
     :ready(ready, found) => {
-      keep_unchanged(edit tx, editor, catalog)
+      keep_unchanged(edit tx, editor, catalog, [language])
       id = save(edit tx, editor, plan, language, ready, found)
       http.json(201, json.encode(Added { id })).any_repeat()  // A release is never deleted.
     }
@@ -59,18 +63,91 @@ fn release(
   }
 }
 
-// Makes edits to what the catalog was read from wait until the transaction ends. If one has been
-// saved since it was read, the transaction starts again. Being serializable isn't enough for that,
-// since the database may count a transaction as coming before an edit that was answered first.
+const max_editions = 500
+
+// A list that's left out means all that the manual lists. A null is refused, since some clients
+// send one for an empty list, and a release can't be undone.
+data Selection { machines: List<Text>? = none, languages: List<Text>? = none }
+Selection is Json { null_is_none = false }
+
+// Returns each of the names once.
+fn selected(wanted: List<Text>?, listed: [Name]) -> List<Name> {
+  given = wanted else return copy listed
+  refusals.check_listed(given, listed)
+  names.distinct(given.map(name => Name(name)))
+}
+
+data Outcome is Json { released: List<Entry>, unchanged: List<Entry> }
+data Entry { machine: Name, language: Name, id: Int }
+
+data RefusedManual is Json { error: Text, code: Text, editions: List<Blocked> }
+data Blocked { machine: Name, language: Name, obstacles: List<Obstacle> }
+
+// If two calls find the same change, each reads a latest release that the other replaces. So the
+// database runs one of them again, and it then finds the edition unchanged.
+fn release_manual(editor: Editor, edit tx: Tx, manual: Name, body: Selection) -> http.Response {
+  found = manuals.find(edit tx, manual)
+  machines = selected(body.machines, found.machines)
+  languages = selected(body.languages, found.languages)
+  if machines.size * languages.size > max_editions {
+    fail error.bad_request("one call may choose {max_editions} editions", code: "too_many")
+  }
+
+  chosen = machines.flat_map(machine => languages.map(language => Choice { machine, language }))
+  var catalog = loading.one_manual(edit tx, found, machines)
+  var blocked = List<Blocked>(), unchanged = List<Entry>(), changed = List<Choice>()
+  standings.survey(edit tx, edit catalog, chosen, (_, _, report, drafted) => {
+    (machine, language) = (report.machine, report.language)
+    if drafted is :blocked(obstacles, _) {
+      blocked.push(Blocked { machine, language, obstacles })
+    } else if report.standing == :unchanged and report.release is some(id) {
+      unchanged.push(Entry { machine, language, id })
+    } else {
+      changed.push(Choice { machine, language })
+    }
+  })
+
+  if not blocked.is_empty() {
+    blocked.sort_by(edition => (edition.machine[..], edition.language[..]))
+    refused = RefusedManual {
+      error: "some editions can't be released",
+      code: "blocked",
+      editions: blocked,
+    }
+
+    return http.json(409, json.encode(refused))
+  }
+
+  // They're assembled again, since their texts may not fit in memory together.
+  keep_unchanged(edit tx, editor, catalog, languages)
+  var released = List<Entry>()
+  standings.survey(edit tx, edit catalog, changed, (same, plan, report, drafted) => {
+    :ready(ready, warnings) = drafted else panic("it was ready earlier in this transaction")
+    id = save(edit same, editor, plan, report.language, ready, warnings)
+    released.push(Entry { machine: plan.machine, language: report.language, id })
+  })
+
+  outcome = Outcome { released: in_order(released), unchanged: in_order(unchanged) }
+  http.json(200, json.encode(outcome)).any_repeat()  // A release is never deleted.
+}
+
+fn in_order(entries: [Entry]) -> List<Entry> {
+  entries.sorted_by(entry => (entry.machine[..], entry.language[..]))
+}
+
+// Makes edits to what the catalog was read from, in those languages, wait until the transaction
+// ends. If one has been saved since it was read, the transaction starts again. Being serializable
+// isn't enough for that, since the database may count a transaction as coming before an edit that
+// was answered first.
 //
 // The locks aren't shared, or a run of overlapping releases could keep an edit waiting for good.
 // They're taken in order, so that two releases can't deadlock.
-fn keep_unchanged(edit tx: Tx, editor: Editor, catalog: Catalog) {
-  manuals = catalog.plans.map(plan => plan.manual)
+fn keep_unchanged(edit tx: Tx, editor: Editor, catalog: Catalog, languages: [Name]) {
+  published = catalog.plans.map(plan => plan.manual)
   (machines, modules) = (catalog.options.keys(), catalog.modules.keys())
   tx.execute("""
     select from {access.manuals_to_lock(editor)}
-    where name = any({manuals}) order by name for no key update
+    where name = any({published}) order by name for no key update
     """)
 
   tx.execute("""
@@ -85,8 +162,8 @@ fn keep_unchanged(edit tx: Tx, editor: Editor, catalog: Catalog) {
 
   tx.execute("""
     select from {access.translations_to_lock(editor)}
-    where language = {catalog.language} and module = any({modules})
-    order by module for no key update
+    where language = any({languages}) and module = any({modules})
+    order by language, module for no key update
     """)
 }
 

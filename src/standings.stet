@@ -5,7 +5,7 @@ import server/db { Page, Tx }
 import server/http { SignedIn }
 import server/owned
 import server/verbs { Verbs }
-import ./core/catalog { Catalog }
+import ./core/catalog { Catalog, Plan }
 import ./core/draft { Draft }
 import ./core/names { Language, Name }
 import ./core/standing { Report }
@@ -24,11 +24,11 @@ pub data Choice is Row { machine: Name, language: Name }
 
 // Visits the chosen editions of the manual that `catalog` was read for, a language at a time. Only
 // one language's translations and one edition's text are in memory at once.
-pub fn survey(
+pub fn survey<E>(
   edit tx: Tx,
   edit catalog: Catalog,
   chosen: [Choice],
-  visit: fn(edit Tx, Report, Draft),
+  visit: fn(edit Tx, Plan, Report, Draft) fails E,
 ) {
   wanted = Set.of(chosen)
   for language in names.distinct(chosen.map(choice => choice.language)) {
@@ -41,7 +41,7 @@ pub fn survey(
       // the transaction as idle.
       latest = loading.latest_releases(edit tx, [plan], language)
       drafted = draft.of(catalog, wording, plan)
-      visit(edit tx, standing.report(catalog, plan, drafted, latest.get(plan)), drafted)
+      visit(edit tx, plan, standing.report(catalog, plan, drafted, latest.get(plan)), drafted)
     }
   }
 }
@@ -63,7 +63,7 @@ fn list_editions(
   page = tx.page<Choice>(listed, "machine, language", paging.page())
   var catalog = loading.one_manual(edit tx, found, page.items.map(choice => choice.machine))
   var items = List<Report>()
-  survey(edit tx, edit catalog, page.items, (_, report, _) => items.push(report))
+  survey(edit tx, edit catalog, page.items, (_, _, report, _) => items.push(report))
   items.sort_by(report => (report.machine[..], report.language[..]))
   Page { items, next: page.next }
 }
