@@ -1534,6 +1534,155 @@ test "a whole manual's releases name their outdated text, and record their warni
   })
 }
 
+test "calls at once release a change just once, even over releases from an earlier build" {
+  set_time_limit(120s)
+  (is_old, call_count) = (each(false, true), each(2, 6))
+  with_server(() => {
+    eva = set_up_released_care()
+    if is_old { release_as_earlier_build() }
+    save_care(eva, [care_section("Filter reinigen.")])
+    before = release_count(eva)
+
+    // Every call has read the latest releases before any can save.
+    (_, replies) = tasks.all(
+      () => delay_releases(:while_saving),
+      () => {
+        wait(500ms)
+        tasks.map_index(call_count, _ => release_service(eva))
+      },
+    )
+
+    expect replies.flat_map(reply => editions_in(reply, "released")) == ["lx/de", "plain/de"]
+    expect release_count(eva) == before + 2
+    expect standings_of(eva, "service").count(it => it.ends_with("ready unchanged")) == 4
+    ids = replies.map(reply => {
+      Set.of((entries(reply, "released") + entries(reply, "unchanged")).map(entry => entry.id))
+    })
+
+    expect ids.all(found => found.size == 4 and found == ids[0])
+  })
+}
+
+test "manuals that share a warning can all be released at once" {
+  set_time_limit(120s)
+  with_server(() => {
+    eva = set_up_care()
+    manual = `{"root":"care","machines":["lx","plain"],"languages":["de","fr"]}`
+    for at in 0..8 { expect eva.put("/manuals/m{at}", manual).status() == 200 }
+
+    replies = tasks.map_index(8, at => eva.post("/manuals/m{at}/releases", `{}`))
+    expect replies.all(reply => entries(reply, "released").size == 4)
+    expect release_count(eva) == 32
+  })
+}
+
+test "if the database refuses a call's last release, none of them is saved" {
+  with_server(() => {
+    eva = set_up_care()
+    with db.Pool = db.new_pool(), db.Db = test_db.of_scene() {
+      _ = db.execute("alter table release add check (machine <> 'plain' or language <> 'fr')")
+    }
+
+    expect release_service(eva).status() >= 400 and release_count(eva) == 0
+    expect entries(release_service(eva, `{"machines":["lx"]}`), "released").size == 2
+  })
+}
+
+// The text of each edition of "service", or none if it's blocked, by "machine/language".
+fn previews(reader: TestClient) -> Map<Text, Text?> {
+  listed = json.decode<List<Report>>(reader.get("/manuals/service/editions").json_at("items"))
+  Map.of(listed, it => {
+    preview = reader.get("/manuals/service/editions/{it.machine}/{it.language}")
+    (
+      "{it.machine}/{it.language}",
+      if it.state == :ready { some(preview.text_at("text")) } else { none },
+    )
+  })
+}
+
+test "a whole manual is released entirely before an edit is answered, or entirely with it" {
+  set_time_limit(120s)
+  (source, delay) = (each(Source.all), each(Delay.all))
+  with_server(() => {
+    eva = set_up_service_manual().eva
+    before = previews(eva)
+    (_, reply, count_after_edit) = tasks.all(
+      () => delay_releases(delay),
+      () => {
+        wait(500ms)
+        release_service(eva)
+      },
+      () => {
+        wait(1s)
+        expect edit_source(eva, source).status() < 300
+        release_count(eva)
+      },
+    )
+
+    after = previews(eva)
+    expect after != before
+    if reply.status() == 409 {
+      expect after.values().has(none) and release_count(eva) == 0
+    } else {
+      texts = Map.of(entries(reply, "released"), it => {
+        ("{it.machine}/{it.language}", some(eva.get("/releases/{it.id}/text").body))
+      })
+
+      expect (texts == before and count_after_edit == 4) or texts == after
+      expect release_count(eva) == texts.size
+    }
+  })
+}
+
+test "a retry of a whole manual gets the first answer, even if that was lost" {
+  set_time_limit(120s)
+  with_server(() => {
+    eva = set_up_care()
+    retrying = eva.with_header("idempotency-key", "k")
+    _ = simulate(only: [:lost_reply], () => release_service(retrying))
+    first = release_service(retrying)
+    expect entries(first, "released").size == 4
+
+    save_french(eva, "beam", "Porter des lunettes !")
+    expect release_service(retrying).body == first.body and release_count(eva) == 4
+    expect release_service(retrying, `{"machines":["lx"]}`).text_at("code") == "key_reused"
+  })
+}
+
+test "standings and reissues are those of one moment, though a release is made as they're read" {
+  with_server(() => {
+    eva = set_up_released_care()
+    (_, listed, reissues) = tasks.all(
+      () => {
+        // The readers have the modules, and wait for the translations. Meanwhile "beam" is
+        // reworded, and every edition gets a release with other text.
+        with db.Pool = db.new_pool(), db.Db = test_db.of_scene() {
+          db.transaction_no_retry(tx => {
+            tx.execute("lock table translation in access exclusive mode")
+            wait(2s)
+            tx.execute("update module set content = replace(content, 'Nicht', 'Nie')")
+            tx.execute("""
+              insert into release (manual, machine, language, text, outdated, released_by)
+              select manual, machine, language, 'x', outdated, released_by from release
+              """)
+          })
+        }
+      },
+      () => {
+        wait(500ms)
+        standings_of(eva, "card")
+      },
+      () => {
+        wait(500ms)
+        reissues_in(eva, "fr")
+      },
+    )
+
+    expect listed == ["card/plain/de ready unchanged", "card/plain/fr ready unchanged"]
+    expect reissues == [] and reissues_in(eva, "fr").size == 3
+  })
+}
+
 // ## What's loaded from the database
 // The proofs start from a catalog, and can't see which rows a statement reads. So this keeps a
 // whole catalog for each language in memory, and expects the server's answers to be that catalog's.
