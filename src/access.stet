@@ -102,3 +102,8 @@ Releases is tables.Shared { name = "release" }
 
 pub fn releases() -> sql.Rows<Releases> { Releases.rows().read_only() }
 pub fn releases_to_add(_: Editor) -> sql.Writable<Releases, sql.Everyone> { Releases.rows() }
+
+pub type EarlierDigests {}
+EarlierDigests is tables.Shared { name = "earlier_digest" }
+
+pub fn earlier_digests() -> sql.Rows<EarlierDigests> { EarlierDigests.rows().read_only() }

@@ -98,5 +98,18 @@ pub Migrations is db.Schema {
       "index_release_by_edition",
       "create index concurrently if not exists release_by_edition on release (manual, machine, language, id)",
     ),
+
+    // Hashing these at each request would double the time that a list of reissues takes. They have
+    // a table of their own, since a release can't be changed.
+    db.step(
+      "create_earlier_digest",
+      """
+        create table earlier_digest (release bigint primary key, text_digest bytea not null);
+        insert into earlier_digest
+        select id, sha256(convert_to(text, 'UTF8')) from release
+        where text_digest is null
+          and id in (select max(id) from release group by manual, machine, language)
+        """,
+    ),
   ]
 }

@@ -120,11 +120,16 @@ data Latest is Row {
 }
 
 // Returns the latest release in the language of each plan that has one. A manual is locked while
-// it's released, so its latest release has the highest id.
+// it's released, so its latest release has the highest id. The text is only read if an earlier
+// build released it after the upgrade.
 pub fn latest_releases(edit tx: Tx, plans: [Plan], language: Name) -> Map<Plan, Released> {
   rows = tx.all<Latest>("""
     select plan.manual, plan.root, plan.machine, latest.id, latest.warning_digests,
-      coalesce(latest.text_digest, sha256(convert_to(latest.text, 'UTF8'))) as text_digest
+      coalesce(
+        latest.text_digest,
+        (select text_digest from {access.earlier_digests()} where release = latest.id),
+        sha256(convert_to(latest.text, 'UTF8'))
+      ) as text_digest
     from unnest(
       {plans.map(plan => plan.manual)}::text[],
       {plans.map(plan => plan.root)}::text[],

@@ -1401,7 +1401,11 @@ test "a release from before the upgrade is unchanged for as long as its text is"
     save_warning(eva, "pressure", `Heiß! C:\x41`)
     expect standings_of(eva, "service")[0] == "service/plain/de ready unchanged"
     save_warning(eva, "pressure", "Heiß! C:A")
+    expect reissues_in(eva, "de") == ["service/plain/de ready unknown"]
     expect standings_of(eva, "service")[0] == "service/plain/de ready unknown"
+    with db.Pool = db.new_pool(), db.Db = test_db.of_scene() {
+      expect db.all<Int>("select release from earlier_digest") == [1]
+    }
   })
 }
 
