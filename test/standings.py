@@ -1,0 +1,55 @@
+#!/usr/bin/env python3
+"""Runs standings, reissues and whole releases on the largest inputs that the limits allow."""
+import sys
+
+sys.dont_write_bytecode = True
+from largest import call, include, paragraph, publish, running_server, translate, write
+
+MACHINES = [f"machine-{i}" for i in range(500)]
+
+
+def standings(path, field):
+    return [(it["state"], it["standing"], it["changed_warnings"]) for it in call("GET", path)[field]]
+
+
+def most_editions():
+    """A manual with 50,000 editions, of which one call releases 500."""
+    write("hot", [paragraph("p", "Heiß!")], "warning")
+    publish("hot", MACHINES, ["de"] + [f"fr-{i}" for i in range(99)])
+    assert call("POST", "/manuals/hot/releases", {"machines": MACHINES}, status=[400])["code"] == "too_many"
+    assert len(call("POST", "/manuals/hot/releases", {"machines": MACHINES[:5]}, status=[409])["editions"]) == 495
+
+    released = call("POST", "/manuals/hot/releases", {"languages": ["de"]})["released"]
+    assert [it["machine"] for it in released] == sorted(MACHINES)
+    assert standings("/manuals/hot/editions", "items") == (
+        [("ready", "unchanged", [])] + [("blocked", "unreleased", [])] * 99
+    )
+
+    write("hot", [paragraph("p", "Sehr heiß!")], "warning", base=1)
+    assert standings("/reissues/de", "editions") == [("ready", "warnings_changed", ["hot"])] * 500
+
+
+def largest_warnings():
+    """Nearly 200,000 passages and 16 MB of French, all in warnings. Then there's far too much."""
+    ids = [f"s{i}" for i in range(4000)]
+    write("many", [paragraph(id, "Schritt") for id in ids], "warning")
+    translate("many", {id: "x" * 75 for id in ids})
+    write("huge", [include("many")] * 49)
+    publish("huge", MACHINES[:2], ["fr"])
+    assert len(call("POST", "/manuals/huge/releases", {"languages": ["fr"]})["released"]) == 2
+    assert standings("/manuals/huge/editions", "items") == [("ready", "unchanged", [])] * 2
+
+    translate("many", {id: "x" * 75 for id in ids} | {"s3999": "y"})
+    assert standings("/reissues/fr", "editions") == [("ready", "warnings_changed", ["many"])] * 2
+
+    write("long", [paragraph("p", "Kurz")], "warning")
+    translate("long", {"p": "x" * 1_000_000})
+    write("many", [include("long")] * 2000, base=1)
+    assert standings("/reissues/fr", "editions") == [("blocked", "unknown", [])] * 2
+
+
+with running_server():
+    for machine in MACHINES:
+        call("PUT", f"/machines/{machine}", {"options": []})
+    most_editions()
+    largest_warnings()
