@@ -24,20 +24,14 @@ import ./translations
 // A release is only saved for an edition that was found ready in the same request, and under the
 // manual, the machine and the language that it was assembled for. It records that edition's
 // warnings.
-claim before releases.save(_, _, plan, language, saved, warnings) inside releases.release {
-  any draft.of(source, _, assembled) returned drafted {
-    source.language == language and assembled == plan and drafted == :ready(saved, warnings)
-  }
-}
-
-claim before releases.save(_, _, plan, language, saved, warnings) inside releases.release_manual {
+claim before releases.save(_, _, plan, language, saved, warnings) inside releases.release,
+    releases.release_manual {
   any draft.of(source, _, assembled) returned drafted {
     source.language == language and assembled == plan and drafted == :ready(saved, warnings)
   }
 }
 
 claim never uses access.releases_to_add except [releases.save]
-claim never uses releases.save except [releases.release, releases.release_manual]
 
 // These are only written by the handlers whose claims say what may be saved.
 claim never uses access.machines_to_edit except [machines.store]

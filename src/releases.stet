@@ -86,6 +86,21 @@ data Blocked { machine: Name, language: Name, obstacles: List<Obstacle> }
 // If two calls find the same change, each reads a latest release that the other replaces. So the
 // database runs one of them again, and it then finds the edition unchanged.
 fn release_manual(editor: Editor, edit tx: Tx, manual: Name, body: Selection) -> http.Response {
+  // Every edition is assembled from one reading of the modules and the machines.
+  claim loading.one_manual.calls.size <= 1
+  claim before draft.of(source, _, _) {
+    any loading.one_manual(_, _, _) returned loaded {
+      identical(source.modules, loaded.modules) and identical(source.options, loaded.options)
+    }
+  }
+
+  // Its translations are those that were read for its language.
+  claim before draft.of(source, _, _) {
+    any loading.translations_of(_, _, asked) returned loaded {
+      asked == source.language and identical(loaded, source.translations)
+    }
+  }
+
   found = manuals.find(edit tx, manual)
   machines = selected(body.machines, found.machines)
   languages = selected(body.languages, found.languages)

@@ -41,7 +41,7 @@ pub fn survey<E>(
       // the transaction as idle.
       latest = loading.latest_releases(edit tx, [plan], language)
       drafted = draft.of(catalog, wording, plan)
-      visit(edit tx, plan, standing.report(catalog, plan, drafted, latest.get(plan)), drafted)
+      visit(edit tx, plan, standing.report(plan, language, drafted, latest.get(plan)), drafted)
     }
   }
 }

@@ -383,7 +383,7 @@ fn run_releases(seed: u64) -> List<Report> {
       }
 
       reports.push(model_report(catalog, seen, plan, kept.get(plan)))
-      expect standing.report(catalog, plan, drafted, releases.get(plan)) == reports.last()
+      expect standing.report(plan, "fr", drafted, releases.get(plan)) == reports.last()
     }
 
     reports.sort_by(it => (it.manual[..], it.machine[..]))

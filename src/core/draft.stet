@@ -8,32 +8,28 @@ import ./wording { Wording }
 // A blocked edition's warnings are none if an obstacle hides them.
 pub type Draft = ready(Releasable, Warnings) | blocked(List<Obstacle>, Warnings?)
 
-pub spec fn Draft.has_verdict(self, verdict: Verdict) -> Bool {
+spec fn Draft.has_verdict(self, verdict: Verdict) -> Bool {
   match self {
     :ready(ready, _) => verdict == :ready(ready)
     :blocked(found, _) => verdict is :blocked(all) and all == found
   }
 }
 
-pub spec fn are_warnings_hidden(verdict: Verdict) -> Bool {
-  verdict is :blocked(found) and any obstacle in found {
-    obstacle is :missing_module(_) | :include_cycle(_) | :too_large
-  }
-}
-
-// It's what the catalog assembles for the plan, so all that's claimed of `Catalog.assemble` holds.
-pub spec fn Draft.is_of(self, catalog: Catalog, plan: Plan) -> Bool {
-  @has_verdict(catalog.assemble(plan))
-    and (@warnings() is none) == are_warnings_hidden(catalog.assemble(plan))
-    and if @warnings() is some(found) {
-      found.are_those_of(catalog.expand(plan).lines, catalog.wording())
-    }
-}
-
 // The caller passes the catalog's wording, which takes too long to work out for each edition.
 pub fn of(catalog: Catalog, wording: Wording, plan: Plan) -> Draft {
   proved require identical(wording, catalog.wording())
-  claim result.is_of(catalog, plan)
+
+  // So all that's claimed of `Catalog.assemble` holds of a draft.
+  claim if catalog.assemble(plan) returns verdict { result.has_verdict(verdict) }
+
+  claim (result.warnings() is none)
+    == (result is :blocked(found, _) and any obstacle in found {
+      obstacle is :missing_module(_) | :include_cycle(_) | :too_large
+    })
+
+  claim if result.warnings() is some(found) {
+    found.are_those_of(catalog.expand(plan).lines, wording)
+  }
 
   expanded = catalog.expand(plan)
   match take edition.assemble(expanded, wording) {

@@ -23,52 +23,36 @@ pub data Report is Json {
   release: Int?,
 }
 
-spec fn has_changed(module: Str, catalog: Catalog, plan: Plan, released: Digests) -> Bool {
-  lines = catalog.expand(plan).lines
-  warnings.is_untranslated(module, lines, catalog.wording())
-    or warnings.digest_of(warnings.said_by(module, lines, catalog.wording()))
-      != released.by_module.get(module)
-}
-
-pub spec fn standing_of(catalog: Catalog, plan: Plan, latest: Released?) -> Standing {
+spec fn standing_of(drafted: Draft, latest: Released?) -> Standing {
   released = latest else return :unreleased
-  verdict = catalog.assemble(plan)
-  if verdict is :ready(ready) and sha256.sha256_of(ready.text) == released.text_digest {
+  if drafted is :ready(ready, _) and sha256.sha256_of(ready.text) == released.text_digest {
     return :unchanged
   }
 
   earlier = released.warnings else return :unknown
-  if draft.are_warnings_hidden(verdict) { return :unknown }
-  if any module: Text { has_changed(module, catalog, plan, earlier) } { return :warnings_changed }
-  :behind
-}
-
-pub spec fn Report.is_of(self, catalog: Catalog, plan: Plan, latest: Released?) -> Bool {
-  @manual == plan.manual
-    and @machine == plan.machine
-    and @language == catalog.language
-    and @release == latest?.id
-    and (@state == :ready) == (catalog.assemble(plan) is :ready(_))
-    and @standing == standing_of(catalog, plan, latest)
-    and @changed_warnings.is_sorted()
-    and every module: Text {
-      @changed_warnings.has(module)
-        == (@standing == :warnings_changed
-          and latest?.warnings is some(earlier)
-          and has_changed(module, catalog, plan, earlier))
-    }
+  now = drafted.warnings() else return :unknown
+  if any module: Text { now.has_changed(module, earlier) } { :warnings_changed } else { :behind }
 }
 
 // `drafted` is the plan's edition, and `latest` is its latest release.
-pub fn report(catalog: Catalog, plan: Plan, drafted: Draft, latest: Released?) -> Report {
-  proved require drafted.is_of(catalog, plan)
-  claim result.is_of(catalog, plan, latest)
+pub fn report(plan: Plan, language: Name, drafted: Draft, latest: Released?) -> Report {
+  claim result.manual == plan.manual and result.machine == plan.machine
+  claim result.language == language and result.release == latest?.id
+  claim (result.state == :ready) == (drafted is :ready(_, _))
+  claim result.standing == standing_of(drafted, latest)
+  claim result.changed_warnings.is_sorted() and every module: Text {
+    result.changed_warnings.has(module)
+      == (result.standing == :warnings_changed
+        and latest?.warnings is some(earlier)
+        and drafted.warnings() is some(now)
+        and now.has_changed(module, earlier))
+  }
 
   (standing, changed_warnings) = compare(drafted, latest)
   Report {
     manual: plan.manual,
     machine: plan.machine,
-    language: catalog.language,
+    language,
     state: if drafted is :ready(_, _) { :ready } else { :blocked },
     standing,
     changed_warnings,
@@ -89,19 +73,32 @@ fn compare(drafted: Draft, latest: Released?) -> (Standing, List<Text>) {
   (if changed.is_empty() { :behind } else { :warnings_changed }, changed)
 }
 
+// Returns none unless the plan's edition is among the reissues.
+fn reissue(catalog: Catalog, wording: Wording, plan: Plan, latest: Released?) -> Report? {
+  proved require identical(wording, catalog.wording())
+  spec expected = report(plan, catalog.language, draft.of(catalog, wording, plan), latest)
+  claim result
+    == if expected.standing is :warnings_changed | :unknown { some(expected) } else { none }
+
+  if latest is none { return none }  // That saves assembling it.
+  judged = report(plan, catalog.language, draft.of(catalog, wording, plan), latest)
+  if judged.standing is :warnings_changed | :unknown { judged } else { none }
+}
+
 // Returns the catalog's editions whose warnings have changed, and then those where that's unknown.
 // `releases` has the latest release of each plan that has one.
 pub fn reissues(catalog: Catalog, releases: Map<Plan, Released>) -> List<Report> {
   // It has every such edition, and no other.
   claim every plan in catalog.plans {
-    if standing_of(catalog, plan, releases.get(plan)) is :warnings_changed | :unknown {
-      any listed in result { listed.is_of(catalog, plan, releases.get(plan)) }
+    if reissue(catalog, catalog.wording(), plan, releases.get(plan)) is some(due) {
+      result.has(due)
     }
   }
 
   claim every listed in result {
-    listed.standing is :warnings_changed | :unknown
-      and any plan in catalog.plans { listed.is_of(catalog, plan, releases.get(plan)) }
+    listed.standing is :warnings_changed | :unknown and any plan in catalog.plans {
+      reissue(catalog, catalog.wording(), plan, releases.get(plan)) == listed
+    }
   }
 
   claim every at in 1..result.size {
@@ -115,13 +112,75 @@ pub fn reissues(catalog: Catalog, releases: Map<Plan, Released>) -> List<Report>
 
   wording = catalog.wording()
   var found = List<Report>()
-  for plan in catalog.plans {
-    latest = releases.get(plan)
-    if latest is none { continue }
+  for at, plan in catalog.plans {
+    invariant every done in catalog.plans[..at] {
+      if reissue(catalog, wording, done, releases.get(done)) is some(due) { found.has(due) }
+    }
 
-    judged = report(catalog, plan, draft.of(catalog, wording, plan), latest)
-    if judged.standing is :warnings_changed | :unknown { found.push(judged) }
+    invariant every listed in found {
+      listed.standing is :warnings_changed | :unknown and any done in catalog.plans[..at] {
+        reissue(catalog, wording, done, releases.get(done)) == listed
+      }
+    }
+
+    if reissue(catalog, wording, plan, releases.get(plan)) is some(due) { found.push(due) }
   }
 
   found.sorted_by(listed => (listed.standing == :unknown, listed.manual[..], listed.machine[..]))
+}
+
+// An edition whose warnings no longer say what its latest release's did is among the reissues,
+// unless its text is as released. `published` is the catalog that the release was made from.
+pub proof fn changed_warnings_are_reissued(
+  published: Catalog,
+  published_plan: Plan,
+  catalog: Catalog,
+  plan: Plan,
+  releases: Map<Plan, Released>,
+  module: Text,
+) {
+  require catalog.plans.has(plan)
+
+  // Like any claim, this one is about calls that don't panic.
+  require published.wording() returns _, published.expand(published_plan) returns _
+  require catalog.wording() returns _, catalog.expand(plan) returns _
+  require reissue(catalog, catalog.wording(), plan, releases.get(plan)) returns _
+  require reissues(catalog, releases) returns _
+
+  spec first = draft.of(published, published.wording(), published_plan)
+  spec second = draft.of(catalog, catalog.wording(), plan)
+
+  require first is :ready(ready, found)
+    and releases.get(plan) is some(released)
+    and released.text_digest == sha256.sha256_of(ready.text)
+    and (released.warnings is none or released.warnings == found.digests)
+
+  spec lines = catalog.expand(plan).lines
+  spec then = warnings.said_by(module, published.expand(published_plan).lines, published.wording())
+  spec now = warnings.said_by(module, lines, catalog.wording())
+
+  require now != then or warnings.is_untranslated(module, lines, catalog.wording())
+
+  // Nobody has found two texts with the same SHA-256.
+  require never_collide(now, then)
+  require if first is :ready(earlier, _) and second is :ready(later, _) {
+    earlier.text != later.text and never_collide(earlier.text, later.text)
+  }
+
+  claim any listed in reissues(catalog, releases) {
+    listed.manual == plan.manual and listed.machine == plan.machine
+  }
+
+  prove if second.warnings() is some(current) and first.warnings() is some(earlier) {
+    current.has_changed(module, earlier.digests)
+  }
+
+  prove standing_of(second, releases.get(plan)) is :warnings_changed | :unknown
+  prove reissue(catalog, catalog.wording(), plan, releases.get(plan)) is some(due)
+    and due.manual == plan.manual
+    and due.machine == plan.machine
+}
+
+spec fn never_collide(first: [u8], second: [u8]) -> Bool {
+  first == second or sha256.sha256_of(first) != sha256.sha256_of(second)
 }

@@ -48,7 +48,16 @@ pub fn of(lines: [Line], wording: Wording) -> Warnings {
   claim result.are_those_of(lines, wording)
 
   var said = Map<Text, Text>(), untranslated = Set<Text>()
-  for line in lines {
+  for at, line in lines {
+    invariant every module: Text {
+      (said.get(module) else "") == said_by(module, lines[..at], wording)
+    }
+
+    invariant every _, words in said { not words.is_empty() }
+    invariant every module: Text {
+      untranslated.has(module) == is_untranslated(module, lines[..at], wording)
+    }
+
     if not line.is_warning { continue }
     if wording.of(line) is :current(words) {
       said.get_or_insert(line.module, "").add("{words}\n")
@@ -58,27 +67,28 @@ pub fn of(lines: [Line], wording: Wording) -> Warnings {
   }
 
   var by_module = Map<Text, Digest>()
-  for module, words in said { by_module[module] = sha256.sha256(words) }
+  for module, words in said {
+    invariant every other: Text {
+      by_module.get(other)
+        == if _rest.has(other) { none } else { digest_of(said.get(other) else "") }
+    }
+
+    by_module[module] = sha256.sha256(words)
+  }
+
   Warnings { digests: Digests { by_module }, untranslated }
+}
+
+pub spec fn Warnings.has_changed(self, module: Text, released: Digests) -> Bool {
+  @untranslated.has(module) or @digests.by_module.get(module) != released.by_module.get(module)
 }
 
 // Returns the modules whose warnings have changed, sorted.
 pub fn Warnings.changed_since(self, released: Digests) -> List<Text> {
   claim result.is_sorted() and result.all_distinct(module => module)
-  claim every module: Text {
-    result.has(module)
-      == (@untranslated.has(module)
-        or @digests.by_module.get(module) != released.by_module.get(module))
-  }
+  claim every module: Text { result.has(module) == @has_changed(module, released) }
 
-  var changed = @untranslated
-  for module, digest in @digests.by_module {
-    if released.by_module.get(module) != digest { changed.add(module) }
-  }
-
-  for module, _ in released.by_module {
-    if not @digests.by_module.has(module) { changed.add(module) }
-  }
-
-  changed.keys().sorted()
+  (now, then) = (@digests.by_module, released.by_module)
+  differing = (now.keys() + then.keys()).filter(module => now.get(module) != then.get(module))
+  Set.of(differing + @untranslated.keys()).keys().sorted()
 }
