@@ -3,8 +3,8 @@
 An HTTP service on Postgres that assembles machine manuals from nested, conditional text modules.
 It expands a manual for one machine and language, numbers its sections and resolves its
 cross-references. It returns the text, or else the obstacles to release and the translation jobs,
-ranked by the manuals that they hold up. NOTES.md has its rules, and what was decided where the
-spec is silent.
+ranked by the manuals that they hold up. When a warning is corrected, it finds the releases that
+still carry the old one. NOTES.md has its rules, and what was decided where the spec is silent.
 
 ## Running it
 
@@ -50,6 +50,28 @@ The last of those prints:
 
     ⚠ Ne pas fixer le faisceau !
 
+### From a correction to its reissue
+
+Release the whole manual, which adds the German edition, and then correct the warning:
+
+    api POST /manuals/service/releases '{}'
+    api PUT /modules/beam '{"base_revision": 1, "kind": "warning", "blocks": [
+      {"type": "paragraph", "id": "p", "text": "Schutzbrille tragen!"}]}'
+    api GET /reissues/fr
+
+The French release still has the old warning, and its edition waits for a translator:
+
+    {"editions":[{"manual":"service","machine":"lx-200","language":"fr","state":"blocked",
+      "standing":"warnings_changed","changed_warnings":["beam"],"release":1}]}
+
+So releasing with `{}` would get 409. The German needn't wait, and the French follows once it's
+translated. After that, there are no reissues:
+
+    api POST /manuals/service/releases '{"languages": ["de"]}'
+    api PUT /modules/beam/translations/fr '{"source_revision": 2, "texts": {"p": "Porter des lunettes !"}}'
+    api POST /manuals/service/releases '{}'
+    api GET /reissues/fr
+
 ## Routes
 
 Every route but `/healthz` needs a bearer token. The roles are `reader`, `translator`, `editor` and
@@ -69,6 +91,9 @@ Every route but `/healthz` needs a bearer token. The roles are `reader`, `transl
 | `PUT /modules/:name/translations/:language` | translator | The current `source_revision`, and `texts` for every passage's id |
 | `GET /manuals/:manual/editions/:machine/:language` | reader | `state` is `ready`, with `text` and `outdated`, or `blocked`, with `obstacles` and ranked `translation_jobs` |
 | `POST /manuals/:manual/editions/:machine/:language/releases` | editor | Returns the `id`, or 409 with the `obstacles`. Send an `Idempotency-Key` to retry safely |
+| `GET /manuals/:manual/editions` | reader | A page of `items`, by machine and then language. Each has `manual`, `machine`, `language`, `state`, `standing`, `changed_warnings` and perhaps `release` |
+| `GET /reissues/:language` | reader | `editions` in that form: those that are `warnings_changed`, and then the `unknown`, each by manual and then machine. It takes `de` too |
+| `POST /manuals/:manual/releases` | editor | `machines` and `languages`. Returns `released` and `unchanged`, or 409 with the blocked `editions`. It takes an `Idempotency-Key` too |
 | `GET /releases`, `/releases/:id`, `/releases/:id/text` | reader | The list is newest first, and takes `?manual=`, `machine=` and `language=` |
 | `GET /translation-jobs/:language` | reader | `jobs`, each with its `module` and the `manuals` that it holds up |
 
@@ -118,9 +143,47 @@ That has two limits:
 `outdated_warning`, or `incomplete` if a passage is new or displaced, its references have changed,
 or it's been reworded and its translation is strict.
 
+**Standings.** An edition is compared with its latest release, and has the first `standing` that fits:
+
+1. `unreleased`: it has no release.
+2. `unchanged`: it's ready, with exactly its release's text.
+3. `unknown`: its release is from before warnings were recorded, or it's blocked by
+   `missing_module`, `include_cycle` or `too_large`.
+4. `warnings_changed`: the warnings of the modules in `changed_warnings` have changed.
+5. `behind`: anything else, whether it's ready or blocked.
+
+A module's *warnings* are those of its own passages that the edition marks as warnings, in order and
+with repeats. Only their words in the edition's language count, as written, with `[[label]]`. They've
+changed if that list differs from the release's, or while one of them has no current translation. So
+a warning that's added, dropped or made ordinary text counts, and so does a corrected translation.
+That has three limits:
+
+- An edition that its manual no longer lists isn't watched, though its releases stay.
+- A warning that only moves may leave its edition `behind`, which isn't among the reissues. That's
+  so even if it now comes after the step that it warns of.
+- An edition whose release is from before warnings were recorded becomes `unknown` at any change to
+  its text. Releasing its manual leaves that release in place while it's `unchanged`. To record its
+  warnings sooner, release the edition by itself.
+
+**Releasing a whole manual.** A list that's left out means all that the manual lists, and an empty
+one means none. A name that it doesn't list gets 400 `not_listed`, and otherwise more than 500
+editions get 400 `too_many`. If any is blocked, nothing is released, and `editions` has the
+`machine`, `language` and `obstacles` of each blocked one. Otherwise each that isn't `unchanged` is
+released. An entry in `released` or `unchanged` has `machine`, `language` and its release's `id`.
+All three lists go by machine and then language.
+
 **Speed.** Ranking the jobs expands every edition in the language, and the preview of an edition
 that needs translating waits for that. It takes about a second for 4,000 editions of 200 pages, and
 gets 504 after a minute. Releasing ranks nothing.
+
+Listing the reissues takes about 2.5 s for 1,200 released editions of 200 pages, and also gets 504
+after a minute. The first start of a build that has reissues hashes each edition's latest release,
+which takes about 3 s for those 1,200.
+
+Releasing 20 such editions in one call takes under a second, and 500 take about 15 s. Meanwhile,
+edits to their modules wait, and so do other releases that share one, so it's no faster to send
+several calls at once. A call that isn't done in a minute fails and releases nothing, as happens with
+over 100 or so of the largest editions. Then choose fewer.
 
 ## What's proved, and what's tested
 
@@ -153,6 +216,14 @@ A proof says nothing of a call that panics, which fails its request.
   none. A job counts just the editions that it holds up, and names and counts each of their manuals
   once. Jobs are in order of manuals, then of editions, and then of name. An edition whose outline is
   too large counts for no job.
+- **Standings.** An edition has the standing and the `changed_warnings` that are defined above, given
+  its latest release. Finding that release is only tested.
+- **Reissues.** They're just the editions that are `warnings_changed` or `unknown`, in order. An
+  edition whose warnings say something else than when it was released, or lack a current translation,
+  is among them, unless its text is as released.
+
+Texts and warnings are compared by their SHA-256, so the last two suppose that different words never
+have the same one.
 
 The claims on reordering, and on not taking a passage for a displaced one, suppose that a module's
 ids are distinct. Those on reordering also suppose that a translation was complete when it was made.
@@ -162,9 +233,11 @@ Both are proved of what's saved. An edit that also makes a translation strict is
 
 One function writes each of these tables, and these are about the values that it's given.
 
-- A release has the text and the `outdated` of an edition that was found ready in the same request.
-  Its manual, machine and language are those that it was assembled for, and that the request named.
-  Its translations were asked for in that language.
+- A release has the text, the `outdated` and the warnings of an edition that was found ready in the
+  same request. Its manual, machine and language are those that it was assembled for, and for a single
+  release, those that the request named. Its translations were asked for in that language.
+- The editions of one call that releases a whole manual are assembled from one reading of the
+  modules and machines. That they're the chosen ones, and that all are saved or none, is only tested.
 - A machine, a module or a manual is only saved if the revision that was read for it is the editor's
   `base_revision`, and it's saved as the next one.
 - A module is only saved if its ids are distinct, and every option in its conditions went through
@@ -190,6 +263,7 @@ On the rules alone, by examples, and against a slow model over random histories 
 - What the other obstacles name, and that none is reported without cause.
 - That well-formed passages and translations are accepted, that a repeated reference has to be
   repeated as often, and that a change of order alone outdates a translation.
+- Standings and reissues, against a model that keeps whole texts and hashes nothing.
 - That renumbered steps are blocked or say what the German says, over random rearrangements.
 
 On the whole server with Postgres, since a proof can't see what a statement does:
@@ -200,8 +274,14 @@ On the whole server with Postgres, since a proof can't see what a statement does
   isn't one visible line.
 - That once an edit has been answered, no release is saved that was assembled without it.
 - That machines, manuals and translations from before revisions and strictness are read as above.
+- That a release's digests are stored and read back, and that one from before them is read as above.
+- That standings and reissues show one moment's state, and that a manual's editions are paged in order.
+- That releasing a whole manual skips what's unchanged, saves nothing if an edition is blocked or a
+  save fails, and releases a change once however many calls are made at once.
 - That of several saves at once on the current revision, just one is accepted.
 - Tokens and roles, other races between edits and translations, and retries.
 
 test/largest.py runs the built server on 100 manuals for 10 machines each, and on the largest
-editions. slow/ranking.py, which is run by hand, ranks the jobs of 100 manuals for 500 machines each.
+editions. test/standings.py does that for standings and whole releases. Two more are run by hand.
+slow/ranking.py ranks the jobs of 100 manuals for 500 machines each, and slow/reissues.py times the
+reissues of 60 manuals for 20 machines each, and a release of 500 editions.
