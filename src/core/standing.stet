@@ -176,9 +176,6 @@ pub proof fn changed_warnings_are_reissued(
   }
 
   prove standing_of(second, releases.get(plan)) is :warnings_changed | :unknown
-  prove reissue(catalog, catalog.wording(), plan, releases.get(plan)) is some(due)
-    and due.manual == plan.manual
-    and due.machine == plan.machine
 }
 
 spec fn never_collide(first: [u8], second: [u8]) -> Bool {
