@@ -181,9 +181,11 @@ after a minute. The first start of a build that has reissues hashes each edition
 which takes about 3 s for those 1,200.
 
 Releasing 20 such editions in one call takes under a second, and 500 take about 15 s. Meanwhile,
-edits to their modules wait, and so do other releases that share one, so it's no faster to send
-several calls at once. A call that isn't done in a minute fails and releases nothing, as happens with
-over 100 or so of the largest editions. Then choose fewer.
+edits to their modules wait, and so do single releases that share one. Calls for whole manuals take
+turns, so it's no faster to send several at once. One that isn't done a minute after it arrived fails
+and releases nothing, as happens with over 100 or so of the largest editions. Then choose fewer.
+Copies of the server don't share turns, so a call that keeps losing to another copy's may get 503,
+and can be sent again.
 
 ## What's proved, and what's tested
 
@@ -277,7 +279,7 @@ On the whole server with Postgres, since a proof can't see what a statement does
 - That a release's digests are stored and read back, and that one from before them is read as above.
 - That standings and reissues show one moment's state, and that a manual's editions are paged in order.
 - That releasing a whole manual skips what's unchanged, saves nothing if an edition is blocked or a
-  save fails, and releases a change once however many calls are made at once.
+  save fails, and releases a change once however many calls are made at once, even to two servers.
 - That of several saves at once on the current revision, just one is accepted.
 - Tokens and roles, other races between edits and translations, and retries.
 

@@ -3,6 +3,7 @@
 
 import cores
 import keys
+import semaphore { Semaphore }
 import settings
 import system
 import server/config
@@ -20,6 +21,7 @@ import ./options
 import ./releases
 import ./standings
 import ./translations
+import ./turns { Turns }
 
 // A release is only saved for an edition that was found ready in the same request, and under the
 // manual, the machine and the language that it was assembled for. It records that edition's
@@ -85,16 +87,18 @@ fn main() {
 
   // Up to four cores serve requests. They share what's created above, and the database's
   // connections. Each has its own copy of anything that's created inside this call.
-  cores.each(config.core_count(port), _ => {
-    with Db = opened {
-      http.serve(
-        host,
-        port,
-        http_config,
-        request => access.sign_in(request, admin_token),
-        http.json_errors,
-        add_routes,
-      )
-    }
-  })
+  with Turns = Semaphore.new(1) {
+    cores.each(config.core_count(port), _ => {
+      with Db = opened {
+        http.serve(
+          host,
+          port,
+          http_config,
+          request => access.sign_in(request, admin_token),
+          http.json_errors,
+          add_routes,
+        )
+      }
+    })
+  }
 }

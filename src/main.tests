@@ -1547,7 +1547,7 @@ test "calls at once release a change just once, even over releases from an earli
     save_care(eva, [care_section("Filter reinigen.")])
     before = release_count(eva)
 
-    // Every call has read the latest releases before any can save.
+    // Every call has arrived before any can save. test/standings.py races two servers.
     (_, replies) = tasks.all(
       () => delay_releases(:while_saving),
       () => {
@@ -1567,16 +1567,29 @@ test "calls at once release a change just once, even over releases from an earli
   })
 }
 
-test "manuals that share a warning can all be released at once" {
+test "manuals that are released at once take turns, and leave the database to readers" {
   set_time_limit(120s)
   with_server(() => {
     eva = set_up_care()
     manual = `{"root":"care","machines":["lx","plain"],"languages":["de","fr"]}`
-    for at in 0..8 { expect eva.put("/manuals/m{at}", manual).status() == 200 }
+    for at in 0..24 { expect eva.put("/manuals/m{at}", manual).status() == 200 }
 
-    replies = tasks.map_index(8, at => eva.post("/manuals/m{at}/releases", `{}`))
-    expect replies.all(reply => entries(reply, "released").size == 4)
-    expect release_count(eva) == 32
+    (_, replies, count_meanwhile) = tasks.all(
+      () => delay_releases(:while_saving),
+      () => tasks.map_index(24, at => {
+        wait(500ms + 10ms * at)
+        eva.post("/manuals/m{at}/releases", `{}`)
+      }),
+      () => {
+        wait(1s)
+        release_count(eva)
+      },
+    )
+
+    // A call that was overtaken, or that had to start again, would upset the ids.
+    ids = replies.flat_map(reply => entries(reply, "released").map(entry => entry.id).sorted())
+    expect ids == List.filled_by(96, at => at + 1)
+    expect count_meanwhile == 0
   })
 }
 

@@ -19,11 +19,12 @@ import ./loading
 import ./manuals
 import ./refusals
 import ./standings { Choice }
+import ./turns
 
 pub fn add_routes(edit router: http.Router<Text>) {
   router.with(loading.limits, group => {
     group.change("POST /manuals/:manual/editions/:machine/:language/releases", release)
-    group.change("POST /manuals/:manual/releases", release_manual)
+    turns.change(edit group, "POST /manuals/:manual/releases", release_manual)
   })
 
   router.read("GET /releases", list_releases)
@@ -83,8 +84,8 @@ data Entry { machine: Name, language: Name, id: Int }
 data RefusedManual is Json { error: Text, code: Text, editions: List<Blocked> }
 data Blocked { machine: Name, language: Name, obstacles: List<Obstacle> }
 
-// If two calls find the same change, each reads a latest release that the other replaces. So the
-// database runs one of them again, and it then finds the edition unchanged.
+// If two copies of the server find the same change, each reads a latest release that the other
+// replaces. So the database runs one of them again, and it then finds the edition unchanged.
 fn release_manual(editor: Editor, edit tx: Tx, manual: Name, body: Selection) -> http.Response {
   // Every edition is assembled from one reading of the modules and the machines.
   claim loading.one_manual.calls.size <= 1
