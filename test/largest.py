@@ -11,8 +11,8 @@ TOKEN = "the-token-of-the-admin-in-this-test"
 PORT = int(os.environ["PORT"])
 
 
-def call(method, path, body=None, status=(200, 204)):
-    connection = http.client.HTTPConnection("127.0.0.1", PORT, timeout=60)
+def call(method, path, body=None, status=(200, 204), port=PORT):
+    connection = http.client.HTTPConnection("127.0.0.1", port, timeout=60)
     headers = {"authorization": f"Bearer {TOKEN}", "content-type": "application/json"}
     started = time.monotonic()
     connection.request(method, path, body and json.dumps(body, separators=(",", ":")), headers)
@@ -200,15 +200,15 @@ def deepest_includes():
 
 
 @contextlib.contextmanager
-def running_server():
-    settings = os.environ | {"ADMIN_TOKEN": TOKEN}
-    with open("server.log", "w") as log:
+def running_server(port=PORT):
+    settings = os.environ | {"ADMIN_TOKEN": TOKEN, "PORT": str(port)}
+    with open(f"server-{port}.log", "w") as log:
         server = subprocess.Popen([os.environ["PROGRAM"]], env=settings, stdout=log, stderr=log)
     try:
         deadline = time.monotonic() + 60
         while True:
             try:
-                call("GET", "/options")
+                call("GET", "/options", port=port)
                 break
             except ConnectionError:
                 assert server.poll() is None and time.monotonic() < deadline, "the server didn't start"

@@ -1,9 +1,10 @@
 #!/usr/bin/env python3
-"""Runs standings, reissues and whole releases on the largest inputs that the limits allow."""
+"""Runs standings, reissues and whole releases on the largest inputs that the limits allow, and on two servers."""
 import sys
+from concurrent.futures import ThreadPoolExecutor
 
 sys.dont_write_bytecode = True
-from largest import call, include, paragraph, publish, running_server, translate, write
+from largest import PORT, call, include, paragraph, publish, running_server, translate, write
 
 MACHINES = [f"machine-{i}" for i in range(500)]
 
@@ -29,6 +30,20 @@ def most_editions():
     assert standings("/reissues/de", "editions") == [("ready", "warnings_changed", ["hot"])] * 500
 
 
+def two_servers():
+    """They don't share turns, so only the database keeps both from releasing the same change."""
+    def release(port):
+        return call("POST", "/manuals/race/releases", {"languages": ["de"]}, port=port)
+
+    publish("race", MACHINES[:100], ["de"])
+    with running_server(PORT + 1), ThreadPoolExecutor(4) as pool:
+        for base in range(5):
+            write("race", [paragraph("p", f"Fassung {base}")], "warning", base)
+            replies = list(pool.map(release, [PORT, PORT + 1] * 2))
+            assert sorted(len(reply["released"]) for reply in replies) == [0, 0, 0, 100]
+            assert all(reply["released"] + reply["unchanged"] == release(PORT)["unchanged"] for reply in replies)
+
+
 def largest_warnings():
     """Nearly 200,000 passages and 16 MB of French, all in warnings. Then there's far too much."""
     ids = [f"s{i}" for i in range(4000)]
@@ -52,4 +67,5 @@ with running_server():
     for machine in MACHINES:
         call("PUT", f"/machines/{machine}", {"options": []})
     most_editions()
+    two_servers()
     largest_warnings()
