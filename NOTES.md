@@ -2,12 +2,16 @@
 
 ## Open questions about the spec
 
-None.
+- **May two sections of an edition print the same number?** A `number` can cause that, as when the
+  second of two chapters is given 1. The ticket doesn't say. Today they may, unless the edition refers
+  to one of them: "Siehe 1" would then lead to two sections, so rule 2 blocks it. Staff who quote
+  numbers on the phone may want every such edition blocked.
 
 ## Rules that must always hold
 
 1. No manual is released with an outdated or missing translation of a warning that it includes.
-2. Every cross-reference in an edition leads to exactly one section, which is in that edition.
+2. Every cross-reference in an edition leads to exactly one section, which is in that edition. So
+   no other section there has its label, or the number that it prints.
 3. Released text stays the same, character for character, whatever is edited later.
 4. An edition has all the text that applies to its machine, and no other, in every language. A
    warning never drops out because of an old translation or a misspelled option. There's one limit:
@@ -30,6 +34,9 @@ None.
     unless its text is exactly as released. README.md says when warnings have changed.
 14. The editions that one call releases are released together, from the same modules, or not at all.
 15. Two calls that release a whole manual at once don't both release the same change.
+16. Wherever a section with a `number` is printed, its printed number ends in that one.
+17. An edition that shows no section with a `number` is numbered in order from 1, with no gaps and no
+    number twice. A `number` that it doesn't show changes nothing in it.
 
 ## Other rules
 
@@ -45,11 +52,14 @@ None.
 - A module may include one that doesn't exist yet, or make a cycle. That only blocks the editions
   that reach it.
 - Sections may share a label, and a section may be included twice, unless the edition refers to it.
+- A `number` may be lower than the one before it. Only whole printed numbers are compared, so an
+  edition with two chapters 7 may refer to 7.3 if just one of them has a 7.3.
+- A `number` that's `null` gets 400, though a `label` may be `null`. `7.0` is saved as 7.
 - A translation needs the same references as the German in each passage, in any order. If two
   translators save the same one, the later wins.
 - Any change to a module's German passages, or to their ids or order, makes its translations
   outdated, even in a passage that this machine doesn't show. A change to only the conditions,
-  labels or includes doesn't, since those are always taken from the German.
+  labels, numbers or includes doesn't, since those are always taken from the German.
 - An outdated translation of ordinary text may be released, and the edition and its release name
   those modules. But a passage holds up the editions that show it if it has no translation at all,
   if its translation has other cross-references than the German now has, if it's displaced, or if
