@@ -14,7 +14,7 @@ import ./core/jobs
 import ./core/names { Name }
 import ./core/prose { Prose }
 import ./core/samples
-import ./core/standing { Report }
+import ./core/standing { Report, Standing }
 import ./core/translation
 import ./scenes {
   Team, add_account, admin, fake_keys, module_body, one_paragraph, revise, set_up_service_manual,
@@ -1697,6 +1697,111 @@ test "standings and reissues are those of one moment, though a release is made a
 
     expect listed == ["card/plain/de ready unchanged", "card/plain/fr ready unchanged"]
     expect reissues == [] and reissues_in(eva, "fr").size == 3
+  })
+}
+
+// ## Sections with a number of their own
+
+// What's sent as each block's `number`, in JSON, by the block's id. The include's is "include".
+type Numbers = [(Str, Str)]
+
+fn number_field(numbers: Numbers, id: Str) -> Text {
+  (_, number) = numbers.first_where(pair => pair.0 == id) else return ""
+  ",\"number\":{number}"
+}
+
+fn care_blocks(numbers: Numbers) -> Text {
+  """
+    [\{"type":"section","id":"care","title":"Wartung","label":"care"{number_field(numbers, "care")},"blocks":[
+      \{"type":"section","id":"filter","title":"Filter"{number_field(numbers, "filter")}},
+      \{"type":"section","id":"lens","title":"Linse","when":\{"all_of":["laser"]}{number_field(numbers, "lens")}},
+      \{"type":"section","id":"oil","title":"Öl","label":"oil"{number_field(numbers, "oil")}}]}]
+    """
+}
+
+fn book_blocks(numbers: Numbers) -> Text {
+  """
+    [\{"type":"paragraph","id":"p","text":"Siehe [[care]] und [[oil]]."{number_field(numbers, "p")}},
+     \{"type":"section","id":"safety","title":"Sicherheit"{number_field(numbers, "safety")}},
+     \{"type":"section","id":"laser","title":"Laser","when":\{"all_of":["laser"]}{number_field(numbers, "laser")}},
+     \{"type":"include","module":"care"{number_field(numbers, "include")}},
+     \{"type":"section","id":"waste","title":"Entsorgung"{number_field(numbers, "waste")}}]
+    """
+}
+
+fn give_numbers(editor: TestClient, numbers: Numbers) {
+  expect write_module(editor, "care", "text", care_blocks(numbers)).status() == 200
+  expect write_module(editor, "book", "text", book_blocks(numbers)).status() == 200
+}
+
+// The manual "service" is the text "book", which includes "care", for "lx" and "plain". Only "lx"
+// has a laser. No section has a number, and the German and the French are released, as 1 to 4.
+// Returns the editor.
+fn set_up_book() -> TestClient {
+  eva = add_account("eva", "editor")
+  for (path, body) in [
+    ("/options/laser", `{"description":"Laserkopf"}`),
+    ("/machines/lx", `{"options":["laser"]}`),
+    ("/machines/plain", `{"options":[]}`),
+    ("/manuals/service", `{"root":"book","machines":["lx","plain"],"languages":["de","fr"]}`),
+  ] {
+    expect eva.put(path, body).status() < 300
+  }
+
+  give_numbers(eva, [])
+  for (module, french) in [
+    ("care", `{"care":"Entretien","filter":"Filtre","lens":"Lentille","oil":"Huile"}`),
+    (
+      "book",
+      `{"p":"Voir [[care]] et [[oil]].","safety":"Sécurité","laser":"Laser","waste":"Rebut"}`,
+    ),
+  ] {
+    expect translate(eva, module, "fr", french).status() == 204
+  }
+
+  expect entries(release_service(eva), "released").size == 4
+  eva
+}
+
+fn book_standings(reader: TestClient) -> List<Standing> {
+  listed = reader.get("/manuals/service/editions").json_at("items")
+  json.decode<List<Report>>(listed).map(it => it.standing)
+}
+
+test "a number is refused unless it's a section's, and a whole number from 0 to 999" {
+  with_server(() => {
+    eva = set_up_book()
+    for number in ["-1", "1000", "2.5", `"7"`, "null", "true", "[7]"] {
+      expect write_module(eva, "care", "text", care_blocks([("care", number)])).status() == 400
+      expect write_module(eva, "care", "text", care_blocks([("oil", number)])).status() == 400
+    }
+
+    for id in ["p", "include"] {
+      expect write_module(eva, "book", "text", book_blocks([(id, "7")])).status() == 400
+    }
+
+    expect eva.get("/modules").json_at("items")
+      == `[{"name":"book","revision":1},{"name":"care","revision":1}]`
+
+    nulls = `[{"type":"section","id":"s","title":"T","label":null,"when":null}]`
+    expect write_module(eva, "other", "text", nulls).status() == 200
+  })
+}
+
+test "a number reads back as it was saved, and removing it leaves the editions unchanged" {
+  with_server(() => {
+    eva = set_up_book()
+    for number in ["0", "999", "7"] {
+      give_numbers(eva, [("care", number)])
+      shown = eva.get("/modules/care")
+      expect shown.json_at("blocks.0.number") == number
+      expect shown.json_at("blocks.0.blocks.0")
+        == `{"type":"section","id":"filter","title":"Filter","blocks":[]}`
+    }
+
+    give_numbers(eva, [])
+    expect not eva.get("/modules/care").contains("number")
+    expect book_standings(eva) == List.filled(4, Standing.unchanged)
   })
 }
 

@@ -32,9 +32,13 @@ pub data Section {
   id: Name,
   title: Prose,
   label: Name? = none,
+  number: OwnNumber?? = none,  // It's `??` only to tell a null from a number that's left out.
   when: Condition? = none,
   blocks: List<Block> = [],
-}
+} where number is not some(none), "can't have null as its number"
+
+// The last part of a section's printed number, if its editor has chosen one.
+pub type OwnNumber = Int where 0 <= it <= 999
 
 pub data Include { module: Name, when: Condition? = none }
 
