@@ -1805,6 +1805,108 @@ test "a number reads back as it was saved, and removing it leaves the editions u
   })
 }
 
+// `lines` are the edition's, with a comma between them.
+fn expect_book(reader: TestClient, edition: Str, lines: Str) {
+  expect_ready(reader, edition, lines.split_text(", ").list())
+}
+
+test "a chapter has its number on every machine, and the next counts on from it" {
+  with_server(() => {
+    eva = set_up_book()
+    give_numbers(eva, [("care", "7")])
+    expect_book(
+      eva,
+      "lx/de",
+      "Siehe 7 und 7.3., 1 Sicherheit, 2 Laser, 7 Wartung, 7.1 Filter, 7.2 Linse, 7.3 Öl, 8 Entsorgung",
+    )
+    expect_book(
+      eva,
+      "plain/de",
+      "Siehe 7 und 7.2., 1 Sicherheit, 7 Wartung, 7.1 Filter, 7.2 Öl, 8 Entsorgung",
+    )
+
+    give_numbers(eva, [("safety", "0"), ("care", "999")])
+    expect_book(
+      eva,
+      "lx/de",
+      "Siehe 999 und 999.3., 0 Sicherheit, 1 Laser, 999 Wartung, 999.1 Filter, 999.2 Linse, 999.3 Öl, 1000 Entsorgung",
+    )
+  })
+}
+
+test "numbers are the same in French, outdate nothing, and leave the releases as they were" {
+  with_server(() => {
+    eva = set_up_book()
+    released = List.filled_by(4, at => eva.get("/releases/{at + 1}/text").body)
+    give_numbers(eva, [("care", "7"), ("oil", "5")])
+    expect_book(
+      eva,
+      "lx/de",
+      "Siehe 7 und 7.5., 1 Sicherheit, 2 Laser, 7 Wartung, 7.1 Filter, 7.2 Linse, 7.5 Öl, 8 Entsorgung",
+    )
+    expect_book(
+      eva,
+      "plain/de",
+      "Siehe 7 und 7.5., 1 Sicherheit, 7 Wartung, 7.1 Filter, 7.5 Öl, 8 Entsorgung",
+    )
+    expect_book(
+      eva,
+      "lx/fr",
+      "Voir 7 et 7.5., 1 Sécurité, 2 Laser, 7 Entretien, 7.1 Filtre, 7.2 Lentille, 7.5 Huile, 8 Rebut",
+    )
+    expect_book(
+      eva,
+      "plain/fr",
+      "Voir 7 et 7.5., 1 Sécurité, 7 Entretien, 7.1 Filtre, 7.5 Huile, 8 Rebut",
+    )
+
+    expect eva.get("/translation-jobs/fr").json_at("jobs") == "[]"
+    expect book_standings(eva) == List.filled(4, Standing.behind)
+    for at, text in released { expect eva.get("/releases/{at + 1}/text").body == text }
+  })
+}
+
+test "a number that an edition doesn't show leaves it unchanged" {
+  with_server(() => {
+    eva = set_up_book()
+    give_numbers(eva, [("laser", "4")])
+    expect_book(
+      eva,
+      "lx/de",
+      "Siehe 5 und 5.3., 1 Sicherheit, 4 Laser, 5 Wartung, 5.1 Filter, 5.2 Linse, 5.3 Öl, 6 Entsorgung",
+    )
+    expect book_standings(eva) == [:behind, :behind, :unchanged, :unchanged]
+  })
+}
+
+test "a number is only the last part, where its section is inside another" {
+  with_server(() => {
+    eva = set_up_book()
+    give_numbers(eva, [("care", "7")])
+    annex = json.encode_deep([samples.section("annex", "Anhang", [samples.include("care")])])
+    expect write_module(eva, "annex", "text", annex).status() == 200
+    manual = `{"root":"annex","machines":["plain"],"languages":["de"]}`
+    expect eva.put("/manuals/annex", manual).status() == 200
+    expect eva.get("/manuals/annex/editions/plain/de").text_at("text")
+      == "1 Anhang\n\n1.7 Wartung\n\n1.7.1 Filter\n\n1.7.2 Öl\n"
+  })
+}
+
+test "a number in a warning isn't a change to it, and doesn't outdate its translation" {
+  with_server(() => {
+    eva = set_up_book()
+    expect write_module(eva, "care", "warning", care_blocks([])).status() == 200
+    expect entries(release_service(eva), "released").size == 4
+
+    for numbers in [[("care", "7")], [("care", "5")], [("oil", "9")]] {
+      expect write_module(eva, "care", "warning", care_blocks(numbers)).status() == 200
+      expect book_standings(eva) == List.filled(4, Standing.behind) and has_no_reissues(eva)
+      expect eva.get("/modules/care/translations/fr").text_at("state") == "current"
+      expect entries(release_service(eva), "released").size == 4
+    }
+  })
+}
+
 // ## What's loaded from the database
 // The proofs start from a catalog, and can't see which rows a statement reads. So this keeps a
 // whole catalog for each language in memory, and expects the server's answers to be that catalog's.

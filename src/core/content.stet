@@ -40,6 +40,8 @@ pub data Section {
 // The last part of a section's printed number, if its editor has chosen one.
 pub type OwnNumber = Int where 0 <= it <= 999
 
+pub fn Section.own_number(self) -> OwnNumber? { try @number }
+
 pub data Include { module: Name, when: Condition? = none }
 
 // The machine must have all of `all_of`, none of `none_of`, and one of `any_of` if that lists some.

@@ -10,6 +10,7 @@ pub spec data Occurrence {
   is_warning: Bool,
   depth: Int?,  // How many sections are around a title. It's none for a paragraph.
   label: Str?,
+  own_number: Int?,
 }
 
 // Where a block is. `path` has the modules around it, from the manual's root inward, and `depth`
@@ -58,6 +59,7 @@ pub spec fn shown_by(block: Block, module: Str, context: Context, levels: Int) -
           is_warning,
           depth: none,
           label: none,
+          own_number: none,
         },
       ]
     }
@@ -70,6 +72,7 @@ pub spec fn shown_by(block: Block, module: Str, context: Context, levels: Int) -
           is_warning,
           depth: context.depth,
           label: section.label,
+          own_number: section.number else none,
         },
       ]
         + section.blocks.flat_map(

@@ -1,14 +1,15 @@
-// Defines, for claims, the number that each section has to have, and shows that no two are the
+// Defines, for claims, the number that each section has to have, and shows when no two are the
 // same.
 import ./outline { Line }
 
 // The parts of the latest section's number, such as [2, 1] for 2.1. Each section keeps the parts of
-// those around it, and adds one to the part at its own depth.
+// those around it. The part at its own depth is its own number, or else one more than it was.
 pub spec fn counters(lines: [Line]) -> [Int] {
   last = lines.last() else return []
   before = counters(lines[..lines.size - 1])
   heading = last.heading else return before
-  before[..min(heading.depth, before.size)] + [(before.get(heading.depth) else 0) + 1]
+  part = heading.own_number else ((before.get(heading.depth) else 0) + 1)
+  before[..min(heading.depth, before.size)] + [part]
 }
 
 // Each part with a dot after it, as in "2.1.".
@@ -18,6 +19,19 @@ pub spec fn is_numbered(lines: [Line]) -> Bool {
   every at, line in lines {
     if line.heading is some(heading) { heading.number + "." == dotted(counters(lines[..at + 1])) }
   }
+}
+
+// Each own number is higher than that of the section before it under the same parent.
+pub spec fn counts_upward(lines: [Line]) -> Bool {
+  every at, line in lines {
+    if line.heading is some(heading) and heading.own_number is some(own) {
+      is_higher(own, counters(lines[..at]), heading.depth)
+    }
+  }
+}
+
+spec fn is_higher(part: Int, parts: [Int], depth: Int) -> Bool {
+  if parts.get(depth) is some(before) { part > before } else { true }
 }
 
 pub spec fn has_distinct_numbers(lines: [Line]) -> Bool {
@@ -31,7 +45,7 @@ pub spec fn has_distinct_numbers(lines: [Line]) -> Bool {
 }
 
 pub proof fn numbers_are_distinct(lines: [Line]) {
-  require is_numbered(lines)
+  require is_numbered(lines), counts_upward(lines)
   claim has_distinct_numbers(lines)
 
   prove every later in 0..lines.size {
@@ -64,15 +78,15 @@ proof fn order_is_transitive(first: [Int], second: [Int], third: [Int]) {
   }
 }
 
-proof fn next_comes_later(parts: [Int], depth: Int) {
-  require depth >= 0
-  claim comes_before(parts, parts[..min(depth, parts.size)] + [(parts.get(depth) else 0) + 1])
+proof fn next_comes_later(parts: [Int], depth: Int, part: Int) {
+  require depth >= 0, is_higher(part, parts, depth)
+  claim comes_before(parts, parts[..min(depth, parts.size)] + [part])
 
-  if depth > 0 and parts.size > 0 { next_comes_later(parts[1..], depth - 1) }
+  if depth > 0 and parts.size > 0 { next_comes_later(parts[1..], depth - 1, part) }
 }
 
 proof fn counters_rise(lines: [Line], start: Int) {
-  require 0 <= start <= lines.size
+  require 0 <= start <= lines.size, counts_upward(lines)
   claim counters(lines[..start]) == counters(lines)
     or comes_before(counters(lines[..start]), counters(lines))
   claim if start < lines.size and lines[lines.size - 1].heading is not none {
@@ -83,7 +97,8 @@ proof fn counters_rise(lines: [Line], start: Int) {
     earlier = lines[..lines.size - 1]
     counters_rise(earlier, start)
     if lines[lines.size - 1].heading is some(heading) {
-      next_comes_later(counters(earlier), heading.depth)
+      part = heading.own_number else ((counters(earlier).get(heading.depth) else 0) + 1)
+      next_comes_later(counters(earlier), heading.depth, part)
       order_is_transitive(counters(lines[..start]), counters(earlier), counters(lines))
     }
   }

@@ -1,6 +1,6 @@
 // Expands a manual for one machine. The outline is the same for every language, so no translation
 // can add, drop or renumber anything.
-import ./content { Block, Content }
+import ./content { Block, Content, OwnNumber }
 import ./coverage { Context, Occurrence, shown_by_all }
 import ./names { Name }
 import ./numbering { counters, dotted, is_numbered }
@@ -22,8 +22,8 @@ pub data Line {
   heading: Heading?,  // It's none for a paragraph.
 }
 
-// `depth` is how many sections are around this one.
-pub data Heading { number: Text, depth: Size, label: Str? }
+// `depth` is how many sections are around this one. `number` is the whole number as it's printed.
+pub data Heading { number: Text, depth: Size, label: Str?, own_number: OwnNumber? }
 
 pub fn Line.label(self) -> Str? { (try @heading).label }
 
@@ -43,6 +43,7 @@ pub spec fn shown_in(lines: [Line]) -> [Occurrence] {
     is_warning: line.is_warning,
     depth: line.heading?.depth,
     label: line.heading?.label,
+    own_number: line.heading?.own_number,
   })
 }
 
@@ -57,9 +58,12 @@ pub fn expand(modules: Map<Name, Content>, root: Str, options: Set<Name>) -> Out
       and result.obstacles.is_empty() == coverage.is_whole(root, top, max_levels)
   }
 
-  // Sections are numbered in order with no gaps, and no two have the same number.
+  // A section that has no number of its own counts on from the one before it. No two have the same
+  // number, unless an own number makes the count go back.
   claim is_numbered(result.lines)
-  claim numbering.has_distinct_numbers(result.lines) by {
+  claim if numbering.counts_upward(result.lines) {
+    numbering.has_distinct_numbers(result.lines)
+  } by {
     numbering.numbers_are_distinct(result.lines)
   }
 
@@ -109,7 +113,8 @@ spec fn Walk.has_added(self, start: Walk, place: Place, passages: [Occurrence]) 
     and counters(@lines)[..place.depth] == counters(start.lines)[..place.depth]
 }
 
-// `sections` counts the sections so far at this level, which an included module's continue.
+// `sections` is the last part of the latest number at this level, or 0 if there's none yet. An
+// included module's sections count on from it.
 fn Walk.include(edit self, name: Str, place: Place, edit sections: Int) {
   from name
   decreases (max(max_levels + 1 - place.level, 0), 0)
@@ -194,7 +199,8 @@ fn Walk.add_blocks(edit self, module: Str, blocks: [Block], place: Place, edit s
         })
       }
       :section(section) => {
-        sections += 1
+        own_number = section.own_number()
+        sections = own_number else (sections + 1)
         number = "{place.number_prefix}{sections}"
         inside = Place {
           number_prefix: "{number}.",
@@ -203,7 +209,7 @@ fn Walk.add_blocks(edit self, module: Str, blocks: [Block], place: Place, edit s
           level: place.level + 1,
         }
 
-        heading = Heading { number, depth: place.depth, label: section.label }
+        heading = Heading { number, depth: place.depth, label: section.label, own_number }
         @add_line(Line { module, id: section.id, german: section.title, is_warning, heading })
 
         var subsections = 0

@@ -1,4 +1,4 @@
-import ./samples { include, only_with, paragraph, section, text, warning }
+import ./samples { include, numbered, only_with, paragraph, section, text, warning }
 
 type Modules = Map<Name, Content>
 
@@ -31,6 +31,24 @@ test "the eleventh section's first subsection isn't the first section's eleventh
   inner = List.filled_by(11, at => section("s{at}", "U"))
   lines = summary(Map.of_pairs([("root", text(eleven)), ("inner", text(inner))]), [])
   expect lines[10..13] == ["1.10 U", "1.11 U", "2 T"] and lines[120..122] == ["11 T", "11.1 U"]
+}
+
+test "sections stay in their order, and count on from an own number under the same parent" {
+  modules: Modules = Map.of_pairs([
+    (
+      "root",
+      text([
+        numbered(7, "a", "A", [section("b", "B"), include("part"), section("c", "C")]),
+        section("d", "D", [section("e", "E")]),
+        include("part"),
+        section("f", "F"),
+      ]),
+    ),
+    ("part", text([numbered(0, "p", "Teil", [numbered(999, "q", "Q"), section("r", "R")])])),
+  ])
+
+  expect summary(modules, []).join(", ")
+    == "7 A, 7.1 B, 7.0 Teil, 7.0.999 Q, 7.0.1000 R, 7.1 C, 8 D, 8.1 E, 0 Teil, 0.999 Q, 0.1000 R, 1 F"
 }
 
 test "ordinary text is a warning where a warning includes it, and only there" {

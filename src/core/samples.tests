@@ -1,5 +1,5 @@
 // Short ways for tests to write modules.
-import ./content { Block, Condition, Content, Include, Paragraph, Section }
+import ./content { Block, Condition, Content, Include, OwnNumber, Paragraph, Section }
 import ./names { Name }
 import ./prose { Prose }
 
@@ -18,6 +18,10 @@ pub fn section(
   when: Condition? = none,
 ) -> Block {
   :section(Section { id, title, label: id, when, blocks })
+}
+
+pub fn numbered(number: OwnNumber, id: Name, title: Prose, take blocks: List<Block> = []) -> Block {
+  :section(Section { id, title, label: id, number: some(some(number)), blocks })
 }
 
 pub fn include(module: Name, when: Condition? = none) -> Block {
