@@ -1907,6 +1907,31 @@ test "a number in a warning isn't a change to it, and doesn't outdate its transl
   })
 }
 
+test "a reference to a number that two sections have blocks just the machines that show both" {
+  with_server(() => {
+    eva = set_up_book()
+    give_numbers(eva, [("care", "2")])
+    obstacles = `[{"type":"ambiguous_reference","module":"book","passage":"p","label":"care","number":"2","found_in":["book","care"]}]`
+    for language in ["de", "fr"] {
+      expect eva.get("/manuals/service/editions/lx/{language}").json_at("obstacles") == obstacles
+      refused = release(eva, "lx", language)
+      expect refused.status() == 409 and refused.json_at("obstacles") == obstacles
+    }
+
+    expect release_service(eva).status() == 409 and release_count(eva) == 4
+    expect book_standings(eva) == [:behind, :behind, :unchanged, :unchanged]
+    expect eva.get("/translation-jobs/fr").json_at("jobs") == "[]"
+
+    // Nothing refers to either chapter 1.
+    give_numbers(eva, [("waste", "1")])
+    expect_book(
+      eva,
+      "plain/de",
+      "Siehe 2 und 2.2., 1 Sicherheit, 2 Wartung, 2.1 Filter, 2.2 Öl, 1 Entsorgung",
+    )
+  })
+}
+
 // ## What's loaded from the database
 // The proofs start from a catalog, and can't see which rows a statement reads. So this keeps a
 // whole catalog for each language in memory, and expects the server's answers to be that catalog's.

@@ -2,7 +2,7 @@
 import ./obstacles { Obstacle, Reference, Untranslated }
 import ./outline { Line, Outline }
 import ./prose { Span }
-import ./targets { Targets, number_with, sections_with }
+import ./targets { Targets, leads_to_one, number_with }
 import ./wording { Wording, Words }
 
 const max_text_bytes = 16_000_000
@@ -13,10 +13,10 @@ pub type Verdict = ready(Releasable) | blocked(List<Obstacle>)
 // printed although they're outdated.
 pub type Releasable { pub readonly text: Text, pub readonly outdated: List<Text> }
 
-// Each reference in `words` has exactly one section among `lines`.
+// Each reference in `words` leads to exactly one section among `lines`.
 pub spec fn resolves(words: Str, lines: [Line]) -> Bool {
   every span in prose.spans(words) {
-    if span is :reference(label) { sections_with(label, lines) == 1 }
+    if span is :reference(label) { leads_to_one(label, lines) }
   }
 }
 
@@ -157,7 +157,7 @@ fn print_line(line: Line, words: Str, targets: Targets, edit obstacles: Set<Obst
   for span in prose.spans(words) {
     match span {
       :words(plain) => printed.add(plain)
-      :reference(label) => match targets.number_of(label) {
+      :reference(label) => match targets.resolve(label) {
         some(number) => printed.add(number)
         none => obstacles.add(unresolved(line, label, targets))
       }
@@ -168,7 +168,13 @@ fn print_line(line: Line, words: Str, targets: Targets, edit obstacles: Set<Obst
 }
 
 fn unresolved(line: Line, label: Str, targets: Targets) -> Obstacle {
-  found_in = targets.modules_with(label)
-  reference = Reference { module: line.module, passage: line.id, label, found_in }
+  number = targets.number_of(label)
+  found_in = if number is some(printed) {
+    targets.modules_numbered(printed)
+  } else {
+    targets.modules_with(label)
+  }
+
+  reference = Reference { module: line.module, passage: line.id, label, number, found_in }
   if found_in.is_empty() { :broken_reference(reference) } else { :ambiguous_reference(reference) }
 }

@@ -1,8 +1,8 @@
-import ./content { Content }
+import ./content { Block, Content }
 import ./names { Name }
 import ./obstacles { Gap }
 import ./prose { Prose }
-import ./samples { include, only_with, paragraph, section, text, warning }
+import ./samples { include, numbered, only_with, paragraph, section, text, warning }
 import ./translation { Translation }
 
 fn library() -> Map<Name, Content> {
@@ -59,6 +59,36 @@ test "a section may be included twice if nothing refers to it" {
   var modules = library()
   modules["root"] = text([include("oil-change"), include("oil-change")])
   expect edition(modules, []) is :ready(_)
+}
+
+// The German edition, if its root has those words, those sections and then the oil change.
+fn after_sections(words: Prose, sections: List<Block>) -> Verdict {
+  var modules = library()
+  modules["root"] = text([paragraph("intro", words)] + sections + [include("oil-change")])
+  edition(modules, [])
+}
+
+fn shares_number(label: Str, number: Str, found_in: List<Text>) -> Verdict {
+  reference = Reference { module: "root", passage: "intro", label, number, found_in }
+  :blocked([:ambiguous_reference(reference)])
+}
+
+test "a reference is ambiguous if another section has its number, whichever of them chose it" {
+  sections: List<Block> = [numbered(7, "a", "A"), numbered(6, "b", "B")]
+  expect after_sections("[[a]]", sections) == shares_number("a", "7", ["root", "oil-change"])
+  expect after_sections("[[oil]]", sections) == shares_number("oil", "7", ["root", "oil-change"])
+  expect after_sections("[[b]]", sections).text() == "6\n\n7 A\n\n6 B\n\n7 Ölwechsel\n\n⚠ Heiß!\n"
+}
+
+test "a reference to a subsection is only ambiguous if its whole number is shared" {
+  sections: List<Block> = [
+    section("a", "A", [section("a1", "A"), section("a2", "A")]),
+    numbered(1, "b", "B", [section("b1", "B")]),
+  ]
+
+  expect after_sections("[[b1]]", sections) == shares_number("b1", "1.1", ["root", "root"])
+  expect after_sections("[[a2]] [[oil]]", sections).text() is some(printed)
+    and printed.starts_with("1.2 2\n")
 }
 
 test "an edition with a missing module is blocked" {

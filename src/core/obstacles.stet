@@ -14,8 +14,15 @@ pub Obstacle is Json { tag = :member("type") }
 // `included_by` is none for the module that a manual starts from.
 pub data Inclusion { module: Text, included_by: Text? }
 
-// `found_in` has the modules of the first few sections with that label.
-pub data Reference { module: Text, passage: Text, label: Text, found_in: List<Text> }
+// `found_in` has the modules of the first few sections with that label. If just one has it, and
+// others have its number, `number` is that, and `found_in` is about the sections with that number.
+pub data Reference {
+  module: Text,
+  passage: Text,
+  label: Text,
+  number: Text? = none,
+  found_in: List<Text>,
+}
 
 pub data Untranslated { module: Text, reason: Gap }
 

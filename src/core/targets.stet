@@ -10,11 +10,30 @@ pub spec fn number_with(label: Str, lines: [Line]) -> Str? {
   lines.first_where(line => line.heading?.label == label)?.heading?.number
 }
 
-// For each label, the positions of the lines that have it.
-pub type Targets { pub readonly lines: [Line], positions: Map<Text, List<Size>> }
-  claim indexes(@positions, @lines)
+pub spec fn sections_numbered(number: Str, lines: [Line]) -> Int {
+  lines.count(line => line.heading is some(heading) and heading.number == number)
+}
 
-spec fn indexes(positions: Map<Text, List<Size>>, lines: [Line]) -> Bool {
+// A reader only sees the number, so no other section may have that, any more than the label.
+pub spec fn leads_to_one(label: Str, lines: [Line]) -> Bool {
+  sections_with(label, lines) == 1
+    and number_with(label, lines) is some(number)
+    and sections_numbered(number, lines) == 1
+}
+
+// For each label or number, the positions of the lines that have it.
+type Positions = Map<Text, List<Size>>
+
+pub type Targets { pub readonly lines: [Line], by_label: Positions, by_number: Positions }
+  claim indexes_labels(@by_label, @lines) and indexes_numbers(@by_number, @lines)
+
+spec fn indexes_numbers(positions: Positions, lines: [Line]) -> Bool {
+  every number: Text {
+    (positions.get(number)?.size else 0) == sections_numbered(number, lines)
+  }
+}
+
+spec fn indexes_labels(positions: Positions, lines: [Line]) -> Bool {
   (every label: Text {
     (positions.get(label)?.size else 0) == sections_with(label, lines)
   })
@@ -26,14 +45,25 @@ spec fn indexes(positions: Map<Text, List<Size>>, lines: [Line]) -> Bool {
 pub fn Targets.new(lines: [Line]) -> Targets {
   claim result.lines == lines
 
-  var positions = Map<Text, List<Size>>()
+  var by_label = Positions(), by_number = Positions()
   for at, line in lines {
-    invariant indexes(positions, lines[..at])
+    invariant indexes_labels(by_label, lines[..at])
+    invariant indexes_numbers(by_number, lines[..at])
 
-    if line.label() is some(label) { positions.get_or_insert(label, []).push(at) }
+    if line.label() is some(label) { by_label.get_or_insert(label, []).push(at) }
+    if line.heading is some(heading) { by_number.get_or_insert(heading.number, []).push(at) }
   }
 
-  Targets { lines, positions }
+  Targets { lines, by_label, by_number }
+}
+
+// Returns what a reference prints, or none unless that leads to exactly one section.
+pub fn Targets.resolve(self, label: Str) -> Str? {
+  claim (result is not none) == leads_to_one(label, @lines)
+  claim result is none or result == number_with(label, @lines)
+
+  number = try @number_of(label)
+  if @by_number.get(number)?.size == 1 { number } else { none }
 }
 
 // Returns the section's number, or none unless exactly one section has the label.
@@ -46,13 +76,21 @@ pub fn Targets.number_of(self, label: Str) -> Str? {
     }
   }
 
-  [at] = try @positions.get(label) else return none
+  [at] = try @by_label.get(label) else return none
   heading = @lines[at].heading else panic("only a heading has a label")
   heading.number
 }
 
 // Returns the modules of the first few sections that have the label.
 pub fn Targets.modules_with(self, label: Str) -> List<Text> {
-  positions = @positions.get(label) else return []
+  @modules_at(@by_label.get(label) else return [])
+}
+
+// Returns the modules of the first few sections that have the number.
+pub fn Targets.modules_numbered(self, number: Str) -> List<Text> {
+  @modules_at(@by_number.get(number) else return [])
+}
+
+fn Targets.modules_at(self, positions: [Size]) -> List<Text> {
   positions.first_items(5).map(at => copy @lines[at].module)
 }
