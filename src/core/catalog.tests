@@ -2,7 +2,7 @@
 // histories of edits and translations. The model shares only the types of its inputs with the code.
 import random { Rng }
 import sha256
-import ./content { Block, Condition, Include, Paragraph, Section }
+import ./content { Block, Condition, Include, OwnNumber, Paragraph, Section }
 import ./draft
 import ./jobs
 import ./obstacles { Obstacle }
@@ -20,7 +20,15 @@ const labels: List<Name> = ["x", "y"]
 data Sight { passages: List<(Text, Text)> = [], kinds: List<content.Kind> = [] }
 type Seen = Map<Name, Sight>  // By module.
 
-data Shown { module: Text, id: Text, german: Text, in_warning: Bool, depth: Int?, label: Text? }
+data Shown {
+  module: Text,
+  id: Text,
+  german: Text,
+  in_warning: Bool,
+  depth: Int?,
+  label: Text?,
+  number: Int? = none,
+}
 
 fn all_passages(blocks: [Block]) -> List<(Text, Text)> {
   var found = List<(Text, Text)>()
@@ -67,7 +75,16 @@ fn Expansion.visit(
         })
       }
       :section(s) if applies(s.when, options) => {
-        @shown.push(Shown { module, id: s.id, german: s.title, in_warning, depth, label: s.label })
+        @shown.push(Shown {
+          module,
+          id: s.id,
+          german: s.title,
+          in_warning,
+          depth,
+          label: s.label,
+          number: s.number else none,
+        })
+
         @visit(catalog, plan, path, s.blocks, depth + 1)
       }
       :include(i) if applies(i.when, options) => {
@@ -84,16 +101,34 @@ fn Expansion.visit(
   }
 }
 
-// Counts back, at each depth, over the sections since the last one that's further out.
+// Counts back, at each depth, over the sections since the last one that's further out, as far as
+// one that has a number of its own.
 fn number_at(shown: [Shown], at: Size) -> Text {
-  depths = shown[..at + 1].filter_map(line => line.depth)
+  titles = shown[..at + 1].filter(line => line.depth is not none)
+  depths = titles.filter_map(line => line.depth)
   var parts = List<Text>()
   for depth in 0..=depths[depths.size - 1] {
     since = (depths.find_last_where(other => other < depth) else -1) + 1
-    parts.push("{depths[since..].count(other => other == depth)}")
+    siblings = titles[since..].filter(line => line.depth == depth)
+    parts.push(match siblings.find_last_where(line => line.number is not none) {
+      some(last) => "{(siblings[last].number else panic("it has one")) + siblings[last + 1..].size}"
+      none => "{siblings.size}"
+    })
   }
 
   parts.join(".")
+}
+
+fn is_number_shared(shown: [Shown], target: Size) -> Bool {
+  for at, other in shown {
+    if at != target
+        and other.depth is not none
+        and number_at(shown, at) == number_at(shown, target) {
+      return true
+    }
+  }
+
+  false
 }
 
 fn in_french(german: Str) -> Prose { "fr({german})" }
@@ -136,6 +171,9 @@ fn model_edition(catalog: Catalog, seen: Seen, plan: Plan) -> Expected {
         problems.add("reference {line.module} {line.id} {label}")
       } else if shown.find_where(other => other.label == label) is some(target) {
         words = words.replace("[[{label}]]", number_at(shown, target))
+        if is_number_shared(shown, target) {
+          problems.add("reference {line.module} {line.id} {label}")
+        }
       }
     }
 
@@ -179,8 +217,9 @@ fn random_blocks(edit rng: Rng, module: Int, id_prefix: Str) -> List<Block> {
     kind = rng.below(3)
     if kind == 0 and id_prefix.size < 3 {
       label = if rng.below(2) == 0 { some(pick(edit rng, labels)) } else { none }
+      number: OwnNumber?? = if rng.below(4) == 0 { some(some(rng.below(4))) } else { none }
       inner = random_blocks(edit rng, module, id)
-      blocks.push(:section(Section { id, title: words, label, when, blocks: inner }))
+      blocks.push(:section(Section { id, title: words, label, number, when, blocks: inner }))
     } else if kind == 1 and module < 4 {
       // Most includes lead onward. The others can make a cycle, or name m5, which is missing.
       target = if rng.below(16) == 0 { rng.below(6) } else { module + 1 + rng.below(4 - module) }
@@ -295,11 +334,13 @@ test "editions and jobs agree with the model, over histories that reach every ou
   expect ready.count(it => it.text.contains("⚠")) >= 100
   expect ready.count(it => not it.outdated.is_empty()) >= 100
   expect ready.count(it => it.text.contains(" 1.1)")) >= 10  // A reference to a subsection.
+  expect ready.count(it => it.text.contains(" 0)")) >= 10  // One to a section with its own number.
 
   found = verdicts.flat_map(verdict => if verdict is :blocked(all) { copy all } else { [] })
   expect found.any(it => it is :missing_module(_)) and found.any(it => it is :include_cycle(_))
   expect found.any(it => it is :broken_reference(_))
     and found.any(it => it is :ambiguous_reference(_))
+  expect found.count(it => it is :ambiguous_reference(to) and to.number is not none) >= 10
   for reason in obstacles.Gap.all {
     expect found.any(it => it is :needs_translation(needed) and needed.reason == reason)
   }
