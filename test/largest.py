@@ -112,6 +112,36 @@ def largest_editions():
     assert call("GET", "/manuals/huge/editions/machine-0/de")["obstacles"] == [{"type": "too_large"}]
 
 
+def largest_numbers():
+    """Nearly 200,000 sections with their own numbers, which all differ. Then 49 share each."""
+    def section(id, number, blocks, title="Titel", **more):
+        return {"type": "section", "id": id, "title": title, "number": number, "blocks": blocks, **more}
+
+    def write_root(numbers, base):
+        chapters = [section(f"s{i}", number, [include("deep")]) for i, number in enumerate(numbers)]
+        write("numbered", chapters + [section("top", 500, [], label="top")], base=base)
+
+    write("thousand", [section(f"s{i}", 999 - i, [], "Siehe [[top]]") for i in range(1000)])
+    blocks = [section(f"s{i}", i, [include("thousand")]) for i in range(4)]
+    for level in range(14):
+        blocks = [section(f"level-{level}", 999, blocks)]
+    write("deep", blocks)
+    publish("numbered", ["machine-0"], ["de"])
+
+    for base, numbers in enumerate([range(49), [48] * 49]):
+        write_root(numbers, base)
+        text = release("numbered", "machine-0", "de")
+        assert text.endswith(f"\n\n48{'.999' * 14}.3.0 Siehe 500\n\n500 Titel\n")
+
+    # Every one of the references is now ambiguous.
+    write_root([500] * 49, base=2)
+    assert call("GET", "/manuals/numbered/editions/machine-0/de")["obstacles"] == [
+        {"type": "ambiguous_reference", "module": "thousand", "passage": f"s{i}", "label": "top",
+         "number": "500", "found_in": ["numbered"] * 5}
+        for i in range(1000)
+    ]
+
+
 def largest_moves():
     """Nearly 200,000 different passages, which are all reordered, and then all renumbered."""
     parts = [f"part-{i}" for i in range(49)]
@@ -224,6 +254,7 @@ if __name__ == "__main__":
     with running_server():
         large_catalog()
         largest_editions()
+        largest_numbers()
         largest_moves()
         largest_strict()
         longest_outdated()
