@@ -25,8 +25,6 @@ pub data Line {
 // `depth` is how many sections are around this one. `number` is the whole number as it's printed.
 pub data Heading { number: Text, depth: Size, label: Str?, own_number: OwnNumber? }
 
-pub fn Line.label(self) -> Str? { (try @heading).label }
-
 pub data Outline { lines: List<Line>, obstacles: List<Obstacle> }
 
 pub spec fn marks_warnings(lines: [Line], modules: Map<Name, Content>) -> Bool {

@@ -26,10 +26,16 @@ type Positions = Map<Text, List<Size>>
 
 pub type Targets { pub readonly lines: [Line], by_label: Positions, by_number: Positions }
   claim indexes_labels(@by_label, @lines) and indexes_numbers(@by_number, @lines)
+  claim has_labeled_numbers(@by_number, @lines)
 
 spec fn indexes_numbers(positions: Positions, lines: [Line]) -> Bool {
-  every number: Text {
-    (positions.get(number)?.size else 0) == sections_numbered(number, lines)
+  every number, found in positions { found.size == sections_numbered(number, lines) }
+}
+
+// Only these can be referred to. Indexing every number would slow the largest editions by a third.
+spec fn has_labeled_numbers(positions: Positions, lines: [Line]) -> Bool {
+  every line in lines {
+    if line.heading is some(heading) and heading.label is not none { positions.has(heading.number) }
   }
 }
 
@@ -48,10 +54,19 @@ pub fn Targets.new(lines: [Line]) -> Targets {
   var by_label = Positions(), by_number = Positions()
   for at, line in lines {
     invariant indexes_labels(by_label, lines[..at])
-    invariant indexes_numbers(by_number, lines[..at])
+    invariant indexes_numbers(by_number, []) and has_labeled_numbers(by_number, lines[..at])
 
-    if line.label() is some(label) { by_label.get_or_insert(label, []).push(at) }
-    if line.heading is some(heading) { by_number.get_or_insert(heading.number, []).push(at) }
+    heading = line.heading else continue
+    label = heading.label else continue
+    by_label.get_or_insert(label, []).push(at)
+    by_number[heading.number] = []
+  }
+
+  for at, line in lines {
+    invariant indexes_numbers(by_number, lines[..at]) and has_labeled_numbers(by_number, lines)
+
+    heading = line.heading else continue
+    if edit by_number.get(heading.number) is some(found) { found.push(at) }
   }
 
   Targets { lines, by_label, by_number }
@@ -86,7 +101,7 @@ pub fn Targets.modules_with(self, label: Str) -> List<Text> {
   @modules_at(@by_label.get(label) else return [])
 }
 
-// Returns the modules of the first few sections that have the number.
+// Returns the modules of the first few sections that have a labeled section's number.
 pub fn Targets.modules_numbered(self, number: Str) -> List<Text> {
   @modules_at(@by_number.get(number) else return [])
 }
