@@ -5,8 +5,10 @@ import ./content { Content, Passage, have_distinct_ids }
 import ./coverage { Context, Occurrence }
 import ./edition { Verdict }
 import ./names { Name }
+import ./numbering
 import ./outline { Line, Outline }
 import ./prose
+import ./targets
 import ./translation { Translation }
 import ./wording { Wording }
 
@@ -80,10 +82,19 @@ pub fn Catalog.assemble(self, plan: Plan) -> Verdict {
   }
 
   // In an edition that's ready, no include has failed, and each reference in the words of its
-  // language has exactly one section.
+  // language leads to exactly one section, by its label and by its number.
   claim if result is :ready(_) {
     @expand(plan).obstacles.is_empty()
       and every line in lines { edition.is_printable(@wording().of(line), lines) }
+  }
+
+  // Wherever a section with a number of its own is printed, its number ends in that one.
+  claim if result is :ready(_) {
+    every at, passage in @applicable(plan) {
+      if passage.own_number is some(own) {
+        lines[at].heading is some(heading) and numbering.ends_in(heading.number, own)
+      }
+    }
   }
 
   // Its text is the words that were chosen for those lines, with a number for each reference.
@@ -96,6 +107,24 @@ pub fn Catalog.assemble(self, plan: Plan) -> Verdict {
   }
 
   edition.assemble(@expand(plan), @wording())
+}
+
+// If an edition shows no section with a number of its own, no two of its sections share a number,
+// and so none of its references is refused for that.
+pub proof fn only_own_numbers_collide(catalog: Catalog, plan: Plan, label: Str) {
+  require catalog.expand(plan) returns _, catalog.expand(plan).obstacles != [:too_large]
+  require every passage in catalog.applicable(plan) { passage.own_number is none }
+
+  spec lines = catalog.expand(plan).lines
+  claim numbering.has_distinct_numbers(lines)
+  claim targets.leads_to_one(label, lines) == (targets.sections_with(label, lines) == 1)
+
+  prove outline.shown_in(lines) == catalog.applicable(plan)
+  prove every at, line in lines { line.heading?.own_number is none } by {
+    prove catalog.applicable(plan)[at].own_number is none
+  }
+
+  targets.label_is_enough(label, lines)
 }
 
 // Outdated words refer to the same sections as the German that they're printed for.

@@ -65,6 +65,10 @@ pub fn expand(modules: Map<Name, Content>, root: Str, options: Set<Name>) -> Out
     numbering.numbers_are_distinct(result.lines)
   }
 
+  claim numbering.keeps_own_numbers(result.lines) by {
+    numbering.own_numbers_are_kept(result.lines)
+  }
+
   var walk = Walk { modules, options }, sections = 0
   walk.include(root, Place {}, edit sections) catch TooLarge(_) {
     return Outline { lines: [], obstacles: [:too_large] }

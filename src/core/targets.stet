@@ -1,4 +1,5 @@
 // Finds the section that a reference leads to, among those that are present in one edition.
+import ./numbering { has_distinct_numbers }
 import ./outline { Line }
 
 pub spec fn sections_with(label: Str, lines: [Line]) -> Int {
@@ -19,6 +20,20 @@ pub spec fn leads_to_one(label: Str, lines: [Line]) -> Bool {
   sections_with(label, lines) == 1
     and number_with(label, lines) is some(number)
     and sections_numbered(number, lines) == 1
+}
+
+pub proof fn label_is_enough(label: Str, lines: [Line]) {
+  require has_distinct_numbers(lines)
+  claim leads_to_one(label, lines) == (sections_with(label, lines) == 1)
+
+  if number_with(label, lines) is some(number) { no_number_repeats(number, lines) }
+}
+
+proof fn no_number_repeats(number: Str, lines: [Line]) {
+  require has_distinct_numbers(lines)
+  claim sections_numbered(number, lines) <= 1
+
+  if lines.size > 0 { no_number_repeats(number, lines[..lines.size - 1]) }
 }
 
 // For each label or number, the positions of the lines that have it.
@@ -76,6 +91,11 @@ pub fn Targets.new(lines: [Line]) -> Targets {
 pub fn Targets.resolve(self, label: Str) -> Str? {
   claim (result is not none) == leads_to_one(label, @lines)
   claim result is none or result == number_with(label, @lines)
+
+  // A reader who looks the number up can't arrive at another section.
+  claim every line in @lines {
+    if line.heading is some(heading) and result == heading.number { heading.label == label }
+  }
 
   number = try @number_of(label)
   if @by_number.get(number)?.size == 1 { number } else { none }
