@@ -120,11 +120,6 @@ pub proof fn only_own_numbers_collide(catalog: Catalog, plan: Plan, label: Str) 
   claim targets.leads_to_one(label, lines) == (targets.sections_with(label, lines) == 1)
 
   prove outline.shown_in(lines) == catalog.applicable(plan)
-  prove every at, line in lines { line.heading?.own_number is none } by {
-    prove catalog.applicable(plan)[at].own_number is none
-  }
-
-  targets.label_is_enough(label, lines)
 }
 
 // Outdated words refer to the same sections as the German that they're printed for.

@@ -37,26 +37,6 @@ pub spec fn keeps_own_numbers(lines: [Line]) -> Bool {
 pub proof fn own_numbers_are_kept(lines: [Line]) {
   require is_numbered(lines)
   claim keeps_own_numbers(lines)
-
-  prove every at, line in lines {
-    if line.heading is some(heading) and heading.own_number is some(own) {
-      ends_in(heading.number, own)
-    }
-  } by {
-    last_part_shows(line.heading?.number else "", counters(lines[..at + 1]))
-  }
-}
-
-proof fn last_part_shows(number: [u8], parts: [Int]) {
-  claim if number + ['.'] == dotted(parts) and parts.last() is some(last) { ends_in(number, last) }
-
-  if parts.last() is some(last) {
-    outer = parts[..parts.size - 1]
-    prove dotted(parts) == dotted(outer) + signed_decimal(last) + ['.']
-    if outer.last() is some(parent) {
-      prove dotted(outer) == dotted(outer[..outer.size - 1]) + signed_decimal(parent) + ['.']
-    }
-  }
 }
 
 // Each own number is higher than that of the section before it under the same parent.

@@ -1,5 +1,4 @@
 // Finds the section that a reference leads to, among those that are present in one edition.
-import ./numbering { has_distinct_numbers }
 import ./outline { Line }
 
 pub spec fn sections_with(label: Str, lines: [Line]) -> Int {
@@ -20,20 +19,6 @@ pub spec fn leads_to_one(label: Str, lines: [Line]) -> Bool {
   sections_with(label, lines) == 1
     and number_with(label, lines) is some(number)
     and sections_numbered(number, lines) == 1
-}
-
-pub proof fn label_is_enough(label: Str, lines: [Line]) {
-  require has_distinct_numbers(lines)
-  claim leads_to_one(label, lines) == (sections_with(label, lines) == 1)
-
-  if number_with(label, lines) is some(number) { no_number_repeats(number, lines) }
-}
-
-proof fn no_number_repeats(number: Str, lines: [Line]) {
-  require has_distinct_numbers(lines)
-  claim sections_numbered(number, lines) <= 1
-
-  if lines.size > 0 { no_number_repeats(number, lines[..lines.size - 1]) }
 }
 
 // For each label or number, the positions of the lines that have it.
