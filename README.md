@@ -103,9 +103,19 @@ more, even if nothing differs. Any other base gets 409 `stale_revision`, and cha
 show `revision` too. Machines and manuals that were stored before they had revisions start at 1.
 Options have none.
 
-**Blocks.** A `paragraph` has an `id` and a `text`. A `section` has an `id`, a `title`, `blocks` and
-perhaps a `label`, which any passage can refer to as `[[label]]`. An `include` has a `module`. Any
-block can have a `when`, with lists of options in `all_of`, `any_of` and `none_of`.
+**Blocks.** A `paragraph` has an `id` and a `text`. A `section` has an `id`, a `title`, `blocks`,
+perhaps a `label`, which any passage can refer to as `[[label]]`, and perhaps a `number`. An `include`
+has a `module`. Any block can have a `when`, with lists of options in `all_of`, `any_of` and `none_of`.
+
+**A section's `number`** is a whole number from 0 to 999, and any other value gets 400. It's the last
+part of the section's printed number on every machine, so with 7, a chapter is 7, and a section inside
+chapter 2 is 2.7. The sections after it under the same parent count on from there, even from other
+modules and past 999, and its subsections start at 1. Gaps are fine, sections stay in their order, and
+one that the edition doesn't show doesn't count. Numbers are taken from the German, so changing one
+outdates no translation and isn't a change to a warning.
+
+Leave room for the sections before it, since a `number` can give two sections the same printed number.
+If the edition refers to either, it's blocked by `ambiguous_reference`. Otherwise both are printed.
 
 **Only the service puts ⚠ at the start of a passage.** A paragraph or a title whose first visible
 character is ⚠ (U+26A0) gets 400 `warning_sign`, with its id as the `field`. That goes for modules of
@@ -141,7 +151,9 @@ That has two limits:
 **Obstacles.** An obstacle's `type` is `missing_module`, `include_cycle`, `broken_reference`,
 `ambiguous_reference`, `too_large` or `needs_translation`. The last has a `reason`: `missing`,
 `outdated_warning`, or `incomplete` if a passage is new or displaced, its references have changed,
-or it's been reworded and its translation is strict.
+or it's been reworded and its translation is strict. An `ambiguous_reference` has a `number` if its
+label is on one section, whose printed number another has too. Then `found_in` has the modules of the
+first few sections with that number.
 
 **Standings.** An edition is compared with its latest release, and has the first `standing` that fits:
 
@@ -205,8 +217,11 @@ A proof says nothing of a call that panics, which fails its request.
   of its id. Outdated words are never a warning's or a displaced passage's, and they refer to the same
   sections as the German. `outdated` names just the modules that they came from. Translations go by
   id, so this doesn't cover an id that's given to another step, unless that step is displaced.
-- **Numbers and references.** Sections are numbered in order with no gaps, and no two share a number.
-  Each cross-reference in a ready edition has exactly one section with its label.
+- **Numbers and references.** A section with a `number` has a printed number that ends in it. Any
+  other counts on from the one before it under the same parent, or is the first and has 1. No two share
+  a printed number, unless a `number` is no higher than the last part of the one before it. Each
+  cross-reference in a ready edition has exactly one section with its label, and no other section has
+  that one's printed number. An edition that shows no `number` is never blocked by a shared one.
 - **The text** is exactly those words, numbers and warning marks, with each reference replaced by its
   section's number.
 - **Nothing else blocks an edition,** unless it's too large, and no other passage is taken for a
@@ -273,7 +288,8 @@ On the whole server with Postgres, since a proof can't see what a statement does
 - That the right rows are read and written, and that previews and lists of jobs show what the rules
   found. One test compares them with whole catalogs in memory, over random edits in two languages.
 - That valid requests are accepted, and that an undeclared option is refused, as is a passage that
-  isn't one visible line.
+  isn't one visible line, or a `number` that isn't a section's or isn't 0 to 999.
+- That a `number` reads back, and that changing one outdates no translation and changes no warning.
 - That once an edit has been answered, no release is saved that was assembled without it.
 - That machines, manuals and translations from before revisions and strictness are read as above.
 - That a release's digests are stored and read back, and that one from before them is read as above.
