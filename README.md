@@ -201,85 +201,94 @@ and can be sent again.
 
 ## What's proved, and what's tested
 
-### Proved, for every catalog of modules and translations
+### Proved, for any modules and translations
 
-A proof says nothing of a call that panics, which fails its request.
+These are about the rules in src/core/. That the server hands them the right rows, such as an
+edition's latest release, and shows their answers, is only tested. So are the limits that make an
+edition `too_large`, apart from the 16 MB of printed text. A proof says nothing of a call that panics,
+which fails its request.
 
 - **The right passages.** A ready edition has every passage that applies to its machine, in order,
   and no other. None of its includes is missing or makes a cycle. A passage is marked as a warning
   just if its module is one, or is inside one. src/core/coverage.stet defines all that.
-- **Warnings.** A translated edition is never ready unless every module that has a passage in one of
-  its warnings has a translation that was made from exactly the German passages that it has now.
-- **Strict translations.** A ready edition only prints a strict translation for the very German that
-  its id was translated from. Over any run of saves, a translation is strict just if one of its
-  module's revisions, from the translated one on, was a warning.
+- **Warnings.** A translated edition is only ready if each warning that it shows is up to date. That
+  is, its module was translated from exactly the German passages that it has now. The same goes for
+  text that a warning includes.
+- **Strict translations.** A ready edition only prints a strict translation for a passage whose
+  German is exactly what it was translated from. A translation is strict just if its module was a
+  warning when it was translated, or has been one since.
 - **The right words.** A passage is printed as its German, or in another language as the translation
-  of its id. Outdated words are never a warning's or a displaced passage's, and they refer to the same
-  sections as the German. `outdated` names just the modules that they came from. Translations go by
-  id, so this doesn't cover an id that's given to another step, unless that step is displaced.
-- **Numbers and references.** A section with a `number` has a printed number that ends in it. Any
-  other counts on from the one before it under the same parent, or is the first and has 1. No two share
-  a printed number, unless a `number` is no higher than the last part of the one before it. Each
-  cross-reference in a ready edition has exactly one section with its label, and no other section has
-  that one's printed number. An edition that shows no `number` is never blocked by a shared one.
+  of its id. An outdated translation is never printed for a warning or a displaced passage, or if it
+  refers to other sections than the German. `outdated` names just the modules whose outdated
+  translations are printed. An id that's given to another step may still print the old step's words,
+  as "Keep a passage's id" explains.
+- **Numbers.** A section with a `number` has a printed number that ends in it. Any other counts on
+  from the one before it under the same parent, or is the first and has 1. Two sections can only
+  share a printed number if a `number` makes the count repeat or go back.
+- **References.** In a ready edition, each cross-reference has exactly one section with its label,
+  and no other section has that one's printed number.
 - **The text** is exactly those words, numbers and warning marks, with each reference replaced by its
   section's number.
-- **Nothing else blocks an edition,** unless it's too large, and no other passage is taken for a
-  displaced one. A blocked edition that isn't too large reports each module that lacks words.
-- **Reordering** ordinary passages, with their ids and words intact, costs no passage outside a warning
-  its translation, even an outdated one. If that's the only change since they were translated, and
-  the German edition is ready, so is the translated one, unless it's too large.
-- **Jobs.** A module has one job if its words are lacking or outdated in an edition, and otherwise
-  none. A job counts just the editions that it holds up, and names and counts each of their manuals
-  once. Jobs are in order of manuals, then of editions, and then of name. An edition whose outline is
-  too large counts for no job.
-- **Standings.** An edition has the standing and the `changed_warnings` that are defined above, given
-  its latest release. Finding that release is only tested.
-- **Reissues.** They're just the editions that are `warnings_changed` or `unknown`, in order. An
-  edition whose warnings say something else than when it was released, or lack a current translation,
-  is among them, unless its text is as released.
+- **Nothing else blocks an edition.** It's ready unless it has one of the problems under
+  "Obstacles". A passage only counts as displaced if it fits the definition above. A blocked edition
+  that isn't too large names each module whose translation holds it up.
+- **Reordering** a module's passages, with their ids and words intact, costs no passage outside a
+  warning its translation, even an outdated one. So if the German edition is ready, and its modules
+  have only been reordered since they were translated, the translated edition is ready too, unless
+  it's too large. That doesn't cover reordering a warning, or a module that a warning includes.
+- **Jobs.** A module has one job if an edition lacks its translation or uses an outdated one, and
+  otherwise none. A job counts just the editions that it holds up, and names and counts each of their
+  manuals once. Jobs go by the most manuals, then the most editions, and then by name. An edition
+  that's too large to expand counts for no job.
+- **Standings.** An edition has the `standing` and the `changed_warnings` that are defined above.
+- **Reissues.** They're just the editions that are `warnings_changed` or `unknown`, in order. A
+  released edition is among them if its warnings' words have changed or lack a current translation,
+  unless it's ready with the very text that was released. That only covers editions that their
+  manuals still list, and words as they're written. So a warning that only moves, or whose `[[label]]`
+  now leads to another section, may make no reissue.
 
 Texts and warnings are compared by their SHA-256, so the last two suppose that different words never
-have the same one.
-
-The claims on reordering, and on not taking a passage for a displaced one, suppose that a module's
-ids are distinct. Those on reordering also suppose that a translation was complete when it was made.
-Both are proved of what's saved. An edit that also makes a translation strict isn't a mere reordering.
+have the same one. The proofs about reordering and displaced passages suppose that a module's ids are
+distinct, and that a translation was complete when it was made. Both are proved of what's saved.
 
 ### Proved, of the code that saves
 
-One function writes each of these tables, and these are about the values that it's given.
+One function writes each kind of row below, and these are about the values that it's given. What its
+SQL does with them is only tested.
 
 - A release has the text, the `outdated` and the warnings of an edition that was found ready in the
-  same request. Its manual, machine and language are those that it was assembled for, and for a single
-  release, those that the request named. Its translations were asked for in that language.
+  same request. It's saved under the manual, machine and language that it was assembled for. For a
+  single release, those are the ones that the request named.
 - The editions of one call that releases a whole manual are assembled from one reading of the
-  modules and machines. That they're the chosen ones, and that all are saved or none, is only tested.
+  modules and machines, each with the translations that were read for its language. That they're the
+  chosen ones, and that all are saved or none, is only tested.
 - A machine, a module or a manual is only saved if the revision that was read for it is the editor's
   `base_revision`, and it's saved as the next one.
-- A module is only saved if its ids are distinct, and every option in its conditions went through
-  the check that it's declared. It carries on the count of past warnings from the revision that was
-  read, which is how strict translations are known.
+- A module is only saved if its ids are distinct. It keeps its count of the revisions that were
+  warnings, which is how strict translations are known.
 - A translation is only saved if the revision that was read is the translator's `source_revision`. It
   records that revision's German and count, and has a text with the same references for each
   passage.
-- No module or translation is saved with a passage that begins with ⚠. Which characters count as
-  invisible before it is only tested.
+- No save skips the check that a passage doesn't begin with ⚠, and no module skips the check that its
+  options are declared. That those two checks refuse what they should is only tested.
 
 ### Checked
 
-- The compiler refuses any route but a health check or a signed webhook that a stranger could call.
+- The compiler refuses a route that a stranger could call, unless it's a health check or a signed
+  webhook.
 - Released text is a copy. At run time, the database refuses to change or delete a release.
-- It also refuses any change to a machine or a manual that doesn't add one to its revision.
+- The database also refuses any change to a machine or a manual that doesn't add one to its revision.
 
 ### Only tested
 
 On the rules alone, by examples, and against a slow model over random histories of edits:
 
-- When an outline is too large. Of the limits, only the 16 MB of printed text is in a claim.
-- What the other obstacles name, and that none is reported without cause.
-- That well-formed passages and translations are accepted, that a repeated reference has to be
-  repeated as often, and that a change of order alone outdates a translation.
+- When an edition is too large to expand.
+- What obstacles other than `needs_translation` name, and that none is reported without cause.
+- That well-formed passages and translations are accepted, and that a change of order alone outdates
+  a translation.
+- That a translation's references match the German's in any order, if each is repeated as often. The
+  proofs that nothing else blocks an edition rely on that comparison.
 - Standings and reissues, against a model that keeps whole texts and hashes nothing.
 - That renumbered steps are blocked or say what the German says, over random rearrangements.
 
@@ -288,7 +297,7 @@ On the whole server with Postgres, since a proof can't see what a statement does
 - That the right rows are read and written, and that previews and lists of jobs show what the rules
   found. One test compares them with whole catalogs in memory, over random edits in two languages.
 - That valid requests are accepted, and that an undeclared option is refused, as is a passage that
-  isn't one visible line, or a `number` that isn't a section's or isn't 0 to 999.
+  isn't one visible line or begins with ⚠, or a `number` that isn't a section's or isn't 0 to 999.
 - That a `number` reads back, and that changing one outdates no translation and changes no warning.
 - That once an edit has been answered, no release is saved that was assembled without it.
 - That machines, manuals and translations from before revisions and strictness are read as above.
