@@ -813,6 +813,34 @@ test "a machine and a manual that were stored without revisions are at revision 
   })
 }
 
+// ## Translations that are based on an old revision
+
+const french_pressure: Str = "/modules/pressure/translations/fr"
+
+// The manual "card" is the warning "pressure", for "lx". It isn't translated. Returns the editor.
+fn set_up_card() -> TestClient {
+  eva = add_account("eva", "editor")
+  manual = `{"root":"pressure","machines":["lx"],"languages":["de","fr"]}`
+  expect eva.put("/machines/lx", `{"options":[]}`).status() == 200
+  expect eva.put("/manuals/card", manual).status() == 200
+  save_pressure(eva, "warning", [step("a", "Max. 6 bar!"), step("b", "Heiß!")])
+  eva
+}
+
+test "a translator who mends a typo doesn't undo another's correction of a warning" {
+  with_server(() => {
+    eva = set_up_card()
+    tom = add_account("tom", "translator")
+    expect translate(eva, "pressure", "fr", `{"a":"60 bar max. !","b":"Chaut !"}`).status() < 300
+    expect translate(eva, "pressure", "fr", `{"a":"6 bar max. !","b":"Chaut !"}`).status() < 300
+    stale = tom.put(french_pressure, translation_body(1, `{"a":"60 bar max. !","b":"Chaud !"}`))
+
+    expect tom.get("/manuals/card/editions/lx/fr").text_at("text")
+      == "⚠ 6 bar max. !\n\n⚠ Chaut !\n"
+    expect is_stale(stale)
+  })
+}
+
 // ## Steps that are moved after they were translated
 
 fn step(id: Str, german: Str, options: [Text] = []) -> Text {
