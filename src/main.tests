@@ -709,11 +709,13 @@ test "a manual is only saved on its current revision, even by two editors at onc
   })
 }
 
-// All that an editor can overwrite, but for an option's description. `field` is one of its own.
-table Revised | path: Str   | field: Str {
-  machine     | "/machines" | "options"
-  manual      | "/manuals"  | "languages"
-  module      | "/modules"  | "blocks"
+// All that anyone can overwrite, but for an option's description. `field` is one of its own, and
+// `shown_at` is where reading it shows that.
+table Revised | path: Str                      | field: Str  | shown_at: Str {
+  machine     | "/machines/x"                  | "options"   | "options"
+  manual      | "/manuals/x"                   | "languages" | "languages"
+  module      | "/modules/x"                   | "blocks"    | "blocks"
+  translation | "/modules/hot/translations/fr" | "texts"     | "passages.0.text"
 }
 
 // `choice` picks one of two values for the field, so a save often changes nothing.
@@ -724,6 +726,7 @@ fn Attempt.value(self, revised: Revised) -> Text {
     :machine => [`["laser"]`, "[]"][@choice]
     :manual => [`["de"]`, `["fr"]`][@choice]
     :module => one_paragraph("Fassung {@choice}")
+    :translation => json.quote("Version {@choice}")
   }
 }
 
@@ -733,9 +736,11 @@ fn Attempt.body(self, revised: Revised) -> Text {
     :machine => ""
     :manual => `"root":"a","machines":[],`
     :module => `"kind":"text",`
+    :translation => `"source_revision":1,`
   }
 
-  "\{{base}{others}\"{revised.field}\":{@value(revised)}}"
+  value = if revised == :translation { "\{\"p\":{@value(revised)}}" } else { @value(revised) }
+  "\{{base}{others}\"{revised.field}\":{value}}"
 }
 
 fn random_attempt(edit rng: Rng, current: Int) -> Attempt {
@@ -743,14 +748,15 @@ fn random_attempt(edit rng: Rng, current: Int) -> Attempt {
   Attempt { base: bases[rng.below(bases.size)], choice: rng.below(2) }
 }
 
-test "whatever editors save at once, only one who saw the current revision replaces it" {
+test "whatever is saved at once, only one who saw the current revision replaces it" {
   set_time_limit(120s)
   (revised, seed) = (each(Revised.all), each(0..6))
   with_server(() => {
     editors = ["eva", "udo", "ida"].map(name => add_account(name, "editor"))
     expect editors[0].put("/options/laser", `{"description":""}`).status() == 204
+    save_warning(editors[0], "hot", "Heiß!")
 
-    path = "{revised.path}/x"
+    path = revised.path
     var rng = random.new(u64(seed)), revision = 0, value: Text? = none
     for _ in 0..15 {
       attempts = List.filled_by(1 + rng.below(3), _ => random_attempt(edit rng, revision))
@@ -767,8 +773,13 @@ test "whatever editors save at once, only one who saw the current revision repla
 
       shown = editors[0].get(path)
       if value is some(saved) {
-        expect shown.json_at(revised.field) == saved and shown.int_at("revision") == revision
-        expect editors[0].get(revised.path).int_at("items.0.revision") == revision
+        expect shown.json_at(revised.shown_at) == saved and shown.int_at("revision") == revision
+        if path.strip_suffix("/x") is some(list) {
+          listed = editors[0].get(list)
+          expect listed.int_at("items.{listed.int_at("items.size") - 1}.revision") == revision
+        }
+      } else if revised == :translation {
+        expect shown.text_at("state") == "missing" and shown.int_at("revision") == 0
       } else {
         expect shown.status() == 404
       }
