@@ -18,8 +18,8 @@
    a step that takes another's id, and isn't displaced, counts as a rewording, whatever happened to
    its condition. So where outdated text may be released, it prints the other step's translation,
    even if that step was for other machines.
-5. A translation never passes as current for German text that its translator didn't see, and no
-   editor overwrites a revision of a module, a machine or a manual that they didn't see.
+5. A translation never passes as current for German text that its translator didn't see, and
+   nobody overwrites a revision of a module, a translation, a machine or a manual that they didn't see.
 6. The translation job that holds up the most manuals comes first.
 7. Only editors change the German text or release a manual, and strangers see nothing.
 8. No edition is ready or released with the old translation of a displaced passage. README.md says
@@ -55,8 +55,7 @@
 - A `number` may be lower than the one before it. Only whole printed numbers are compared, so an
   edition with two chapters 7 may refer to 7.3 if just one of them has a 7.3.
 - A `number` that's `null` gets 400, though a `label` may be `null`. `7.0` is saved as 7.
-- A translation needs the same references as the German in each passage, in any order. If two
-  translators save the same one, the later wins.
+- A translation needs the same references as the German in each passage, in any order.
 - Any change to a module's German passages, or to their ids or order, makes its translations
   outdated, even in a passage that this machine doesn't show. A change to only the conditions,
   labels, numbers or includes doesn't, since those are always taken from the German.

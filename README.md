@@ -68,7 +68,8 @@ So releasing with `{}` would get 409. The German needn't wait, and the French fo
 translated. After that, there are no reissues:
 
     api POST /manuals/service/releases '{"languages": ["de"]}'
-    api PUT /modules/beam/translations/fr '{"source_revision": 2, "texts": {"p": "Porter des lunettes !"}}'
+    api PUT /modules/beam/translations/fr '{"base_revision": 1, "source_revision": 2,
+      "texts": {"p": "Porter des lunettes !"}}'
     api POST /manuals/service/releases '{}'
     api GET /reissues/fr
 
@@ -87,8 +88,8 @@ Every route but `/healthz` needs a bearer token. The roles are `reader`, `transl
 | `PUT /manuals/:name` | editor | `root` (a module), `machines`, `languages` and `base_revision` |
 | `GET /machines/:name`, `/modules/:name`, `/manuals/:name` | reader | What was saved, with its `revision` |
 | `GET /options`, `/machines`, `/modules`, `/manuals` | reader | A page of `items`. Pass its `next` as `?after=` |
-| `GET /modules/:name/translations/:language` | reader | Its `state` (`missing`, `outdated` or `current`), and each passage's German, translation and earlier German |
-| `PUT /modules/:name/translations/:language` | translator | The current `source_revision`, and `texts` for every passage's id |
+| `GET /modules/:name/translations/:language` | reader | Its `state` (`missing`, `outdated` or `current`), its `revision`, and each passage's German, translation and earlier German |
+| `PUT /modules/:name/translations/:language` | translator | The module's current `source_revision`, `texts` for every passage's id, and `base_revision` |
 | `GET /manuals/:manual/editions/:machine/:language` | reader | `state` is `ready`, with `text` and `outdated`, or `blocked`, with `obstacles` and ranked `translation_jobs` |
 | `POST /manuals/:manual/editions/:machine/:language/releases` | editor | Returns the `id`, or 409 with the `obstacles`. Send an `Idempotency-Key` to retry safely |
 | `GET /manuals/:manual/editions` | reader | A page of `items`, by machine and then language. Each has `manual`, `machine`, `language`, `state`, `standing`, `changed_warnings` and perhaps `release` |
@@ -97,11 +98,12 @@ Every route but `/healthz` needs a bearer token. The roles are `reader`, `transl
 | `GET /releases`, `/releases/:id`, `/releases/:id/text` | reader | The list is newest first, and takes `?manual=`, `machine=` and `language=` |
 | `GET /translation-jobs/:language` | reader | `jobs`, each with its `module` and the `manuals` that it holds up |
 
-**Revisions.** A save of a machine, a module or a manual takes the current revision as its
-`base_revision`, which is 0 or left out for a new one. It returns the new `revision`, which is one
+**Revisions.** A save of a machine, a module, a translation or a manual takes the current revision as
+its `base_revision`, which is 0 or left out for a new one. It returns the new `revision`, which is one
 more, even if nothing differs. Any other base gets 409 `stale_revision`, and changes nothing. Lists
-show `revision` too. Machines and manuals that were stored before they had revisions start at 1.
-Options have none.
+show `revision` too. A missing translation is at 0, and editing the German leaves its revision alone.
+Machines, manuals and translations that were stored before they had revisions start at 1. Options
+have none.
 
 **Blocks.** A `paragraph` has an `id` and a `text`. A `section` has an `id`, a `title`, `blocks`,
 perhaps a `label`, which any passage can refer to as `[[label]]`, and perhaps a `number`. An `include`
@@ -262,13 +264,13 @@ SQL does with them is only tested.
 - The editions of one call that releases a whole manual are assembled from one reading of the
   modules and machines, each with the translations that were read for its language. That they're the
   chosen ones, and that all are saved or none, is only tested.
-- A machine, a module or a manual is only saved if the revision that was read for it is the editor's
-  `base_revision`, and it's saved as the next one.
+- A machine, a module, a translation or a manual is only saved if the revision that was read for it is
+  the caller's `base_revision`, and it's saved as the next one.
 - A module is only saved if its ids are distinct. It keeps its count of the revisions that were
   warnings, which is how strict translations are known.
-- A translation is only saved if the revision that was read is the translator's `source_revision`. It
-  records that revision's German and count, and has a text with the same references for each
-  passage.
+- A translation is only saved if the revision that was read for its module is the translator's
+  `source_revision`. It records that revision's German and count, and has a text with the same
+  references for each passage.
 - No save skips the check that a passage doesn't begin with ⚠, and no module skips the check that its
   options are declared. That those two checks refuse what they should is only tested.
 
@@ -277,7 +279,8 @@ SQL does with them is only tested.
 - The compiler refuses a route that a stranger could call, unless it's a health check or a signed
   webhook.
 - Released text is a copy. At run time, the database refuses to change or delete a release.
-- The database also refuses any change to a machine or a manual that doesn't add one to its revision.
+- The database also refuses any change to a machine, a manual or a translation that doesn't add one to
+  its revision.
 
 ### Only tested
 

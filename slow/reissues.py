@@ -75,7 +75,7 @@ def correct_a_warning():
 
     write("shared", [paragraph("p", "Gefahr")], "warning", base=1)
     expect_reissues("fr", [("blocked", "warnings_changed", ["shared"])] * 1200)
-    call("PUT", "/modules/shared/translations/fr", {"source_revision": 2, "texts": {"p": "Danger"}})
+    translate("shared", {"p": "Danger"}, base=1, source=2)
     expect_reissues("fr", [("ready", "warnings_changed", ["shared"])] * 1200)
 
 

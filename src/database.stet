@@ -111,5 +111,14 @@ pub Migrations is db.Schema {
           and id in (select max(id) from release group by manual, machine, language)
         """,
     ),
+    db.step(
+      "add_translation_revision",
+      "alter table translation add column revision bigint not null default 1 check (revision >= 1)",
+    ),
+    db_rules.on_update(
+      "translation_revision_goes_up",
+      "translation",
+      "new.revision = old.revision + 1",
+    ),
   ]
 }

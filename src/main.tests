@@ -128,7 +128,7 @@ test "a translator sees what has changed in the German since their translation" 
     path = "/modules/hot/translations/fr"
     _ = write_module(eva, "hot", "warning", one_paragraph("Heiß!"))
     expect tom.get(path).text_at("state") == "missing"
-    expect translate(tom, "hot", "fr", `{"p":"Chaud !"}`).status() == 204
+    expect translate(tom, "hot", "fr", `{"p":"Chaud !"}`).status() == 200
     expect tom.get(path).text_at("state") == "current"
     expect tom.get("/modules/hot/translations/it").text_at("state") == "missing"
 
@@ -193,7 +193,7 @@ test "every passage that's saved is one line with something to see, in any scrip
     eva = set_up_service_manual().eva
     for char in chars_with("Default_Ignorable_Code_Point") {
       expect statuses_for(eva, "\u{a0}{char} \u{200e}") == [400, 400, 400, 400]
-      expect statuses_for(eva, "Heiß{char}\u{a0}!") == [204, 200, 200, 200]
+      expect statuses_for(eva, "Heiß{char}\u{a0}!") == [200, 200, 200, 200]
     }
 
     for char in chars_with("Cc") + chars_with("Zl") + chars_with("Zp") + ['\u{85}'] {
@@ -202,7 +202,7 @@ test "every passage that's saved is one line with something to see, in any scrip
     }
 
     for text in ["\u{200f}ساخن", "高温", "गर्म", "–", "⚡"] {
-      expect statuses_for(eva, text) == [204, 200, 200, 200]
+      expect statuses_for(eva, text) == [200, 200, 200, 200]
     }
   })
 }
@@ -236,7 +236,7 @@ test "nothing that's invisible gets the warning sign to the start of a saved pas
     eva = set_up_service_manual().eva
     for char in chars_with("Default_Ignorable_Code_Point") + chars_with("Zs") {
       expect statuses_for(eva, "{char}\u{a0}{char}⚠\u{fe0f} Heiß!") == [400, 400, 400, 400]
-      expect statuses_for(eva, "{char}!{char}⚠") == [204, 200, 200, 200]
+      expect statuses_for(eva, "{char}!{char}⚠") == [200, 200, 200, 200]
     }
 
     expect statuses_for(eva, "⚠") == [400, 400, 400, 400]
@@ -248,13 +248,13 @@ test "a stored passage that would now be refused can still be read, and mended" 
     tom = set_up_service_manual().tom
     with db.Pool = db.new_pool(), db.Db = test_db.of_scene() {
       _ = db.execute(
-        "update translation set content = replace(content, 'Chaud ', 'Chaud' || chr(8232))"
+        "update translation set content = replace(content, 'Chaud ', 'Chaud' || chr(8232)), revision = revision + 1"
       )
     }
 
     expect tom.get("/modules/hot/translations/fr").text_at("passages.0.text") == "Chaud\u{2028}!"
     expect tom.get("/translation-jobs/fr").status() == 200
-    expect translate(tom, "hot", "fr", texts_of_one("Chaud !")).status() == 204
+    expect translate(tom, "hot", "fr", texts_of_one("Chaud !")).status() == 200
   })
 }
 
@@ -264,7 +264,8 @@ test "a stored passage that begins with the warning sign prints as before, but i
     with db.Pool = db.new_pool(), db.Db = test_db.of_scene() {
       _ = db.execute("update module set content = replace(content, 'Zuerst', '⚠ Zuerst')")
       _ = db.execute("""
-        update translation set content = replace(replace(content, 'Zuerst', '⚠ Zuerst'), 'Lire', '⚠ Lire')
+        update translation set content = replace(replace(content, 'Zuerst', '⚠ Zuerst'), 'Lire', '⚠ Lire'),
+          revision = revision + 1
         """)
     }
 
@@ -290,7 +291,7 @@ test "a translation that races with an edit never passes as current" {
     })
 
     state = tom.get(path).text_at("state")
-    expect (statuses == [204, 200] and state == "outdated")
+    expect (statuses == [200, 200] and state == "outdated")
       or (statuses == [409, 200] and state == "missing")
   })
 }
@@ -361,7 +362,7 @@ test "released text stays the same when all that it was made from is edited" {
     id = release(eva, "basic", "fr").int_at("id")
 
     expect write_module(eva, "hot", "warning", one_paragraph("Sehr heiß!")).status() == 200
-    expect translate(tom, "hot", "fr", `{"p":"Très chaud !"}`).status() == 204
+    expect translate(tom, "hot", "fr", `{"p":"Très chaud !"}`).status() == 200
     expect revise(eva, "/machines/basic", `{"options":["laser"]}`).status() == 200
     later = release(eva, "basic", "fr").int_at("id")
     expect revise(eva, "/manuals/service", `{"root":"hot","machines":[],"languages":[]}`).status()
@@ -385,9 +386,9 @@ test "a release is filed under its own machine and language, and has that langua
     Team { eva, tom } = set_up_service_manual()
     manual = `{"root":"hot","machines":["basic","pro"],"languages":["de","fr","pt","pt-br"]}`
     expect revise(eva, "/manuals/service", manual).status() == 200
-    expect translate(tom, "hot", "pt", `{"p":"Quente!"}`).status() == 204
+    expect translate(tom, "hot", "pt", `{"p":"Quente!"}`).status() == 200
     expect release(eva, "pro", "pt-br").text_at("obstacles.0.reason") == "missing"
-    expect translate(tom, "hot", "pt-br", `{"p":"Está quente!"}`).status() == 204
+    expect translate(tom, "hot", "pt-br", `{"p":"Está quente!"}`).status() == 200
 
     for (machine, language, words) in [
       ("basic", "de", "Heiß!"),
@@ -464,10 +465,10 @@ test "a release that races with an edit and its translation has one whole versio
       wait(2s)
       _ = eva.put("/modules/hot", module_body(1, "warning", one_paragraph("Sehr heiß!")))
       wait(2s)
-      tom.put("/modules/hot/translations/fr", translation_body(2, `{"p":"Très chaud !"}`))
+      tom.put("/modules/hot/translations/fr", translation_body(2, `{"p":"Très chaud !"}`, 1))
     })
 
-    expect replies[0].status() == 204
+    expect replies[0].status() == 200
     outcomes = replies[1..].map(reply => {
       if reply.status() == 409 { return reply.text_at("obstacles.0.reason") }
       eva.get("/releases/{reply.int_at("id")}/text").body
@@ -639,7 +640,10 @@ test "each role may do its own work and that of the roles below, and a stranger 
 // Sends one of the requests that write, and returns the least rank that may send it.
 fn try_write(client: TestClient, which: Int, variant: Int) -> (Int, Reply) {
   match which {
-    0 => (1, client.put("/modules/hot/translations/it", translation_body(1, `{"p":"Caldo!"}`)))
+    0 => (
+      1,
+      client.put("/modules/hot/translations/it-{variant}", translation_body(1, `{"p":"Caldo!"}`)),
+    )
     1 => (2, client.put("/options/pump", `{"description":"Pumpe"}`))
     2 => (2, client.put("/machines/mini-{variant}", `{"options":[]}`))
     3 => (2, client.put("/modules/new-{variant}", module_body(0, "text", "[]")))
@@ -789,7 +793,7 @@ test "whatever is saved at once, only one who saw the current revision replaces 
   })
 }
 
-test "the database refuses to change a machine or a manual without its next revision" {
+test "the database refuses to change a machine, a manual or a translation without its next revision" {
   with_server(() => {
     _ = set_up_service_manual()
     with db.Pool = db.new_pool(), db.Db = test_db.of_scene() {
@@ -799,6 +803,7 @@ test "the database refuses to change a machine or a manual without its next revi
       }
 
       expect db.execute("update manual set root = 'hot'") fails error.Error { status: 500, .. }
+      expect db.execute("update translation set content = ''") fails error.Error { status: 500, .. }
     }
   })
 }
@@ -838,17 +843,73 @@ fn set_up_card() -> TestClient {
   eva
 }
 
+// The body of a translation of "pressure".
+fn french_body(source_revision: Int, base: Int?, a: Str, b: Str) -> Text {
+  translation_body(source_revision, json.object().text("a", a).text("b", b).finish(), base)
+}
+
 test "a translator who mends a typo doesn't undo another's correction of a warning" {
   with_server(() => {
     eva = set_up_card()
     tom = add_account("tom", "translator")
-    expect translate(eva, "pressure", "fr", `{"a":"60 bar max. !","b":"Chaut !"}`).status() < 300
-    expect translate(eva, "pressure", "fr", `{"a":"6 bar max. !","b":"Chaut !"}`).status() < 300
-    stale = tom.put(french_pressure, translation_body(1, `{"a":"60 bar max. !","b":"Chaud !"}`))
+    missing = tom.get(french_pressure)
+    expect missing.text_at("state") == "missing" and missing.int_at("revision") == 0
+    expect is_saved_as(
+      eva.put(french_pressure, french_body(1, none, "60 bar max. !", "Chaut !")),
+      1,
+    )
+    expect is_saved_as(eva.put(french_pressure, french_body(1, 1, "6 bar max. !", "Chaut !")), 2)
+    for base in [some(1), some(3), none] {
+      expect is_stale(tom.put(french_pressure, french_body(1, base, "60 bar max. !", "Chaud !")))
+    }
 
     expect tom.get("/manuals/card/editions/lx/fr").text_at("text")
       == "⚠ 6 bar max. !\n\n⚠ Chaut !\n"
-    expect is_stale(stale)
+    expect tom.get("/modules/pressure/translations/en").int_at("revision") == 0
+  })
+}
+
+test "only a save changes a translation's revision, and its other refusals come first" {
+  with_server(() => {
+    eva = set_up_card()
+    translators = [add_account("tom", "translator"), add_account("tea", "translator")]
+    for base in 0..2 {
+      expect is_saved_as(
+        eva.put(french_pressure, french_body(1, base, "6 bar max. !", "Chaut !")),
+        base + 1,
+      )
+    }
+
+    save_pressure(eva, "warning", [step("a", "Max. 6 bar!"), step("b", "Sehr heiß!")])
+    outdated = eva.get(french_pressure)
+    expect outdated.text_at("state") == "outdated" and outdated.int_at("revision") == 2
+    expect is_stale(eva.put(french_pressure, french_body(1, 2, "6 bar max. !", "Chaud !")))
+    incomplete = translation_body(2, `{"a":"6 bar max. !"}`, 1)
+    expect is_refused(eva.put(french_pressure, incomplete), "untranslated")
+
+    words: [Str] = ["Très chaud !", "Brûlant !"]
+    replies = tasks.map_index(
+      2,
+      i => translators[i].put(french_pressure, french_body(2, 2, "6 bar max. !", words[i])),
+    )
+    winner = if replies[0].status() == 200 { 0 } else { 1 }
+    expect is_saved_as(replies[winner], 3) and is_stale(replies[1 - winner])
+    shown = eva.get(french_pressure)
+    expect shown.text_at("passages.1.text") == words[winner] and shown.int_at("revision") == 3
+  })
+}
+
+test "a translation that was stored without a revision is at revision 1" {
+  old_translation: Sql = """
+    insert into module values ('pressure', 3, '\{"kind":"text","blocks":[]}');
+    insert into translation values ('fr', 'pressure', '\{"german":[],"texts":\{}}')
+    """
+
+  test_db.run(main, first_migrations(), inserts: [old_translation], () => {
+    tom = add_account("tom", "translator")
+    expect tom.get(french_pressure).int_at("revision") == 1
+    expect is_stale(tom.put(french_pressure, translation_body(3, `{}`)))
+    expect is_saved_as(tom.put(french_pressure, translation_body(3, `{}`, 1)), 2)
   })
 }
 
@@ -892,7 +953,7 @@ fn set_up_steps() -> TestClient {
     step("s3", "Deckel auf."),
   ])
   french = `{"s1":"Couper le courant.","s2":"Verrouiller le laser.","s3":"Ouvrir le capot."}`
-  expect translate(eva, "steps", "fr", french).status() == 204
+  expect translate(eva, "steps", "fr", french).status() == 200
   eva
 }
 
@@ -934,7 +995,7 @@ test "steps that are moved and renumbered block the French until they're transla
     expect_ready(eva, "plain/de", ["Strom aus.", "Deckel auf."])
 
     french = `{"s1":"Verrouiller le laser.","s2":"Couper le courant.","s3":"Ouvrir le capot."}`
-    expect translate(eva, "steps", "fr", french).status() == 204
+    expect translate(eva, "steps", "fr", french).status() == 200
     expect_ready(eva, "plain/fr", ["Couper le courant.", "Ouvrir le capot."])
     expect eva.get("/translation-jobs/fr").json_at("jobs") == "[]"
   })
@@ -1021,7 +1082,7 @@ fn valve() -> Text { step("b", "Ventil schließen.") }
 
 fn translate_pressure(editor: TestClient, bar: Int) {
   texts = json.object().text("a", "{bar} bar max.").text("b", "Fermer la vanne.").finish()
-  expect translate(editor, "pressure", "fr", texts).status() == 204
+  expect translate(editor, "pressure", "fr", texts).status() == 200
 }
 
 // The manual "service" is the translated module "pressure", for the machine "plain", which has no
@@ -1129,11 +1190,11 @@ test "a translation that races with its warning being made text is strict, or is
     tom = add_account("tom", "translator")
     texts = `{"a":"Au plus 10 bar.","b":"Fermer."}`
     statuses = tasks.map_index(2, i => match i {
-      0 => tom.put("/modules/pressure/translations/fr", translation_body(1, texts)).status()
+      0 => tom.put("/modules/pressure/translations/fr", translation_body(1, texts, 1)).status()
       else => eva.put("/modules/pressure", module_body(1, "text", "[{limit(6)}]")).status()
     })
 
-    expect statuses == [204, 200] or statuses == [409, 200]
+    expect statuses == [200, 200] or statuses == [409, 200]
     expect_pressure_blocked(eva)
   })
 }
@@ -1155,7 +1216,7 @@ test "an old limit is released just if its module hasn't been a warning since it
       if rng.below(3) == 0 {
         language = ["fr", "it"][rng.below(2)]
         texts = json.object().text("a", "{bar} bar").text("b", "Stop").finish()
-        expect translate(eva, "pressure", language, texts).status() == 204
+        expect translate(eva, "pressure", language, texts).status() == 200
         stated[language] = Stated { bar, kinds: [kind] }
       } else {
         bar = 6 + rng.below(3)
@@ -1189,7 +1250,7 @@ fn save_warning(editor: TestClient, name: Str, german: Str) {
 }
 
 fn save_french(editor: TestClient, name: Str, french: Str) {
-  expect translate(editor, name, "fr", texts_of_one(french)).status() == 204
+  expect translate(editor, name, "fr", texts_of_one(french)).status() == 200
 }
 
 fn care_section(last: Prose = "Filter wechseln.") -> Block {
@@ -1225,7 +1286,7 @@ fn set_up_care() -> TestClient {
   save_french(eva, "hot", "Chaud ! Voir [[care]].")
   save_care(eva, [care_section()])
   expect translate(eva, "care", "fr", `{"care":"Entretien","p":"Changer le filtre."}`).status()
-    == 204
+    == 200
   eva
 }
 
@@ -1795,7 +1856,7 @@ fn set_up_book() -> TestClient {
       `{"p":"Voir [[care]] et [[oil]].","safety":"Sécurité","laser":"Laser","waste":"Rebut"}`,
     ),
   ] {
-    expect translate(eva, module, "fr", french).status() == 204
+    expect translate(eva, module, "fr", french).status() == 200
   }
 
   expect entries(release_service(eva), "released").size == 4
@@ -2010,7 +2071,7 @@ fn Mirror.translate_module(edit self, which: Size, module: Int) {
   source = mirrored.modules["m{module}"]
   texts =
     Map.of(source.passages(), passage => (passage.id, Prose("{mirrored.language}: {passage.text}")))
-  expect translate(@editor, "m{module}", mirrored.language, json.encode(texts)).status() == 204
+  expect translate(@editor, "m{module}", mirrored.language, json.encode(texts)).status() == 200
   mirrored.translations["m{module}"] = translation.of(source, texts)
 }
 

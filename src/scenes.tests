@@ -46,14 +46,19 @@ pub fn one_paragraph(text: Str) -> Text {
   "[{json.object().text("type", "paragraph").text("id", "p").text("text", text).finish()}]"
 }
 
-// Translates the current revision of a module. `texts` is JSON.
+// Saves the next revision of a translation, from the current German. `texts` is JSON.
 pub fn translate(translator: TestClient, name: Str, language: Str, texts: Str) -> Reply {
   path = "/modules/{name}/translations/{language}"
-  translator.put(path, translation_body(translator.get(path).int_at("source_revision"), texts))
+  seen = translator.get(path)
+  translator.put(
+    path,
+    translation_body(seen.int_at("source_revision"), texts, seen.int_at("revision")),
+  )
 }
 
-pub fn translation_body(source_revision: Int, texts: Str) -> Text {
-  "\{\"source_revision\":{source_revision},\"texts\":{texts}}"
+pub fn translation_body(source_revision: Int, texts: Str, base_revision: Int? = none) -> Text {
+  base = if base_revision is some(revision) { "\"base_revision\":{revision}," } else { "" }
+  "\{{base}\"source_revision\":{source_revision},\"texts\":{texts}}"
 }
 
 pub data Team { eva: TestClient, tom: TestClient }

@@ -20,8 +20,15 @@ pub fn add_routes(edit router: http.Router<Text>) {
   router.query("GET /modules/:name/translations/:language", show_worksheet)
 }
 
-// `source_revision` is the revision of the module that the translator read.
-data TranslationBody is Json { source_revision: Size, texts: Map<Name, Prose> }
+// The translator read the module at `source_revision`, and its translation at `base_revision`,
+// which is 0 for a first one.
+data TranslationBody is Json {
+  source_revision: Size,
+  base_revision: Size = 0,
+  texts: Map<Name, Prose>,
+}
+
+data Saved is Json { revision: Int }
 
 fn save_translation(
   translator: Translator,
@@ -29,10 +36,18 @@ fn save_translation(
   name: Name,
   language: ForeignLanguage,
   body: TranslationBody,
-) {
+) -> Saved {
+  // It replaces just the revision that the translator saw.
+  claim before store(_, _, _, _, stored_revision, _) {
+    stored_revision == body.base_revision + 1
+      and any current_revision(_, asked, asked_language) returned found {
+        asked == name and asked_language == language and found == body.base_revision
+      }
+  }
+
   // It's saved with the German of the revision that the translator read, and translates all of
   // that.
-  claim before store(_, _, stored_name, stored_language, stored) {
+  claim before store(_, _, stored_name, stored_language, _, stored) {
     stored_name == name
       and stored_language == language
       and stored.texts == body.texts
@@ -48,7 +63,7 @@ fn save_translation(
       })
   }
 
-  claim before store(_, _, _, _, stored) {
+  claim before store(_, _, _, _, _, stored) {
     every _, text in stored.texts { not prose.begins_with_warning_sign(text) }
   }
 
@@ -58,7 +73,19 @@ fn save_translation(
   refusals.check_revision("module", body.source_revision, module.revision)
   source = module.decode()
   new = translation.of(source, body.texts) catch mistake { fail refusal(mistake) }
-  store(edit tx, translator, name, language, new)
+
+  current = current_revision(edit tx, name, language)
+  refusals.check_revision("translation", body.base_revision, current)
+  revision = current + 1
+  store(edit tx, translator, name, language, revision, new)
+  Saved { revision }
+}
+
+// Returns 0 if there's no such translation.
+fn current_revision(edit tx: Tx, name: Name, language: ForeignLanguage) -> Int {
+  tx.one<Int>(
+    "select revision from {access.translations()} where language = {language} and module = {name}"
+  ) else 0
 }
 
 fn store(
@@ -66,12 +93,14 @@ fn store(
   translator: Translator,
   name: Name,
   language: ForeignLanguage,
+  revision: Int,
   new: Translation,
 ) {
   tx.execute("""
-    insert into {access.translations_to_edit(translator)} (language, module, content)
-    values ({language}, {name}, {json.AsText(new)})
-    on conflict (language, module) do update set content = excluded.content
+    insert into {access.translations_to_edit(translator)} (language, module, revision, content)
+    values ({language}, {name}, {revision}, {json.AsText(new)})
+    on conflict (language, module) do update
+    set revision = excluded.revision, content = excluded.content
     """)
 }
 
@@ -92,7 +121,14 @@ fn refusal(mistake: Mistake) -> error.Error {
 type State = missing | outdated | current
 
 // All that a translator needs. `translated_from` is the German that `text` was made from.
-data Worksheet is Json { source_revision: Int, kind: Kind, state: State, passages: List<Entry> }
+data Worksheet is Json {
+  source_revision: Int,
+  revision: Int,
+  kind: Kind,
+  state: State,
+  passages: List<Entry>,
+}
+
 data Entry { id: Name, german: Prose, text: Prose?, translated_from: Prose? }
 
 fn show_worksheet(
@@ -121,5 +157,6 @@ fn show_worksheet(
     translated_from: earlier_german.get(passage.id),
   })
 
-  Worksheet { source_revision: module.revision, kind: source.kind, state, passages }
+  revision = current_revision(edit tx, name, language)
+  Worksheet { source_revision: module.revision, revision, kind: source.kind, state, passages }
 }

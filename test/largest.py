@@ -29,8 +29,9 @@ def write(name, blocks, kind="text", base=0):
     call("PUT", f"/modules/{name}", {"base_revision": base, "kind": kind, "blocks": blocks})
 
 
-def translate(name, texts):
-    call("PUT", f"/modules/{name}/translations/fr", {"source_revision": 1, "texts": texts})
+def translate(name, texts, base=0, source=1, language="fr"):
+    body = {"base_revision": base, "source_revision": source, "texts": texts}
+    call("PUT", f"/modules/{name}/translations/{language}", body)
 
 
 def publish(name, machines, languages):

@@ -54,7 +54,7 @@ def largest_warnings():
     assert len(call("POST", "/manuals/huge/releases", {"languages": ["fr"]})["released"]) == 2
     assert standings("/manuals/huge/editions", "items") == [("ready", "unchanged", [])] * 2
 
-    translate("many", {id: "x" * 75 for id in ids} | {"s3999": "y"})
+    translate("many", {id: "x" * 75 for id in ids} | {"s3999": "y"}, base=1)
     assert standings("/reissues/fr", "editions") == [("ready", "warnings_changed", ["many"])] * 2
 
     write("long", [paragraph("p", "Kurz")], "warning")
