@@ -9,7 +9,7 @@ import server/db { Schema }
 import server/scenarios { Reply, TestClient, anonymous, kill, start, wait }
 import server/test_db
 import ./core/catalog
-import ./core/content { Block, Condition, Content, Kind }
+import ./core/content { Block, Condition, Content, Kind, Section }
 import ./core/jobs
 import ./core/names { Name }
 import ./core/prose { Prose }
@@ -1506,6 +1506,55 @@ test "a release from before the upgrade is unchanged for as long as its text is"
     with db.Pool = db.new_pool(), db.Db = test_db.of_scene() {
       expect db.all<Int>("select release from earlier_digest") == [1]
     }
+  })
+}
+
+// ## Warnings that refer to another section
+
+fn switch_on(label: Name? = "off") -> Section { Section { id: "a", title: "Einschalten", label } }
+fn switch_off(label: Name? = none) -> Section { Section { id: "b", title: "Abschalten", label } }
+
+fn save_switches(editor: TestClient, first: Section, second: Section) {
+  blocks: List<Block> = [samples.include("first"), :section(first), :section(second)]
+  expect write_module(editor, "book", "text", json.encode_deep(blocks)).status() == 200
+}
+
+fn move_label_to_b(editor: TestClient) { save_switches(editor, switch_on(none), switch_off("off")) }
+fn move_label_to_a(editor: TestClient) { save_switches(editor, switch_on(), switch_off()) }
+
+// The manual "service" is the text "book", for "lx". That includes the warning "first", which
+// refers to the label "off" on the first of two sections. The German and the French are released.
+// Returns the editor.
+fn set_up_switches() -> TestClient {
+  eva = add_account("eva", "editor")
+  manual = `{"root":"book","machines":["lx"],"languages":["de","fr"]}`
+  expect eva.put("/machines/lx", `{"options":[]}`).status() == 200
+  expect eva.put("/manuals/service", manual).status() == 200
+  save_warning(eva, "first", "Erst Abschnitt [[off]] ausführen!")
+  save_french(eva, "first", "D'abord la section [[off]] !")
+  move_label_to_a(eva)
+  expect translate(eva, "book", "fr", `{"a":"Allumer","b":"Éteindre"}`).status() == 200
+  expect entries(release_service(eva), "released").size == 2
+  eva
+}
+
+// `summary` is how both editions stand, as in "ready behind".
+fn expect_both(reader: TestClient, summary: Str) {
+  both = ["de", "fr"].map(language => "service/lx/{language} {summary}")
+  expect standings_of(reader, "service") == both
+  expect reissues_in(reader, "de") + reissues_in(reader, "fr")
+    == if summary.contains("warnings_changed") { both } else { [] }
+}
+
+test "a warning whose label moves to another section is reissued, until it moves back" {
+  with_server(() => {
+    eva = set_up_switches()
+    move_label_to_b(eva)
+    expect_both(eva, "ready warnings_changed first")
+    expect eva.get("/translation-jobs/fr").json_at("jobs") == "[]"
+
+    move_label_to_a(eva)
+    expect_both(eva, "ready unchanged")
   })
 }
 
