@@ -4,6 +4,8 @@ import sha256
 import ./catalog { Catalog, Plan }
 import ./draft { Draft }
 import ./names { Name }
+import ./outline { Line }
+import ./targets
 import ./warnings { Digest, Digests }
 import ./wording { Wording }
 
@@ -129,8 +131,18 @@ pub fn reissues(catalog: Catalog, releases: Map<Plan, Released>) -> List<Report>
   found.sorted_by(listed => (listed.standing == :unknown, listed.manual[..], listed.machine[..]))
 }
 
-// An edition whose warnings no longer say what its latest release's did is among the reissues,
-// unless its text is as released. `published` is the catalog that the release was made from.
+// One section has the label now, and it had it then too.
+spec fn leads_where_it_did(label: Str, then: [Line], now: [Line]) -> Bool {
+  targets.sections_with(label, now) == 1 and any later in now {
+    later.heading?.label == label and any earlier in then {
+      earlier.heading?.label == label and earlier.module == later.module and earlier.id == later.id
+    }
+  }
+}
+
+// An edition whose warnings no longer say what its latest release's did, or no longer send the
+// reader where they did, is among the reissues, unless its text is as released. `published` is the
+// catalog that the release was made from.
 pub proof fn changed_warnings_are_reissued(
   published: Catalog,
   published_plan: Plan,
@@ -156,10 +168,16 @@ pub proof fn changed_warnings_are_reissued(
     and (released.warnings is none or released.warnings == found.digests)
 
   spec lines = catalog.expand(plan).lines
-  spec then = warnings.said_by(module, published.expand(published_plan).lines, published.wording())
+  spec released_lines = published.expand(published_plan).lines
+  spec then = warnings.said_by(module, released_lines, published.wording())
   spec now = warnings.said_by(module, lines, catalog.wording())
 
-  require now != then or warnings.is_untranslated(module, lines, catalog.wording())
+  require now != then
+    or warnings.is_untranslated(module, lines, catalog.wording())
+    or any label: Text {
+      warnings.refers_to(module, label, lines, catalog.wording())
+        and not leads_where_it_did(label, released_lines, lines)
+    }
 
   // Nobody has found two texts with the same SHA-256.
   require never_collide(now, then)

@@ -2,6 +2,7 @@
 import json { Json }
 import sha256
 import ./outline { Line }
+import ./prose
 import ./wording { Wording }
 
 // A SHA-256 hash. These are compared in place of words, since the releases of one language can
@@ -30,6 +31,16 @@ pub spec fn said_by(module: Str, lines: [Line], wording: Wording) -> [u8] {
 pub spec fn is_untranslated(module: Str, lines: [Line], wording: Wording) -> Bool {
   any line in lines {
     line.is_warning and line.module == module and wording.of(line) is not :current(_)
+  }
+}
+
+// One of the module's warnings has a reference to the label.
+pub spec fn refers_to(module: Str, label: Str, lines: [Line], wording: Wording) -> Bool {
+  any line in lines {
+    line.is_warning
+      and line.module == module
+      and wording.of(line) is :current(words)
+      and prose.spans(words).has(:reference(label))
   }
 }
 
