@@ -31,7 +31,9 @@
     reworded. README.md says when a translation is strict.
 12. No passage is saved that begins with the warning sign.
 13. An edition whose warnings have changed since its latest release is always among the reissues,
-    unless its text is exactly as released. README.md says when warnings have changed.
+    unless its text is exactly as released. That includes a warning that now refers to another
+    section, unless the release is from before those were recorded. README.md says when warnings
+    have changed.
 14. The editions that one call releases are released together, from the same modules, or not at all.
 15. Two calls that release a whole manual at once don't both release the same change.
 16. Wherever a section with a `number` is printed, its printed number ends in that one.

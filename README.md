@@ -170,8 +170,13 @@ A module's *warnings* are those of its own passages that the edition marks as wa
 with repeats. Only their words in the edition's language count, as written, with `[[label]]`. They've
 changed if that list differs from the release's, or while one of them has no current translation. So
 a warning that's added, dropped or made ordinary text counts, and so does a corrected translation.
-That has three limits:
+They've also changed if a label that they refer to is no longer on exactly one section of the edition,
+the same one as in the release. That has five limits:
 
+- A section is known by its module and its id. So a new number or title isn't a change, even if the
+  section now means something else, and a new id is one, even if it means the same.
+- A release from before those sections were recorded is judged by its warnings' words alone, so a
+  label that moves only leaves its edition `behind`. To record them, release the edition by itself.
 - An edition that its manual no longer lists isn't watched, though its releases stay.
 - A warning that only moves may leave its edition `behind`, which isn't among the reissues. That's
   so even if it now comes after the step that it warns of.
@@ -245,9 +250,9 @@ which fails its request.
 - **Standings.** An edition has the `standing` and the `changed_warnings` that are defined above.
 - **Reissues.** They're just the editions that are `warnings_changed` or `unknown`, in order. A
   released edition is among them if its warnings' words have changed or lack a current translation,
-  unless it's ready with the very text that was released. That only covers editions that their
-  manuals still list, and words as they're written. So a warning that only moves, or whose `[[label]]`
-  now leads to another section, may make no reissue.
+  unless it's ready with the very text that was released. The same goes if a label that they refer to
+  is no longer on just the section that it was on, where the release recorded that. That only covers
+  editions that their manuals still list, and a warning that only moves may make no reissue.
 
 Texts and warnings are compared by their SHA-256, so the last two suppose that different words never
 have the same one. The proofs about reordering and displaced passages suppose that a module's ids are
@@ -304,7 +309,8 @@ On the whole server with Postgres, since a proof can't see what a statement does
 - That a `number` reads back, and that changing one outdates no translation and changes no warning.
 - That once an edit has been answered, no release is saved that was assembled without it.
 - That machines, manuals and translations from before revisions and strictness are read as above.
-- That a release's digests are stored and read back, and that one from before them is read as above.
+- That a release's record of its warnings is stored and read back, and that one from before it, or
+  from before it had sections, is read as above.
 - That standings and reissues show one moment's state, and that a manual's editions are paged in order.
 - That releasing a whole manual skips what's unchanged, saves nothing if an edition is blocked or a
   save fails, and releases a change once however many calls are made at once, even to two servers.

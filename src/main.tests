@@ -1558,6 +1558,66 @@ test "a warning whose label moves to another section is reissued, until it moves
   })
 }
 
+test "a warning's section may get another number and title, but not lose its label" {
+  with_server(() => {
+    eva = set_up_switches()
+    renamed = Section { ..switch_on(), title: "Starten", number: some(some(5)) }
+    save_switches(eva, renamed, switch_off())
+    expect_both(eva, "ready behind")
+
+    // The number is ambiguous, but the label is where it was.
+    save_switches(eva, renamed, Section { ..switch_off(), number: some(some(5)) })
+    expect_both(eva, "blocked behind")
+
+    save_switches(eva, Section { ..renamed, label: none }, switch_off())
+    expect_both(eva, "blocked warnings_changed first")
+    for language in ["de", "fr"] {
+      expect release(eva, "lx", language).text_at("obstacles.0.type") == "broken_reference"
+    }
+  })
+}
+
+test "a warning's section is another if it has a new id, which counts once the text differs" {
+  with_server(() => {
+    eva = set_up_switches()
+    save_switches(eva, Section { ..switch_on(), id: "c" }, switch_off())
+    expect translate(eva, "book", "fr", `{"c":"Démarrer","b":"Éteindre"}`).status() == 200
+    expect standings_of(eva, "service")
+      == ["service/lx/de ready unchanged", "service/lx/fr ready warnings_changed first"]
+  })
+}
+
+test "a label that only ordinary text refers to may move without a reissue" {
+  with_server(() => {
+    eva = set_up_switches()
+    blocks = one_paragraph("Erst Abschnitt [[off]] ausführen!")
+    expect write_module(eva, "first", "text", blocks).status() == 200
+    expect entries(release_service(eva), "released").size == 2
+    move_label_to_b(eva)
+    expect_both(eva, "ready behind")
+  })
+}
+
+test "a release from before sections were recorded is judged by its words, until it's replaced" {
+  with_server(() => {
+    eva = set_up_switches()
+    with db.Pool = db.new_pool(), db.Db = test_db.of_scene() {
+      _ = db.execute("""
+        insert into release (manual, machine, language, text, outdated, released_by, text_digest, warning_digests)
+        select manual, machine, language, text, outdated, released_by, text_digest,
+          jsonb_build_object('by_module', warning_digests::jsonb -> 'by_module')::text
+        from release
+        """)
+    }
+
+    move_label_to_b(eva)
+    expect_both(eva, "ready behind")
+    expect entries(release_service(eva), "released").size == 2
+    move_label_to_a(eva)
+    expect_both(eva, "ready warnings_changed first")
+  })
+}
+
 // ## Releasing a whole manual
 
 fn release_service(editor: TestClient, selection: Str = `{}`) -> Reply {

@@ -63,9 +63,28 @@ def largest_warnings():
     assert standings("/reissues/fr", "editions") == [("blocked", "unknown", [])] * 2
 
 
+def most_labels():
+    """Over 150,000 sections in warnings, each of which refers to its own label. Then two swap theirs."""
+    def sections(part, ids):
+        return [{"type": "section", "id": f"s{id}", "title": f"[[{part}-{i}]]", "label": f"{part}-{i}"}
+                for i, id in enumerate(ids)]
+
+    parts, ids = [f"l{i}" for i in range(49)], list(range(3400))
+    for part in parts:
+        write(part, sections(part, ids), "warning")
+    write("labels", [include(part) for part in parts])
+    publish("labels", MACHINES[:2], ["de"])
+    assert len(call("POST", "/manuals/labels/releases", {"languages": ["de"]})["released"]) == 2
+
+    write("l7", sections("l7", [1, 0] + ids[2:]), "warning", base=1)
+    write("labels", [include(part) for part in parts] + [paragraph("p", "Ende")], base=1)
+    assert standings("/manuals/labels/editions", "items") == [("ready", "warnings_changed", ["l7"])] * 2
+
+
 with running_server():
     for machine in MACHINES:
         call("PUT", f"/machines/{machine}", {"options": []})
     most_editions()
     two_servers()
     largest_warnings()
+    most_labels()

@@ -9,6 +9,7 @@ import ./obstacles { Obstacle }
 import ./prose { Prose }
 import ./samples
 import ./standing { Released, Report, Standing }
+import ./warnings { Digests }
 
 const module_names: List<Name> = ["m0", "m1", "m2", "m3", "m4"]
 const labels: List<Name> = ["x", "y"]
@@ -353,7 +354,10 @@ test "editions and jobs agree with the model, over histories that reach every ou
 // The module and the words of each warning. The words are none if there's no current translation.
 type Said = List<(Text, Text?)>
 
-data Kept { id: Int, text: Text, shown: List<Shown>, said: Said, is_old: Bool }
+data Kept { id: Int, text: Text, shown: List<Shown>, said: Said, recorded: Recorded }
+
+// What the build that made a release recorded of its warnings.
+type Recorded = nothing | words | words_and_sections
 
 fn model_lines(catalog: Catalog, plan: Plan) -> List<Shown> {
   var expansion = Expansion {}
@@ -393,13 +397,15 @@ fn model_report(catalog: Catalog, seen: Seen, plan: Plan, latest: Kept?) -> Repo
   changed = module_names.map(name => Text(name)).filter(name => {
     now.has((name, none))
       or now.filter(it => it.0 == name) != then.filter(it => it.0 == name)
-      or (latest is some(kept) and model_redirected(name, kept.shown, model_lines(catalog, plan)))
+      or (latest is some(kept)
+        and kept.recorded == :words_and_sections
+        and model_redirected(name, kept.shown, model_lines(catalog, plan)))
   })
 
   found: Standing = match latest {
     none => :unreleased
     some(kept) if is_ready and kept.text == expected.text => :unchanged
-    some(kept) if kept.is_old or is_broken => :unknown
+    some(kept) if kept.recorded == :nothing or is_broken => :unknown
     else => if changed.size > 0 { :warnings_changed } else { :behind }
   }
 
@@ -473,14 +479,19 @@ fn run_releases(
     for plan in catalog.plans {
       drafted = draft.of(catalog, catalog.wording(), plan)
       if rng.below(4) == 0 and drafted is :ready(ready, found) {
-        is_old = rng.below(6) == 0
-        warnings = if is_old { none } else { some(found.digests) }
+        recorded = Recorded.all.get(rng.below(6)) else :words_and_sections
+        warnings = match recorded {
+          :nothing => none
+          :words => some(Digests { by_module: found.digests.by_module })
+          :words_and_sections => some(found.digests)
+        }
+
         kept[plan] = Kept {
           id,
           text: ready.text,
           shown: model_lines(catalog, plan),
           said: model_warnings(catalog, seen, plan),
-          is_old,
+          recorded,
         }
 
         releases[plan] = Released { id, text_digest: sha256.sha256(ready.text), warnings }

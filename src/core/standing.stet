@@ -4,9 +4,7 @@ import sha256
 import ./catalog { Catalog, Plan }
 import ./draft { Draft }
 import ./names { Name }
-import ./outline { Line }
-import ./targets
-import ./warnings { Digest, Digests }
+import ./warnings { Digest, Digests, Mention }
 import ./wording { Wording }
 
 // `warnings` is none for a release from before they were recorded.
@@ -131,25 +129,17 @@ pub fn reissues(catalog: Catalog, releases: Map<Plan, Released>) -> List<Report>
   found.sorted_by(listed => (listed.standing == :unknown, listed.manual[..], listed.machine[..]))
 }
 
-// One section has the label now, and it had it then too.
-spec fn leads_where_it_did(label: Str, then: [Line], now: [Line]) -> Bool {
-  targets.sections_with(label, now) == 1 and any later in now {
-    later.heading?.label == label and any earlier in then {
-      earlier.heading?.label == label and earlier.module == later.module and earlier.id == later.id
-    }
-  }
-}
-
 // An edition whose warnings no longer say what its latest release's did, or no longer send the
 // reader where they did, is among the reissues, unless its text is as released. `published` is the
-// catalog that the release was made from.
+// catalog that the release was made from. Where they send the reader only counts if the release
+// recorded that.
 pub proof fn changed_warnings_are_reissued(
   published: Catalog,
   published_plan: Plan,
   catalog: Catalog,
   plan: Plan,
   releases: Map<Plan, Released>,
-  module: Text,
+  mention: Mention,
 ) {
   require catalog.plans.has(plan)
 
@@ -165,19 +155,18 @@ pub proof fn changed_warnings_are_reissued(
   require first is :ready(ready, found)
     and releases.get(plan) is some(released)
     and released.text_digest == sha256.sha256_of(ready.text)
-    and (released.warnings is none or released.warnings == found.digests)
+    and (released.warnings is none or released.warnings?.by_module == found.digests.by_module)
 
   spec lines = catalog.expand(plan).lines
   spec released_lines = published.expand(published_plan).lines
-  spec then = warnings.said_by(module, released_lines, published.wording())
-  spec now = warnings.said_by(module, lines, catalog.wording())
+  spec then = warnings.said_by(mention.module, released_lines, published.wording())
+  spec now = warnings.said_by(mention.module, lines, catalog.wording())
 
   require now != then
-    or warnings.is_untranslated(module, lines, catalog.wording())
-    or any label: Text {
-      warnings.refers_to(module, label, lines, catalog.wording())
-        and not leads_where_it_did(label, released_lines, lines)
-    }
+    or warnings.is_untranslated(mention.module, lines, catalog.wording())
+    or (releases.get(plan)?.warnings == first.warnings()?.digests
+      and warnings.refers_to(mention.module, mention.label, lines, catalog.wording())
+      and not warnings.leads_where_it_did(mention.label, released_lines, lines))
 
   // Nobody has found two texts with the same SHA-256.
   require never_collide(now, then)
@@ -189,8 +178,24 @@ pub proof fn changed_warnings_are_reissued(
     listed.manual == plan.manual and listed.machine == plan.machine
   }
 
-  prove if second.warnings() is some(current) and first.warnings() is some(earlier) {
-    current.has_changed(module, earlier.digests)
+  if second.warnings() is some(current)
+      and first.warnings() is some(recorded)
+      and releases.get(plan)?.warnings is some(earlier)
+      and earlier == recorded.digests {
+    warnings.moved_labels_count(
+      current,
+      lines,
+      catalog.wording(),
+      recorded,
+      released_lines,
+      published.wording(),
+      earlier,
+      mention,
+    )
+  }
+
+  prove if second.warnings() is some(current) and releases.get(plan)?.warnings is some(earlier) {
+    current.has_changed(mention.module, earlier)
   }
 
   prove standing_of(second, releases.get(plan)) is :warnings_changed | :unknown

@@ -21,6 +21,15 @@ pub spec fn leads_to_one(label: Str, lines: [Line]) -> Bool {
     and sections_numbered(number, lines) == 1
 }
 
+// Which section it is, whatever its number and its title.
+pub data SectionId { module: Text, id: Text }
+
+pub spec fn is_on(label: Str, section: SectionId, lines: [Line]) -> Bool {
+  any line in lines {
+    line.heading?.label == label and line.module == section.module and line.id == section.id
+  }
+}
+
 // For each label or number, the positions of the lines that have it.
 type Positions = Map<Text, List<Size>>
 
@@ -99,6 +108,15 @@ pub fn Targets.number_of(self, label: Str) -> Str? {
   [at] = try @by_label.get(label) else return none
   heading = @lines[at].heading else panic("only a heading has a label")
   heading.number
+}
+
+// Returns none unless exactly one section has the label.
+pub fn Targets.section_of(self, label: Str) -> SectionId? {
+  claim (result is not none) == (sections_with(label, @lines) == 1)
+  claim if result is some(section) { is_on(label, section, @lines) }
+
+  [at] = try @by_label.get(label) else return none
+  SectionId { module: @lines[at].module, id: @lines[at].id }
 }
 
 // Returns the modules of the first few sections that have the label.
