@@ -2,10 +2,7 @@
 
 ## Open questions about the spec
 
-- **May two sections of an edition print the same number?** A `number` can cause that, as when the
-  second of two chapters is given 1. The ticket doesn't say. Today they may, unless the edition refers
-  to one of them: "Siehe 1" would then lead to two sections, so rule 2 blocks it. Staff who quote
-  numbers on the phone may want every such edition blocked.
+None.
 
 ## Rules that must always hold
 
@@ -54,6 +51,8 @@
 - A module may include one that doesn't exist yet, or make a cycle. That only blocks the editions
   that reach it.
 - Sections may share a label, and a section may be included twice, unless the edition refers to it.
+- Two sections may print the same number, unless the edition refers to one of them. The owner has
+  decided that.
 - A `number` may be lower than the one before it. Only whole printed numbers are compared, so an
   edition with two chapters 7 may refer to 7.3 if just one of them has a 7.3.
 - A `number` that's `null` gets 400, though a `label` may be `null`. `7.0` is saved as 7.
