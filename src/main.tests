@@ -6,7 +6,7 @@ import sql
 import tasks
 import unicode
 import server/db { Schema }
-import server/scenarios { Reply, TestClient, anonymous, kill, start, wait }
+import server/scenarios { Reply, TestClient, anonymous, becomes_true, kill, start, wait }
 import server/test_db
 import ./core/catalog
 import ./core/content { Block, Condition, Content, Kind, Section }
@@ -2138,6 +2138,35 @@ test "a reference to a number that two sections have blocks just the machines th
       "plain/de",
       "Siehe 2 und 2.2., 1 Sicherheit, 2 Wartung, 2.1 Filter, 2.2 Öl, 1 Entsorgung",
     )
+  })
+}
+
+// ## Going back to an earlier build
+
+// The migrations of the builds from before translations had revisions.
+type BeforeTranslationRevisions {}
+BeforeTranslationRevisions is Schema { steps = copy database.Migrations.steps[..18] }
+
+// Whether a build that has those migrations gets past them, on the scene's database.
+fn would_start<S: Schema>() -> Bool {
+  with db.Pool = db.new_pool() {
+    var opened = test_db.of_scene()
+    opened.migrate<S>() catch error.Error { status: 500, .. } { return false }
+  }
+
+  true
+}
+
+test "an earlier build doesn't start on a database that this one has opened" {
+  test_db.run(main, BeforeTranslationRevisions.steps, autostart: false, () => {
+    expect would_start<BeforeTranslationRevisions>()
+    start([])
+    expect becomes_true(1m, () => admin().get("/modules").end is :status(200))
+    kill()
+
+    expect not would_start<BeforeTranslationRevisions>()
+    start([])
+    expect becomes_true(1m, () => admin().get("/modules").end is :status(200))
   })
 }
 
