@@ -2170,6 +2170,31 @@ test "an earlier build doesn't start on a database that this one has opened" {
   })
 }
 
+// Every build with fewer migrations lacks the last one.
+type AllButLast {}
+
+AllButLast is Schema {
+  steps = copy database.Migrations.steps[..database.Migrations.steps.size - 1]
+}
+
+test "no build starts on a database that has a migration which it lacks" {
+  test_db.run(main, AllButLast.steps, () => {
+    expect becomes_true(1m, () => admin().get("/modules").end is :status(200))
+    expect would_start<database.Migrations>() and not would_start<AllButLast>()
+  })
+}
+
+// `stet accept` adds a numbered file here for each change to the types that are saved.
+const accepted = embed "../saved/"
+
+test "the latest change to what's saved has a migration, which earlier builds then lack" {
+  latest = accepted.filter(((name, _)) => name.ends_with(".saved")).last() else panic("there's one")
+  (number, _) = latest.0.cut('-')
+  with_server(() => {
+    expect test_db.rows("select name from st_step").has([some("saved_types_{number}")])
+  })
+}
+
 // ## What's loaded from the database
 // The proofs start from a catalog, and can't see which rows a statement reads. So this keeps a
 // whole catalog for each language in memory, and expects the server's answers to be that catalog's.
