@@ -36,6 +36,7 @@ None.
 16. Wherever a section with a `number` is printed, its printed number ends in that one.
 17. An edition that shows no section with a `number` is numbered in order from 1, with no gaps and no
     number twice. A `number` that it doesn't show changes nothing in it.
+18. Once a build has opened a database, no build that stores its data in an earlier form starts on it.
 
 ## Other rules
 

@@ -17,6 +17,10 @@ It needs Postgres 14 or later. This builds it, and starts it on a development da
 For a database of your own, set `DATABASE_URL`. It creates its tables itself. It listens on `HOST`
 and `PORT`, which are 127.0.0.1 and 8080 unless they're set, and `HOSTS` lists its public names.
 
+**Stop every running server before an upgrade, and keep a backup.** Once this build has opened a
+database, earlier builds refuse to start on it, since they'd drop what they don't know, such as a
+section's `number`. But one that's already running isn't stopped, and can still do that.
+
 ## An example
 
 Once it's listening, write a warning, and a manual that includes it for machines with a laser:
@@ -311,6 +315,7 @@ On the whole server with Postgres, since a proof can't see what a statement does
 - That machines, manuals and translations from before revisions and strictness are read as above.
 - That a release's record of its warnings is stored and read back, and that one from before it, or
   from before it had sections, is read as above.
+- That a build which lacks the latest migration doesn't start.
 - That standings and reissues show one moment's state, and that a manual's editions are paged in order.
 - That releasing a whole manual skips what's unchanged, saves nothing if an edition is blocked or a
   save fails, and releases a change once however many calls are made at once, even to two servers.

@@ -7,6 +7,9 @@ pub type Migrations {}
 
 // At startup the server runs any of these that it hasn't run before. To change a table, add a step
 // at the end, and never edit one that has run.
+//
+// An earlier build would drop what it doesn't know, so the last step always blocks a rollback. A
+// change to the saved types needs a step for just that, named after its file in saved/.
 pub Migrations is db.Schema {
   steps = [
     // Another app has another id, so neither starts on the other's database. Only change it if you
@@ -120,5 +123,6 @@ pub Migrations is db.Schema {
       "translation",
       "new.revision = old.revision + 1",
     ),
+    db.step("saved_types_0007", "select 1").block_rollback(),
   ]
 }
