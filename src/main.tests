@@ -6,7 +6,7 @@ import sql
 import tasks
 import unicode
 import server/db { Schema }
-import server/scenarios { Reply, TestClient, anonymous, becomes_true, kill, start, wait }
+import server/scenarios { Reply, TestClient, anonymous, becomes_true, kill, set_peer, start, wait }
 import server/test_db
 import ./core/catalog
 import ./core/content { Block, Condition, Content, Kind, Section }
@@ -1906,6 +1906,81 @@ test "standings and reissues are those of one moment, though a release is made a
 
     expect listed == ["card/plain/de ready unchanged", "card/plain/fr ready unchanged"]
     expect reissues == [] and reissues_in(eva, "fr").size == 3
+  })
+}
+
+// ## Releasing a whole manual while others work
+
+// Releases "service" on a slow database, so that it takes seconds, as a large manual does.
+// Meanwhile `work` is done in rounds, counting from 1. Also returns the last round that ended
+// before the release was there.
+fn release_during(editor: TestClient, work: concurrent fn(Int)) -> (Reply, Int) {
+  set_peer("sql", :slow(100ms))
+  outcome = tasks.all(
+    () => release_service(editor),
+    () => {
+      for round in 1..=100 {
+        work(round)
+        if admin().get("/releases?manual=service").int_at("items.size") > 0 { return round - 1 }
+      }
+
+      100
+    },
+  )
+
+  set_peer("sql", :ok)
+  outcome
+}
+
+fn with_key(client: TestClient, key: Str) -> TestClient {
+  client.with_header("idempotency-key", key)
+}
+
+fn release_label(editor: TestClient) -> Reply {
+  editor.post("/manuals/label/editions/mini/de/releases", "")
+}
+
+// The manual "service", and "label", which shares nothing with it. So few keys have been used that
+// Postgres scans them all to find one.
+fn set_up_busy_service() -> Team {
+  team = set_up_service_manual()
+  manual = `{"root":"label","machines":["mini"],"languages":["de"]}`
+  expect write_module(team.eva, "label", "text", one_paragraph("Typ 1")).status() == 200
+  expect team.eva.put("/machines/mini", `{"options":[]}`).status() == 200
+  expect team.eva.put("/manuals/label", manual).status() == 200
+  for at in 0..10 {
+    expect release_label(with_key(team.eva, "old-{at}")).status() == 201
+  }
+
+  with db.Pool = db.new_pool(), db.Db = test_db.of_scene() { _ = db.execute("analyze") }
+  team
+}
+
+test "a whole manual is released with a key, while others use keys too" {
+  set_time_limit(120s)
+  with_server(() => {
+    eva = set_up_busy_service().eva
+    (reply, _) = release_during(with_key(eva, "whole"), round => {
+      expect release_label(with_key(admin(), "new-{round}")).status() == 201
+    })
+
+    expect entries(reply, "released").size == 4
+    expect release_service(with_key(eva, "whole")).body == reply.body
+    expect eva.get("/releases?manual=service").int_at("items.size") == 4
+  })
+}
+
+test "a whole manual is released while a translator keeps saving, and misses no answered save" {
+  set_time_limit(120s)
+  with_server(() => {
+    Team { eva, tom } = set_up_service_manual()
+    save_french(tom, "hot", "Chaud 0 !")
+    (reply, last_round) = release_during(eva, round => save_french(tom, "hot", "Chaud {round} !"))
+
+    expect editions_in(reply, "released") == ["basic/de", "basic/fr", "pro/de", "pro/fr"]
+    for entry in entries(reply, "released").filter(entry => entry.language == "fr") {
+      expect tom.get("/releases/{entry.id}/text").body.contains("Chaud {last_round} !")
+    }
   })
 }
 

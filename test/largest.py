@@ -11,11 +11,13 @@ TOKEN = "the-token-of-the-admin-in-this-test"
 PORT = int(os.environ["PORT"])
 
 
-def call(method, path, body=None, status=(200, 204), port=PORT):
+def call(method, path, body=None, status=(200, 204), port=PORT, key=None):
     connection = http.client.HTTPConnection("127.0.0.1", port, timeout=60)
     headers = {"authorization": f"Bearer {TOKEN}", "content-type": "application/json"}
+    if key:
+        headers["idempotency-key"] = key
     started = time.monotonic()
-    connection.request(method, path, body and json.dumps(body, separators=(",", ":")), headers)
+    connection.request(method, path, None if body is None else json.dumps(body, separators=(",", ":")), headers)
     reply = connection.getresponse()
     text = reply.read().decode()
     connection.close()
