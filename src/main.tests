@@ -483,8 +483,8 @@ test "a release that races with an edit and its translation has one whole versio
 
 type Delay = while_reading | while_saving
 
-// Holds up any release for 2 s, as a large edition would, by locking a table that it needs.
-fn delay_releases(delay: Delay) {
+// Holds up any release, as a large edition would, by locking a table that it needs.
+fn delay_releases(delay: Delay, length: Duration = 2s) {
   with db.Pool = db.new_pool(), db.Db = test_db.of_scene() {
     db.transaction_no_retry(tx => {
       match delay {
@@ -492,7 +492,11 @@ fn delay_releases(delay: Delay) {
         :while_saving => tx.execute("lock table release in share mode")
       }
 
-      wait(2s)
+      // The database ends a transaction that's idle for 3 s.
+      for _ in 0..length.seconds() {
+        wait(1s)
+        _ = tx.one<Int>("select 1")
+      }
     })
   }
 }
@@ -1921,7 +1925,9 @@ fn release_during(editor: TestClient, work: concurrent fn(Int)) -> (Reply, Int) 
     () => {
       for round in 1..=100 {
         work(round)
-        if admin().get("/releases?manual=service").int_at("items.size") > 0 { return round - 1 }
+        if admin().get("/releases?manual=service&machine=pro").int_at("items.size") > 0 {
+          return round - 1
+        }
       }
 
       100
@@ -1981,6 +1987,100 @@ test "a whole manual is released while a translator keeps saving, and misses no 
     for entry in entries(reply, "released").filter(entry => entry.language == "fr") {
       expect tom.get("/releases/{entry.id}/text").body.contains("Chaud {last_round} !")
     }
+  })
+}
+
+// Each kind of write that can meet a release of "service". The last two touch nothing of it.
+type Write =
+  | manual
+  | machine
+  | module
+  | translation
+  | first_translation
+  | new_include
+  | own_edition
+  | sharing_edition
+  | token
+  | other_module
+  | other_edition
+
+// None of these blocks an edition.
+fn send(client: TestClient, write: Write, round: Int) -> Reply {
+  match write {
+    :manual => revise(
+      client,
+      "/manuals/service",
+      `{"root":"service","machines":["basic","pro"],"languages":["de","fr"]}`,
+    )
+    :machine =>
+      revise(client, "/machines/basic", [`{"options":[]}`, `{"options":["laser"]}`][round % 2])
+    :module => write_module(client, "hot", ["warning", "text"][round % 2], one_paragraph("Heiß!"))
+    :translation => translate(client, "hot", "fr", texts_of_one("Chaud {round} !"))
+    :first_translation => translate(client, "hot", "it-{round}", texts_of_one("Caldo!"))
+    :new_include => {
+      expect write_module(admin(), "part-{round}", "text", "[]").status() == 200
+      blocks = [samples.paragraph("p", "Heiß!"), samples.include("part-{round}")]
+      write_module(client, "hot", "warning", json.encode_deep(blocks))
+    }
+    :own_edition => release(client, "basic", "de")
+    :sharing_edition => client.post("/manuals/card/editions/mini/de/releases", "")
+    :token => client.post("/accounts/3/token", "")
+    :other_module => write_module(client, "label", "text", one_paragraph("Typ {round}"))
+    :other_edition => release_label(client)
+  }
+}
+
+test "whatever others keep saving, with keys or without, they and a whole release all succeed" {
+  set_time_limit(240s)
+  (write, has_keys) = (each(Write.all), each(false, true))
+  with_server(() => {
+    eva = set_up_busy_service().eva
+    card = `{"root":"hot","machines":["mini"],"languages":["de"]}`
+    expect eva.put("/manuals/card", card).status() == 200
+
+    (reply, last_round) = release_during(
+      if has_keys { with_key(eva, "whole") } else { eva },
+      round => {
+        client = if has_keys { with_key(admin(), "new-{round}") } else { admin() }
+        expect send(client, write, round).status() < 300
+      },
+    )
+
+    expect entries(reply, "released").size + entries(reply, "unchanged").size == 4
+    expect last_round < 100
+    if write is :other_module | :other_edition { expect last_round >= 2 }  // They didn't wait.
+  })
+}
+
+test "more saves than there are connections wait for a release that takes nearly its minute" {
+  set_time_limit(120s)
+  with_server(() => {
+    Team { eva, tom } = set_up_service_manual()
+    (_, reply, saves) = tasks.all(
+      () => delay_releases(:while_saving, 58s),
+      () => {
+        wait(500ms)
+        release_service(eva)
+      },
+      () => tasks.map_index(30, at => {
+        wait(1s + 10ms * at)
+        match at {
+          0 => send(admin(), :manual, 0)
+          1 => send(admin(), :machine, 0)
+          2 => send(admin(), :translation, 0)
+          3 => write_module(eva, "beam", "warning", one_paragraph("Strahlung!"))
+          28 => eva.put("/options/pump", `{"description":"Pumpe"}`)
+          29 => admin().post("/accounts/2/token", "")
+          else => tom.put(
+            "/modules/hot/translations/it-{at}",
+            translation_body(1, texts_of_one("Caldo!")),
+          )
+        }
+      }),
+    )
+
+    expect entries(reply, "released").size == 4
+    expect saves.map(save => save.status()).filter(status => status >= 300) == []
   })
 }
 
