@@ -37,6 +37,7 @@ None.
 17. An edition that shows no section with a `number` is numbered in order from 1, with no gaps and no
     number twice. A `number` that it doesn't show changes nothing in it.
 18. Once a build has opened a database, no build that stores its data in an earlier form starts on it.
+19. On one server, a whole release never gets 503 just because others are saving or using keys.
 
 ## Other rules
 

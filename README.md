@@ -204,11 +204,15 @@ after a minute. The first start of a build that has reissues hashes each edition
 which takes about 3 s for those 1,200.
 
 Releasing 20 such editions in one call takes under a second, and 500 take about 15 s. Meanwhile,
-edits to their modules wait, and so do single releases that share one. Calls for whole manuals take
-turns, so it's no faster to send several at once. One that isn't done a minute after it arrived fails
-and releases nothing, as happens with over 100 or so of the largest editions. Then choose fewer.
-Copies of the server don't share turns, so a call that keeps losing to another copy's may get 503,
-and can be sent again.
+saves of the manual, its chosen machines and its modules wait, and so do single releases that share
+one. So do those modules' translations in the chosen languages, and their first in any other. A save
+has two minutes for that. Other requests go on, unless about 14 are waiting, which use up the
+database's connections (`SQL_POOL`, 16 by default).
+
+Calls for whole manuals take turns, so it's no faster to send several at once. One that isn't done a
+minute after it arrived fails and releases nothing, as happens with over 100 or so of the largest
+editions. Then choose fewer. Copies of the server don't share turns, but their calls wait for each
+other if they share a manual, a machine or a module.
 
 ## What's proved, and what's tested
 
@@ -319,10 +323,12 @@ On the whole server with Postgres, since a proof can't see what a statement does
 - That standings and reissues show one moment's state, and that a manual's editions are paged in order.
 - That releasing a whole manual skips what's unchanged, saves nothing if an edition is blocked or a
   save fails, and releases a change once however many calls are made at once, even to two servers.
+- That a whole release succeeds whatever is saved meanwhile, with keys or without, and so do the saves.
 - That of several saves at once on the current revision, just one is accepted.
 - Tokens and roles, other races between edits and translations, and retries.
 
 test/largest.py runs the built server on 100 manuals for 10 machines each, and on the largest
-editions. test/standings.py does that for standings and whole releases. Two more are run by hand.
+editions. test/standings.py does that for standings and whole releases. Three more are run by hand.
 slow/ranking.py ranks the jobs of 100 manuals for 500 machines each, and slow/reissues.py times the
-reissues of 60 manuals for 20 machines each, and a release of 500 editions.
+reissues of 60 manuals for 20 machines each, and a release of 500 editions. slow/busy.py releases large
+manuals while others use keys and save translations.

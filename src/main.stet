@@ -45,20 +45,26 @@ claim never uses modules.store except [modules.save_module]
 claim never uses access.translations_to_edit except [translations.store]
 claim never uses translations.store except [translations.save_translation]
 
-// A lock needs rows that can be written, so they're kept to the function that only locks them.
+// A lock needs rows that can be written, so they're kept to the functions that only lock them.
 claim never uses access.machines_to_lock except [releases.keep_unchanged]
-claim never uses access.manuals_to_lock except [releases.keep_unchanged]
+claim never uses access.manuals_to_lock except [releases.lock_manual]
 claim never uses access.modules_to_lock except [releases.keep_unchanged]
 claim never uses access.translations_to_lock except [releases.keep_unchanged]
 
+// A save may have to wait for the release of a whole manual, which has a minute.
+const save_time_limit = 2m
+
 fn add_routes(edit router: http.Router<Text>) {
   router.require_sign_in()  // A route that a stranger could call stops the build.
-  accounts.add_routes(edit router)
-  options.add_routes(edit router)
-  machines.add_routes(edit router)
-  modules.add_routes(edit router)
-  translations.add_routes(edit router)
-  manuals.add_routes(edit router)
+  router.with(http.Options { time_limit: save_time_limit }, group => {
+    accounts.add_routes(edit group)
+    options.add_routes(edit group)
+    machines.add_routes(edit group)
+    modules.add_routes(edit group)
+    translations.add_routes(edit group)
+    manuals.add_routes(edit group)
+  })
+
   editions.add_routes(edit router)
   releases.add_routes(edit router)
   standings.add_routes(edit router)
@@ -81,7 +87,7 @@ fn main() {
   http_config.validate(host)
 
   // Transactions behave as if they ran one at a time, across all copies of the server. So what a
-  // handler has checked is still true when it commits.
+  // handler has checked is still true when it commits. A whole manual's release locks instead.
   var opened = db.open_from_settings(db.all_serializable())
   opened.migrate<database.Migrations>()
 

@@ -1879,6 +1879,21 @@ test "a retry of a whole manual gets the first answer, even if that was lost" {
   })
 }
 
+test "a whole release that's refused leaves its key free, and twins release once" {
+  with_server(() => {
+    eva = set_up_care()
+    retrying = with_key(eva, "k")
+    save_warning(eva, "beam", "Schutzbrille tragen!")
+    expect release_service(retrying).text_at("code") == "blocked"
+    expect is_refused(release_service(retrying, `{"machines":["nope"]}`), "not_listed")
+
+    save_french(eva, "beam", "Porter des lunettes !")
+    twins = tasks.map_index(2, _ => release_service(retrying))
+    expect entries(twins[0], "released").size == 4 and twins[1].body == twins[0].body
+    expect release(retrying, "lx", "de").text_at("code") == "key_reused" and release_count(eva) == 4
+  })
+}
+
 test "standings and reissues are those of one moment, though a release is made as they're read" {
   with_server(() => {
     eva = set_up_released_care()
@@ -2081,6 +2096,54 @@ test "more saves than there are connections wait for a release that takes nearly
 
     expect entries(reply, "released").size == 4
     expect saves.map(save => save.status()).filter(status => status >= 300) == []
+  })
+}
+
+test "a module that's included just as a whole release begins is released, and its edits wait" {
+  with_server(() => {
+    eva = set_up_service_manual().eva
+    save_warning(eva, "late", "Spät!")
+    (_, _, reply, count_after_edit) = tasks.all(
+      () => delay_releases(:while_reading),
+      () => delay_releases(:while_saving, 4s),
+      () => {
+        wait(500ms)
+        release_service(eva, `{"languages":["de"]}`)
+      },
+      () => {
+        wait(1s)
+        expect write_module(eva, "hot", "text", `[{"type":"include","module":"late"}]`).status()
+          == 200
+        wait(2s)
+        save_warning(eva, "late", "Zu spät!")
+        release_count(eva)
+      },
+    )
+
+    expect count_after_edit == 2
+    for entry in entries(reply, "released") {
+      expect eva.get("/releases/{entry.id}/text").body.contains("⚠ Spät!")
+    }
+  })
+}
+
+test "a first translation waits for a whole release, which could otherwise read it unlocked" {
+  with_server(() => {
+    Team { eva, tom } = set_up_service_manual()
+    (_, _, count_after_save) = tasks.all(
+      () => delay_releases(:while_saving),
+      () => {
+        wait(500ms)
+        release_service(eva)
+      },
+      () => {
+        wait(1s)
+        expect is_saved_as(translate(tom, "hot", "it", texts_of_one("Caldo!")), 1)
+        release_count(eva)
+      },
+    )
+
+    expect count_after_save == 4
   })
 }
 

@@ -16,7 +16,7 @@ import ./core/names { Language, Name }
 import ./core/obstacles { Obstacle }
 import ./core/warnings { Warnings }
 import ./loading
-import ./manuals
+import ./manuals { Manual }
 import ./refusals
 import ./standings { Choice }
 import ./turns
@@ -53,6 +53,7 @@ fn release(
   plan = catalog.plans[0]
   match draft.of(catalog, catalog.wording(), plan) {
     :ready(ready, found) => {
+      _ = lock_manual(edit tx, editor, manual)
       keep_unchanged(edit tx, editor, catalog, [language])
       id = save(edit tx, editor, plan, language, ready, found)
       http.json(201, json.encode(Added { id })).any_repeat()  // A release is never deleted.
@@ -84,13 +85,14 @@ data Entry { machine: Name, language: Name, id: Int }
 data RefusedManual is Json { error: Text, code: Text, editions: List<Blocked> }
 data Blocked { machine: Name, language: Name, obstacles: List<Obstacle> }
 
-// If two copies of the server find the same change, each reads a latest release that the other
-// replaces. So the database runs one of them again, and it then finds the edition unchanged.
+// It runs at read committed, and locks all that it relies on before it reads that. So other writes
+// wait for it, and can't make it start again. That goes for other releases of the manual too, even
+// on another copy of the server, which then find its editions unchanged.
 fn release_manual(editor: Editor, edit tx: Tx, manual: Name, body: Selection) -> http.Response {
   // Every edition is assembled from one reading of the modules and the machines.
-  claim loading.one_manual.calls.size <= 1
+  claim locked_catalog.calls.size <= 1
   claim before draft.of(source, _, _) {
-    any loading.one_manual(_, _, _) returned loaded {
+    any locked_catalog(_, _, _, _, _) returned loaded {
       identical(source.modules, loaded.modules) and identical(source.options, loaded.options)
     }
   }
@@ -102,7 +104,7 @@ fn release_manual(editor: Editor, edit tx: Tx, manual: Name, body: Selection) ->
     }
   }
 
-  found = manuals.find(edit tx, manual)
+  found = lock_manual(edit tx, editor, manual)
   machines = selected(body.machines, found.machines)
   languages = selected(body.languages, found.languages)
   if machines.size * languages.size > max_editions {
@@ -110,7 +112,7 @@ fn release_manual(editor: Editor, edit tx: Tx, manual: Name, body: Selection) ->
   }
 
   chosen = machines.flat_map(machine => languages.map(language => Choice { machine, language }))
-  var catalog = loading.one_manual(edit tx, found, machines)
+  var catalog = locked_catalog(edit tx, editor, found, machines, languages)
   var blocked = List<Blocked>(), unchanged = List<Entry>(), changed = List<Choice>()
   standings.survey(edit tx, edit catalog, chosen, (_, _, report, drafted) => {
     (machine, language) = (report.machine, report.language)
@@ -135,7 +137,6 @@ fn release_manual(editor: Editor, edit tx: Tx, manual: Name, body: Selection) ->
   }
 
   // They're assembled again, since their texts may not fit in memory together.
-  keep_unchanged(edit tx, editor, catalog, languages)
   var released = List<Entry>()
   standings.survey(edit tx, edit catalog, changed, (same, plan, report, drafted) => {
     :ready(ready, warnings) = drafted else panic("it was ready earlier in this transaction")
@@ -151,29 +152,61 @@ fn in_order(entries: [Entry]) -> List<Entry> {
   entries.sorted_by(entry => (entry.machine[..], entry.language[..]))
 }
 
-// Makes edits to what the catalog was read from, in those languages, wait until the transaction
-// ends. If one has been saved since it was read, the transaction starts again. Being serializable
-// isn't enough for that, since the database may count a transaction as coming before an edit that
-// was answered first.
+// Returns the manual's catalog as it is once it's locked. Only a reading shows which modules to
+// lock, so that's repeated until no edit has included another one in between.
+fn locked_catalog(
+  edit tx: Tx,
+  editor: Editor,
+  manual: Manual,
+  machines: [Name],
+  languages: [Name],
+) -> Catalog {
+  claim if succeeds {
+    any loading.one_manual(_, _, _) returned loaded { identical(loaded, result) }
+  }
+
+  claim if succeeds {
+    any keep_unchanged(_, _, locked, locked_languages) returned _ {
+      locked_languages == languages and every name, _ in result.modules { locked.modules.has(name) }
+    }
+  }
+
+  var locked = loading.one_manual(edit tx, manual, machines)
+  loop {
+    keep_unchanged(edit tx, editor, locked, languages)
+    current = loading.one_manual(edit tx, manual, machines)
+    if current.modules.all((name, _) => locked.modules.has(name)) { return current }
+    locked = current
+  }
+}
+
+// Makes edits to the manual, and its other releases, wait. It comes before a release's other locks.
+fn lock_manual(edit tx: Tx, editor: Editor, manual: Name) -> Manual {
+  error.found(
+    tx.execute_one<Manual>(
+      "select * from {access.manuals_to_lock(editor)} where name = {manual} for no key update"
+    )
+  )
+}
+
+// Makes edits to the catalog's machines and modules, and to their translations in those languages,
+// wait until the transaction ends. A serializable one starts again if an edit has been saved since
+// it began. Being serializable isn't enough for that, since the database may count a transaction as
+// coming before an edit that was answered first.
 //
 // The locks aren't shared, or a run of overlapping releases could keep an edit waiting for good.
 // They're taken in order, so that two releases can't deadlock.
 fn keep_unchanged(edit tx: Tx, editor: Editor, catalog: Catalog, languages: [Name]) {
-  published = catalog.plans.map(plan => plan.manual)
   (machines, modules) = (catalog.options.keys(), catalog.modules.keys())
-  tx.execute("""
-    select from {access.manuals_to_lock(editor)}
-    where name = any({published}) order by name for no key update
-    """)
-
   tx.execute("""
     select from {access.machines_to_lock(editor)}
     where name = any({machines}) order by name for no key update
     """)
 
+  // A first translation has no row to lock, but its foreign key waits for this stronger lock.
   tx.execute("""
     select from {access.modules_to_lock(editor)}
-    where name = any({modules}) order by name for no key update
+    where name = any({modules}) order by name for update
     """)
 
   tx.execute("""

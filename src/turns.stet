@@ -1,15 +1,17 @@
-// A kind of route whose transactions run one at a time, in the order that they arrived.
+// A kind of route whose transactions are long, and run one at a time, in the order that they
+// arrived. No rule depends on the turns, which copies of the server don't share.
 //
-// Two calls that release whole manuals conflict even if the manuals differ, since the database
-// keeps only a rough record of which releases each has read. Left to race, one can lose every time
-// and be refused. No rule depends on the turns, which copies of the server don't share.
+// They run at read committed, so a handler has to lock what it relies on before it reads that.
+// Almost any write could make a serializable one start again, even one to the table of idempotency
+// keys, and a long one could lose every time.
 import error
 import json
 import semaphore { Semaphore }
 import tasks
 import type_parts
-import server/db { Tx }
+import server/db { ForAdmit, Tx }
 import server/http { Input, Response, SignedIn }
+import server/kept_replies
 import server/marks
 import server/repeats
 import server/verbs { Caller }
@@ -18,7 +20,7 @@ import ./access { Editor }
 pub locked port Turns = Semaphore
 
 // Like `router.change` for an editor, but a request waits for its turn before it takes a
-// connection.
+// connection. It takes that verb's steps itself, since the verb can't choose an isolation level.
 pub fn change<A: record of Input>(
   edit router: http.Router<Text>,
   route: Route<A>,
@@ -33,16 +35,37 @@ pub fn change<A: record of Input>(
   router.writes(route.planned, call => {
     key = repeats.key_sent(call)
     semaphore.with_permit(Turns, () => {
-      verbs.change_once<http.Router<Text>, Editor, A, Response>(
-        call,
-        key,
-        :optional,
-        (editor, tx) => { handler(editor, edit tx, ..call.inputs<A>()) },
-      )
+      db.read_committed(tx => {
+        editor =
+          verbs.NoDatabase.within(edit tx, unused => Editor.admit(call.verified(), (), edit unused))
+        inputs = call.inputs<A>()
+        if answer_to_repeat(edit tx, key, editor) is some(first) { return first }
+
+        response = handler(editor, edit tx, ..inputs)
+        if response.status >= 400 {
+          tx.rollback()
+        } else {
+          shown = kept_replies.rows_shown(response)
+          kept_replies.keep(edit tx, :passed(response), editor.rank(), shown)
+        }
+
+        response
+      })
     }) catch tasks.CancelReason(_) {
       fail error.new(503, code: "busy")
     }
   })
+}
+
+// Claims the idempotency key. Returns none unless the request has been made before.
+fn answer_to_repeat(edit tx: Tx, key: repeats.Key?, editor: Editor) -> Response? {
+  match tx.claim_key(key) {
+    :first | :lapsed => none
+    :same(kept) => kept_replies.again<Response>(edit tx, kept, editor.rank()).to_response()
+    :different(refusal) => fail refusal
+    :running => fail repeats.still_running()
+    :unsettled => fail repeats.unsettled()
+  }
 }
 
 // A method and a path. A is what its handler reads from the request.
