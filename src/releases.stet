@@ -153,7 +153,9 @@ fn in_order(entries: [Entry]) -> List<Entry> {
 }
 
 // Returns the manual's catalog as it is once it's locked. Only a reading shows which modules to
-// lock, so that's repeated until no edit has included another one in between.
+// lock, so that's repeated until no edit has included another one in between. Such a module is
+// locked out of order. If that makes a deadlock, the database runs one of the releases again, and
+// this one has done no other work yet.
 fn locked_catalog(
   edit tx: Tx,
   editor: Editor,
