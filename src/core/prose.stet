@@ -75,8 +75,6 @@ pub fn spans(text: Str) -> List<Span> {
 
 // Returns the label of each reference, in the order that they're written.
 pub fn references(text: Str) -> List<Str> {
-  claim every label: Text { result.has(label) == spans(text).has(:reference(label)) }
-
   spans(text).filter_map(span => if span is :reference(label) { some(label) } else { none })
 }
 

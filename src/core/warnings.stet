@@ -127,16 +127,16 @@ fn mentions_in(lines: [Line], wording: Wording) -> Set<Mention> {
     invariant are_mentions_in(mentions, lines[..at], wording)
 
     if line.is_warning and wording.of(line) is :current(words) {
-      labels = prose.references(words)
+      spans = prose.spans(words)
       spec before = mentions
-      for done, label in labels {
+      for done, span in spans {
         invariant every mention: Mention {
           mentions.has(mention)
             == (before.has(mention)
-              or (mention.module == line.module and labels[..done].has(mention.label)))
+              or (mention.module == line.module and spans[..done].has(:reference(mention.label))))
         }
 
-        mentions.add(Mention { module: line.module, label })
+        if span is :reference(label) { mentions.add(Mention { module: line.module, label }) }
       }
     }
   }
@@ -212,6 +212,26 @@ pub proof fn moved_labels_count(
 
     prove leads_where_it_did(label, released_lines, lines)
   }
+}
+
+// A label that leads where it did is no change, whatever its section's number and title are now.
+pub proof fn kept_labels_dont_count(
+  now: Warnings,
+  lines: [Line],
+  then: Warnings,
+  released_lines: [Line],
+  mention: Mention,
+) {
+  spec label = mention.label
+
+  require now.mentions.has(mention), then.mentions.has(mention)
+  require now.digests.sections is some(sections) and are_sections_for(sections, now.mentions, lines)
+  require then.digests.sections is some(sections)
+    and are_sections_for(sections, then.mentions, released_lines)
+  require targets.sections_with(label, released_lines) == 1,
+    leads_where_it_did(label, released_lines, lines)
+
+  claim not now.digests.has_moved(label, then.digests)
 }
 
 // Returns the modules whose warnings have changed, sorted.
