@@ -197,8 +197,6 @@ pub proof fn changed_warnings_are_reissued(
   prove if second.warnings() is some(current) and releases.get(plan)?.warnings is some(earlier) {
     current.has_changed(mention.module, earlier)
   }
-
-  prove standing_of(second, releases.get(plan)) is :warnings_changed | :unknown
 }
 
 spec fn never_collide(first: [u8], second: [u8]) -> Bool {

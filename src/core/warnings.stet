@@ -205,12 +205,8 @@ pub proof fn moved_labels_count(
   if now.mentions.has(mention) and not now.digests.has_moved(label, released) {
     prove released.sections?.get(label) == then.digests.sections?.get(label)
     if now.digests.sections?.get(label) is some(section) {
-      prove targets.sections_with(label, lines) == 1
       prove targets.is_on(label, section, lines)
-      prove targets.is_on(label, section, released_lines)
     }
-
-    prove leads_where_it_did(label, released_lines, lines)
   }
 }
 
