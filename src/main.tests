@@ -2570,3 +2570,133 @@ test "editions and jobs are those of the whole catalog, through random edits in 
     expect mirror.outcomes.keys().sorted() == ["blocked", "current", "outdated"]
   })
 }
+
+// ## Small manuals, each from an empty database
+
+// The only machine is "lx", which has no options. Returns the editor.
+fn set_up_lx() -> TestClient {
+  eva = add_account("eva", "editor")
+  expect is_saved_as(eva.put("/machines/lx", `{"options":[]}`), 1)
+  eva
+}
+
+fn publish_for_lx(editor: TestClient, root: Str, languages: [Text] = ["de"]) {
+  body = json.object().text("root", root).put("machines", ["lx"]).put("languages", languages)
+  expect editor.put("/manuals/service", body.finish()).status() == 200
+}
+
+fn save_text(editor: TestClient, name: Str, blocks: List<Block>) {
+  expect write_module(editor, name, "text", json.encode_deep(blocks)).status() == 200
+}
+
+test "a save's mistake is refused before its stale revision is" {
+  with_server(() => {
+    eva = set_up_lx()
+    expect is_refused(
+      eva.put("/machines/lx", `{"base_revision":5,"options":["lasre"]}`),
+      "unknown_option",
+    )
+    expect is_stale(eva.put("/machines/lx", `{"base_revision":5,"options":[]}`))
+
+    manual = `{"base_revision":5,"root":"m","machines":["nope"],"languages":["de"]}`
+    expect is_refused(eva.put("/manuals/m", manual), "unknown_machine")
+    expect is_stale(eva.put("/manuals/m", manual.replace("nope", "lx")))
+
+    twins = json.encode_deep([samples.paragraph("p", "Eins"), samples.paragraph("p", "Zwei")])
+    expect is_refused(eva.put("/modules/m", module_body(5, "text", twins)), "repeated_id")
+    expect is_stale(eva.put("/modules/m", module_body(5, "text", one_paragraph("Eins"))))
+  })
+}
+
+test "a number may be sent as 7.0, and an empty any_of asks for nothing" {
+  with_server(() => {
+    eva = set_up_lx()
+    publish_for_lx(eva, "care")
+    blocks = `[{"type":"section","id":"s","title":"Wartung","number":7.0,"blocks":[{"type":"paragraph","id":"p","text":"Ölen.","when":{"any_of":[]}}]}]`
+    expect write_module(eva, "care", "text", blocks).status() == 200
+    expect eva.get("/modules/care").json_at("blocks.0.number") == "7"
+    expect_ready(eva, "lx/de", ["7 Wartung", "Ölen."])
+  })
+}
+
+test "a manual whose root doesn't exist is saved, and is blocked by just that" {
+  with_server(() => {
+    eva = set_up_lx()
+    publish_for_lx(eva, "gone", ["fr"])
+    obstacles = `[{"type":"missing_module","module":"gone"}]`
+    preview = eva.get("/manuals/service/editions/lx/fr")
+    expect preview.json_at("obstacles") == obstacles and preview.json_at("translation_jobs") == "[]"
+    expect standings_of(eva, "service") == ["service/lx/fr blocked unreleased"]
+
+    refused = release(eva, "lx", "fr")
+    expect refused.status() == 409 and refused.json_at("obstacles") == obstacles
+  })
+}
+
+test "a reference to a label that six sections have is one obstacle, which names five of them" {
+  with_server(() => {
+    eva = set_up_lx()
+    publish_for_lx(eva, "six")
+    save_text(eva, "oil", [samples.section("oil", "Öl")])
+    save_text(
+      eva,
+      "six",
+      [samples.paragraph("p", "Siehe [[oil]].")] + List.filled(6, samples.include("oil")),
+    )
+    expect eva.get("/manuals/service/editions/lx/de").json_at("obstacles")
+      == `[{"type":"ambiguous_reference","module":"six","passage":"p","label":"oil","found_in":["oil","oil","oil","oil","oil"]}]`
+  })
+}
+
+test "a warning's section is another in another module, which counts once the text differs" {
+  with_server(() => {
+    eva = set_up_lx()
+    publish_for_lx(eva, "book")
+    off = Block.section(Section { id: "a", title: "Abschalten", label: "off" })
+    save_warning(eva, "first", "Erst Abschnitt [[off]] ausführen!")
+    save_text(eva, "book", [samples.include("first"), off])
+    expect release(eva, "lx", "de").status() == 201
+
+    save_text(eva, "switching", [off])
+    moved: List<Block> = [samples.include("first"), samples.include("switching")]
+    save_text(eva, "book", moved)
+    expect standings_of(eva, "service") == ["service/lx/de ready unchanged"]
+    save_text(eva, "book", moved + [samples.paragraph("p", "Ende.")])
+    expect standings_of(eva, "service") == ["service/lx/de ready warnings_changed first"]
+  })
+}
+
+test "a manual with no machines has no editions and no jobs, and keeps its releases" {
+  with_server(() => {
+    eva = set_up_lx()
+    publish_for_lx(eva, "hot", ["de", "fr"])
+    save_warning(eva, "hot", "Heiß!")
+    id = release(eva, "lx", "de").int_at("id")
+    expect_only_job(eva, "hot", manual_count: 1, edition_count: 1)
+
+    retired = `{"root":"hot","machines":[],"languages":["de","fr"]}`
+    expect revise(eva, "/manuals/service", retired).status() == 200
+    expect eva.get("/translation-jobs/fr").json_at("jobs") == "[]"
+    expect eva.get("/manuals/service/editions/lx/de").status() == 404
+    whole = release_service(eva)
+    expect entries(whole, "released") == [] and entries(whole, "unchanged") == []
+    expect eva.get("/releases/{id}/text").body == "⚠ Heiß!\n"
+  })
+}
+
+test "a newer release doesn't shift the next page of releases" {
+  with_server(() => {
+    eva = set_up_lx()
+    publish_for_lx(eva, "hot")
+    save_warning(eva, "hot", "Heiß!")
+    for _ in 0..3 { expect release(eva, "lx", "de").status() == 201 }
+    first = eva.get("/releases?limit=2")
+    expect first.int_at("items.size") == 2
+    expect first.int_at("items.0.id") == 3 and first.int_at("items.1.id") == 2
+
+    expect release(eva, "lx", "de").status() == 201
+    second = eva.get("/releases?limit=2&after={first.text_at("next")}")
+    expect second.int_at("items.size") == 1 and second.int_at("items.0.id") == 1
+    expect not second.contains("next")
+  })
+}
