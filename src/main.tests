@@ -14,11 +14,17 @@ import ./core/jobs
 import ./core/names { Name }
 import ./core/prose { Prose }
 import ./core/samples
-import ./core/standing { Report, Standing }
+import ./core/standing { Standing }
 import ./core/translation
-import ./scenes {
-  Team, add_account, admin, fake_keys, module_body, one_paragraph, revise, set_up_service_manual,
-  translate, translation_body, write_module,
+import ./scenes/helpers/examples { Team, basic_in_french, set_up_service_manual }
+import ./scenes/helpers/replies {
+  Listed, editions_in, entries, expect_french_blocked, expect_only_job, expect_ready,
+  has_no_reissues, has_warning_sign, is_refused, is_saved_as, is_stale, reissues_in, release_count,
+  released_text, reports_in, standings_of, summaries,
+}
+import ./scenes/helpers/requests {
+  add_account, admin, fake_keys, module_body, one_paragraph, release, release_service, revise,
+  save_french, save_warning, texts_of_one, translate, translation_body, with_key, write_module,
 }
 
 with scenarios
@@ -55,7 +61,7 @@ test "a machine can only have options that were declared" {
     expect eva.put("/machines/m1", `{"options":["laser","laser"]}`).status() == 200
 
     misspelled = revise(eva, "/machines/m1", `{"options":["lasre"]}`)
-    expect misspelled.status() == 400 and misspelled.text_at("code") == "unknown_option"
+    expect is_refused(misspelled, "unknown_option")
     expect misspelled.text_at("error") == "lasre: isn't a known option"
     expect eva.get("/machines/m1").json_at("options") == `["laser"]`
     expect eva.get("/machines").int_at("items.size") == 1
@@ -101,7 +107,7 @@ fn nested_sections(depth: Int) -> Text {
 test "the most deeply nested module that's accepted can be read again" {
   with_server(() => {
     eva = add_account("eva", "editor")
-    expect write_module(eva, "deep", "text", nested_sections(17)).text_at("code") == "too_deep"
+    expect is_refused(write_module(eva, "deep", "text", nested_sections(17)), "too_deep")
     expect write_module(eva, "deep", "text", nested_sections(16)).status() == 200
     expect eva.get("/modules/deep").json_at("blocks") == nested_sections(16)
   })
@@ -147,19 +153,17 @@ test "a translation is refused unless it fits the current German" {
     _ = write_module(eva, "hot", "warning", one_paragraph("Siehe [[oil]]."))
 
     good = `{"p":"Voir [[oil]]."}`
-    expect tom.put(path, translation_body(1, good)).text_at("code") == "stale_revision"
-    expect tom.put(path, translation_body(3, good)).text_at("code") == "stale_revision"
+    expect is_stale(tom.put(path, translation_body(1, good)))
+    expect is_stale(tom.put(path, translation_body(3, good)))
     expect tom.put("/modules/hot/translations/de", translation_body(2, good)).status() == 404
     expect tom.put("/modules/cold/translations/fr", translation_body(2, good)).status() == 404
-    expect translate(tom, "hot", "fr", `{}`).text_at("code") == "untranslated"
-    expect translate(tom, "hot", "fr", `{"p":"Voir."}`).text_at("code") == "other_references"
+    expect is_refused(translate(tom, "hot", "fr", `{}`), "untranslated")
+    expect is_refused(translate(tom, "hot", "fr", `{"p":"Voir."}`), "other_references")
     expect translate(tom, "hot", "fr", `{"p":"[[oil]]","q":"Et"}`).text_at("field") == "q"
     expect translate(tom, "hot", "fr", `{"p":"[[oil]] [["}`).status() == 400
     expect tom.get(path).text_at("state") == "missing"
   })
 }
-
-fn texts_of_one(text: Str) -> Text { json.object().text("p", text).finish() }
 
 test "a warning can't be saved with no visible words, or with a line that would lack its mark" {
   with_server(() => {
@@ -205,10 +209,6 @@ test "every passage that's saved is one line with something to see, in any scrip
       expect statuses_for(eva, text) == [200, 200, 200, 200]
     }
   })
-}
-
-fn has_warning_sign(reply: Reply, id: Str) -> Bool {
-  reply.status() == 400 and reply.text_at("code") == "warning_sign" and reply.text_at("field") == id
 }
 
 test "a passage can't begin with the warning sign, but may have it later, or begin with a number" {
@@ -270,7 +270,7 @@ test "a stored passage that begins with the warning sign prints as before, but i
     }
 
     id = release(eva, "basic", "fr").int_at("id")
-    expect tom.get("/releases/{id}/text").body == "⚠ {basic_in_french}"
+    expect released_text(tom, id) == "⚠ {basic_in_french}"
     expect tom.get("/modules/service/translations/fr").text_at("passages.0.text")
       == "⚠ Lire [[oil]]."
 
@@ -295,8 +295,6 @@ test "a translation that races with an edit never passes as current" {
       or (statuses == [409, 200] and state == "missing")
   })
 }
-
-const basic_in_french: Str = "Lire 1.\n\n1 Vidange\n\n⚠ Chaud !\n"
 
 test "each machine and language has its own edition" {
   with_server(() => {
@@ -345,15 +343,11 @@ test "a manual can only list machines that exist, and well-formed languages" {
   with_server(() => {
     eva = set_up_service_manual().eva
     unknown = eva.put("/manuals/m", `{"root":"hot","machines":["mini"],"languages":["de"]}`)
-    expect unknown.text_at("code") == "unknown_machine"
+    expect is_refused(unknown, "unknown_machine")
     expect eva.put("/manuals/m", `{"root":"hot","machines":[],"languages":["FR"]}`).status() == 400
     expect eva.get("/manuals").int_at("items.size") == 1
     expect eva.get("/manuals/service").json_at("machines") == `["basic","pro"]`
   })
-}
-
-fn release(editor: TestClient, machine: Str, language: Str) -> Reply {
-  editor.post("/manuals/service/editions/{machine}/{language}/releases", "")
 }
 
 test "released text stays the same when all that it was made from is edited" {
@@ -370,7 +364,7 @@ test "released text stays the same when all that it was made from is edited" {
     kill()
     start([])
 
-    expect tom.get("/releases/{id}/text").body == basic_in_french
+    expect released_text(tom, id) == basic_in_french
     expect tom.get("/releases/{later}/text").contains("2 Vidange\n\n⚠ Très chaud !")
     expect tom.get("/releases/{id}").int_at("released_by") == 2
     expect tom.get("/releases?manual=service&machine=basic&language=fr").int_at("items.0.id")
@@ -400,7 +394,7 @@ test "a release is filed under its own machine and language, and has that langua
       saved = tom.get("/releases/{id}")
       expect saved.text_at("manual") == "service" and saved.text_at("machine") == machine
       expect saved.text_at("language") == language
-      expect tom.get("/releases/{id}/text").body == "⚠ {words}\n"
+      expect released_text(tom, id) == "⚠ {words}\n"
     }
   })
 }
@@ -430,7 +424,7 @@ test "the database refuses to change or delete a release" {
       expect db.execute("truncate release") fails error.Error { status: 500, .. }
     }
 
-    expect eva.get("/releases/{id}/text").body == basic_in_french
+    expect released_text(eva, id) == basic_in_french
   })
 }
 
@@ -440,7 +434,7 @@ test "an outdated warning stops a release until it's translated, and outdated te
     _ = write_module(eva, "hot", "warning", one_paragraph("Sehr heiß!"))
     refused = release(eva, "basic", "fr")
     expect refused.status() == 409 and refused.text_at("obstacles.0.reason") == "outdated_warning"
-    expect eva.get("/releases").int_at("items.size") == 0
+    expect release_count(eva) == 0
 
     _ = translate(tom, "hot", "fr", `{"p":"Très chaud !"}`)
     expect release(eva, "basic", "fr").status() == 201
@@ -471,7 +465,7 @@ test "a release that races with an edit and its translation has one whole versio
     expect replies[0].status() == 200
     outcomes = replies[1..].map(reply => {
       if reply.status() == 409 { return reply.text_at("obstacles.0.reason") }
-      eva.get("/releases/{reply.int_at("id")}/text").body
+      released_text(eva, reply.int_at("id"))
     })
 
     var in_order = outcomes
@@ -513,12 +507,12 @@ test "a slow release doesn't come out with a warning's old translation after the
       () => {
         wait(1s)
         expect write_module(eva, "hot", "warning", one_paragraph("Sehr heiß!")).status() == 200
-        eva.get("/releases").int_at("items.size")
+        release_count(eva)
       },
     )
 
     // It has the old warning, so it has to be there by the time that the edit is answered.
-    expect eva.get("/releases/1/text").body == basic_in_french
+    expect released_text(eva, 1) == basic_in_french
     expect listed_after_edit == 1
   })
 }
@@ -552,7 +546,7 @@ test "once any edit is answered, no release appears that was made without it" {
       () => {
         wait(1s)
         expect edit_source(eva, source).status() < 300
-        eva.get("/releases").int_at("items.size")
+        release_count(eva)
       },
     )
 
@@ -560,7 +554,7 @@ test "once any edit is answered, no release appears that was made without it" {
     if released.status() == 409 {
       expect released.json_at("obstacles") == edited.json_at("obstacles")
     } else {
-      text = eva.get("/releases/{released.int_at("id")}/text").body
+      text = released_text(eva, released.int_at("id"))
       if text == basic_in_french {
         expect listed_after_edit == 1
       } else {
@@ -573,11 +567,11 @@ test "once any edit is answered, no release appears that was made without it" {
 test "a retry doesn't release twice, even if a reply is lost" {
   set_time_limit(120s)
   with_server(() => {
-    eva = set_up_service_manual().eva.with_header("idempotency-key", "k")
+    eva = with_key(set_up_service_manual().eva, "k")
     _ = simulate(only: [:lost_reply], () => release(eva, "basic", "fr"))
     id = release(eva, "basic", "fr").int_at("id")
-    expect eva.get("/releases").int_at("items.size") == 1
-    expect eva.get("/releases/{id}/text").body == basic_in_french
+    expect release_count(eva) == 1
+    expect released_text(eva, id) == basic_in_french
   })
 }
 
@@ -668,17 +662,9 @@ test "a stale save of a machine doesn't take a warning out of its manual" {
     stale = eva.put("/machines/pro", `{"options":["feeder"]}`)
 
     id = release(eva, "pro", "de").int_at("id")
-    expect eva.get("/releases/{id}/text").body.contains("⚠ Strahlung!")
+    expect released_text(eva, id).contains("⚠ Strahlung!")
     expect is_stale(stale)
   })
-}
-
-fn is_stale(reply: Reply) -> Bool {
-  reply.status() == 409 and reply.text_at("code") == "stale_revision"
-}
-
-fn is_saved_as(reply: Reply, revision: Int) -> Bool {
-  reply.status() == 200 and reply.int_at("revision") == revision
 }
 
 test "a machine is only saved on its current revision" {
@@ -961,30 +947,6 @@ fn set_up_steps() -> TestClient {
   eva
 }
 
-fn expect_french_blocked(editor: TestClient, machine: Str, module: Str = "steps") {
-  obstacles =
-    "[\{\"type\":\"needs_translation\",\"module\":\"{module}\",\"reason\":\"incomplete\"}]"
-  preview = editor.get("/manuals/service/editions/{machine}/fr")
-  expect preview.text_at("state") == "blocked" and preview.json_at("obstacles") == obstacles
-
-  refused = release(editor, machine, "fr")
-  expect refused.status() == 409 and refused.json_at("obstacles") == obstacles
-}
-
-fn expect_ready(reader: TestClient, edition: Str, lines: [Str], outdated: [Text] = []) {
-  preview = reader.get("/manuals/service/editions/{edition}")
-  expect preview.text_at("state") == "ready"
-  expect preview.text_at("text") == lines.join("\n\n") + "\n"
-  expect preview.json_at("outdated") == json.encode(outdated)
-}
-
-fn expect_only_job(reader: TestClient, module: Str, manual_count: Int, edition_count: Int) {
-  queue = reader.get("/translation-jobs/fr")
-  expect queue.int_at("jobs.size") == 1 and queue.text_at("jobs.0.module") == module
-  expect queue.int_at("jobs.0.manuals_held_up") == manual_count
-  expect queue.int_at("jobs.0.editions_held_up") == edition_count
-}
-
 test "steps that are moved and renumbered block the French until they're translated again" {
   with_server(() => {
     eva = set_up_steps()
@@ -1236,7 +1198,7 @@ test "an old limit is released just if its module hasn't been a warning since it
           expect released.status() == 409 and released.text_at("obstacles.0.reason") == reason
           outcomes.add(reason)
         } else {
-          text = eva.get("/releases/{released.int_at("id")}/text").body
+          text = released_text(eva, released.int_at("id"))
           expect text.contains("{translated.bar} bar")
           outcomes.add(if translated.bar == bar { "current" } else { "outdated" })
         }
@@ -1248,14 +1210,6 @@ test "an old limit is released just if its module hasn't been a warning since it
 }
 
 // ## Standings and reissues
-
-fn save_warning(editor: TestClient, name: Str, german: Str) {
-  expect write_module(editor, name, "warning", one_paragraph(german)).status() == 200
-}
-
-fn save_french(editor: TestClient, name: Str, french: Str) {
-  expect translate(editor, name, "fr", texts_of_one(french)).status() == 200
-}
 
 fn care_section(last: Prose = "Filter wechseln.") -> Block {
   samples.section("care", "Pflege", [
@@ -1304,26 +1258,6 @@ fn set_up_released_care() -> TestClient {
   }
 
   eva
-}
-
-// Each of the reply's editions, as in "service/lx/de ready warnings_changed beam".
-fn summaries(reply: Reply, field: Str) -> List<Text> {
-  json.decode<List<Report>>(reply.json_at(field)).map(it => {
-    changed = it.changed_warnings.map(module => " {module}").join("")
-    "{it.manual}/{it.machine}/{it.language} {it.state.name} {it.standing.name}{changed}"
-  })
-}
-
-fn standings_of(reader: TestClient, manual: Str) -> List<Text> {
-  summaries(reader.get("/manuals/{manual}/editions"), "items")
-}
-
-fn reissues_in(reader: TestClient, language: Str) -> List<Text> {
-  summaries(reader.get("/reissues/{language}"), "editions")
-}
-
-fn has_no_reissues(reader: TestClient) -> Bool {
-  reissues_in(reader, "de").is_empty() and reissues_in(reader, "fr").is_empty()
 }
 
 test "a manual lists its editions, each with its own latest release if it has one" {
@@ -1624,28 +1558,6 @@ test "a release from before sections were recorded is judged by its words, until
 
 // ## Releasing a whole manual
 
-fn release_service(editor: TestClient, selection: Str = `{}`) -> Reply {
-  editor.post("/manuals/service/releases", selection)
-}
-
-data Listed is json.Json { machine: Text, language: Text, id: Int }
-
-fn entries(reply: Reply, field: Str) -> List<Listed> {
-  expect reply.status() == 200
-  json.decode<List<Listed>>(reply.json_at(field))
-}
-
-// Each edition in one of the reply's lists, as in "lx/de".
-fn editions_in(reply: Reply, field: Str) -> List<Text> {
-  entries(reply, field).map(entry => "{entry.machine}/{entry.language}")
-}
-
-fn release_count(reader: TestClient) -> Int { reader.get("/releases").int_at("items.size") }
-
-fn is_refused(reply: Reply, code: Str) -> Bool {
-  reply.status() == 400 and reply.text_at("code") == code
-}
-
 test "a whole manual is released as its previews are, and a second call finds it unchanged" {
   with_server(() => {
     eva = set_up_care()
@@ -1658,7 +1570,7 @@ test "a whole manual is released as its previews are, and a second call finds it
       saved = eva.get("/releases/{id}")
       expect saved.text_at("manual") == "service" and saved.int_at("released_by") == 2
       expect saved.text_at("machine") == machine and saved.text_at("language") == language
-      expect eva.get("/releases/{id}/text").body
+      expect released_text(eva, id)
         == eva.get("/manuals/service/editions/{machine}/{language}").text_at("text")
     }
 
@@ -1716,7 +1628,7 @@ test "a call may choose 500 editions and no more, and a name that isn't listed i
 test "one blocked edition stops the whole call, but the others can be chosen without it" {
   with_server(() => {
     eva = set_up_released_care()
-    first_text = eva.get("/releases/1/text").body
+    first_text = released_text(eva, 1)
     save_warning(eva, "beam", "Schutzbrille tragen!")
 
     refused = release_service(eva)
@@ -1728,7 +1640,7 @@ test "one blocked edition stops the whole call, but the others can be chosen wit
     expect release_service(eva, `{"languages":["de"]}`).body
       == `{"released":[{"machine":"lx","language":"de","id":7}],"unchanged":[{"machine":"plain","language":"de","id":3}]}`
     expect reissues_in(eva, "de") == ["card/plain/de ready warnings_changed beam"]
-    expect eva.get("/releases/1/text").body == first_text and first_text.contains("Strahl")
+    expect released_text(eva, 1) == first_text and first_text.contains("Strahl")
 
     save_care(eva, [samples.include("gone")])
     all = release_service(eva)
@@ -1820,7 +1732,7 @@ test "if the database refuses a call's last release, none of them is saved" {
 
 // The text of each edition of "service", or none if it's blocked, by "machine/language".
 fn previews(reader: TestClient) -> Map<Text, Text?> {
-  listed = json.decode<List<Report>>(reader.get("/manuals/service/editions").json_at("items"))
+  listed = reports_in(reader.get("/manuals/service/editions"), "items")
   Map.of(listed, it => {
     preview = reader.get("/manuals/service/editions/{it.machine}/{it.language}")
     (
@@ -1855,7 +1767,7 @@ test "a whole manual is released entirely before an edit is answered, or entirel
       expect after.values().has(none) and release_count(eva) == 0
     } else {
       texts = Map.of(entries(reply, "released"), it => {
-        ("{it.machine}/{it.language}", some(eva.get("/releases/{it.id}/text").body))
+        ("{it.machine}/{it.language}", some(released_text(eva, it.id)))
       })
 
       expect (texts == before and count_after_edit == 4) or texts == after
@@ -1868,7 +1780,7 @@ test "a retry of a whole manual gets the first answer, even if that was lost" {
   set_time_limit(120s)
   with_server(() => {
     eva = set_up_care()
-    retrying = eva.with_header("idempotency-key", "k")
+    retrying = with_key(eva, "k")
     _ = simulate(only: [:lost_reply], () => release_service(retrying))
     first = release_service(retrying)
     expect entries(first, "released").size == 4
@@ -1953,10 +1865,6 @@ fn release_during(editor: TestClient, work: concurrent fn(Int)) -> (Reply, Int) 
   outcome
 }
 
-fn with_key(client: TestClient, key: Str) -> TestClient {
-  client.with_header("idempotency-key", key)
-}
-
 fn release_label(editor: TestClient) -> Reply {
   editor.post("/manuals/label/editions/mini/de/releases", "")
 }
@@ -2000,7 +1908,7 @@ test "a whole manual is released while a translator keeps saving, and misses no 
 
     expect editions_in(reply, "released") == ["basic/de", "basic/fr", "pro/de", "pro/fr"]
     for entry in entries(reply, "released").filter(entry => entry.language == "fr") {
-      expect tom.get("/releases/{entry.id}/text").body.contains("Chaud {last_round} !")
+      expect released_text(tom, entry.id).contains("Chaud {last_round} !")
     }
   })
 }
@@ -2122,7 +2030,7 @@ test "a module that's included just as a whole release begins is released, and i
 
     expect count_after_edit == 2
     for entry in entries(reply, "released") {
-      expect eva.get("/releases/{entry.id}/text").body.contains("⚠ Spät!")
+      expect released_text(eva, entry.id).contains("⚠ Spät!")
     }
   })
 }
@@ -2211,8 +2119,7 @@ fn set_up_book() -> TestClient {
 }
 
 fn book_standings(reader: TestClient) -> List<Standing> {
-  listed = reader.get("/manuals/service/editions").json_at("items")
-  json.decode<List<Report>>(listed).map(it => it.standing)
+  reports_in(reader.get("/manuals/service/editions"), "items").map(it => it.standing)
 }
 
 test "a number is refused unless it's a section's, and a whole number from 0 to 999" {
@@ -2284,7 +2191,7 @@ test "a chapter has its number on every machine, and the next counts on from it"
 test "numbers are the same in French, outdate nothing, and leave the releases as they were" {
   with_server(() => {
     eva = set_up_book()
-    released = List.filled_by(4, at => eva.get("/releases/{at + 1}/text").body)
+    released = List.filled_by(4, at => released_text(eva, at + 1))
     give_numbers(eva, [("care", "7"), ("oil", "5")])
     expect_book(
       eva,
@@ -2309,7 +2216,7 @@ test "numbers are the same in French, outdate nothing, and leave the releases as
 
     expect eva.get("/translation-jobs/fr").json_at("jobs") == "[]"
     expect book_standings(eva) == List.filled(4, Standing.behind)
-    for at, text in released { expect eva.get("/releases/{at + 1}/text").body == text }
+    for at, text in released { expect released_text(eva, at + 1) == text }
   })
 }
 
@@ -2680,7 +2587,7 @@ test "a manual with no machines has no editions and no jobs, and keeps its relea
     expect eva.get("/manuals/service/editions/lx/de").status() == 404
     whole = release_service(eva)
     expect entries(whole, "released") == [] and entries(whole, "unchanged") == []
-    expect eva.get("/releases/{id}/text").body == "⚠ Heiß!\n"
+    expect released_text(eva, id) == "⚠ Heiß!\n"
   })
 }
 

@@ -1,4 +1,4 @@
-// Steps that the tests of the whole server share.
+// The clients of a scene, and the requests that they send.
 import json
 import keys { FakeKeys }
 import server/scenarios { Reply, TestClient, as_user }
@@ -20,6 +20,10 @@ pub fn add_account(name: Str, role: Str) -> TestClient {
   body = json.object().text("name", name).text("role", role).finish()
   id = admin().post("/accounts", body).int_at("id")
   with_token(name, admin().post("/accounts/{id}/token", "").text_at("token"))
+}
+
+pub fn with_key(client: TestClient, key: Str) -> TestClient {
+  client.with_header("idempotency-key", key)
 }
 
 fn revision_at(editor: TestClient, path: Str) -> Int {
@@ -61,43 +65,20 @@ pub fn translation_body(source_revision: Int, texts: Str, base_revision: Int? = 
   "\{{base}\"source_revision\":{source_revision},\"texts\":{texts}}"
 }
 
-pub data Team { eva: TestClient, tom: TestClient }
+pub fn texts_of_one(text: Str) -> Text { json.object().text("p", text).finish() }
 
-// The manual "service" is published in German and French, for the machines "basic" and "pro". Only
-// "pro" has a laser, and so the warning "beam". Everything is translated.
-pub fn set_up_service_manual() -> Team {
-  (eva, tom) = (add_account("eva", "editor"), add_account("tom", "translator"))
-  service = """
-    [\{"type": "paragraph", "id": "p", "text": "Zuerst [[oil]] lesen."},
-     \{"type": "section", "id": "s", "title": "Laser", "label": "laser",
-      "when": \{"all_of": ["laser"]}, "blocks": [\{"type": "include", "module": "beam"}]},
-     \{"type": "include", "module": "oil-change"}]
-    """
+pub fn save_warning(editor: TestClient, name: Str, german: Str) {
+  expect write_module(editor, name, "warning", one_paragraph(german)).status() == 200
+}
 
-  oil_change = """
-    [\{"type": "section", "id": "s", "title": "Ölwechsel", "label": "oil",
-      "blocks": [\{"type": "include", "module": "hot"}]}]
-    """
+pub fn save_french(editor: TestClient, name: Str, french: Str) {
+  expect translate(editor, name, "fr", texts_of_one(french)).status() == 200
+}
 
-  for reply in [
-    eva.put("/options/laser", `{"description":"Laserkopf"}`),
-    eva.put("/machines/basic", `{"options":[]}`),
-    eva.put("/machines/pro", `{"options":["laser"]}`),
-    write_module(eva, "service", "text", service),
-    write_module(eva, "oil-change", "text", oil_change),
-    write_module(eva, "hot", "warning", one_paragraph("Heiß!")),
-    write_module(eva, "beam", "warning", one_paragraph("Strahlung!")),
-    translate(tom, "service", "fr", `{"p":"Lire [[oil]].","s":"Laser"}`),
-    translate(tom, "oil-change", "fr", `{"s":"Vidange"}`),
-    translate(tom, "hot", "fr", `{"p":"Chaud !"}`),
-    translate(tom, "beam", "fr", `{"p":"Rayonnement !"}`),
-    eva.put(
-      "/manuals/service",
-      `{"root":"service","machines":["basic","pro"],"languages":["de","fr"]}`,
-    ),
-  ] {
-    expect reply.status() < 300
-  }
+pub fn release(editor: TestClient, machine: Str, language: Str) -> Reply {
+  editor.post("/manuals/service/editions/{machine}/{language}/releases", "")
+}
 
-  Team { eva, tom }
+pub fn release_service(editor: TestClient, selection: Str = `{}`) -> Reply {
+  editor.post("/manuals/service/releases", selection)
 }
