@@ -16,6 +16,9 @@ import ./core/prose { Prose }
 import ./core/samples
 import ./core/standing { Standing }
 import ./core/translation
+import ./scenes/helpers/direct_sql {
+  Delay, database_refuses, delay_releases, execute, release_as_earlier_build,
+}
 import ./scenes/helpers/examples { Team, basic_in_french, set_up_service_manual }
 import ./scenes/helpers/replies {
   Listed, editions_in, entries, expect_french_blocked, expect_only_job, expect_ready,
@@ -246,11 +249,9 @@ test "nothing that's invisible gets the warning sign to the start of a saved pas
 test "a stored passage that would now be refused can still be read, and mended" {
   with_server(() => {
     tom = set_up_service_manual().tom
-    with db.Pool = db.new_pool(), db.Db = test_db.of_scene() {
-      _ = db.execute(
-        "update translation set content = replace(content, 'Chaud ', 'Chaud' || chr(8232)), revision = revision + 1"
-      )
-    }
+    execute(
+      "update translation set content = replace(content, 'Chaud ', 'Chaud' || chr(8232)), revision = revision + 1"
+    )
 
     expect tom.get("/modules/hot/translations/fr").text_at("passages.0.text") == "Chaud\u{2028}!"
     expect tom.get("/translation-jobs/fr").status() == 200
@@ -261,13 +262,11 @@ test "a stored passage that would now be refused can still be read, and mended" 
 test "a stored passage that begins with the warning sign prints as before, but isn't saved again" {
   with_server(() => {
     Team { eva, tom } = set_up_service_manual()
-    with db.Pool = db.new_pool(), db.Db = test_db.of_scene() {
-      _ = db.execute("update module set content = replace(content, 'Zuerst', '⚠ Zuerst')")
-      _ = db.execute("""
-        update translation set content = replace(replace(content, 'Zuerst', '⚠ Zuerst'), 'Lire', '⚠ Lire'),
-          revision = revision + 1
-        """)
-    }
+    execute("update module set content = replace(content, 'Zuerst', '⚠ Zuerst')")
+    execute("""
+      update translation set content = replace(replace(content, 'Zuerst', '⚠ Zuerst'), 'Lire', '⚠ Lire'),
+        revision = revision + 1
+      """)
 
     id = release(eva, "basic", "fr").int_at("id")
     expect released_text(tom, id) == "⚠ {basic_in_french}"
@@ -402,15 +401,13 @@ test "a release is filed under its own machine and language, and has that langua
 test "a release records the digests of its text and of each module's warnings" {
   with_server(() => {
     expect release(set_up_service_manual().eva, "basic", "fr").status() == 201
-    with db.Pool = db.new_pool(), db.Db = test_db.of_scene() {
-      expect db.one<Bool>("""
-        select text_digest = sha256(convert_to(text, 'UTF8'))
-          and warning_digests::jsonb -> 'by_module'
-            = jsonb_build_object('hot', encode(sha256(convert_to('Chaud !' || chr(10), 'UTF8')), 'base64'))
-        from release
-        """)
-        == true
-    }
+    expect test_db.rows("""
+      select text_digest = sha256(convert_to(text, 'UTF8'))
+        and warning_digests::jsonb -> 'by_module'
+          = jsonb_build_object('hot', encode(sha256(convert_to('Chaud !' || chr(10), 'UTF8')), 'base64'))
+      from release
+      """)
+      == [[some("t")]]
   })
 }
 
@@ -418,12 +415,9 @@ test "the database refuses to change or delete a release" {
   with_server(() => {
     eva = set_up_service_manual().eva
     id = release(eva, "basic", "fr").int_at("id")
-    with db.Pool = db.new_pool(), db.Db = test_db.of_scene() {
-      expect db.execute("update release set text = 'x'") fails error.Error { status: 500, .. }
-      expect db.execute("delete from release") fails error.Error { status: 500, .. }
-      expect db.execute("truncate release") fails error.Error { status: 500, .. }
-    }
-
+    expect database_refuses("update release set text = 'x'")
+    expect database_refuses("delete from release")
+    expect database_refuses("truncate release")
     expect released_text(eva, id) == basic_in_french
   })
 }
@@ -473,26 +467,6 @@ test "a release that races with an edit and its translation has one whole versio
     later = basic_in_french.replace("Chaud", "Très chaud")
     expect in_order == [copy basic_in_french, "outdated_warning", later]
   })
-}
-
-type Delay = while_reading | while_saving
-
-// Holds up any release, as a large edition would, by locking a table that it needs.
-fn delay_releases(delay: Delay, length: Duration = 2s) {
-  with db.Pool = db.new_pool(), db.Db = test_db.of_scene() {
-    db.transaction_no_retry(tx => {
-      match delay {
-        :while_reading => tx.execute("lock table translation in access exclusive mode")
-        :while_saving => tx.execute("lock table release in share mode")
-      }
-
-      // The database ends a transaction that's idle for 3 s.
-      for _ in 0..length.seconds() {
-        wait(1s)
-        _ = tx.one<Int>("select 1")
-      }
-    })
-  }
 }
 
 test "a slow release doesn't come out with a warning's old translation after the warning is edited" {
@@ -786,15 +760,9 @@ test "whatever is saved at once, only one who saw the current revision replaces 
 test "the database refuses to change a machine, a manual or a translation without its next revision" {
   with_server(() => {
     _ = set_up_service_manual()
-    with db.Pool = db.new_pool(), db.Db = test_db.of_scene() {
-      expect db.execute("update machine set options = array['x']") fails error.Error {
-        status: 500,
-        ..,
-      }
-
-      expect db.execute("update manual set root = 'hot'") fails error.Error { status: 500, .. }
-      expect db.execute("update translation set content = ''") fails error.Error { status: 500, .. }
-    }
+    expect database_refuses("update machine set options = array['x']")
+    expect database_refuses("update manual set root = 'hot'")
+    expect database_refuses("update translation set content = ''")
   })
 }
 
@@ -1136,10 +1104,8 @@ test "a translation that was stored before the rule is strict just if its module
     blocks = "[{limit(10)}]"
     module = "\{\"kind\":\"{kind.name}\",\"blocks\":{blocks}}"
     french = `{"german":[{"id":"a","text":"Max. 10 bar."}],"texts":{"a":"10 bar max."}}`
-    with db.Pool = db.new_pool(), db.Db = test_db.of_scene() {
-      _ = db.execute("insert into module values ('pressure', 3, {module})")
-      _ = db.execute("insert into translation values ('fr', 'pressure', {french})")
-    }
+    execute("insert into module values ('pressure', 3, {module})")
+    execute("insert into translation values ('fr', 'pressure', {french})")
 
     eva = add_account("eva", "editor")
     save_pressure(eva, "text", [limit(6)])
@@ -1402,16 +1368,6 @@ test "an edition with a missing module or a cycle is unknown, and comes after th
   })
 }
 
-// Adds each release again as an earlier build would have saved it, without digests.
-fn release_as_earlier_build() {
-  with db.Pool = db.new_pool(), db.Db = test_db.of_scene() {
-    _ = db.execute("""
-      insert into release (manual, machine, language, text, outdated, released_by)
-      select manual, machine, language, text, outdated, released_by from release order by id
-      """)
-  }
-}
-
 test "reworded text leaves the German behind, or unknown if its release is an old one" {
   is_old = each(false, true)
   with_server(() => {
@@ -1441,9 +1397,7 @@ test "a release from before the upgrade is unchanged for as long as its text is"
     save_warning(eva, "pressure", "Heiß! C:A")
     expect reissues_in(eva, "de") == ["service/plain/de ready unknown"]
     expect standings_of(eva, "service")[0] == "service/plain/de ready unknown"
-    with db.Pool = db.new_pool(), db.Db = test_db.of_scene() {
-      expect db.all<Int>("select release from earlier_digest") == [1]
-    }
+    expect test_db.rows("select release from earlier_digest") == [[some("1")]]
   })
 }
 
@@ -1539,14 +1493,12 @@ test "a label that only ordinary text refers to may move without a reissue" {
 test "a release from before sections were recorded is judged by its words, until it's replaced" {
   with_server(() => {
     eva = set_up_switches()
-    with db.Pool = db.new_pool(), db.Db = test_db.of_scene() {
-      _ = db.execute("""
-        insert into release (manual, machine, language, text, outdated, released_by, text_digest, warning_digests)
-        select manual, machine, language, text, outdated, released_by, text_digest,
-          jsonb_build_object('by_module', warning_digests::jsonb -> 'by_module')::text
-        from release
-        """)
-    }
+    execute("""
+      insert into release (manual, machine, language, text, outdated, released_by, text_digest, warning_digests)
+      select manual, machine, language, text, outdated, released_by, text_digest,
+        jsonb_build_object('by_module', warning_digests::jsonb -> 'by_module')::text
+      from release
+      """)
 
     move_label_to_b(eva)
     expect_both(eva, "ready behind")
@@ -1721,9 +1673,7 @@ test "manuals that are released at once take turns, and leave the database to re
 test "if the database refuses a call's last release, none of them is saved" {
   with_server(() => {
     eva = set_up_care()
-    with db.Pool = db.new_pool(), db.Db = test_db.of_scene() {
-      _ = db.execute("alter table release add check (machine <> 'plain' or language <> 'fr')")
-    }
+    execute("alter table release add check (machine <> 'plain' or language <> 'fr')")
 
     expect release_service(eva).status() >= 400 and release_count(eva) == 0
     expect entries(release_service(eva, `{"machines":["lx"]}`), "released").size == 2
@@ -1809,22 +1759,17 @@ test "a whole release that's refused leaves its key free, and twins release once
 test "standings and reissues are those of one moment, though a release is made as they're read" {
   with_server(() => {
     eva = set_up_released_care()
+
+    // The readers have the modules, and wait for the translations. Meanwhile "beam" is reworded,
+    // and every edition gets a release with other text.
+    reword: sql.Statement = "update module set content = replace(content, 'Nicht', 'Nie')"
+    release_again: sql.Statement = """
+      insert into release (manual, machine, language, text, outdated, released_by)
+      select manual, machine, language, 'x', outdated, released_by from release
+      """
+
     (_, listed, reissues) = tasks.all(
-      () => {
-        // The readers have the modules, and wait for the translations. Meanwhile "beam" is
-        // reworded, and every edition gets a release with other text.
-        with db.Pool = db.new_pool(), db.Db = test_db.of_scene() {
-          db.transaction_no_retry(tx => {
-            tx.execute("lock table translation in access exclusive mode")
-            wait(2s)
-            tx.execute("update module set content = replace(content, 'Nicht', 'Nie')")
-            tx.execute("""
-              insert into release (manual, machine, language, text, outdated, released_by)
-              select manual, machine, language, 'x', outdated, released_by from release
-              """)
-          })
-        }
-      },
+      () => delay_releases(:while_reading, changes: [reword, release_again]),
       () => {
         wait(500ms)
         standings_of(eva, "card")
@@ -1881,7 +1826,7 @@ fn set_up_busy_service() -> Team {
     expect release_label(with_key(team.eva, "old-{at}")).status() == 201
   }
 
-  with db.Pool = db.new_pool(), db.Db = test_db.of_scene() { _ = db.execute("analyze") }
+  execute("analyze")
   team
 }
 
