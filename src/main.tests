@@ -13,7 +13,7 @@ import ./core/content { Block, Condition, Content, Kind, Section }
 import ./core/jobs
 import ./core/names { Name }
 import ./core/prose { Prose }
-import ./core/samples
+import ./core/samples { include, only_with, paragraph, section }
 import ./core/standing { Standing }
 import ./core/translation
 import ./scenes/helpers/direct_sql {
@@ -27,7 +27,8 @@ import ./scenes/helpers/replies {
 }
 import ./scenes/helpers/requests {
   add_account, admin, fake_keys, module_body, one_paragraph, release, release_service, revise,
-  save_french, save_warning, texts_of_one, translate, translation_body, with_key, write_module,
+  save_french, save_module, save_warning, texts_of_one, translate, translation_body, with_key,
+  write_module, write_module_json,
 }
 
 with scenarios
@@ -75,12 +76,27 @@ test "a machine can only have options that were declared" {
 test "a module reads back as it was written, and each save is a new revision" {
   with_server(() => {
     eva = add_account("eva", "editor")
-    expect write_module(eva, "hot", "text", one_paragraph("Warm.")).int_at("revision") == 1
-    expect write_module(eva, "hot", "warning", one_paragraph("Heiß!")).int_at("revision") == 2
+    expect write_module(eva, "hot", :text, one_paragraph("Warm.")).int_at("revision") == 1
+    expect write_module(eva, "hot", :warning, one_paragraph("Heiß!")).int_at("revision") == 2
 
     shown = eva.get("/modules/hot")
-    expect shown.text_at("kind") == "warning" and shown.json_at("blocks") == one_paragraph("Heiß!")
+    expect shown.text_at("kind") == "warning"
+      and shown.json_at("blocks") == `[{"type":"paragraph","id":"p","text":"Heiß!"}]`
     expect eva.get("/modules").json_at("items") == `[{"name":"hot","revision":2}]`
+  })
+}
+
+// Other scenes leave the spelling to the server's own types.
+test "each field of each kind of block is spelled as README.md says" {
+  with_server(() => {
+    eva = add_account("eva", "editor")
+    expect eva.put("/options/laser", `{"description":"Laser"}`).status() == 204
+    blocks = `[{"type":"section","id":"s","title":"Öl","label":"oil","number":7,"when":WHEN,"blocks":[{"type":"paragraph","id":"p","text":"Ölen.","when":WHEN},{"type":"include","module":"hot","when":WHEN}]}]`.replace(
+      "WHEN",
+      `{"all_of":["laser"],"any_of":[],"none_of":[]}`,
+    )
+    expect write_module_json(eva, "care", :text, blocks).status() == 200
+    expect eva.get("/modules/care").json_at("blocks") == blocks
   })
 }
 
@@ -94,25 +110,23 @@ test "a module with a mistake in it is refused" {
       `[{"type":"paragraph","id":"p","text":"A"},{"type":"section","id":"p","title":"B"}]`,
       `[{"type":"paragraph","id":"p","text":"Siehe [[oel]"}]`,
     ] {
-      expect write_module(eva, "broken", "text", blocks).status() == 400
+      expect write_module_json(eva, "broken", :text, blocks).status() == 400
     }
 
     expect eva.get("/modules/broken").status() == 404
   })
 }
 
-fn nested_sections(depth: Int) -> Text {
-  if depth == 0 { return "[]" }
-  inner = nested_sections(depth - 1)
-  "[\{\"type\":\"section\",\"id\":\"s{depth}\",\"title\":\"T\",\"blocks\":{inner}}]"
+fn nested_sections(depth: Int) -> List<Block> {
+  if depth == 0 { [] } else { [section("s{depth}", "T", nested_sections(depth - 1))] }
 }
 
 test "the most deeply nested module that's accepted can be read again" {
   with_server(() => {
     eva = add_account("eva", "editor")
-    expect is_refused(write_module(eva, "deep", "text", nested_sections(17)), "too_deep")
-    expect write_module(eva, "deep", "text", nested_sections(16)).status() == 200
-    expect eva.get("/modules/deep").json_at("blocks") == nested_sections(16)
+    expect is_refused(write_module(eva, "deep", :text, nested_sections(17)), "too_deep")
+    save_module(eva, "deep", :text, nested_sections(16))
+    expect eva.get("/modules/deep").json_at("blocks") == json.encode_deep(nested_sections(16))
   })
 }
 
@@ -121,7 +135,7 @@ test "when two editors save the same revision at once, one is told to look again
     editors = [add_account("eva", "editor"), add_account("udo", "editor")]
     for base in 0..2 {
       statuses = tasks.map_index(2, i => {
-        editors[i].put("/modules/hot", module_body(base, "text", one_paragraph("Von {i}"))).status()
+        editors[i].put("/modules/hot", module_body(base, :text, one_paragraph("Von {i}"))).status()
       })
 
       expect statuses.sorted() == [200, 409]
@@ -135,13 +149,13 @@ test "a translator sees what has changed in the German since their translation" 
   with_server(() => {
     (eva, tom) = (add_account("eva", "editor"), add_account("tom", "translator"))
     path = "/modules/hot/translations/fr"
-    _ = write_module(eva, "hot", "warning", one_paragraph("Heiß!"))
+    save_warning(eva, "hot", "Heiß!")
     expect tom.get(path).text_at("state") == "missing"
     expect translate(tom, "hot", "fr", `{"p":"Chaud !"}`).status() == 200
     expect tom.get(path).text_at("state") == "current"
     expect tom.get("/modules/hot/translations/it").text_at("state") == "missing"
 
-    _ = write_module(eva, "hot", "warning", one_paragraph("Sehr heiß!"))
+    save_warning(eva, "hot", "Sehr heiß!")
     expect tom.get(path).text_at("state") == "outdated"
     expect tom.get(path).json_at("passages")
       == `[{"id":"p","german":"Sehr heiß!","text":"Chaud !","translated_from":"Heiß!"}]`
@@ -152,8 +166,8 @@ test "a translation is refused unless it fits the current German" {
   with_server(() => {
     (eva, tom) = (add_account("eva", "editor"), add_account("tom", "translator"))
     path = "/modules/hot/translations/fr"
-    _ = write_module(eva, "hot", "warning", one_paragraph("Heiß!"))
-    _ = write_module(eva, "hot", "warning", one_paragraph("Siehe [[oil]]."))
+    save_warning(eva, "hot", "Heiß!")
+    save_warning(eva, "hot", "Siehe [[oil]].")
 
     good = `{"p":"Voir [[oil]]."}`
     expect is_stale(tom.put(path, translation_body(1, good)))
@@ -173,7 +187,7 @@ test "a warning can't be saved with no visible words, or with a line that would 
     Team { eva, tom } = set_up_service_manual()
     for text in ["\u{200f}", "\u{ad}", "Chaud !\u{2028}Ne pas toucher."] {
       expect translate(tom, "hot", "fr", texts_of_one(text)).status() == 400
-      expect write_module(eva, "hot", "warning", one_paragraph(text)).status() == 400
+      expect write_module(eva, "hot", :warning, one_paragraph(text)).status() == 400
     }
 
     expect tom.get("/manuals/service/editions/basic/fr").text_at("text") == basic_in_french
@@ -188,10 +202,10 @@ fn chars_with(property: Str) -> List<Char> {
 
 // Sends the text as a translation, a paragraph, a title and a paragraph inside a section.
 fn statuses_for(editor: TestClient, text: Prose) -> List<Int> {
-  as_paragraph = samples.paragraph("p", text)
-  blocks = [as_paragraph, samples.section("s", text), samples.section("s", "Titel", [as_paragraph])]
+  as_paragraph = paragraph("p", text)
+  blocks = [as_paragraph, section("s", text), section("s", "Titel", [as_paragraph])]
   [translate(editor, "hot", "fr", texts_of_one(text)).status()]
-    + blocks.map(block => write_module(editor, "new", "text", json.encode_deep([block])).status())
+    + blocks.map(block => write_module(editor, "new", :text, [block]).status())
 }
 
 test "every passage that's saved is one line with something to see, in any script" {
@@ -219,13 +233,15 @@ test "a passage can't begin with the warning sign, but may have it later, or beg
     eva = add_account("eva", "editor")
     for kind in Kind.all {
       for text in ["⚠ Heiß!", " \u{200e}⚠ Heiß!"] {
-        title = json.encode_deep([samples.section("s", text)])
-        expect has_warning_sign(write_module(eva, "hot", kind.name, one_paragraph(text)), "p")
-        expect has_warning_sign(write_module(eva, "hot", kind.name, title), "s")
+        expect has_warning_sign(write_module(eva, "hot", kind, one_paragraph(text)), "p")
+        expect has_warning_sign(write_module(eva, "hot", kind, [section("s", text)]), "s")
       }
     }
 
-    save_steps(eva, [step("a", "Das Zeichen ⚠ warnt."), step("b", "3 Schrauben lösen.")])
+    save_module(eva, "steps", :text, [
+      paragraph("a", "Das Zeichen ⚠ warnt."),
+      paragraph("b", "3 Schrauben lösen."),
+    ])
     french = `{"a":"⚠ avertit.","b":"Desserrer 3 vis."}`
     expect has_warning_sign(translate(eva, "steps", "fr", french), "a")
     expect eva.get("/modules/hot").status() == 404
@@ -274,8 +290,8 @@ test "a stored passage that begins with the warning sign prints as before, but i
       == "⚠ Lire [[oil]]."
 
     blocks = eva.get("/modules/service").json_at("blocks")
-    expect has_warning_sign(write_module(eva, "service", "text", blocks), "p")
-    expect write_module(eva, "service", "warning", blocks.replace("⚠ ", "")).status() == 200
+    expect has_warning_sign(write_module_json(eva, "service", :text, blocks), "p")
+    expect write_module_json(eva, "service", :warning, blocks.replace("⚠ ", "")).status() == 200
   })
 }
 
@@ -283,10 +299,10 @@ test "a translation that races with an edit never passes as current" {
   with_server(() => {
     (eva, tom) = (add_account("eva", "editor"), add_account("tom", "translator"))
     path = "/modules/hot/translations/fr"
-    _ = write_module(eva, "hot", "warning", one_paragraph("Heiß!"))
+    save_warning(eva, "hot", "Heiß!")
     statuses = tasks.map_index(2, i => match i {
       0 => tom.put(path, translation_body(1, `{"p":"Chaud !"}`)).status()
-      else => eva.put("/modules/hot", module_body(1, "warning", one_paragraph("Kalt!"))).status()
+      else => eva.put("/modules/hot", module_body(1, :warning, one_paragraph("Kalt!"))).status()
     })
 
     state = tom.get(path).text_at("state")
@@ -311,7 +327,7 @@ test "each machine and language has its own edition" {
 test "an edited warning blocks only the editions that include it in translation" {
   with_server(() => {
     eva = set_up_service_manual().eva
-    _ = write_module(eva, "beam", "warning", one_paragraph("Laserstrahlung!"))
+    save_warning(eva, "beam", "Laserstrahlung!")
     expect eva.get("/manuals/service/editions/basic/fr").text_at("state") == "ready"
     expect eva.get("/manuals/service/editions/pro/de").text_at("state") == "ready"
 
@@ -325,8 +341,7 @@ test "an edited warning blocks only the editions that include it in translation"
 test "a cycle, a missing module and a broken reference are all reported" {
   with_server(() => {
     eva = set_up_service_manual().eva
-    includes = `[{"type":"include","module":"service"},{"type":"include","module":"gone"}]`
-    _ = write_module(eva, "oil-change", "text", includes)
+    save_module(eva, "oil-change", :text, [include("service"), include("gone")])
     blocked = eva.get("/manuals/service/editions/basic/de")
     expect blocked.int_at("obstacles.size") == 3
     expect blocked.json_at("obstacles.0")
@@ -354,7 +369,7 @@ test "released text stays the same when all that it was made from is edited" {
     Team { eva, tom } = set_up_service_manual()
     id = release(eva, "basic", "fr").int_at("id")
 
-    expect write_module(eva, "hot", "warning", one_paragraph("Sehr heiß!")).status() == 200
+    save_warning(eva, "hot", "Sehr heiß!")
     expect translate(tom, "hot", "fr", `{"p":"Très chaud !"}`).status() == 200
     expect revise(eva, "/machines/basic", `{"options":["laser"]}`).status() == 200
     later = release(eva, "basic", "fr").int_at("id")
@@ -425,7 +440,7 @@ test "the database refuses to change or delete a release" {
 test "an outdated warning stops a release until it's translated, and outdated text doesn't" {
   with_server(() => {
     Team { eva, tom } = set_up_service_manual()
-    _ = write_module(eva, "hot", "warning", one_paragraph("Sehr heiß!"))
+    save_warning(eva, "hot", "Sehr heiß!")
     refused = release(eva, "basic", "fr")
     expect refused.status() == 409 and refused.text_at("obstacles.0.reason") == "outdated_warning"
     expect release_count(eva) == 0
@@ -433,9 +448,9 @@ test "an outdated warning stops a release until it's translated, and outdated te
     _ = translate(tom, "hot", "fr", `{"p":"Très chaud !"}`)
     expect release(eva, "basic", "fr").status() == 201
 
-    _ = write_module(eva, "hot", "text", one_paragraph("Sehr heiß!"))
+    save_module(eva, "hot", :text, one_paragraph("Sehr heiß!"))
     _ = translate(tom, "hot", "fr", `{"p":"Très chaud !"}`)
-    _ = write_module(eva, "hot", "text", one_paragraph("Warm."))
+    save_module(eva, "hot", :text, one_paragraph("Warm."))
     id = release(eva, "basic", "fr").int_at("id")
     expect eva.get("/releases/{id}").json_at("outdated") == `["hot"]`
   })
@@ -451,7 +466,7 @@ test "a release that races with an edit and its translation has one whole versio
       if i > 0 { return release(eva, "basic", "fr") }
 
       wait(2s)
-      _ = eva.put("/modules/hot", module_body(1, "warning", one_paragraph("Sehr heiß!")))
+      _ = eva.put("/modules/hot", module_body(1, :warning, one_paragraph("Sehr heiß!")))
       wait(2s)
       tom.put("/modules/hot/translations/fr", translation_body(2, `{"p":"Très chaud !"}`, 1))
     })
@@ -480,7 +495,7 @@ test "a slow release doesn't come out with a warning's old translation after the
       },
       () => {
         wait(1s)
-        expect write_module(eva, "hot", "warning", one_paragraph("Sehr heiß!")).status() == 200
+        save_warning(eva, "hot", "Sehr heiß!")
         release_count(eva)
       },
     )
@@ -500,8 +515,8 @@ fn edit_source(editor: TestClient, source: Source) -> Reply {
     :manual =>
       revise(editor, "/manuals/service", `{"root":"hot","machines":["basic"],"languages":["fr"]}`)
     :machine => revise(editor, "/machines/basic", `{"options":["laser"]}`)
-    :root_module => write_module(editor, "service", "text", `[{"type":"include","module":"beam"}]`)
-    :included_module => write_module(editor, "hot", "warning", one_paragraph("Sehr heiß!"))
+    :root_module => write_module(editor, "service", :text, [include("beam")])
+    :included_module => write_module(editor, "hot", :warning, one_paragraph("Sehr heiß!"))
     :translation => translate(editor, "hot", "fr", `{"p":"Brûlant !"}`)
   }
 }
@@ -556,8 +571,8 @@ test "the translation that holds up the most manuals comes first" {
 
     _ = eva.put("/manuals/card", `{"root":"hot","machines":["basic"],"languages":["fr","it"]}`)
     _ = eva.put("/manuals/label", `{"root":"beam","machines":["pro"],"languages":["de"]}`)
-    _ = write_module(eva, "beam", "warning", one_paragraph("Laserstrahlung!"))
-    _ = write_module(eva, "hot", "warning", one_paragraph("Sehr heiß!"))
+    save_warning(eva, "beam", "Laserstrahlung!")
+    save_warning(eva, "hot", "Sehr heiß!")
 
     hot = `{"module":"hot","manuals_held_up":2,"editions_held_up":3,"manuals":["card","service"]}`
     beam = `{"module":"beam","manuals_held_up":1,"editions_held_up":1,"manuals":["service"]}`
@@ -618,7 +633,7 @@ fn try_write(client: TestClient, which: Int, variant: Int) -> (Int, Reply) {
     )
     1 => (2, client.put("/options/pump", `{"description":"Pumpe"}`))
     2 => (2, client.put("/machines/mini-{variant}", `{"options":[]}`))
-    3 => (2, client.put("/modules/new-{variant}", module_body(0, "text", "[]")))
+    3 => (2, client.put("/modules/new-{variant}", module_body(0, :text, [])))
     4 => (2, client.put("/manuals/card-{variant}", `{"root":"hot","machines":[],"languages":[]}`))
     5 => (2, release(client, "basic", "de"))
     6 => (2, release_service(client))
@@ -693,7 +708,7 @@ fn Attempt.value(self, revised: Revised) -> Text {
   match revised {
     :machine => [`["laser"]`, "[]"][@choice]
     :manual => [`["de"]`, `["fr"]`][@choice]
-    :module => one_paragraph("Fassung {@choice}")
+    :module => json.encode_deep(one_paragraph("Fassung {@choice}"))
     :translation => json.quote("Version {@choice}")
   }
 }
@@ -797,7 +812,7 @@ fn set_up_card() -> TestClient {
   manual = `{"root":"pressure","machines":["lx"],"languages":["de","fr"]}`
   expect eva.put("/machines/lx", `{"options":[]}`).status() == 200
   expect eva.put("/manuals/card", manual).status() == 200
-  save_pressure(eva, "warning", [step("a", "Max. 6 bar!"), step("b", "Heiß!")])
+  save_module(eva, "pressure", :warning, [paragraph("a", "Max. 6 bar!"), paragraph("b", "Heiß!")])
   eva
 }
 
@@ -838,7 +853,10 @@ test "only a save changes a translation's revision, and its other refusals come 
       )
     }
 
-    save_pressure(eva, "warning", [step("a", "Max. 6 bar!"), step("b", "Sehr heiß!")])
+    save_module(eva, "pressure", :warning, [
+      paragraph("a", "Max. 6 bar!"),
+      paragraph("b", "Sehr heiß!"),
+    ])
     outdated = eva.get(french_pressure)
     expect outdated.text_at("state") == "outdated" and outdated.int_at("revision") == 2
     expect is_stale(eva.put(french_pressure, french_body(1, 2, "6 bar max. !", "Chaud !")))
@@ -873,21 +891,7 @@ test "a translation that was stored without a revision is at revision 1" {
 
 // ## Steps that are moved after they were translated
 
-fn step(id: Str, german: Str, options: [Text] = []) -> Text {
-  when = json.object().put("all_of", options)
-  json.object()
-    .text("type", "paragraph")
-    .text("id", id)
-    .text("text", german)
-    .object("when", when)
-    .finish()
-}
-
-fn laser_step(id: Str, german: Str) -> Text { step(id, german, ["laser"]) }
-
-fn save_steps(editor: TestClient, steps: [Text]) {
-  expect write_module(editor, "steps", "text", "[{steps.join(",")}]").status() == 200
-}
+fn laser_step(id: Name, german: Prose) -> Block { paragraph(id, german, only_with("laser")) }
 
 // The manual "service" is three translated steps, for the machines "lx" and "plain". Only "lx" has
 // a laser. Returns the editor.
@@ -905,10 +909,10 @@ fn set_up_steps() -> TestClient {
     expect reply.status() == 200
   }
 
-  save_steps(eva, [
-    step("s1", "Strom aus."),
+  save_module(eva, "steps", :text, [
+    paragraph("s1", "Strom aus."),
     laser_step("s2", "Laser sperren."),
-    step("s3", "Deckel auf."),
+    paragraph("s3", "Deckel auf."),
   ])
   french = `{"s1":"Couper le courant.","s2":"Verrouiller le laser.","s3":"Ouvrir le capot."}`
   expect translate(eva, "steps", "fr", french).status() == 200
@@ -918,10 +922,10 @@ fn set_up_steps() -> TestClient {
 test "steps that are moved and renumbered block the French until they're translated again" {
   with_server(() => {
     eva = set_up_steps()
-    save_steps(eva, [
+    save_module(eva, "steps", :text, [
       laser_step("s1", "Laser sperren."),
-      step("s2", "Strom aus."),
-      step("s3", "Deckel auf."),
+      paragraph("s2", "Strom aus."),
+      paragraph("s3", "Deckel auf."),
     ])
     for machine in ["lx", "plain"] { expect_french_blocked(eva, machine) }
     expect_only_job(eva, "steps", manual_count: 1, edition_count: 2)
@@ -938,7 +942,10 @@ test "steps that are moved and renumbered block the French until they're transla
 test "steps that are renumbered after one is dropped block the French" {
   with_server(() => {
     eva = set_up_steps()
-    save_steps(eva, [step("s1", "Strom aus."), step("s2", "Deckel auf.")])
+    save_module(eva, "steps", :text, [
+      paragraph("s1", "Strom aus."),
+      paragraph("s2", "Deckel auf."),
+    ])
     for machine in ["lx", "plain"] { expect_french_blocked(eva, machine) }
     expect_only_job(eva, "steps", manual_count: 1, edition_count: 2)
   })
@@ -947,10 +954,10 @@ test "steps that are renumbered after one is dropped block the French" {
 test "steps that are moved with their ids keep their French" {
   with_server(() => {
     eva = set_up_steps()
-    save_steps(eva, [
+    save_module(eva, "steps", :text, [
       laser_step("s2", "Laser sperren."),
-      step("s1", "Strom aus."),
-      step("s3", "Deckel auf."),
+      paragraph("s1", "Strom aus."),
+      paragraph("s3", "Deckel auf."),
     ])
     french: [Str] = ["Verrouiller le laser.", "Couper le courant.", "Ouvrir le capot."]
     expect_ready(eva, "lx/fr", french, outdated: ["steps"])
@@ -961,10 +968,10 @@ test "steps that are moved with their ids keep their French" {
 test "steps that are only reworded keep their French, and hold up no manual" {
   with_server(() => {
     eva = set_up_steps()
-    save_steps(eva, [
-      step("s1", "Strom aus."),
+    save_module(eva, "steps", :text, [
+      paragraph("s1", "Strom aus."),
       laser_step("s2", "Laser sperren."),
-      step("s3", "Deckel ganz auf."),
+      paragraph("s3", "Deckel ganz auf."),
     ])
     expect_ready(eva, "plain/fr", ["Couper le courant.", "Ouvrir le capot."], outdated: ["steps"])
     expect_only_job(eva, "steps", manual_count: 0, edition_count: 0)
@@ -974,10 +981,10 @@ test "steps that are only reworded keep their French, and hold up no manual" {
 test "steps block the French if their old German has moved to one that the machine doesn't show" {
   with_server(() => {
     eva = set_up_steps()
-    save_steps(eva, [
-      step("s1", "Strom aus."),
+    save_module(eva, "steps", :text, [
+      paragraph("s1", "Strom aus."),
       laser_step("s2", "Laser sperren."),
-      step("s3", "Filter wechseln."),
+      paragraph("s3", "Filter wechseln."),
       laser_step("s4", "Deckel auf."),
     ])
     expect_french_blocked(eva, "plain")
@@ -988,7 +995,10 @@ test "steps block the French if their old German has moved to one that the machi
 test "displaced steps block only the editions that show them" {
   with_server(() => {
     eva = set_up_steps()
-    save_steps(eva, [step("s1", "Strom aus."), laser_step("s2", "Deckel auf.")])
+    save_module(eva, "steps", :text, [
+      paragraph("s1", "Strom aus."),
+      laser_step("s2", "Deckel auf."),
+    ])
     expect_french_blocked(eva, "lx")
     expect_ready(eva, "plain/fr", ["Couper le courant."], outdated: ["steps"])
     expect_only_job(eva, "steps", manual_count: 1, edition_count: 1)
@@ -998,7 +1008,10 @@ test "displaced steps block only the editions that show them" {
 test "a new step that takes a deleted step's id is a rewording, whatever their conditions" {
   with_server(() => {
     eva = set_up_steps()
-    save_steps(eva, [step("s1", "Strom aus."), step("s2", "Filter wechseln.")])
+    save_module(eva, "steps", :text, [
+      paragraph("s1", "Strom aus."),
+      paragraph("s2", "Filter wechseln."),
+    ])
     expect_ready(eva, "plain/fr", ["Couper le courant.", "Verrouiller le laser."], outdated: [
       "steps",
     ])
@@ -1007,12 +1020,8 @@ test "a new step that takes a deleted step's id is a rewording, whatever their c
 
 // ## Warnings that are made ordinary text
 
-fn save_pressure(editor: TestClient, kind: Str, steps: [Text]) {
-  expect write_module(editor, "pressure", kind, "[{steps.join(",")}]").status() == 200
-}
-
-fn limit(bar: Int) -> Text { step("a", "Max. {bar} bar.") }
-fn valve() -> Text { step("b", "Ventil schließen.") }
+fn limit(bar: Int) -> Block { paragraph("a", "Max. {bar} bar.") }
+fn valve() -> Block { paragraph("b", "Ventil schließen.") }
 
 fn translate_pressure(editor: TestClient, bar: Int) {
   texts = json.object().text("a", "{bar} bar max.").text("b", "Fermer la vanne.").finish()
@@ -1021,13 +1030,13 @@ fn translate_pressure(editor: TestClient, bar: Int) {
 
 // The manual "service" is the translated module "pressure", for the machine "plain", which has no
 // laser. Returns the editor.
-fn set_up_pressure(kind: Str) -> TestClient {
+fn set_up_pressure(kind: Kind) -> TestClient {
   eva = add_account("eva", "editor")
   manual = `{"root":"pressure","machines":["plain"],"languages":["de","fr"]}`
   expect eva.put("/options/laser", `{"description":"Laserkopf"}`).status() == 204
   expect eva.put("/machines/plain", `{"options":[]}`).status() == 200
   expect eva.put("/manuals/service", manual).status() == 200
-  save_pressure(eva, kind, [limit(10), valve()])
+  save_module(eva, "pressure", kind, [limit(10), valve()])
   translate_pressure(eva, 10)
   eva
 }
@@ -1039,45 +1048,45 @@ fn expect_pressure_blocked(editor: TestClient) {
 
 test "a reworded warning that's made text blocks the French until it's translated again" {
   with_server(() => {
-    eva = set_up_pressure("warning")
-    save_pressure(eva, "text", [limit(6), valve()])
+    eva = set_up_pressure(:warning)
+    save_module(eva, "pressure", :text, [limit(6), valve()])
     expect_pressure_blocked(eva)
     expect_ready(eva, "plain/de", ["Max. 6 bar.", "Ventil schließen."])
 
     translate_pressure(eva, 6)
     expect_ready(eva, "plain/fr", ["6 bar max.", "Fermer la vanne."])
-    save_pressure(eva, "text", [limit(6), step("b", "Ventil ganz schließen.")])
+    save_module(eva, "pressure", :text, [limit(6), paragraph("b", "Ventil ganz schließen.")])
     expect_ready(eva, "plain/fr", ["6 bar max.", "Fermer la vanne."], outdated: ["pressure"])
   })
 }
 
 test "a warning that's made text may be reordered, but a later rewording blocks the French" {
   with_server(() => {
-    eva = set_up_pressure("warning")
-    save_pressure(eva, "text", [limit(10), valve()])
+    eva = set_up_pressure(:warning)
+    save_module(eva, "pressure", :text, [limit(10), valve()])
     expect_ready(eva, "plain/fr", ["10 bar max.", "Fermer la vanne."])
-    save_pressure(eva, "text", [valve(), limit(10)])
+    save_module(eva, "pressure", :text, [valve(), limit(10)])
     expect_ready(eva, "plain/fr", ["Fermer la vanne.", "10 bar max."], outdated: ["pressure"])
-    save_pressure(eva, "text", [valve(), limit(6)])
+    save_module(eva, "pressure", :text, [valve(), limit(6)])
     expect_pressure_blocked(eva)
   })
 }
 
 test "text that was a warning after it was translated blocks the French while it's reworded" {
   with_server(() => {
-    eva = set_up_pressure("text")
-    save_pressure(eva, "warning", [limit(10), valve()])
-    save_pressure(eva, "text", [limit(6), valve()])
+    eva = set_up_pressure(:text)
+    save_module(eva, "pressure", :warning, [limit(10), valve()])
+    save_module(eva, "pressure", :text, [limit(6), valve()])
     expect_pressure_blocked(eva)
-    save_pressure(eva, "text", [limit(10), valve()])
+    save_module(eva, "pressure", :text, [limit(10), valve()])
     expect_ready(eva, "plain/fr", ["10 bar max.", "Fermer la vanne."])
   })
 }
 
 test "a reworded warning that's made text doesn't block an edition that leaves the passage out" {
   with_server(() => {
-    eva = set_up_pressure("warning")
-    save_pressure(eva, "text", [laser_step("a", "Max. 6 bar."), valve()])
+    eva = set_up_pressure(:warning)
+    save_module(eva, "pressure", :text, [laser_step("a", "Max. 6 bar."), valve()])
     expect_ready(eva, "plain/fr", ["Fermer la vanne."], outdated: ["pressure"])
     expect_only_job(eva, "pressure", manual_count: 0, edition_count: 0)
   })
@@ -1085,15 +1094,14 @@ test "a reworded warning that's made text doesn't block an edition that leaves t
 
 test "being included by a warning doesn't make a translation strict" {
   with_server(() => {
-    eva = set_up_pressure("text")
-    include = `[{"type":"include","module":"pressure"}]`
+    eva = set_up_pressure(:text)
     manual = `{"root":"outer","machines":["plain"],"languages":["fr"]}`
-    expect write_module(eva, "outer", "warning", include).status() == 200
+    save_module(eva, "outer", :warning, [include("pressure")])
     expect revise(eva, "/manuals/service", manual).status() == 200
-    save_pressure(eva, "text", [limit(6), valve()])
+    save_module(eva, "pressure", :text, [limit(6), valve()])
     expect release(eva, "plain", "fr").text_at("obstacles.0.reason") == "outdated_warning"
 
-    expect write_module(eva, "outer", "text", include).status() == 200
+    save_module(eva, "outer", :text, [include("pressure")])
     expect_ready(eva, "plain/fr", ["10 bar max.", "Fermer la vanne."], outdated: ["pressure"])
   })
 }
@@ -1101,14 +1109,14 @@ test "being included by a warning doesn't make a translation strict" {
 test "a translation that was stored before the rule is strict just if its module is a warning" {
   kind = each(Kind.all)
   test_db.run(main, first_migrations(), inserts: [old_manual], () => {
-    blocks = "[{limit(10)}]"
+    blocks = json.encode_deep([limit(10)])
     module = "\{\"kind\":\"{kind.name}\",\"blocks\":{blocks}}"
     french = `{"german":[{"id":"a","text":"Max. 10 bar."}],"texts":{"a":"10 bar max."}}`
     execute("insert into module values ('pressure', 3, {module})")
     execute("insert into translation values ('fr', 'pressure', {french})")
 
     eva = add_account("eva", "editor")
-    save_pressure(eva, "text", [limit(6)])
+    save_module(eva, "pressure", :text, [limit(6)])
     match kind {
       :warning => expect_pressure_blocked(eva)
       :text => expect_ready(eva, "plain/fr", ["10 bar max."], outdated: ["pressure"])
@@ -1118,12 +1126,12 @@ test "a translation that was stored before the rule is strict just if its module
 
 test "a translation that races with its warning being made text is strict, or is refused" {
   with_server(() => {
-    eva = set_up_pressure("warning")
+    eva = set_up_pressure(:warning)
     tom = add_account("tom", "translator")
     texts = `{"a":"Au plus 10 bar.","b":"Fermer."}`
     statuses = tasks.map_index(2, i => match i {
       0 => tom.put("/modules/pressure/translations/fr", translation_body(1, texts, 1)).status()
-      else => eva.put("/modules/pressure", module_body(1, "text", "[{limit(6)}]")).status()
+      else => eva.put("/modules/pressure", module_body(1, :text, [limit(6)])).status()
     })
 
     expect statuses == [200, 200] or statuses == [409, 200]
@@ -1138,7 +1146,7 @@ test "an old limit is released just if its module hasn't been a warning since it
   set_time_limit(120s)
   seed = each(0..3)
   with_server(() => {
-    eva = set_up_pressure("text")
+    eva = set_up_pressure(:text)
     manual = `{"root":"pressure","machines":["plain"],"languages":["fr","it"]}`
     expect revise(eva, "/manuals/service", manual).status() == 200
 
@@ -1153,7 +1161,7 @@ test "an old limit is released just if its module hasn't been a warning since it
       } else {
         bar = 6 + rng.below(3)
         kind = if rng.below(5) == 0 { :warning } else { :text }
-        save_pressure(eva, kind.name, [limit(bar), valve()])
+        save_module(eva, "pressure", kind, [limit(bar), valve()])
         for language in stated.keys() { stated[language].kinds.push(kind) }
       }
 
@@ -1178,15 +1186,11 @@ test "an old limit is released just if its module hasn't been a warning since it
 // ## Standings and reissues
 
 fn care_section(last: Prose = "Filter wechseln.") -> Block {
-  samples.section("care", "Pflege", [
-    samples.include("hot"),
-    samples.include("beam", samples.only_with("laser")),
-    samples.paragraph("p", last),
+  section("care", "Pflege", [
+    include("hot"),
+    include("beam", only_with("laser")),
+    paragraph("p", last),
   ])
-}
-
-fn save_care(editor: TestClient, blocks: List<Block>) {
-  expect write_module(editor, "care", "text", json.encode_deep(blocks)).status() == 200
 }
 
 // The manual "service" is the text "care", for "lx" and "plain". It includes the warning "hot", and
@@ -1208,7 +1212,7 @@ fn set_up_care() -> TestClient {
   save_french(eva, "beam", "Ne pas fixer le faisceau !")
   save_warning(eva, "hot", "Heiß! Siehe [[care]].")
   save_french(eva, "hot", "Chaud ! Voir [[care]].")
-  save_care(eva, [care_section()])
+  save_module(eva, "care", :text, [care_section()])
   expect translate(eva, "care", "fr", `{"care":"Entretien","p":"Changer le filtre."}`).status()
     == 200
   eva
@@ -1277,7 +1281,7 @@ test "a manual's editions come in pages, in the order of their bytes" {
 test "a warning whose reference gets another number only leaves its editions behind" {
   with_server(() => {
     eva = set_up_released_care()
-    save_care(eva, [samples.section("preface", "Vorwort"), care_section()])
+    save_module(eva, "care", :text, [section("preface", "Vorwort"), care_section()])
     expect standings_of(eva, "service") == [
       "service/lx/de ready behind",
       "service/lx/fr blocked behind",
@@ -1333,7 +1337,7 @@ test "a warning that an option adds counts, and so does one that's made ordinary
       expect reissues_in(eva, language) == ["service/plain/{language} ready warnings_changed beam"]
     }
 
-    expect write_module(eva, "hot", "text", one_paragraph("Heiß! Siehe [[care]].")).status() == 200
+    save_module(eva, "hot", :text, one_paragraph("Heiß! Siehe [[care]]."))
     for language in ["de", "fr"] {
       expect reissues_in(eva, language) == [
         "service/lx/{language} ready warnings_changed hot",
@@ -1361,7 +1365,7 @@ test "an edition with a missing module or a cycle is unknown, and comes after th
   included: Name = each("gone", "care")
   with_server(() => {
     eva = set_up_released_care()
-    save_care(eva, [care_section(), samples.include(included, samples.only_with("laser"))])
+    save_module(eva, "care", :text, [care_section(), include(included, only_with("laser"))])
     save_warning(eva, "hot", "Sehr heiß! Siehe [[care]].")
     expect reissues_in(eva, "de")
       == ["service/plain/de ready warnings_changed hot", "service/lx/de blocked unknown"]
@@ -1373,7 +1377,7 @@ test "reworded text leaves the German behind, or unknown if its release is an ol
   with_server(() => {
     eva = set_up_released_care()
     if is_old { release_as_earlier_build() }
-    save_care(eva, [care_section("Filter reinigen.")])
+    save_module(eva, "care", :text, [care_section("Filter reinigen.")])
     german = if is_old { "unknown" } else { "behind" }
     expect standings_of(eva, "service") == [
       "service/lx/de ready {german}",
@@ -1406,13 +1410,17 @@ test "a release from before the upgrade is unchanged for as long as its text is"
 fn switch_on(label: Name? = "off") -> Section { Section { id: "a", title: "Einschalten", label } }
 fn switch_off(label: Name? = none) -> Section { Section { id: "b", title: "Abschalten", label } }
 
-fn save_switches(editor: TestClient, first: Section, second: Section) {
-  blocks: List<Block> = [samples.include("first"), :section(first), :section(second)]
-  expect write_module(editor, "book", "text", json.encode_deep(blocks)).status() == 200
+fn book(first: Section, second: Section) -> List<Block> {
+  [include("first"), :section(first), :section(second)]
 }
 
-fn move_label_to_b(editor: TestClient) { save_switches(editor, switch_on(none), switch_off("off")) }
-fn move_label_to_a(editor: TestClient) { save_switches(editor, switch_on(), switch_off()) }
+fn move_label_to_b(editor: TestClient) {
+  save_module(editor, "book", :text, book(switch_on(none), switch_off("off")))
+}
+
+fn move_label_to_a(editor: TestClient) {
+  save_module(editor, "book", :text, book(switch_on(), switch_off()))
+}
 
 // The manual "service" is the text "book", for "lx". That includes the warning "first", which
 // refers to the label "off" on the first of two sections. The German and the French are released.
@@ -1454,14 +1462,18 @@ test "a warning's section may get another number and title, but not lose its lab
   with_server(() => {
     eva = set_up_switches()
     renamed = Section { ..switch_on(), title: "Starten", number: some(some(5)) }
-    save_switches(eva, renamed, switch_off())
+    save_module(eva, "book", :text, book(renamed, switch_off()))
     expect_both(eva, "ready behind")
 
     // The number is ambiguous, but the label is where it was.
-    save_switches(eva, renamed, Section { ..switch_off(), number: some(some(5)) })
+    save_module(eva, "book", :text, book(renamed, Section {
+      ..switch_off(),
+      number: some(some(5)),
+    }))
+
     expect_both(eva, "blocked behind")
 
-    save_switches(eva, Section { ..renamed, label: none }, switch_off())
+    save_module(eva, "book", :text, book(Section { ..renamed, label: none }, switch_off()))
     expect_both(eva, "blocked warnings_changed first")
     for language in ["de", "fr"] {
       expect release(eva, "lx", language).text_at("obstacles.0.type") == "broken_reference"
@@ -1472,7 +1484,7 @@ test "a warning's section may get another number and title, but not lose its lab
 test "a warning's section is another if it has a new id, which counts once the text differs" {
   with_server(() => {
     eva = set_up_switches()
-    save_switches(eva, Section { ..switch_on(), id: "c" }, switch_off())
+    save_module(eva, "book", :text, book(Section { ..switch_on(), id: "c" }, switch_off()))
     expect translate(eva, "book", "fr", `{"c":"Démarrer","b":"Éteindre"}`).status() == 200
     expect standings_of(eva, "service")
       == ["service/lx/de ready unchanged", "service/lx/fr ready warnings_changed first"]
@@ -1482,8 +1494,7 @@ test "a warning's section is another if it has a new id, which counts once the t
 test "a label that only ordinary text refers to may move without a reissue" {
   with_server(() => {
     eva = set_up_switches()
-    blocks = one_paragraph("Erst Abschnitt [[off]] ausführen!")
-    expect write_module(eva, "first", "text", blocks).status() == 200
+    save_module(eva, "first", :text, one_paragraph("Erst Abschnitt [[off]] ausführen!"))
     expect entries(release_service(eva), "released").size == 2
     move_label_to_b(eva)
     expect_both(eva, "ready behind")
@@ -1594,7 +1605,7 @@ test "one blocked edition stops the whole call, but the others can be chosen wit
     expect reissues_in(eva, "de") == ["card/plain/de ready warnings_changed beam"]
     expect released_text(eva, 1) == first_text and first_text.contains("Strahl")
 
-    save_care(eva, [samples.include("gone")])
+    save_module(eva, "care", :text, [include("gone")])
     all = release_service(eva)
     expect List.filled_by(
       4,
@@ -1606,7 +1617,7 @@ test "one blocked edition stops the whole call, but the others can be chosen wit
 test "a whole manual's releases name their outdated text, and record their warnings" {
   with_server(() => {
     eva = set_up_care()
-    save_care(eva, [care_section("Filter reinigen.")])
+    save_module(eva, "care", :text, [care_section("Filter reinigen.")])
     id = entries(release_service(eva), "released")[1].id
     expect eva.get("/releases/{id}").json_at("outdated") == `["care"]`
 
@@ -1621,7 +1632,7 @@ test "calls at once release a change just once, even over releases from an earli
   with_server(() => {
     eva = set_up_released_care()
     if is_old { release_as_earlier_build() }
-    save_care(eva, [care_section("Filter reinigen.")])
+    save_module(eva, "care", :text, [care_section("Filter reinigen.")])
     before = release_count(eva)
 
     // Every call has arrived before any can save. test/standings.py races two servers.
@@ -1819,7 +1830,7 @@ fn release_label(editor: TestClient) -> Reply {
 fn set_up_busy_service() -> Team {
   team = set_up_service_manual()
   manual = `{"root":"label","machines":["mini"],"languages":["de"]}`
-  expect write_module(team.eva, "label", "text", one_paragraph("Typ 1")).status() == 200
+  save_module(team.eva, "label", :text, one_paragraph("Typ 1"))
   expect team.eva.put("/machines/mini", `{"options":[]}`).status() == 200
   expect team.eva.put("/manuals/label", manual).status() == 200
   for at in 0..10 {
@@ -1882,18 +1893,18 @@ fn send(client: TestClient, write: Write, round: Int) -> Reply {
     )
     :machine =>
       revise(client, "/machines/basic", [`{"options":[]}`, `{"options":["laser"]}`][round % 2])
-    :module => write_module(client, "hot", ["warning", "text"][round % 2], one_paragraph("Heiß!"))
+    :module => write_module(client, "hot", [Kind.warning, :text][round % 2], one_paragraph("Heiß!"))
     :translation => translate(client, "hot", "fr", texts_of_one("Chaud {round} !"))
     :first_translation => translate(client, "hot", "it-{round}", texts_of_one("Caldo!"))
     :new_include => {
-      expect write_module(admin(), "part-{round}", "text", "[]").status() == 200
-      blocks = [samples.paragraph("p", "Heiß!"), samples.include("part-{round}")]
-      write_module(client, "hot", "warning", json.encode_deep(blocks))
+      save_module(admin(), "part-{round}", :text, [])
+      blocks = [paragraph("p", "Heiß!"), include("part-{round}")]
+      write_module(client, "hot", :warning, blocks)
     }
     :own_edition => release(client, "basic", "de")
     :sharing_edition => client.post("/manuals/card/editions/mini/de/releases", "")
     :token => client.post("/accounts/3/token", "")
-    :other_module => write_module(client, "label", "text", one_paragraph("Typ {round}"))
+    :other_module => write_module(client, "label", :text, one_paragraph("Typ {round}"))
     :other_edition => release_label(client)
   }
 }
@@ -1936,7 +1947,7 @@ test "more saves than there are connections wait for a release that takes nearly
           0 => send(admin(), :manual, 0)
           1 => send(admin(), :machine, 0)
           2 => send(admin(), :translation, 0)
-          3 => write_module(eva, "beam", "warning", one_paragraph("Strahlung!"))
+          3 => write_module(eva, "beam", :warning, one_paragraph("Strahlung!"))
           28 => eva.put("/options/pump", `{"description":"Pumpe"}`)
           29 => admin().post("/accounts/2/token", "")
           else => tom.put(
@@ -1965,8 +1976,7 @@ test "a module that's included just as a whole release begins is released, and i
       },
       () => {
         wait(1s)
-        expect write_module(eva, "hot", "text", `[{"type":"include","module":"late"}]`).status()
-          == 200
+        save_module(eva, "hot", :text, [include("late")])
         wait(2s)
         save_warning(eva, "late", "Zu spät!")
         release_count(eva)
@@ -2030,8 +2040,8 @@ fn book_blocks(numbers: Numbers) -> Text {
 }
 
 fn give_numbers(editor: TestClient, numbers: Numbers) {
-  expect write_module(editor, "care", "text", care_blocks(numbers)).status() == 200
-  expect write_module(editor, "book", "text", book_blocks(numbers)).status() == 200
+  expect write_module_json(editor, "care", :text, care_blocks(numbers)).status() == 200
+  expect write_module_json(editor, "book", :text, book_blocks(numbers)).status() == 200
 }
 
 // The manual "service" is the text "book", which includes "care", for "lx" and "plain". Only "lx"
@@ -2071,19 +2081,19 @@ test "a number is refused unless it's a section's, and a whole number from 0 to 
   with_server(() => {
     eva = set_up_book()
     for number in ["-1", "1000", "2.5", `"7"`, "null", "true", "[7]"] {
-      expect write_module(eva, "care", "text", care_blocks([("care", number)])).status() == 400
-      expect write_module(eva, "care", "text", care_blocks([("oil", number)])).status() == 400
+      expect write_module_json(eva, "care", :text, care_blocks([("care", number)])).status() == 400
+      expect write_module_json(eva, "care", :text, care_blocks([("oil", number)])).status() == 400
     }
 
     for id in ["p", "include"] {
-      expect write_module(eva, "book", "text", book_blocks([(id, "7")])).status() == 400
+      expect write_module_json(eva, "book", :text, book_blocks([(id, "7")])).status() == 400
     }
 
     expect eva.get("/modules").json_at("items")
       == `[{"name":"book","revision":1},{"name":"care","revision":1}]`
 
     nulls = `[{"type":"section","id":"s","title":"T","label":null,"when":null}]`
-    expect write_module(eva, "other", "text", nulls).status() == 200
+    expect write_module_json(eva, "other", :text, nulls).status() == 200
   })
 }
 
@@ -2182,8 +2192,7 @@ test "a number is only the last part, where its section is inside another" {
   with_server(() => {
     eva = set_up_book()
     give_numbers(eva, [("care", "7")])
-    annex = json.encode_deep([samples.section("annex", "Anhang", [samples.include("care")])])
-    expect write_module(eva, "annex", "text", annex).status() == 200
+    save_module(eva, "annex", :text, [section("annex", "Anhang", [include("care")])])
     manual = `{"root":"annex","machines":["plain"],"languages":["de"]}`
     expect eva.put("/manuals/annex", manual).status() == 200
     expect eva.get("/manuals/annex/editions/plain/de").text_at("text")
@@ -2194,11 +2203,11 @@ test "a number is only the last part, where its section is inside another" {
 test "a number in a warning isn't a change to it, and doesn't outdate its translation" {
   with_server(() => {
     eva = set_up_book()
-    expect write_module(eva, "care", "warning", care_blocks([])).status() == 200
+    expect write_module_json(eva, "care", :warning, care_blocks([])).status() == 200
     expect entries(release_service(eva), "released").size == 4
 
     for numbers in [[("care", "7")], [("care", "5")], [("oil", "9")]] {
-      expect write_module(eva, "care", "warning", care_blocks(numbers)).status() == 200
+      expect write_module_json(eva, "care", :warning, care_blocks(numbers)).status() == 200
       expect book_standings(eva) == List.filled(4, Standing.behind) and has_no_reissues(eva)
       expect eva.get("/modules/care/translations/fr").text_at("state") == "current"
       expect entries(release_service(eva), "released").size == 4
@@ -2293,13 +2302,13 @@ const module_count = 5
 
 // Includes only lead onward, and are often inside a section or only for some machines.
 fn random_module(edit rng: Rng, module: Int) -> Content {
-  var blocks: List<Block> = [samples.paragraph("p", "Modul {module}, Fassung {rng.below(3)}")]
+  var blocks: List<Block> = [paragraph("p", "Modul {module}, Fassung {rng.below(3)}")]
   for target in module + 1..module_count {
-    when = if rng.below(2) == 0 { samples.only_with("laser") } else { Condition {} }
-    include = samples.include("m{target}", when)
+    when = if rng.below(2) == 0 { only_with("laser") } else { Condition {} }
+    onward = include("m{target}", when)
     match rng.below(3) {
-      0 => blocks.push(include)
-      1 => blocks.push(samples.section("s{target}", "Titel", [include]))
+      0 => blocks.push(onward)
+      1 => blocks.push(section("s{target}", "Titel", [onward]))
       else => {}
     }
   }
@@ -2312,8 +2321,7 @@ data Mirror { editor: TestClient, catalogs: List<catalog.Catalog>, outcomes: Set
 
 fn Mirror.edit_module(edit self, edit rng: Rng, module: Int) {
   new = random_module(edit rng, module)
-  expect write_module(@editor, "m{module}", new.kind.name, json.encode_deep(new.blocks)).status()
-    == 200
+  save_module(@editor, "m{module}", new.kind, new.blocks)
   for edit mirrored in @catalogs {
     mirrored.modules["m{module}"] = new.replacing(mirrored.modules.get("m{module}"))
   }
@@ -2437,10 +2445,6 @@ fn publish_for_lx(editor: TestClient, root: Str, languages: [Text] = ["de"]) {
   expect editor.put("/manuals/service", body.finish()).status() == 200
 }
 
-fn save_text(editor: TestClient, name: Str, blocks: List<Block>) {
-  expect write_module(editor, name, "text", json.encode_deep(blocks)).status() == 200
-}
-
 test "a save's mistake is refused before its stale revision is" {
   with_server(() => {
     eva = set_up_lx()
@@ -2454,9 +2458,9 @@ test "a save's mistake is refused before its stale revision is" {
     expect is_refused(eva.put("/manuals/m", manual), "unknown_machine")
     expect is_stale(eva.put("/manuals/m", manual.replace("nope", "lx")))
 
-    twins = json.encode_deep([samples.paragraph("p", "Eins"), samples.paragraph("p", "Zwei")])
-    expect is_refused(eva.put("/modules/m", module_body(5, "text", twins)), "repeated_id")
-    expect is_stale(eva.put("/modules/m", module_body(5, "text", one_paragraph("Eins"))))
+    twins = [paragraph("p", "Eins"), paragraph("p", "Zwei")]
+    expect is_refused(eva.put("/modules/m", module_body(5, :text, twins)), "repeated_id")
+    expect is_stale(eva.put("/modules/m", module_body(5, :text, one_paragraph("Eins"))))
   })
 }
 
@@ -2465,7 +2469,7 @@ test "a number may be sent as 7.0, and an empty any_of asks for nothing" {
     eva = set_up_lx()
     publish_for_lx(eva, "care")
     blocks = `[{"type":"section","id":"s","title":"Wartung","number":7.0,"blocks":[{"type":"paragraph","id":"p","text":"Ölen.","when":{"any_of":[]}}]}]`
-    expect write_module(eva, "care", "text", blocks).status() == 200
+    expect write_module_json(eva, "care", :text, blocks).status() == 200
     expect eva.get("/modules/care").json_at("blocks.0.number") == "7"
     expect_ready(eva, "lx/de", ["7 Wartung", "Ölen."])
   })
@@ -2489,11 +2493,12 @@ test "a reference to a label that six sections have is one obstacle, which names
   with_server(() => {
     eva = set_up_lx()
     publish_for_lx(eva, "six")
-    save_text(eva, "oil", [samples.section("oil", "Öl")])
-    save_text(
+    save_module(eva, "oil", :text, [section("oil", "Öl")])
+    save_module(
       eva,
       "six",
-      [samples.paragraph("p", "Siehe [[oil]].")] + List.filled(6, samples.include("oil")),
+      :text,
+      [paragraph("p", "Siehe [[oil]].")] + List.filled(6, include("oil")),
     )
     expect eva.get("/manuals/service/editions/lx/de").json_at("obstacles")
       == `[{"type":"ambiguous_reference","module":"six","passage":"p","label":"oil","found_in":["oil","oil","oil","oil","oil"]}]`
@@ -2506,14 +2511,14 @@ test "a warning's section is another in another module, which counts once the te
     publish_for_lx(eva, "book")
     off = Block.section(Section { id: "a", title: "Abschalten", label: "off" })
     save_warning(eva, "first", "Erst Abschnitt [[off]] ausführen!")
-    save_text(eva, "book", [samples.include("first"), off])
+    save_module(eva, "book", :text, [include("first"), off])
     expect release(eva, "lx", "de").status() == 201
 
-    save_text(eva, "switching", [off])
-    moved: List<Block> = [samples.include("first"), samples.include("switching")]
-    save_text(eva, "book", moved)
+    save_module(eva, "switching", :text, [off])
+    moved: List<Block> = [include("first"), include("switching")]
+    save_module(eva, "book", :text, moved)
     expect standings_of(eva, "service") == ["service/lx/de ready unchanged"]
-    save_text(eva, "book", moved + [samples.paragraph("p", "Ende.")])
+    save_module(eva, "book", :text, moved + [paragraph("p", "Ende.")])
     expect standings_of(eva, "service") == ["service/lx/de ready warnings_changed first"]
   })
 }

@@ -1,5 +1,7 @@
 // The manuals that scenes of several topics start from.
 import server/scenarios { TestClient }
+import ../../core/content { Block, Section }
+import ../../core/samples { include, only_with, paragraph }
 import ./requests { add_account, one_paragraph, translate, write_module }
 
 pub data Team { eva: TestClient, tom: TestClient }
@@ -8,26 +10,29 @@ pub data Team { eva: TestClient, tom: TestClient }
 // "pro" has a laser, and so the warning "beam". Everything is translated.
 pub fn set_up_service_manual() -> Team {
   (eva, tom) = (add_account("eva", "editor"), add_account("tom", "translator"))
-  service = """
-    [\{"type": "paragraph", "id": "p", "text": "Zuerst [[oil]] lesen."},
-     \{"type": "section", "id": "s", "title": "Laser", "label": "laser",
-      "when": \{"all_of": ["laser"]}, "blocks": [\{"type": "include", "module": "beam"}]},
-     \{"type": "include", "module": "oil-change"}]
-    """
+  laser = Section {
+    id: "s",
+    title: "Laser",
+    label: "laser",
+    when: only_with("laser"),
+    blocks: [include("beam")],
+  }
 
-  oil_change = """
-    [\{"type": "section", "id": "s", "title": "Ölwechsel", "label": "oil",
-      "blocks": [\{"type": "include", "module": "hot"}]}]
-    """
+  oil = Section { id: "s", title: "Ölwechsel", label: "oil", blocks: [include("hot")] }
+  service: List<Block> = [
+    paragraph("p", "Zuerst [[oil]] lesen."),
+    :section(laser),
+    include("oil-change"),
+  ]
 
   for reply in [
     eva.put("/options/laser", `{"description":"Laserkopf"}`),
     eva.put("/machines/basic", `{"options":[]}`),
     eva.put("/machines/pro", `{"options":["laser"]}`),
-    write_module(eva, "service", "text", service),
-    write_module(eva, "oil-change", "text", oil_change),
-    write_module(eva, "hot", "warning", one_paragraph("Heiß!")),
-    write_module(eva, "beam", "warning", one_paragraph("Strahlung!")),
+    write_module(eva, "service", :text, service),
+    write_module(eva, "oil-change", :text, [:section(oil)]),
+    write_module(eva, "hot", :warning, one_paragraph("Heiß!")),
+    write_module(eva, "beam", :warning, one_paragraph("Strahlung!")),
     translate(tom, "service", "fr", `{"p":"Lire [[oil]].","s":"Laser"}`),
     translate(tom, "oil-change", "fr", `{"s":"Vidange"}`),
     translate(tom, "hot", "fr", `{"p":"Chaud !"}`),

@@ -2,6 +2,9 @@
 import json
 import keys { FakeKeys }
 import server/scenarios { Reply, TestClient, as_user }
+import ../../core/content { Block, Kind }
+import ../../core/prose { Prose }
+import ../../core/samples { paragraph }
 
 const admin_token: Str = "the admin's token for tests"
 
@@ -31,24 +34,31 @@ fn revision_at(editor: TestClient, path: Str) -> Int {
   if current.status() == 404 { 0 } else { current.int_at("revision") }
 }
 
-// Saves the next revision of a machine or a manual. `body` is a JSON object with its other fields.
+// Sends the next revision of what's at the path. `body` is a JSON object with its other fields.
 pub fn revise(editor: TestClient, path: Str, body: Str) -> Reply {
   editor.put(path, "\{\"base_revision\":{revision_at(editor, path)},{body.trim_prefix("\{")}")
 }
 
-// Saves the next revision of a module. `blocks` is JSON.
-pub fn write_module(editor: TestClient, name: Str, kind: Str, blocks: Str) -> Reply {
-  path = "/modules/{name}"
-  editor.put(path, module_body(revision_at(editor, path), kind, blocks))
+// Sends the next revision of a module.
+pub fn write_module(editor: TestClient, name: Str, kind: Kind, blocks: [Block]) -> Reply {
+  write_module_json(editor, name, kind, json.encode_deep(blocks))
 }
 
-pub fn module_body(base_revision: Int, kind: Str, blocks: Str) -> Text {
-  "\{\"base_revision\":{base_revision},\"kind\":\"{kind}\",\"blocks\":{blocks}}"
+// This is only for tests of how blocks are spelled, and for what a `Block` can't hold.
+pub fn write_module_json(editor: TestClient, name: Str, kind: Kind, blocks: Str) -> Reply {
+  revise(editor, "/modules/{name}", "\{\"kind\":\"{kind.name}\",\"blocks\":{blocks}}")
 }
 
-pub fn one_paragraph(text: Str) -> Text {
-  "[{json.object().text("type", "paragraph").text("id", "p").text("text", text).finish()}]"
+pub fn save_module(editor: TestClient, name: Str, kind: Kind, blocks: [Block]) {
+  expect write_module(editor, name, kind, blocks).status() == 200
 }
+
+pub fn module_body(base_revision: Int, kind: Kind, blocks: [Block]) -> Text {
+  encoded = json.encode_deep(blocks)
+  "\{\"base_revision\":{base_revision},\"kind\":\"{kind.name}\",\"blocks\":{encoded}}"
+}
+
+pub fn one_paragraph(text: Prose) -> List<Block> { [paragraph("p", text)] }
 
 // Saves the next revision of a translation, from the current German. `texts` is JSON.
 pub fn translate(translator: TestClient, name: Str, language: Str, texts: Str) -> Reply {
@@ -67,8 +77,8 @@ pub fn translation_body(source_revision: Int, texts: Str, base_revision: Int? = 
 
 pub fn texts_of_one(text: Str) -> Text { json.object().text("p", text).finish() }
 
-pub fn save_warning(editor: TestClient, name: Str, german: Str) {
-  expect write_module(editor, name, "warning", one_paragraph(german)).status() == 200
+pub fn save_warning(editor: TestClient, name: Str, german: Prose) {
+  save_module(editor, name, :warning, one_paragraph(german))
 }
 
 pub fn save_french(editor: TestClient, name: Str, french: Str) {
