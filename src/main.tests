@@ -9,7 +9,7 @@ import server/db { Schema }
 import server/scenarios { Reply, TestClient, anonymous, becomes_true, kill, set_peer, start, wait }
 import server/test_db
 import ./core/catalog
-import ./core/content { Block, Condition, Content, Kind, Section }
+import ./core/content { Block, Condition, Content, Kind, OwnNumber, Section }
 import ./core/jobs
 import ./core/names { Name }
 import ./core/prose { Prose }
@@ -2012,36 +2012,37 @@ test "a first translation waits for a whole release, which could otherwise read 
 
 // ## Sections with a number of their own
 
-// What's sent as each block's `number`, in JSON, by the block's id. The include's is "include".
-type Numbers = [(Str, Str)]
+// The `number` of each section that has one, by the section's id.
+type Numbers = [(Str, OwnNumber)]
 
-fn number_field(numbers: Numbers, id: Str) -> Text {
-  (_, number) = numbers.first_where(pair => pair.0 == id) else return ""
-  ",\"number\":{number}"
+fn with_number(numbers: Numbers, take plain: Section) -> Block {
+  (_, number) = numbers.first_where(pair => pair.0 == plain.id) else return :section(plain)
+  :section(Section { ..plain, number: some(some(number)) })
 }
 
-fn care_blocks(numbers: Numbers) -> Text {
-  """
-    [\{"type":"section","id":"care","title":"Wartung","label":"care"{number_field(numbers, "care")},"blocks":[
-      \{"type":"section","id":"filter","title":"Filter"{number_field(numbers, "filter")}},
-      \{"type":"section","id":"lens","title":"Linse","when":\{"all_of":["laser"]}{number_field(numbers, "lens")}},
-      \{"type":"section","id":"oil","title":"Öl","label":"oil"{number_field(numbers, "oil")}}]}]
-    """
+fn care_blocks(numbers: Numbers) -> List<Block> {
+  blocks = [
+    with_number(numbers, Section { id: "filter", title: "Filter" }),
+    with_number(numbers, Section { id: "lens", title: "Linse", when: only_with("laser") }),
+    with_number(numbers, Section { id: "oil", title: "Öl", label: "oil" }),
+  ]
+
+  [with_number(numbers, Section { id: "care", title: "Wartung", label: "care", blocks })]
 }
 
-fn book_blocks(numbers: Numbers) -> Text {
-  """
-    [\{"type":"paragraph","id":"p","text":"Siehe [[care]] und [[oil]]."{number_field(numbers, "p")}},
-     \{"type":"section","id":"safety","title":"Sicherheit"{number_field(numbers, "safety")}},
-     \{"type":"section","id":"laser","title":"Laser","when":\{"all_of":["laser"]}{number_field(numbers, "laser")}},
-     \{"type":"include","module":"care"{number_field(numbers, "include")}},
-     \{"type":"section","id":"waste","title":"Entsorgung"{number_field(numbers, "waste")}}]
-    """
+fn book_blocks(numbers: Numbers) -> List<Block> {
+  [
+    paragraph("p", "Siehe [[care]] und [[oil]]."),
+    with_number(numbers, Section { id: "safety", title: "Sicherheit" }),
+    with_number(numbers, Section { id: "laser", title: "Laser", when: only_with("laser") }),
+    include("care"),
+    with_number(numbers, Section { id: "waste", title: "Entsorgung" }),
+  ]
 }
 
 fn give_numbers(editor: TestClient, numbers: Numbers) {
-  expect write_module_json(editor, "care", :text, care_blocks(numbers)).status() == 200
-  expect write_module_json(editor, "book", :text, book_blocks(numbers)).status() == 200
+  save_module(editor, "care", :text, care_blocks(numbers))
+  save_module(editor, "book", :text, book_blocks(numbers))
 }
 
 // The manual "service" is the text "book", which includes "care", for "lx" and "plain". Only "lx"
@@ -2077,16 +2078,24 @@ fn book_standings(reader: TestClient) -> List<Standing> {
   reports_in(reader.get("/manuals/service/editions"), "items").map(it => it.standing)
 }
 
+// The blocks as JSON, with any JSON at all as the `number` of the block that has this field.
+fn with_raw_number(blocks: [Block], field: Str, number: Str) -> Text {
+  json.encode_deep(blocks).replace(field, "{field},\"number\":{number}")
+}
+
 test "a number is refused unless it's a section's, and a whole number from 0 to 999" {
   with_server(() => {
     eva = set_up_book()
     for number in ["-1", "1000", "2.5", `"7"`, "null", "true", "[7]"] {
-      expect write_module_json(eva, "care", :text, care_blocks([("care", number)])).status() == 400
-      expect write_module_json(eva, "care", :text, care_blocks([("oil", number)])).status() == 400
+      for field in [`"id":"care"`, `"id":"oil"`] {
+        blocks = with_raw_number(care_blocks([]), field, number)
+        expect write_module_json(eva, "care", :text, blocks).status() == 400
+      }
     }
 
-    for id in ["p", "include"] {
-      expect write_module_json(eva, "book", :text, book_blocks([(id, "7")])).status() == 400
+    for field in [`"type":"paragraph"`, `"type":"include"`] {
+      blocks = with_raw_number(book_blocks([]), field, "7")
+      expect write_module_json(eva, "book", :text, blocks).status() == 400
     }
 
     expect eva.get("/modules").json_at("items")
@@ -2094,16 +2103,18 @@ test "a number is refused unless it's a section's, and a whole number from 0 to 
 
     nulls = `[{"type":"section","id":"s","title":"T","label":null,"when":null}]`
     expect write_module_json(eva, "other", :text, nulls).status() == 200
+    seven = with_raw_number(care_blocks([]), `"id":"oil"`, "7")
+    expect write_module_json(eva, "care", :text, seven).status() == 200
   })
 }
 
 test "a number reads back as it was saved, and removing it leaves the editions unchanged" {
   with_server(() => {
     eva = set_up_book()
-    for number in ["0", "999", "7"] {
+    for number in [0, 999, 7] {
       give_numbers(eva, [("care", number)])
       shown = eva.get("/modules/care")
-      expect shown.json_at("blocks.0.number") == number
+      expect shown.json_at("blocks.0.number") == "{number}"
       expect shown.json_at("blocks.0.blocks.0")
         == `{"type":"section","id":"filter","title":"Filter","blocks":[]}`
     }
@@ -2122,7 +2133,7 @@ fn expect_book(reader: TestClient, edition: Str, lines: Str) {
 test "a chapter has its number on every machine, and the next counts on from it" {
   with_server(() => {
     eva = set_up_book()
-    give_numbers(eva, [("care", "7")])
+    give_numbers(eva, [("care", 7)])
     expect_book(
       eva,
       "lx/de",
@@ -2134,7 +2145,7 @@ test "a chapter has its number on every machine, and the next counts on from it"
       "Siehe 7 und 7.2., 1 Sicherheit, 7 Wartung, 7.1 Filter, 7.2 Öl, 8 Entsorgung",
     )
 
-    give_numbers(eva, [("safety", "0"), ("care", "999")])
+    give_numbers(eva, [("safety", 0), ("care", 999)])
     expect_book(
       eva,
       "lx/de",
@@ -2147,7 +2158,7 @@ test "numbers are the same in French, outdate nothing, and leave the releases as
   with_server(() => {
     eva = set_up_book()
     released = List.filled_by(4, at => released_text(eva, at + 1))
-    give_numbers(eva, [("care", "7"), ("oil", "5")])
+    give_numbers(eva, [("care", 7), ("oil", 5)])
     expect_book(
       eva,
       "lx/de",
@@ -2178,7 +2189,7 @@ test "numbers are the same in French, outdate nothing, and leave the releases as
 test "a number that an edition doesn't show leaves it unchanged" {
   with_server(() => {
     eva = set_up_book()
-    give_numbers(eva, [("laser", "4")])
+    give_numbers(eva, [("laser", 4)])
     expect_book(
       eva,
       "lx/de",
@@ -2191,7 +2202,7 @@ test "a number that an edition doesn't show leaves it unchanged" {
 test "a number is only the last part, where its section is inside another" {
   with_server(() => {
     eva = set_up_book()
-    give_numbers(eva, [("care", "7")])
+    give_numbers(eva, [("care", 7)])
     save_module(eva, "annex", :text, [section("annex", "Anhang", [include("care")])])
     manual = `{"root":"annex","machines":["plain"],"languages":["de"]}`
     expect eva.put("/manuals/annex", manual).status() == 200
@@ -2203,11 +2214,11 @@ test "a number is only the last part, where its section is inside another" {
 test "a number in a warning isn't a change to it, and doesn't outdate its translation" {
   with_server(() => {
     eva = set_up_book()
-    expect write_module_json(eva, "care", :warning, care_blocks([])).status() == 200
+    save_module(eva, "care", :warning, care_blocks([]))
     expect entries(release_service(eva), "released").size == 4
 
-    for numbers in [[("care", "7")], [("care", "5")], [("oil", "9")]] {
-      expect write_module_json(eva, "care", :warning, care_blocks(numbers)).status() == 200
+    for (id, number) in [("care", 7), ("care", 5), ("oil", 9)] {
+      save_module(eva, "care", :warning, care_blocks([(id, number)]))
       expect book_standings(eva) == List.filled(4, Standing.behind) and has_no_reissues(eva)
       expect eva.get("/modules/care/translations/fr").text_at("state") == "current"
       expect entries(release_service(eva), "released").size == 4
@@ -2218,7 +2229,7 @@ test "a number in a warning isn't a change to it, and doesn't outdate its transl
 test "a reference to a number that two sections have blocks just the machines that show both" {
   with_server(() => {
     eva = set_up_book()
-    give_numbers(eva, [("care", "2")])
+    give_numbers(eva, [("care", 2)])
     obstacles = `[{"type":"ambiguous_reference","module":"book","passage":"p","label":"care","number":"2","found_in":["book","care"]}]`
     for language in ["de", "fr"] {
       expect eva.get("/manuals/service/editions/lx/{language}").json_at("obstacles") == obstacles
@@ -2231,7 +2242,7 @@ test "a reference to a number that two sections have blocks just the machines th
     expect eva.get("/translation-jobs/fr").json_at("jobs") == "[]"
 
     // Nothing refers to either chapter 1.
-    give_numbers(eva, [("waste", "1")])
+    give_numbers(eva, [("waste", 1)])
     expect_book(
       eva,
       "plain/de",
