@@ -19,16 +19,18 @@ import ./core/translation
 import ./scenes/helpers/direct_sql {
   Delay, database_refuses, delay_releases, execute, release_as_earlier_build,
 }
-import ./scenes/helpers/examples { Team, basic_in_french, set_up_service_manual }
+import ./scenes/helpers/examples {
+  Module, Team, basic_in_french, set_up, set_up_service_manual, warning,
+}
 import ./scenes/helpers/replies {
   Listed, editions_in, entries, expect_french_blocked, expect_only_job, expect_ready,
   has_no_reissues, has_warning_sign, is_refused, is_saved_as, is_stale, reissues_in, release_count,
   released_text, reports_in, standings_of, summaries,
 }
 import ./scenes/helpers/requests {
-  add_account, admin, fake_keys, module_body, one_paragraph, release, release_service, revise,
-  save_french, save_module, save_warning, texts_of_one, translate, translation_body, with_key,
-  write_module, write_module_json,
+  Manual, add_account, admin, fake_keys, module_body, one_paragraph, release, release_service,
+  revise, save_french, save_machine, save_manual, save_module, save_option, save_warning,
+  texts_of_one, translate, translation_body, with_key, write_module, write_module_json,
 }
 
 with scenarios
@@ -61,7 +63,7 @@ test "an editor declares an option, and can describe it again" {
 test "a machine can only have options that were declared" {
   with_server(() => {
     eva = add_account("eva", "editor")
-    expect eva.put("/options/laser", `{"description":"Laser"}`).status() == 204
+    save_option(eva, "laser")
     expect eva.put("/machines/m1", `{"options":["laser","laser"]}`).status() == 200
 
     misspelled = revise(eva, "/machines/m1", `{"options":["lasre"]}`)
@@ -90,7 +92,7 @@ test "a module reads back as it was written, and each save is a new revision" {
 test "each field of each kind of block is spelled as README.md says" {
   with_server(() => {
     eva = add_account("eva", "editor")
-    expect eva.put("/options/laser", `{"description":"Laser"}`).status() == 204
+    save_option(eva, "laser")
     blocks = `[{"type":"section","id":"s","title":"Öl","label":"oil","number":7,"when":WHEN,"blocks":[{"type":"paragraph","id":"p","text":"Ölen.","when":WHEN},{"type":"include","module":"hot","when":WHEN}]}]`.replace(
       "WHEN",
       `{"all_of":["laser"],"any_of":[],"none_of":[]}`,
@@ -371,10 +373,9 @@ test "released text stays the same when all that it was made from is edited" {
 
     save_warning(eva, "hot", "Sehr heiß!")
     expect translate(tom, "hot", "fr", `{"p":"Très chaud !"}`).status() == 200
-    expect revise(eva, "/machines/basic", `{"options":["laser"]}`).status() == 200
+    save_machine(eva, "basic", ["laser"])
     later = release(eva, "basic", "fr").int_at("id")
-    expect revise(eva, "/manuals/service", `{"root":"hot","machines":[],"languages":[]}`).status()
-      == 200
+    save_manual(eva, "service", Manual { root: "hot", machines: [], languages: [] })
     kill()
     start([])
 
@@ -392,8 +393,12 @@ test "released text stays the same when all that it was made from is edited" {
 test "a release is filed under its own machine and language, and has that language's words" {
   with_server(() => {
     Team { eva, tom } = set_up_service_manual()
-    manual = `{"root":"hot","machines":["basic","pro"],"languages":["de","fr","pt","pt-br"]}`
-    expect revise(eva, "/manuals/service", manual).status() == 200
+    save_manual(eva, "service", Manual {
+      root: "hot",
+      machines: ["basic", "pro"],
+      languages: ["de", "fr", "pt", "pt-br"],
+    })
+
     expect translate(tom, "hot", "pt", `{"p":"Quente!"}`).status() == 200
     expect release(eva, "pro", "pt-br").text_at("obstacles.0.reason") == "missing"
     expect translate(tom, "hot", "pt-br", `{"p":"Está quente!"}`).status() == 200
@@ -569,8 +574,8 @@ test "the translation that holds up the most manuals comes first" {
     Team { eva, tom } = set_up_service_manual()
     expect tom.get("/translation-jobs/fr").json_at("jobs") == "[]"
 
-    _ = eva.put("/manuals/card", `{"root":"hot","machines":["basic"],"languages":["fr","it"]}`)
-    _ = eva.put("/manuals/label", `{"root":"beam","machines":["pro"],"languages":["de"]}`)
+    save_manual(eva, "card", Manual { root: "hot", machines: ["basic"], languages: ["fr", "it"] })
+    save_manual(eva, "label", Manual { root: "beam", machines: ["pro"], languages: ["de"] })
     save_warning(eva, "beam", "Laserstrahlung!")
     save_warning(eva, "hot", "Sehr heiß!")
 
@@ -647,7 +652,7 @@ fn try_write(client: TestClient, which: Int, variant: Int) -> (Int, Reply) {
 test "a stale save of a machine doesn't take a warning out of its manual" {
   with_server(() => {
     eva = set_up_service_manual().eva
-    expect eva.put("/options/feeder", `{"description":"Zuführung"}`).status() == 204
+    save_option(eva, "feeder")
     stale = eva.put("/machines/pro", `{"options":["feeder"]}`)
 
     id = release(eva, "pro", "de").int_at("id")
@@ -659,10 +664,7 @@ test "a stale save of a machine doesn't take a warning out of its manual" {
 test "a machine is only saved on its current revision" {
   with_server(() => {
     eva = add_account("eva", "editor")
-    for option in ["laser", "feeder"] {
-      expect eva.put("/options/{option}", `{"description":""}`).status() == 204
-    }
-
+    for option in ["laser", "feeder"] { save_option(eva, option) }
     expect is_saved_as(eva.put("/machines/lx", `{"options":[]}`), 1)
     expect is_saved_as(eva.put("/machines/lx", `{"base_revision":1,"options":["laser"]}`), 2)
     expect is_stale(eva.put("/machines/lx", `{"base_revision":1,"options":["feeder"]}`))
@@ -736,7 +738,7 @@ test "whatever is saved at once, only one who saw the current revision replaces 
   (revised, seed) = (each(Revised.all), each(0..6))
   with_server(() => {
     editors = ["eva", "udo", "ida"].map(name => add_account(name, "editor"))
-    expect editors[0].put("/options/laser", `{"description":""}`).status() == 204
+    save_option(editors[0], "laser")
     save_warning(editors[0], "hot", "Heiß!")
 
     path = revised.path
@@ -806,14 +808,12 @@ test "a machine and a manual that were stored without revisions are at revision 
 
 const french_pressure: Str = "/modules/pressure/translations/fr"
 
-// The manual "card" is the warning "pressure", for "lx". It isn't translated. Returns the editor.
-fn set_up_card() -> TestClient {
-  eva = add_account("eva", "editor")
-  manual = `{"root":"pressure","machines":["lx"],"languages":["de","fr"]}`
-  expect eva.put("/machines/lx", `{"options":[]}`).status() == 200
-  expect eva.put("/manuals/card", manual).status() == 200
-  save_module(eva, "pressure", :warning, [paragraph("a", "Max. 6 bar!"), paragraph("b", "Heiß!")])
-  eva
+// The manual "service" is the warning "pressure", for "lx". It isn't translated.
+fn set_up_card() -> Team {
+  blocks = [paragraph("a", "Max. 6 bar!"), paragraph("b", "Heiß!")]
+  set_up(Manual { root: "pressure", machines: ["lx"] }, [
+    Module { name: "pressure", kind: :warning, blocks },
+  ])
 }
 
 // The body of a translation of "pressure".
@@ -823,8 +823,7 @@ fn french_body(source_revision: Int, base: Int?, a: Str, b: Str) -> Text {
 
 test "a translator who mends a typo doesn't undo another's correction of a warning" {
   with_server(() => {
-    eva = set_up_card()
-    tom = add_account("tom", "translator")
+    Team { eva, tom } = set_up_card()
     missing = tom.get(french_pressure)
     expect missing.text_at("state") == "missing" and missing.int_at("revision") == 0
     expect is_saved_as(
@@ -836,7 +835,7 @@ test "a translator who mends a typo doesn't undo another's correction of a warni
       expect is_stale(tom.put(french_pressure, french_body(1, base, "60 bar max. !", "Chaud !")))
     }
 
-    expect tom.get("/manuals/card/editions/lx/fr").text_at("text")
+    expect tom.get("/manuals/service/editions/lx/fr").text_at("text")
       == "⚠ 6 bar max. !\n\n⚠ Chaut !\n"
     expect tom.get("/modules/pressure/translations/en").int_at("revision") == 0
   })
@@ -844,8 +843,8 @@ test "a translator who mends a typo doesn't undo another's correction of a warni
 
 test "only a save changes a translation's revision, and its other refusals come first" {
   with_server(() => {
-    eva = set_up_card()
-    translators = [add_account("tom", "translator"), add_account("tea", "translator")]
+    Team { eva, tom } = set_up_card()
+    translators = [tom, add_account("tea", "translator")]
     for base in 0..2 {
       expect is_saved_as(
         eva.put(french_pressure, french_body(1, base, "6 bar max. !", "Chaut !")),
@@ -896,27 +895,17 @@ fn laser_step(id: Name, german: Prose) -> Block { paragraph(id, german, only_wit
 // The manual "service" is three translated steps, for the machines "lx" and "plain". Only "lx" has
 // a laser. Returns the editor.
 fn set_up_steps() -> TestClient {
-  eva = add_account("eva", "editor")
-  expect eva.put("/options/laser", `{"description":"Laserkopf"}`).status() == 204
-  for reply in [
-    eva.put("/machines/lx", `{"options":["laser"]}`),
-    eva.put("/machines/plain", `{"options":[]}`),
-    eva.put(
-      "/manuals/service",
-      `{"root":"steps","machines":["lx","plain"],"languages":["de","fr"]}`,
-    ),
-  ] {
-    expect reply.status() == 200
-  }
-
-  save_module(eva, "steps", :text, [
+  blocks = [
     paragraph("s1", "Strom aus."),
     laser_step("s2", "Laser sperren."),
     paragraph("s3", "Deckel auf."),
-  ])
+  ]
   french = `{"s1":"Couper le courant.","s2":"Verrouiller le laser.","s3":"Ouvrir le capot."}`
-  expect translate(eva, "steps", "fr", french).status() == 200
-  eva
+  set_up(
+    Manual { root: "steps", machines: ["lx", "plain"] },
+    [Module { name: "steps", blocks, french }],
+    laser_on: "lx",
+  ).eva
 }
 
 test "steps that are moved and renumbered block the French until they're translated again" {
@@ -1023,22 +1012,21 @@ test "a new step that takes a deleted step's id is a rewording, whatever their c
 fn limit(bar: Int) -> Block { paragraph("a", "Max. {bar} bar.") }
 fn valve() -> Block { paragraph("b", "Ventil schließen.") }
 
-fn translate_pressure(editor: TestClient, bar: Int) {
-  texts = json.object().text("a", "{bar} bar max.").text("b", "Fermer la vanne.").finish()
-  expect translate(editor, "pressure", "fr", texts).status() == 200
+fn french_limit(bar: Int) -> Text {
+  json.object().text("a", "{bar} bar max.").text("b", "Fermer la vanne.").finish()
 }
 
 // The manual "service" is the translated module "pressure", for the machine "plain", which has no
 // laser. Returns the editor.
 fn set_up_pressure(kind: Kind) -> TestClient {
-  eva = add_account("eva", "editor")
-  manual = `{"root":"pressure","machines":["plain"],"languages":["de","fr"]}`
-  expect eva.put("/options/laser", `{"description":"Laserkopf"}`).status() == 204
-  expect eva.put("/machines/plain", `{"options":[]}`).status() == 200
-  expect eva.put("/manuals/service", manual).status() == 200
-  save_module(eva, "pressure", kind, [limit(10), valve()])
-  translate_pressure(eva, 10)
-  eva
+  pressure = Module {
+    name: "pressure",
+    kind,
+    blocks: [limit(10), valve()],
+    french: french_limit(10),
+  }
+
+  set_up(Manual { root: "pressure", machines: ["plain"] }, [pressure]).eva
 }
 
 fn expect_pressure_blocked(editor: TestClient) {
@@ -1053,7 +1041,7 @@ test "a reworded warning that's made text blocks the French until it's translate
     expect_pressure_blocked(eva)
     expect_ready(eva, "plain/de", ["Max. 6 bar.", "Ventil schließen."])
 
-    translate_pressure(eva, 6)
+    expect translate(eva, "pressure", "fr", french_limit(6)).status() == 200
     expect_ready(eva, "plain/fr", ["6 bar max.", "Fermer la vanne."])
     save_module(eva, "pressure", :text, [limit(6), paragraph("b", "Ventil ganz schließen.")])
     expect_ready(eva, "plain/fr", ["6 bar max.", "Fermer la vanne."], outdated: ["pressure"])
@@ -1095,9 +1083,8 @@ test "a reworded warning that's made text doesn't block an edition that leaves t
 test "being included by a warning doesn't make a translation strict" {
   with_server(() => {
     eva = set_up_pressure(:text)
-    manual = `{"root":"outer","machines":["plain"],"languages":["fr"]}`
     save_module(eva, "outer", :warning, [include("pressure")])
-    expect revise(eva, "/manuals/service", manual).status() == 200
+    save_manual(eva, "service", Manual { root: "outer", machines: ["plain"], languages: ["fr"] })
     save_module(eva, "pressure", :text, [limit(6), valve()])
     expect release(eva, "plain", "fr").text_at("obstacles.0.reason") == "outdated_warning"
 
@@ -1127,10 +1114,10 @@ test "a translation that was stored before the rule is strict just if its module
 test "a translation that races with its warning being made text is strict, or is refused" {
   with_server(() => {
     eva = set_up_pressure(:warning)
-    tom = add_account("tom", "translator")
+    tea = add_account("tea", "translator")
     texts = `{"a":"Au plus 10 bar.","b":"Fermer."}`
     statuses = tasks.map_index(2, i => match i {
-      0 => tom.put("/modules/pressure/translations/fr", translation_body(1, texts, 1)).status()
+      0 => tea.put("/modules/pressure/translations/fr", translation_body(1, texts, 1)).status()
       else => eva.put("/modules/pressure", module_body(1, :text, [limit(6)])).status()
     })
 
@@ -1147,8 +1134,11 @@ test "an old limit is released just if its module hasn't been a warning since it
   seed = each(0..3)
   with_server(() => {
     eva = set_up_pressure(:text)
-    manual = `{"root":"pressure","machines":["plain"],"languages":["fr","it"]}`
-    expect revise(eva, "/manuals/service", manual).status() == 200
+    save_manual(eva, "service", Manual {
+      root: "pressure",
+      machines: ["plain"],
+      languages: ["fr", "it"],
+    })
 
     var rng = random.new(u64(seed)), bar = 10, kind = Kind.text
     var stated = Map<Text, Stated>(), outcomes = Set<Text>()
@@ -1197,24 +1187,21 @@ fn care_section(last: Prose = "Filter wechseln.") -> Block {
 // for "lx", which has a laser, the warning "beam". The manual "card" is "beam", for "plain". Both
 // are in German and French, and everything is translated. Returns the editor.
 fn set_up_care() -> TestClient {
-  eva = add_account("eva", "editor")
-  for (path, body) in [
-    ("/options/laser", `{"description":"Laserkopf"}`),
-    ("/machines/lx", `{"options":["laser"]}`),
-    ("/machines/plain", `{"options":[]}`),
-    ("/manuals/service", `{"root":"care","machines":["plain","lx"],"languages":["fr","de"]}`),
-    ("/manuals/card", `{"root":"beam","machines":["plain"],"languages":["de","fr"]}`),
-  ] {
-    expect eva.put(path, body).status() < 300
-  }
+  Team { eva, .. } = set_up(
+    Manual { root: "care", machines: ["plain", "lx"] },
+    [
+      Module {
+        name: "care",
+        blocks: [care_section()],
+        french: `{"care":"Entretien","p":"Changer le filtre."}`,
+      },
+      warning("beam", "Nicht in den Strahl blicken!", "Ne pas fixer le faisceau !"),
+      warning("hot", "Heiß! Siehe [[care]].", "Chaud ! Voir [[care]]."),
+    ],
+    laser_on: "lx",
+  )
 
-  save_warning(eva, "beam", "Nicht in den Strahl blicken!")
-  save_french(eva, "beam", "Ne pas fixer le faisceau !")
-  save_warning(eva, "hot", "Heiß! Siehe [[care]].")
-  save_french(eva, "hot", "Chaud ! Voir [[care]].")
-  save_module(eva, "care", :text, [care_section()])
-  expect translate(eva, "care", "fr", `{"care":"Entretien","p":"Changer le filtre."}`).status()
-    == 200
+  save_manual(eva, "card", Manual { root: "beam", machines: ["plain"] })
   eva
 }
 
@@ -1255,9 +1242,12 @@ test "a manual lists its editions, each with its own latest release if it has on
 test "a manual's editions come in pages, in the order of their bytes" {
   with_server(() => {
     eva = set_up_care()
-    for machine in ["a_1", "a-2", "a3"] { _ = eva.put("/machines/{machine}", `{"options":[]}`) }
-    manual = `{"root":"beam","machines":["a_1","a-2","a3"],"languages":["pta","pt-br","de"]}`
-    expect revise(eva, "/manuals/card", manual).status() == 200
+    for machine in ["a_1", "a-2", "a3"] { save_machine(eva, machine) }
+    save_manual(eva, "card", Manual {
+      root: "beam",
+      machines: ["a_1", "a-2", "a3"],
+      languages: ["pta", "pt-br", "de"],
+    })
 
     var page = eva.get("/manuals/card/editions?limit=2"), listed = summaries(page, "items")
     for _ in 0..4 {
@@ -1273,7 +1263,7 @@ test "a manual's editions come in pages, in the order of their bytes" {
     ])
 
     expect eva.get("/manuals/card/editions?after=x").status() == 400
-    _ = revise(eva, "/manuals/card", `{"root":"beam","machines":[],"languages":["de"]}`)
+    save_manual(eva, "card", Manual { root: "beam", machines: [], languages: ["de"] })
     expect standings_of(eva, "card") == []
   })
 }
@@ -1309,7 +1299,7 @@ test "a reworded warning puts the editions that show it among the reissues, whil
     expect eva.get("/reissues/de").json_at("editions.0")
       == eva.get("/manuals/card/editions").json_at("items.0")
 
-    _ = revise(eva, "/manuals/card", `{"root":"beam","machines":["plain"],"languages":["fr"]}`)
+    save_manual(eva, "card", Manual { root: "beam", machines: ["plain"], languages: ["fr"] })
     expect reissues_in(eva, "de") == ["service/lx/de ready warnings_changed beam"]
     expect reissues_in(eva, "it") == [] and eva.get("/reissues/FR").status() == 404
   })
@@ -1332,7 +1322,7 @@ test "a corrected translation of a warning counts, against each edition's latest
 test "a warning that an option adds counts, and so does one that's made ordinary text" {
   with_server(() => {
     eva = set_up_released_care()
-    expect revise(eva, "/machines/plain", `{"options":["laser"]}`).status() == 200
+    save_machine(eva, "plain", ["laser"])
     for language in ["de", "fr"] {
       expect reissues_in(eva, language) == ["service/plain/{language} ready warnings_changed beam"]
     }
@@ -1426,14 +1416,15 @@ fn move_label_to_a(editor: TestClient) {
 // refers to the label "off" on the first of two sections. The German and the French are released.
 // Returns the editor.
 fn set_up_switches() -> TestClient {
-  eva = add_account("eva", "editor")
-  manual = `{"root":"book","machines":["lx"],"languages":["de","fr"]}`
-  expect eva.put("/machines/lx", `{"options":[]}`).status() == 200
-  expect eva.put("/manuals/service", manual).status() == 200
-  save_warning(eva, "first", "Erst Abschnitt [[off]] ausführen!")
-  save_french(eva, "first", "D'abord la section [[off]] !")
-  move_label_to_a(eva)
-  expect translate(eva, "book", "fr", `{"a":"Allumer","b":"Éteindre"}`).status() == 200
+  Team { eva, .. } = set_up(Manual { root: "book", machines: ["lx"] }, [
+    Module {
+      name: "book",
+      blocks: book(switch_on(), switch_off()),
+      french: `{"a":"Allumer","b":"Éteindre"}`,
+    },
+    warning("first", "Erst Abschnitt [[off]] ausführen!", "D'abord la section [[off]] !"),
+  ])
+
   expect entries(release_service(eva), "released").size == 2
   eva
 }
@@ -1524,7 +1515,7 @@ test "a release from before sections were recorded is judged by its words, until
 test "a whole manual is released as its previews are, and a second call finds it unchanged" {
   with_server(() => {
     eva = set_up_care()
-    expect release_service(add_account("tom", "translator")).status() == 403
+    expect release_service(add_account("tea", "translator")).status() == 403
 
     first = release_service(eva)
     expect editions_in(first, "released") == ["lx/de", "lx/fr", "plain/de", "plain/fr"]
@@ -1573,7 +1564,7 @@ test "a call may choose 500 editions and no more, and a name that isn't listed i
   with_server(() => {
     eva = set_up_care()
     machines = List.filled_by(6, at => "m{at}")
-    for machine in machines { _ = eva.put("/machines/{machine}", `{"options":[]}`) }
+    for machine in machines { save_machine(eva, machine) }
     manual = json.object()
       .text("root", "beam")
       .put("machines", machines)
@@ -1825,33 +1816,36 @@ fn release_label(editor: TestClient) -> Reply {
   editor.post("/manuals/label/editions/mini/de/releases", "")
 }
 
+// With its twelve editions, a release outlasts several rounds of other work.
+const busy_service = Manual { root: "service", machines: ["basic", "m1", "m2", "m3", "m4", "pro"] }
+
 // The manual "service", and "label", which shares nothing with it. So few keys have been used that
-// Postgres scans them all to find one.
-fn set_up_busy_service() -> Team {
-  team = set_up_service_manual()
-  manual = `{"root":"label","machines":["mini"],"languages":["de"]}`
-  save_module(team.eva, "label", :text, one_paragraph("Typ 1"))
-  expect team.eva.put("/machines/mini", `{"options":[]}`).status() == 200
-  expect team.eva.put("/manuals/label", manual).status() == 200
+// Postgres scans them all to find one. Returns the editor.
+fn set_up_busy_service() -> TestClient {
+  eva = set_up_service_manual().eva
+  for machine in ["m1", "m2", "m3", "m4", "mini"] { save_machine(eva, machine) }
+  save_manual(eva, "service", busy_service)
+  save_module(eva, "label", :text, one_paragraph("Typ 1"))
+  save_manual(eva, "label", Manual { root: "label", machines: ["mini"], languages: ["de"] })
   for at in 0..10 {
-    expect release_label(with_key(team.eva, "old-{at}")).status() == 201
+    expect release_label(with_key(eva, "old-{at}")).status() == 201
   }
 
   execute("analyze")
-  team
+  eva
 }
 
 test "a whole manual is released with a key, while others use keys too" {
   set_time_limit(120s)
   with_server(() => {
-    eva = set_up_busy_service().eva
+    eva = set_up_busy_service()
     (reply, _) = release_during(with_key(eva, "whole"), round => {
       expect release_label(with_key(admin(), "new-{round}")).status() == 201
     })
 
-    expect entries(reply, "released").size == 4
+    expect entries(reply, "released").size == 12
     expect release_service(with_key(eva, "whole")).body == reply.body
-    expect eva.get("/releases?manual=service").int_at("items.size") == 4
+    expect eva.get("/releases?manual=service").int_at("items.size") == 12
   })
 }
 
@@ -1886,11 +1880,7 @@ type Write =
 // None of these blocks an edition.
 fn send(client: TestClient, write: Write, round: Int) -> Reply {
   match write {
-    :manual => revise(
-      client,
-      "/manuals/service",
-      `{"root":"service","machines":["basic","pro"],"languages":["de","fr"]}`,
-    )
+    :manual => revise(client, "/manuals/service", json.encode(busy_service))
     :machine =>
       revise(client, "/machines/basic", [`{"options":[]}`, `{"options":["laser"]}`][round % 2])
     :module => write_module(client, "hot", [Kind.warning, :text][round % 2], one_paragraph("Heiß!"))
@@ -1913,9 +1903,8 @@ test "whatever others keep saving, with keys or without, they and a whole releas
   set_time_limit(240s)
   (write, has_keys) = (each(Write.all), each(false, true))
   with_server(() => {
-    eva = set_up_busy_service().eva
-    card = `{"root":"hot","machines":["mini"],"languages":["de"]}`
-    expect eva.put("/manuals/card", card).status() == 200
+    eva = set_up_busy_service()
+    save_manual(eva, "card", Manual { root: "hot", machines: ["mini"], languages: ["de"] })
 
     (reply, last_round) = release_during(
       if has_keys { with_key(eva, "whole") } else { eva },
@@ -1925,7 +1914,7 @@ test "whatever others keep saving, with keys or without, they and a whole releas
       },
     )
 
-    expect entries(reply, "released").size + entries(reply, "unchanged").size == 4
+    expect entries(reply, "released").size + entries(reply, "unchanged").size == 12
     expect last_round < 100
     if write is :other_module | :other_edition { expect last_round >= 2 }  // They didn't wait.
   })
@@ -1944,7 +1933,7 @@ test "more saves than there are connections wait for a release that takes nearly
       () => tasks.map_index(30, at => {
         wait(1s + 10ms * at)
         match at {
-          0 => send(admin(), :manual, 0)
+          0 => edit_source(admin(), :manual)
           1 => send(admin(), :machine, 0)
           2 => send(admin(), :translation, 0)
           3 => write_module(eva, "beam", :warning, one_paragraph("Strahlung!"))
@@ -2049,26 +2038,16 @@ fn give_numbers(editor: TestClient, numbers: Numbers) {
 // has a laser. No section has a number, and the German and the French are released, as 1 to 4.
 // Returns the editor.
 fn set_up_book() -> TestClient {
-  eva = add_account("eva", "editor")
-  for (path, body) in [
-    ("/options/laser", `{"description":"Laserkopf"}`),
-    ("/machines/lx", `{"options":["laser"]}`),
-    ("/machines/plain", `{"options":[]}`),
-    ("/manuals/service", `{"root":"book","machines":["lx","plain"],"languages":["de","fr"]}`),
-  ] {
-    expect eva.put(path, body).status() < 300
-  }
-
-  give_numbers(eva, [])
-  for (module, french) in [
-    ("care", `{"care":"Entretien","filter":"Filtre","lens":"Lentille","oil":"Huile"}`),
-    (
-      "book",
-      `{"p":"Voir [[care]] et [[oil]].","safety":"Sécurité","laser":"Laser","waste":"Rebut"}`,
-    ),
-  ] {
-    expect translate(eva, module, "fr", french).status() == 200
-  }
+  care = `{"care":"Entretien","filter":"Filtre","lens":"Lentille","oil":"Huile"}`
+  front = `{"p":"Voir [[care]] et [[oil]].","safety":"Sécurité","laser":"Laser","waste":"Rebut"}`
+  Team { eva, .. } = set_up(
+    Manual { root: "book", machines: ["lx", "plain"] },
+    [
+      Module { name: "care", blocks: care_blocks([]), french: care },
+      Module { name: "book", blocks: book_blocks([]), french: front },
+    ],
+    laser_on: "lx",
+  )
 
   expect entries(release_service(eva), "released").size == 4
   eva
@@ -2204,8 +2183,7 @@ test "a number is only the last part, where its section is inside another" {
     eva = set_up_book()
     give_numbers(eva, [("care", 7)])
     save_module(eva, "annex", :text, [section("annex", "Anhang", [include("care")])])
-    manual = `{"root":"annex","machines":["plain"],"languages":["de"]}`
-    expect eva.put("/manuals/annex", manual).status() == 200
+    save_manual(eva, "annex", Manual { root: "annex", machines: ["plain"], languages: ["de"] })
     expect eva.get("/manuals/annex/editions/plain/de").text_at("text")
       == "1 Anhang\n\n1.7 Wartung\n\n1.7.1 Filter\n\n1.7.2 Öl\n"
   })
@@ -2348,8 +2326,7 @@ fn Mirror.translate_module(edit self, which: Size, module: Int) {
 }
 
 fn Mirror.fit(edit self, machine: Name, fitted: List<Name>) {
-  body = json.object().put("options", fitted).finish()
-  expect revise(@editor, "/machines/{machine}", body).status() == 200
+  save_machine(@editor, machine, fitted)
   for edit mirrored in @catalogs { mirrored.options[machine] = Set.of(fitted) }
 }
 
@@ -2360,12 +2337,7 @@ fn Mirror.publish(
   for_machines: List<Name>,
   languages: List<Name>,
 ) {
-  body = json.object()
-    .text("root", root)
-    .put("machines", for_machines)
-    .put("languages", languages)
-    .finish()
-  expect @editor.put("/manuals/{manual}", body).status() == 200
+  save_manual(@editor, manual, Manual { root, machines: for_machines, languages })
   for edit mirrored in @catalogs {
     if not languages.has(mirrored.language) { continue }
     for machine in for_machines { mirrored.plans.push(catalog.Plan { manual, root, machine }) }
@@ -2419,7 +2391,7 @@ test "editions and jobs are those of the whole catalog, through random edits in 
       catalogs: [french, catalog.Catalog { ..french, language: "it" }],
     }
 
-    expect mirror.editor.put("/options/laser", `{"description":"Laserkopf"}`).status() == 204
+    save_option(mirror.editor, "laser")
     mirror.fit("basic", [])
     mirror.fit("pro", ["laser"])
     mirror.publish("service", "m0", ["basic", "pro"], ["fr", "it"])
@@ -2444,21 +2416,10 @@ test "editions and jobs are those of the whole catalog, through random edits in 
 
 // ## Small manuals, each from an empty database
 
-// The only machine is "lx", which has no options. Returns the editor.
-fn set_up_lx() -> TestClient {
-  eva = add_account("eva", "editor")
-  expect is_saved_as(eva.put("/machines/lx", `{"options":[]}`), 1)
-  eva
-}
-
-fn publish_for_lx(editor: TestClient, root: Str, languages: [Text] = ["de"]) {
-  body = json.object().text("root", root).put("machines", ["lx"]).put("languages", languages)
-  expect editor.put("/manuals/service", body.finish()).status() == 200
-}
-
 test "a save's mistake is refused before its stale revision is" {
   with_server(() => {
-    eva = set_up_lx()
+    eva = add_account("eva", "editor")
+    save_machine(eva, "lx")
     expect is_refused(
       eva.put("/machines/lx", `{"base_revision":5,"options":["lasre"]}`),
       "unknown_option",
@@ -2477,8 +2438,7 @@ test "a save's mistake is refused before its stale revision is" {
 
 test "a number may be sent as 7.0, and an empty any_of asks for nothing" {
   with_server(() => {
-    eva = set_up_lx()
-    publish_for_lx(eva, "care")
+    eva = set_up(Manual { root: "care", machines: ["lx"], languages: ["de"] }).eva
     blocks = `[{"type":"section","id":"s","title":"Wartung","number":7.0,"blocks":[{"type":"paragraph","id":"p","text":"Ölen.","when":{"any_of":[]}}]}]`
     expect write_module_json(eva, "care", :text, blocks).status() == 200
     expect eva.get("/modules/care").json_at("blocks.0.number") == "7"
@@ -2488,8 +2448,7 @@ test "a number may be sent as 7.0, and an empty any_of asks for nothing" {
 
 test "a manual whose root doesn't exist is saved, and is blocked by just that" {
   with_server(() => {
-    eva = set_up_lx()
-    publish_for_lx(eva, "gone", ["fr"])
+    eva = set_up(Manual { root: "gone", machines: ["lx"], languages: ["fr"] }).eva
     obstacles = `[{"type":"missing_module","module":"gone"}]`
     preview = eva.get("/manuals/service/editions/lx/fr")
     expect preview.json_at("obstacles") == obstacles and preview.json_at("translation_jobs") == "[]"
@@ -2502,8 +2461,7 @@ test "a manual whose root doesn't exist is saved, and is blocked by just that" {
 
 test "a reference to a label that six sections have is one obstacle, which names five of them" {
   with_server(() => {
-    eva = set_up_lx()
-    publish_for_lx(eva, "six")
+    eva = set_up(Manual { root: "six", machines: ["lx"], languages: ["de"] }).eva
     save_module(eva, "oil", :text, [section("oil", "Öl")])
     save_module(
       eva,
@@ -2518,8 +2476,7 @@ test "a reference to a label that six sections have is one obstacle, which names
 
 test "a warning's section is another in another module, which counts once the text differs" {
   with_server(() => {
-    eva = set_up_lx()
-    publish_for_lx(eva, "book")
+    eva = set_up(Manual { root: "book", machines: ["lx"], languages: ["de"] }).eva
     off = Block.section(Section { id: "a", title: "Abschalten", label: "off" })
     save_warning(eva, "first", "Erst Abschnitt [[off]] ausführen!")
     save_module(eva, "book", :text, [include("first"), off])
@@ -2536,14 +2493,12 @@ test "a warning's section is another in another module, which counts once the te
 
 test "a manual with no machines has no editions and no jobs, and keeps its releases" {
   with_server(() => {
-    eva = set_up_lx()
-    publish_for_lx(eva, "hot", ["de", "fr"])
+    eva = set_up(Manual { root: "hot", machines: ["lx"], languages: ["de", "fr"] }).eva
     save_warning(eva, "hot", "Heiß!")
     id = release(eva, "lx", "de").int_at("id")
     expect_only_job(eva, "hot", manual_count: 1, edition_count: 1)
 
-    retired = `{"root":"hot","machines":[],"languages":["de","fr"]}`
-    expect revise(eva, "/manuals/service", retired).status() == 200
+    save_manual(eva, "service", Manual { root: "hot", machines: [] })
     expect eva.get("/translation-jobs/fr").json_at("jobs") == "[]"
     expect eva.get("/manuals/service/editions/lx/de").status() == 404
     whole = release_service(eva)
@@ -2554,8 +2509,7 @@ test "a manual with no machines has no editions and no jobs, and keeps its relea
 
 test "a newer release doesn't shift the next page of releases" {
   with_server(() => {
-    eva = set_up_lx()
-    publish_for_lx(eva, "hot")
+    eva = set_up(Manual { root: "hot", machines: ["lx"], languages: ["de"] }).eva
     save_warning(eva, "hot", "Heiß!")
     for _ in 0..3 { expect release(eva, "lx", "de").status() == 201 }
     first = eva.get("/releases?limit=2")

@@ -1,15 +1,51 @@
-// The manuals that scenes of several topics start from.
+// How a scene sets up its manual, and the manuals that several topics share.
 import server/scenarios { TestClient }
-import ../../core/content { Block, Section }
+import ../../core/content { Block, Kind, Section }
+import ../../core/names { Name }
+import ../../core/prose { Prose }
 import ../../core/samples { include, only_with, paragraph }
-import ./requests { add_account, one_paragraph, translate, write_module }
+import ./requests {
+  Manual, add_account, one_paragraph, save_machine, save_manual, save_module, save_option,
+  texts_of_one, translate,
+}
 
 pub data Team { eva: TestClient, tom: TestClient }
+
+// `french` is the JSON of its translation's texts, if it has one.
+pub data Module { name: Name, kind: Kind = :text, blocks: List<Block>, french: Text? = none }
+
+pub fn warning(name: Name, german: Prose, french: Str? = none) -> Module {
+  Module {
+    name,
+    kind: :warning,
+    blocks: one_paragraph(german),
+    french: french.map(text => texts_of_one(text)),
+  }
+}
+
+// Adds the editor "eva", the translator "tom", the option "laser", the modules, and the manual
+// "service" with its machines. `laser_on` is the one machine that has an option.
+pub fn set_up(service: Manual, modules: [Module] = [], laser_on: Str? = none) -> Team {
+  (eva, tom) = (add_account("eva", "editor"), add_account("tom", "translator"))
+  save_option(eva, "laser")
+  for machine in service.machines {
+    save_machine(eva, machine, if machine == laser_on { ["laser"] } else { [] })
+  }
+
+  for module in modules {
+    save_module(eva, module.name, module.kind, module.blocks)
+    if module.french is some(texts) {
+      expect translate(tom, module.name, "fr", texts).status() == 200
+    }
+  }
+
+  save_manual(eva, "service", service)
+  Team { eva, tom }
+}
 
 // The manual "service" is published in German and French, for the machines "basic" and "pro". Only
 // "pro" has a laser, and so the warning "beam". Everything is translated.
 pub fn set_up_service_manual() -> Team {
-  (eva, tom) = (add_account("eva", "editor"), add_account("tom", "translator"))
   laser = Section {
     id: "s",
     title: "Laser",
@@ -25,27 +61,16 @@ pub fn set_up_service_manual() -> Team {
     include("oil-change"),
   ]
 
-  for reply in [
-    eva.put("/options/laser", `{"description":"Laserkopf"}`),
-    eva.put("/machines/basic", `{"options":[]}`),
-    eva.put("/machines/pro", `{"options":["laser"]}`),
-    write_module(eva, "service", :text, service),
-    write_module(eva, "oil-change", :text, [:section(oil)]),
-    write_module(eva, "hot", :warning, one_paragraph("Heiß!")),
-    write_module(eva, "beam", :warning, one_paragraph("Strahlung!")),
-    translate(tom, "service", "fr", `{"p":"Lire [[oil]].","s":"Laser"}`),
-    translate(tom, "oil-change", "fr", `{"s":"Vidange"}`),
-    translate(tom, "hot", "fr", `{"p":"Chaud !"}`),
-    translate(tom, "beam", "fr", `{"p":"Rayonnement !"}`),
-    eva.put(
-      "/manuals/service",
-      `{"root":"service","machines":["basic","pro"],"languages":["de","fr"]}`,
-    ),
-  ] {
-    expect reply.status() < 300
-  }
-
-  Team { eva, tom }
+  set_up(
+    Manual { root: "service", machines: ["basic", "pro"] },
+    [
+      Module { name: "service", blocks: service, french: `{"p":"Lire [[oil]].","s":"Laser"}` },
+      Module { name: "oil-change", blocks: [:section(oil)], french: `{"s":"Vidange"}` },
+      warning("hot", "Heiß!", "Chaud !"),
+      warning("beam", "Strahlung!", "Rayonnement !"),
+    ],
+    laser_on: "pro",
+  )
 }
 
 pub const basic_in_french: Str = "Lire 1.\n\n1 Vidange\n\n⚠ Chaud !\n"

@@ -3,6 +3,7 @@ import json
 import keys { FakeKeys }
 import server/scenarios { Reply, TestClient, as_user }
 import ../../core/content { Block, Kind }
+import ../../core/names { Name }
 import ../../core/prose { Prose }
 import ../../core/samples { paragraph }
 
@@ -91,4 +92,24 @@ pub fn release(editor: TestClient, machine: Str, language: Str) -> Reply {
 
 pub fn release_service(editor: TestClient, selection: Str = `{}`) -> Reply {
   editor.post("/manuals/service/releases", selection)
+}
+
+// The languages are out of order, as an editor may send them.
+pub data Manual is json.Json {
+  root: Name,
+  machines: List<Name>,
+  languages: List<Name> = ["fr", "de"],
+}
+
+pub fn save_manual(editor: TestClient, name: Str, manual: Manual) {
+  expect revise(editor, "/manuals/{name}", json.encode(manual)).status() == 200
+}
+
+pub fn save_machine(editor: TestClient, name: Str, options: [Name] = []) {
+  expect revise(editor, "/machines/{name}", json.object().put("options", options).finish()).status()
+    == 200
+}
+
+pub fn save_option(editor: TestClient, name: Str) {
+  expect editor.put("/options/{name}", `{"description":""}`).status() == 204
 }
