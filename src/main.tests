@@ -592,11 +592,46 @@ test "the translation that holds up the most manuals comes first" {
   })
 }
 
+// Each route that writes, and the lowest role that may use it.
+table Writing   | least: Role {
+  translation   | :translator
+  option        | :editor
+  machine       | :editor
+  module        | :editor
+  manual        | :editor
+  release       | :editor
+  whole_release | :editor
+  account       | :admin
+  token         | :admin
+}
+
+// `name` is for whatever the request adds, so that no two callers save the same thing.
+fn try_write(client: TestClient, writing: Writing, name: Str) -> Reply {
+  match writing {
+    :translation =>
+      client.put("/modules/hot/translations/it-{name}", translation_body(1, texts_of_one("Caldo!")))
+    :option => client.put("/options/{name}", `{"description":"Pumpe"}`)
+    :machine => client.put("/machines/{name}", `{"options":[]}`)
+    :module => client.put("/modules/{name}", module_body(0, :text, []))
+    :manual => client.put("/manuals/{name}", `{"root":"hot","machines":[],"languages":[]}`)
+    :release => release(client, "basic", "de")
+    :whole_release => release_service(client)
+    :account => client.post("/accounts", `{"name":"udo","role":"admin"}`)
+    :token => client.post("/accounts/4/token", "")
+  }
+}
+
 test "each role may do its own work and that of the roles below, and a stranger nothing" {
   with_server(() => {
     Team { eva, tom } = set_up_service_manual()
     id = release(eva, "basic", "de").int_at("id")
-    by_rank = [add_account("rita", "reader"), tom, eva, admin()]
+    rita = add_account("rita", "reader")
+    callers = [
+      (Role.reader, rita),
+      (Role.translator, tom),
+      (Role.editor, eva),
+      (Role.admin, admin()),
+    ]
 
     for path in [
       "/options",
@@ -616,35 +651,17 @@ test "each role may do its own work and that of the roles below, and a stranger 
       "/releases/{id}/text",
     ] {
       expect anonymous().get(path).status() == 401
-      expect by_rank[0].get(path).status() == 200
+      expect rita.get(path).status() == 200
     }
 
-    for write in 0..9 {
-      expect try_write(anonymous(), write, 0).1.status() == 401
-      for rank, client in by_rank {
-        (least_rank, reply) = try_write(client, write, rank)
-        expect if rank < least_rank { reply.status() == 403 } else { reply.status() < 300 }
+    for writing in Writing.all {
+      expect try_write(anonymous(), writing, "stranger").status() == 401
+      for (role, client) in callers {
+        status = try_write(client, writing, role.name).status()
+        expect if Int(role) < Int(writing.least) { status == 403 } else { status < 300 }
       }
     }
   })
-}
-
-// Sends one of the requests that write, and returns the least rank that may send it.
-fn try_write(client: TestClient, which: Int, variant: Int) -> (Int, Reply) {
-  match which {
-    0 => (
-      1,
-      client.put("/modules/hot/translations/it-{variant}", translation_body(1, `{"p":"Caldo!"}`)),
-    )
-    1 => (2, client.put("/options/pump", `{"description":"Pumpe"}`))
-    2 => (2, client.put("/machines/mini-{variant}", `{"options":[]}`))
-    3 => (2, client.put("/modules/new-{variant}", module_body(0, :text, [])))
-    4 => (2, client.put("/manuals/card-{variant}", `{"root":"hot","machines":[],"languages":[]}`))
-    5 => (2, release(client, "basic", "de"))
-    6 => (2, release_service(client))
-    7 => (3, client.post("/accounts", `{"name":"udo","role":"admin"}`))
-    else => (3, client.post("/accounts/4/token", ""))
-  }
 }
 
 // ## Saves that are based on an old revision
@@ -783,16 +800,13 @@ test "the database refuses to change a machine, a manual or a translation withou
   })
 }
 
-// The migrations from before machines and manuals had revisions.
-fn first_migrations() -> [db.Step] { database.Migrations.steps[..10] }
-
 const old_manual: Sql = """
   insert into machine (name, options) values ('plain', '\{}');
   insert into manual (name, root, machines, languages) values ('service', 'pressure', '\{plain}', '\{de,fr}')
   """
 
 test "a machine and a manual that were stored without revisions are at revision 1" {
-  test_db.run(main, first_migrations(), inserts: [old_manual], () => {
+  test_db.run(main, database.before_revisions, inserts: [old_manual], () => {
     eva = add_account("eva", "editor")
     for (path, body) in [
       ("/machines/plain", `{"options":[]}`),
@@ -880,7 +894,7 @@ test "a translation that was stored without a revision is at revision 1" {
     insert into translation values ('fr', 'pressure', '\{"german":[],"texts":\{}}')
     """
 
-  test_db.run(main, first_migrations(), inserts: [old_translation], () => {
+  test_db.run(main, database.before_revisions, inserts: [old_translation], () => {
     tom = add_account("tom", "translator")
     expect tom.get(french_pressure).int_at("revision") == 1
     expect is_stale(tom.put(french_pressure, translation_body(3, `{}`)))
@@ -1095,7 +1109,7 @@ test "being included by a warning doesn't make a translation strict" {
 
 test "a translation that was stored before the rule is strict just if its module is a warning" {
   kind = each(Kind.all)
-  test_db.run(main, first_migrations(), inserts: [old_manual], () => {
+  test_db.run(main, database.before_revisions, inserts: [old_manual], () => {
     blocks = json.encode_deep([limit(10)])
     module = "\{\"kind\":\"{kind.name}\",\"blocks\":{blocks}}"
     french = `{"german":[{"id":"a","text":"Max. 10 bar."}],"texts":{"a":"10 bar max."}}`
@@ -1384,7 +1398,7 @@ test "a release from before the upgrade is unchanged for as long as its text is"
     values ('service', 'plain', 'de', '⚠ Heiß! C:\\x41' || chr(10), '\{}', 1)
     """
 
-  test_db.run(main, first_migrations(), inserts: [old_manual, old_release], () => {
+  test_db.run(main, database.before_revisions, inserts: [old_manual, old_release], () => {
     eva = add_account("eva", "editor")
     save_warning(eva, "pressure", `Heiß! C:\x41`)
     expect standings_of(eva, "service")[0] == "service/plain/de ready unchanged"
@@ -2231,9 +2245,8 @@ test "a reference to a number that two sections have blocks just the machines th
 
 // ## Going back to an earlier build
 
-// The migrations of the builds from before translations had revisions.
 type BeforeTranslationRevisions {}
-BeforeTranslationRevisions is Schema { steps = copy database.Migrations.steps[..18] }
+BeforeTranslationRevisions is Schema { steps = database.before_translation_revisions }
 
 // Whether a build that has those migrations gets past them, on the scene's database.
 fn would_start<S: Schema>() -> Bool {
