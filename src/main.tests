@@ -1,13 +1,12 @@
 // These tests run the real server beside an empty database, on a simulated network and clock.
-import error
 import json
 import random { Rng }
 import sql
 import tasks
 import unicode
-import server/db { Schema }
-import server/scenarios { Reply, TestClient, anonymous, becomes_true, kill, set_peer, start, wait }
+import server/scenarios { Reply, TestClient, anonymous, kill, set_peer, start, wait }
 import server/test_db
+import ./access { Role }
 import ./core/catalog
 import ./core/content { Block, Condition, Content, Kind, OwnNumber, Section }
 import ./core/jobs
@@ -20,7 +19,7 @@ import ./scenes/helpers/direct_sql {
   Delay, database_refuses, delay_releases, execute, release_as_earlier_build,
 }
 import ./scenes/helpers/examples {
-  Module, Team, basic_in_french, set_up, set_up_service_manual, warning,
+  Module, Team, basic_in_french, old_manual, set_up, set_up_service_manual, warning,
 }
 import ./scenes/helpers/replies {
   Listed, editions_in, entries, expect_french_blocked, expect_only_job, expect_ready,
@@ -28,15 +27,12 @@ import ./scenes/helpers/replies {
   released_text, reports_in, standings_of, summaries,
 }
 import ./scenes/helpers/requests {
-  Manual, add_account, admin, fake_keys, module_body, one_paragraph, release, release_service,
-  revise, save_french, save_machine, save_manual, save_module, save_option, save_warning,
-  texts_of_one, translate, translation_body, with_key, write_module, write_module_json,
+  Manual, add_account, admin, module_body, one_paragraph, release, release_service, revise,
+  save_french, save_machine, save_manual, save_module, save_option, save_warning, texts_of_one,
+  translate, translation_body, with_key, write_module, write_module_json,
 }
 
-with scenarios
-with Keys, KeyChecks = fake_keys()
-
-fn with_server(scene: fn()) { test_db.run(main, database.Migrations.steps, scene) }
+with main
 
 test "only an admin hands out tokens, and a new token ends the last one" {
   with_server(() => {
@@ -261,39 +257,6 @@ test "nothing that's invisible gets the warning sign to the start of a saved pas
     }
 
     expect statuses_for(eva, "⚠") == [400, 400, 400, 400]
-  })
-}
-
-test "a stored passage that would now be refused can still be read, and mended" {
-  with_server(() => {
-    tom = set_up_service_manual().tom
-    execute(
-      "update translation set content = replace(content, 'Chaud ', 'Chaud' || chr(8232)), revision = revision + 1"
-    )
-
-    expect tom.get("/modules/hot/translations/fr").text_at("passages.0.text") == "Chaud\u{2028}!"
-    expect tom.get("/translation-jobs/fr").status() == 200
-    expect translate(tom, "hot", "fr", texts_of_one("Chaud !")).status() == 200
-  })
-}
-
-test "a stored passage that begins with the warning sign prints as before, but isn't saved again" {
-  with_server(() => {
-    Team { eva, tom } = set_up_service_manual()
-    execute("update module set content = replace(content, 'Zuerst', '⚠ Zuerst')")
-    execute("""
-      update translation set content = replace(replace(content, 'Zuerst', '⚠ Zuerst'), 'Lire', '⚠ Lire'),
-        revision = revision + 1
-      """)
-
-    id = release(eva, "basic", "fr").int_at("id")
-    expect released_text(tom, id) == "⚠ {basic_in_french}"
-    expect tom.get("/modules/service/translations/fr").text_at("passages.0.text")
-      == "⚠ Lire [[oil]]."
-
-    blocks = eva.get("/modules/service").json_at("blocks")
-    expect has_warning_sign(write_module_json(eva, "service", :text, blocks), "p")
-    expect write_module_json(eva, "service", :warning, blocks.replace("⚠ ", "")).status() == 200
   })
 }
 
@@ -800,24 +763,6 @@ test "the database refuses to change a machine, a manual or a translation withou
   })
 }
 
-const old_manual: Sql = """
-  insert into machine (name, options) values ('plain', '\{}');
-  insert into manual (name, root, machines, languages) values ('service', 'pressure', '\{plain}', '\{de,fr}')
-  """
-
-test "a machine and a manual that were stored without revisions are at revision 1" {
-  test_db.run(main, database.before_revisions, inserts: [old_manual], () => {
-    eva = add_account("eva", "editor")
-    for (path, body) in [
-      ("/machines/plain", `{"options":[]}`),
-      ("/manuals/service", `{"root":"a","machines":[],"languages":[]}`),
-    ] {
-      expect is_stale(eva.put(path, body)) and eva.get(path).int_at("revision") == 1
-      expect is_saved_as(revise(eva, path, body), 2)
-    }
-  })
-}
-
 // ## Translations that are based on an old revision
 
 const french_pressure: Str = "/modules/pressure/translations/fr"
@@ -885,20 +830,6 @@ test "only a save changes a translation's revision, and its other refusals come 
     expect is_saved_as(replies[winner], 3) and is_stale(replies[1 - winner])
     shown = eva.get(french_pressure)
     expect shown.text_at("passages.1.text") == words[winner] and shown.int_at("revision") == 3
-  })
-}
-
-test "a translation that was stored without a revision is at revision 1" {
-  old_translation: Sql = """
-    insert into module values ('pressure', 3, '\{"kind":"text","blocks":[]}');
-    insert into translation values ('fr', 'pressure', '\{"german":[],"texts":\{}}')
-    """
-
-  test_db.run(main, database.before_revisions, inserts: [old_translation], () => {
-    tom = add_account("tom", "translator")
-    expect tom.get(french_pressure).int_at("revision") == 1
-    expect is_stale(tom.put(french_pressure, translation_body(3, `{}`)))
-    expect is_saved_as(tom.put(french_pressure, translation_body(3, `{}`, 1)), 2)
   })
 }
 
@@ -1107,24 +1038,6 @@ test "being included by a warning doesn't make a translation strict" {
   })
 }
 
-test "a translation that was stored before the rule is strict just if its module is a warning" {
-  kind = each(Kind.all)
-  test_db.run(main, database.before_revisions, inserts: [old_manual], () => {
-    blocks = json.encode_deep([limit(10)])
-    module = "\{\"kind\":\"{kind.name}\",\"blocks\":{blocks}}"
-    french = `{"german":[{"id":"a","text":"Max. 10 bar."}],"texts":{"a":"10 bar max."}}`
-    execute("insert into module values ('pressure', 3, {module})")
-    execute("insert into translation values ('fr', 'pressure', {french})")
-
-    eva = add_account("eva", "editor")
-    save_module(eva, "pressure", :text, [limit(6)])
-    match kind {
-      :warning => expect_pressure_blocked(eva)
-      :text => expect_ready(eva, "plain/fr", ["10 bar max."], outdated: ["pressure"])
-    }
-  })
-}
-
 test "a translation that races with its warning being made text is strict, or is refused" {
   with_server(() => {
     eva = set_up_pressure(:warning)
@@ -1137,6 +1050,24 @@ test "a translation that races with its warning being made text is strict, or is
 
     expect statuses == [200, 200] or statuses == [409, 200]
     expect_pressure_blocked(eva)
+  })
+}
+
+test "a translation that was stored before the rule is strict just if its module is a warning" {
+  kind = each(Kind.all)
+  with_earlier_database(database.before_revisions, inserts: [old_manual], () => {
+    blocks = json.encode_deep([limit(10)])
+    module = "\{\"kind\":\"{kind.name}\",\"blocks\":{blocks}}"
+    french = `{"german":[{"id":"a","text":"Max. 10 bar."}],"texts":{"a":"10 bar max."}}`
+    execute("insert into module values ('pressure', 3, {module})")
+    execute("insert into translation values ('fr', 'pressure', {french})")
+
+    eva = add_account("eva", "editor")
+    save_module(eva, "pressure", :text, [limit(6)])
+    match kind {
+      :warning => expect_pressure_blocked(eva)
+      :text => expect_ready(eva, "plain/fr", ["10 bar max."], outdated: ["pressure"])
+    }
   })
 }
 
@@ -1389,23 +1320,6 @@ test "reworded text leaves the German behind, or unknown if its release is an ol
       "service/plain/de ready {german}",
       "service/plain/fr ready unchanged",
     ]
-  })
-}
-
-test "a release from before the upgrade is unchanged for as long as its text is" {
-  old_release: Sql = """
-    insert into release (manual, machine, language, text, outdated, released_by)
-    values ('service', 'plain', 'de', '⚠ Heiß! C:\\x41' || chr(10), '\{}', 1)
-    """
-
-  test_db.run(main, database.before_revisions, inserts: [old_manual, old_release], () => {
-    eva = add_account("eva", "editor")
-    save_warning(eva, "pressure", `Heiß! C:\x41`)
-    expect standings_of(eva, "service")[0] == "service/plain/de ready unchanged"
-    save_warning(eva, "pressure", "Heiß! C:A")
-    expect reissues_in(eva, "de") == ["service/plain/de ready unknown"]
-    expect standings_of(eva, "service")[0] == "service/plain/de ready unknown"
-    expect test_db.rows("select release from earlier_digest") == [[some("1")]]
   })
 }
 
@@ -2240,59 +2154,6 @@ test "a reference to a number that two sections have blocks just the machines th
       "plain/de",
       "Siehe 2 und 2.2., 1 Sicherheit, 2 Wartung, 2.1 Filter, 2.2 Öl, 1 Entsorgung",
     )
-  })
-}
-
-// ## Going back to an earlier build
-
-type BeforeTranslationRevisions {}
-BeforeTranslationRevisions is Schema { steps = database.before_translation_revisions }
-
-// Whether a build that has those migrations gets past them, on the scene's database.
-fn would_start<S: Schema>() -> Bool {
-  with db.Pool = db.new_pool() {
-    var opened = test_db.of_scene()
-    opened.migrate<S>() catch error.Error { status: 500, .. } { return false }
-  }
-
-  true
-}
-
-test "an earlier build doesn't start on a database that this one has opened" {
-  test_db.run(main, BeforeTranslationRevisions.steps, autostart: false, () => {
-    expect would_start<BeforeTranslationRevisions>()
-    start([])
-    expect becomes_true(1m, () => admin().get("/modules").end is :status(200))
-    kill()
-
-    expect not would_start<BeforeTranslationRevisions>()
-    start([])
-    expect becomes_true(1m, () => admin().get("/modules").end is :status(200))
-  })
-}
-
-// Every build with fewer migrations lacks the last one.
-type AllButLast {}
-
-AllButLast is Schema {
-  steps = copy database.Migrations.steps[..database.Migrations.steps.size - 1]
-}
-
-test "no build starts on a database that has a migration which it lacks" {
-  test_db.run(main, AllButLast.steps, () => {
-    expect becomes_true(1m, () => admin().get("/modules").end is :status(200))
-    expect would_start<database.Migrations>() and not would_start<AllButLast>()
-  })
-}
-
-// `stet accept` adds a numbered file here for each change to the types that are saved.
-const accepted = embed "../saved/"
-
-test "the latest change to what's saved has a migration, which earlier builds then lack" {
-  latest = accepted.filter(((name, _)) => name.ends_with(".saved")).last() else panic("there's one")
-  (number, _) = latest.0.cut('-')
-  with_server(() => {
-    expect test_db.rows("select name from st_step").has([some("saved_types_{number}")])
   })
 }
 

@@ -1,4 +1,5 @@
 // How a scene sets up its manual, and the manuals that several topics share.
+import sql
 import server/scenarios { TestClient }
 import ../../core/content { Block, Kind, Section }
 import ../../core/names { Name }
@@ -74,3 +75,9 @@ pub fn set_up_service_manual() -> Team {
 }
 
 pub const basic_in_french: Str = "Lire 1.\n\n1 Vidange\n\n⚠ Chaud !\n"
+
+// The manual "service" for "plain", as the first build stored it. Its root is "pressure".
+pub const old_manual: Sql = """
+  insert into machine (name, options) values ('plain', '\{}');
+  insert into manual (name, root, machines, languages) values ('service', 'pressure', '\{plain}', '\{de,fr}')
+  """

@@ -1,18 +1,11 @@
 // The clients of a scene, and the requests that they send.
 import json
-import keys { FakeKeys }
 import server/scenarios { Reply, TestClient, as_user }
 import ../../core/content { Block, Kind }
 import ../../core/names { Name }
 import ../../core/prose { Prose }
 import ../../core/samples { paragraph }
-
-const admin_token: Str = "the admin's token for tests"
-
-// The test database accepts any client, so its password is empty.
-pub fn fake_keys() -> FakeKeys {
-  FakeKeys.with_keys([("DATABASE_URL", "".bytes), ("ADMIN_TOKEN", admin_token.bytes)])
-}
+import ../../main { admin_token }
 
 fn with_token(name: Str, token: Str) -> TestClient {
   as_user(name).with_header("authorization", "Bearer {token}")
