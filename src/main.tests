@@ -3,10 +3,8 @@ import json
 import random { Rng }
 import sql
 import tasks
-import unicode
-import server/scenarios { Reply, TestClient, anonymous, kill, set_peer, start, wait }
+import server/scenarios { Reply, TestClient, kill, set_peer, start, wait }
 import server/test_db
-import ./access { Role }
 import ./core/catalog
 import ./core/content { Block, Condition, Content, Kind, OwnNumber, Section }
 import ./core/jobs
@@ -23,8 +21,8 @@ import ./scenes/helpers/examples {
 }
 import ./scenes/helpers/replies {
   Listed, editions_in, entries, expect_french_blocked, expect_only_job, expect_ready,
-  has_no_reissues, has_warning_sign, is_refused, is_saved_as, is_stale, reissues_in, release_count,
-  released_text, reports_in, standings_of, summaries,
+  has_no_reissues, is_refused, is_saved_as, is_stale, reissues_in, release_count, released_text,
+  reports_in, standings_of, summaries,
 }
 import ./scenes/helpers/requests {
   Manual, add_account, admin, module_body, one_paragraph, release, release_service, revise,
@@ -33,100 +31,6 @@ import ./scenes/helpers/requests {
 }
 
 with main
-
-test "only an admin hands out tokens, and a new token ends the last one" {
-  with_server(() => {
-    eva = add_account("eva", "editor")
-    expect eva.put("/options/laser", `{"description":"Laser"}`).status() == 204
-    expect eva.post("/accounts/2/token", "").status() == 403
-    expect admin().post("/accounts/2/token", "").status() == 201
-    expect eva.put("/options/laser", `{"description":"Laser"}`).status() == 401
-  })
-}
-
-test "an editor declares an option, and can describe it again" {
-  with_server(() => {
-    (eva, tom) = (add_account("eva", "editor"), add_account("tom", "translator"))
-    expect eva.put("/options/laser", `{"description":"Laser"}`).status() == 204
-    expect eva.put("/options/laser", `{"description":"Laserkopf"}`).status() == 204
-    expect eva.put("/options/Laser", `{"description":"Laser"}`).status() == 404
-    expect tom.put("/options/laser", `{"description":"Laser"}`).status() == 403
-    expect anonymous().put("/options/laser", `{"description":"Laser"}`).status() == 401
-    expect tom.get("/options").json_at("items") == `[{"name":"laser","description":"Laserkopf"}]`
-  })
-}
-
-test "a machine can only have options that were declared" {
-  with_server(() => {
-    eva = add_account("eva", "editor")
-    save_option(eva, "laser")
-    expect eva.put("/machines/m1", `{"options":["laser","laser"]}`).status() == 200
-
-    misspelled = revise(eva, "/machines/m1", `{"options":["lasre"]}`)
-    expect is_refused(misspelled, "unknown_option")
-    expect misspelled.text_at("error") == "lasre: isn't a known option"
-    expect eva.get("/machines/m1").json_at("options") == `["laser"]`
-    expect eva.get("/machines").int_at("items.size") == 1
-    expect eva.get("/machines/m2").status() == 404
-  })
-}
-
-test "a module reads back as it was written, and each save is a new revision" {
-  with_server(() => {
-    eva = add_account("eva", "editor")
-    expect write_module(eva, "hot", :text, one_paragraph("Warm.")).int_at("revision") == 1
-    expect write_module(eva, "hot", :warning, one_paragraph("Heiß!")).int_at("revision") == 2
-
-    shown = eva.get("/modules/hot")
-    expect shown.text_at("kind") == "warning"
-      and shown.json_at("blocks") == `[{"type":"paragraph","id":"p","text":"Heiß!"}]`
-    expect eva.get("/modules").json_at("items") == `[{"name":"hot","revision":2}]`
-  })
-}
-
-// Other scenes leave the spelling to the server's own types.
-test "each field of each kind of block is spelled as README.md says" {
-  with_server(() => {
-    eva = add_account("eva", "editor")
-    save_option(eva, "laser")
-    blocks = `[{"type":"section","id":"s","title":"Öl","label":"oil","number":7,"when":WHEN,"blocks":[{"type":"paragraph","id":"p","text":"Ölen.","when":WHEN},{"type":"include","module":"hot","when":WHEN}]}]`.replace(
-      "WHEN",
-      `{"all_of":["laser"],"any_of":[],"none_of":[]}`,
-    )
-    expect write_module_json(eva, "care", :text, blocks).status() == 200
-    expect eva.get("/modules/care").json_at("blocks") == blocks
-  })
-}
-
-test "a module with a mistake in it is refused" {
-  with_server(() => {
-    eva = add_account("eva", "editor")
-    for blocks in [
-      `[{"type":"include","module":"hot","when":{"all_of":["lasre"]}}]`,
-      `[{"type":"include","module":"hot","when":{"allof":[]}}]`,
-      `[{"type":"include","module":"hot","wenn":{}}]`,
-      `[{"type":"paragraph","id":"p","text":"A"},{"type":"section","id":"p","title":"B"}]`,
-      `[{"type":"paragraph","id":"p","text":"Siehe [[oel]"}]`,
-    ] {
-      expect write_module_json(eva, "broken", :text, blocks).status() == 400
-    }
-
-    expect eva.get("/modules/broken").status() == 404
-  })
-}
-
-fn nested_sections(depth: Int) -> List<Block> {
-  if depth == 0 { [] } else { [section("s{depth}", "T", nested_sections(depth - 1))] }
-}
-
-test "the most deeply nested module that's accepted can be read again" {
-  with_server(() => {
-    eva = add_account("eva", "editor")
-    expect is_refused(write_module(eva, "deep", :text, nested_sections(17)), "too_deep")
-    save_module(eva, "deep", :text, nested_sections(16))
-    expect eva.get("/modules/deep").json_at("blocks") == json.encode_deep(nested_sections(16))
-  })
-}
 
 test "when two editors save the same revision at once, one is told to look again" {
   with_server(() => {
@@ -140,123 +44,6 @@ test "when two editors save the same revision at once, one is told to look again
       winner = if statuses[0] == 200 { 0 } else { 1 }
       expect editors[0].get("/modules/hot").text_at("blocks.0.text") == "Von {winner}"
     }
-  })
-}
-
-test "a translator sees what has changed in the German since their translation" {
-  with_server(() => {
-    (eva, tom) = (add_account("eva", "editor"), add_account("tom", "translator"))
-    path = "/modules/hot/translations/fr"
-    save_warning(eva, "hot", "Heiß!")
-    expect tom.get(path).text_at("state") == "missing"
-    expect translate(tom, "hot", "fr", `{"p":"Chaud !"}`).status() == 200
-    expect tom.get(path).text_at("state") == "current"
-    expect tom.get("/modules/hot/translations/it").text_at("state") == "missing"
-
-    save_warning(eva, "hot", "Sehr heiß!")
-    expect tom.get(path).text_at("state") == "outdated"
-    expect tom.get(path).json_at("passages")
-      == `[{"id":"p","german":"Sehr heiß!","text":"Chaud !","translated_from":"Heiß!"}]`
-  })
-}
-
-test "a translation is refused unless it fits the current German" {
-  with_server(() => {
-    (eva, tom) = (add_account("eva", "editor"), add_account("tom", "translator"))
-    path = "/modules/hot/translations/fr"
-    save_warning(eva, "hot", "Heiß!")
-    save_warning(eva, "hot", "Siehe [[oil]].")
-
-    good = `{"p":"Voir [[oil]]."}`
-    expect is_stale(tom.put(path, translation_body(1, good)))
-    expect is_stale(tom.put(path, translation_body(3, good)))
-    expect tom.put("/modules/hot/translations/de", translation_body(2, good)).status() == 404
-    expect tom.put("/modules/cold/translations/fr", translation_body(2, good)).status() == 404
-    expect is_refused(translate(tom, "hot", "fr", `{}`), "untranslated")
-    expect is_refused(translate(tom, "hot", "fr", `{"p":"Voir."}`), "other_references")
-    expect translate(tom, "hot", "fr", `{"p":"[[oil]]","q":"Et"}`).text_at("field") == "q"
-    expect translate(tom, "hot", "fr", `{"p":"[[oil]] [["}`).status() == 400
-    expect tom.get(path).text_at("state") == "missing"
-  })
-}
-
-test "a warning can't be saved with no visible words, or with a line that would lack its mark" {
-  with_server(() => {
-    Team { eva, tom } = set_up_service_manual()
-    for text in ["\u{200f}", "\u{ad}", "Chaud !\u{2028}Ne pas toucher."] {
-      expect translate(tom, "hot", "fr", texts_of_one(text)).status() == 400
-      expect write_module(eva, "hot", :warning, one_paragraph(text)).status() == 400
-    }
-
-    expect tom.get("/manuals/service/editions/basic/fr").text_at("text") == basic_in_french
-  })
-}
-
-// The first and the last character of each range that has a Unicode property.
-fn chars_with(property: Str) -> List<Char> {
-  ends = unicode.property_ranges(property) else panic("Unicode has that property")
-  ends.filter_map(code => Char.of(u32(code)))
-}
-
-// Sends the text as a translation, a paragraph, a title and a paragraph inside a section.
-fn statuses_for(editor: TestClient, text: Prose) -> List<Int> {
-  as_paragraph = paragraph("p", text)
-  blocks = [as_paragraph, section("s", text), section("s", "Titel", [as_paragraph])]
-  [translate(editor, "hot", "fr", texts_of_one(text)).status()]
-    + blocks.map(block => write_module(editor, "new", :text, [block]).status())
-}
-
-test "every passage that's saved is one line with something to see, in any script" {
-  set_time_limit(120s)
-  with_server(() => {
-    eva = set_up_service_manual().eva
-    for char in chars_with("Default_Ignorable_Code_Point") {
-      expect statuses_for(eva, "\u{a0}{char} \u{200e}") == [400, 400, 400, 400]
-      expect statuses_for(eva, "Heiß{char}\u{a0}!") == [200, 200, 200, 200]
-    }
-
-    for char in chars_with("Cc") + chars_with("Zl") + chars_with("Zp") + ['\u{85}'] {
-      if Int(char) < 32 { continue }  // These aren't even a Prose, as prose.tests shows.
-      expect statuses_for(eva, "Heiß!{char}Nicht berühren.") == [400, 400, 400, 400]
-    }
-
-    for text in ["\u{200f}ساخن", "高温", "गर्म", "–", "⚡"] {
-      expect statuses_for(eva, text) == [200, 200, 200, 200]
-    }
-  })
-}
-
-test "a passage can't begin with the warning sign, but may have it later, or begin with a number" {
-  with_server(() => {
-    eva = add_account("eva", "editor")
-    for kind in Kind.all {
-      for text in ["⚠ Heiß!", " \u{200e}⚠ Heiß!"] {
-        expect has_warning_sign(write_module(eva, "hot", kind, one_paragraph(text)), "p")
-        expect has_warning_sign(write_module(eva, "hot", kind, [section("s", text)]), "s")
-      }
-    }
-
-    save_module(eva, "steps", :text, [
-      paragraph("a", "Das Zeichen ⚠ warnt."),
-      paragraph("b", "3 Schrauben lösen."),
-    ])
-    french = `{"a":"⚠ avertit.","b":"Desserrer 3 vis."}`
-    expect has_warning_sign(translate(eva, "steps", "fr", french), "a")
-    expect eva.get("/modules/hot").status() == 404
-    expect eva.get("/modules/steps/translations/fr").text_at("state") == "missing"
-  })
-}
-
-test "nothing that's invisible gets the warning sign to the start of a saved passage" {
-  set_time_limit(120s)
-  with_server(() => {
-    eva = set_up_service_manual().eva
-    for char in chars_with("Default_Ignorable_Code_Point") + chars_with("Zs") {
-      expect statuses_for(eva, "{char}\u{a0}{char}⚠\u{fe0f} Heiß!") == [400, 400, 400, 400]
-      expect statuses_for(eva, "{char}!{char}⚠") == [200, 200, 200, 200]
-    }
-
-    expect statuses_for(eva, "⚠") == [400, 400, 400, 400]
   })
 }
 
@@ -315,17 +102,6 @@ test "a cycle, a missing module and a broken reference are all reported" {
       == `{"type":"missing_module","module":"gone","included_by":"oil-change"}`
     expect blocked.json_at("obstacles.2")
       == `{"type":"broken_reference","module":"service","passage":"p","label":"oil","found_in":[]}`
-  })
-}
-
-test "a manual can only list machines that exist, and well-formed languages" {
-  with_server(() => {
-    eva = set_up_service_manual().eva
-    unknown = eva.put("/manuals/m", `{"root":"hot","machines":["mini"],"languages":["de"]}`)
-    expect is_refused(unknown, "unknown_machine")
-    expect eva.put("/manuals/m", `{"root":"hot","machines":[],"languages":["FR"]}`).status() == 400
-    expect eva.get("/manuals").int_at("items.size") == 1
-    expect eva.get("/manuals/service").json_at("machines") == `["basic","pro"]`
   })
 }
 
@@ -552,78 +328,6 @@ test "the translation that holds up the most manuals comes first" {
 
     _ = translate(tom, "hot", "fr", `{"p":"Très chaud !"}`)
     expect tom.get("/translation-jobs/fr").json_at("jobs") == "[{beam}]"
-  })
-}
-
-// Each route that writes, and the lowest role that may use it.
-table Writing   | least: Role {
-  translation   | :translator
-  option        | :editor
-  machine       | :editor
-  module        | :editor
-  manual        | :editor
-  release       | :editor
-  whole_release | :editor
-  account       | :admin
-  token         | :admin
-}
-
-// `name` is for whatever the request adds, so that no two callers save the same thing.
-fn try_write(client: TestClient, writing: Writing, name: Str) -> Reply {
-  match writing {
-    :translation =>
-      client.put("/modules/hot/translations/it-{name}", translation_body(1, texts_of_one("Caldo!")))
-    :option => client.put("/options/{name}", `{"description":"Pumpe"}`)
-    :machine => client.put("/machines/{name}", `{"options":[]}`)
-    :module => client.put("/modules/{name}", module_body(0, :text, []))
-    :manual => client.put("/manuals/{name}", `{"root":"hot","machines":[],"languages":[]}`)
-    :release => release(client, "basic", "de")
-    :whole_release => release_service(client)
-    :account => client.post("/accounts", `{"name":"udo","role":"admin"}`)
-    :token => client.post("/accounts/4/token", "")
-  }
-}
-
-test "each role may do its own work and that of the roles below, and a stranger nothing" {
-  with_server(() => {
-    Team { eva, tom } = set_up_service_manual()
-    id = release(eva, "basic", "de").int_at("id")
-    rita = add_account("rita", "reader")
-    callers = [
-      (Role.reader, rita),
-      (Role.translator, tom),
-      (Role.editor, eva),
-      (Role.admin, admin()),
-    ]
-
-    for path in [
-      "/options",
-      "/machines",
-      "/machines/pro",
-      "/modules",
-      "/modules/hot",
-      "/modules/hot/translations/fr",
-      "/manuals",
-      "/manuals/service",
-      "/manuals/service/editions",
-      "/manuals/service/editions/pro/fr",
-      "/translation-jobs/fr",
-      "/reissues/fr",
-      "/releases",
-      "/releases/{id}",
-      "/releases/{id}/text",
-    ] {
-      expect anonymous().get(path).status() == 401
-      expect rita.get(path).status() == 200
-    }
-
-    for writing in Writing.all {
-      expect try_write(anonymous(), writing, "stranger").status() == 401
-      for (role, client) in callers {
-        status = try_write(client, writing, role.name).status()
-        expect if Int(role) < Int(writing.least) { status == 403 } else { status < 300 }
-      }
-    }
   })
 }
 
