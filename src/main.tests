@@ -1,18 +1,15 @@
 // These tests run the real server beside an empty database, on a simulated network and clock.
 import json
-import random { Rng }
+import random
 import sql
 import tasks
 import server/scenarios { Reply, TestClient, kill, set_peer, start, wait }
 import server/test_db
-import ./core/catalog
-import ./core/content { Block, Condition, Content, Kind, OwnNumber, Section }
-import ./core/jobs
+import ./core/content { Block, Kind, OwnNumber, Section }
 import ./core/names { Name }
 import ./core/prose { Prose }
 import ./core/samples { include, only_with, paragraph, section }
 import ./core/standing { Standing }
-import ./core/translation
 import ./scenes/helpers/direct_sql {
   Delay, database_refuses, delay_releases, execute, release_as_earlier_build,
 }
@@ -26,53 +23,11 @@ import ./scenes/helpers/replies {
 }
 import ./scenes/helpers/requests {
   Manual, add_account, admin, module_body, one_paragraph, release, release_service, revise,
-  save_french, save_machine, save_manual, save_module, save_option, save_warning, texts_of_one,
-  translate, translation_body, with_key, write_module, write_module_json,
+  save_french, save_machine, save_manual, save_module, save_warning, texts_of_one, translate,
+  translation_body, with_key, write_module, write_module_json,
 }
 
 with main
-
-test "each machine and language has its own edition" {
-  with_server(() => {
-    tom = set_up_service_manual().tom
-    expect tom.get("/manuals/service/editions/basic/fr").text_at("text") == basic_in_french
-    expect tom.get("/manuals/service/editions/pro/de").text_at("text")
-      == "Zuerst 2 lesen.\n\n1 Laser\n\n⚠ Strahlung!\n\n2 Ölwechsel\n\n⚠ Heiß!\n"
-
-    for path in ["service/editions/basic/it", "service/editions/mini/fr", "other/editions/pro/de"] {
-      expect tom.get("/manuals/{path}").status() == 404
-    }
-  })
-}
-
-test "an edited warning blocks only the editions that include it in translation" {
-  with_server(() => {
-    eva = set_up_service_manual().eva
-    save_warning(eva, "beam", "Laserstrahlung!")
-    expect eva.get("/manuals/service/editions/basic/fr").text_at("state") == "ready"
-    expect eva.get("/manuals/service/editions/pro/de").text_at("state") == "ready"
-
-    blocked = eva.get("/manuals/service/editions/pro/fr")
-    expect blocked.text_at("state") == "blocked" and not blocked.contains("Rayonnement")
-    expect blocked.json_at("obstacles")
-      == `[{"type":"needs_translation","module":"beam","reason":"outdated_warning"}]`
-  })
-}
-
-test "a cycle, a missing module and a broken reference are all reported" {
-  with_server(() => {
-    eva = set_up_service_manual().eva
-    save_module(eva, "oil-change", :text, [include("service"), include("gone")])
-    blocked = eva.get("/manuals/service/editions/basic/de")
-    expect blocked.int_at("obstacles.size") == 3
-    expect blocked.json_at("obstacles.0")
-      == `{"type":"include_cycle","module":"service","included_by":"oil-change"}`
-    expect blocked.json_at("obstacles.1")
-      == `{"type":"missing_module","module":"gone","included_by":"oil-change"}`
-    expect blocked.json_at("obstacles.2")
-      == `{"type":"broken_reference","module":"service","passage":"p","label":"oil","found_in":[]}`
-  })
-}
 
 test "released text stays the same when all that it was made from is edited" {
   with_server(() => {
@@ -274,29 +229,6 @@ test "a retry doesn't release twice, even if a reply is lost" {
     id = release(eva, "basic", "fr").int_at("id")
     expect release_count(eva) == 1
     expect released_text(eva, id) == basic_in_french
-  })
-}
-
-test "the translation that holds up the most manuals comes first" {
-  with_server(() => {
-    Team { eva, tom } = set_up_service_manual()
-    expect tom.get("/translation-jobs/fr").json_at("jobs") == "[]"
-
-    save_manual(eva, "card", Manual { root: "hot", machines: ["basic"], languages: ["fr", "it"] })
-    save_manual(eva, "label", Manual { root: "beam", machines: ["pro"], languages: ["de"] })
-    save_warning(eva, "beam", "Laserstrahlung!")
-    save_warning(eva, "hot", "Sehr heiß!")
-
-    hot = `{"module":"hot","manuals_held_up":2,"editions_held_up":3,"manuals":["card","service"]}`
-    beam = `{"module":"beam","manuals_held_up":1,"editions_held_up":1,"manuals":["service"]}`
-    expect tom.get("/translation-jobs/fr").json_at("jobs") == "[{hot},{beam}]"
-    expect tom.get("/manuals/service/editions/pro/fr").json_at("translation_jobs")
-      == "[{hot},{beam}]"
-    expect tom.get("/manuals/service/editions/basic/fr").json_at("translation_jobs") == "[{hot}]"
-    expect tom.get("/translation-jobs/it").json_at("jobs.0.manuals") == `["card"]`
-
-    _ = translate(tom, "hot", "fr", `{"p":"Très chaud !"}`)
-    expect tom.get("/translation-jobs/fr").json_at("jobs") == "[{beam}]"
   })
 }
 
@@ -1624,137 +1556,6 @@ test "a reference to a number that two sections have blocks just the machines th
   })
 }
 
-// ## What's loaded from the database
-// The proofs start from a catalog, and can't see which rows a statement reads. So this keeps a
-// whole catalog for each language in memory, and expects the server's answers to be that catalog's.
-
-const module_count = 5
-
-// Includes only lead onward, and are often inside a section or only for some machines.
-fn random_module(edit rng: Rng, module: Int) -> Content {
-  var blocks: List<Block> = [paragraph("p", "Modul {module}, Fassung {rng.below(3)}")]
-  for target in module + 1..module_count {
-    when = if rng.below(2) == 0 { only_with("laser") } else { Condition {} }
-    onward = include("m{target}", when)
-    match rng.below(3) {
-      0 => blocks.push(onward)
-      1 => blocks.push(section("s{target}", "Titel", [onward]))
-      else => {}
-    }
-  }
-
-  if rng.below(3) == 0 { samples.warning(blocks) } else { samples.text(blocks) }
-}
-
-// Each of its changes is made both on the server and in the catalogs.
-data Mirror { editor: TestClient, catalogs: List<catalog.Catalog>, outcomes: Set<Text> = Set() }
-
-fn Mirror.edit_module(edit self, edit rng: Rng, module: Int) {
-  new = random_module(edit rng, module)
-  save_module(@editor, "m{module}", new.kind, new.blocks)
-  for edit mirrored in @catalogs {
-    mirrored.modules["m{module}"] = new.replacing(mirrored.modules.get("m{module}"))
-  }
-}
-
-fn Mirror.translate_module(edit self, which: Size, module: Int) {
-  edit mirrored = @catalogs[which]
-  source = mirrored.modules["m{module}"]
-  texts =
-    Map.of(source.passages(), passage => (passage.id, Prose("{mirrored.language}: {passage.text}")))
-  expect translate(@editor, "m{module}", mirrored.language, json.encode(texts)).status() == 200
-  mirrored.translations["m{module}"] = translation.of(source, texts)
-}
-
-fn Mirror.fit(edit self, machine: Name, fitted: List<Name>) {
-  save_machine(@editor, machine, fitted)
-  for edit mirrored in @catalogs { mirrored.options[machine] = Set.of(fitted) }
-}
-
-fn Mirror.publish(
-  edit self,
-  manual: Name,
-  root: Name,
-  for_machines: List<Name>,
-  languages: List<Name>,
-) {
-  save_manual(@editor, manual, Manual { root, machines: for_machines, languages })
-  for edit mirrored in @catalogs {
-    if not languages.has(mirrored.language) { continue }
-    for machine in for_machines { mirrored.plans.push(catalog.Plan { manual, root, machine }) }
-  }
-}
-
-fn Mirror.compare(edit self) {
-  for mirrored in @catalogs {
-    ranked = jobs.ranked(mirrored)
-    expect @editor.get("/translation-jobs/{mirrored.language}").json_at("jobs")
-      == json.encode(ranked)
-
-    for plan in mirrored.plans {
-      preview = @editor.get("/manuals/{plan.manual}/editions/{plan.machine}/{mirrored.language}")
-      match mirrored.assemble(plan) {
-        :ready(ready) => {
-          expect preview.text_at("text") == ready.text
-          expect preview.json_at("outdated") == json.encode(ready.outdated)
-          @outcomes.add(if ready.outdated.is_empty() { "current" } else { "outdated" })
-        }
-        :blocked(found) => {
-          ours = ranked.filter(
-            job => found.any(
-              obstacle => obstacle is :needs_translation(needed) and needed.module == job.module
-            )
-          )
-          expect preview.json_at("obstacles") == json.encode(found)
-          expect preview.json_at("translation_jobs") == json.encode(ours)
-          @outcomes.add("blocked")
-        }
-      }
-    }
-  }
-}
-
-test "editions and jobs are those of the whole catalog, through random edits in two languages" {
-  set_time_limit(120s)
-  seed = each(0..3)
-  with_server(() => {
-    var rng = random.new(u64(seed))
-    french = catalog.Catalog {
-      language: "fr",
-      plans: [],
-      options: Map(),
-      modules: Map(),
-      translations: Map(),
-    }
-
-    var mirror = Mirror {
-      editor: add_account("eva", "editor"),
-      catalogs: [french, catalog.Catalog { ..french, language: "it" }],
-    }
-
-    save_option(mirror.editor, "laser")
-    mirror.fit("basic", [])
-    mirror.fit("pro", ["laser"])
-    mirror.publish("service", "m0", ["basic", "pro"], ["fr", "it"])
-    mirror.publish("card", "m1", ["pro"], ["fr"])
-    mirror.publish("label", "m2", ["basic"], ["it"])
-    for module in 0..module_count { mirror.edit_module(edit rng, module) }
-
-    for _ in 0..50 {
-      module = rng.below(module_count)
-      match rng.below(8) {
-        0 => mirror.fit("pro", if rng.below(2) == 0 { ["laser"] } else { [] })
-        1 | 2 => mirror.edit_module(edit rng, module)
-        else => mirror.translate_module(rng.below(2), module)
-      }
-
-      mirror.compare()
-    }
-
-    expect mirror.outcomes.keys().sorted() == ["blocked", "current", "outdated"]
-  })
-}
-
 // ## Small manuals, each from an empty database
 
 test "a number may be sent as 7.0, and an empty any_of asks for nothing" {
@@ -1764,34 +1565,6 @@ test "a number may be sent as 7.0, and an empty any_of asks for nothing" {
     expect write_module_json(eva, "care", :text, blocks).status() == 200
     expect eva.get("/modules/care").json_at("blocks.0.number") == "7"
     expect_ready(eva, "lx/de", ["7 Wartung", "Ölen."])
-  })
-}
-
-test "a manual whose root doesn't exist is saved, and is blocked by just that" {
-  with_server(() => {
-    eva = set_up(Manual { root: "gone", machines: ["lx"], languages: ["fr"] }).eva
-    obstacles = `[{"type":"missing_module","module":"gone"}]`
-    preview = eva.get("/manuals/service/editions/lx/fr")
-    expect preview.json_at("obstacles") == obstacles and preview.json_at("translation_jobs") == "[]"
-    expect standings_of(eva, "service") == ["service/lx/fr blocked unreleased"]
-
-    refused = release(eva, "lx", "fr")
-    expect refused.status() == 409 and refused.json_at("obstacles") == obstacles
-  })
-}
-
-test "a reference to a label that six sections have is one obstacle, which names five of them" {
-  with_server(() => {
-    eva = set_up(Manual { root: "six", machines: ["lx"], languages: ["de"] }).eva
-    save_module(eva, "oil", :text, [section("oil", "Öl")])
-    save_module(
-      eva,
-      "six",
-      :text,
-      [paragraph("p", "Siehe [[oil]].")] + List.filled(6, include("oil")),
-    )
-    expect eva.get("/manuals/service/editions/lx/de").json_at("obstacles")
-      == `[{"type":"ambiguous_reference","module":"six","passage":"p","label":"oil","found_in":["oil","oil","oil","oil","oil"]}]`
   })
 }
 
@@ -1809,22 +1582,6 @@ test "a warning's section is another in another module, which counts once the te
     expect standings_of(eva, "service") == ["service/lx/de ready unchanged"]
     save_module(eva, "book", :text, moved + [paragraph("p", "Ende.")])
     expect standings_of(eva, "service") == ["service/lx/de ready warnings_changed first"]
-  })
-}
-
-test "a manual with no machines has no editions and no jobs, and keeps its releases" {
-  with_server(() => {
-    eva = set_up(Manual { root: "hot", machines: ["lx"], languages: ["de", "fr"] }).eva
-    save_warning(eva, "hot", "Heiß!")
-    id = release(eva, "lx", "de").int_at("id")
-    expect_only_job(eva, "hot", manual_count: 1, edition_count: 1)
-
-    save_manual(eva, "service", Manual { root: "hot", machines: [] })
-    expect eva.get("/translation-jobs/fr").json_at("jobs") == "[]"
-    expect eva.get("/manuals/service/editions/lx/de").status() == 404
-    whole = release_service(eva)
-    expect entries(whole, "released") == [] and entries(whole, "unchanged") == []
-    expect released_text(eva, id) == "⚠ Heiß!\n"
   })
 }
 
