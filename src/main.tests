@@ -1,22 +1,20 @@
 // These tests run the real server beside an empty database, on a simulated network and clock.
 import json
-import sql
 import tasks
 import server/scenarios { Reply, TestClient, kill, set_peer, start, wait }
 import server/test_db
-import ./core/content { Block, Kind, Section }
-import ./core/names { Name }
-import ./core/prose { Prose }
-import ./core/samples { include, only_with, paragraph, section }
+import ./core/content { Kind }
+import ./core/samples { include, paragraph }
 import ./scenes/helpers/direct_sql {
   Delay, database_refuses, delay_releases, execute, release_as_earlier_build,
 }
 import ./scenes/helpers/examples {
-  Module, Team, basic_in_french, set_up, set_up_service_manual, warning,
+  Team, basic_in_french, care_section, set_up, set_up_care, set_up_released_care,
+  set_up_service_manual,
 }
 import ./scenes/helpers/replies {
-  Listed, editions_in, entries, has_no_reissues, is_refused, is_saved_as, reissues_in,
-  release_count, released_text, reports_in, standings_of, summaries,
+  Listed, editions_in, entries, is_refused, is_saved_as, reissues_in, release_count, released_text,
+  reports_in, standings_of,
 }
 import ./scenes/helpers/requests {
   Manual, add_account, admin, module_body, one_paragraph, release, release_service, revise,
@@ -226,326 +224,6 @@ test "a retry doesn't release twice, even if a reply is lost" {
     id = release(eva, "basic", "fr").int_at("id")
     expect release_count(eva) == 1
     expect released_text(eva, id) == basic_in_french
-  })
-}
-
-// ## Standings and reissues
-
-fn care_section(last: Prose = "Filter wechseln.") -> Block {
-  section("care", "Pflege", [
-    include("hot"),
-    include("beam", only_with("laser")),
-    paragraph("p", last),
-  ])
-}
-
-// The manual "service" is the text "care", for "lx" and "plain". It includes the warning "hot", and
-// for "lx", which has a laser, the warning "beam". The manual "card" is "beam", for "plain". Both
-// are in German and French, and everything is translated. Returns the editor.
-fn set_up_care() -> TestClient {
-  Team { eva, .. } = set_up(
-    Manual { root: "care", machines: ["plain", "lx"] },
-    [
-      Module {
-        name: "care",
-        blocks: [care_section()],
-        french: `{"care":"Entretien","p":"Changer le filtre."}`,
-      },
-      warning("beam", "Nicht in den Strahl blicken!", "Ne pas fixer le faisceau !"),
-      warning("hot", "Heiß! Siehe [[care]].", "Chaud ! Voir [[care]]."),
-    ],
-    laser_on: "lx",
-  )
-
-  save_manual(eva, "card", Manual { root: "beam", machines: ["plain"] })
-  eva
-}
-
-// The same, with all six editions released, as 1 to 6.
-fn set_up_released_care() -> TestClient {
-  eva = set_up_care()
-  for edition in ["service/editions/lx", "service/editions/plain", "card/editions/plain"] {
-    for language in ["de", "fr"] {
-      expect eva.post("/manuals/{edition}/{language}/releases", "").status() == 201
-    }
-  }
-
-  eva
-}
-
-test "a manual lists its editions, each with its own latest release if it has one" {
-  with_server(() => {
-    eva = set_up_care()
-    expect standings_of(eva, "service") == [
-      "service/lx/de ready unreleased",
-      "service/lx/fr ready unreleased",
-      "service/plain/de ready unreleased",
-      "service/plain/fr ready unreleased",
-    ]
-
-    expect has_no_reissues(eva)
-    for _ in 0..2 { expect release(eva, "plain", "fr").status() == 201 }
-    listed = eva.get("/manuals/service/editions")
-    expect listed.json_at("items.2")
-      == `{"manual":"service","machine":"plain","language":"de","state":"ready","standing":"unreleased","changed_warnings":[]}`
-    expect listed.json_at("items.3")
-      == `{"manual":"service","machine":"plain","language":"fr","state":"ready","standing":"unchanged","changed_warnings":[],"release":2}`
-    expect standings_of(eva, "card")[1] == "card/plain/fr ready unreleased"
-    expect eva.get("/manuals/other/editions").status() == 404
-  })
-}
-
-test "a manual's editions come in pages, in the order of their bytes" {
-  with_server(() => {
-    eva = set_up_care()
-    for machine in ["a_1", "a-2", "a3"] { save_machine(eva, machine) }
-    save_manual(eva, "card", Manual {
-      root: "beam",
-      machines: ["a_1", "a-2", "a3"],
-      languages: ["pta", "pt-br", "de"],
-    })
-
-    var page = eva.get("/manuals/card/editions?limit=2"), listed = summaries(page, "items")
-    for _ in 0..4 {
-      page = eva.get("/manuals/card/editions?limit=2&after={page.text_at("next")}")
-      listed.append(summaries(page, "items"))
-    }
-
-    expect not page.contains("next")
-    expect listed == ["a-2", "a3", "a_1"].flat_map(machine => [
-      "card/{machine}/de ready unreleased",
-      "card/{machine}/pt-br blocked unreleased",
-      "card/{machine}/pta blocked unreleased",
-    ])
-
-    expect eva.get("/manuals/card/editions?after=x").status() == 400
-    save_manual(eva, "card", Manual { root: "beam", machines: [], languages: ["de"] })
-    expect standings_of(eva, "card") == []
-  })
-}
-
-test "a warning whose reference gets another number only leaves its editions behind" {
-  with_server(() => {
-    eva = set_up_released_care()
-    save_module(eva, "care", :text, [section("preface", "Vorwort"), care_section()])
-    expect standings_of(eva, "service") == [
-      "service/lx/de ready behind",
-      "service/lx/fr blocked behind",
-      "service/plain/de ready behind",
-      "service/plain/fr blocked behind",
-    ]
-
-    expect has_no_reissues(eva)
-  })
-}
-
-test "a reworded warning puts the editions that show it among the reissues, while they're listed" {
-  with_server(() => {
-    eva = set_up_released_care()
-    save_warning(eva, "beam", "Schutzbrille tragen!")
-    for (language, state) in [("de", "ready"), ("fr", "blocked")] {
-      expect reissues_in(eva, language) == [
-        "card/plain/{language} {state} warnings_changed beam",
-        "service/lx/{language} {state} warnings_changed beam",
-      ]
-    }
-
-    expect standings_of(eva, "service")[2..]
-      == ["service/plain/de ready unchanged", "service/plain/fr ready unchanged"]
-    expect eva.get("/reissues/de").json_at("editions.0")
-      == eva.get("/manuals/card/editions").json_at("items.0")
-
-    save_manual(eva, "card", Manual { root: "beam", machines: ["plain"], languages: ["fr"] })
-    expect reissues_in(eva, "de") == ["service/lx/de ready warnings_changed beam"]
-    expect reissues_in(eva, "it") == [] and eva.get("/reissues/FR").status() == 404
-  })
-}
-
-test "a corrected translation of a warning counts, against each edition's latest release" {
-  with_server(() => {
-    eva = set_up_released_care()
-    save_french(eva, "hot", "Très chaud ! Voir [[care]].")
-    expect reissues_in(eva, "de") == []
-    expect reissues_in(eva, "fr")
-      == ["service/lx/fr ready warnings_changed hot", "service/plain/fr ready warnings_changed hot"]
-
-    expect release(eva, "lx", "fr").status() == 201
-    save_french(eva, "hot", "Chaud ! Voir [[care]].")
-    expect reissues_in(eva, "fr") == ["service/lx/fr ready warnings_changed hot"]
-  })
-}
-
-test "a warning that an option adds counts, and so does one that's made ordinary text" {
-  with_server(() => {
-    eva = set_up_released_care()
-    save_machine(eva, "plain", ["laser"])
-    for language in ["de", "fr"] {
-      expect reissues_in(eva, language) == ["service/plain/{language} ready warnings_changed beam"]
-    }
-
-    save_module(eva, "hot", :text, one_paragraph("Heiß! Siehe [[care]]."))
-    for language in ["de", "fr"] {
-      expect reissues_in(eva, language) == [
-        "service/lx/{language} ready warnings_changed hot",
-        "service/plain/{language} ready warnings_changed beam hot",
-      ]
-    }
-  })
-}
-
-test "a reworded warning that gets the same French again is only reissued in German" {
-  with_server(() => {
-    eva = set_up_released_care()
-    save_warning(eva, "beam", "Nie in den Strahl blicken!")
-    save_french(eva, "beam", "Ne pas fixer le faisceau !")
-    expect reissues_in(eva, "de")
-      == ["card/plain/de ready warnings_changed beam", "service/lx/de ready warnings_changed beam"]
-    expect reissues_in(eva, "fr") == []
-
-    listed = standings_of(eva, "service") + standings_of(eva, "card")
-    expect listed.count(summary => summary.ends_with("/fr ready unchanged")) == 3
-  })
-}
-
-test "an edition with a missing module or a cycle is unknown, and comes after the changed ones" {
-  included: Name = each("gone", "care")
-  with_server(() => {
-    eva = set_up_released_care()
-    save_module(eva, "care", :text, [care_section(), include(included, only_with("laser"))])
-    save_warning(eva, "hot", "Sehr heiß! Siehe [[care]].")
-    expect reissues_in(eva, "de")
-      == ["service/plain/de ready warnings_changed hot", "service/lx/de blocked unknown"]
-  })
-}
-
-test "reworded text leaves the German behind, or unknown if its release is an old one" {
-  is_old = each(false, true)
-  with_server(() => {
-    eva = set_up_released_care()
-    if is_old { release_as_earlier_build() }
-    save_module(eva, "care", :text, [care_section("Filter reinigen.")])
-    german = if is_old { "unknown" } else { "behind" }
-    expect standings_of(eva, "service") == [
-      "service/lx/de ready {german}",
-      "service/lx/fr ready unchanged",
-      "service/plain/de ready {german}",
-      "service/plain/fr ready unchanged",
-    ]
-  })
-}
-
-// ## Warnings that refer to another section
-
-fn switch_on(label: Name? = "off") -> Section { Section { id: "a", title: "Einschalten", label } }
-fn switch_off(label: Name? = none) -> Section { Section { id: "b", title: "Abschalten", label } }
-
-fn book(first: Section, second: Section) -> List<Block> {
-  [include("first"), :section(first), :section(second)]
-}
-
-fn move_label_to_b(editor: TestClient) {
-  save_module(editor, "book", :text, book(switch_on(none), switch_off("off")))
-}
-
-fn move_label_to_a(editor: TestClient) {
-  save_module(editor, "book", :text, book(switch_on(), switch_off()))
-}
-
-// The manual "service" is the text "book", for "lx". That includes the warning "first", which
-// refers to the label "off" on the first of two sections. The German and the French are released.
-// Returns the editor.
-fn set_up_switches() -> TestClient {
-  Team { eva, .. } = set_up(Manual { root: "book", machines: ["lx"] }, [
-    Module {
-      name: "book",
-      blocks: book(switch_on(), switch_off()),
-      french: `{"a":"Allumer","b":"Éteindre"}`,
-    },
-    warning("first", "Erst Abschnitt [[off]] ausführen!", "D'abord la section [[off]] !"),
-  ])
-
-  expect entries(release_service(eva), "released").size == 2
-  eva
-}
-
-// `summary` is how both editions stand, as in "ready behind".
-fn expect_both(reader: TestClient, summary: Str) {
-  both = ["de", "fr"].map(language => "service/lx/{language} {summary}")
-  expect standings_of(reader, "service") == both
-  expect reissues_in(reader, "de") + reissues_in(reader, "fr")
-    == if summary.contains("warnings_changed") { both } else { [] }
-}
-
-test "a warning whose label moves to another section is reissued, until it moves back" {
-  with_server(() => {
-    eva = set_up_switches()
-    move_label_to_b(eva)
-    expect_both(eva, "ready warnings_changed first")
-    expect eva.get("/translation-jobs/fr").json_at("jobs") == "[]"
-
-    move_label_to_a(eva)
-    expect_both(eva, "ready unchanged")
-  })
-}
-
-test "a warning's section may get another number and title, but not lose its label" {
-  with_server(() => {
-    eva = set_up_switches()
-    renamed = Section { ..switch_on(), title: "Starten", number: some(some(5)) }
-    save_module(eva, "book", :text, book(renamed, switch_off()))
-    expect_both(eva, "ready behind")
-
-    // The number is ambiguous, but the label is where it was.
-    save_module(eva, "book", :text, book(renamed, Section {
-      ..switch_off(),
-      number: some(some(5)),
-    }))
-
-    expect_both(eva, "blocked behind")
-
-    save_module(eva, "book", :text, book(Section { ..renamed, label: none }, switch_off()))
-    expect_both(eva, "blocked warnings_changed first")
-    for language in ["de", "fr"] {
-      expect release(eva, "lx", language).text_at("obstacles.0.type") == "broken_reference"
-    }
-  })
-}
-
-test "a warning's section is another if it has a new id, which counts once the text differs" {
-  with_server(() => {
-    eva = set_up_switches()
-    save_module(eva, "book", :text, book(Section { ..switch_on(), id: "c" }, switch_off()))
-    expect translate(eva, "book", "fr", `{"c":"Démarrer","b":"Éteindre"}`).status() == 200
-    expect standings_of(eva, "service")
-      == ["service/lx/de ready unchanged", "service/lx/fr ready warnings_changed first"]
-  })
-}
-
-test "a label that only ordinary text refers to may move without a reissue" {
-  with_server(() => {
-    eva = set_up_switches()
-    save_module(eva, "first", :text, one_paragraph("Erst Abschnitt [[off]] ausführen!"))
-    expect entries(release_service(eva), "released").size == 2
-    move_label_to_b(eva)
-    expect_both(eva, "ready behind")
-  })
-}
-
-test "a release from before sections were recorded is judged by its words, until it's replaced" {
-  with_server(() => {
-    eva = set_up_switches()
-    execute("""
-      insert into release (manual, machine, language, text, outdated, released_by, text_digest, warning_digests)
-      select manual, machine, language, text, outdated, released_by, text_digest,
-        jsonb_build_object('by_module', warning_digests::jsonb -> 'by_module')::text
-      from release
-      """)
-
-    move_label_to_b(eva)
-    expect_both(eva, "ready behind")
-    expect entries(release_service(eva), "released").size == 2
-    move_label_to_a(eva)
-    expect_both(eva, "ready warnings_changed first")
   })
 }
 
@@ -797,35 +475,6 @@ test "a whole release that's refused leaves its key free, and twins release once
   })
 }
 
-test "standings and reissues are those of one moment, though a release is made as they're read" {
-  with_server(() => {
-    eva = set_up_released_care()
-
-    // The readers have the modules, and wait for the translations. Meanwhile "beam" is reworded,
-    // and every edition gets a release with other text.
-    reword: sql.Statement = "update module set content = replace(content, 'Nicht', 'Nie')"
-    release_again: sql.Statement = """
-      insert into release (manual, machine, language, text, outdated, released_by)
-      select manual, machine, language, 'x', outdated, released_by from release
-      """
-
-    (_, listed, reissues) = tasks.all(
-      () => delay_releases(:while_reading, changes: [reword, release_again]),
-      () => {
-        wait(500ms)
-        standings_of(eva, "card")
-      },
-      () => {
-        wait(500ms)
-        reissues_in(eva, "fr")
-      },
-    )
-
-    expect listed == ["card/plain/de ready unchanged", "card/plain/fr ready unchanged"]
-    expect reissues == [] and reissues_in(eva, "fr").size == 3
-  })
-}
-
 // ## Releasing a whole manual while others work
 
 // Releases "service" on a slow database, so that it takes seconds, as a large manual does.
@@ -1039,23 +688,6 @@ test "a first translation waits for a whole release, which could otherwise read 
 }
 
 // ## Small manuals, each from an empty database
-
-test "a warning's section is another in another module, which counts once the text differs" {
-  with_server(() => {
-    eva = set_up(Manual { root: "book", machines: ["lx"], languages: ["de"] }).eva
-    off = Block.section(Section { id: "a", title: "Abschalten", label: "off" })
-    save_warning(eva, "first", "Erst Abschnitt [[off]] ausführen!")
-    save_module(eva, "book", :text, [include("first"), off])
-    expect release(eva, "lx", "de").status() == 201
-
-    save_module(eva, "switching", :text, [off])
-    moved: List<Block> = [include("first"), include("switching")]
-    save_module(eva, "book", :text, moved)
-    expect standings_of(eva, "service") == ["service/lx/de ready unchanged"]
-    save_module(eva, "book", :text, moved + [paragraph("p", "Ende.")])
-    expect standings_of(eva, "service") == ["service/lx/de ready warnings_changed first"]
-  })
-}
 
 test "a newer release doesn't shift the next page of releases" {
   with_server(() => {

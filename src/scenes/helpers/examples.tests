@@ -4,7 +4,7 @@ import server/scenarios { TestClient }
 import ../../core/content { Block, Kind, Section }
 import ../../core/names { Name }
 import ../../core/prose { Prose }
-import ../../core/samples { include, only_with, paragraph }
+import ../../core/samples { include, only_with, paragraph, section }
 import ./requests {
   Manual, add_account, one_paragraph, save_machine, save_manual, save_module, save_option,
   texts_of_one, translate,
@@ -81,3 +81,45 @@ pub const old_manual: Sql = """
   insert into machine (name, options) values ('plain', '\{}');
   insert into manual (name, root, machines, languages) values ('service', 'pressure', '\{plain}', '\{de,fr}')
   """
+
+pub fn care_section(last: Prose = "Filter wechseln.") -> Block {
+  section("care", "Pflege", [
+    include("hot"),
+    include("beam", only_with("laser")),
+    paragraph("p", last),
+  ])
+}
+
+// The manual "service" is the text "care", for "lx" and "plain". It includes the warning "hot", and
+// for "lx", which has a laser, the warning "beam". The manual "card" is "beam", for "plain". Both
+// are in German and French, and everything is translated. Returns the editor.
+pub fn set_up_care() -> TestClient {
+  Team { eva, .. } = set_up(
+    Manual { root: "care", machines: ["plain", "lx"] },
+    [
+      Module {
+        name: "care",
+        blocks: [care_section()],
+        french: `{"care":"Entretien","p":"Changer le filtre."}`,
+      },
+      warning("beam", "Nicht in den Strahl blicken!", "Ne pas fixer le faisceau !"),
+      warning("hot", "Heiß! Siehe [[care]].", "Chaud ! Voir [[care]]."),
+    ],
+    laser_on: "lx",
+  )
+
+  save_manual(eva, "card", Manual { root: "beam", machines: ["plain"] })
+  eva
+}
+
+// The same, with all six editions released, as 1 to 6.
+pub fn set_up_released_care() -> TestClient {
+  eva = set_up_care()
+  for edition in ["service/editions/lx", "service/editions/plain", "card/editions/plain"] {
+    for language in ["de", "fr"] {
+      expect eva.post("/manuals/{edition}/{language}/releases", "").status() == 201
+    }
+  }
+
+  eva
+}
