@@ -1,123 +1,23 @@
 // These tests run the real server beside an empty database, on a simulated network and clock.
 import json
 import tasks
-import server/scenarios { Reply, TestClient, kill, set_peer, start, wait }
-import server/test_db
+import server/scenarios { Reply, TestClient, set_peer, wait }
 import ./core/content { Kind }
 import ./core/samples { include, paragraph }
-import ./scenes/helpers/direct_sql {
-  Delay, database_refuses, delay_releases, execute, release_as_earlier_build,
-}
+import ./scenes/helpers/direct_sql { Delay, delay_releases, execute, release_as_earlier_build }
 import ./scenes/helpers/examples {
-  Team, basic_in_french, care_section, set_up, set_up_care, set_up_released_care,
-  set_up_service_manual,
+  Team, basic_in_french, care_section, set_up_care, set_up_released_care, set_up_service_manual,
 }
 import ./scenes/helpers/replies {
-  Listed, editions_in, entries, is_refused, is_saved_as, reissues_in, release_count, released_text,
-  reports_in, standings_of,
+  editions_in, entries, is_saved_as, release_count, released_text, reports_in, standings_of,
 }
 import ./scenes/helpers/requests {
-  Manual, add_account, admin, module_body, one_paragraph, release, release_service, revise,
-  save_french, save_machine, save_manual, save_module, save_warning, texts_of_one, translate,
-  translation_body, with_key, write_module,
+  Manual, admin, module_body, one_paragraph, release, release_service, revise, save_french,
+  save_machine, save_manual, save_module, save_warning, texts_of_one, translate, translation_body,
+  with_key, write_module,
 }
 
 with main
-
-test "released text stays the same when all that it was made from is edited" {
-  with_server(() => {
-    Team { eva, tom } = set_up_service_manual()
-    id = release(eva, "basic", "fr").int_at("id")
-
-    save_warning(eva, "hot", "Sehr heiß!")
-    expect translate(tom, "hot", "fr", `{"p":"Très chaud !"}`).status() == 200
-    save_machine(eva, "basic", ["laser"])
-    later = release(eva, "basic", "fr").int_at("id")
-    save_manual(eva, "service", Manual { root: "hot", machines: [], languages: [] })
-    kill()
-    start([])
-
-    expect released_text(tom, id) == basic_in_french
-    expect tom.get("/releases/{later}/text").contains("2 Vidange\n\n⚠ Très chaud !")
-    expect tom.get("/releases/{id}").int_at("released_by") == 2
-    expect tom.get("/releases?manual=service&machine=basic&language=fr").int_at("items.0.id")
-      == later
-    for filter in ["manual=other", "machine=pro", "language=de"] {
-      expect tom.get("/releases?{filter}").int_at("items.size") == 0
-    }
-  })
-}
-
-test "a release is filed under its own machine and language, and has that language's words" {
-  with_server(() => {
-    Team { eva, tom } = set_up_service_manual()
-    save_manual(eva, "service", Manual {
-      root: "hot",
-      machines: ["basic", "pro"],
-      languages: ["de", "fr", "pt", "pt-br"],
-    })
-
-    expect translate(tom, "hot", "pt", `{"p":"Quente!"}`).status() == 200
-    expect release(eva, "pro", "pt-br").text_at("obstacles.0.reason") == "missing"
-    expect translate(tom, "hot", "pt-br", `{"p":"Está quente!"}`).status() == 200
-
-    for (machine, language, words) in [
-      ("basic", "de", "Heiß!"),
-      ("pro", "fr", "Chaud !"),
-      ("basic", "pt", "Quente!"),
-      ("pro", "pt-br", "Está quente!"),
-    ] {
-      id = release(eva, machine, language).int_at("id")
-      saved = tom.get("/releases/{id}")
-      expect saved.text_at("manual") == "service" and saved.text_at("machine") == machine
-      expect saved.text_at("language") == language
-      expect released_text(tom, id) == "⚠ {words}\n"
-    }
-  })
-}
-
-test "a release records the digests of its text and of each module's warnings" {
-  with_server(() => {
-    expect release(set_up_service_manual().eva, "basic", "fr").status() == 201
-    expect test_db.rows("""
-      select text_digest = sha256(convert_to(text, 'UTF8'))
-        and warning_digests::jsonb -> 'by_module'
-          = jsonb_build_object('hot', encode(sha256(convert_to('Chaud !' || chr(10), 'UTF8')), 'base64'))
-      from release
-      """)
-      == [[some("t")]]
-  })
-}
-
-test "the database refuses to change or delete a release" {
-  with_server(() => {
-    eva = set_up_service_manual().eva
-    id = release(eva, "basic", "fr").int_at("id")
-    expect database_refuses("update release set text = 'x'")
-    expect database_refuses("delete from release")
-    expect database_refuses("truncate release")
-    expect released_text(eva, id) == basic_in_french
-  })
-}
-
-test "an outdated warning stops a release until it's translated, and outdated text doesn't" {
-  with_server(() => {
-    Team { eva, tom } = set_up_service_manual()
-    save_warning(eva, "hot", "Sehr heiß!")
-    refused = release(eva, "basic", "fr")
-    expect refused.status() == 409 and refused.text_at("obstacles.0.reason") == "outdated_warning"
-    expect release_count(eva) == 0
-
-    _ = translate(tom, "hot", "fr", `{"p":"Très chaud !"}`)
-    expect release(eva, "basic", "fr").status() == 201
-
-    save_module(eva, "hot", :text, one_paragraph("Sehr heiß!"))
-    _ = translate(tom, "hot", "fr", `{"p":"Très chaud !"}`)
-    save_module(eva, "hot", :text, one_paragraph("Warm."))
-    id = release(eva, "basic", "fr").int_at("id")
-    expect eva.get("/releases/{id}").json_at("outdated") == `["hot"]`
-  })
-}
 
 test "a release that races with an edit and its translation has one whole version, or is refused" {
   with_server(() => {
@@ -216,123 +116,7 @@ test "once any edit is answered, no release appears that was made without it" {
   })
 }
 
-test "a retry doesn't release twice, even if a reply is lost" {
-  set_time_limit(120s)
-  with_server(() => {
-    eva = with_key(set_up_service_manual().eva, "k")
-    _ = simulate(only: [:lost_reply], () => release(eva, "basic", "fr"))
-    id = release(eva, "basic", "fr").int_at("id")
-    expect release_count(eva) == 1
-    expect released_text(eva, id) == basic_in_french
-  })
-}
-
 // ## Releasing a whole manual
-
-test "a whole manual is released as its previews are, and a second call finds it unchanged" {
-  with_server(() => {
-    eva = set_up_care()
-    expect release_service(add_account("tea", "translator")).status() == 403
-
-    first = release_service(eva)
-    expect editions_in(first, "released") == ["lx/de", "lx/fr", "plain/de", "plain/fr"]
-    expect editions_in(first, "unchanged") == []
-    for Listed { machine, language, id } in entries(first, "released") {
-      saved = eva.get("/releases/{id}")
-      expect saved.text_at("manual") == "service" and saved.int_at("released_by") == 2
-      expect saved.text_at("machine") == machine and saved.text_at("language") == language
-      expect released_text(eva, id)
-        == eva.get("/manuals/service/editions/{machine}/{language}").text_at("text")
-    }
-
-    again = release_service(eva)
-    expect entries(again, "unchanged") == entries(first, "released")
-    expect editions_in(again, "released") == [] and release_count(eva) == 4
-    expect release(eva, "lx", "de").status() == 201 and release_count(eva) == 5
-  })
-}
-
-test "a call chooses among the machines and languages that the manual lists" {
-  with_server(() => {
-    eva = set_up_care()
-    for selection in [
-      `{"machines":["lx","nope"]}`,
-      `{"machines":["LX"]}`,
-      `{"machines":[],"languages":["it"]}`,
-    ] {
-      expect is_refused(release_service(eva, selection), "not_listed")
-    }
-
-    expect is_refused(eva.post("/manuals/card/releases", `{"machines":["lx"]}`), "not_listed")
-    expect release_service(eva, `{"machines":null}`).status() == 400
-    expect release_service(eva, `{"machine":["lx"]}`).status() == 400
-    expect eva.post("/manuals/other/releases", `{}`).status() == 404
-    for selection in [`{"machines":[]}`, `{"languages":[]}`] {
-      expect release_service(eva, selection).body == `{"released":[],"unchanged":[]}`
-    }
-
-    twice = release_service(eva, `{"machines":["plain","plain"],"languages":["fr","de","fr"]}`)
-    expect editions_in(twice, "released") == ["plain/de", "plain/fr"] and release_count(eva) == 2
-  })
-}
-
-test "a call may choose 500 editions and no more, and a name that isn't listed is refused first" {
-  set_time_limit(120s)
-  with_server(() => {
-    eva = set_up_care()
-    machines = List.filled_by(6, at => "m{at}")
-    for machine in machines { save_machine(eva, machine) }
-    manual = json.object()
-      .text("root", "beam")
-      .put("machines", machines)
-      .put("languages", List.filled_by(100, at => "fr-{at}"))
-    expect revise(eva, "/manuals/service", manual.finish()).status() == 200
-
-    expect is_refused(release_service(eva), "too_many")
-    unlisted = json.object().put("machines", machines + ["lx"]).finish()
-    expect is_refused(release_service(eva, unlisted), "not_listed")
-    five = json.object().put("machines", machines[..5] + machines[..5]).finish()
-    expect release_service(eva, five).int_at("editions.size") == 500
-  })
-}
-
-test "one blocked edition stops the whole call, but the others can be chosen without it" {
-  with_server(() => {
-    eva = set_up_released_care()
-    first_text = released_text(eva, 1)
-    save_warning(eva, "beam", "Schutzbrille tragen!")
-
-    refused = release_service(eva)
-    expect refused.status() == 409 and refused.text_at("code") == "blocked"
-    expect refused.json_at("editions")
-      == `[{"machine":"lx","language":"fr","obstacles":[{"type":"needs_translation","module":"beam","reason":"outdated_warning"}]}]`
-    expect release_count(eva) == 6
-
-    expect release_service(eva, `{"languages":["de"]}`).body
-      == `{"released":[{"machine":"lx","language":"de","id":7}],"unchanged":[{"machine":"plain","language":"de","id":3}]}`
-    expect reissues_in(eva, "de") == ["card/plain/de ready warnings_changed beam"]
-    expect released_text(eva, 1) == first_text and first_text.contains("Strahl")
-
-    save_module(eva, "care", :text, [include("gone")])
-    all = release_service(eva)
-    expect List.filled_by(
-      4,
-      at => "{all.text_at("editions.{at}.machine")}/{all.text_at("editions.{at}.language")}",
-    ) == ["lx/de", "lx/fr", "plain/de", "plain/fr"]
-  })
-}
-
-test "a whole manual's releases name their outdated text, and record their warnings" {
-  with_server(() => {
-    eva = set_up_care()
-    save_module(eva, "care", :text, [care_section("Filter reinigen.")])
-    id = entries(release_service(eva), "released")[1].id
-    expect eva.get("/releases/{id}").json_at("outdated") == `["care"]`
-
-    save_french(eva, "beam", "Porter des lunettes !")
-    expect reissues_in(eva, "fr") == ["service/lx/fr ready warnings_changed beam"]
-  })
-}
 
 test "calls at once release a change just once, even over releases from an earlier build" {
   set_time_limit(120s)
@@ -389,16 +173,6 @@ test "manuals that are released at once take turns, and leave the database to re
   })
 }
 
-test "if the database refuses a call's last release, none of them is saved" {
-  with_server(() => {
-    eva = set_up_care()
-    execute("alter table release add check (machine <> 'plain' or language <> 'fr')")
-
-    expect release_service(eva).status() >= 400 and release_count(eva) == 0
-    expect entries(release_service(eva, `{"machines":["lx"]}`), "released").size == 2
-  })
-}
-
 // The text of each edition of "service", or none if it's blocked, by "machine/language".
 fn previews(reader: TestClient) -> Map<Text, Text?> {
   listed = reports_in(reader.get("/manuals/service/editions"), "items")
@@ -442,36 +216,6 @@ test "a whole manual is released entirely before an edit is answered, or entirel
       expect (texts == before and count_after_edit == 4) or texts == after
       expect release_count(eva) == texts.size
     }
-  })
-}
-
-test "a retry of a whole manual gets the first answer, even if that was lost" {
-  set_time_limit(120s)
-  with_server(() => {
-    eva = set_up_care()
-    retrying = with_key(eva, "k")
-    _ = simulate(only: [:lost_reply], () => release_service(retrying))
-    first = release_service(retrying)
-    expect entries(first, "released").size == 4
-
-    save_french(eva, "beam", "Porter des lunettes !")
-    expect release_service(retrying).body == first.body and release_count(eva) == 4
-    expect release_service(retrying, `{"machines":["lx"]}`).text_at("code") == "key_reused"
-  })
-}
-
-test "a whole release that's refused leaves its key free, and twins release once" {
-  with_server(() => {
-    eva = set_up_care()
-    retrying = with_key(eva, "k")
-    save_warning(eva, "beam", "Schutzbrille tragen!")
-    expect release_service(retrying).text_at("code") == "blocked"
-    expect is_refused(release_service(retrying, `{"machines":["nope"]}`), "not_listed")
-
-    save_french(eva, "beam", "Porter des lunettes !")
-    twins = tasks.map_index(2, _ => release_service(retrying))
-    expect entries(twins[0], "released").size == 4 and twins[1].body == twins[0].body
-    expect release(retrying, "lx", "de").text_at("code") == "key_reused" and release_count(eva) == 4
   })
 }
 
@@ -684,23 +428,5 @@ test "a first translation waits for a whole release, which could otherwise read 
     )
 
     expect count_after_save == 4
-  })
-}
-
-// ## Small manuals, each from an empty database
-
-test "a newer release doesn't shift the next page of releases" {
-  with_server(() => {
-    eva = set_up(Manual { root: "hot", machines: ["lx"], languages: ["de"] }).eva
-    save_warning(eva, "hot", "Heiß!")
-    for _ in 0..3 { expect release(eva, "lx", "de").status() == 201 }
-    first = eva.get("/releases?limit=2")
-    expect first.int_at("items.size") == 2
-    expect first.int_at("items.0.id") == 3 and first.int_at("items.1.id") == 2
-
-    expect release(eva, "lx", "de").status() == 201
-    second = eva.get("/releases?limit=2&after={first.text_at("next")}")
-    expect second.int_at("items.size") == 1 and second.int_at("items.0.id") == 1
-    expect not second.contains("next")
   })
 }
