@@ -1,23 +1,41 @@
-// These tests run the real server beside an empty database, on a simulated network and clock.
+// Releases that meet other writes, and who waits for whom.
 import json
 import tasks
 import server/scenarios { Reply, TestClient, set_peer, wait }
-import ./core/content { Kind }
-import ./core/samples { include, paragraph }
-import ./scenes/helpers/direct_sql { Delay, delay_releases, execute, release_as_earlier_build }
-import ./scenes/helpers/examples {
+import ../core/content { Kind }
+import ../core/samples { include, paragraph }
+import ../main { with_server }
+import ./helpers/direct_sql { Delay, delay_releases, execute, release_as_earlier_build }
+import ./helpers/examples {
   Team, basic_in_french, care_section, set_up_care, set_up_released_care, set_up_service_manual,
 }
-import ./scenes/helpers/replies {
+import ./helpers/replies {
   editions_in, entries, is_saved_as, release_count, released_text, reports_in, standings_of,
 }
-import ./scenes/helpers/requests {
+import ./helpers/requests {
   Manual, admin, module_body, one_paragraph, release, release_service, revise, save_french,
   save_machine, save_manual, save_module, save_warning, texts_of_one, translate, translation_body,
   with_key, write_module,
 }
 
 with main
+
+// All that an edition is made from.
+type Source = manual | machine | root_module | included_module | translation
+
+// Changes what the French edition for "basic" says, or blocks it.
+fn edit_source(editor: TestClient, source: Source) -> Reply {
+  match source {
+    :manual =>
+      revise(editor, "/manuals/service", `{"root":"hot","machines":["basic"],"languages":["fr"]}`)
+    :machine => revise(editor, "/machines/basic", `{"options":["laser"]}`)
+    :root_module => write_module(editor, "service", :text, [include("beam")])
+    :included_module => write_module(editor, "hot", :warning, one_paragraph("Sehr heiß!"))
+    :translation => translate(editor, "hot", "fr", `{"p":"Brûlant !"}`)
+  }
+}
+
+// ## A single release and an edit
 
 test "a release that races with an edit and its translation has one whole version, or is refused" {
   with_server(() => {
@@ -69,21 +87,6 @@ test "a slow release doesn't come out with a warning's old translation after the
   })
 }
 
-// All that an edition is made from.
-type Source = manual | machine | root_module | included_module | translation
-
-// Changes what the French edition for "basic" says, or blocks it.
-fn edit_source(editor: TestClient, source: Source) -> Reply {
-  match source {
-    :manual =>
-      revise(editor, "/manuals/service", `{"root":"hot","machines":["basic"],"languages":["fr"]}`)
-    :machine => revise(editor, "/machines/basic", `{"options":["laser"]}`)
-    :root_module => write_module(editor, "service", :text, [include("beam")])
-    :included_module => write_module(editor, "hot", :warning, one_paragraph("Sehr heiß!"))
-    :translation => translate(editor, "hot", "fr", `{"p":"Brûlant !"}`)
-  }
-}
-
 test "once any edit is answered, no release appears that was made without it" {
   set_time_limit(120s)
   (source, delay) = (each(Source.all), each(Delay.all))
@@ -116,7 +119,102 @@ test "once any edit is answered, no release appears that was made without it" {
   })
 }
 
-// ## Releasing a whole manual
+// ## A whole release and an edit
+
+// The text of each edition of "service", or none if it's blocked, by "machine/language".
+fn previews(reader: TestClient) -> Map<Text, Text?> {
+  listed = reports_in(reader.get("/manuals/service/editions"), "items")
+  Map.of(listed, it => {
+    preview = reader.get("/manuals/service/editions/{it.machine}/{it.language}")
+    (
+      "{it.machine}/{it.language}",
+      if it.state == :ready { some(preview.text_at("text")) } else { none },
+    )
+  })
+}
+
+test "a whole manual is released entirely before an edit is answered, or entirely with it" {
+  set_time_limit(120s)
+  (source, delay) = (each(Source.all), each(Delay.all))
+  with_server(() => {
+    eva = set_up_service_manual().eva
+    before = previews(eva)
+    (_, reply, count_after_edit) = tasks.all(
+      () => delay_releases(delay),
+      () => {
+        wait(500ms)
+        release_service(eva)
+      },
+      () => {
+        wait(1s)
+        expect edit_source(eva, source).status() < 300
+        release_count(eva)
+      },
+    )
+
+    after = previews(eva)
+    expect after != before
+    if reply.status() == 409 {
+      expect after.values().has(none) and release_count(eva) == 0
+    } else {
+      texts = Map.of(entries(reply, "released"), it => {
+        ("{it.machine}/{it.language}", some(released_text(eva, it.id)))
+      })
+
+      expect (texts == before and count_after_edit == 4) or texts == after
+      expect release_count(eva) == texts.size
+    }
+  })
+}
+
+test "a module that's included just as a whole release begins is released, and its edits wait" {
+  with_server(() => {
+    eva = set_up_service_manual().eva
+    save_warning(eva, "late", "Spät!")
+    (_, _, reply, count_after_edit) = tasks.all(
+      () => delay_releases(:while_reading),
+      () => delay_releases(:while_saving, 4s),
+      () => {
+        wait(500ms)
+        release_service(eva, `{"languages":["de"]}`)
+      },
+      () => {
+        wait(1s)
+        save_module(eva, "hot", :text, [include("late")])
+        wait(2s)
+        save_warning(eva, "late", "Zu spät!")
+        release_count(eva)
+      },
+    )
+
+    expect count_after_edit == 2
+    for entry in entries(reply, "released") {
+      expect released_text(eva, entry.id).contains("⚠ Spät!")
+    }
+  })
+}
+
+test "a first translation waits for a whole release, which could otherwise read it unlocked" {
+  with_server(() => {
+    Team { eva, tom } = set_up_service_manual()
+    (_, _, count_after_save) = tasks.all(
+      () => delay_releases(:while_saving),
+      () => {
+        wait(500ms)
+        release_service(eva)
+      },
+      () => {
+        wait(1s)
+        expect is_saved_as(translate(tom, "hot", "it", texts_of_one("Caldo!")), 1)
+        release_count(eva)
+      },
+    )
+
+    expect count_after_save == 4
+  })
+}
+
+// ## Whole releases at once
 
 test "calls at once release a change just once, even over releases from an earlier build" {
   set_time_limit(120s)
@@ -173,53 +271,7 @@ test "manuals that are released at once take turns, and leave the database to re
   })
 }
 
-// The text of each edition of "service", or none if it's blocked, by "machine/language".
-fn previews(reader: TestClient) -> Map<Text, Text?> {
-  listed = reports_in(reader.get("/manuals/service/editions"), "items")
-  Map.of(listed, it => {
-    preview = reader.get("/manuals/service/editions/{it.machine}/{it.language}")
-    (
-      "{it.machine}/{it.language}",
-      if it.state == :ready { some(preview.text_at("text")) } else { none },
-    )
-  })
-}
-
-test "a whole manual is released entirely before an edit is answered, or entirely with it" {
-  set_time_limit(120s)
-  (source, delay) = (each(Source.all), each(Delay.all))
-  with_server(() => {
-    eva = set_up_service_manual().eva
-    before = previews(eva)
-    (_, reply, count_after_edit) = tasks.all(
-      () => delay_releases(delay),
-      () => {
-        wait(500ms)
-        release_service(eva)
-      },
-      () => {
-        wait(1s)
-        expect edit_source(eva, source).status() < 300
-        release_count(eva)
-      },
-    )
-
-    after = previews(eva)
-    expect after != before
-    if reply.status() == 409 {
-      expect after.values().has(none) and release_count(eva) == 0
-    } else {
-      texts = Map.of(entries(reply, "released"), it => {
-        ("{it.machine}/{it.language}", some(released_text(eva, it.id)))
-      })
-
-      expect (texts == before and count_after_edit == 4) or texts == after
-      expect release_count(eva) == texts.size
-    }
-  })
-}
-
-// ## Releasing a whole manual while others work
+// ## A whole release while others keep working
 
 // Releases "service" on a slow database, so that it takes seconds, as a large manual does.
 // Meanwhile `work` is done in rounds, counting from 1. Also returns the last round that ended
@@ -381,52 +433,5 @@ test "more saves than there are connections wait for a release that takes nearly
 
     expect entries(reply, "released").size == 4
     expect saves.map(save => save.status()).filter(status => status >= 300) == []
-  })
-}
-
-test "a module that's included just as a whole release begins is released, and its edits wait" {
-  with_server(() => {
-    eva = set_up_service_manual().eva
-    save_warning(eva, "late", "Spät!")
-    (_, _, reply, count_after_edit) = tasks.all(
-      () => delay_releases(:while_reading),
-      () => delay_releases(:while_saving, 4s),
-      () => {
-        wait(500ms)
-        release_service(eva, `{"languages":["de"]}`)
-      },
-      () => {
-        wait(1s)
-        save_module(eva, "hot", :text, [include("late")])
-        wait(2s)
-        save_warning(eva, "late", "Zu spät!")
-        release_count(eva)
-      },
-    )
-
-    expect count_after_edit == 2
-    for entry in entries(reply, "released") {
-      expect released_text(eva, entry.id).contains("⚠ Spät!")
-    }
-  })
-}
-
-test "a first translation waits for a whole release, which could otherwise read it unlocked" {
-  with_server(() => {
-    Team { eva, tom } = set_up_service_manual()
-    (_, _, count_after_save) = tasks.all(
-      () => delay_releases(:while_saving),
-      () => {
-        wait(500ms)
-        release_service(eva)
-      },
-      () => {
-        wait(1s)
-        expect is_saved_as(translate(tom, "hot", "it", texts_of_one("Caldo!")), 1)
-        release_count(eva)
-      },
-    )
-
-    expect count_after_save == 4
   })
 }
