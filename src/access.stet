@@ -45,6 +45,10 @@ pub fn sign_in(request: http.SignInRequest, admin_token: keys.Key) -> auth.SignI
 
 // ## Tables
 // The manuals belong to the company, so everyone who is signed in may read all of them.
+//
+// A statement can only lock rows that it could write, so each `_to_lock` returns what its
+// `_to_edit` does. They're separate so that the claims in main.stet can keep one to the function
+// that saves, and the other to locks.stet.
 
 pub type Accounts {}
 

@@ -14,6 +14,7 @@ import ./accounts
 import ./core/draft
 import ./database
 import ./editions
+import ./locks
 import ./machines
 import ./manuals
 import ./modules
@@ -45,13 +46,13 @@ claim never uses modules.store except [modules.save_module]
 claim never uses access.translations_to_edit except [translations.store]
 claim never uses translations.store except [translations.save_translation]
 
-// A lock needs rows that can be written, so they're kept to the functions that only lock them.
-claim never uses access.machines_to_lock except [releases.keep_unchanged]
-claim never uses access.manuals_to_lock except [releases.lock_manual]
-claim never uses access.modules_to_lock except [releases.keep_unchanged]
-claim never uses access.translations_to_lock except [releases.keep_unchanged]
+// These rows could be written, so they're kept to the functions that only lock them.
+claim never uses access.machines_to_lock except [locks.lock_sources]
+claim never uses access.manuals_to_lock except [locks.lock_manual]
+claim never uses access.modules_to_lock except [locks.lock_sources]
+claim never uses access.translations_to_lock except [locks.lock_sources]
 
-// A save may have to wait for the release of a whole manual, which has a minute.
+// A save may have to wait for a release, which has a minute (locks.stet).
 const save_time_limit = 2m
 
 fn add_routes(edit router: http.Router<Text>) {
@@ -86,8 +87,7 @@ fn main() {
   // Check the settings first, since a migration can't be undone.
   http_config.validate(host)
 
-  // Transactions behave as if they ran one at a time, across all copies of the server. So what a
-  // handler has checked is still true when it commits. A whole manual's release locks instead.
+  // Transactions behave as if they ran one at a time. locks.stet explains the one exception.
   var opened = db.open_from_settings(db.all_serializable())
   opened.migrate<database.Migrations>()
 

@@ -9,14 +9,14 @@ import server/owned
 import server/row
 import server/verbs { Verbs }
 import ./access { Editor }
-import ./core/catalog { Catalog, Plan }
+import ./core/catalog { Plan }
 import ./core/draft
 import ./core/edition { Releasable }
 import ./core/names { Language, Name }
 import ./core/obstacles { Obstacle }
 import ./core/warnings { Warnings }
 import ./loading
-import ./manuals { Manual }
+import ./locks
 import ./refusals
 import ./standings { Choice }
 import ./turns
@@ -53,8 +53,7 @@ fn release(
   plan = catalog.plans[0]
   match draft.of(catalog, catalog.wording(), plan) {
     :ready(ready, found) => {
-      _ = lock_manual(edit tx, editor, manual)
-      keep_unchanged(edit tx, editor, catalog, [language])
+      locks.lock_after_reading(edit tx, editor, manual, catalog)
       id = save(edit tx, editor, plan, language, ready, found)
       http.json(201, json.encode(Added { id })).any_repeat()  // A release is never deleted.
     }
@@ -85,14 +84,12 @@ data Entry { machine: Name, language: Name, id: Int }
 data RefusedManual is Json { error: Text, code: Text, editions: List<Blocked> }
 data Blocked { machine: Name, language: Name, obstacles: List<Obstacle> }
 
-// It runs at read committed, and locks all that it relies on before it reads that. So other writes
-// wait for it, and can't make it start again. That goes for other releases of the manual too, even
-// on another copy of the server, which then find its editions unchanged.
+// It has to lock all that it relies on before it reads that, as locks.stet explains.
 fn release_manual(editor: Editor, edit tx: Tx, manual: Name, body: Selection) -> http.Response {
   // Every edition is assembled from one reading of the modules and the machines.
-  claim locked_catalog.calls.size <= 1
+  claim locks.lock_and_read.calls.size <= 1
   claim before draft.of(source, _, _) {
-    any locked_catalog(_, _, _, _, _) returned loaded {
+    any locks.lock_and_read(_, _, _, _, _) returned loaded {
       identical(source.modules, loaded.modules) and identical(source.options, loaded.options)
     }
   }
@@ -104,7 +101,7 @@ fn release_manual(editor: Editor, edit tx: Tx, manual: Name, body: Selection) ->
     }
   }
 
-  found = lock_manual(edit tx, editor, manual)
+  found = locks.lock_manual(edit tx, editor, manual)
   machines = selected(body.machines, found.machines)
   languages = selected(body.languages, found.languages)
   if machines.size * languages.size > max_editions {
@@ -112,7 +109,7 @@ fn release_manual(editor: Editor, edit tx: Tx, manual: Name, body: Selection) ->
   }
 
   chosen = machines.flat_map(machine => languages.map(language => Choice { machine, language }))
-  var catalog = locked_catalog(edit tx, editor, found, machines, languages)
+  var catalog = locks.lock_and_read(edit tx, editor, found, machines, languages)
   var blocked = List<Blocked>(), unchanged = List<Entry>(), changed = List<Choice>()
   standings.survey(edit tx, edit catalog, chosen, (_, _, report, drafted) => {
     (machine, language) = (report.machine, report.language)
@@ -150,72 +147,6 @@ fn release_manual(editor: Editor, edit tx: Tx, manual: Name, body: Selection) ->
 
 fn in_order(entries: [Entry]) -> List<Entry> {
   entries.sorted_by(entry => (entry.machine[..], entry.language[..]))
-}
-
-// Returns the manual's catalog as it is once it's locked. Only a reading shows which modules to
-// lock, so that's repeated until no edit has included another one in between. Such a module is
-// locked out of order. If that makes a deadlock, the database runs one of the releases again, and
-// this one has done no other work yet.
-fn locked_catalog(
-  edit tx: Tx,
-  editor: Editor,
-  manual: Manual,
-  machines: [Name],
-  languages: [Name],
-) -> Catalog {
-  claim if succeeds {
-    any loading.one_manual(_, _, _) returned loaded { identical(loaded, result) }
-  }
-
-  claim if succeeds {
-    any keep_unchanged(_, _, locked, locked_languages) returned _ {
-      locked_languages == languages and every name, _ in result.modules { locked.modules.has(name) }
-    }
-  }
-
-  var locked = loading.one_manual(edit tx, manual, machines)
-  loop {
-    keep_unchanged(edit tx, editor, locked, languages)
-    current = loading.one_manual(edit tx, manual, machines)
-    if current.modules.all((name, _) => locked.modules.has(name)) { return current }
-    locked = current
-  }
-}
-
-// Makes edits to the manual, and its other releases, wait. It comes before a release's other locks.
-fn lock_manual(edit tx: Tx, editor: Editor, manual: Name) -> Manual {
-  error.found(
-    tx.execute_one<Manual>(
-      "select * from {access.manuals_to_lock(editor)} where name = {manual} for no key update"
-    )
-  )
-}
-
-// Makes edits to the catalog's machines and modules, and to their translations in those languages,
-// wait until the transaction ends. A serializable one starts again if an edit has been saved since
-// it began. Being serializable isn't enough for that, since the database may count a transaction as
-// coming before an edit that was answered first.
-//
-// The locks aren't shared, or a run of overlapping releases could keep an edit waiting for good.
-// They're taken in order, so that two releases can't deadlock.
-fn keep_unchanged(edit tx: Tx, editor: Editor, catalog: Catalog, languages: [Name]) {
-  (machines, modules) = (catalog.options.keys(), catalog.modules.keys())
-  tx.execute("""
-    select from {access.machines_to_lock(editor)}
-    where name = any({machines}) order by name for no key update
-    """)
-
-  // A first translation has no row to lock, but its foreign key waits for this stronger lock.
-  tx.execute("""
-    select from {access.modules_to_lock(editor)}
-    where name = any({modules}) order by name for update
-    """)
-
-  tx.execute("""
-    select from {access.translations_to_lock(editor)}
-    where language = any({languages}) and module = any({modules})
-    order by language, module for no key update
-    """)
 }
 
 fn save(

@@ -1,9 +1,7 @@
 // A kind of route whose transactions are long, and run one at a time, in the order that they
 // arrived. No rule depends on the turns, which copies of the server don't share.
 //
-// They run at read committed, so a handler has to lock what it relies on before it reads that.
-// Almost any write could make a serializable one start again, even one to the table of idempotency
-// keys, and a long one could lose every time.
+// They run at read committed. locks.stet says why, and what that asks of a handler.
 import error
 import json
 import semaphore { Semaphore }
@@ -21,6 +19,9 @@ pub locked port Turns = Semaphore
 
 // Like `router.change` for an editor, but a request waits for its turn before it takes a
 // connection. It takes that verb's steps itself, since the verb can't choose an isolation level.
+//
+// Check this whenever Stet is upgraded. It won't follow a change in how `router.change` admits a
+// caller, claims an idempotency key or keeps a reply, and it may still compile.
 pub fn change<A: record of Input>(
   edit router: http.Router<Text>,
   route: Route<A>,
