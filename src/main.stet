@@ -20,15 +20,17 @@ import ./manuals
 import ./modules
 import ./options
 import ./releases
+import ./single_release
 import ./standings
 import ./translations
 import ./turns { Turns }
+import ./whole_release
 
 // A release is only saved for an edition that was found ready in the same request, and under the
 // manual, the machine and the language that it was assembled for. It records that edition's
 // warnings.
-claim before releases.save(_, _, plan, language, saved, warnings) inside releases.release,
-    releases.release_manual {
+claim before releases.save(_, _, plan, language, saved, warnings) inside single_release.release,
+    whole_release.release_manual {
   any draft.of(source, _, assembled) returned drafted {
     source.language == language and assembled == plan and drafted == :ready(saved, warnings)
   }
@@ -67,6 +69,8 @@ fn add_routes(edit router: http.Router<Text>) {
   })
 
   editions.add_routes(edit router)
+  single_release.add_routes(edit router)
+  whole_release.add_routes(edit router)
   releases.add_routes(edit router)
   standings.add_routes(edit router)
   router.health("/healthz", () => true)
