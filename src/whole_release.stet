@@ -4,11 +4,13 @@ import json { Json }
 import server/db { Tx }
 import server/http
 import ./access { Editor }
+import ./core/catalog { Catalog }
 import ./core/draft
 import ./core/names { Name }
 import ./core/obstacles { Obstacle }
 import ./loading
 import ./locks
+import ./manuals { Manual }
 import ./refusals
 import ./releases
 import ./standings { Choice }
@@ -27,6 +29,18 @@ const max_editions = 500
 data Selection { machines: List<Text>? = none, languages: List<Text>? = none }
 Selection is Json { null_is_none = false }
 
+// Returns the machines and the languages that it chooses. Fails with 400 if the manual doesn't list
+// one, or else if they make too many editions.
+fn Selection.among(self, manual: Manual) -> (List<Name>, List<Name>) {
+  machines = selected(@machines, manual.machines)
+  languages = selected(@languages, manual.languages)
+  if machines.size * languages.size > max_editions {
+    fail error.bad_request("one call may choose {max_editions} editions", code: "too_many")
+  }
+
+  (machines, languages)
+}
+
 // Returns each of the names once.
 fn selected(wanted: List<Text>?, listed: [Name]) -> List<Name> {
   given = wanted else return copy listed
@@ -37,11 +51,16 @@ fn selected(wanted: List<Text>?, listed: [Name]) -> List<Name> {
 data Outcome is Json { released: List<Entry>, unchanged: List<Entry> }
 data Entry { machine: Name, language: Name, id: Int }
 
-data RefusedManual is Json { error: Text, code: Text, editions: List<Blocked> }
+data Refused is Json { error: Text, code: Text, editions: List<Blocked> }
 data Blocked { machine: Name, language: Name, obstacles: List<Obstacle> }
 
 // It has to lock all that it relies on before it reads that, as locks.stet explains.
-fn release_manual(editor: Editor, edit tx: Tx, manual: Name, body: Selection) -> http.Response {
+fn release_manual(
+  editor: Editor,
+  edit tx: Tx,
+  manual: Name,
+  selection: Selection,
+) -> http.Response {
   // Every edition is assembled from one reading of the modules and the machines.
   claim locks.lock_and_read.calls.size <= 1
   claim before draft.of(source, _, _) {
@@ -57,48 +76,63 @@ fn release_manual(editor: Editor, edit tx: Tx, manual: Name, body: Selection) ->
     }
   }
 
-  found = locks.lock_manual(edit tx, editor, manual)
-  machines = selected(body.machines, found.machines)
-  languages = selected(body.languages, found.languages)
-  if machines.size * languages.size > max_editions {
-    fail error.bad_request("one call may choose {max_editions} editions", code: "too_many")
-  }
+  current = locks.lock_manual(edit tx, editor, manual)
+  (machines, languages) = selection.among(current)
+  var catalog = locks.lock_and_read(edit tx, editor, current, machines, languages)
 
+  Findings { blocked, unchanged, changed } = examine(edit tx, edit catalog, machines, languages)
+  if not blocked.is_empty() { return refusal(blocked) }
+
+  released = release_each(edit tx, editor, edit catalog, changed)
+  outcome = Outcome { released: in_order(released), unchanged: in_order(unchanged) }
+  http.json(200, json.encode(outcome)).any_repeat()  // A release is never deleted.
+}
+
+// Each chosen edition is in one of these lists.
+data Findings {
+  blocked: List<Blocked> = [],
+  unchanged: List<Entry> = [],
+  changed: List<Choice> = [],
+}
+
+fn examine(edit tx: Tx, edit catalog: Catalog, machines: [Name], languages: [Name]) -> Findings {
   chosen = machines.flat_map(machine => languages.map(language => Choice { machine, language }))
-  var catalog = locks.lock_and_read(edit tx, editor, found, machines, languages)
-  var blocked = List<Blocked>(), unchanged = List<Entry>(), changed = List<Choice>()
+  var findings = Findings {}
   standings.survey(edit tx, edit catalog, chosen, (_, _, report, drafted) => {
     (machine, language) = (report.machine, report.language)
     if drafted is :blocked(obstacles, _) {
-      blocked.push(Blocked { machine, language, obstacles })
+      findings.blocked.push(Blocked { machine, language, obstacles })
     } else if report.standing == :unchanged and report.release is some(id) {
-      unchanged.push(Entry { machine, language, id })
+      findings.unchanged.push(Entry { machine, language, id })
     } else {
-      changed.push(Choice { machine, language })
+      findings.changed.push(Choice { machine, language })
     }
   })
 
-  if not blocked.is_empty() {
-    blocked.sort_by(edition => (edition.machine[..], edition.language[..]))
-    refused = RefusedManual {
-      error: "some editions can't be released",
-      code: "blocked",
-      editions: blocked,
-    }
+  findings
+}
 
-    return http.json(409, json.encode(refused))
-  }
+fn refusal(take editions: List<Blocked>) -> http.Response {
+  editions.sort_by(edition => (edition.machine[..], edition.language[..]))
+  refused = Refused { error: "some editions can't be released", code: "blocked", editions }
+  http.json(409, json.encode(refused))
+}
 
-  // They're assembled again, since their texts may not fit in memory together.
+// The editions are assembled a second time, since their texts may not fit in memory together.
+fn release_each(
+  edit tx: Tx,
+  editor: Editor,
+  edit catalog: Catalog,
+  editions: [Choice],
+) -> List<Entry> {
   var released = List<Entry>()
-  standings.survey(edit tx, edit catalog, changed, (same, plan, report, drafted) => {
+  standings.survey(edit tx, edit catalog, editions, (same, plan, report, drafted) => {
     :ready(ready, warnings) = drafted else panic("it was ready earlier in this transaction")
     id = releases.save(edit same, editor, plan, report.language, ready, warnings)
     released.push(Entry { machine: plan.machine, language: report.language, id })
   })
 
-  outcome = Outcome { released: in_order(released), unchanged: in_order(unchanged) }
-  http.json(200, json.encode(outcome)).any_repeat()  // A release is never deleted.
+  released
 }
 
 fn in_order(entries: [Entry]) -> List<Entry> {
