@@ -249,8 +249,13 @@ test "manuals that are released at once take turns, and leave the database to re
   set_time_limit(120s)
   with_server(() => {
     eva = set_up_care()
-    manual = `{"root":"care","machines":["lx","plain"],"languages":["de","fr"]}`
-    for at in 0..24 { expect eva.put("/manuals/m{at}", manual).status() == 200 }
+    for at in 0..24 {
+      save_manual(eva, "m{at}", Manual { root: "care", machines: ["lx", "plain"] })
+    }
+
+    // A call joins the queue once its token has been looked up. This opens the connections for
+    // that, or a call that had to open one could be overtaken before it got there.
+    _ = tasks.map_index(16, _ => release_count(eva))
 
     (_, replies, count_meanwhile) = tasks.all(
       () => delay_releases(:while_saving),
