@@ -10,6 +10,7 @@ import ./access { Editor }
 import ./core/names { Name }
 import ./options
 import ./refusals
+import ./revisions { Saved }
 
 pub fn add_routes(edit router: http.Router<Text>) {
   router.change("PUT /machines/:name", save_machine)
@@ -21,33 +22,25 @@ data Machine is Json, Row { name: Name, revision: Int, options: List<Name> }
 
 type Fitted = List<Name> where it.size <= 500
 
-// `base_revision` is the revision that the editor started from, which is 0 for a new machine.
 data MachineBody is Json { base_revision: Size = 0, options: Fitted }
-data Saved is Json { revision: Int }
 
 fn save_machine(editor: Editor, edit tx: Tx, name: Name, body: MachineBody) -> Saved {
   // It replaces just the revision that the editor saw.
   claim before store(_, _, stored) {
     stored.name == name
       and stored.revision == body.base_revision + 1
-      and any current_revision(_, asked) returned found {
-        asked == name and found == body.base_revision
+      and any revisions.current(_, asked) returned found {
+        asked == :machine(name) and (found else 0) == body.base_revision
       }
   }
 
   fitted = names.distinct(body.options)
   options.check_declared(edit tx, fitted)
 
-  current = current_revision(edit tx, name)
-  refusals.check_revision("machine", body.base_revision, current)
-  revision = current + 1
+  current = revisions.current(edit tx, :machine(name))
+  revision = revisions.next("machine", body.base_revision, current)
   store(edit tx, editor, Machine { name, revision, options: fitted })
   Saved { revision }
-}
-
-// Returns 0 if there's no such machine.
-fn current_revision(edit tx: Tx, name: Name) -> Int {
-  tx.one<Int>("select revision from {access.machines()} where name = {name}") else 0
 }
 
 fn store(edit tx: Tx, editor: Editor, new: Machine) {

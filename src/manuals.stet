@@ -10,7 +10,7 @@ import server/verbs { Verbs }
 import ./access { Editor }
 import ./core/names { Language, Name }
 import ./machines
-import ./refusals
+import ./revisions { Saved }
 
 pub fn add_routes(edit router: http.Router<Text>) {
   router.change("PUT /manuals/:name", save_manual)
@@ -32,7 +32,6 @@ pub Manual is Row
 type Machines = List<Name> where it.size <= 500
 type Languages = List<Language> where it.size <= 100
 
-// `base_revision` is the revision that the editor started from, which is 0 for a new manual.
 data ManualBody is Json {
   base_revision: Size = 0,
   root: Name,
@@ -40,15 +39,13 @@ data ManualBody is Json {
   languages: Languages,
 }
 
-data Saved is Json { revision: Int }
-
 fn save_manual(editor: Editor, edit tx: Tx, name: Name, body: ManualBody) -> Saved {
   // It replaces just the revision that the editor saw.
   claim before store(_, _, stored) {
     stored.name == name
       and stored.revision == body.base_revision + 1
-      and any current_revision(_, asked) returned found {
-        asked == name and found == body.base_revision
+      and any revisions.current(_, asked) returned found {
+        asked == :manual(name) and (found else 0) == body.base_revision
       }
   }
 
@@ -56,17 +53,11 @@ fn save_manual(editor: Editor, edit tx: Tx, name: Name, body: ManualBody) -> Sav
   languages = names.distinct(body.languages.map(language => Name(language)))
   machines.check_exist(edit tx, for_machines)
 
-  current = current_revision(edit tx, name)
-  refusals.check_revision("manual", body.base_revision, current)
-  revision = current + 1
+  current = revisions.current(edit tx, :manual(name))
+  revision = revisions.next("manual", body.base_revision, current)
   new = Manual { name, revision, root: body.root, machines: for_machines, languages }
   store(edit tx, editor, new)
   Saved { revision }
-}
-
-// Returns 0 if there's no such manual.
-fn current_revision(edit tx: Tx, name: Name) -> Int {
-  tx.one<Int>("select revision from {access.manuals()} where name = {name}") else 0
 }
 
 fn store(edit tx: Tx, editor: Editor, new: Manual) {

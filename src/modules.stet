@@ -12,6 +12,7 @@ import ./core/names { Name }
 import ./core/prose
 import ./options
 import ./refusals
+import ./revisions { Saved }
 
 pub fn add_routes(edit router: http.Router<Text>) {
   router.with(http.Options { max_body: 256 << 10 }, group => {
@@ -24,9 +25,7 @@ pub fn add_routes(edit router: http.Router<Text>) {
 
 const max_nesting = 16
 
-// `base_revision` is the revision that the editor started from, which is 0 for a new module.
 data ModuleBody is Json { base_revision: Size = 0, kind: Kind, blocks: List<Block> }
-data Saved is Json { revision: Int }
 
 // The modules that it includes and the sections that it refers to needn't exist yet. Whether
 // they're needed depends on the machine, so each edition reports what it lacks.
@@ -75,9 +74,7 @@ fn save_module(editor: Editor, edit tx: Tx, name: Name, body: ModuleBody) -> Sav
   options.check_declared(edit tx, new.options_named())
 
   earlier = look_up(edit tx, name)
-  current = earlier?.revision else 0
-  refusals.check_revision("module", body.base_revision, current)
-  revision = current + 1
+  revision = revisions.next("module", body.base_revision, earlier?.revision)
   store(edit tx, editor, name, revision, new.replacing(earlier.map(row => row.decode())))
   Saved { revision }
 }

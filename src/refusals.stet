@@ -24,14 +24,6 @@ pub fn check_listed(wanted: [Text], listed: [Name]) {
   }
 }
 
-// Fails with 409 if work was based on another revision than the current one. `kind` is what has the
-// revisions, such as "module".
-pub fn check_revision(kind: Literal, seen: Int, current: Int) {
-  if seen != current {
-    fail error.conflict("the {kind} is at revision {current}, not {seen}", code: "stale_revision")
-  }
-}
-
 // Fails with 400 unless the text of the passage with this id may be saved.
 pub fn check_passage(id: Name, text: Str) {
   if not prose.is_one_visible_line(text) {

@@ -11,6 +11,7 @@ import ./core/prose { Prose }
 import ./core/translation { Mistake, Translation }
 import ./modules
 import ./refusals
+import ./revisions { Revised, Saved }
 
 pub fn add_routes(edit router: http.Router<Text>) {
   router.with(http.Options { max_body: 1 << 20 }, group => {
@@ -28,8 +29,6 @@ data TranslationBody is Json {
   texts: Map<Name, Prose>,
 }
 
-data Saved is Json { revision: Int }
-
 fn save_translation(
   translator: Translator,
   edit tx: Tx,
@@ -39,10 +38,9 @@ fn save_translation(
 ) -> Saved {
   // It replaces just the revision that the translator saw.
   claim before store(_, _, _, _, stored_revision, _) {
-    stored_revision == body.base_revision + 1
-      and any current_revision(_, asked, asked_language) returned found {
-        asked == name and asked_language == language and found == body.base_revision
-      }
+    stored_revision == body.base_revision + 1 and any revisions.current(_, asked) returned found {
+      asked == :translation(name, language) and (found else 0) == body.base_revision
+    }
   }
 
   // It's saved with the German of the revision that the translator read, and translates all of
@@ -70,22 +68,14 @@ fn save_translation(
   for id, text in body.texts { refusals.check_passage(id, text) }
 
   module = modules.find(edit tx, name)
-  refusals.check_revision("module", body.source_revision, module.revision)
+  revisions.check("module", body.source_revision, module.revision)
   source = module.decode()
   new = translation.of(source, body.texts) catch mistake { fail refusal(mistake) }
 
-  current = current_revision(edit tx, name, language)
-  refusals.check_revision("translation", body.base_revision, current)
-  revision = current + 1
+  current = revisions.current(edit tx, :translation(name, language))
+  revision = revisions.next("translation", body.base_revision, current)
   store(edit tx, translator, name, language, revision, new)
   Saved { revision }
-}
-
-// Returns 0 if there's no such translation.
-fn current_revision(edit tx: Tx, name: Name, language: ForeignLanguage) -> Int {
-  tx.one<Int>(
-    "select revision from {access.translations()} where language = {language} and module = {name}"
-  ) else 0
 }
 
 fn store(
@@ -139,16 +129,17 @@ fn show_worksheet(
 ) -> Worksheet {
   module = modules.find(edit tx, name)
   source = module.decode()
-  saved = tx.one<json.AsText<Translation>>(
-    "select content from {access.translations()} where language = {language} and module = {name}"
-  )
+  saved = tx.one<Revised<Translation>>("""
+    select revision, content from {access.translations()}
+    where language = {language} and module = {name}
+    """)
 
   state: State = match saved {
     none => :missing
-    some(found) => if found.value.is_current(source) { :current } else { :outdated }
+    some(found) => if found.content.value.is_current(source) { :current } else { :outdated }
   }
 
-  earlier = saved?.value else Translation { german: [], texts: Map() }
+  earlier = saved?.content.value else Translation { german: [], texts: Map() }
   earlier_german = Map.of(earlier.german, passage => (passage.id, passage.text))
   passages = source.passages().map(passage => Entry {
     id: passage.id,
@@ -157,6 +148,6 @@ fn show_worksheet(
     translated_from: earlier_german.get(passage.id),
   })
 
-  revision = current_revision(edit tx, name, language)
+  revision = saved?.revision else 0
   Worksheet { source_revision: module.revision, revision, kind: source.kind, state, passages }
 }
