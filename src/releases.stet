@@ -35,7 +35,7 @@ pub fn save(
     insert into {access.releases_to_add(editor)}
       (manual, machine, language, text, outdated, released_by, text_digest, warning_digests)
     values ({plan.manual}, {plan.machine}, {language}, {ready.text}, {ready.outdated}::text[],
-      {editor.caller.id}::text::bigint, {text_digest}, {json.AsText(warnings.digests)})
+      {editor.caller.id}::text::bigint, {text_digest}, {json.AsText(warnings.record())})
     returning id
     """))
 }

@@ -482,8 +482,8 @@ fn run_releases(
         recorded = Recorded.all.get(rng.below(6)) else :words_and_sections
         warnings = match recorded {
           :nothing => none
-          :words => some(Digests { by_module: found.digests.by_module })
-          :words_and_sections => some(found.digests)
+          :words => some(Digests { by_module: found.by_module })
+          :words_and_sections => some(found.record())
         }
 
         kept[plan] = Kept {

@@ -155,7 +155,7 @@ pub proof fn changed_warnings_are_reissued(
   require first is :ready(ready, found)
     and releases.get(plan) is some(released)
     and released.text_digest == sha256.sha256_of(ready.text)
-    and (released.warnings is none or released.warnings?.by_module == found.digests.by_module)
+    and (released.warnings is none or released.warnings?.by_module == found.record().by_module)
 
   spec lines = catalog.expand(plan).lines
   spec released_lines = published.expand(published_plan).lines
@@ -164,7 +164,7 @@ pub proof fn changed_warnings_are_reissued(
 
   require now != then
     or warnings.is_untranslated(mention.module, lines, catalog.wording())
-    or (releases.get(plan)?.warnings == first.warnings()?.digests
+    or (releases.get(plan)?.warnings == first.warnings()?.record()
       and warnings.refers_to(mention.module, mention.label, lines, catalog.wording())
       and not warnings.leads_where_it_did(mention.label, released_lines, lines))
 
@@ -181,7 +181,7 @@ pub proof fn changed_warnings_are_reissued(
   if second.warnings() is some(current)
       and first.warnings() is some(recorded)
       and releases.get(plan)?.warnings is some(earlier)
-      and earlier == recorded.digests {
+      and earlier == recorded.record() {
     warnings.moved_labels_count(
       current,
       lines,

@@ -25,7 +25,7 @@ fn two_steps() -> Content {
 
 // What has changed since a release that had "hot" as `two_steps`, and then "beam".
 fn changed(blocks: List<Block>, hot: Content = two_steps()) -> List<Text> {
-  found_in(blocks, hot).changed_since(found_in(both(), two_steps()).digests)
+  found_in(blocks, hot).changed_since(found_in(both(), two_steps()).record())
 }
 
 fn both() -> List<Block> { [include("hot"), include("beam")] }
@@ -58,7 +58,7 @@ test "ids, section numbers, ordinary text and the order of modules don't count" 
 }
 
 test "a warning counts as changed while it has no current translation" {
-  released = found_in([include("hot")], two_steps(), "fr").digests
+  released = found_in([include("hot")], two_steps(), "fr").record()
   expect found_in([include("hot")], two_steps(), "fr").changed_since(released) == []
   expect found_in(both() + [include("note")], two_steps(), "fr").changed_since(released) == ["beam"]
 
