@@ -1,9 +1,12 @@
 // Says how an edition stands against its latest release, and which editions need reissuing.
+part reissuing
+
 import json { Json }
 import sha256
 import ./catalog { Catalog, Plan }
 import ./draft { Draft }
 import ./names { Name }
+import ./outline { Line }
 import ./warnings { Digest, Digests, Mention }
 import ./wording { Wording }
 
@@ -127,78 +130,4 @@ pub fn reissues(catalog: Catalog, releases: Map<Plan, Released>) -> List<Report>
   }
 
   found.sorted_by(listed => (listed.standing == :unknown, listed.manual[..], listed.machine[..]))
-}
-
-// An edition whose warnings no longer say what its latest release's did, or no longer send the
-// reader where they did, is among the reissues, unless its text is as released. `published` is the
-// catalog that the release was made from. Where they send the reader only counts if the release
-// recorded that.
-pub proof fn changed_warnings_are_reissued(
-  published: Catalog,
-  published_plan: Plan,
-  catalog: Catalog,
-  plan: Plan,
-  releases: Map<Plan, Released>,
-  mention: Mention,
-) {
-  require catalog.plans.has(plan)
-
-  // Like any claim, this one is about calls that don't panic.
-  require published.wording() returns _, published.expand(published_plan) returns _
-  require catalog.wording() returns _, catalog.expand(plan) returns _
-  require reissue(catalog, catalog.wording(), plan, releases.get(plan)) returns _
-  require reissues(catalog, releases) returns _
-
-  spec first = draft.of(published, published.wording(), published_plan)
-  spec second = draft.of(catalog, catalog.wording(), plan)
-
-  require first is :ready(ready, found)
-    and releases.get(plan) is some(released)
-    and released.text_digest == sha256.sha256_of(ready.text)
-    and (released.warnings is none or released.warnings?.by_module == found.record().by_module)
-
-  spec lines = catalog.expand(plan).lines
-  spec released_lines = published.expand(published_plan).lines
-  spec then = warnings.said_by(mention.module, released_lines, published.wording())
-  spec now = warnings.said_by(mention.module, lines, catalog.wording())
-
-  require now != then
-    or warnings.is_untranslated(mention.module, lines, catalog.wording())
-    or (releases.get(plan)?.warnings == first.warnings()?.record()
-      and warnings.refers_to(mention.module, mention.label, lines, catalog.wording())
-      and not warnings.leads_where_it_did(mention.label, released_lines, lines))
-
-  // Nobody has found two texts with the same SHA-256.
-  require never_collide(now, then)
-  require if first is :ready(earlier, _) and second is :ready(later, _) {
-    earlier.text != later.text and never_collide(earlier.text, later.text)
-  }
-
-  claim any listed in reissues(catalog, releases) {
-    listed.manual == plan.manual and listed.machine == plan.machine
-  }
-
-  if second.warnings() is some(current)
-      and first.warnings() is some(recorded)
-      and releases.get(plan)?.warnings is some(earlier)
-      and earlier == recorded.record() {
-    warnings.moved_labels_count(
-      current,
-      lines,
-      catalog.wording(),
-      recorded,
-      released_lines,
-      published.wording(),
-      earlier,
-      mention,
-    )
-  }
-
-  prove if second.warnings() is some(current) and releases.get(plan)?.warnings is some(earlier) {
-    current.has_changed(mention.module, earlier)
-  }
-}
-
-spec fn never_collide(first: [u8], second: [u8]) -> Bool {
-  first == second or sha256.sha256_of(first) != sha256.sha256_of(second)
 }
