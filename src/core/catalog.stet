@@ -136,7 +136,7 @@ pub proof fn outdated_words_keep_references(catalog: Catalog, plan: Plan, line: 
 
   spec lines = catalog.expand(plan).lines
   coverage.shows_own_passages(plan.root, catalog.context(plan), outline.max_levels)
-  is_listed(catalog.applicable(plan)[lines.find(line) else 0], catalog.modules)
+  coverage.is_listed(catalog.applicable(plan)[lines.find(line) else 0], catalog.modules)
 }
 
 // A strict translation is only printed for the very German that it was made from.
@@ -154,5 +154,5 @@ pub proof fn strict_words_are_for_this_german(catalog: Catalog, plan: Plan, line
 
   spec lines = catalog.expand(plan).lines
   coverage.shows_own_passages(plan.root, catalog.context(plan), outline.max_levels)
-  is_listed(catalog.applicable(plan)[lines.find(line) else 0], catalog.modules)
+  coverage.is_listed(catalog.applicable(plan)[lines.find(line) else 0], catalog.modules)
 }

@@ -133,6 +133,14 @@ pub spec fn Occurrence.is_in(self, modules: Map<Name, Content>) -> Bool {
   }
 }
 
+// Such an occurrence is among the passages that its module lists for translators.
+pub proof fn is_listed(shown: Occurrence, modules: Map<Name, Content>) {
+  require shown.is_in(modules)
+  claim any passage in modules[shown.module].passages() {
+    passage.id == shown.id and passage.text == shown.german
+  }
+}
+
 pub proof fn shows_own_passages(name: Str, context: Context, levels: Int) {
   decreases (max(levels, 0), 0)
   claim every passage in shown(name, context, levels) { passage.is_in(context.modules) }

@@ -38,7 +38,7 @@ pub proof fn reordering_blocks_no_edition(catalog: Catalog, plan: Plan) {
   prove every at, line in lines { edition.is_printable(catalog.wording().of(line), lines) } by {
     coverage.shows_own_passages(plan.root, catalog.context(plan), outline.max_levels)
     prove catalog.is_at_most_reordered(line.module)
-    is_listed(catalog.applicable(plan)[at], catalog.modules)
+    coverage.is_listed(catalog.applicable(plan)[at], catalog.modules)
     keeps_its_words(line, catalog.modules[line.module], catalog.translations[line.module])
     prove wording.has_usable_translation(line, catalog.modules, catalog.translations)
     resolves_alike(catalog.translations[line.module].texts[line.id], line.german, lines)
@@ -77,13 +77,6 @@ proof fn order_displaces_nothing(id: Str, earlier: [Passage], was: [Passage], no
   require is_permutation(was, now)
   claim if translation.may_be_displaced(id, earlier, now) {
     translation.may_be_displaced(id, earlier, was)
-  }
-}
-
-proof fn is_listed(shown: Occurrence, modules: Map<Name, Content>) {
-  require shown.is_in(modules)
-  claim any passage in modules[shown.module].passages() {
-    passage.id == shown.id and passage.text == shown.german
   }
 }
 
