@@ -1,254 +1,18 @@
-// Compares editions and jobs with a slow model of the rules in SPEC.md and NOTES.md, over random
-// histories of edits and translations. The model shares only the types of its inputs with the code.
+// Compares editions and jobs with the slow model, over random histories of edits and translations.
 import random { Rng }
 import sha256
-import ./content { Block, Condition, Include, OwnNumber, Paragraph, Section }
+import ./content { Condition, OwnNumber, Section, Block }
 import ./draft
+import ./histories { edit_module, module_names, pick, random_catalog, some_options, translate }
 import ./jobs
+import ./model {
+  Expected, Seen, Shown, Sight, all_passages, in_french, labels, model_edition, model_expansion,
+}
 import ./obstacles { Obstacle }
 import ./prose { Prose }
 import ./samples
 import ./standing { Released, Report, Standing }
 import ./warnings { Digests }
-
-const module_names: List<Name> = ["m0", "m1", "m2", "m3", "m4"]
-const labels: List<Name> = ["x", "y"]
-
-// ## The model
-
-// The passages that the translator last saw, as (id, German), and each kind that their module has
-// had from then on.
-data Sight { passages: List<(Text, Text)> = [], kinds: List<content.Kind> = [] }
-type Seen = Map<Name, Sight>  // By module.
-
-data Shown {
-  module: Text,
-  id: Text,
-  german: Text,
-  in_warning: Bool,
-  depth: Int?,
-  label: Text?,
-  number: Int? = none,
-}
-
-fn all_passages(blocks: [Block]) -> List<(Text, Text)> {
-  var found = List<(Text, Text)>()
-  for block in blocks {
-    if block is :paragraph(p) { found.push((p.id, p.text)) }
-    if block is :section(s) {
-      found.append([(copy s.id, copy s.title)] + all_passages(s.blocks))
-    }
-  }
-
-  found
-}
-
-fn applies(when: Condition?, options: Set<Name>) -> Bool {
-  condition = when else return true
-  options.has_all(Set.of(condition.all_of))
-    and not options.has_any(Set.of(condition.none_of))
-    and (condition.any_of.size == 0 or options.has_any(Set.of(condition.any_of)))
-}
-
-data Expansion { shown: List<Shown> = [], problems: Set<Text> = Set() }
-
-fn Expansion.visit(
-  edit self,
-  catalog: Catalog,
-  plan: Plan,
-  path: List<Name>,
-  blocks: [Block],
-  depth: Int,
-) {
-  options = catalog.options[plan.machine]
-  module = path[path.size - 1]
-  in_warning = path.any(name => catalog.modules[name].kind == :warning)
-  for block in blocks {
-    match block {
-      :paragraph(p) if applies(p.when, options) => {
-        @shown.push(Shown {
-          module,
-          id: p.id,
-          german: p.text,
-          in_warning,
-          depth: none,
-          label: none,
-        })
-      }
-      :section(s) if applies(s.when, options) => {
-        @shown.push(Shown {
-          module,
-          id: s.id,
-          german: s.title,
-          in_warning,
-          depth,
-          label: s.label,
-          number: s.number else none,
-        })
-
-        @visit(catalog, plan, path, s.blocks, depth + 1)
-      }
-      :include(i) if applies(i.when, options) => {
-        if path.has(i.module) {
-          @problems.add("cycle {i.module}")
-        } else if catalog.modules.get(i.module) is some(inner) {
-          @visit(catalog, plan, path + [i.module], inner.blocks, depth)
-        } else {
-          @problems.add("no module {i.module}")
-        }
-      }
-      else => {}
-    }
-  }
-}
-
-// Counts back, at each depth, over the sections since the last one that's further out, as far as
-// one that has a number of its own.
-fn number_at(shown: [Shown], at: Size) -> Text {
-  titles = shown[..at + 1].filter(line => line.depth is not none)
-  depths = titles.filter_map(line => line.depth)
-  var parts = List<Text>()
-  for depth in 0..=depths[depths.size - 1] {
-    since = (depths.find_last_where(other => other < depth) else -1) + 1
-    siblings = titles[since..].filter(line => line.depth == depth)
-    parts.push(match siblings.find_last_where(line => line.number is not none) {
-      some(last) => "{(siblings[last].number else panic("it has one")) + siblings[last + 1..].size}"
-      none => "{siblings.size}"
-    })
-  }
-
-  parts.join(".")
-}
-
-fn is_number_shared(shown: [Shown], target: Size) -> Bool {
-  for at, other in shown {
-    if at != target
-        and other.depth is not none
-        and number_at(shown, at) == number_at(shown, target) {
-      return true
-    }
-  }
-
-  false
-}
-
-fn in_french(german: Str) -> Prose { "fr({german})" }
-
-fn model_displaced(line: Shown, then: [(Text, Text)], now: [(Text, Text)]) -> Bool {
-  (_, translated_from) = then.first_where(passage => passage.0 == line.id) else return false
-  came_from_another = then.any(((id, german)) => id != line.id and german == line.german)
-  went_to_another = now.any(((id, german)) => id != line.id and german == translated_from)
-  line.german != translated_from and (came_from_another or went_to_another)
-}
-
-data Expected { text: Text, problems: Set<Text>, outdated: Set<Text> }
-
-fn model_edition(catalog: Catalog, seen: Seen, plan: Plan) -> Expected {
-  var expansion = Expansion {}
-  expansion.visit(catalog, plan, [plan.root], catalog.modules[plan.root].blocks, 0)
-  Expansion { shown, problems: found } = expansion
-
-  var problems = found, outdated = Set<Text>(), printed = List<Text>()
-  for at, line in shown {
-    Sight { passages, kinds } = (seen.get(line.module) else Sight {})
-    now = all_passages(catalog.modules[line.module].blocks)
-    is_current = passages == now
-    earlier = passages.first_where(passage => passage.0 == line.id)
-
-    var words: Text = line.german
-    if earlier is some((_, german))
-        and (is_current or not line.in_warning)
-        and (german == line.german or not kinds.has(:warning))
-        and not model_displaced(line, passages, now)
-        and labels.all(label => german.count("[[{label}]]") == line.german.count("[[{label}]]")) {
-      words = in_french(german)
-      if not is_current { outdated.add(line.module) }
-    } else {
-      problems.add("translate {line.module}")
-    }
-
-    for label in labels.filter(label => words.contains("[[{label}]]")) {
-      if shown.count(other => other.label == label) != 1 {
-        problems.add("reference {line.module} {line.id} {label}")
-      } else if shown.find_where(other => other.label == label) is some(target) {
-        words = words.replace("[[{label}]]", number_at(shown, target))
-        if is_number_shared(shown, target) {
-          problems.add("reference {line.module} {line.id} {label}")
-        }
-      }
-    }
-
-    number = if line.depth is none { "" } else { "{number_at(shown, at)} " }
-    printed.push("{number}{if line.in_warning { "⚠ " } else { "" }}{words}\n")
-  }
-
-  Expected { text: printed.join("\n"), problems, outdated }
-}
-
-// ## Random histories
-
-fn pick(edit rng: Rng, choices: [Name]) -> Name { choices[rng.below(choices.size)] }
-
-fn some_options(edit rng: Rng) -> List<Name> {
-  var options = List<Name>()
-  for option in ["laser", "pump"] {
-    if rng.below(3) == 0 { options.push(option) }
-  }
-
-  options
-}
-
-// The ids follow the positions, so an edit often gives an old id new words.
-fn random_blocks(edit rng: Rng, module: Int, id_prefix: Str) -> List<Block> {
-  var blocks = List<Block>()
-  for position in 0..1 + rng.below(3) {
-    id: Name = "{id_prefix}{position}"
-    reference = if rng.below(6) == 0 { " [[{pick(edit rng, labels)}]]" } else { "" }
-    words: Prose = "Wort{rng.below(2)}{reference}"
-    when = if rng.below(4) > 0 {
-      none
-    } else {
-      some(Condition {
-        all_of: some_options(edit rng),
-        any_of: some_options(edit rng),
-        none_of: some_options(edit rng),
-      })
-    }
-
-    kind = rng.below(3)
-    if kind == 0 and id_prefix.size < 3 {
-      label = if rng.below(2) == 0 { some(pick(edit rng, labels)) } else { none }
-      number: OwnNumber?? = if rng.below(4) == 0 { some(some(rng.below(4))) } else { none }
-      inner = random_blocks(edit rng, module, id)
-      blocks.push(:section(Section { id, title: words, label, number, when, blocks: inner }))
-    } else if kind == 1 and module < 4 {
-      // Most includes lead onward. The others can make a cycle, or name m5, which is missing.
-      target = if rng.below(16) == 0 { rng.below(6) } else { module + 1 + rng.below(4 - module) }
-      blocks.push(:include(Include { module: "m{target}", when }))
-    } else {
-      blocks.push(:paragraph(Paragraph { id, text: words, when }))
-    }
-  }
-
-  blocks
-}
-
-fn edit_module(edit rng: Rng, edit catalog: Catalog, edit seen: Seen, module: Int) {
-  name = module_names[module]
-  kind: content.Kind = if rng.below(4) == 0 { :warning } else { :text }
-  new = Content { kind, blocks: random_blocks(edit rng, module, "p") }
-  catalog.modules[name] = new.replacing(catalog.modules.get(name))
-  if edit seen.get(name) is some(sight) { sight.kinds.push(kind) }
-}
-
-fn translate(edit catalog: Catalog, edit seen: Seen, name: Name) {
-  passages = all_passages(catalog.modules[name].blocks)
-  texts = Map.of(passages, ((id, german)) => (Name(id), in_french(german)))
-  catalog.translations[name] = translation.of(catalog.modules[name], texts)
-  seen[name] = Sight { passages, kinds: [catalog.modules[name].kind] }
-}
-
-// ## The comparison
 
 fn as_problem(obstacle: Obstacle) -> Text {
   match obstacle {
@@ -289,24 +53,6 @@ fn compare(catalog: Catalog, seen: Seen) -> List<Verdict> {
   expect jobs.ranked(catalog).map(job => (-job.manuals_held_up, -job.editions_held_up, job.module))
     == queue.sorted()
   verdicts
-}
-
-fn random_catalog(edit rng: Rng, edit seen: Seen) -> Catalog {
-  var catalog = Catalog {
-    language: "fr",
-    plans: [],
-    options: Map(),
-    modules: Map(),
-    translations: Map(),
-  }
-
-  for at, root in ["m0", "m0", "m0", "m1", "m1", "m3"] {
-    catalog.options["machine-{at}"] = Set.of(some_options(edit rng))
-    catalog.plans.push(Plan { manual: root, root, machine: "machine-{at}" })
-  }
-
-  for module in 0..module_names.size { edit_module(edit rng, edit catalog, edit seen, module) }
-  catalog
 }
 
 fn run_history(seed: u64) -> List<Verdict> {
@@ -359,15 +105,9 @@ data Kept { id: Int, text: Text, shown: List<Shown>, said: Said, recorded: Recor
 // What the build that made a release recorded of its warnings.
 type Recorded = nothing | words | words_and_sections
 
-fn model_lines(catalog: Catalog, plan: Plan) -> List<Shown> {
-  var expansion = Expansion {}
-  expansion.visit(catalog, plan, [plan.root], catalog.modules[plan.root].blocks, 0)
-  expansion.shown
-}
-
 fn model_warnings(catalog: Catalog, seen: Seen, plan: Plan) -> Said {
   var said = Said()
-  for line in model_lines(catalog, plan).filter(line => line.in_warning) {
+  for line in model_expansion(catalog, plan).shown.filter(line => line.in_warning) {
     now = all_passages(catalog.modules[line.module].blocks)
     is_current = (seen.get(line.module) else Sight {}).passages == now
     said.push((line.module, if is_current { some(in_french(line.german)) } else { none }))
@@ -399,7 +139,7 @@ fn model_report(catalog: Catalog, seen: Seen, plan: Plan, latest: Kept?) -> Repo
       or now.filter(it => it.0 == name) != then.filter(it => it.0 == name)
       or (latest is some(kept)
         and kept.recorded == :words_and_sections
-        and model_redirected(name, kept.shown, model_lines(catalog, plan)))
+        and model_redirected(name, kept.shown, model_expansion(catalog, plan).shown))
   })
 
   found: Standing = match latest {
@@ -489,7 +229,7 @@ fn run_releases(
         kept[plan] = Kept {
           id,
           text: ready.text,
-          shown: model_lines(catalog, plan),
+          shown: model_expansion(catalog, plan).shown,
           said: model_warnings(catalog, seen, plan),
           recorded,
         }
