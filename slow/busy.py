@@ -14,7 +14,7 @@ from concurrent.futures import ThreadPoolExecutor
 
 sys.dont_write_bytecode = True
 sys.path.append(os.path.join(os.path.dirname(os.path.abspath(__file__)), "..", "test"))
-from largest import call, include, paragraph, publish, running_server, translate, write
+from harness import add_machine, call, include, paragraph, publish, running_server, section, translate, write
 from reissues import MACHINES, sentence
 
 STEPS = [f"p{i}" for i in range(10)]
@@ -39,10 +39,9 @@ def write_manual(name, pages, machines, languages):
         write_warning(f"{name}-warning-{i}")
         blocks = [include(f"{name}-shared"), include(f"{name}-warning-{i}")]
         blocks += [paragraph(id, sentence()) for id in STEPS]
-        section = {"type": "section", "id": "s", "title": "Arbeit", "blocks": blocks}
-        write_translated(f"{name}-job-{i}", [section], procedure_texts("Travail"))
+        write_translated(f"{name}-job-{i}", [section("s", "Arbeit", blocks)], procedure_texts("Travail"))
 
-    blocks = [{"type": "section", "id": "s", "title": "Sicherheit", "label": "safety"}]
+    blocks = [section("s", "Sicherheit", label="safety")]
     write_translated(name, blocks + [include(f"{name}-job-{i}") for i in range(pages)], {"s": "Sécurité"})
     publish(name, machines, ["de"] + languages)
 
@@ -96,6 +95,6 @@ def while_a_translator_saves():
 os.chdir(tempfile.mkdtemp())
 with running_server():
     for machine in MACHINES[:101]:
-        call("PUT", f"/machines/{machine}", {"options": []})
+        add_machine(machine)
     while_others_use_keys()
     while_a_translator_saves()

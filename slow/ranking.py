@@ -12,7 +12,7 @@ import time
 
 sys.dont_write_bytecode = True
 sys.path.append(os.path.join(os.path.dirname(os.path.abspath(__file__)), "..", "test"))
-from largest import call, include, paragraph, publish, running_server, translate, write
+from harness import add_machine, call, include, paragraph, publish, running_server, section, translate, write
 
 MAX_SECONDS = 30  # Half of what a request is allowed.
 PROCEDURES = [f"job-{i}" for i in range(1000)]
@@ -30,11 +30,11 @@ def set_up():
     for bit in range(9):
         call("PUT", f"/options/option-{bit}", {"description": ""})
     for i, machine in enumerate(machines):
-        call("PUT", f"/machines/{machine}", {"options": [f"option-{bit}" for bit in range(9) if i >> bit & 1]})
+        add_machine(machine, [f"option-{bit}" for bit in range(9) if i >> bit & 1])
 
     write_procedures(STEPS, base=0)
     for i in range(100):
-        blocks = [{"type": "section", "id": "s", "title": "Sicherheit", "label": "safety"}]
+        blocks = [section("s", "Sicherheit", label="safety")]
         blocks += [include(PROCEDURES[(i * 10 + j) % 1000], when={"none_of": [f"option-{j}"] if j < 9 else []})
                    for j in range(200)]
         write(f"manual-{i}", blocks)

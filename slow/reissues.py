@@ -14,7 +14,9 @@ from concurrent.futures import ThreadPoolExecutor
 
 sys.dont_write_bytecode = True
 sys.path.append(os.path.join(os.path.dirname(os.path.abspath(__file__)), "..", "test"))
-from largest import call, include, paragraph, publish, running_server, translate, write
+from harness import (
+    add_machine, call, include, paragraph, publish, running_server, section, standings, translate, write,
+)
 
 MAX_SECONDS = 5
 MACHINES = [f"machine-{i}" for i in range(500)]
@@ -34,7 +36,7 @@ def set_up():
     for bit in range(9):
         call("PUT", f"/options/option-{bit}", {"description": ""})
     for i, machine in enumerate(MACHINES):
-        call("PUT", f"/machines/{machine}", {"options": [f"option-{bit}" for bit in range(9) if i >> bit & 1]})
+        add_machine(machine, [f"option-{bit}" for bit in range(9) if i >> bit & 1])
 
     for name in ["shared"] + [f"warning-{i}" for i in range(1000)]:
         write(name, [paragraph("p", sentence())], "warning")
@@ -43,11 +45,11 @@ def set_up():
     ids = [f"p{i}" for i in range(10)]
     for i in range(1000):
         blocks = [include("shared"), include(f"warning-{i}")] + [paragraph(id, sentence()) for id in ids]
-        write(f"job-{i}", [{"type": "section", "id": "s", "title": "Arbeit", "blocks": blocks}])
+        write(f"job-{i}", [section("s", "Arbeit", blocks)])
         translate(f"job-{i}", {"s": "Travail"} | {id: sentence() for id in ids})
 
     for i, manual in enumerate(MANUALS):
-        blocks = [{"type": "section", "id": "s", "title": "Sicherheit", "label": "safety"}]
+        blocks = [section("s", "Sicherheit", label="safety")]
         blocks += [include(f"job-{(i * 16 + j) % 1000}", when={"none_of": [f"option-{j}"] if j < 9 else []})
                    for j in range(200)]
         write(manual, blocks)
@@ -64,9 +66,9 @@ def release_all(selection):
 
 def expect_reissues(language, expected):
     started = time.monotonic()
-    editions = call("GET", f"/reissues/{language}")["editions"]
+    found = standings(f"/reissues/{language}", "editions")
     assert time.monotonic() - started < MAX_SECONDS
-    assert [(it["state"], it["standing"], it["changed_warnings"]) for it in editions] == expected
+    assert found == expected
 
 
 def correct_a_warning():
@@ -80,7 +82,7 @@ def correct_a_warning():
 
 
 def most_editions():
-    call("PUT", "/manuals/wide", {"root": "manual-0", "machines": MACHINES, "languages": ["fr"]})
+    publish("wide", MACHINES, ["fr"], root="manual-0")
     released = call("POST", "/manuals/wide/releases", {"languages": ["fr"]})["released"]
     assert len(released) == 500
     assert call("POST", "/manuals/wide/releases", {"languages": ["fr"]})["unchanged"] == released

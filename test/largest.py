@@ -1,61 +1,9 @@
 #!/usr/bin/env python3
 """Runs the built server on a large catalog, and on the largest editions that the limits allow."""
-import contextlib
-import http.client
-import json
-import os
-import subprocess
-import time
+import sys
 
-TOKEN = "the-token-of-the-admin-in-this-test"
-PORT = int(os.environ["PORT"])
-
-
-def call(method, path, body=None, status=(200, 204), port=PORT, key=None):
-    connection = http.client.HTTPConnection("127.0.0.1", port, timeout=60)
-    headers = {"authorization": f"Bearer {TOKEN}", "content-type": "application/json"}
-    if key:
-        headers["idempotency-key"] = key
-    started = time.monotonic()
-    connection.request(method, path, None if body is None else json.dumps(body, separators=(",", ":")), headers)
-    reply = connection.getresponse()
-    text = reply.read().decode()
-    connection.close()
-    if method != "PUT":
-        print(f"{time.monotonic() - started:6.2f} s {len(text):9} characters  {method} {path}")
-    assert reply.status in status, (method, path, reply.status, text[:300])
-    return json.loads(text) if "json" in reply.getheader("content-type", "") else text
-
-
-def write(name, blocks, kind="text", base=0):
-    call("PUT", f"/modules/{name}", {"base_revision": base, "kind": kind, "blocks": blocks})
-
-
-def translate(name, texts, base=0, source=1, language="fr"):
-    body = {"base_revision": base, "source_revision": source, "texts": texts}
-    call("PUT", f"/modules/{name}/translations/{language}", body)
-
-
-def publish(name, machines, languages):
-    call("PUT", f"/manuals/{name}", {"root": name, "machines": machines, "languages": languages})
-
-
-def paragraph(id, text):
-    return {"type": "paragraph", "id": id, "text": text}
-
-
-def include(module, **more):
-    return {"type": "include", "module": module, **more}
-
-
-def release(manual, machine, language):
-    """Releases an edition, and returns its text, which has to be the preview's."""
-    edition = f"/manuals/{manual}/editions/{machine}/{language}"
-    preview = call("GET", edition)
-    id = call("POST", f"{edition}/releases", status=[201])["id"]
-    text = call("GET", f"/releases/{id}/text")
-    assert text == preview["text"]
-    return text
+sys.dont_write_bytecode = True
+from harness import add_machine, call, include, paragraph, publish, release, running_server, section, translate, write
 
 
 def large_catalog():
@@ -63,7 +11,7 @@ def large_catalog():
     machines = [f"machine-{i}" for i in range(10)]
     for i, machine in enumerate(machines):
         call("PUT", f"/options/option-{i}", {"description": ""})
-        call("PUT", f"/machines/{machine}", {"options": [f"option-{i}"]})
+        add_machine(machine, [f"option-{i}"])
 
     for i in range(50):
         write(f"warning-{i}", [paragraph("p", f"Gefahr {i}")], "warning")
@@ -73,11 +21,11 @@ def large_catalog():
     for i in range(1000):
         blocks = [paragraph(id, "Schraube anziehen. " * 10 + "[[safety]]") for id in ids]
         blocks.append(include(f"warning-{i // 20}"))
-        write(f"job-{i}", [{"type": "section", "id": "s", "title": "Arbeit", "blocks": blocks}])
+        write(f"job-{i}", [section("s", "Arbeit", blocks)])
         translate(f"job-{i}", {"s": "Travail"} | {id: "Serrer la vis. " * 12 + "[[safety]]" for id in ids})
 
     for i in range(100):
-        blocks = [{"type": "section", "id": "s", "title": "Sicherheit", "label": "safety"}]
+        blocks = [section("s", "Sicherheit", label="safety")]
         blocks += [include(f"job-{(i * 10 + j) % 1000}", when={"none_of": [f"option-{j % 10}"]})
                    for j in range(200)]
         write(f"manual-{i}", blocks)
@@ -97,10 +45,10 @@ def large_catalog():
 def largest_editions():
     """Nearly 200,000 blocks, with nearly 4 MB of German and 16 MB of French."""
     title = "[[top]] und Titel 20"
-    sections = [{"type": "section", "id": f"s{i}", "title": title} for i in range(3999)]
+    sections = [section(f"s{i}", title) for i in range(3999)]
     write("many", sections)
-    translate("many", {section["id"]: "[[top]]" + "x" * 71 for section in sections})
-    top = {"type": "section", "id": "s", "title": "Oben", "label": "top"}
+    translate("many", {it["id"]: "[[top]]" + "x" * 71 for it in sections})
+    top = section("s", "Oben", label="top")
     write("huge", [top] + [include("many")] * 49)
     translate("huge", {"s": "Haut"})
     publish("huge", ["machine-0"], ["de", "fr"])
@@ -117,17 +65,14 @@ def largest_editions():
 
 def largest_numbers():
     """Nearly 200,000 sections with their own numbers, which all differ. Then 49 share each."""
-    def section(id, number, blocks, title="Titel", **more):
-        return {"type": "section", "id": id, "title": title, "number": number, "blocks": blocks, **more}
-
     def write_root(numbers, base):
-        chapters = [section(f"s{i}", number, [include("deep")]) for i, number in enumerate(numbers)]
-        write("numbered", chapters + [section("top", 500, [], label="top")], base=base)
+        chapters = [section(f"s{i}", "Titel", [include("deep")], number=number) for i, number in enumerate(numbers)]
+        write("numbered", chapters + [section("top", "Titel", [], number=500, label="top")], base=base)
 
-    write("thousand", [section(f"s{i}", 999 - i, [], "Siehe [[top]]") for i in range(1000)])
-    blocks = [section(f"s{i}", i, [include("thousand")]) for i in range(4)]
+    write("thousand", [section(f"s{i}", "Siehe [[top]]", [], number=999 - i) for i in range(1000)])
+    blocks = [section(f"s{i}", "Titel", [include("thousand")], number=i) for i in range(4)]
     for level in range(14):
-        blocks = [section(f"level-{level}", 999, blocks)]
+        blocks = [section(f"level-{level}", "Titel", blocks, number=999)]
     write("deep", blocks)
     publish("numbered", ["machine-0"], ["de"])
 
@@ -145,52 +90,46 @@ def largest_numbers():
     ]
 
 
-def largest_moves():
-    """Nearly 200,000 different passages, which are all reordered, and then all renumbered."""
-    parts = [f"part-{i}" for i in range(49)]
-    steps = [paragraph(f"s{i}", f"Schritt Nr. {i}") for i in range(4000)]
-    french = {f"s{i}": "x" * 70 + str(i) for i in range(4000)}
+STEPS = [paragraph(f"s{i}", f"Schritt Nr. {i}") for i in range(4000)]
+
+
+def reorder_then_block(manual, kind, blocking_steps):
+    """Nearly 200,000 passages are translated as that kind, and released as reordered text.
+
+    Then each module gets `blocking_steps`, which has to block the French. Returns the modules.
+    """
+    parts = [f"{manual}-{i}" for i in range(49)]
+    french = {step["id"]: "x" * 70 + str(i) for i, step in enumerate(STEPS)}
     for part in parts:
-        write(part, steps)
+        write(part, STEPS, kind)
         translate(part, french)
-        write(part, steps[::-1], base=1)
+        write(part, STEPS[::-1], base=1)
 
-    write("moved", [include(part) for part in parts])
-    publish("moved", ["machine-0"], ["fr"])
-    assert release("moved", "machine-0", "fr").split() == list(french.values())[::-1] * len(parts)
+    write(manual, [include(part) for part in parts])
+    publish(manual, ["machine-0"], ["fr"])
+    assert release(manual, "machine-0", "fr").split() == list(french.values())[::-1] * len(parts)
 
     for part in parts:
-        write(part, [paragraph(f"s{i}", step["text"]) for i, step in enumerate(steps[::-1])], base=2)
+        write(part, blocking_steps, base=2)
 
     obstacles = [{"type": "needs_translation", "module": part, "reason": "incomplete"} for part in parts]
-    edition = "/manuals/moved/editions/machine-0/fr"
+    edition = f"/manuals/{manual}/editions/machine-0/fr"
     assert call("GET", edition)["obstacles"] == obstacles
     assert call("POST", f"{edition}/releases", status=[409])["obstacles"] == obstacles
+    return parts
+
+
+def largest_moves():
+    """Ordinary text is reordered, and then all renumbered."""
+    renumbered = [paragraph(f"s{i}", step["text"]) for i, step in enumerate(STEPS[::-1])]
+    parts = reorder_then_block("moved", "text", renumbered)
     jobs = call("GET", "/translation-jobs/fr")["jobs"]
     assert [job["module"] for job in jobs if job["manuals"] == ["moved"]] == sorted(parts)
 
 
 def largest_strict():
-    """Nearly 200,000 passages of warnings that are made text, and then have one passage reworded each."""
-    parts = [f"strict-{i}" for i in range(49)]
-    steps = [paragraph(f"s{i}", f"Schritt Nr. {i}") for i in range(4000)]
-    french = {f"s{i}": "x" * 70 + str(i) for i in range(4000)}
-    for part in parts:
-        write(part, steps, "warning")
-        translate(part, french)
-        write(part, steps[::-1], base=1)
-
-    write("strict", [include(part) for part in parts])
-    publish("strict", ["machine-0"], ["fr"])
-    assert release("strict", "machine-0", "fr").split() == list(french.values())[::-1] * len(parts)
-
-    for part in parts:
-        write(part, steps[:-1] + [paragraph("s3999", "Anders")], base=2)
-
-    obstacles = [{"type": "needs_translation", "module": part, "reason": "incomplete"} for part in parts]
-    edition = "/manuals/strict/editions/machine-0/fr"
-    assert call("GET", edition)["obstacles"] == obstacles
-    assert call("POST", f"{edition}/releases", status=[409])["obstacles"] == obstacles
+    """Warnings are made text, and then have one passage reworded each."""
+    reorder_then_block("strict", "warning", STEPS[:-1] + [paragraph("s3999", "Anders")])
 
 
 def longest_outdated():
@@ -199,7 +138,7 @@ def longest_outdated():
     translate("long", {"p": "x" * 1_000_000})
     write("long", [paragraph("p", "Siehe [[top]]")], base=1)
     write("often", [include("long")] * 4000)
-    write("wordy", [{"type": "section", "id": "s", "title": "Oben", "label": "top"}] + [include("often")] * 24)
+    write("wordy", [section("s", "Oben", label="top")] + [include("often")] * 24)
     translate("wordy", {"s": "Haut"})
     publish("wordy", ["machine-0"], ["fr"])
 
@@ -232,34 +171,12 @@ def deepest_includes():
     assert call("GET", "/manuals/level-0/editions/machine-0/de")["state"] == "blocked"
 
 
-@contextlib.contextmanager
-def running_server(port=PORT):
-    settings = os.environ | {"ADMIN_TOKEN": TOKEN, "PORT": str(port)}
-    with open(f"server-{port}.log", "w") as log:
-        server = subprocess.Popen([os.environ["PROGRAM"]], env=settings, stdout=log, stderr=log)
-    try:
-        deadline = time.monotonic() + 60
-        while True:
-            try:
-                call("GET", "/options", port=port)
-                break
-            except ConnectionError:
-                assert server.poll() is None and time.monotonic() < deadline, "the server didn't start"
-                time.sleep(0.1)
-
-        yield
-    finally:
-        server.terminate()
-        server.wait()
-
-
-if __name__ == "__main__":
-    with running_server():
-        large_catalog()
-        largest_editions()
-        largest_numbers()
-        largest_moves()
-        largest_strict()
-        longest_outdated()
-        largest_conditions()
-        deepest_includes()
+with running_server():
+    large_catalog()
+    largest_editions()
+    largest_numbers()
+    largest_moves()
+    largest_strict()
+    longest_outdated()
+    largest_conditions()
+    deepest_includes()

@@ -4,13 +4,11 @@ import sys
 from concurrent.futures import ThreadPoolExecutor
 
 sys.dont_write_bytecode = True
-from largest import PORT, call, include, paragraph, publish, running_server, translate, write
+from harness import (
+    PORT, add_machine, call, include, paragraph, publish, running_server, section, standings, translate, write,
+)
 
 MACHINES = [f"machine-{i}" for i in range(500)]
-
-
-def standings(path, field):
-    return [(it["state"], it["standing"], it["changed_warnings"]) for it in call("GET", path)[field]]
 
 
 def most_editions():
@@ -66,8 +64,7 @@ def largest_warnings():
 def most_labels():
     """Over 150,000 sections in warnings, each of which refers to its own label. Then two swap theirs."""
     def sections(part, ids):
-        return [{"type": "section", "id": f"s{id}", "title": f"[[{part}-{i}]]", "label": f"{part}-{i}"}
-                for i, id in enumerate(ids)]
+        return [section(f"s{id}", f"[[{part}-{i}]]", label=f"{part}-{i}") for i, id in enumerate(ids)]
 
     parts, ids = [f"l{i}" for i in range(49)], list(range(3400))
     for part in parts:
@@ -83,7 +80,7 @@ def most_labels():
 
 with running_server():
     for machine in MACHINES:
-        call("PUT", f"/machines/{machine}", {"options": []})
+        add_machine(machine)
     most_editions()
     two_servers()
     largest_warnings()
