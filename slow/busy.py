@@ -14,36 +14,17 @@ from concurrent.futures import ThreadPoolExecutor
 
 sys.dont_write_bytecode = True
 sys.path.append(os.path.join(os.path.dirname(os.path.abspath(__file__)), "..", "test"))
-from harness import add_machine, call, include, paragraph, publish, running_server, section, translate, write
-from reissues import MACHINES, sentence
+from harness import add_machine, call, include, paragraph, publish, running_server, translate, write
+from procedures import names, procedure_texts, realistic_steps, write_manual, write_realistic_procedures
 
-STEPS = [f"p{i}" for i in range(10)]
-
-
-def procedure_texts(title):
-    return {"s": title} | {id: sentence() for id in STEPS}
+MACHINES = names("machine", 101)
 
 
-def write_manual(name, pages, machines, languages):
-    """Each page is a procedure with a title, two warnings and ten paragraphs. All are translated."""
-    def write_translated(module, blocks, texts, kind="text"):
-        write(module, blocks, kind)
-        for language in languages:
-            translate(module, texts, language=language)
-
-    def write_warning(module):
-        write_translated(module, [paragraph("p", sentence())], {"p": sentence()}, "warning")
-
-    write_warning(f"{name}-shared")
-    for i in range(pages):
-        write_warning(f"{name}-warning-{i}")
-        blocks = [include(f"{name}-shared"), include(f"{name}-warning-{i}")]
-        blocks += [paragraph(id, sentence()) for id in STEPS]
-        write_translated(f"{name}-job-{i}", [section("s", "Arbeit", blocks)], procedure_texts("Travail"))
-
-    blocks = [section("s", "Sicherheit", label="safety")]
-    write_translated(name, blocks + [include(f"{name}-job-{i}") for i in range(pages)], {"s": "Sécurité"})
-    publish(name, machines, ["de"] + languages)
+def set_up(manual, pages, machines, languages):
+    """The manual shares no module with another, and is the same for each of its machines."""
+    procedures = names(f"{manual}-job", pages)
+    write_realistic_procedures(procedures, f"{manual}-shared", languages)
+    write_manual(manual, [include(name) for name in procedures], machines, languages)
 
 
 def release_while(manual, other_work, pause, key=None):
@@ -60,7 +41,7 @@ def while_others_use_keys():
     def release_card():
         call("POST", f"/manuals/card/editions/{MACHINES[100]}/de/releases", status=[201], key=str(uuid.uuid4()))
 
-    write_manual("wide", 200, MACHINES[:100], ["fr"])
+    set_up("wide", 200, MACHINES[:100], ["de", "fr"])
     write("card", [paragraph("p", "Karte")])
     publish("card", [MACHINES[100]], ["de"])
     for _ in range(60):
@@ -79,10 +60,10 @@ def while_a_translator_saves():
 
     def save():
         base = 1 + len(is_released_after)
-        translate("thick-job-7", procedure_texts(f"Version {base + 1}."), base)
+        translate("thick-job-7", procedure_texts(f"Version {base + 1}.", realistic_steps()), base)
         is_released_after.append(bool(call("GET", "/releases?manual=thick&limit=1")["items"]))
 
-    write_manual("thick", 400, MACHINES[:20], ["fr"] + [f"es-{i}" for i in range(23)])
+    set_up("thick", 400, MACHINES[:20], ["de", "fr"] + [f"es-{i}" for i in range(23)])
     save()
     released = release_while("thick", save, pause=2)["released"]
     assert len(released) == 500
@@ -94,7 +75,7 @@ def while_a_translator_saves():
 
 os.chdir(tempfile.mkdtemp())
 with running_server():
-    for machine in MACHINES[:101]:
+    for machine in MACHINES:
         add_machine(machine)
     while_others_use_keys()
     while_a_translator_saves()

@@ -12,10 +12,11 @@ import time
 
 sys.dont_write_bytecode = True
 sys.path.append(os.path.join(os.path.dirname(os.path.abspath(__file__)), "..", "test"))
-from harness import add_machine, call, include, paragraph, publish, running_server, section, translate, write
+from harness import call, paragraph, running_server, translate, write
+from procedures import add_machines, names, write_manuals
 
 MAX_SECONDS = 30  # Half of what a request is allowed.
-PROCEDURES = [f"job-{i}" for i in range(1000)]
+PROCEDURES = names("job", 1000)
 STEPS = {f"p{i}": "Schraube anziehen. " * 10 + f"{i} [[safety]]" for i in range(12)}
 
 
@@ -26,20 +27,10 @@ def write_procedures(steps, base, kind="text"):
 
 def set_up():
     """No two machines have the same options, and so hardly any two have the same edition."""
-    machines = [f"machine-{i}" for i in range(500)]
-    for bit in range(9):
-        call("PUT", f"/options/option-{bit}", {"description": ""})
-    for i, machine in enumerate(machines):
-        add_machine(machine, [f"option-{bit}" for bit in range(9) if i >> bit & 1])
-
+    machines = names("machine", 500)
+    add_machines(machines, 9)
     write_procedures(STEPS, base=0)
-    for i in range(100):
-        blocks = [section("s", "Sicherheit", label="safety")]
-        blocks += [include(PROCEDURES[(i * 10 + j) % 1000], when={"none_of": [f"option-{j}"] if j < 9 else []})
-                   for j in range(200)]
-        write(f"manual-{i}", blocks)
-        translate(f"manual-{i}", {"s": "Sécurité"})
-        publish(f"manual-{i}", machines, ["fr"])
+    write_manuals(names("manual", 100), PROCEDURES, stride=10, machines=machines, languages=["fr"])
 
 
 def expect_jobs(state, manuals_held_up):

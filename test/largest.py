@@ -3,34 +3,23 @@
 import sys
 
 sys.dont_write_bytecode = True
-from harness import add_machine, call, include, paragraph, publish, release, running_server, section, translate, write
+from harness import call, include, paragraph, publish, release, running_server, section, translate, write
+from procedures import add_machines, names, write_manuals, write_procedure, write_warning
 
 
 def large_catalog():
     """100 manuals for 10 machines each. Each has 200 of 1,000 procedures, or about 200 pages."""
-    machines = [f"machine-{i}" for i in range(10)]
-    for i, machine in enumerate(machines):
-        call("PUT", f"/options/option-{i}", {"description": ""})
-        add_machine(machine, [f"option-{i}"])
-
+    machines, procedures = names("machine", 10), names("job", 1000)
+    add_machines(machines, 10, has_option=lambda machine, option: machine == option)
     for i in range(50):
-        write(f"warning-{i}", [paragraph("p", f"Gefahr {i}")], "warning")
-        translate(f"warning-{i}", {"p": f"Danger {i}"})
+        write_warning(f"warning-{i}", f"Gefahr {i}", f"Danger {i}")
 
-    ids = [f"p{i}" for i in range(12)]
-    for i in range(1000):
-        blocks = [paragraph(id, "Schraube anziehen. " * 10 + "[[safety]]") for id in ids]
-        blocks.append(include(f"warning-{i // 20}"))
-        write(f"job-{i}", [section("s", "Arbeit", blocks)])
-        translate(f"job-{i}", {"s": "Travail"} | {id: "Serrer la vis. " * 12 + "[[safety]]" for id in ids})
+    german, french = "Schraube anziehen. " * 10 + "[[safety]]", "Serrer la vis. " * 12 + "[[safety]]"
+    for i, name in enumerate(procedures):
+        write_procedure(name, [f"warning-{i // 20}"], [german] * 12, [french] * 12)
 
-    for i in range(100):
-        blocks = [section("s", "Sicherheit", label="safety")]
-        blocks += [include(f"job-{(i * 10 + j) % 1000}", when={"none_of": [f"option-{j % 10}"]})
-                   for j in range(200)]
-        write(f"manual-{i}", blocks)
-        translate(f"manual-{i}", {"s": "Sécurité"})
-        publish(f"manual-{i}", machines, ["de", "fr"])
+    write_manuals(names("manual", 100), procedures, stride=10, machines=machines, languages=["de", "fr"],
+                  left_out_by=lambda page: [f"option-{page % 10}"])
 
     assert release("manual-0", "machine-0", "fr").count("Travail") == 180
     write("warning-3", [paragraph("p", "Große Gefahr")], "warning", base=1)
