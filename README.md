@@ -1,29 +1,37 @@
 # Manuals From Shared Modules
 
-An HTTP service on Postgres that assembles machine manuals from nested, conditional text modules.
-It expands a manual for one machine and language, numbers its sections and resolves its
-cross-references. It returns the text, or else the obstacles to release and the translation jobs,
-ranked by the manuals that they hold up. When a warning is corrected, it finds the releases that
-still carry the old one. NOTES.md has its rules, and what was decided where the spec is silent.
+This is an HTTP service on Postgres that assembles machine manuals from shared pieces of text.
+
+Editors write each piece once, in German, as a *module*. A module is either ordinary text or a
+warning, and it can include other modules, depending on a machine's options. Its titles and paragraphs
+are its *passages*, which translators translate a module at a time. A *manual* starts from one module,
+and has an *edition* for each of its machines in each of its languages.
+
+The service expands an edition, numbers its sections and resolves its cross-references. It returns the
+text, or else the obstacles and the translation jobs, ranked by the manuals that they hold up. A
+*release* is a copy of an edition's text that never changes. When a warning is corrected, the service
+lists the *reissues*, which are the editions whose releases still carry the old one.
+
+NOTES.md has the rules that must always hold, and some smaller ones that aren't given here.
 
 ## Running it
 
-It needs Postgres 14 or later. This builds it, and starts it on a development database:
+It needs Stet, and Postgres 14 or later. These commands build it, start it on a development database,
+and wait until it answers:
 
     stet build
     export ADMIN_TOKEN=$(openssl rand -hex 16)
     kit/bin/with-database tmp/main &
+    curl -s --retry 30 --retry-delay 1 --retry-connrefused 127.0.0.1:8080/healthz
 
-For a database of your own, set `DATABASE_URL`. It creates its tables itself. It listens on `HOST`
-and `PORT`, which are 127.0.0.1 and 8080 unless they're set, and `HOSTS` lists its public names.
-
-**Stop every running server before an upgrade, and keep a backup.** Once this build has opened a
-database, earlier builds refuse to start on it, since they'd drop what they don't know, such as a
-section's `number`. But one that's already running isn't stopped, and can still do that.
+For a database of your own, set `DATABASE_URL`. The service creates its tables itself. It listens on
+`HOST` and `PORT`, which are 127.0.0.1 and 8080 unless they're set, and `HOSTS` lists its public names.
+If an earlier build has used the database, read [Upgrading](#upgrading) first.
 
 ## An example
 
-Once it's listening, write a warning, and a manual that includes it for machines with a laser:
+With the server running on an empty database, write a warning, and a manual that includes it for
+machines with a laser:
 
     api() { curl -s -X "$1" "127.0.0.1:8080$2" -H "Authorization: Bearer $ADMIN_TOKEN" ${3:+--json "$3"}; echo; }
 
@@ -102,37 +110,55 @@ Every route but `/healthz` needs a bearer token. The roles are `reader`, `transl
 | `GET /releases`, `/releases/:id`, `/releases/:id/text` | reader | The list is newest first, and takes `?manual=`, `machine=` and `language=` |
 | `GET /translation-jobs/:language` | reader | `jobs`, each with its `module` and the `manuals` that it holds up |
 
-**Revisions.** A save of a machine, a module, a translation or a manual takes the current revision as
-its `base_revision`, which is 0 or left out for a new one. It returns the new `revision`, which is one
+## Writing and translating
+
+### Revisions
+
+A save of a machine, a module, a translation or a manual takes the current revision as its
+`base_revision`, which is 0 or left out for a new one. It returns the new `revision`, which is one
 more, even if nothing differs. Any other base gets 409 `stale_revision`, and changes nothing. Lists
 show `revision` too. A missing translation is at 0, and editing the German leaves its revision alone.
-Machines, manuals and translations that were stored before they had revisions start at 1. Options
-have none.
+Options have no revisions.
 
-**Blocks.** A `paragraph` has an `id` and a `text`. A `section` has an `id`, a `title`, `blocks`,
-perhaps a `label`, which any passage can refer to as `[[label]]`, and perhaps a `number`. An `include`
-has a `module`. Any block can have a `when`, with lists of options in `all_of`, `any_of` and `none_of`.
+### Blocks
 
-**A section's `number`** is a whole number from 0 to 999, and any other value gets 400. It's the last
-part of the section's printed number on every machine, so with 7, a chapter is 7, and a section inside
-chapter 2 is 2.7. The sections after it under the same parent count on from there, even from other
-modules and past 999, and its subsections start at 1. Gaps are fine, sections stay in their order, and
-one that the edition doesn't show doesn't count. Numbers are taken from the German, so changing one
-outdates no translation and isn't a change to a warning.
+A module is a list of blocks, and each block's `type` is one of three:
+
+- A `paragraph` has an `id` and a `text`.
+- A `section` has an `id`, a `title` and `blocks`. It may have a `number`, and a `label`, which any
+  passage can refer to as `[[label]]`.
+- An `include` has a `module`. Ordinary text counts as a warning wherever a warning includes it, since
+  the reader sees it as part of that warning.
+
+Any block can have a `when`, with lists of options in `all_of`, `any_of` and `none_of`.
+
+### A section's number
+
+A `number` is a whole number from 0 to 999, and any other value gets 400. It's the last part of the
+section's printed number on every machine, so with 7, a chapter is 7, and a section inside chapter 2
+is 2.7. The sections after it under the same parent count on from there, even from other modules and
+past 999, and its subsections start at 1. A `number` may leave a gap or be lower than the one before
+it. Sections stay in their order, and one that the edition doesn't show doesn't count. Numbers are
+taken from the German, so changing one outdates no translation and isn't a change to a warning.
 
 Leave room for the sections before it, since a `number` can give two sections the same printed number.
 If the edition refers to either, it's blocked by `ambiguous_reference`. Otherwise both are printed.
 
-**Only the service puts ⚠ at the start of a passage.** A paragraph or a title whose first visible
-character is ⚠ (U+26A0) gets 400 `warning_sign`, with its id as the `field`. That goes for modules of
-either kind, and for translations. The sign may stand later in a passage. One that's already stored
-stays readable and prints as before, and its sign doesn't guard it as a warning. Its module or
-translation can only be saved again without that sign, so make such a module a `warning` as you
-remove it.
+### The warning sign
 
-**Keep a passage's id when you move it.** Translations go by id, so don't renumber, and give a new
-passage a new id. A passage is *displaced* if its German differs from the German that its id was
-translated from, and either:
+Only the service puts ⚠ (U+26A0) at the start of a passage. A paragraph or a title whose first visible
+character is that sign gets 400 `warning_sign`, with its id as the `field`. That goes for modules of
+either kind, and for translations. The sign may stand later in a passage, and a passage may begin with
+a number, though it then looks like a heading.
+
+Some characters that look blank, such as U+2800, count as visible. So a passage can be saved that
+looks empty, or that seems to begin with the sign.
+
+### Keep a passage's id
+
+Translations go by id, so keep a passage's id when you move it, and give a new passage a new id. A
+passage is *displaced* if its German differs from the German that its id was translated from, and
+either:
 
 - its German now is exactly what another id of the module had when the translation was made, or
 - the German that it was translated from is exactly what another id of the module has now.
@@ -143,25 +169,43 @@ swap the ids of two ordinary steps and reword both, each prints the other's old 
 edition is `ready`, with the module in `outdated`. Likewise, a new step that takes a deleted step's id
 prints the deleted step's translation, even if the deleted step was only for other machines.
 
-**A warning that's made ordinary text.** An editor may change a module's kind. But a translation is
-*strict* if its module's kind has been `warning` at any time since that translation was saved. It's
-never printed for a passage whose German differs from the German that its id was translated from, so
-an edition that shows such a passage is blocked. The module's other passages are judged as usual.
-That has two limits:
+### A warning that's made ordinary text
 
-- Only the module's own kind counts. Text that a warning includes is guarded while it's included,
-  and its outdated translation may be released once it no longer is.
-- A translation that was stored before this rule is strict only if its module was a warning at the
-  upgrade, or has been one since. Earlier kinds weren't recorded.
+An editor may change a module's kind. But a translation is *strict* if its module's kind has been
+`warning` at any time since that translation was saved. It's never printed for a passage whose German
+differs from the German that its id was translated from, so an edition that shows such a passage is
+blocked. The module's other passages are judged as usual.
 
-**Obstacles.** An obstacle's `type` is `missing_module`, `include_cycle`, `broken_reference`,
-`ambiguous_reference`, `too_large` or `needs_translation`. The last has a `reason`: `missing`,
-`outdated_warning`, or `incomplete` if a passage is new or displaced, its references have changed,
-or it's been reworded and its translation is strict. An `ambiguous_reference` has a `number` if its
-label is on one section, whose printed number another has too. Then `found_in` has the modules of the
-first few sections with that number.
+Only the module's own kind counts. Text that a warning includes is guarded while it's included, and
+its outdated translation may be released once it no longer is.
 
-**Standings.** An edition is compared with its latest release, and has the first `standing` that fits:
+## Releasing
+
+### Obstacles
+
+An obstacle's `type` is `missing_module`, `include_cycle`, `broken_reference`, `ambiguous_reference`,
+`too_large` or `needs_translation`.
+
+A `needs_translation` has a `reason`, which is `missing`, `outdated_warning` or `incomplete`. It's
+`incomplete` if a passage is new or displaced, if its references have changed, or if it's been
+reworded and its translation is strict.
+
+An `ambiguous_reference` has the modules of the first five sections with its label in `found_in`. But
+if its label is on one section, whose printed number another has too, it has that `number`, and
+`found_in` is about the sections with that number.
+
+### Releasing a whole manual
+
+In the call's body, a list that's left out means all that the manual lists, and an empty one means
+none. A name that the manual doesn't list gets 400 `not_listed`, and otherwise more than 500 editions
+get 400 `too_many`. If any edition is blocked, nothing is released, and `editions` has the `machine`,
+`language` and `obstacles` of each blocked one. Otherwise each that isn't `unchanged` is released. An
+entry in `released` or `unchanged` has `machine`, `language` and its release's `id`. All three lists go
+by machine and then language.
+
+### Standings
+
+An edition is compared with its latest release, and has the first `standing` that fits:
 
 1. `unreleased`: it has no release.
 2. `unchanged`: it's ready, with exactly its release's text.
@@ -175,35 +219,35 @@ with repeats. Only their words in the edition's language count, as written, with
 changed if that list differs from the release's, or while one of them has no current translation. So
 a warning that's added, dropped or made ordinary text counts, and so does a corrected translation.
 They've also changed if a label that they refer to is no longer on exactly one section of the edition,
-the same one as in the release. That has five limits:
+the same one as in the release. That has three limits, and [Upgrading](#upgrading) has more for older
+releases:
 
 - A section is known by its module and its id. So a new number or title isn't a change, even if the
   section now means something else, and a new id is one, even if it means the same.
-- A release from before those sections were recorded is judged by its warnings' words alone, so a
-  label that moves only leaves its edition `behind`. To record them, release the edition by itself.
 - An edition that its manual no longer lists isn't watched, though its releases stay.
 - A warning that only moves may leave its edition `behind`, which isn't among the reissues. That's
   so even if it now comes after the step that it warns of.
-- An edition whose release is from before warnings were recorded becomes `unknown` at any change to
-  its text. Releasing its manual leaves that release in place while it's `unchanged`. To record its
-  warnings sooner, release the edition by itself.
 
-**Releasing a whole manual.** A list that's left out means all that the manual lists, and an empty
-one means none. A name that it doesn't list gets 400 `not_listed`, and otherwise more than 500
-editions get 400 `too_many`. If any is blocked, nothing is released, and `editions` has the
-`machine`, `language` and `obstacles` of each blocked one. Otherwise each that isn't `unchanged` is
-released. An entry in `released` or `unchanged` has `machine`, `language` and its release's `id`.
-All three lists go by machine and then language.
+## Speed and limits
 
-**Speed.** Ranking the jobs expands every edition in the language, and the preview of an edition
-that needs translating waits for that. It takes about a second for 4,000 editions of 200 pages, and
-gets 504 after a minute. Releasing ranks nothing.
+### Large catalogs
 
-Listing the reissues takes about 2.5 s for 1,200 released editions of 200 pages, and also gets 504
-after a minute. The first start of a build that has reissues hashes each edition's latest release,
-which takes about 3 s for those 1,200.
+Ranking the jobs expands every edition in the language, and the preview of an edition that needs
+translating waits for that. It takes about a second for 4,000 editions of 200 pages. Listing the
+reissues takes about 2.5 s for 1,200 released editions of that size. Both get 504 after a minute.
 
-Releasing 20 such editions in one call takes under a second, and 500 take about 15 s. Meanwhile,
+A request that needs over 1 GiB of memory gets 507. The reissues do at 24,000 released editions of 200
+pages in one language, and work at 22,000. Each manual's own list of editions still works then. With
+60,000 modules, the jobs and blocked previews have been seen to get 507 too.
+
+### Large modules
+
+Reading a module adds the empty lists of each condition. So one that's near the limit of 256 KiB may
+be too large to save back as it's read.
+
+### While a whole manual is released
+
+Releasing 20 editions of 200 pages takes under a second, and 500 take about 15 s. Meanwhile,
 saves of the manual, its chosen machines and its modules wait, and so do single releases that share
 one. So do those modules' translations in the chosen languages, and their first in any other. A save
 has two minutes for that. Other requests go on, unless about 14 are waiting, which use up the
@@ -213,6 +257,33 @@ Calls for whole manuals take turns, so it's no faster to send several at once. O
 minute after it arrived fails and releases nothing, as happens with over 100 or so of the largest
 editions. Then choose fewer. Copies of the server don't share turns, but their calls wait for each
 other if they share a manual, a machine or a module.
+
+A whole release that's waiting its turn still goes through after its caller's token is replaced.
+
+## Upgrading
+
+Stop every running server before an upgrade, and keep a backup. Once this build has opened a database,
+builds that store their data in an earlier form refuse to start on it, since they'd drop what they
+don't know, such as a section's `number`. But one that's already running isn't stopped, and can still
+do that.
+
+All that earlier builds stored can still be read, with these differences:
+
+- Machines, manuals and translations that were stored before they had revisions start at 1.
+- A translation that was stored before translations could be strict is strict only if its module was a
+  warning at the upgrade, or has been one since. Earlier kinds weren't recorded.
+- A stored passage that begins with ⚠ prints as before, but its sign doesn't guard it as a warning. If
+  it's ordinary text, it isn't among its release's warnings, so dropping it may make no reissue. Its
+  module or translation can only be saved again without the sign, so make such a module a `warning` as
+  you remove it.
+- An edition whose release is from before warnings were recorded becomes `unknown` at any change to its
+  text. The first start after that upgrade hashes each edition's latest release, which takes about 3 s
+  for 1,200 editions of 200 pages.
+- A release from before its warnings' sections were recorded is judged by their words alone, so a label
+  that moves only leaves its edition `behind`.
+
+Releasing a whole manual leaves such a release in place while its edition is `unchanged`. To record its
+warnings and their sections sooner, release the edition by itself.
 
 ## What's proved, and what's tested
 
@@ -287,7 +358,7 @@ SQL does with them is only tested.
 - No save skips the check that a passage doesn't begin with ⚠, and no module skips the check that its
   options are declared. That those two checks refuse what they should is only tested.
 
-### Checked
+### Checked by the compiler or the database
 
 - The compiler refuses a route that a stranger could call, unless it's a health check or a signed
   webhook.
@@ -297,7 +368,7 @@ SQL does with them is only tested.
 
 ### Only tested
 
-On the rules alone, by examples, and against a slow model over random histories of edits:
+These are tested on the rules alone, by examples and against a slow model over random edits:
 
 - When an edition is too large to expand.
 - What obstacles other than `needs_translation` name, and that none is reported without cause.
@@ -308,7 +379,7 @@ On the rules alone, by examples, and against a slow model over random histories 
 - Standings and reissues, against a model that keeps whole texts and hashes nothing.
 - That renumbered steps are blocked or say what the German says, over random rearrangements.
 
-On the whole server with Postgres, since a proof can't see what a statement does:
+These are tested on the whole server with Postgres, since a proof can't see what a statement does:
 
 - That the right rows are read and written, and that previews and lists of jobs show what the rules
   found. One test compares them with whole catalogs in memory, over random edits in two languages.
@@ -332,3 +403,18 @@ editions. test/standings.py does that for standings and whole releases. Three mo
 slow/ranking.py ranks the jobs of 100 manuals for 500 machines each, and slow/reissues.py times the
 reissues of 60 manuals for 20 machines each, and a release of 500 editions. slow/busy.py releases large
 manuals while others use keys and save translations.
+
+## Working on it
+
+`stet prove --thorough` proves the claims, and `stet test --thorough --scripts` runs the tests. Each
+script in slow/ says how to run it.
+
+- src/core/ has the rules, as pure functions, with their proofs, their tests and the slow model.
+- The rest of src/ has the routes and the tables. src/locks.stet explains how releases and edits wait
+  for each other.
+- src/scenes/ has the tests of the whole server, in a file for each topic. What they share is in
+  src/scenes/helpers/ and src/main.fakes.
+- test/ and slow/ have the scripts that run the built server. They share test/harness.py and
+  test/procedures.py.
+
+When you upgrade Stet, check `change` in src/turns.stet, which repeats some of the library's steps.
