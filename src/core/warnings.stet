@@ -30,6 +30,9 @@ pub type Sections = Map<Text, SectionId>
 pub data Warnings { by_module: Map<Text, Digest>, untranslated: Set<Text>, labels: Labels }
 
 pub fn Warnings.record(self) -> Digests {
+  // So what's proved of these warnings holds of what their release records.
+  claim result.by_module == @by_module and result.sections == @labels.sections
+
   Digests { by_module: @by_module, sections: @labels.sections }
 }
 
